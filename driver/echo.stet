@@ -1,0 +1,35 @@
+// What's left of a profile once it has been scanned: a short list of echoes.
+
+import ./sound { max_distance_mm }
+
+// One in every 120 mm of the longest range. A profile with more is interference.
+pub const max_echoes = 500
+
+pub data Echo {
+  distance_mm: u16,
+  // How much longer it is than the echo of one reflector. Echoes that have run together are long,
+  // and each of their reflectors may be this far from `distance_mm`.
+  blur_mm: u16 = 0,
+  // Its height with the receiver's gain taken out, so that shots can be compared.
+  strength_db: u8,
+  // How far it stands above the lowest height that counts as an echo.
+  margin_db: u8 = 0,
+} where distance_mm <= max_distance_mm
+
+// The nearest comes first.
+pub type Echoes {
+  items: [Echo; max_echoes] = [Echo { distance_mm: 0, strength_db: 0 }; max_echoes],
+  count: Size = 0,
+} where count <= max_echoes
+
+pub fn Echoes.new() -> Echoes { Echoes {} }
+
+pub fn Echoes.all(self) -> [Echo] { @items[..@count] }
+
+// Returns false if there's no room.
+pub fn Echoes.add(edit self, echo: Echo) -> Bool {
+  if @count == max_echoes { return false }
+  @items[@count] = echo
+  @count += 1
+  true
+}
