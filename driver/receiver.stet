@@ -1,0 +1,71 @@
+// Fires the gauge, streams its profile through the transfer buffer, and keeps the gain in step.
+
+import ../transducer { Gain, Transducer, full_scale, max_gain_db }
+import ./scanner { Scan, Scanner, Shot, decibels }
+import ./sound { Distance, Temperature }
+
+// Why a shot can't be used.
+pub type Fault =
+  | bad_temperature  // The thermometer didn't answer, or its reading is impossible.
+  | misfire
+  | overrun       // The gauge lost some samples.
+  | bad_transfer  // A transfer was late, canceled or of an impossible size.
+  | clipped       // An echo was too loud to measure. The next shot has less gain, if it can.
+  | interference  // There were more echoes than any site has.
+
+const buffer_samples = 256
+
+// The loudest echo is kept near half of full scale, and left alone while it's within the slack.
+const target_db = 66
+const slack_db = 3
+
+// The largest change of gain from one shot to the next.
+const gain_step_db = 12
+
+pub type Receiver {
+  pub readonly gain_db: Gain = max_gain_db / 2,
+  buffer: [u16; buffer_samples] = [0; buffer_samples],
+}
+
+pub fn Receiver.new() -> Receiver { Receiver {} }
+
+// Fires one shot, and returns the echoes of its whole profile.
+pub fn Receiver.shoot(edit self, dead_zone_mm: Distance, range_mm: Distance) -> Scan fails Fault {
+  tenths = Transducer.air_temperature() else fail :bad_temperature
+  temperature = Temperature.of(tenths) else fail :bad_temperature
+  shot = Shot { gain_db: @gain_db, speed: sound.speed_at(temperature), dead_zone_mm, range_mm }
+
+  // This is set for every shot, since a gauge that has restarted has forgotten it.
+  Transducer.set_gain(shot.gain_db)
+  if not Transducer.fire(shot.sample_count()) { fail :misfire }
+
+  scan = capture(shot, edit @buffer)
+  @gain_db = next_gain(@gain_db, scan.peak)
+
+  // A clipped echo's strength is unknown, so its bounces couldn't be recognized.
+  if scan.peak >= full_scale { fail :clipped }
+  if scan.is_crowded { fail :interference }
+  scan
+}
+
+fn capture(shot: Shot, edit buffer: [u16]) -> Scan fails Fault {
+  var reader = Scanner.new(shot)
+  while reader.position < shot.sample_count() {
+    room = min(buffer.size, shot.sample_count() - reader.position)
+    match Transducer.transfer(edit buffer[..room]) {
+      :filled(count) if 1 <= count <= room => reader.feed(buffer[..count])
+      :overrun => fail :overrun
+      :filled(_) | :timed_out | :canceled | :malformed | :cut_short(_) => fail :bad_transfer
+    }
+  }
+
+  reader.finish()
+}
+
+fn next_gain(gain_db: Gain, peak: Size) -> Gain {
+  claim if peak >= full_scale and gain_db > 0 { result < gain_db }
+
+  shortfall_db = if peak >= full_scale { -gain_step_db } else { target_db - Int(decibels(peak)) }
+  if shortfall_db.abs() <= slack_db { return gain_db }
+  (gain_db + min(shortfall_db, gain_step_db)).clamp(0, max_gain_db)
+}
