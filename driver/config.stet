@@ -1,0 +1,22 @@
+// How a gauge is installed, and what its water can do.
+
+import ./sound { Distance }
+import ./track { Confirmations, Rate }
+
+pub type Loss = u8 where 1 <= it
+
+pub data Config {
+  // The level of the gauge's face, above the datum that levels are to be given in.
+  elevation_mm: i32,
+  // The farthest that the water can be from the gauge.
+  range_mm: Distance = 40_000,
+  // Nothing nearer is listened to, because the transducer is still ringing.
+  dead_zone_mm: Distance = 400,
+  max_rate_mm_per_hour: Rate = 2000,
+  // How much two readings may differ by waves alone, from a trough to a crest.
+  ripple_mm: u16 = 100,
+  // How many shots in a row have to see a jump, or the first surface.
+  confirmations: Confirmations = 3,
+  // An echo that's more than this much weaker than a nearer one took a detour, by way of a wall.
+  stray_loss_db: Loss = 12,
+} where dead_zone_mm < range_mm

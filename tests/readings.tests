@@ -1,0 +1,96 @@
+import echogauge { Reading, Reason, Stale, TimeWentBack }
+import ../simulator { Obstacle }
+import ./station { Station }
+
+test "the first level needs three shots" {
+  var station = Station.new(172_000)
+  for _ in 0..2 { expect station.shoot() == :unknown(:unconfirmed) }
+  station.expect_water()
+}
+
+test "there's no level before any echo" {
+  var station = Station.new(172_000)
+  station.site.water_height = 0.0
+  for _ in 0..5 { expect station.shoot() == :unknown(:no_echo) }
+}
+
+test "the level holds while the air goes from frost to heat" {
+  var station = Station.new(169_000)
+  station.settle()
+  for celsius in -10..=45 by 5 {
+    station.site.air_celsius = F64(celsius)
+    station.expect_water()
+  }
+}
+
+test "a stale reading has the last level and its exact age, whatever the cause" {
+  var station = Station.new(172_000)
+  station.settle()
+  :fresh(last) = station.shoot() else panic("the water was lost")
+  level_mm = last.level_mm
+
+  station.site.water_height = 0.0
+  expect station.shoot(1_500_001us)
+    == :stale(Stale { level_mm, age: 1_500_001us, reason: :no_echo })
+
+  station.site.fault = :overrun
+  expect station.shoot(24h)
+    == :stale(Stale { level_mm, age: 24h + 1_500_001us, reason: :fault(:overrun) })
+}
+
+test "a jump up or down is stale until its third shot" {
+  var station = Station.new(172_000)
+  station.settle()
+  station.site.water_mm += each(-1500, 200, 1500)
+  for shot in 1..=2 {
+    expect station.shoot() is :stale(stale)
+      and stale.reason == :unconfirmed
+      and stale.age == shot * 10s
+      and (stale.level_mm - 172_000).abs() <= 3
+  }
+
+  station.expect_water()
+}
+
+test "the same move isn't a jump if it had time" {
+  var station = Station.new(172_000)
+  station.settle()
+  station.site.water_mm += 1500
+  station.expect_water(1h)
+}
+
+test "a fault starts a jump's count again" {
+  var station = Station.new(172_000)
+  station.settle()
+  station.site.water_mm += 1500
+  for fault in [none, none, some(simulator.Fault.misfire), none, none] {
+    station.site.fault = fault
+    expect station.shoot() is :stale(_)
+  }
+
+  station.expect_water()
+}
+
+test "a loud echo that comes and goes doesn't move the level" {
+  var station = Station.new(172_000)
+  station.settle()
+  ghost = Obstacle { level_mm: each(175_000, 170_000), height: 250.0 }
+  for shot in 0..9 {
+    station.site.strays = if shot % 3 == 2 { [] } else { [ghost] }
+    station.expect_water()
+  }
+}
+
+test "a faint echo from behind the water is ignored" {
+  var station = Station.new(172_000)
+  station.site.strays = [Obstacle { level_mm: 171_700, height: 35.0 }]
+  station.settle()
+  station.expect_water(1h)
+}
+
+test "a shot from before the last one is refused" {
+  var station = Station.new(172_000)
+  station.settle()
+  expect station.shoot(-1us) fails TimeWentBack {}
+  station.expect_water(1us)
+}

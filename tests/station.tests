@@ -1,0 +1,35 @@
+// A gauge and its simulated reservoir, for the other tests to share.
+
+import echogauge { Config, Gauge, Reading }
+import ../simulator { Simulator }
+import ../transducer { Transducer }
+
+// The gauge is at 180 m, and hears down to 168 m.
+pub const config = Config { elevation_mm: 180_000, range_mm: 12_000 }
+
+pub data Station {
+  gauge: Gauge,
+  site: Simulator,
+  now: MonotonicTime = MonotonicTime.distant_past(),
+}
+
+pub fn Station.new(water_mm: Int, seed: Int = 0, setup: Config = config) -> Station {
+  Station { gauge: Gauge.new(setup), site: Simulator.new(setup.elevation_mm, water_mm, seed) }
+}
+
+pub fn Station.shoot(edit self, pause: Duration = 10s) -> Reading {
+  @now += pause
+  with Transducer = edit @site { @gauge.measure(@now) }
+}
+
+// Takes enough shots to find the water, and expects the last to have found it.
+pub fn Station.settle(edit self) {
+  for _ in 0..9 { _ = @shoot() }
+  @expect_water()
+}
+
+// Takes a shot, and expects it to give the true level.
+pub fn Station.expect_water(edit self, pause: Duration = 10s) {
+  reading = @shoot(pause)
+  expect reading is :fresh(fresh) and (fresh.level_mm - @site.water_mm).abs() <= 3
+}
