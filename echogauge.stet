@@ -57,7 +57,8 @@ pub fn Gauge.new(config: Config) -> Gauge {
   }
 }
 
-// Fires one shot. Pass the time of the call, as in `gauge.measure(Clock.monotonic())`.
+// Takes one shot, and repeats it with less gain if it clips. Pass the time of the call, as in
+// `gauge.measure(Clock.monotonic())`.
 pub fn Gauge.measure(edit self, now: MonotonicTime) -> Reading fails TimeWentBack uses Transducer {
   if now < @last_shot_at { fail TimeWentBack {} }
   @last_shot_at = now

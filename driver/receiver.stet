@@ -10,7 +10,7 @@ pub type Fault =
   | misfire
   | overrun       // The gauge lost some samples.
   | bad_transfer  // A transfer was late, canceled or of an impossible size.
-  | clipped       // An echo was too loud to measure. The next shot has less gain, if it can.
+  | clipped       // An echo was too loud to measure, even at the lowest gain.
   | interference  // There were more echoes than any site has.
 
 const buffer_samples = 256
@@ -29,26 +29,32 @@ pub type Receiver {
 
 pub fn Receiver.new() -> Receiver { Receiver {} }
 
-// Fires one shot, and returns the echoes of its whole profile.
+// Returns the echoes of one whole profile. A clipped echo's strength is unknown, so its bounces
+// couldn't be recognized, and the gauge is fired again with less gain.
 pub fn Receiver.shoot(edit self, dead_zone_mm: Distance, range_mm: Distance) -> Scan fails Fault {
   tenths = Transducer.air_temperature() else fail :bad_temperature
   temperature = Temperature.of(tenths) else fail :bad_temperature
-  shot = Shot { gain_db: @gain_db, speed: sound.speed_at(temperature), dead_zone_mm, range_mm }
+  speed = sound.speed_at(temperature)
+  loop {
+    decreases @gain_db
 
+    shot = Shot { gain_db: @gain_db, speed, dead_zone_mm, range_mm }
+    scan = capture(shot, edit @buffer)
+    @gain_db = next_gain(@gain_db, scan.peak)
+    if scan.peak < full_scale {
+      if scan.is_crowded { fail :interference }
+      return scan
+    }
+
+    if shot.gain_db == 0 { fail :clipped }
+  }
+}
+
+fn capture(shot: Shot, edit buffer: [u16]) -> Scan fails Fault {
   // This is set for every shot, since a gauge that has restarted has forgotten it.
   Transducer.set_gain(shot.gain_db)
   if not Transducer.fire(shot.sample_count()) { fail :misfire }
 
-  scan = capture(shot, edit @buffer)
-  @gain_db = next_gain(@gain_db, scan.peak)
-
-  // A clipped echo's strength is unknown, so its bounces couldn't be recognized.
-  if scan.peak >= full_scale { fail :clipped }
-  if scan.is_crowded { fail :interference }
-  scan
-}
-
-fn capture(shot: Shot, edit buffer: [u16]) -> Scan fails Fault {
   var reader = Scanner.new(shot)
   while reader.position < shot.sample_count() {
     room = min(buffer.size, shot.sample_count() - reader.position)

@@ -18,9 +18,7 @@ test "the distance is right to 2 mm, at any temperature and with any size of tra
 test "the gain settles within three shots, for a faint echo or a loud one" {
   var receiver = Receiver.new(), site = reservoir()
   site.water_height = each(20.0, 200.0, 2000.0)
-  for _ in 0..3 {
-    _ = receiver.distances(edit site) catch :clipped { continue }
-  }
+  for _ in 0..3 { expect receiver.distances(edit site).size == 1 }
 
   settled = receiver.gain_db
   scan = with Transducer = edit site { receiver.shoot(500, 20_000) }
@@ -33,6 +31,12 @@ test "with no echo, the gain rises only until the noise is loud" {
   (site.water_height, site.noise) = (0.0, 20.0)
   for _ in 0..10 { expect receiver.distances(edit site) == [] }
   expect 24 <= receiver.gain_db <= 31
+}
+
+test "a clipped shot is fired again with less gain" with Transducer = reservoir() {
+  var receiver = Receiver { gain_db: max_gain_db }
+  expect receiver.shoot(500, 20_000).echoes.all().size == 1
+  expect Transducer.set_gain.calls.map(call => Int(call.args.gain_db)) == [42, 30, 18]
 }
 
 test "an echo that clips at the lowest gain is never measured" {
