@@ -5,7 +5,7 @@ pub module
 
 import ./transducer { Transducer }
 import ./driver/config as configs
-import ./driver/echo { Echo }
+import ./driver/echo { Echo, Echoes }
 import ./driver/receiver { Receiver }
 import ./driver/sound
 import ./driver/surface { Choice }
@@ -21,6 +21,7 @@ pub type Loss = configs.Loss
 pub type Reason =
   | no_echo      // Nothing that was heard could be the water.
   | unconfirmed  // A jump, or the first surface, hasn't been seen often enough yet.
+  | too_close    // The water, or something as loud, is within the safety distance.
   | fault(Fault)
 
 pub data Fresh { level_mm: Int }
@@ -67,11 +68,13 @@ pub fn Gauge.measure(edit self, now: MonotonicTime) -> Reading fails TimeWentBac
     return @miss(now, :fault(fault))
   }
 
-  @interpret(scan.echoes.all(), now)
+  @interpret(scan.echoes, now)
 }
 
-fn Gauge.interpret(edit self, echoes: [Echo], now: MonotonicTime) -> Reading {
-  Choice { follower, rival } = surface.choose(echoes, @track, now, @config)
+fn Gauge.interpret(edit self, echoes: Echoes, now: MonotonicTime) -> Reading {
+  Choice { follower, rival, is_too_close } = surface.choose(echoes, @track, now, @config)
+  if is_too_close { return @miss(now, :too_close) }
+
   match @track.update(now, follower, rival) {
     :followed(water) | :jumped(water) => :fresh(Fresh { level_mm: @level_of(water) })
     :unconfirmed => @without_level(now, :unconfirmed)

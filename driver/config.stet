@@ -12,11 +12,16 @@ pub data Config {
   range_mm: Distance = 40_000,
   // Nothing nearer is listened to, because the transducer is still ringing.
   dead_zone_mm: Distance = 400,
+  // Water that's nearer than this gives no level. Keep it at three times the dead zone, so that
+  // water in the dead zone is noticed by its bounces, and they aren't taken for a lower level.
+  safety_mm: Distance = 1200,
   max_rate_mm_per_hour: Rate = 2000,
   // How much two readings may differ by waves alone, from a trough to a crest.
   ripple_mm: u16 = 100,
   // How many shots in a row have to see a jump, or the first surface.
   confirmations: Confirmations = 3,
+  // A bounce is at least this much weaker than the trip before it.
+  bounce_loss_db: Loss = 6,
   // An echo that's more than this much weaker than a nearer one took a detour, by way of a wall.
   stray_loss_db: Loss = 12,
-} where dead_zone_mm < range_mm
+} where dead_zone_mm < range_mm and safety_mm < range_mm

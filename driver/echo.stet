@@ -33,3 +33,15 @@ pub fn Echoes.add(edit self, echo: Echo) -> Bool {
   @count += 1
   true
 }
+
+pub fn Echoes.filter(self, keep: fn(Echo) -> Bool) -> Echoes {
+  var kept = Echoes {}
+  for found in @all() {
+    if keep(found) {
+      kept.items[kept.count] = found
+      kept.count += 1
+    }
+  }
+
+  kept
+}

@@ -4,21 +4,24 @@
 // farthest real reflector, and not the loudest or the nearest to the last level. That's what keeps
 // the gauge from staying on a rung that falling water has just uncovered.
 
+import ./bounce { is_bounce }
 import ./config { Config }
-import ./echo { Echo }
+import ./echo { Echo, Echoes }
 import ./track { Track }
 
 // `follower` is within reach of the last level, and `rival` would be a jump.
-pub data Choice { follower: Echo? = none, rival: Echo? = none }
+pub data Choice { follower: Echo? = none, rival: Echo? = none, is_too_close: Bool = false }
 
-pub fn choose(echoes: [Echo], track: Track, now: MonotonicTime, config: Config) -> Choice {
-  loudest = echoes.max_by(found => found.strength_db) else return Choice {}
-  best = farthest_real(echoes, config, _ => true)
+pub fn choose(echoes: Echoes, track: Track, now: MonotonicTime, config: Config) -> Choice {
+  candidates = echoes.filter(found => not is_bounce(found, echoes.all(), config.bounce_loss_db))
+  loudest = candidates.all().max_by(found => found.strength_db) else return Choice {}
+  if loudest.distance_mm < config.safety_mm { return Choice { is_too_close: true } }
+  best = farthest_real(candidates.all(), config, _ => true)
 
   // Something loud that appears above the water doesn't make the water a stray, so long as the
   // water sounds as it did.
   usual_db = min(loudest.strength_db, track.surface?.echo.strength_db else 0)
-  follower = farthest_real(echoes, config, found => {
+  follower = farthest_real(candidates.all(), config, found => {
     track.allows(found, now) and not is_stray(found, usual_db, config)
   })
 

@@ -41,7 +41,7 @@ test "a stale reading has the last level and its exact age, whatever the cause" 
 test "a jump up or down is stale until its third shot" {
   var station = Station.new(172_000)
   station.settle()
-  station.site.water_mm += each(-1500, 200, 1500)
+  station.site.water_mm += each(-1500, 200, 1500, 3000)
   for shot in 1..=2 {
     expect station.shoot() is :stale(stale)
       and stale.reason == :unconfirmed

@@ -1,0 +1,44 @@
+import echogauge { Config }
+import ../simulator { Obstacle }
+import ./station { Station, config }
+
+test "the water is found in front of its bounces" {
+  var station = Station.new(each(178_500, 176_000, 174_100))
+  station.site.bounce = 0.4
+  station.settle()
+
+  // After a day, every bounce is within reach of the last level.
+  station.expect_water(24h)
+}
+
+test "a beam's bounce isn't taken for water that's behind the real water" {
+  var station = Station.new(173_000)
+  station.site.obstacles = [Obstacle { level_mm: 175_500, height: 400.0 }]
+  station.settle()
+  station.expect_water(24h)
+}
+
+test "water at twice the distance of a rung isn't a bounce" {
+  var station = Station.new(172_000)
+  station.site.obstacles = [Obstacle { level_mm: 176_000, height: each(50.0, 300.0) }]
+  station.settle()
+}
+
+test "a mounting that reflects more needs a smaller loss" {
+  var station = Station.new(176_000, setup: Config { ..config, bounce_loss_db: 2 })
+  station.site.bounce = 0.65
+  station.settle()
+}
+
+test "water in the dead zone is too close, and its bounces aren't a fall" {
+  var station = Station.new(178_700)
+  station.site.bounce = 0.4
+  station.settle()
+  station.site.water_mm = each(179_000, 179_590, 179_650, 179_800)
+  for _ in 0..5 {
+    expect station.shoot(1h) is :stale(stale) and stale.reason == :too_close
+  }
+
+  station.site.water_mm = 178_600
+  station.expect_water()
+}
