@@ -6,6 +6,7 @@ pub module
 import ./transducer { Transducer }
 import ./driver/config as configs
 import ./driver/echo { Echo, Echoes }
+import ./driver/fixed_map { FixedMap }
 import ./driver/receiver { Receiver }
 import ./driver/sound
 import ./driver/surface { Choice }
@@ -15,6 +16,7 @@ pub type Config = configs.Config
 pub type Confirmations = track.Confirmations
 pub type Distance = sound.Distance
 pub type Fault = receiver.Fault
+pub type FixedEcho = fixed_map.FixedEcho
 pub type Loss = configs.Loss
 
 // Why a shot gave no level.
@@ -41,6 +43,7 @@ TimeWentBack is Shown {
 pub type Gauge {
   pub readonly config: Config,
   receiver: Receiver,
+  map: FixedMap,
   track: Track,
   last_shot_at: MonotonicTime,
 }
@@ -49,6 +52,7 @@ pub fn Gauge.new(config: Config) -> Gauge {
   Gauge {
     config,
     receiver: Receiver.new(),
+    map: FixedMap.new(),
     track: Track.new(Limits {
       max_rate: config.max_rate_mm_per_hour,
       ripple_mm: config.ripple_mm,
@@ -71,12 +75,21 @@ pub fn Gauge.measure(edit self, now: MonotonicTime) -> Reading fails TimeWentBac
   @interpret(scan.echoes, now)
 }
 
+// The fixed echoes that have been learned, nearest first. Each is within 16 mm of its distance.
+pub fn Gauge.fixed_echoes(self) -> List<FixedEcho> { @map.list() }
+
 fn Gauge.interpret(edit self, echoes: Echoes, now: MonotonicTime) -> Reading {
-  Choice { follower, rival, is_too_close } = surface.choose(echoes, @track, now, @config)
+  Choice { follower, rival, is_too_close } = surface.choose(echoes, @map, @track, now, @config)
   if is_too_close { return @miss(now, :too_close) }
 
+  previous = @track.surface?.echo
   match @track.update(now, follower, rival) {
-    :followed(water) | :jumped(water) => :fresh(Fresh { level_mm: @level_of(water) })
+    :followed(water) => {
+      // If a stray has just been followed by mistake, the water is still where it was.
+      @map.learn(echoes.all(), min(water.nearest_mm(), (previous else water).nearest_mm()))
+      :fresh(Fresh { level_mm: @level_of(water) })
+    }
+    :jumped(water) => :fresh(Fresh { level_mm: @level_of(water) })
     :unconfirmed => @without_level(now, :unconfirmed)
     :missed => @without_level(now, :no_echo)
   }

@@ -1,6 +1,6 @@
 // What's left of a profile once it has been scanned: a short list of echoes.
 
-import ./sound { max_distance_mm }
+import ./sound { Distance, max_distance_mm }
 
 // One in every 120 mm of the longest range. A profile with more is interference.
 pub const max_echoes = 500
@@ -15,6 +15,9 @@ pub data Echo {
   // How far it stands above the lowest height that counts as an echo.
   margin_db: u8 = 0,
 } where distance_mm <= max_distance_mm
+
+// The nearest that any of the echo's reflectors can be.
+pub fn Echo.nearest_mm(self) -> Distance { max(Int(@distance_mm) - @blur_mm, 0) }
 
 // The nearest comes first.
 pub type Echoes {

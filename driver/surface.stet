@@ -7,27 +7,73 @@
 import ./bounce { is_bounce }
 import ./config { Config }
 import ./echo { Echo, Echoes }
+import ./fixed_map { FixedMap }
 import ./track { Track }
+
+// A fixed echo's strength varies by up to this much from shot to shot.
+const flicker_db = 3
+
+// How far the water can get while its echo is hidden in a louder, fixed one.
+const hidden_mm = 150
 
 // `follower` is within reach of the last level, and `rival` would be a jump.
 pub data Choice { follower: Echo? = none, rival: Echo? = none, is_too_close: Bool = false }
 
-pub fn choose(echoes: Echoes, track: Track, now: MonotonicTime, config: Config) -> Choice {
-  candidates = echoes.filter(found => not is_bounce(found, echoes.all(), config.bounce_loss_db))
-  loudest = candidates.all().max_by(found => found.strength_db) else return Choice {}
-  if loudest.distance_mm < config.safety_mm { return Choice { is_too_close: true } }
-  best = farthest_real(candidates.all(), config, _ => true)
+// How an echo compares with the fixed echo at its distance.
+type Likeness = unmapped | louder | same | quieter
+
+pub fn choose(
+  echoes: Echoes,
+  map: FixedMap,
+  track: Track,
+  now: MonotonicTime,
+  config: Config,
+) -> Choice {
+  // Water that reaches an obstacle adds to its echo, or replaces it with a louder one.
+  candidates = echoes.filter(found => {
+    likeness(found, map) is :unmapped | :louder
+      and not is_bounce(found, echoes.all(), config.bounce_loss_db)
+  })
+
+  loudest = candidates.all().max_by(found => found.strength_db)
+  if loudest is some(near) and near.distance_mm < config.safety_mm {
+    return Choice { is_too_close: true }
+  }
 
   // Something loud that appears above the water doesn't make the water a stray, so long as the
   // water sounds as it did.
-  usual_db = min(loudest.strength_db, track.surface?.echo.strength_db else 0)
+  usual_db = min(loudest?.strength_db else 0, track.surface?.echo.strength_db else 0)
   follower = farthest_real(candidates.all(), config, found => {
     track.allows(found, now) and not is_stray(found, usual_db, config)
-  })
+  }) else over_obstacle(echoes.all(), map, track, now, config)
 
-  is_rival =
-    best is some(other) and (follower is not some(own) or other.distance_mm > own.distance_mm)
-  Choice { follower, rival: if is_rival { best } else { none } }
+  best = farthest_real(candidates.all(), config, _ => true) else return Choice { follower }
+  if follower is some(own) and best.distance_mm <= own.distance_mm { return Choice { follower } }
+  Choice { follower, rival: best }
+}
+
+fn likeness(found: Echo, map: FixedMap) -> Likeness {
+  fixed_db = map.strength_at(found.distance_mm) else return :unmapped
+  excess_db = Int(found.strength_db) - fixed_db
+  if excess_db > flicker_db { :louder } else if excess_db < -flicker_db { :quieter } else { :same }
+}
+
+// Finds water that has just covered an obstacle that's louder than itself. Rain makes an obstacle
+// quieter too, so such an echo is a last resort, and only counts right beside the last level.
+fn over_obstacle(
+  echoes: [Echo],
+  map: FixedMap,
+  track: Track,
+  now: MonotonicTime,
+  config: Config,
+) -> Echo? {
+  last = try track.surface
+  farthest_real(echoes, config, found => {
+    (Int(found.distance_mm) - last.echo.distance_mm).abs() <= hidden_mm
+      and likeness(found, map) == :quieter
+      and track.allows(found, now)
+      and not is_bounce(found, echoes, config.bounce_loss_db)
+  })
 }
 
 fn is_stray(found: Echo, reference_db: u8, config: Config) -> Bool {
