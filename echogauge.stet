@@ -7,6 +7,7 @@ import ./transducer { Transducer }
 import ./driver/config as configs
 import ./driver/echo { Echo, Echoes }
 import ./driver/fixed_map { FixedMap }
+import ./driver/grade { Context }
 import ./driver/receiver { Receiver }
 import ./driver/sound
 import ./driver/surface { Choice }
@@ -17,6 +18,7 @@ pub type Confirmations = track.Confirmations
 pub type Distance = sound.Distance
 pub type Fault = receiver.Fault
 pub type FixedEcho = fixed_map.FixedEcho
+pub type Grade = grade.Grade
 pub type Loss = configs.Loss
 
 // Why a shot gave no level.
@@ -26,7 +28,7 @@ pub type Reason =
   | too_close    // The water, or something as loud, is within the safety distance.
   | fault(Fault)
 
-pub data Fresh { level_mm: Int }
+pub data Fresh { level_mm: Int, grade: Grade }
 
 // The last fresh level, and the time since the shot that measured it.
 pub data Stale { level_mm: Int, age: Duration, reason: Reason }
@@ -46,6 +48,7 @@ pub type Gauge {
   map: FixedMap,
   track: Track,
   last_shot_at: MonotonicTime,
+  was_fresh: Bool = false,
 }
 
 pub fn Gauge.new(config: Config) -> Gauge {
@@ -68,11 +71,15 @@ pub fn Gauge.measure(edit self, now: MonotonicTime) -> Reading fails TimeWentBac
   if now < @last_shot_at { fail TimeWentBack {} }
   @last_shot_at = now
 
-  scan = @receiver.shoot(@config.dead_zone_mm, @config.range_mm) catch fault {
-    return @miss(now, :fault(fault))
+  reading = @interpret(
+    @receiver.shoot(@config.dead_zone_mm, @config.range_mm).echoes,
+    now,
+  ) catch fault {
+    @miss(now, :fault(fault))
   }
 
-  @interpret(scan.echoes, now)
+  @was_fresh = reading is :fresh(_)
+  reading
 }
 
 // The fixed echoes that have been learned, nearest first. Each is within 16 mm of its distance.
@@ -87,9 +94,9 @@ fn Gauge.interpret(edit self, echoes: Echoes, now: MonotonicTime) -> Reading {
     :followed(water) => {
       // If a stray has just been followed by mistake, the water is still where it was.
       @map.learn(echoes.all(), min(water.nearest_mm(), (previous else water).nearest_mm()))
-      :fresh(Fresh { level_mm: @level_of(water) })
+      @with_level(water, Context { has_rival: rival is not none, is_continued: @was_fresh })
     }
-    :jumped(water) => :fresh(Fresh { level_mm: @level_of(water) })
+    :jumped(water) => @with_level(water, Context { is_continued: false })
     :unconfirmed => @without_level(now, :unconfirmed)
     :missed => @without_level(now, :no_echo)
   }
@@ -99,6 +106,11 @@ fn Gauge.interpret(edit self, echoes: Echoes, now: MonotonicTime) -> Reading {
 fn Gauge.miss(edit self, now: MonotonicTime, reason: Reason) -> Reading {
   _ = @track.update(now, none, none)
   @without_level(now, reason)
+}
+
+fn Gauge.with_level(self, water: Echo, context: Context) -> Reading {
+  confidence = grade.of(water, @map.strength_at(water.distance_mm), context)
+  :fresh(Fresh { level_mm: @level_of(water), grade: confidence })
 }
 
 fn Gauge.without_level(self, now: MonotonicTime, reason: Reason) -> Reading {

@@ -1,0 +1,52 @@
+import echogauge { Grade }
+import ../simulator { Obstacle }
+import ./station { Station }
+
+fn settled() -> Station {
+  var station = Station.new(172_000)
+  station.settle()
+  station
+}
+
+fn next_grade(edit station: Station, pause: Duration = 10s) -> Grade? {
+  if station.shoot(pause) is :fresh(fresh) { fresh.grade } else { none }
+}
+
+test "the grade falls as the water sinks into the noise" {
+  (height, expected) = each((200.0, some(Grade.good)), (6.0, :fair), (2.5, :poor), (0.5, none))
+  var station = settled()
+  station.site.water_height = height
+  for _ in 0..5 { _ = station.shoot() }
+  expect next_grade(edit station) == expected
+}
+
+test "the first level after a gap is only fair" {
+  var station = settled()
+  station.site.fault = :misfire
+  expect next_grade(edit station) is none
+  station.site.fault = none
+  expect next_grade(edit station) == :fair
+  expect next_grade(edit station) == :good
+}
+
+test "a level is poor while a farther echo challenges it, and fair as that takes over" {
+  var station = settled()
+  station.site.strays = [Obstacle { level_mm: 170_500, height: 200.0 }]
+  expect next_grade(edit station) == :poor and next_grade(edit station) == :poor
+  expect next_grade(edit station) == :fair
+}
+
+test "water on a faint rung is fair, and on a loud one poor" {
+  (height, expected) = each((30.0, Grade.fair), (200.0, :poor))
+  var station = Station.new(171_700)
+  station.site.obstacles = [Obstacle { level_mm: 172_000, height }]
+  station.settle()
+  station.site.water_mm = 171_995
+  expect next_grade(edit station, 10m) == expected
+}
+
+test "an echo that has run into an unknown one is only fair" {
+  var station = settled()
+  station.site.obstacles = [Obstacle { level_mm: 172_035, height: 100.0 }]
+  expect next_grade(edit station) == :fair
+}
