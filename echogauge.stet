@@ -51,11 +51,12 @@ pub type Gauge {
   was_fresh: Bool = false,
 }
 
-pub fn Gauge.new(config: Config) -> Gauge {
+// `known` starts the map off, with an earlier gauge's `fixed_echoes()` or with surveyed obstacles.
+pub fn Gauge.new(config: Config, known: [FixedEcho] = []) -> Gauge {
   Gauge {
     config,
     receiver: Receiver.new(),
-    map: FixedMap.new(),
+    map: FixedMap.new(known),
     track: Track.new(Limits {
       max_rate: config.max_rate_mm_per_hour,
       ripple_mm: config.ripple_mm,

@@ -25,9 +25,21 @@ pub type FixedMap {
   strength_db: [u8; cell_count] = [0; cell_count],
 }
 
-pub data FixedEcho { distance_mm: Distance, strength_db: u8 }
+// For an obstacle that was surveyed and not learned, leave the strength out. Every echo at its
+// distance is then taken for it, unless the water is followed there.
+pub data FixedEcho { distance_mm: Distance, strength_db: u8 = 255 }
 
-pub fn FixedMap.new() -> FixedMap { FixedMap {} }
+// The given echoes count as having been there for long.
+pub fn FixedMap.new(known: [FixedEcho] = []) -> FixedMap {
+  var map = FixedMap {}
+  for fixed in known {
+    cell = fixed.distance_mm / cell_mm
+    map.points[cell] = u8.max_value()
+    map.strength_db[cell] = max(map.strength_db[cell], fixed.strength_db)
+  }
+
+  map
+}
 
 // How far a fixed echo may seem to move. A thermometer that's off by 0.6 degrees moves it by 0.1%.
 fn drift_mm(distance: Distance) -> Size { cell_mm / 2 + distance / 1000 }

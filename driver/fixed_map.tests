@@ -66,3 +66,9 @@ test "nothing at, near or behind the water is learned" (water_mm: Distance) {
 
   expect map.list() == []
 }
+
+test "a map that's made from another's list has the same list" (known: List<FixedEcho>) {
+  listed = FixedMap.new(known).list()
+  expect FixedMap.new(listed).list() == listed
+  expect known.all(fixed => FixedMap.new(listed).strength_at(fixed.distance_mm) is not none)
+}

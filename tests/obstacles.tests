@@ -1,4 +1,4 @@
-import echogauge { Config }
+import echogauge { Config, FixedEcho, Gauge }
 import ../simulator { Obstacle }
 import ./station { Station, config }
 
@@ -109,4 +109,21 @@ test "a ladder doesn't become the water when rain starts or stops over foam" {
     station.site.clarity = clarity
     for _ in 0..5 { expect station.shoot(1h) is :stale(_) }
   }
+}
+
+test "a gauge that restarts in foam with its old map waits for the water" {
+  var station = station_with_ladder(171_000, 300.0)
+  station.gauge = Gauge.new(config, station.gauge.fixed_echoes())
+  station.site.water_height = 0.0
+  for _ in 0..10 { expect station.shoot() == :unknown(:no_echo) }
+
+  station.site.water_height = 200.0
+  station.settle()
+}
+
+test "a surveyed beam doesn't drown out the water" {
+  var station = Station.new(171_000)
+  station.site.obstacles = [Obstacle { level_mm: 173_000, height: 3000.0 }]
+  station.gauge = Gauge.new(config, [FixedEcho { distance_mm: 7000 }])
+  station.settle()
 }
