@@ -9,27 +9,33 @@ import ./echo { Echo }
 // worst.
 const slack_mm = 20
 
-// Whether `found` is where a later trip of `parent` would be, and as faint as it would be.
-pub fn is_bounce_of(found: Echo, parent: Echo, loss_db: Loss) -> Bool {
-  if parent.distance_mm == 0 { return false }
+// The height of an echo that's this many decibels weaker than another, in thousandths of that
+// one's. Anything weaker than the last is too little to count.
+const thousandths: List<u16> = List.filled_by(25, db => {
+  u16((1000.0 * F64(10).pow(-F64(db) / 20.0)).round().to_int_clamped(0, 1000))
+})
 
-  distance = Int(found.distance_mm)
-  trips = (distance + parent.distance_mm / 2) / parent.distance_mm
-  error_mm = (distance - trips * parent.distance_mm).abs()
-  trips >= 2
-    and error_mm <= trips * (slack_mm + Int(parent.blur_mm)) + found.blur_mm
-    and found.strength_db + (trips - 1) * loss_db <= parent.strength_db
-}
-
-// Whether any of a shot's echoes explains `found`. They're in order of distance.
+// Whether later trips of a shot's other echoes could account for all of `found`. Several can land
+// together and add up, as the bounces of evenly spaced rungs do.
 pub fn is_bounce(found: Echo, echoes: [Echo], loss_db: Loss) -> Bool {
+  var total = 0
   for parent in echoes {
-    if 3 * Int(parent.distance_mm) > 2 * Int(found.distance_mm) { break }
-
-    // This test comes first since it rules out nearly every parent, and needs no division.
-    is_loud_enough = parent.strength_db >= Int(found.strength_db) + loss_db
-    if is_loud_enough and is_bounce_of(found, parent, loss_db) { return true }
+    total += share(found, parent, loss_db)
+    if total >= 1000 { return true }
   }
 
   false
+}
+
+// The most of `found` that a later trip of `parent` could be, in thousandths.
+fn share(found: Echo, parent: Echo, loss_db: Loss) -> u16 {
+  (distance, parent_distance) = (Int(found.distance_mm), Int(parent.distance_mm))
+  if parent_distance == 0 or 2 * distance < 3 * parent_distance { return 0 }
+
+  trips = (distance + parent_distance / 2) / parent_distance
+  error_mm = (distance - trips * parent_distance).abs()
+  if error_mm > trips * (slack_mm + Int(parent.blur_mm)) + found.blur_mm { return 0 }
+
+  shortfall_db = max(found.strength_db + (trips - 1) * loss_db - parent.strength_db, 0)
+  if shortfall_db < thousandths.size { thousandths[shortfall_db] } else { 0 }
 }

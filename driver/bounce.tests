@@ -18,15 +18,11 @@ test explains {
   7500, 20, 0    => false
 }
 
-data Sample { distance: Int, strength: u8 } where 0 <= distance <= 3000
-
-test "the shortcuts skip no parent" (samples: List<Sample>, loss_db: Loss) {
-  echoes = samples.sorted_by(sample => sample.distance).map(sample => {
-    Echo { distance_mm: u16(sample.distance), strength_db: sample.strength }
-  })
-
-  for found in echoes {
-    expect is_bounce(found, echoes, loss_db)
-      == echoes.any(parent => is_bounce_of(found, parent, loss_db))
-  }
+test "a second trip and a third add up" {
+  parents = [
+    Echo { distance_mm: 3000, strength_db: 80 },
+    Echo { distance_mm: 4500, strength_db: 74 },
+  ]
+  expect is_bounce(Echo { distance_mm: 9000, strength_db: 74 }, parents, 6)
+  expect not is_bounce(Echo { distance_mm: 9000, strength_db: 75 }, parents, 6)
 }

@@ -42,3 +42,20 @@ test "water in the dead zone is too close, and its bounces aren't a fall" {
   station.site.water_mm = 178_600
   station.expect_water()
 }
+
+test "the water's bounce is still a bounce when a beam's lands on it" {
+  var station = Station.new(175_200)
+  station.site.bounce = 0.4
+  station.site.obstacles = [Obstacle { level_mm: 176_800, height: 400.0 }]
+  station.settle()
+  for _ in 0..10 { station.expect_water() }
+}
+
+test "the bounces of a ladder's rungs don't add up to water" {
+  var station = Station.new(173_750)
+  station.site.bounce = 0.4
+  station.site.add_ladder(177_900, 13, 100.0)
+  station.settle()
+  station.site.water_height = 0.0
+  for _ in 0..10 { expect station.shoot() is :stale(_) }
+}
