@@ -87,7 +87,8 @@ pub fn Gauge.measure(edit self, now: MonotonicTime) -> Reading fails TimeWentBac
 pub fn Gauge.fixed_echoes(self) -> List<FixedEcho> { @map.list() }
 
 fn Gauge.interpret(edit self, echoes: Echoes, now: MonotonicTime) -> Reading {
-  Choice { follower, rival, is_too_close } = surface.choose(echoes, @map, @track, now, @config)
+  Choice { follower, rival, has_stray, is_too_close } =
+    surface.choose(echoes, @map, @track, now, @config)
   if is_too_close { return @miss(now, :too_close) }
 
   previous = @track.surface?.echo
@@ -95,9 +96,14 @@ fn Gauge.interpret(edit self, echoes: Echoes, now: MonotonicTime) -> Reading {
     :followed(water) => {
       // If a stray has just been followed by mistake, the water is still where it was.
       @map.learn(echoes.all(), min(water.nearest_mm(), (previous else water).nearest_mm()))
-      @with_level(water, Context { has_rival: rival is not none, is_continued: @was_fresh })
+      @with_level(water, Context {
+        has_rival: rival is not none,
+        has_stray,
+        is_continued: @was_fresh,
+      })
     }
-    :jumped(water) => @with_level(water, Context { is_continued: false })
+    :jumped(water) =>
+      @with_level(water, Context { has_rival: false, has_stray, is_continued: false })
     :unconfirmed => @without_level(now, :unconfirmed)
     :missed => @without_level(now, :no_echo)
   }

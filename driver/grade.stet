@@ -7,7 +7,9 @@ pub type Grade = poor | fair | good
 // What else is known about the shot that gave a level.
 pub data Context {
   // Whether a farther echo is waiting to be confirmed as the water.
-  has_rival: Bool = false,
+  has_rival: Bool,
+  // Whether there's a faint echo from farther away. If that's the water, this is a loud obstacle.
+  has_stray: Bool,
   // Whether the shot before gave a level too, and this one follows from it.
   is_continued: Bool,
 }
@@ -27,7 +29,7 @@ pub fn of(water: Echo, fixed_db: u8?, context: Context) -> Grade {
   if is_masked or context.has_rival { return :poor }
   if water.margin_db < weak_margin_db or water.blur_mm > wide_blur_mm { return :poor }
 
-  is_alone = fixed_db is none and water.blur_mm <= clean_blur_mm
+  is_alone = fixed_db is none and not context.has_stray and water.blur_mm <= clean_blur_mm
   if is_alone and water.margin_db >= clear_margin_db and context.is_continued {
     :good
   } else {

@@ -17,7 +17,13 @@ const flicker_db = 3
 const hidden_mm = 150
 
 // `follower` is within reach of the last level, and `rival` would be a jump.
-pub data Choice { follower: Echo? = none, rival: Echo? = none, is_too_close: Bool = false }
+pub data Choice {
+  follower: Echo? = none,
+  rival: Echo? = none,
+  // Whether an echo behind them was passed over only for being faint.
+  has_stray: Bool = false,
+  is_too_close: Bool = false,
+}
 
 // How an echo compares with the fixed echo at its distance.
 type Likeness = unmapped | louder | same | quieter
@@ -48,8 +54,12 @@ pub fn choose(
   }) else over_obstacle(echoes.all(), map, track, now, config)
 
   best = farthest_real(candidates.all(), config, _ => true) else return Choice { follower }
-  if follower is some(own) and best.distance_mm <= own.distance_mm { return Choice { follower } }
-  Choice { follower, rival: best }
+  is_rival = follower is not some(own) or best.distance_mm > own.distance_mm
+  Choice {
+    follower,
+    rival: if is_rival { best } else { none },
+    has_stray: candidates.all().last() != best,
+  }
 }
 
 fn likeness(found: Echo, map: FixedMap) -> Likeness {

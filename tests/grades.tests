@@ -50,3 +50,9 @@ test "an echo that has run into an unknown one is only fair" {
   station.site.obstacles = [Obstacle { level_mm: 172_035, height: 100.0 }]
   expect next_grade(edit station) == :fair
 }
+
+test "a beam that's loud enough to pass for the water is never good" {
+  var station = Station.new(171_000)
+  station.site.obstacles = [Obstacle { level_mm: 173_000, height: 3000.0 }]
+  for _ in 0..10 { expect next_grade(edit station) != :good }
+}
