@@ -49,6 +49,9 @@ pub type Gauge {
   track: Track,
   last_shot_at: MonotonicTime,
   was_fresh: Bool = false,
+  // The water's recent strength. It doesn't follow a sudden collapse, which may mean that foam has
+  // left only a stray to follow.
+  usual_db: u8 = 0,
 }
 
 // `known` starts the map off, with an earlier gauge's `fixed_echoes()` or with surveyed obstacles.
@@ -72,13 +75,7 @@ pub fn Gauge.measure(edit self, now: MonotonicTime) -> Reading fails TimeWentBac
   if now < @last_shot_at { fail TimeWentBack {} }
   @last_shot_at = now
 
-  reading = @interpret(
-    @receiver.shoot(@config.dead_zone_mm, @config.range_mm).echoes,
-    now,
-  ) catch fault {
-    @miss(now, :fault(fault))
-  }
-
+  reading = @take_shot(now) catch fault { @miss(now, :fault(fault)) }
   @was_fresh = reading is :fresh(_)
   reading
 }
@@ -86,24 +83,23 @@ pub fn Gauge.measure(edit self, now: MonotonicTime) -> Reading fails TimeWentBac
 // The fixed echoes that have been learned, nearest first. Each is within 16 mm of its distance.
 pub fn Gauge.fixed_echoes(self) -> List<FixedEcho> { @map.list() }
 
+fn Gauge.take_shot(edit self, now: MonotonicTime) -> Reading fails Fault {
+  scan = @receiver.shoot(@config.dead_zone_mm, @config.range_mm)
+  @interpret(scan.echoes, now)
+}
+
 fn Gauge.interpret(edit self, echoes: Echoes, now: MonotonicTime) -> Reading {
-  Choice { follower, rival, has_stray, is_too_close } =
-    surface.choose(echoes, @map, @track, now, @config)
-  if is_too_close { return @miss(now, :too_close) }
+  choice = surface.choose(echoes, @map, @track, @usual_db, now, @config)
+  if choice.is_too_close { return @miss(now, :too_close) }
 
   previous = @track.surface?.echo
-  match @track.update(now, follower, rival) {
+  match @track.update(now, choice.follower, choice.rival) {
     :followed(water) => {
       // If a stray has just been followed by mistake, the water is still where it was.
       @map.learn(echoes.all(), min(water.nearest_mm(), (previous else water).nearest_mm()))
-      @with_level(water, Context {
-        has_rival: rival is not none,
-        has_stray,
-        is_continued: @was_fresh,
-      })
+      @accept(water, choice, @was_fresh)
     }
-    :jumped(water) =>
-      @with_level(water, Context { has_rival: false, has_stray, is_continued: false })
+    :jumped(water) => @accept(water, Choice { ..choice, rival: none }, false)
     :unconfirmed => @without_level(now, :unconfirmed)
     :missed => @without_level(now, :no_echo)
   }
@@ -115,9 +111,19 @@ fn Gauge.miss(edit self, now: MonotonicTime, reason: Reason) -> Reading {
   @without_level(now, reason)
 }
 
-fn Gauge.with_level(self, water: Echo, context: Context) -> Reading {
-  confidence = grade.of(water, @map.strength_at(water.distance_mm), context)
-  :fresh(Fresh { level_mm: @level_of(water), grade: confidence })
+fn Gauge.accept(edit self, water: Echo, choice: Choice, is_continued: Bool) -> Reading {
+  is_faded = surface.is_stray(water, @usual_db, @config)
+  if not is_faded { @usual_db = water.strength_db }
+
+  context = Context {
+    fixed_db: @map.strength_at(water.distance_mm),
+    has_rival: choice.rival is not none,
+    has_echo_behind: choice.has_echo_behind,
+    is_faded,
+    is_continued,
+  }
+
+  :fresh(Fresh { level_mm: @level_of(water), grade: grade.of(water, context) })
 }
 
 fn Gauge.without_level(self, now: MonotonicTime, reason: Reason) -> Reading {

@@ -20,18 +20,20 @@ const hidden_mm = 150
 pub data Choice {
   follower: Echo? = none,
   rival: Echo? = none,
-  // Whether an echo behind them was passed over only for being faint.
-  has_stray: Bool = false,
+  // Whether an echo behind them was passed over, though it might be the water.
+  has_echo_behind: Bool = false,
   is_too_close: Bool = false,
 }
 
 // How an echo compares with the fixed echo at its distance.
 type Likeness = unmapped | louder | same | quieter
 
+// `usual_db` is the strength that the water is known to have had.
 pub fn choose(
   echoes: Echoes,
   map: FixedMap,
   track: Track,
+  usual_db: u8,
   now: MonotonicTime,
   config: Config,
 ) -> Choice {
@@ -48,9 +50,9 @@ pub fn choose(
 
   // Something loud that appears above the water doesn't make the water a stray, so long as the
   // water sounds as it did.
-  usual_db = min(loudest?.strength_db else 0, track.surface?.echo.strength_db else 0)
+  reference_db = min(loudest?.strength_db else 0, usual_db)
   follower = farthest_real(candidates.all(), config, found => {
-    track.allows(found, now) and not is_stray(found, usual_db, config)
+    track.allows(found, now) and not is_stray(found, reference_db, config)
   }) else over_obstacle(echoes.all(), map, track, now, config)
 
   best = farthest_real(candidates.all(), config, _ => true) else return Choice { follower }
@@ -58,8 +60,18 @@ pub fn choose(
   Choice {
     follower,
     rival: if is_rival { best } else { none },
-    has_stray: candidates.all().last() != best,
+    has_echo_behind: candidates.all().last() != best
+      or has_loud_echo_behind(best, echoes.all(), config),
   }
+}
+
+// Whether something that was taken for a fixed echo or another's bounce could be weak water.
+fn has_loud_echo_behind(water: Echo, echoes: [Echo], config: Config) -> Bool {
+  echoes.any(found => {
+    found.distance_mm > water.distance_mm
+      and not is_stray(found, water.strength_db, config)
+      and not is_bounce(found, [water], config.bounce_loss_db)
+  })
 }
 
 fn likeness(found: Echo, map: FixedMap) -> Likeness {
@@ -86,7 +98,7 @@ fn over_obstacle(
   })
 }
 
-fn is_stray(found: Echo, reference_db: u8, config: Config) -> Bool {
+pub fn is_stray(found: Echo, reference_db: u8, config: Config) -> Bool {
   Int(found.strength_db) + config.stray_loss_db < reference_db
 }
 

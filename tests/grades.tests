@@ -56,3 +56,16 @@ test "a beam that's loud enough to pass for the water is never good" {
   station.site.obstacles = [Obstacle { level_mm: 173_000, height: 3000.0 }]
   for _ in 0..10 { expect next_grade(edit station) != :good }
 }
+
+test "a rung is never good while the water behind it passes for a bounce" {
+  var station = Station.new(172_000)
+  station.site.add_ladder(176_000, 13, 500.0)
+  for _ in 0..10 { expect next_grade(edit station) != :good }
+}
+
+test "water that's well clear of a faint ladder is good" {
+  var station = Station.new(174_000)
+  station.site.add_ladder(178_000, 13, 50.0)
+  station.settle()
+  expect next_grade(edit station) == :good
+}

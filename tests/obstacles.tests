@@ -127,3 +127,17 @@ test "a surveyed beam doesn't drown out the water" {
   station.gauge = Gauge.new(config, [FixedEcho { distance_mm: 7000 }])
   station.settle()
 }
+
+test "a faint stray that outlasts the foam doesn't get the water learned" {
+  var station = Station.new(172_000)
+  station.site.strays = [Obstacle { level_mm: 171_000, height: 25.0 }]
+  station.settle()
+  station.site.water_height = 0.0
+  for _ in 0..50 {
+    expect station.shoot() is not :fresh(fresh) or fresh.grade != :good
+  }
+
+  station.site.water_height = 200.0
+  station.settle()
+  expect station.gauge.fixed_echoes() == []
+}
