@@ -18,6 +18,9 @@ const threshold_floor = 8
 // Anything shorter is an electrical spike.
 const min_echo_samples = 3
 
+// An echo that was cut from its neighbor has lost about this much of its length to it.
+const cut_samples = 4
+
 const decibel_table: List<u8> = List.filled_by(full_scale + 1, height => {
   u8((20.0 * F64(max(height, 1)).log10()).round().to_int_clamped(0, 255))
 })
@@ -48,7 +51,14 @@ pub data Scan {
 data Mark { index: Size, weight: Int = 0, moment: Int = 0 }
 
 // The echo that's being read. Its valley is its lowest sample since its peak.
-data Run { start: Mark, end: Mark, after_valley: Mark, peak: Size = 0, valley: Size = 0 }
+data Run {
+  start: Mark,
+  end: Mark,
+  after_valley: Mark,
+  peak: Size = 0,
+  valley: Size = 0,
+  is_cut: Bool = false,
+}
 
 pub type Scanner {
   shot: Shot,
@@ -81,7 +91,7 @@ pub simd fn Scanner.feed(edit self, samples: [u16]) {
 // Ends the profile.
 pub fn Scanner.finish(take self) -> Scan {
   var scanner = take self
-  if scanner.run is some(run) { scanner.record(run.start, run.end, run.peak) }
+  if scanner.run is some(run) { scanner.record(run) }
   scanner.scan.peak = max(scanner.scan.peak, scanner.threshold())
   scanner.scan
 }
@@ -114,7 +124,7 @@ inline fn Scanner.read_run(edit self, samples: [u16], from: Size, threshold: u16
   for at in from..samples.size {
     height = Int(samples[at])
     if height < threshold {
-      @record(run.start, run.end, run.peak)
+      @record(run)
       @run = none
       return at + 1
     }
@@ -127,8 +137,8 @@ inline fn Scanner.read_run(edit self, samples: [u16], from: Size, threshold: u16
     }
 
     if min(run.peak, height) - run.valley >= threshold {
-      @record(run.start, run.after_valley, run.peak)
-      (run.start, run.peak) = (run.after_valley, 0)
+      @record(Run { ..run, end: run.after_valley, is_cut: true })
+      (run.start, run.peak, run.is_cut) = (run.after_valley, 0, true)
     }
 
     if height > run.peak or height < run.valley {
@@ -140,7 +150,8 @@ inline fn Scanner.read_run(edit self, samples: [u16], from: Size, threshold: u16
   samples.size
 }
 
-fn Scanner.record(edit self, start: Mark, end: Mark, peak: Size) {
+fn Scanner.record(edit self, run: Run) {
+  Run { start, end, peak, is_cut, .. } = run
   length = end.index - start.index
   if length < min_echo_samples { return }
 
@@ -148,9 +159,10 @@ fn Scanner.record(edit self, start: Mark, end: Mark, peak: Size) {
   distance = sound.distance_mm(center_us - noise_samples * sample_us, @shot.speed)
   if distance > @shot.range_mm { return }
 
+  extra_samples = max(length - pulse_us / sample_us, 0) + if is_cut { cut_samples } else { 0 }
   found = Echo {
     distance_mm: u16(distance),
-    blur_mm: u16(sound.distance_mm(max(length * sample_us - pulse_us, 0), @shot.speed)),
+    blur_mm: u16(sound.distance_mm(extra_samples * sample_us, @shot.speed)),
     strength_db: decibels(peak) + u8(max_gain_db - @shot.gain_db),
     margin_db: decibels(peak) - decibels(@threshold()),
   }

@@ -59,6 +59,11 @@ test "a long echo is blurred by its extra length" {
   expect scan.echoes.all().map(found => found.blur_mm) == [50]
 }
 
+test "echoes that were cut apart are blurred, however short they are" {
+  scan = scan_in_pieces(profile_with([(1000, [300, 900, 300, 48, 300, 900, 300])]), 256)
+  expect scan.echoes.all().map(found => found.blur_mm) == [20, 20]
+}
+
 test "a profile says when its echoes don't all fit" {
   count = each(max_echoes, max_echoes + 1)
   long = Shot { ..shot, range_mm: 60_000 }
@@ -86,10 +91,12 @@ fn plain_echoes(profile: [u16]) -> List<Echo> {
       center_us = 32 * weights.sum(((at, weight)) => at * weight) / weights.sum(pair => pair.1)
       distance = (center_us * 5 + 16) / 32
       peak_db = plain_decibels(heights[start..end].max() else 0)
+      is_cut =
+        (start > 164 and heights[start - 1] >= threshold) or (heights.get(end) else 0) >= threshold
       if distance <= 3000 {
         echoes.push(Echo {
           distance_mm: u16(distance),
-          blur_mm: u16(5 * max(end - start - 16, 0)),
+          blur_mm: u16(5 * max(end - start - 16, 0) + 20 * Int(is_cut)),
           strength_db: peak_db,
           margin_db: peak_db - plain_decibels(threshold),
         })

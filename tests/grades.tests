@@ -69,3 +69,11 @@ test "water that's well clear of a faint ladder is good" {
   station.settle()
   expect next_grade(edit station) == :good
 }
+
+test "water that's cut from a rung's echo, with a bounce on its tail, isn't good" {
+  var station = Station.new(171_300)
+  station.site.add_ladder(177_815, 32, 185.0)
+  station.settle()
+  station.site.water_mm = 171_468
+  for _ in 0..40 { expect next_grade(edit station, 10m) != :good }
+}
