@@ -7,7 +7,7 @@ import ./transducer { Transducer }
 import ./driver/config as configs
 import ./driver/echo { Echo, Echoes }
 import ./driver/fixed_map { FixedMap }
-import ./driver/grade { Context }
+import ./driver/grade { Context, History }
 import ./driver/receiver { Receiver }
 import ./driver/sound
 import ./driver/surface { Choice }
@@ -47,11 +47,8 @@ pub type Gauge {
   receiver: Receiver,
   map: FixedMap,
   track: Track,
+  history: History,
   last_shot_at: MonotonicTime,
-  was_fresh: Bool = false,
-  // The water's recent strength. It doesn't follow a sudden collapse, which may mean that foam has
-  // left only a stray to follow.
-  usual_db: u8 = 0,
 }
 
 // `known` starts the map off, with an earlier gauge's `fixed_echoes()` or with surveyed obstacles.
@@ -65,6 +62,7 @@ pub fn Gauge.new(config: Config, known: [FixedEcho] = []) -> Gauge {
       ripple_mm: config.ripple_mm,
       confirmations: config.confirmations,
     }),
+    history: History.new(),
     last_shot_at: MonotonicTime.distant_past(),
   }
 }
@@ -75,21 +73,18 @@ pub fn Gauge.measure(edit self, now: MonotonicTime) -> Reading fails TimeWentBac
   if now < @last_shot_at { fail TimeWentBack {} }
   @last_shot_at = now
 
-  reading = @take_shot(now) catch fault { @miss(now, :fault(fault)) }
-  @was_fresh = reading is :fresh(_)
-  reading
+  scan = @receiver.shoot(@config.dead_zone_mm, @config.range_mm) catch fault {
+    return @miss(now, :fault(fault))
+  }
+
+  @interpret(scan.echoes, now)
 }
 
 // The fixed echoes that have been learned, nearest first. Each is within 16 mm of its distance.
 pub fn Gauge.fixed_echoes(self) -> List<FixedEcho> { @map.list() }
 
-fn Gauge.take_shot(edit self, now: MonotonicTime) -> Reading fails Fault {
-  scan = @receiver.shoot(@config.dead_zone_mm, @config.range_mm)
-  @interpret(scan.echoes, now)
-}
-
 fn Gauge.interpret(edit self, echoes: Echoes, now: MonotonicTime) -> Reading {
-  choice = surface.choose(echoes, @map, @track, @usual_db, now, @config)
+  choice = surface.choose(echoes, @map, @track, @history.usual_db, now, @config)
   if choice.is_too_close { return @miss(now, :too_close) }
 
   previous = @track.surface?.echo
@@ -97,9 +92,9 @@ fn Gauge.interpret(edit self, echoes: Echoes, now: MonotonicTime) -> Reading {
     :followed(water) => {
       // If a stray has just been followed by mistake, the water is still where it was.
       @map.learn(echoes.all(), min(water.nearest_mm(), (previous else water).nearest_mm()))
-      @accept(water, choice, @was_fresh)
+      @with_level(water, choice, is_jump: false)
     }
-    :jumped(water) => @accept(water, Choice { ..choice, rival: none }, false)
+    :jumped(water) => @with_level(water, choice, is_jump: true)
     :unconfirmed => @without_level(now, :unconfirmed)
     :missed => @without_level(now, :no_echo)
   }
@@ -111,22 +106,19 @@ fn Gauge.miss(edit self, now: MonotonicTime, reason: Reason) -> Reading {
   @without_level(now, reason)
 }
 
-fn Gauge.accept(edit self, water: Echo, choice: Choice, is_continued: Bool) -> Reading {
-  is_faded = surface.is_stray(water, @usual_db, @config)
-  if not is_faded { @usual_db = water.strength_db }
-
+fn Gauge.with_level(edit self, water: Echo, choice: Choice, is_jump: Bool) -> Reading {
   context = Context {
     fixed_db: @map.strength_at(water.distance_mm),
-    has_rival: choice.rival is not none,
+    is_jump,
+    has_rival: choice.rival is not none and not is_jump,
     has_echo_behind: choice.has_echo_behind,
-    is_faded,
-    is_continued,
   }
 
-  :fresh(Fresh { level_mm: @level_of(water), grade: grade.of(water, context) })
+  :fresh(Fresh { level_mm: @level_of(water), grade: @history.note_level(water, context, @config) })
 }
 
-fn Gauge.without_level(self, now: MonotonicTime, reason: Reason) -> Reading {
+fn Gauge.without_level(edit self, now: MonotonicTime, reason: Reason) -> Reading {
+  @history.note_gap()
   last = @track.surface else return :unknown(reason)
   :stale(Stale { level_mm: @level_of(last.echo), age: now - last.at, reason })
 }

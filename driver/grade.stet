@@ -1,21 +1,21 @@
 // Says how far a level can be trusted.
 
+import ./config { Config }
 import ./echo { Echo }
+import ./surface { is_stray }
 
 pub type Grade = poor | fair | good
 
-// What else is known about the shot that gave a level.
+// What else the shot that gave a level showed.
 pub data Context {
   // The strength of the fixed echo at the water's distance, if there is one.
   fixed_db: u8?,
+  // Whether the level has just been confirmed, and doesn't follow from the last one.
+  is_jump: Bool,
   // Whether a farther echo is waiting to be confirmed as the water.
   has_rival: Bool,
   // Whether a farther echo was passed over. If that's the water, this is a loud obstacle.
   has_echo_behind: Bool,
-  // Whether the echo is much fainter than the water used to be.
-  is_faded: Bool,
-  // Whether the shot before gave a level too, and this one follows from it.
-  is_continued: Bool,
 }
 
 const weak_margin_db = 6
@@ -27,13 +27,45 @@ const wide_blur_mm = 100
 // A fixed echo that's this much weaker than the water moves its echo only a little.
 const dominant_db = 9
 
-pub fn of(water: Echo, context: Context) -> Grade {
+// No obstacle seems to move this far, so an echo that has is the water's.
+const telling_move_mm = 150
+
+// What earlier shots have shown of the surface.
+pub type History {
+  // The water's recent strength. It doesn't follow a sudden collapse, which may mean that foam has
+  // left only a stray to follow.
+  pub readonly usual_db: u8 = 0,
+  is_after_gap: Bool = true,
+  // Where the surface last jumped to, and whether it has since moved away.
+  origin_mm: u16 = 0,
+  has_moved: Bool = false,
+}
+
+pub fn History.new() -> History { History {} }
+
+// Records a shot that gave no level.
+pub fn History.note_gap(edit self) { @is_after_gap = true }
+
+// Records a shot that gave a level, and returns its grade.
+pub fn History.note_level(edit self, water: Echo, context: Context, config: Config) -> Grade {
+  if context.is_jump { (@origin_mm, @has_moved) = (water.distance_mm, false) }
+  if (Int(water.distance_mm) - @origin_mm).abs() > telling_move_mm { @has_moved = true }
+
+  is_faded = is_stray(water, @usual_db, config)
+  if not is_faded { @usual_db = water.strength_db }
+
+  confidence = @grade(water, context, is_faded)
+  @is_after_gap = false
+  confidence
+}
+
+fn History.grade(self, water: Echo, context: Context, is_faded: Bool) -> Grade {
   is_masked = context.fixed_db is some(fixed_db) and water.strength_db < Int(fixed_db) + dominant_db
-  if is_masked or context.has_rival { return :poor }
+  if is_masked or context.has_rival or (context.has_echo_behind and not @has_moved) { return :poor }
   if water.margin_db < weak_margin_db or water.blur_mm > wide_blur_mm { return :poor }
 
   if context.fixed_db is not none or water.blur_mm > clean_blur_mm { return :fair }
-  if context.has_echo_behind or not context.is_continued { return :fair }
-  if context.is_faded or water.margin_db < clear_margin_db { return :fair }
+  if context.has_echo_behind or context.is_jump or @is_after_gap { return :fair }
+  if is_faded or water.margin_db < clear_margin_db { return :fair }
   :good
 }

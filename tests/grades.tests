@@ -51,16 +51,16 @@ test "an echo that has run into an unknown one is only fair" {
   expect next_grade(edit station) == :fair
 }
 
-test "a beam that's loud enough to pass for the water is never good" {
+test "a beam that's loud enough to pass for the water is poor" {
   var station = Station.new(171_000)
   station.site.obstacles = [Obstacle { level_mm: 173_000, height: 3000.0 }]
-  for _ in 0..10 { expect next_grade(edit station) != :good }
+  for _ in 0..10 { expect next_grade(edit station) is none | some(:poor) }
 }
 
-test "a rung is never good while the water behind it passes for a bounce" {
+test "a rung is poor while the water behind it passes for a bounce" {
   var station = Station.new(172_000)
   station.site.add_ladder(176_000, 13, 500.0)
-  for _ in 0..10 { expect next_grade(edit station) != :good }
+  for _ in 0..10 { expect next_grade(edit station) is none | some(:poor) }
 }
 
 test "water that's well clear of a faint ladder is good" {
@@ -76,4 +76,13 @@ test "water that's cut from a rung's echo, with a bounce on its tail, isn't good
   station.settle()
   station.site.water_mm = 171_468
   for _ in 0..40 { expect next_grade(edit station, 10m) != :good }
+}
+
+test "water with an echo behind it is poor until it has moved, as no obstacle can" {
+  var station = Station.new(172_000)
+  station.site.strays = [Obstacle { level_mm: 170_500, height: 25.0 }]
+  station.settle()
+  expect next_grade(edit station) == :poor
+  station.site.water_mm += 200
+  expect next_grade(edit station, 10m) == :fair
 }
