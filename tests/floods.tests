@@ -1,0 +1,82 @@
+// Generated floods, in which every reading is compared with the simulator's true level.
+
+import echogauge { FixedEcho }
+import random
+import ../simulator { Fault }
+import ./station { Station }
+
+// Rungs are from a tenth to one and a half times as loud as the water.
+fn random_station(edit rng: random.Rng) -> Station {
+  var station = Station.new(169_000 + rng.below(6000), rng.below(1000))
+  station.site.add_ladder(178_000 - rng.below(300), 32, 20.0 + 280.0 * rng.float())
+  station.site.bounce = 0.4 * rng.float()
+  station.site.air_celsius = 50.0 * rng.float() - 10.0
+  station.site.burst = 1 + rng.below(300)
+  station
+}
+
+fn fixed_near_water(station: Station) -> List<FixedEcho> {
+  distance = station.site.elevation_mm - station.site.water_mm
+  station.gauge.fixed_echoes().filter(fixed => (fixed.distance_mm - distance).abs() <= 50)
+}
+
+fn follow_flood(seed: u32) {
+  var rng = random.new(seed)
+  var station = random_station(edit rng)
+  for _ in 0..10 { _ = station.shoot() }
+
+  rise_mm = 8 + rng.below(8)
+  var last: (Int, MonotonicTime)? = none, fresh_count = 0, has_found_water = false
+  for shot in 0..150 {
+    is_foamy = shot % 50 >= 45
+    station.site.water_mm += rise_mm
+    station.site.water_height = if is_foamy { 0.0 } else { 200.0 }
+    station.site.air_celsius += 0.05
+    station.site.fault = if rng.below(20) == 0 { rng.choice(Fault.all) } else { none }
+
+    mapped = fixed_near_water(station)
+    reading = station.shoot(30s + rng.below(1_000_000) * 1us)
+    if not is_foamy { expect fixed_near_water(station) == mapped }
+
+    match reading {
+      :fresh(fresh) => {
+        expect station.site.fault is none
+        error_mm = (fresh.level_mm - station.site.water_mm).abs()
+        has_found_water = has_found_water or error_mm <= 70
+        if has_found_water {
+          expect not is_foamy and error_mm <= if fresh.grade == :good { 20 } else { 70 }
+        } else {
+          // The gauge may start with the water under a pile of bounces, and has to own up to it.
+          expect fresh.grade == :poor and shot < 20
+        }
+
+        last = (fresh.level_mm, station.now)
+        fresh_count += 1
+      }
+      :stale(stale) => if last is some((level_mm, at)) {
+        expect stale.level_mm == level_mm and stale.age == station.now - at
+      }
+      :unknown(_) => expect last is none
+    }
+  }
+
+  expect fresh_count >= 80
+}
+
+test "a rising flood is followed through ladders, foam and faults" (seed: u32) {
+  follow_flood(seed)
+}
+
+test "floods that once went wrong" { follow_flood(each(70, 1_480_444_618)) }
+
+test "waves within the ripple are followed, and never learned" (seed: u32) {
+  var rng = random.new(seed)
+  var station = Station.new(172_000, seed)
+  station.settle()
+  for _ in 0..100 {
+    station.site.water_mm = 172_000 + rng.between(-45, 45)
+    station.expect_water(1s)
+  }
+
+  expect station.gauge.fixed_echoes() == []
+}
