@@ -111,7 +111,7 @@ fn Gauge.with_level(edit self, water: Echo, choice: Choice, is_jump: Bool) -> Re
     fixed_db: @map.strength_at(water.distance_mm),
     is_jump,
     has_rival: choice.rival is not none and not is_jump,
-    has_echo_behind: choice.has_echo_behind,
+    behind: choice.behind,
   }
 
   :fresh(Fresh { level_mm: @level_of(water), grade: @history.note_level(water, context, @config) })

@@ -2,7 +2,7 @@
 
 import ./config { Config }
 import ./echo { Echo }
-import ./surface { is_stray }
+import ./surface { Behind, is_stray }
 
 pub type Grade = poor | fair | good
 
@@ -14,8 +14,7 @@ pub data Context {
   is_jump: Bool,
   // Whether a farther echo is waiting to be confirmed as the water.
   has_rival: Bool,
-  // Whether a farther echo was passed over. If that's the water, this is a loud obstacle.
-  has_echo_behind: Bool,
+  behind: Behind,
 }
 
 const weak_margin_db = 6
@@ -61,11 +60,12 @@ pub fn History.note_level(edit self, water: Echo, context: Context, config: Conf
 
 fn History.grade(self, water: Echo, context: Context, is_faded: Bool) -> Grade {
   is_masked = context.fixed_db is some(fixed_db) and water.strength_db < Int(fixed_db) + dominant_db
-  if is_masked or context.has_rival or (context.has_echo_behind and not @has_moved) { return :poor }
+  may_be_obstacle = context.behind != :nothing and not @has_moved
+  if is_masked or may_be_obstacle or context.has_rival { return :poor }
   if water.margin_db < weak_margin_db or water.blur_mm > wide_blur_mm { return :poor }
 
   if context.fixed_db is not none or water.blur_mm > clean_blur_mm { return :fair }
-  if context.has_echo_behind or context.is_jump or @is_after_gap { return :fair }
+  if context.behind == :suspect or context.is_jump or @is_after_gap { return :fair }
   if is_faded or water.margin_db < clear_margin_db { return :fair }
   :good
 }

@@ -16,12 +16,18 @@ const flicker_db = 3
 // How far the water can get while its echo is hidden in a louder, fixed one.
 const hidden_mm = 150
 
+// How far the water can get while it passes for a bounce.
+const close_behind_mm = 500
+
+// Whether an echo behind the chosen one might be the water. One that's `:distant` has been
+// explained as a fixed echo or a bounce, and is too far for tracked water to have slipped off to.
+pub type Behind = nothing | distant | suspect
+
 // `follower` is within reach of the last level, and `rival` would be a jump.
 pub data Choice {
   follower: Echo? = none,
   rival: Echo? = none,
-  // Whether an echo behind them was passed over, though it might be the water.
-  has_echo_behind: Bool = false,
+  behind: Behind = :nothing,
   is_too_close: Bool = false,
 }
 
@@ -57,21 +63,24 @@ pub fn choose(
 
   best = farthest_real(candidates.all(), config, _ => true) else return Choice { follower }
   is_rival = follower is not some(own) or best.distance_mm > own.distance_mm
-  Choice {
-    follower,
-    rival: if is_rival { best } else { none },
-    has_echo_behind: candidates.all().last() != best
-      or has_loud_echo_behind(best, echoes.all(), config),
+  behind = if candidates.all().last() == best {
+    look_behind(best, echoes.all(), config)
+  } else {
+    :suspect
   }
+
+  Choice { follower, rival: if is_rival { best } else { none }, behind }
 }
 
-// Whether something that was taken for a fixed echo or another's bounce could be weak water.
-fn has_loud_echo_behind(water: Echo, echoes: [Echo], config: Config) -> Bool {
-  echoes.any(found => {
+// Looks for something that was taken for a fixed echo or another's bounce, but could be weak water.
+fn look_behind(water: Echo, echoes: [Echo], config: Config) -> Behind {
+  other = echoes.first_where(found => {
     found.distance_mm > water.distance_mm
       and not is_stray(found, water.strength_db, config)
       and not is_bounce(found, [water], config.bounce_loss_db)
-  })
+  }) else return :nothing
+
+  if other.distance_mm - water.distance_mm > close_behind_mm { :distant } else { :suspect }
 }
 
 fn likeness(found: Echo, map: FixedMap) -> Likeness {

@@ -70,14 +70,6 @@ test "water that's well clear of a faint ladder is good" {
   expect next_grade(edit station) == :good
 }
 
-test "water that's cut from a rung's echo, with a bounce on its tail, isn't good" {
-  var station = Station.new(171_300)
-  station.site.add_ladder(177_815, 32, 185.0)
-  station.settle()
-  station.site.water_mm = 171_468
-  for _ in 0..40 { expect next_grade(edit station, 10m) != :good }
-}
-
 test "water with an echo behind it is poor until it has moved, as no obstacle can" {
   var station = Station.new(172_000)
   station.site.strays = [Obstacle { level_mm: 170_500, height: 25.0 }]
@@ -85,4 +77,13 @@ test "water with an echo behind it is poor until it has moved, as no obstacle ca
   expect next_grade(edit station) == :poor
   station.site.water_mm += 200
   expect next_grade(edit station, 10m) == :fair
+}
+
+test "a beam's bounce only lowers the grade of moving water when it's close behind" {
+  (beam_mm, expected) = each((175_000, Grade.good), (175_950, :fair))
+  var station = Station.new(172_000)
+  station.site.obstacles = [Obstacle { level_mm: beam_mm, height: 350.0 }]
+  station.settle()
+  station.site.water_mm += 200
+  expect next_grade(edit station, 10m) == expected
 }
