@@ -18,6 +18,12 @@ const thousandths: List<u16> = List.filled_by(25, db => {
 // Whether later trips of a shot's other echoes could account for all of `found`. Several can land
 // together and add up, as the bounces of evenly spaced rungs do.
 pub fn is_bounce(found: Echo, echoes: [Echo], loss_db: Loss) -> Bool {
+  // Most bounces are the second trip of one echo, and this finds that one without trying them all.
+  middle = echoes.partition_point(parent => parent.distance_mm < found.distance_mm / 2)
+  for parent in echoes[max(middle - 1, 0)..min(middle + 1, echoes.size)] {
+    if share(found, parent, loss_db) >= 1000 { return true }
+  }
+
   var total = 0
   for parent in echoes {
     total += share(found, parent, loss_db)

@@ -26,3 +26,15 @@ test "a second trip and a third add up" {
   expect is_bounce(Echo { distance_mm: 9000, strength_db: 74 }, parents, 6)
   expect not is_bounce(Echo { distance_mm: 9000, strength_db: 75 }, parents, 6)
 }
+
+type Meters = Int where 0 <= it <= 12
+
+test "the shortcut changes no answer" (samples: List<(Meters, u8)>, loss_db: Loss) {
+  echoes = samples.sorted()
+    .map(((meters, strength_db)) => { Echo { distance_mm: u16(1000 * meters), strength_db } })
+
+  for found in echoes {
+    total = echoes.sum(parent => Int(share(found, parent, loss_db)))
+    expect is_bounce(found, echoes, loss_db) == (total >= 1000)
+  }
+}
