@@ -50,9 +50,14 @@ pub type Gauge {
   history: History,
   last_shot_at: MonotonicTime,
 }
+  claim @track.limits.max_rate == @config.max_rate_mm_per_hour
+  claim @track.limits.ripple_mm == @config.ripple_mm
+  claim @track.limits.confirmations == @config.confirmations
 
 // `known` starts the map off, with an earlier gauge's `fixed_echoes()` or with surveyed obstacles.
 pub fn Gauge.new(config: Config, known: [FixedEcho] = []) -> Gauge {
+  claim result.config == config and result.last_level() is none and result.sightings() == 0
+
   Gauge {
     config,
     receiver: Receiver.new(),
@@ -70,6 +75,31 @@ pub fn Gauge.new(config: Config, known: [FixedEcho] = []) -> Gauge {
 // Takes one shot, and repeats it with less gain if it clips. Pass the time of the call, as in
 // `gauge.measure(Clock.monotonic())`.
 pub fn Gauge.measure(edit self, now: MonotonicTime) -> Reading fails TimeWentBack uses Transducer {
+  claim fails == (now < old @last_shot_at)
+  claim if fails { identical(self, old self) }
+  claim @config == old @config
+
+  // A fresh level becomes the last one. Any other reading repeats the last one, with its exact age.
+  claim if succeeds {
+    match result {
+      :fresh(fresh) => @last_level() == (fresh.level_mm, now)
+      :stale(stale) => @last_level() == (old self).last_level()
+        and @last_level() is some((level_mm, at))
+        and stale.level_mm == level_mm
+        and stale.age == now - at
+      :unknown(_) => @last_level() is none and (old self).last_level() is none
+    }
+  }
+
+  // A first level, or one that has moved too fast, was seen by the shots just before this one.
+  claim if succeeds
+      and result is :fresh(fresh)
+      and not (old self).could_reach(fresh.level_mm, now) {
+    (old self).sightings() == @config.confirmations - 1 and @sightings() == 0
+  }
+
+  claim @sightings() <= (old self).sightings() + 1
+
   if now < @last_shot_at { fail TimeWentBack {} }
   @last_shot_at = now
 
@@ -124,3 +154,23 @@ fn Gauge.without_level(edit self, now: MonotonicTime, reason: Reason) -> Reading
 }
 
 fn Gauge.level_of(self, water: Echo) -> Int { Int(@config.elevation_mm) - water.distance_mm }
+
+// The claims are written in terms of these, which are never compiled.
+
+// The last fresh level, and the time of its shot.
+spec fn Gauge.last_level(self) -> (Int, MonotonicTime)? {
+  last = try @track.surface
+  (Int(@config.elevation_mm) - last.echo.distance_mm, last.at)
+}
+
+spec fn Gauge.could_reach(self, level_mm: Int, now: MonotonicTime) -> Bool {
+  @last_level() is some((last_mm, at))
+    and track.is_plausible(
+      level_mm - last_mm,
+      now - at,
+      @config.max_rate_mm_per_hour,
+      @config.ripple_mm,
+    )
+}
+
+spec fn Gauge.sightings(self) -> Int { @track.sightings() }

@@ -61,10 +61,18 @@ pub type Track {
   pub readonly surface: Gate? = none,
   rival: Rival? = none,
 }
+  claim if @surface is some(gate) { gate.is_tight(@limits) }
+  claim if @rival is some(seen) {
+    seen.gate.is_tight(@limits) and 1 <= seen.sightings < @limits.confirmations
+  }
 
 pub type Outcome = followed(Echo) | jumped(Echo) | unconfirmed | missed
 
-pub fn Track.new(limits: Limits) -> Track { Track { limits } }
+pub fn Track.new(limits: Limits) -> Track {
+  claim result.limits == limits and result.surface is none and result.sightings() == 0
+
+  Track { limits }
+}
 
 // Whether the surface could have moved to this echo without a jump.
 pub fn Track.allows(self, echo: Echo, now: MonotonicTime) -> Bool {
@@ -74,6 +82,33 @@ pub fn Track.allows(self, echo: Echo, now: MonotonicTime) -> Bool {
 // Takes in one shot. `follower` continues the surface, and `rival` would replace it.
 pub fn Track.update(edit self, now: MonotonicTime, follower: Echo?, rival: Echo?) -> Outcome {
   require if follower is some(echo) { @allows(echo, now) }
+
+  claim @limits == old @limits
+  claim match result {
+    :followed(echo) => follower == echo
+      and @is_at(echo, now)
+      and (old @surface) is some(last)
+      and last.is_within_rate(echo, now, @limits)
+    :jumped(echo) =>
+      rival == echo and @is_at(echo, now) and (old self).sightings() == @limits.confirmations - 1
+    :unconfirmed | :missed => follower is none and identical(@surface, old @surface)
+  }
+
+  // Each shot adds at most one sighting, and only of an echo that water could have moved to.
+  claim @sightings() <= if rival is none { 0 } else { (old self).sightings() + 1 }
+  claim if result is :jumped(_) { @sightings() == 0 }
+  claim if rival is some(echo) and (result is :jumped(_) or @sightings() > 1) {
+    (old @rival) is some(seen) and seen.gate.is_within_rate(echo, now, @limits)
+  }
+
+  // Following never makes room, so every earlier level since the last jump still limits the next.
+  claim if result is :followed(_) {
+    every echo: Echo {
+      every later: MonotonicTime {
+        if @allows(echo, later) { (old self).allows(echo, later) }
+      }
+    }
+  }
 
   @rival = rival.map(echo => @sighted(echo, now))
   if @rival is some(seen) and seen.sightings >= @limits.confirmations {
@@ -96,4 +131,40 @@ fn Track.sighted(self, echo: Echo, now: MonotonicTime) -> Rival {
   } else {
     Rival { gate: Gate.around(echo, now, @limits), sightings: 1 }
   }
+}
+
+// The claims are written in terms of these, which are never compiled.
+
+// The number of shots in a row, up to the last one, that have seen the same unconfirmed jump.
+pub spec fn Track.sightings(self) -> Int {
+  if @rival is some(seen) { seen.sightings } else { 0 }
+}
+
+pub spec fn Track.is_at(self, echo: Echo, now: MonotonicTime) -> Bool {
+  @surface is some(gate) and gate.echo == echo and gate.at == now
+}
+
+spec fn Gate.is_within_rate(self, echo: Echo, now: MonotonicTime, limits: Limits) -> Bool {
+  is_plausible(
+    Int(echo.distance_mm) - @echo.distance_mm,
+    now - @at,
+    limits.max_rate,
+    limits.ripple_mm,
+  )
+}
+
+// Whether a move is no more than one ripple, plus what the rate allows in that time.
+pub spec fn is_plausible(
+  move_mm: Int,
+  elapsed: Duration,
+  mm_per_hour: Int,
+  ripple_mm: Int,
+) -> Bool {
+  (max(move_mm, -move_mm) - ripple_mm) * 1h.micros() <= mm_per_hour * elapsed.micros()
+}
+
+spec fn Gate.is_tight(self, limits: Limits) -> Bool {
+  center = Int(@echo.distance_mm) * ticks_per_mm
+  ripple = Int(limits.ripple_mm) * ticks_per_mm
+  center - ripple <= @nearest <= center <= @farthest <= center + ripple
 }
