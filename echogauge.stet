@@ -91,6 +91,13 @@ pub fn Gauge.measure(edit self, now: MonotonicTime) -> Reading fails TimeWentBac
     }
   }
 
+  // The map only changes on a shot that gives a level, and then only well above that level.
+  claim if succeeds and result is :fresh(fresh) {
+    @map.is_same_from(old @map, Int(@config.elevation_mm) - fresh.level_mm)
+  } else {
+    identical(@map, old @map)
+  }
+
   // A first level, or one that has moved too fast, was seen by the shots just before this one.
   claim if succeeds
       and result is :fresh(fresh)
@@ -114,6 +121,13 @@ pub fn Gauge.measure(edit self, now: MonotonicTime) -> Reading fails TimeWentBac
 pub fn Gauge.fixed_echoes(self) -> List<FixedEcho> { @map.list() }
 
 fn Gauge.interpret(edit self, echoes: Echoes, now: MonotonicTime) -> Reading {
+  // A fresh level is that of an echo in this shot, which isn't a fixed one or a bounce.
+  claim if result is :fresh(fresh) {
+    @track.surface is some(gate)
+      and fresh.level_mm == Int(@config.elevation_mm) - gate.echo.distance_mm
+      and surface.qualifies(gate.echo, echoes.all(), old @map, @config)
+  }
+
   choice = surface.choose(echoes, @map, @track, @history.usual_db, now, @config)
   if choice.is_too_close { return @miss(now, :too_close) }
 

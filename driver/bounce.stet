@@ -18,6 +18,10 @@ const thousandths: List<u16> = List.filled_by(25, db => {
 // Whether later trips of a shot's other echoes could account for all of `found`. Several can land
 // together and add up, as the bounces of evenly spaced rungs do.
 pub fn is_bounce(found: Echo, echoes: [Echo], loss_db: Loss) -> Bool {
+  claim every parent in echoes {
+    if is_double(found, parent, loss_db) { result }
+  }
+
   // Most bounces are the second trip of one echo, and this finds that one without trying them all.
   middle = echoes.partition_point(parent => parent.distance_mm < found.distance_mm / 2)
   for parent in echoes[max(middle - 1, 0)..min(middle + 1, echoes.size)] {
@@ -35,6 +39,8 @@ pub fn is_bounce(found: Echo, echoes: [Echo], loss_db: Loss) -> Bool {
 
 // The most of `found` that a later trip of `parent` could be, in thousandths.
 fn share(found: Echo, parent: Echo, loss_db: Loss) -> u16 {
+  claim if is_double(found, parent, loss_db) { result == 1000 }
+
   (distance, parent_distance) = (Int(found.distance_mm), Int(parent.distance_mm))
   if parent_distance == 0 or 2 * distance < 3 * parent_distance { return 0 }
 
@@ -44,4 +50,12 @@ fn share(found: Echo, parent: Echo, loss_db: Loss) -> u16 {
 
   shortfall_db = max(found.strength_db + (trips - 1) * loss_db - parent.strength_db, 0)
   if shortfall_db < thousandths.size { thousandths[shortfall_db] } else { 0 }
+}
+
+// The plainest kind of bounce. Anything within 100 mm of the gauge is left out, as 40 mm from twice
+// its distance could be nearer to another multiple.
+pub spec fn is_double(found: Echo, parent: Echo, loss_db: Loss) -> Bool {
+  parent.distance_mm >= 100
+    and -40 <= Int(found.distance_mm) - 2 * Int(parent.distance_mm) <= 40
+    and Int(found.strength_db) + loss_db <= parent.strength_db
 }

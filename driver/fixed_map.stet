@@ -46,6 +46,11 @@ fn drift_mm(distance: Distance) -> Size { cell_mm / 2 + distance / 1000 }
 
 // The strength of the loudest fixed echo that could be heard at this distance.
 pub fn FixedMap.strength_at(self, distance: Distance) -> u8? {
+  // A known echo at this very distance is never overlooked.
+  claim if @points[distance / cell_mm] >= known_points {
+    result is some(strength_db) and strength_db >= @strength_db[distance / cell_mm]
+  }
+
   first = max(distance - drift_mm(distance), 0) / cell_mm
   last = min(distance + drift_mm(distance), max_distance_mm) / cell_mm
   var loudest: u8? = none
@@ -58,6 +63,8 @@ pub fn FixedMap.strength_at(self, distance: Distance) -> u8? {
 
 // Takes in a shot in which the water was no nearer than `water_mm`.
 pub simd fn FixedMap.learn(edit self, echoes: [Echo], water_mm: Distance) {
+  claim @is_same_from(old self, water_mm)
+
   exposed_cells = max(water_mm - drift_mm(water_mm) - guard_mm, 0) / cell_mm
   for edit points in @points[..exposed_cells] { points = points.saturating_sub(1) }
 
@@ -87,4 +94,13 @@ pub fn FixedMap.list(self) -> List<FixedEcho> {
   }
 
   known
+}
+
+// Whether two maps agree on everything from 80 mm in front of `distance` to the end of the range.
+pub spec fn FixedMap.is_same_from(self, other: FixedMap, distance: Int) -> Bool {
+  every cell in 0..cell_count {
+    if (cell + 1) * cell_mm > distance - 80 {
+      @points[cell] == other.points[cell] and @strength_db[cell] == other.strength_db[cell]
+    }
+  }
 }

@@ -43,6 +43,12 @@ pub fn choose(
   now: MonotonicTime,
   config: Config,
 ) -> Choice {
+  claim if result.follower is some(own) {
+    qualifies(own, echoes.all(), map, config) and track.allows(own, now)
+  }
+
+  claim if result.rival is some(other) { qualifies(other, echoes.all(), map, config) }
+
   // Water that reaches an obstacle adds to its echo, or replaces it with a louder one.
   candidates = echoes.filter(found => {
     likeness(found, map) is :unmapped | :louder
@@ -113,6 +119,8 @@ pub fn is_stray(found: Echo, reference_db: u8, config: Config) -> Bool {
 
 // Of the eligible echoes, returns the farthest that isn't a stray beside the loudest.
 fn farthest_real(echoes: [Echo], config: Config, is_eligible: fn(Echo) -> Bool) -> Echo? {
+  claim if result is some(found) { echoes.has(found) and is_eligible(found) }
+
   var loudest_db: u8 = 0, farthest: Echo? = none
   for found in echoes {
     if is_eligible(found) and not is_stray(found, loudest_db, config) {
@@ -122,4 +130,13 @@ fn farthest_real(echoes: [Echo], config: Config, is_eligible: fn(Echo) -> Bool) 
   }
 
   farthest
+}
+
+// An echo can't be the water if it sounds like the fixed echo at its distance, or if it's where
+// another's second trip would be and is as faint as that would be.
+pub spec fn qualifies(found: Echo, echoes: [Echo], map: FixedMap, config: Config) -> Bool {
+  echoes.has(found)
+    and not (map.strength_at(found.distance_mm) is some(fixed_db)
+      and -3 <= Int(found.strength_db) - fixed_db <= 3)
+    and every parent in echoes { not bounce.is_double(found, parent, config.bounce_loss_db) }
 }
