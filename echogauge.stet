@@ -121,6 +121,10 @@ pub fn Gauge.measure(edit self, now: MonotonicTime) -> Reading fails TimeWentBac
 pub fn Gauge.fixed_echoes(self) -> List<FixedEcho> { @map.list() }
 
 fn Gauge.interpret(edit self, echoes: Echoes, now: MonotonicTime) -> Reading {
+  claim never panics
+  claim never allocates
+  claim terminates
+
   // A fresh level is that of an echo in this shot, which isn't a fixed one or a bounce.
   claim if result is :fresh(fresh) {
     @track.surface is some(gate)

@@ -74,6 +74,7 @@ pub fn Scanner.new(shot: Shot) -> Scanner { Scanner { shot } }
 // Reads the profile's next samples. It makes no difference where the profile is cut.
 pub simd fn Scanner.feed(edit self, samples: [u16]) {
   require @position + samples.size <= @shot.sample_count()
+  claim never allocates
 
   noise_end = (noise_samples - @position).clamp(0, samples.size)
   for sample in samples[..noise_end] { @noise_total += sample }
@@ -90,6 +91,8 @@ pub simd fn Scanner.feed(edit self, samples: [u16]) {
 
 // Ends the profile.
 pub fn Scanner.finish(take self) -> Scan {
+  claim never allocates
+
   var scanner = take self
   if scanner.run is some(run) { scanner.record(run) }
   scanner.scan.peak = max(scanner.scan.peak, scanner.threshold())
