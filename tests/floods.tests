@@ -1,6 +1,6 @@
 // Generated floods, in which every reading is compared with the simulator's true level.
 
-import echogauge { FixedEcho }
+import echogauge { Config, FixedEcho }
 import random
 import ../simulator { Fault }
 import ./station { Station }
@@ -79,4 +79,16 @@ test "waves within the ripple are followed, and never learned" (seed: u32) {
   }
 
   expect station.gauge.fixed_echoes() == []
+}
+
+test "a whole season's rise, from 145 m to 175 m, is followed at the longest range" {
+  set_time_limit(120s)
+  var station = Station.new(145_000, setup: Config { elevation_mm: 204_000, range_mm: 60_000 })
+  station.site.add_ladder(202_150, 195, 40.0)
+  station.settle()
+  while station.site.water_mm < 175_000 {
+    station.site.water_mm += 71
+    expect station.shoot(5m) is :fresh(fresh)
+      and (fresh.level_mm - station.site.water_mm).abs() <= 20
+  }
 }
