@@ -107,6 +107,13 @@ pub fn Gauge.measure(edit self, now: MonotonicTime) -> Reading fails TimeWentBac
 
   claim @sightings() <= (old self).sightings() + 1
 
+  // A shot that saw no jump, for whatever reason, starts the count again.
+  claim if succeeds and result is :stale(stale) and stale.reason != :unconfirmed {
+    @sightings() == 0
+  }
+
+  claim if succeeds and result is :unknown(reason) and reason != :unconfirmed { @sightings() == 0 }
+
   if now < @last_shot_at { fail TimeWentBack {} }
   @last_shot_at = now
 
