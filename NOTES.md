@@ -1,12 +1,23 @@
 # Notes
 
 ## Open questions
-- The brief names no device. It corrects for air temperature, so this takes the gauge to be ultrasonic, and makes up a plausible one. Does a real gauge have to fit it?
+- The brief names no device. It corrects for air temperature, so this takes the gauge to be ultrasonic, and makes up a plausible one (transducer.stet). Does a real gauge have to fit it? The default losses and the grades' thresholds have only met the simulator.
+- Should water that keeps moving faster than the configured rate get a level? For now a jump's confirming shots have to agree with each other within the rate and one ripple. So a surge that outruns those stays stale until it slows.
+- Should the gauge give any level before it has a map? For now it does, and so on a first start in foam it can report the lowest rung until the water is heard.
 
 ## Rules that must always hold
 1. The water's own echo is never learned as a fixed obstacle while it's being tracked.
 2. The level never moves faster than the configured rate, unless several shots in a row confirm it.
 3. When no echo qualifies, I get the last level, marked stale, with its exact age. An old level never passes for a new one.
-4. A ladder or a wall that the gauge has learned, or a double bounce, is never given to me as the water.
-5. The level is right to a few millimeters in clear water, on a hot day or a cold one.
+4. A ladder or a wall that sounds as the gauge learned it, or a double bounce, is never given to me as the water.
+5. The level is right to a few millimeters in open water, on a hot day or a cold one.
 6. A faulty gauge gives me a stale reading, and never a crash or a level from half a profile.
+
+## Other rules
+- A shot whose time is earlier than the last one's fails with `TimeWentBack`, and changes nothing. The same time is allowed.
+- The reach of the last level grows while it's stale, so after a long gap a distant echo needs no confirmation.
+- While a farther echo waits to be confirmed, the old surface is still reported if it's heard, and graded `poor`.
+- A clipped shot is fired again at once, 12 dB lower, so one call may fire five times. If it clips at the lowest gain, the reading is stale.
+- A temperature outside -60 to 85 °C, a transfer that takes over a second, and more than 500 echoes are faults. No earlier temperature is used in place of a missing one.
+- An obstacle is learned after three shots in a row, and forgotten after up to 250 shots in which it's above the water and silent. One that's under the water is remembered.
+- An echo that's over 3 dB louder than the obstacle at its distance may be the water. One that's over 3 dB quieter only may within 150 mm of the last level, when nothing else is in reach. Rain over foam can then pass a rung off as the water, graded `poor`.
