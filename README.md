@@ -59,7 +59,7 @@ The water is taken to be the farthest echo that isn't a known obstacle, a bounce
 - The map changes only on a shot that gives a level, and never within 80 mm above that level or anywhere below it. So the echo that's being tracked is never learned.
 - A first level, or one that has moved by more than the rate and one ripple allow, needs the configured number of shots in a row, each with an echo within reach of the one before. Following the water never makes room for a faster move later.
 - A stale reading has the last fresh level and the exact time since its shot. A reading is `unknown` only until the first level.
-- A fresh level is that of an echo in the same shot. That echo isn't within 3 dB of the strength that the map gives for its distance, and isn't the double bounce of another, which means within 40 mm of twice its distance and at least `bounce_loss_db` weaker.
+- A fresh level is that of an echo in the same shot. That echo isn't within 3 dB of the strength that the map gives for its distance, and isn't the double bounce of another, which means within 40 mm of twice its distance and at least `bounce_loss_db` weaker. That leaves out bounces of anything within 100 mm of the gauge.
 - Once a profile's echoes have been found, judging them can't panic or loop forever. Neither finding nor judging them allocates.
 
 ## What's only tested
