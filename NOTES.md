@@ -17,6 +17,7 @@
 - A shot whose time is earlier than the last one's fails with `TimeWentBack`, and changes nothing. The same time is allowed.
 - The reach of the last level grows while it's stale, so after a long gap a distant echo needs no confirmation.
 - While a farther echo waits to be confirmed, the old surface is still reported if it's heard, and graded `poor`.
+- A level is `poor` while an echo that could be the water lies within 200 mm behind it. One that has slipped onto an unlearned echo, which the level before had in front of it, is `poor` until it has moved 150 mm.
 - A clipped shot is fired again at once, 12 dB lower, so one call may fire five times. If it clips at the lowest gain, the reading is stale.
 - A temperature outside -60 to 85 °C, a transfer that takes over a second, and more than 500 echoes are faults. No earlier temperature is used in place of a missing one.
 - An obstacle is learned after three shots in a row, and forgotten after up to 250 shots in which it's above the water and silent. One that's under the water is remembered.

@@ -147,9 +147,9 @@ fn Gauge.interpret(edit self, echoes: Echoes, now: MonotonicTime) -> Reading {
     :followed(water) => {
       // If a stray has just been followed by mistake, the water is still where it was.
       @map.learn(echoes.all(), min(water.nearest_mm(), (previous else water).nearest_mm()))
-      @with_level(water, choice, is_jump: false)
+      @with_level(water, echoes, choice, is_jump: false)
     }
-    :jumped(water) => @with_level(water, choice, is_jump: true)
+    :jumped(water) => @with_level(water, echoes, choice, is_jump: true)
     :unconfirmed => @without_level(now, :unconfirmed)
     :missed => @without_level(now, :no_echo)
   }
@@ -161,7 +161,13 @@ fn Gauge.miss(edit self, now: MonotonicTime, reason: Reason) -> Reading {
   @without_level(now, reason)
 }
 
-fn Gauge.with_level(edit self, water: Echo, choice: Choice, is_jump: Bool) -> Reading {
+fn Gauge.with_level(
+  edit self,
+  water: Echo,
+  echoes: Echoes,
+  choice: Choice,
+  is_jump: Bool,
+) -> Reading {
   context = Context {
     fixed_db: @map.strength_at(water.distance_mm),
     is_jump,
@@ -169,7 +175,8 @@ fn Gauge.with_level(edit self, water: Echo, choice: Choice, is_jump: Bool) -> Re
     behind: choice.behind,
   }
 
-  :fresh(Fresh { level_mm: @level_of(water), grade: @history.note_level(water, context, @config) })
+  confidence = @history.note_level(water, echoes, context, @config)
+  :fresh(Fresh { level_mm: @level_of(water), grade: confidence })
 }
 
 fn Gauge.without_level(edit self, now: MonotonicTime, reason: Reason) -> Reading {

@@ -1,7 +1,7 @@
 // Says how far a level can be trusted.
 
 import ./config { Config }
-import ./echo { Echo }
+import ./echo { Echo, Echoes }
 import ./surface { Behind, is_stray }
 
 pub type Grade = poor | fair | good
@@ -26,6 +26,9 @@ const wide_blur_mm = 100
 // A fixed echo that's this much weaker than the water moves its echo only a little.
 const dominant_db = 9
 
+// How far the echo of something fixed may be from where the shot before heard it.
+const same_place_mm = 25
+
 // No obstacle seems to move this far, so an echo that has is the water's.
 const telling_move_mm = 150
 
@@ -35,9 +38,15 @@ pub type History {
   // left only a stray to follow.
   pub readonly usual_db: u8 = 0,
   is_after_gap: Bool = true,
-  // Where the surface last jumped to, and whether it has since moved away.
+  // The last shot that gave a level, and that level's distance.
+  last_echoes: Echoes = Echoes.new(),
+  last_mm: u16 = 0,
+  // Where the surface last jumped or slipped to, and whether it has since moved away.
   origin_mm: u16 = 0,
   has_moved: Bool = false,
+  // Whether it got there by taking over an echo that had been heard in front of it. That's what
+  // happens when the water goes silent just under a rung that hasn't been learned.
+  has_slipped: Bool = false,
 }
 
 pub fn History.new() -> History { History {} }
@@ -46,22 +55,41 @@ pub fn History.new() -> History { History {} }
 pub fn History.note_gap(edit self) { @is_after_gap = true }
 
 // Records a shot that gave a level, and returns its grade.
-pub fn History.note_level(edit self, water: Echo, context: Context, config: Config) -> Grade {
-  if context.is_jump { (@origin_mm, @has_moved) = (water.distance_mm, false) }
+pub fn History.note_level(
+  edit self,
+  water: Echo,
+  echoes: Echoes,
+  context: Context,
+  config: Config,
+) -> Grade {
+  is_slip = context.fixed_db is none and @was_heard_in_front(water)
+  if context.is_jump or is_slip {
+    (@origin_mm, @has_moved, @has_slipped) = (water.distance_mm, false, is_slip)
+  }
+
   if (Int(water.distance_mm) - @origin_mm).abs() > telling_move_mm { @has_moved = true }
 
   is_faded = is_stray(water, @usual_db, config)
   if not is_faded { @usual_db = water.strength_db }
 
   confidence = @grade(water, context, is_faded)
-  @is_after_gap = false
+  (@is_after_gap, @last_echoes, @last_mm) = (false, echoes, water.distance_mm)
   confidence
+}
+
+fn History.was_heard_in_front(self, water: Echo) -> Bool {
+  @last_echoes.all().any(other => {
+    (Int(water.distance_mm) - other.distance_mm).abs() <= same_place_mm
+      and other.distance_mm < @last_mm
+      and water.strength_db < Int(other.strength_db) + dominant_db
+  })
 }
 
 fn History.grade(self, water: Echo, context: Context, is_faded: Bool) -> Grade {
   is_masked = context.fixed_db is some(fixed_db) and water.strength_db < Int(fixed_db) + dominant_db
-  may_be_obstacle = context.behind != :nothing and not @has_moved
-  if is_masked or may_be_obstacle or context.has_rival { return :poor }
+  may_be_obstacle = (context.behind != :nothing or @has_slipped) and not @has_moved
+  is_challenged = context.has_rival or context.behind == :adjacent
+  if is_masked or may_be_obstacle or is_challenged { return :poor }
   if water.margin_db < weak_margin_db or water.blur_mm > wide_blur_mm { return :poor }
 
   if context.fixed_db is not none or water.blur_mm > clean_blur_mm { return :fair }

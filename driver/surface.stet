@@ -16,12 +16,16 @@ const flicker_db = 3
 // How far the water can get while its echo is hidden in a louder, fixed one.
 const hidden_mm = 150
 
+// How far falling water can get from a rung that it has uncovered, before it's heard by itself.
+const adjacent_mm = 200
+
 // How far the water can get while it passes for a bounce.
 const close_behind_mm = 500
 
 // Whether an echo behind the chosen one might be the water. One that's `:distant` has been
 // explained as a fixed echo or a bounce, and is too far for tracked water to have slipped off to.
-pub type Behind = nothing | distant | suspect
+// One that's `:adjacent` is where the water would be if it had just uncovered a rung.
+pub type Behind = nothing | distant | suspect | adjacent
 
 // `follower` is within reach of the last level, and `rival` would be a jump.
 pub data Choice {
@@ -69,11 +73,8 @@ pub fn choose(
 
   best = farthest_real(candidates.all(), config, _ => true) else return Choice { follower }
   is_rival = follower is not some(own) or best.distance_mm > own.distance_mm
-  behind = if candidates.all().last() == best {
-    look_behind(best, echoes.all(), config)
-  } else {
-    :suspect
-  }
+  var behind = look_behind(best, echoes.all(), config)
+  if behind != :adjacent and candidates.all().last() != best { behind = :suspect }
 
   Choice { follower, rival: if is_rival { best } else { none }, behind }
 }
@@ -86,7 +87,9 @@ fn look_behind(water: Echo, echoes: [Echo], config: Config) -> Behind {
       and not is_bounce(found, [water], config.bounce_loss_db)
   }) else return :nothing
 
-  if other.distance_mm - water.distance_mm > close_behind_mm { :distant } else { :suspect }
+  gap_mm = other.distance_mm - water.distance_mm
+  if gap_mm <= adjacent_mm { return :adjacent }
+  if gap_mm <= close_behind_mm { :suspect } else { :distant }
 }
 
 fn likeness(found: Echo, map: FixedMap) -> Likeness {

@@ -5,13 +5,9 @@ import random
 import ../simulator { Fault }
 import ./station { Station }
 
-// Rungs are from a tenth to one and a half times as loud as the water.
 fn random_station(edit rng: random.Rng) -> Station {
   var station = Station.new(169_000 + rng.below(6000), rng.below(1000))
-  station.site.add_ladder(178_000 - rng.below(300), 32, 20.0 + 280.0 * rng.float())
-  station.site.bounce = 0.4 * rng.float()
-  station.site.air_celsius = 50.0 * rng.float() - 10.0
-  station.site.burst = 1 + rng.below(300)
+  station.add_random_ladder(edit rng)
   station
 }
 

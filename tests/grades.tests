@@ -87,3 +87,20 @@ test "a beam's bounce only lowers the grade of moving water when it's close behi
   station.site.water_mm += 200
   expect next_grade(edit station, 10m) == expected
 }
+
+test "a rung that's too near the water to be learned is poor when foam leaves only it" {
+  var station = Station.new(172_000)
+  station.site.obstacles = [Obstacle { level_mm: 172_080, height: each(40.0, 200.0) }]
+  station.settle()
+  station.site.water_height = 0.0
+  for _ in 0..20 { expect next_grade(edit station) == :poor }
+}
+
+test "a level is poor while a bounce just behind it could be the water" {
+  (beam_mm, expected) = each((176_000, Grade.poor), (175_975, :fair))
+  var station = Station.new(171_000)
+  station.site.obstacles = [Obstacle { level_mm: beam_mm, height: 350.0 }]
+  station.settle()
+  station.site.water_mm = 172_180
+  expect next_grade(edit station, 1h) == expected
+}

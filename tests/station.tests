@@ -1,6 +1,7 @@
 // A gauge and its simulated reservoir, for the other tests to share.
 
 import echogauge { Config, Gauge, Reading }
+import random
 import ../simulator { Simulator }
 import ../transducer { Transducer }
 
@@ -15,6 +16,15 @@ pub data Station {
 
 pub fn Station.new(water_mm: Int, seed: Int = 0, setup: Config = config) -> Station {
   Station { gauge: Gauge.new(setup), site: Simulator.new(setup.elevation_mm, water_mm, seed) }
+}
+
+// Rungs are from a tenth to one and a half times as loud as the water. The mounting, the air and
+// the size of a transfer vary too.
+pub fn Station.add_random_ladder(edit self, edit rng: random.Rng) {
+  @site.add_ladder(178_000 - rng.below(300), 32, 20.0 + 280.0 * rng.float())
+  @site.bounce = 0.4 * rng.float()
+  @site.air_celsius = 50.0 * rng.float() - 10.0
+  @site.burst = 1 + rng.below(300)
 }
 
 pub fn Station.shoot(edit self, pause: Duration = 10s) -> Reading {
