@@ -51,7 +51,7 @@ To keep the map over a restart, save `gauge.fixed_echoes()` and pass it as the s
 The water is taken to be the farthest echo that isn't a known obstacle, a bounce or a stray, since nothing under water echoes.
 - An obstacle that hasn't been learned can pass for the water while the water is silent, or is hidden in a bounce. That can happen on a first start, or for a rung within about 150 mm of the water or just uncovered by it. The gauge returns to the water once it hears it again.
 - On a first start, an obstacle that's more than `stray_loss_db` louder than the water is taken for it, and graded `poor`. One inside the safety distance that's louder than the water gives `too_close`. List such obstacles in `Gauge.new`.
-- A lasting echo from behind the water that's within `stray_loss_db` of it is confirmed as a fall, and the real water is then learned. Lower the setting at such a site.
+- A lasting echo from behind the water that's within `stray_loss_db` of it is confirmed as a fall, and reported as `poor`. The water isn't learned meanwhile, and is reported again within three shots of the stray's end. But water that was never tracked is learned, if the stray is there from the first start. Once the stray has gone, readings are then stale until the water moves. Lower the setting at such a site.
 - Readings are stale for some 100 mm while the water passes an obstacle that sounds like it, or is at twice the distance of a much louder one.
 - A thermometer that's off by one degree moves the level by 0.17% of the distance.
 

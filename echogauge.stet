@@ -5,6 +5,7 @@ pub module
 
 import ./transducer { Transducer }
 import ./driver/config as configs
+import ./driver/displaced { Displaced }
 import ./driver/echo { Echo, Echoes }
 import ./driver/fixed_map { FixedMap }
 import ./driver/grade { Context, History }
@@ -47,6 +48,7 @@ pub type Gauge {
   receiver: Receiver,
   map: FixedMap,
   track: Track,
+  displaced: Displaced,
   history: History,
   last_shot_at: MonotonicTime,
 }
@@ -67,6 +69,7 @@ pub fn Gauge.new(config: Config, known: [FixedEcho] = []) -> Gauge {
       ripple_mm: config.ripple_mm,
       confirmations: config.confirmations,
     }),
+    displaced: Displaced.new(),
     history: History.new(),
     last_shot_at: MonotonicTime.distant_past(),
   }
@@ -145,14 +148,25 @@ fn Gauge.interpret(edit self, echoes: Echoes, now: MonotonicTime) -> Reading {
   previous = @track.surface?.echo
   match @track.update(now, choice.follower, choice.rival) {
     :followed(water) => {
-      // If a stray has just been followed by mistake, the water is still where it was.
-      @map.learn(echoes.all(), min(water.nearest_mm(), (previous else water).nearest_mm()))
+      @note_move(previous, water, echoes)
+
+      // If a stray has taken the track by mistake, the water is still where it was.
+      nearest_mm = min(water.nearest_mm(), (previous else water).nearest_mm())
+      @map.learn(echoes.all(), min(nearest_mm, @displaced.horizon_mm()))
       @with_level(water, echoes, choice, is_jump: false)
     }
-    :jumped(water) => @with_level(water, echoes, choice, is_jump: true)
+    :jumped(water) => {
+      @note_move(previous, water, echoes)
+      @with_level(water, echoes, choice, is_jump: true)
+    }
     :unconfirmed => @without_level(now, :unconfirmed)
     :missed => @without_level(now, :no_echo)
   }
+}
+
+fn Gauge.note_move(edit self, previous: Echo?, water: Echo, echoes: Echoes) {
+  last = previous else return
+  @displaced.note_level(last, water, echoes.all(), @map, @config)
 }
 
 // Records a shot that couldn't be used, which breaks any run of confirmations.
@@ -171,7 +185,7 @@ fn Gauge.with_level(
   context = Context {
     fixed_db: @map.strength_at(water.distance_mm),
     is_jump,
-    has_rival: choice.rival is not none and not is_jump,
+    has_rival: (choice.rival is not none and not is_jump) or @displaced.is_contender(),
     behind: choice.behind,
   }
 

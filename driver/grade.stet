@@ -12,7 +12,8 @@ pub data Context {
   fixed_db: u8?,
   // Whether the level has just been confirmed, and doesn't follow from the last one.
   is_jump: Bool,
-  // Whether a farther echo is waiting to be confirmed as the water.
+  // Whether another echo may be the water: a farther one that's waiting to be confirmed, or a
+  // nearer one that this level has taken the track from.
   has_rival: Bool,
   behind: Behind,
 }

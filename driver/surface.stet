@@ -98,6 +98,8 @@ fn likeness(found: Echo, map: FixedMap) -> Likeness {
   if excess_db > flicker_db { :louder } else if excess_db < -flicker_db { :quieter } else { :same }
 }
 
+pub fn sounds_fixed(found: Echo, map: FixedMap) -> Bool { likeness(found, map) == :same }
+
 // Finds water that has just covered an obstacle that's louder than itself. Rain makes an obstacle
 // quieter too, so such an echo is a last resort, and only counts right beside the last level.
 fn over_obstacle(

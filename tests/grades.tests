@@ -29,11 +29,21 @@ test "the first level after a gap is only fair" {
   expect next_grade(edit station) == :good
 }
 
-test "a level is poor while a farther echo challenges it, and fair as that takes over" {
+test "a level is poor while a farther echo challenges it, and after that takes over" {
   var station = settled()
   station.site.strays = [Obstacle { level_mm: 170_500, height: 200.0 }]
   expect next_grade(edit station) == :poor and next_grade(edit station) == :poor
-  expect next_grade(edit station) == :fair
+  for _ in 0..10 { expect next_grade(edit station) == :poor }
+  station.site.water_height = 0.0
+  expect next_grade(edit station) == :poor
+}
+
+test "the first level after a jump is only fair" {
+  var station = settled()
+  station.site.water_mm += each(-1500, 1500)
+  for expected in [none, none, some(Grade.fair), some(Grade.good)] {
+    expect next_grade(edit station) == expected
+  }
 }
 
 test "water on a faint rung is fair, and on a loud one poor" {

@@ -96,6 +96,14 @@ test "a gauge that starts in foam leaves the ladder once it hears the water" {
 
   station.site.water_height = 200.0
   station.settle()
+
+  // The lowest rung was the surface, and could still be the water until the new surface has moved.
+  expect station.gauge.fixed_echoes().size == 9
+  for _ in 0..20 {
+    station.site.water_mm -= 10
+    station.expect_water(1m)
+  }
+
   expect station.gauge.fixed_echoes().size == 10
 }
 

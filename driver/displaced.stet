@@ -1,0 +1,111 @@
+// Keeps a surface out of the map after a farther echo has taken the track from it.
+//
+// The old surface may have been a rung with the water behind it, or the water with a stray behind
+// it. They sound alike, and water that's learned can't be heard again until it moves. So it isn't
+// learned until the new surface has moved without it, as only water can.
+
+import ./config { Config }
+import ./echo { Echo }
+import ./fixed_map { FixedMap }
+import ./sound { Distance, max_distance_mm }
+import ./surface { sounds_fixed }
+
+// The map learns nothing this near to a level, so a smaller fall leaves the old surface safe.
+const guarded_mm = 80
+
+// How far the old surface's echo is looked for, from one shot to the next.
+const search_mm = 150
+
+// The old surface's echo counts as still while it stays within this distance.
+const still_mm = 40
+
+// No obstacle seems to move this far.
+const telling_move_mm = 150
+
+// A level that falls on this many shots in a row is falling water, and not one stray after another.
+const telling_falls = 4
+
+data Hold {
+  // The nearest that the old surface has been.
+  horizon_mm: Distance,
+  // Where the old surface is, and whether it has been heard since it lost the track.
+  distance_mm: Distance,
+  was_heard: Bool = false,
+  // Where the new surface was when it last changed echoes, or when the old one last moved.
+  origin_mm: Distance,
+}
+
+pub type Displaced {
+  hold: Hold? = none,
+  // How many levels in a row have been more than `guarded_mm` below the one before.
+  fall_count: Size = 0,
+} where fall_count <= telling_falls
+
+pub fn Displaced.new() -> Displaced { Displaced {} }
+
+// Nothing may be learned from here on.
+pub fn Displaced.horizon_mm(self) -> Distance { @hold?.horizon_mm else max_distance_mm }
+
+// Whether an earlier surface could be the water.
+pub fn Displaced.is_contender(self) -> Bool { @hold is some(hold) and hold.was_heard }
+
+// Takes in a shot that has moved the level from `previous` to `water`.
+pub fn Displaced.note_level(
+  edit self,
+  previous: Echo,
+  water: Echo,
+  echoes: [Echo],
+  map: FixedMap,
+  config: Config,
+) {
+  fall_mm = Int(water.distance_mm) - previous.distance_mm
+  @fall_count = if fall_mm > guarded_mm { min(@fall_count + 1, telling_falls) } else { 0 }
+
+  has_changed_echo = fall_mm.abs() > max(Int(config.ripple_mm), telling_move_mm)
+    or (fall_mm > guarded_mm and find_old(previous.distance_mm, water, echoes, map) is not none)
+  if has_changed_echo and fall_mm > 0 { @hold = hold_back(@hold, previous) }
+
+  edit hold = @hold else return
+  if has_changed_echo { hold.origin_mm = water.distance_mm }
+  is_settled = (water.distance_mm - hold.origin_mm).abs() > telling_move_mm
+    or water.distance_mm < hold.horizon_mm - telling_move_mm
+    or @fall_count == telling_falls
+  @hold = if is_settled { none } else { follow(hold, water, echoes, map) }
+}
+
+// A second stray mustn't undo what was held back from the first.
+fn hold_back(earlier: Hold?, previous: Echo) -> Hold {
+  var hold = earlier else Hold {
+    horizon_mm: previous.nearest_mm(),
+    distance_mm: previous.distance_mm,
+    origin_mm: previous.distance_mm,
+  }
+
+  hold.horizon_mm = min(hold.horizon_mm, previous.nearest_mm())
+  if not hold.was_heard { hold.distance_mm = previous.distance_mm }
+  hold
+}
+
+fn follow(hold: Hold, water: Echo, echoes: [Echo], map: FixedMap) -> Hold {
+  found = find_old(hold.distance_mm, water, echoes, map) else return hold
+  heard = Hold { ..hold, horizon_mm: min(hold.horizon_mm, found.nearest_mm()), was_heard: true }
+  if (found.distance_mm - hold.distance_mm).abs() <= still_mm { return heard }
+
+  // A stray that comes by way of the water moves when the water does, and that shows nothing.
+  Hold { ..heard, distance_mm: found.distance_mm, origin_mm: water.distance_mm }
+}
+
+// The echo that's nearest to where the old surface was, of those that could be it.
+fn find_old(distance_mm: Distance, water: Echo, echoes: [Echo], map: FixedMap) -> Echo? {
+  var closest: Echo? = none, closest_mm = search_mm + 1
+  for found in echoes {
+    offset_mm = (found.distance_mm - distance_mm).abs()
+    if offset_mm < closest_mm
+        and found.distance_mm < water.distance_mm
+        and not sounds_fixed(found, map) {
+      (closest, closest_mm) = (found, offset_mm)
+    }
+  }
+
+  closest
+}

@@ -1,0 +1,127 @@
+// Lasting echoes from behind the water, which take the track from it.
+
+import echogauge { Config }
+import random
+import ../simulator { Obstacle }
+import ./station { Station }
+
+// The water is heard, so a level is either the water's or poor.
+fn Station.expect_water_or_doubt(edit self, pause: Duration) {
+  :fresh(fresh) = @shoot(pause) else return
+  expect fresh.grade == :poor or (fresh.level_mm - @site.water_mm).abs() <= 20
+}
+
+// Takes away the strays, and expects the water back within a jump's three shots.
+fn Station.expect_recovery(edit self, pause: Duration) {
+  @site.strays = []
+  for _ in 0..2 { _ = @shoot(pause) }
+  @expect_water(pause)
+  expect @gauge.fixed_echoes() == []
+}
+
+test "water that a stray has taken the track from isn't learned, and is found again" {
+  var station = Station.new(170_000, setup: Config { elevation_mm: 185_000 })
+  for _ in 0..6 { _ = station.shoot(1m) }
+
+  station.site.strays = [Obstacle { level_mm: 168_000, height: 100.0 }]
+  for _ in 0..each(6, 300) { station.expect_water_or_doubt(1m) }
+  station.expect_recovery(1m)
+}
+
+test "so is water whose stray is within reach, and needs no jump" {
+  (depth_mm, pause) = each((95, 1m), (125, 1m), (1900, 1h))
+  var station = Station.new(172_000)
+  station.settle()
+  station.site.strays = [Obstacle { level_mm: 172_000 - depth_mm, height: 100.0 }]
+  for _ in 0..20 { station.expect_water_or_doubt(pause) }
+  station.expect_recovery(pause)
+}
+
+test "so is water that was in foam when the stray came" {
+  var station = Station.new(172_000)
+  station.settle()
+  station.site.strays = [Obstacle { level_mm: 170_000, height: 100.0 }]
+  station.site.water_height = 0.0
+  pause = each(1m, 1h)
+  for _ in 0..10 { _ = station.shoot(pause) }
+
+  station.site.water_height = 200.0
+  for _ in 0..20 { station.expect_water_or_doubt(pause) }
+  station.expect_recovery(pause)
+}
+
+test "so is water that rises or falls, with a stray that stays or goes with it" {
+  (step_mm, stray_step_mm) = each((4, 0), (4, 4), (-4, 0), (-4, -4))
+  var station = Station.new(172_000)
+  station.settle()
+  for shot in 0..150 {
+    station.site.water_mm += step_mm
+    station.site.strays = [Obstacle { level_mm: 170_500 + shot * stray_step_mm, height: 100.0 }]
+    station.expect_water_or_doubt(1m)
+  }
+
+  station.expect_recovery(1m)
+}
+
+test "the water is never learned, however its strays come and go" (seed: u32, is_hourly: Bool) {
+  var rng = random.new(seed)
+  var station = Station.new(172_000, seed)
+  station.settle()
+  pause = if is_hourly { 1h } else { 1m }
+  wave_mm = rng.below(40)
+  levels = List.filled_by(3, n => 171_700 - 1000 * n - rng.below(700))
+  var is_present = [false; 3]
+  for _ in 0..100 {
+    if rng.below(4) == 0 {
+      which = rng.below(3)
+      is_present[which] = not is_present[which]
+    }
+
+    station.site.water_mm = 172_000 + rng.between(-wave_mm, wave_mm)
+    station.site.strays = []
+    for n, level_mm in levels {
+      if is_present[n] {
+        station.site.strays.push(Obstacle { level_mm, height: 100.0 })
+      }
+    }
+
+    station.expect_water_or_doubt(pause)
+  }
+
+  station.expect_recovery(pause)
+}
+
+test "a rung that the track has left is learned once the water has moved without it" {
+  var station = Station.new(171_000)
+  station.site.obstacles = [Obstacle { level_mm: 172_000, height: 200.0 }]
+  station.site.water_height = 0.0
+  for _ in 0..10 { _ = station.shoot() }
+
+  station.site.water_height = 200.0
+  station.settle()
+  for _ in 0..14 {
+    station.site.water_mm += 10
+    expect station.shoot(1m) is :fresh(fresh) and fresh.grade == :poor
+    expect station.gauge.fixed_echoes() == []
+  }
+
+  station.site.water_mm += 20
+  for _ in 0..3 {
+    expect station.shoot(1m) is :fresh(fresh) and fresh.grade == :good
+  }
+
+  expect station.gauge.fixed_echoes().size == 1
+}
+
+test "water that moves a long way between shots isn't taken for a string of strays" {
+  var station = Station.new(175_150)
+  station.site.add_ladder(175_000, 20, 40.0)
+  station.settle()
+  step_mm = each(100, 300)
+  for shot in 0..3000 / step_mm {
+    station.site.water_mm -= step_mm
+    expect station.shoot(1h) is :fresh(fresh) and (fresh.grade != :poor or shot < 3)
+  }
+
+  expect station.gauge.fixed_echoes().size >= 7
+}
