@@ -3,6 +3,10 @@
 
 pub module
 
+// Whatever the hardware answers, the driver can't crash the program that it's in.
+// `must not panic` would also ask that of the port's providers, and the simulator does panic.
+must only panic explicitly
+
 import ./transducer { Transducer }
 import ./driver/config as configs
 import ./driver/displaced { Displaced }

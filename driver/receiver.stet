@@ -57,6 +57,9 @@ fn capture(shot: Shot, edit buffer: [u16]) -> Scan fails Fault {
 
   var reader = Scanner.new(shot)
   while reader.position < shot.sample_count() {
+    invariant reader.is_sound() and reader.shot == shot
+    decreases shot.sample_count() - reader.position
+
     room = min(buffer.size, shot.sample_count() - reader.position)
     match Transducer.transfer(edit buffer[..room]) {
       :filled(count) if 1 <= count <= room => reader.feed(buffer[..count])

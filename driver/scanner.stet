@@ -61,7 +61,7 @@ data Run {
 }
 
 pub type Scanner {
-  shot: Shot,
+  pub readonly shot: Shot,
   // The number of samples that have been fed.
   pub readonly position: Size = 0,
   noise_total: Size = 0,
@@ -69,19 +69,34 @@ pub type Scanner {
   scan: Scan = Scan {},
 }
 
-pub fn Scanner.new(shot: Shot) -> Scanner { Scanner { shot } }
+pub fn Scanner.new(shot: Shot) -> Scanner {
+  claim result.shot == shot and result.position == 0 and result.is_sound()
+
+  Scanner { shot }
+}
 
 // Reads the profile's next samples. It makes no difference where the profile is cut.
 pub simd fn Scanner.feed(edit self, samples: [u16]) {
   require @position + samples.size <= @shot.sample_count()
+  proved require @is_sound()
+  claim @is_sound() and @shot == old @shot and @position == old @position + samples.size
+  claim never panics
   claim never allocates
+  claim terminates
 
   noise_end = (noise_samples - @position).clamp(0, samples.size)
-  for sample in samples[..noise_end] { @noise_total += sample }
+  for index, sample in samples[..noise_end] {
+    invariant 0 <= @noise_total - old @noise_total <= 65_535 * index
+
+    @noise_total += sample
+  }
 
   threshold = @threshold()
   var at = (@shot.index_at(@shot.dead_zone_mm) - @position).clamp(0, samples.size)
   while at < samples.size {
+    invariant @has_sound_run(@position + at)
+    invariant at == samples.size or @position + at >= @shot.index_at(@shot.dead_zone_mm)
+
     if @run is none { at = skip_quiet(samples, at, threshold) }
     if at < samples.size { at = @read_run(samples, at, threshold) }
   }
@@ -89,9 +104,12 @@ pub simd fn Scanner.feed(edit self, samples: [u16]) {
   @position += samples.size
 }
 
-// Ends the profile.
+// Ends the profile, which has to be whole. The farthest echo of a part could pass for the water.
 pub fn Scanner.finish(take self) -> Scan {
+  proved require @is_sound() and @position == @shot.sample_count()
+  claim never panics
   claim never allocates
+  claim terminates
 
   var scanner = take self
   if scanner.run is some(run) { scanner.record(run) }
@@ -122,9 +140,19 @@ inline fn skip_quiet(samples: [u16], from: Size, threshold: u16) -> Size {
 
 // Reads up to and including the next quiet sample, and returns the index after it.
 inline fn Scanner.read_run(edit self, samples: [u16], from: Size, threshold: u16) -> Size {
+  proved require from < samples.size and threshold == @threshold()
+  proved require @shot.index_at(@shot.dead_zone_mm) <= @position + from
+  proved require @position + samples.size <= @shot.sample_count()
+  proved require @has_sound_run(@position + from)
+  claim from < result <= samples.size and @has_sound_run(@position + result)
+  claim identical(self, Scanner { ..old self, run: @run, scan: @scan })
+
   here = Mark { index: @position + from }
   var run = @run else Run { start: here, end: here, after_valley: here }
   for at in from..samples.size {
+    invariant run.is_sound(@position + at, threshold)
+    invariant identical(self, Scanner { ..old self, scan: @scan })
+
     height = Int(samples[at])
     if height < threshold {
       @record(run)
@@ -154,6 +182,12 @@ inline fn Scanner.read_run(edit self, samples: [u16], from: Size, threshold: u16
 }
 
 fn Scanner.record(edit self, run: Run) {
+  proved require run.start.leads_to(run.end) and run.end.index <= @shot.sample_count()
+  proved require run.start.index == run.end.index or run.peak >= @threshold()
+  proved require @noise_total <= 65_535 * noise_samples
+  claim identical(self, Scanner { ..old self, scan: @scan })
+  claim never panics
+
   Run { start, end, peak, is_cut, .. } = run
   length = end.index - start.index
   if length < min_echo_samples { return }
@@ -162,6 +196,7 @@ fn Scanner.record(edit self, run: Run) {
   distance = sound.distance_mm(center_us - noise_samples * sample_us, @shot.speed)
   if distance > @shot.range_mm { return }
 
+  proof decibels_rise(@threshold(), peak)
   extra_samples = max(length - pulse_us / sample_us, 0) + if is_cut { cut_samples } else { 0 }
   found = Echo {
     distance_mm: u16(distance),
@@ -172,4 +207,55 @@ fn Scanner.record(edit self, run: Run) {
 
   if not @scan.echoes.add(found) { @scan.is_crowded = true }
   @scan.peak = max(@scan.peak, peak)
+}
+
+// The proofs are written in terms of these, which are never compiled.
+
+// No profile is longer, even at the longest range and in the coldest air.
+const max_samples = 13_100
+
+// What holds between two pieces of a profile.
+pub spec fn Scanner.is_sound(self) -> Bool {
+  @position <= @shot.sample_count()
+    and @noise_total <= 65_535 * min(@position, noise_samples)
+    and @has_sound_run(@position)
+}
+
+spec fn Scanner.has_sound_run(self, next_index: Int) -> Bool {
+  @noise_total <= 65_535 * noise_samples
+    and if @run is some(run) {
+      run.is_sound(next_index, @threshold()) and @shot.index_at(@shot.dead_zone_mm) <= next_index
+    }
+}
+
+spec fn Run.is_sound(self, next_index: Int, threshold: Int) -> Bool {
+  @end.index == next_index
+    and @start.leads_to(@after_valley)
+    and @after_valley.leads_to(@end)
+    and (@start.index == @end.index or @peak >= threshold)
+    and (@start.index < @end.index or @peak == 0)
+    and 0 <= @start.weight
+    and @end.weight <= 65_536 * @end.index
+    and 0 <= @start.moment
+    and @end.moment <= max_samples * @end.weight
+}
+
+// Each sample between two marks weighs at least 1, and lies between the pulse and the profile's
+// end.
+spec fn Mark.leads_to(self, later: Mark) -> Bool {
+  weight = later.weight - @weight
+  noise_samples <= @index <= later.index <= max_samples
+    and later.index - @index <= weight <= 65_536 * (later.index - @index)
+    and noise_samples * weight <= later.moment - @moment <= max_samples * weight
+}
+
+const is_table_rising: Bool = decibel_table.is_sorted() and decibel_table[full_scale] == 72
+
+proof fn decibels_rise(low: Size, high: Size) {
+  require low <= high
+  claim decibels(low) <= decibels(high) <= 72
+
+  prove is_table_rising
+  prove decibel_table.size == full_scale + 1
+  prove decibel_table.is_sorted()
 }

@@ -38,11 +38,15 @@ fn Gate.travel(self, now: MonotonicTime, limits: Limits) -> i128 {
 }
 
 fn Gate.allows(self, echo: Echo, now: MonotonicTime, limits: Limits) -> Bool {
+  proved require @is_tight(limits)
+
   travel = @travel(now, limits)
   @nearest - travel <= Int(echo.distance_mm) * ticks_per_mm <= @farthest + travel
 }
 
 fn Gate.moved_to(self, echo: Echo, now: MonotonicTime, limits: Limits) -> Gate {
+  proved require @is_tight(limits)
+
   travel = @travel(now, limits)
   alone = Gate.around(echo, now, limits)
   Gate {
