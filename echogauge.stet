@@ -121,6 +121,19 @@ pub fn Gauge.measure(edit self, now: MonotonicTime) -> Reading fails TimeWentBac
 
   claim if succeeds and result is :unknown(reason) and reason != :unconfirmed { @sightings() == 0 }
 
+  // Any bad answer from the hardware is reported as a fault, and gives no level.
+  claim if succeeds and not receiver.had_no_fault() {
+    result is :unknown(:fault(_)) or (result is :stale(stale) and stale.reason is :fault(_))
+  }
+
+  // Any other shot is judged by its echoes, and `interpret` claims how.
+  claim if succeeds {
+    Receiver.shoot.calls.size == 1
+      and after Receiver.shoot(_, _, _) returned scan {
+        Gauge.interpret(_, scan.echoes, now) returned result
+      }
+  }
+
   if now < @last_shot_at { fail TimeWentBack {} }
   @last_shot_at = now
 

@@ -32,10 +32,17 @@ pub fn Receiver.new() -> Receiver { Receiver {} }
 // Returns the echoes of one whole profile. A clipped echo's strength is unknown, so its bounces
 // couldn't be recognized, and the gauge is fired again with less gain.
 pub fn Receiver.shoot(edit self, dead_zone_mm: Distance, range_mm: Distance) -> Scan fails Fault {
+  // Sound hardware only fails for what it heard.
+  claim had_no_fault() == (succeeds or fails Fault.clipped or fails Fault.interference)
+  claim Transducer.fire.calls.size <= 5
+
   tenths = Transducer.air_temperature() else fail :bad_temperature
   temperature = Temperature.of(tenths) else fail :bad_temperature
   speed = sound.speed_at(temperature)
   loop {
+    invariant had_no_fault()
+    invariant Transducer.fire.calls.size <= 4
+      and @gain_db <= max(max_gain_db - gain_step_db * Transducer.fire.calls.size, 0)
     decreases @gain_db
 
     shot = Shot { gain_db: @gain_db, speed, dead_zone_mm, range_mm }
@@ -51,6 +58,14 @@ pub fn Receiver.shoot(edit self, dead_zone_mm: Distance, range_mm: Distance) -> 
 }
 
 fn capture(shot: Shot, edit buffer: [u16]) -> Scan fails Fault {
+  claim succeeds == had_no_transfer_fault()
+  claim Transducer.fire.calls.size == 1
+
+  // Every sample that the gauge was fired for has arrived.
+  claim if succeeds {
+    Transducer.fire(shot.sample_count()) returned true and received_count() == shot.sample_count()
+  }
+
   // This is set for every shot, since a gauge that has restarted has forgotten it.
   Transducer.set_gain(shot.gain_db)
   if not Transducer.fire(shot.sample_count()) { fail :misfire }
@@ -58,6 +73,7 @@ fn capture(shot: Shot, edit buffer: [u16]) -> Scan fails Fault {
   var reader = Scanner.new(shot)
   while reader.position < shot.sample_count() {
     invariant reader.is_sound() and reader.shot == shot
+    invariant had_no_transfer_fault() and received_count() == reader.position
     decreases shot.sample_count() - reader.position
 
     room = min(buffer.size, shot.sample_count() - reader.position)
@@ -77,4 +93,26 @@ fn next_gain(gain_db: Gain, peak: Size) -> Gain {
   shortfall_db = if peak >= full_scale { -gain_step_db } else { target_db - Int(decibels(peak)) }
   if shortfall_db.abs() <= slack_db { return gain_db }
   (gain_db + min(shortfall_db, gain_step_db)).clamp(0, max_gain_db)
+}
+
+// The claims are written in terms of these, which are never compiled.
+
+// Whether every answer from the hardware so far was a usable one.
+pub spec fn had_no_fault() -> Bool {
+  Transducer.air_temperature called
+    and every Transducer.air_temperature returned answer {
+      answer is some(tenths) and -600 <= tenths <= 850
+    }
+    and had_no_transfer_fault()
+}
+
+spec fn had_no_transfer_fault() -> Bool {
+  every Transducer.fire returned has_fired { has_fired }
+    and every Transducer.transfer(buffer) returned answer {
+      answer is :filled(count) and 1 <= count <= buffer.size
+    }
+}
+
+spec fn received_count() -> Int {
+  Transducer.transfer.calls.sum(call => if call.result is some(:filled(count)) { count } else { 0 })
 }
