@@ -159,6 +159,12 @@ fn Gauge.interpret(edit self, echoes: Echoes, now: MonotonicTime) -> Reading {
       and surface.qualifies(gate.echo, echoes.all(), old @map, @config)
   }
 
+  // Whatever else is near it, an echo that an obstacle is loud enough to have made is never
+  // trusted.
+  claim if result is :fresh(fresh) and fresh.grade != :poor and @track.surface is some(gate) {
+    not (old @map).has_obstacle_near(gate.echo.distance_mm, Int(gate.echo.strength_db) - 8)
+  }
+
   choice = surface.choose(echoes, @map, @track, @history.usual_db, now, @config)
   if choice.is_too_close { return @miss(now, :too_close) }
 

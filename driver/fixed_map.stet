@@ -31,6 +31,11 @@ pub data FixedEcho { distance_mm: Distance, strength_db: u8 = 255 }
 
 // The given echoes count as having been there for long.
 pub fn FixedMap.new(known: [FixedEcho] = []) -> FixedMap {
+  claim every fixed in known { result.has_obstacle(fixed.distance_mm, fixed.strength_db) }
+  claim if known.is_empty() {
+    every at_mm in 0..60_001 { not result.has_obstacle(at_mm, 0) }
+  }
+
   var map = FixedMap {}
   for fixed in known {
     cell = fixed.distance_mm / cell_mm
@@ -46,16 +51,31 @@ fn drift_mm(distance: Distance) -> Size { cell_mm / 2 + distance / 1000 }
 
 // The strength of the loudest fixed echo that could be heard at this distance.
 pub fn FixedMap.strength_at(self, distance: Distance) -> u8? {
-  // A known echo at this very distance is never overlooked.
-  claim if @points[distance / cell_mm] >= known_points {
-    result is some(strength_db) and strength_db >= @strength_db[distance / cell_mm]
+  claim every least_db: Int {
+    @has_obstacle_near(distance, least_db)
+      == (result is some(strength_db) and strength_db >= least_db)
   }
 
   first = max(distance - drift_mm(distance), 0) / cell_mm
   last = min(distance + drift_mm(distance), max_distance_mm) / cell_mm
   var loudest: u8? = none
   for cell in first..last + 1 {
+    invariant every done in first..cell {
+      if @points[done] >= known_points { loudest is some(db) and db >= @strength_db[done] }
+    }
+
+    invariant if loudest is some(db) {
+      any done in first..cell { @points[done] >= known_points and db == @strength_db[done] }
+    }
+
     if @points[cell] >= known_points { loudest = max(@strength_db[cell], loudest else 0) }
+  }
+
+  // Each of those cells has a distance that's within the drift.
+  prove every cell in first..last + 1 {
+    if @has_obstacle(max(cell * cell_mm, distance - drift_mm(distance)), @strength_db[cell]) {
+      @has_obstacle_near(distance, @strength_db[cell])
+    }
   }
 
   loudest
@@ -65,10 +85,26 @@ pub fn FixedMap.strength_at(self, distance: Distance) -> u8? {
 pub simd fn FixedMap.learn(edit self, echoes: [Echo], water_mm: Distance) {
   claim @is_same_from(old self, water_mm)
 
+  // An echo that's well above the water is learned by its third shot, and stays so while it's
+  // heard.
+  claim every found in echoes {
+    if Int(found.distance_mm) + 172 <= water_mm {
+      @shots_to_learn(found.distance_mm) <= max((old self).shots_to_learn(found.distance_mm) - 1, 0)
+    }
+  }
+
   exposed_cells = max(water_mm - drift_mm(water_mm) - guard_mm, 0) / cell_mm
   for edit points in @points[..exposed_cells] { points = points.saturating_sub(1) }
 
-  for found in echoes {
+  spec faded = @points
+  for index, found in echoes {
+    invariant every cell in 0..cell_count { @points[cell] >= faded[cell] }
+    invariant every done in echoes[..index] {
+      if done.distance_mm / 32 < exposed_cells {
+        @points[done.distance_mm / 32] >= min(Int(faded[done.distance_mm / 32]) + 3, 255)
+      }
+    }
+
     cell = Int(found.distance_mm) / cell_mm
     if cell >= exposed_cells { continue }
 
@@ -85,6 +121,8 @@ pub simd fn FixedMap.learn(edit self, echoes: [Echo], water_mm: Distance) {
 
 // The known echoes, nearest first, each at the center of its cell.
 pub fn FixedMap.list(self) -> List<FixedEcho> {
+  claim every fixed in result { @has_obstacle(fixed.distance_mm, fixed.strength_db) }
+
   var known = List<FixedEcho>()
   for cell, points in @points {
     if points >= known_points {
@@ -94,6 +132,32 @@ pub fn FixedMap.list(self) -> List<FixedEcho> {
   }
 
   known
+}
+
+// The claims are written in terms of these, which are never compiled. They give their own numbers,
+// so that a slip in the code's can't change both.
+
+// Whether the map holds an obstacle at this distance that's at least this loud.
+pub spec fn FixedMap.has_obstacle(self, at_mm: Int, least_db: Int) -> Bool {
+  0 <= at_mm <= 60_000 and @points[at_mm / 32] >= 7 and @strength_db[at_mm / 32] >= least_db
+}
+
+// The same, for one that's within 16 mm and a thousandth of the distance.
+pub spec fn FixedMap.has_obstacle_near(self, distance: Int, least_db: Int) -> Bool {
+  any at_mm in distance - 16 - distance / 1000..distance + 17 + distance / 1000 {
+    @has_obstacle(at_mm, least_db)
+  }
+}
+
+// Whether an echo is within 3 dB of the loudest obstacle near it.
+pub spec fn FixedMap.explains(self, found: Echo) -> Bool {
+  @has_obstacle_near(found.distance_mm, Int(found.strength_db) - 3)
+    and not @has_obstacle_near(found.distance_mm, Int(found.strength_db) + 4)
+}
+
+spec fn FixedMap.shots_to_learn(self, at_mm: Distance) -> Int {
+  if @has_obstacle(at_mm, 0) { return 0 }
+  if @points[at_mm / 32] >= 5 { 1 } else if @points[at_mm / 32] >= 3 { 2 } else { 3 }
 }
 
 // Whether two maps agree on everything from 80 mm in front of `distance` to the end of the range.

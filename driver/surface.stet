@@ -93,6 +93,10 @@ fn look_behind(water: Echo, echoes: [Echo], config: Config) -> Behind {
 }
 
 fn likeness(found: Echo, map: FixedMap) -> Likeness {
+  claim (result == :same) == map.explains(found)
+  claim (result is :unmapped | :louder)
+    == not map.has_obstacle_near(found.distance_mm, Int(found.strength_db) - 3)
+
   fixed_db = map.strength_at(found.distance_mm) else return :unmapped
   excess_db = Int(found.strength_db) - fixed_db
   if excess_db > flicker_db { :louder } else if excess_db < -flicker_db { :quieter } else { :same }
@@ -141,7 +145,6 @@ fn farthest_real(echoes: [Echo], config: Config, is_eligible: fn(Echo) -> Bool) 
 // another's second trip would be and is as faint as that would be.
 pub spec fn qualifies(found: Echo, echoes: [Echo], map: FixedMap, config: Config) -> Bool {
   echoes.has(found)
-    and not (map.strength_at(found.distance_mm) is some(fixed_db)
-      and -3 <= Int(found.strength_db) - fixed_db <= 3)
+    and not map.explains(found)
     and every parent in echoes { not bounce.is_double(found, parent, config.bounce_loss_db) }
 }
