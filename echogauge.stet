@@ -165,6 +165,17 @@ fn Gauge.interpret(edit self, echoes: Echoes, now: MonotonicTime) -> Reading {
     not (old @map).has_obstacle_near(gate.echo.distance_mm, Int(gate.echo.strength_db) - 8)
   }
 
+  // An echo that's plainly the water gives its level, unless it's a jump that's short of its shots.
+  claim every water in echoes.all() {
+    if surface.is_lone(water, echoes.all(), old @map, @config) {
+      match result {
+        :fresh(fresh) => fresh.level_mm == Int(@config.elevation_mm) - water.distance_mm
+        :stale(stale) => stale.reason == :unconfirmed and @is_confirming(old self, water, now)
+        :unknown(reason) => reason == :unconfirmed and @is_confirming(old self, water, now)
+      }
+    }
+  }
+
   choice = surface.choose(echoes, @map, @track, @history.usual_db, now, @config)
   if choice.is_too_close { return @miss(now, :too_close) }
 
@@ -205,6 +216,13 @@ fn Gauge.with_level(
   choice: Choice,
   is_jump: Bool,
 ) -> Reading {
+  claim identical(self, Gauge { ..old self, history: @history })
+  claim result is :fresh(fresh)
+    and fresh.level_mm == Int(@config.elevation_mm) - water.distance_mm
+    and if @map.has_obstacle_near(water.distance_mm, Int(water.strength_db) - 8) {
+      fresh.grade == :poor
+    }
+
   context = Context {
     fixed_db: @map.strength_at(water.distance_mm),
     is_jump,
@@ -240,6 +258,18 @@ spec fn Gauge.could_reach(self, level_mm: Int, now: MonotonicTime) -> Bool {
       @config.max_rate_mm_per_hour,
       @config.ripple_mm,
     )
+}
+
+// Whether a shot has counted toward a jump to `water`, which was too far for the last level to
+// reach at the maximum rate. The count goes up if the echo is the one that the shot before had
+// counted.
+spec fn Gauge.is_confirming(self, earlier: Gauge, water: Echo, now: MonotonicTime) -> Bool {
+  level_mm = Int(@config.elevation_mm) - water.distance_mm
+  not (earlier.last_level() is some((last_mm, at))
+      and track.is_plausible(level_mm - last_mm, now - at, @config.max_rate_mm_per_hour, 0))
+    and @track.has_sighted(water, now)
+    and 1 <= @sightings() < @config.confirmations
+    and if earlier.track.is_confirmed_by(water, now) { @sightings() == earlier.sightings() + 1 }
 }
 
 spec fn Gauge.sightings(self) -> Int { @track.sightings() }

@@ -22,6 +22,10 @@ pub fn is_bounce(found: Echo, echoes: [Echo], loss_db: Loss) -> Bool {
     if is_double(found, parent, loss_db) { result }
   }
 
+  claim if result {
+    any parent in echoes { could_be_parent(parent, found) }
+  }
+
   // Most bounces are the second trip of one echo, and this finds that one without trying them all.
   middle = echoes.partition_point(parent => parent.distance_mm < found.distance_mm / 2)
   for parent in echoes[max(middle - 1, 0)..min(middle + 1, echoes.size)] {
@@ -40,14 +44,19 @@ pub fn is_bounce(found: Echo, echoes: [Echo], loss_db: Loss) -> Bool {
 // The most of `found` that a later trip of `parent` could be, in thousandths.
 fn share(found: Echo, parent: Echo, loss_db: Loss) -> u16 {
   claim if is_double(found, parent, loss_db) { result == 1000 }
+  claim if result > 0 { could_be_parent(parent, found) }
 
   (distance, parent_distance) = (Int(found.distance_mm), Int(parent.distance_mm))
   if parent_distance == 0 or 2 * distance < 3 * parent_distance { return 0 }
 
   trips = (distance + parent_distance / 2) / parent_distance
+  prove 2 <= trips <= 60_000
   error_mm = (distance - trips * parent_distance).abs()
   if error_mm > trips * (slack_mm + Int(parent.blur_mm)) + found.blur_mm { return 0 }
 
+  prove (Int(found.distance_mm) - trips * parent.distance_mm).abs()
+    <= trips * (20 + Int(parent.blur_mm)) + found.blur_mm
+  prove could_be_parent(parent, found)
   shortfall_db = max(found.strength_db + (trips - 1) * loss_db - parent.strength_db, 0)
   if shortfall_db < thousandths.size { thousandths[shortfall_db] } else { 0 }
 }
@@ -58,4 +67,12 @@ pub spec fn is_double(found: Echo, parent: Echo, loss_db: Loss) -> Bool {
   parent.distance_mm >= 100
     and -40 <= Int(found.distance_mm) - 2 * Int(parent.distance_mm) <= 40
     and Int(found.strength_db) + loss_db <= parent.strength_db
+}
+
+// Whether some later trip of `parent` would land on `found`, however faint it would be by then.
+pub spec fn could_be_parent(parent: Echo, found: Echo) -> Bool {
+  2 * Int(found.distance_mm) >= 3 * Int(parent.distance_mm) and any trips in 2..60_001 {
+    (Int(found.distance_mm) - trips * parent.distance_mm).abs()
+      <= trips * (20 + Int(parent.blur_mm)) + found.blur_mm
+  }
 }

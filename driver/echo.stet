@@ -39,6 +39,9 @@ pub fn Echoes.add(edit self, echo: Echo) -> Bool {
 
 pub fn Echoes.filter(self, keep: fn(Echo) -> Bool) -> Echoes {
   claim every found in result.all() { @all().has(found) and keep(found) }
+  claim every found in @all() {
+    if keep(found) { result.all().has(found) }
+  }
 
   var kept = Echoes {}
   for found in @all() {

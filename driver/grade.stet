@@ -63,6 +63,12 @@ pub fn History.note_level(
   context: Context,
   config: Config,
 ) -> Grade {
+  claim if context.fixed_db is some(fixed_db) and water.strength_db <= Int(fixed_db) + 8 {
+    result == :poor
+  }
+
+  claim if context.has_rival { result == :poor }
+
   is_slip = context.fixed_db is none and @was_heard_in_front(water)
   if context.is_jump or is_slip {
     (@origin_mm, @has_moved, @has_slipped) = (water.distance_mm, false, is_slip)

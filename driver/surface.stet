@@ -53,6 +53,17 @@ pub fn choose(
 
   claim if result.rival is some(other) { qualifies(other, echoes.all(), map, config) }
 
+  claim every water in echoes.all() {
+    if is_lone(water, echoes.all(), map, config) {
+      not result.is_too_close
+        and if track.allows(water, now) {
+          result.follower == water and result.rival is none
+        } else {
+          result.follower is none and result.rival == water
+        }
+    }
+  }
+
   // Water that reaches an obstacle adds to its echo, or replaces it with a louder one.
   candidates = echoes.filter(found => {
     likeness(found, map) is :unmapped | :louder
@@ -129,9 +140,16 @@ pub fn is_stray(found: Echo, reference_db: u8, config: Config) -> Bool {
 // Of the eligible echoes, returns the farthest that isn't a stray beside the loudest.
 fn farthest_real(echoes: [Echo], config: Config, is_eligible: fn(Echo) -> Bool) -> Echo? {
   claim if result is some(found) { echoes.has(found) and is_eligible(found) }
+  claim if result is none {
+    every found in echoes { not is_eligible(found) }
+  }
 
   var loudest_db: u8 = 0, farthest: Echo? = none
-  for found in echoes {
+  for index, found in echoes {
+    invariant if farthest is none {
+      loudest_db == 0 and every done in echoes[..index] { not is_eligible(done) }
+    }
+
     if is_eligible(found) and not is_stray(found, loudest_db, config) {
       loudest_db = max(loudest_db, found.strength_db)
       farthest = found
@@ -147,4 +165,29 @@ pub spec fn qualifies(found: Echo, echoes: [Echo], map: FixedMap, config: Config
   echoes.has(found)
     and not map.explains(found)
     and every parent in echoes { not bounce.is_double(found, parent, config.bounce_loss_db) }
+}
+
+// Whether this is plainly the water. It's outside the safety distance, no obstacle is loud enough
+// to have made it, no bounce lands on it, and each other echo is a known obstacle or a double
+// bounce.
+pub spec fn is_lone(water: Echo, echoes: [Echo], map: FixedMap, config: Config) -> Bool {
+  echoes.has(water)
+    and water.distance_mm >= config.safety_mm
+    and not map.has_obstacle_near(water.distance_mm, Int(water.strength_db) - 3)
+    and every other in echoes {
+      not bounce.could_be_parent(other, water)
+        and (other == water
+          or map.explains(other)
+          or any parent in echoes { bounce.is_double(other, parent, config.bounce_loss_db) })
+    }
+}
+
+// The claims about a lone echo do apply to something: water in the open, with its own bounce or
+// not.
+pub proof fn open_water_is_lone(water: Echo, second: Echo, config: Config) {
+  require water.distance_mm >= max(config.safety_mm, 1)
+  claim is_lone(water, [water], FixedMap.new(), config)
+  claim if bounce.is_double(second, water, config.bounce_loss_db) {
+    is_lone(water, [water, second], FixedMap.new(), config)
+  }
 }

@@ -80,6 +80,8 @@ pub fn Track.new(limits: Limits) -> Track {
 
 // Whether the surface could have moved to this echo without a jump.
 pub fn Track.allows(self, echo: Echo, now: MonotonicTime) -> Bool {
+  claim if @surface is some(gate) and gate.is_steady(echo, now, @limits) { result }
+
   @surface is some(gate) and gate.allows(echo, now, @limits)
 }
 
@@ -103,6 +105,18 @@ pub fn Track.update(edit self, now: MonotonicTime, follower: Echo?, rival: Echo?
   claim if result is :jumped(_) { @sightings() == 0 }
   claim if rival is some(echo) and (result is :jumped(_) or @sightings() > 1) {
     (old @rival) is some(seen) and seen.gate.is_within_rate(echo, now, @limits)
+  }
+
+  // An echo is followed unless a rival wins, and a rival that stays put wins when it has its shots.
+  claim if follower is not none { result is :followed(_) | :jumped(_) }
+  claim if rival is some(echo) {
+    if (old self).is_confirmed_by(echo, now) {
+      result is :jumped(_) or @sightings() == (old self).sightings() + 1
+    }
+  }
+
+  claim if rival is some(echo) and result is not :jumped(_) {
+    result != :missed and @has_sighted(echo, now)
   }
 
   // Following never makes room, so every earlier level since the last jump still limits the next.
@@ -146,6 +160,21 @@ pub spec fn Track.sightings(self) -> Int {
 
 pub spec fn Track.is_at(self, echo: Echo, now: MonotonicTime) -> Bool {
   @surface is some(gate) and gate.echo == echo and gate.at == now
+}
+
+// Whether the last shot saw this echo as an unconfirmed jump.
+pub spec fn Track.has_sighted(self, echo: Echo, now: MonotonicTime) -> Bool {
+  @rival is some(seen) and seen.gate.echo == echo and seen.gate.at == now
+}
+
+// Whether the last shot saw a jump that could have moved to this echo at the maximum rate.
+pub spec fn Track.is_confirmed_by(self, echo: Echo, now: MonotonicTime) -> Bool {
+  @rival is some(seen) and seen.gate.is_steady(echo, now, @limits)
+}
+
+// Whether the rate alone allows the move, with no help from a ripple.
+spec fn Gate.is_steady(self, echo: Echo, now: MonotonicTime, limits: Limits) -> Bool {
+  is_plausible(Int(echo.distance_mm) - @echo.distance_mm, now - @at, limits.max_rate, 0)
 }
 
 spec fn Gate.is_within_rate(self, echo: Echo, now: MonotonicTime, limits: Limits) -> Bool {
