@@ -105,6 +105,21 @@ pub fn Gauge.measure(edit self, now: MonotonicTime) -> Reading fails TimeWentBac
     identical(@map, old @map)
   }
 
+  // Take still water that has given two levels in a row, and a stray behind it. So long as each
+  // level is one of those two, nothing is learned within 40 mm of the water, or behind it.
+  claim every water_mm: Int {
+    every stray_mm: Int {
+      if displaced.is_behind(stray_mm, water_mm, @config) {
+        (if succeeds and result is :fresh(_) and (old self).is_at(water_mm) and @is_at(water_mm) {
+          @shields(water_mm, stray_mm)
+        })
+          and if (old self).shields(water_mm, stray_mm) and (@is_at(water_mm) or @is_at(stray_mm)) {
+            @shields(water_mm, stray_mm) and @map.is_same_from(old @map, water_mm + 40)
+          }
+      }
+    }
+  }
+
   // A first level, or one that has moved too fast, was seen by the shots just before this one.
   claim if succeeds
       and result is :fresh(fresh)
@@ -248,6 +263,15 @@ fn Gauge.level_of(self, water: Echo) -> Int { Int(@config.elevation_mm) - water.
 spec fn Gauge.last_level(self) -> (Int, MonotonicTime)? {
   last = try @track.surface
   (Int(@config.elevation_mm) - last.echo.distance_mm, last.at)
+}
+
+// Whether the last level is within 40 mm of this distance from the gauge.
+spec fn Gauge.is_at(self, distance_mm: Int) -> Bool {
+  @track.surface is some(gate) and displaced.is_at(gate.echo, distance_mm)
+}
+
+spec fn Gauge.shields(self, water_mm: Int, stray_mm: Int) -> Bool {
+  @track.surface is some(gate) and @displaced.shields(gate.echo, water_mm, stray_mm)
 }
 
 spec fn Gauge.could_reach(self, level_mm: Int, now: MonotonicTime) -> Bool {

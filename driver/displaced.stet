@@ -58,6 +58,17 @@ pub fn Displaced.note_level(
   map: FixedMap,
   config: Config,
 ) {
+  claim if Int(water.distance_mm) - previous.distance_mm <= 80 { @is_steady() }
+  claim every water_mm: Int {
+    every stray_mm: Int {
+      if is_behind(stray_mm, water_mm, config)
+          and (old self).shields(previous, water_mm, stray_mm)
+          and (is_at(water, water_mm) or is_at(water, stray_mm)) {
+        @shields(water, water_mm, stray_mm)
+      }
+    }
+  }
+
   fall_mm = Int(water.distance_mm) - previous.distance_mm
   @fall_count = if fall_mm > guarded_mm { min(@fall_count + 1, telling_falls) } else { 0 }
 
@@ -87,6 +98,9 @@ fn hold_back(earlier: Hold?, previous: Echo) -> Hold {
 }
 
 fn follow(hold: Hold, water: Echo, echoes: [Echo], map: FixedMap) -> Hold {
+  claim result.horizon_mm <= hold.horizon_mm
+  claim result.origin_mm == hold.origin_mm or result.origin_mm == water.distance_mm
+
   found = find_old(hold.distance_mm, water, echoes, map) else return hold
   heard = Hold { ..hold, horizon_mm: min(hold.horizon_mm, found.nearest_mm()), was_heard: true }
   if (found.distance_mm - hold.distance_mm).abs() <= still_mm { return heard }
@@ -108,4 +122,27 @@ fn find_old(distance_mm: Distance, water: Echo, echoes: [Echo], map: FixedMap) -
   }
 
   closest
+}
+
+// The claims are written in terms of these, which are never compiled.
+
+// Whether the surface is on still water at `water_mm`, or has gone from there to a stray at
+// `stray_mm` and is holding the water back from the map.
+pub spec fn Displaced.shields(self, surface: Echo, water_mm: Int, stray_mm: Int) -> Bool {
+  if is_at(surface, water_mm) { return @is_steady() }
+  is_at(surface, stray_mm)
+    and @fall_count <= 1
+    and @hold is some(hold)
+    and hold.horizon_mm <= water_mm + 40
+    and -40 <= hold.origin_mm - stray_mm <= 40
+}
+
+pub spec fn Displaced.is_steady(self) -> Bool { @fall_count == 0 }
+
+pub spec fn is_at(found: Echo, distance_mm: Int) -> Bool {
+  -40 <= Int(found.distance_mm) - distance_mm <= 40
+}
+
+pub spec fn is_behind(stray_mm: Int, water_mm: Int, config: Config) -> Bool {
+  stray_mm - water_mm > 80 + max(Int(config.ripple_mm), 150)
 }
