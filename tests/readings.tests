@@ -1,4 +1,4 @@
-import echogauge { Reading, Reason, Stale, TimeWentBack }
+import echogauge { Config, Reading, Reason, Stale, TimeWentBack }
 import ../simulator { Obstacle }
 import ./station { Station }
 
@@ -21,6 +21,21 @@ test "the level holds while the air goes from frost to heat" {
     station.site.air_celsius = F64(celsius)
     station.expect_water()
   }
+}
+
+type OpenDistance = Int where 1250 <= it <= 59_950
+type Tenths = Int where -600 <= it <= 850
+
+test "open water is right to 3 mm, at any distance and temperature" (
+  distance_mm: OpenDistance,
+  tenths: Tenths,
+  seed: u32,
+) {
+  var station =
+    Station.new(200_000 - distance_mm, seed, Config { elevation_mm: 200_000, range_mm: 60_000 })
+  station.site.air_celsius = F64(tenths) / 10.0
+  for _ in 0..2 { _ = station.shoot() }
+  for _ in 0..3 { station.expect_water() }
 }
 
 test "a stale reading has the last level and its exact age, whatever the cause" {
