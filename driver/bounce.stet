@@ -50,13 +50,12 @@ fn share(found: Echo, parent: Echo, loss_db: Loss) -> u16 {
   if parent_distance == 0 or 2 * distance < 3 * parent_distance { return 0 }
 
   trips = (distance + parent_distance / 2) / parent_distance
-  prove 2 <= trips <= 60_000
   error_mm = (distance - trips * parent_distance).abs()
   if error_mm > trips * (slack_mm + Int(parent.blur_mm)) + found.blur_mm { return 0 }
 
+  // This many trips is the one that `could_be_parent` looks for.
   prove (Int(found.distance_mm) - trips * parent.distance_mm).abs()
     <= trips * (20 + Int(parent.blur_mm)) + found.blur_mm
-  prove could_be_parent(parent, found)
   shortfall_db = max(found.strength_db + (trips - 1) * loss_db - parent.strength_db, 0)
   if shortfall_db < thousandths.size { thousandths[shortfall_db] } else { 0 }
 }

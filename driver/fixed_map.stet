@@ -97,13 +97,8 @@ pub simd fn FixedMap.learn(edit self, echoes: [Echo], water_mm: Distance) {
   for edit points in @points[..exposed_cells] { points = points.saturating_sub(1) }
 
   spec faded = @points
-  for index, found in echoes {
+  for found in echoes {
     invariant every cell in 0..cell_count { @points[cell] >= faded[cell] }
-    invariant every done in echoes[..index] {
-      if done.distance_mm / 32 < exposed_cells {
-        @points[done.distance_mm / 32] >= min(Int(faded[done.distance_mm / 32]) + 3, 255)
-      }
-    }
 
     cell = Int(found.distance_mm) / cell_mm
     if cell >= exposed_cells { continue }

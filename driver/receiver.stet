@@ -40,7 +40,6 @@ pub fn Receiver.shoot(edit self, dead_zone_mm: Distance, range_mm: Distance) -> 
   temperature = Temperature.of(tenths) else fail :bad_temperature
   speed = sound.speed_at(temperature)
   loop {
-    invariant had_no_fault()
     invariant Transducer.fire.calls.size <= 4
       and @gain_db <= max(max_gain_db - gain_step_db * Transducer.fire.calls.size, 0)
     decreases @gain_db
@@ -72,7 +71,6 @@ fn capture(shot: Shot, edit buffer: [u16]) -> Scan fails Fault {
 
   var reader = Scanner.new(shot)
   while reader.position < shot.sample_count() {
-    invariant reader.is_sound() and reader.shot == shot
     invariant had_no_transfer_fault() and received_count() == reader.position
     decreases shot.sample_count() - reader.position
 

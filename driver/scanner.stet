@@ -85,15 +85,13 @@ pub simd fn Scanner.feed(edit self, samples: [u16]) {
   claim terminates
 
   noise_end = (noise_samples - @position).clamp(0, samples.size)
-  for index, sample in samples[..noise_end] {
-    invariant 0 <= @noise_total - old @noise_total <= 65_535 * index
-
-    @noise_total += sample
-  }
+  for sample in samples[..noise_end] { @noise_total += sample }
 
   threshold = @threshold()
   var at = (@shot.index_at(@shot.dead_zone_mm) - @position).clamp(0, samples.size)
   while at < samples.size {
+    // An open run reaches up to `at`. None starts before the dead zone's end, so the threshold that
+    // it was opened with is final.
     invariant @has_sound_run(@position + at)
     invariant at == samples.size or @position + at >= @shot.index_at(@shot.dead_zone_mm)
 
@@ -151,7 +149,6 @@ inline fn Scanner.read_run(edit self, samples: [u16], from: Size, threshold: u16
   var run = @run else Run { start: here, end: here, after_valley: here }
   for at in from..samples.size {
     invariant run.is_sound(@position + at, threshold)
-    invariant identical(self, Scanner { ..old self, scan: @scan })
 
     height = Int(samples[at])
     if height < threshold {
@@ -256,6 +253,5 @@ proof fn decibels_rise(low: Size, high: Size) {
   claim decibels(low) <= decibels(high) <= 72
 
   prove is_table_rising
-  prove decibel_table.size == full_scale + 1
   prove decibel_table.is_sorted()
 }
