@@ -63,6 +63,9 @@ pub type Gauge {
 // `known` starts the map off, with an earlier gauge's `fixed_echoes()` or with surveyed obstacles.
 pub fn Gauge.new(config: Config, known: [FixedEcho] = []) -> Gauge {
   claim result.config == config and result.last_level() is none and result.sightings() == 0
+  claim every fixed in known {
+    result.map.has_obstacle(fixed.distance_mm, fixed.strength_db)
+  }
 
   Gauge {
     config,
@@ -136,12 +139,19 @@ pub fn Gauge.measure(edit self, now: MonotonicTime) -> Reading fails TimeWentBac
 
   claim if succeeds and result is :unknown(reason) and reason != :unconfirmed { @sightings() == 0 }
 
-  // Any bad answer from the hardware is reported as a fault, and gives no level.
-  claim if succeeds and not receiver.had_no_fault() {
-    result is :unknown(:fault(_)) or (result is :stale(stale) and stale.reason is :fault(_))
+  // Any bad answer from the hardware is reported as a fault and gives no level. Sound hardware only
+  // fails for what it heard.
+  claim if succeeds {
+    receiver.had_no_fault() == (fault_of(result) is none | some(:clipped) | some(:interference))
   }
 
-  // Any other shot is judged by its echoes, and `interpret` claims how.
+  claim Transducer.fire.calls.size <= 5
+
+  // A shot that has no fault is judged by its echoes, and `interpret` claims how.
+  claim before Gauge.interpret(gauge, _, _) {
+    identical(gauge, Gauge { ..old self, receiver: gauge.receiver, last_shot_at: now })
+  }
+
   claim if succeeds {
     Receiver.shoot.calls.size == 1
       and after Receiver.shoot(_, _, _) returned scan {
@@ -166,6 +176,7 @@ fn Gauge.interpret(edit self, echoes: Echoes, now: MonotonicTime) -> Reading {
   claim never panics
   claim never allocates
   claim terminates
+  claim fault_of(result) is none
 
   // A fresh level is that of an echo in this shot, which isn't a fixed one or a bounce.
   claim if result is :fresh(fresh) {
@@ -258,6 +269,13 @@ fn Gauge.without_level(edit self, now: MonotonicTime, reason: Reason) -> Reading
 fn Gauge.level_of(self, water: Echo) -> Int { Int(@config.elevation_mm) - water.distance_mm }
 
 // The claims are written in terms of these, which are never compiled.
+
+spec fn fault_of(reading: Reading) -> Fault? {
+  match reading {
+    :stale(Stale { reason: :fault(fault), .. }) | :unknown(:fault(fault)) => fault
+    else => none
+  }
+}
 
 // The last fresh level, and the time of its shot.
 spec fn Gauge.last_level(self) -> (Int, MonotonicTime)? {

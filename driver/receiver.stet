@@ -86,6 +86,7 @@ fn capture(shot: Shot, edit buffer: [u16]) -> Scan fails Fault {
 }
 
 fn next_gain(gain_db: Gain, peak: Size) -> Gain {
+  claim never panics
   claim if peak >= full_scale and gain_db > 0 { result < gain_db }
 
   shortfall_db = if peak >= full_scale { -gain_step_db } else { target_db - Int(decibels(peak)) }

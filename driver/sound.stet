@@ -19,6 +19,8 @@ const freezing_centikelvin = 27_315
 
 // The speed of sound in dry air goes with the square root of the absolute temperature.
 pub fn speed_at(temperature: Temperature) -> Speed {
+  claim never panics
+
   centikelvin = freezing_centikelvin + 10 * temperature
   (speed_at_freezing * speed_at_freezing * centikelvin / freezing_centikelvin).isqrt()
 }
