@@ -7,7 +7,7 @@
 - When a farther echo takes the track from one that's still heard, which is the water? A stray behind still water sounds just like water behind a rung. For now the farther one is reported, as `poor`, and the nearer one isn't learned until the farther has moved 150 mm without it. That puts rule 1 first, at the price that foam can bring such a rung back as a `poor` level.
 
 ## Rules that must always hold
-1. The water's own echo is never learned as a fixed obstacle while it's being tracked. Nor is it after a stray has taken the track from it.
+1. The water's own echo is never learned as a fixed obstacle while it's being tracked. Nor is it after a stray has taken the track from it, while that stray stays put or moves with the water.
 2. The level never moves faster than the configured rate, unless several shots in a row confirm it.
 3. When no echo qualifies, I get the last level, marked stale, with its exact age. An old level never passes for a new one.
 4. A ladder or a wall that sounds as the gauge learned it, or a double bounce, is never given to me as the water.

@@ -49,22 +49,41 @@ To keep the map over a restart, save `gauge.fixed_echoes()` and pass it as the s
 
 ## What echoes can't tell it
 The water is taken to be the farthest echo that isn't a known obstacle, a bounce or a stray, since nothing under water echoes.
-- An obstacle that hasn't been learned can pass for the water while the water is silent, or is hidden in a bounce. That can happen on a first start, or for a rung within about 150 mm of the water or just uncovered by it. The gauge returns to the water once it hears it again.
+- An obstacle that hasn't been learned can pass for the water while the water is silent, or is hidden in a bounce. That can happen on a first start, or for a rung within about 150 mm of the water or just uncovered by it. The level is `poor` if the rung had been heard apart from the water. One whose echo was still mixed with the water's can be `good`, and stays where it is while the water moves on. The gauge returns to the water once it hears it again.
 - On a first start, an obstacle that's more than `stray_loss_db` louder than the water is taken for it, and graded `poor`. One inside the safety distance that's louder than the water gives `too_close`. List such obstacles in `Gauge.new`.
-- A lasting echo from behind the water that's within `stray_loss_db` of it is confirmed as a fall, and reported as `poor`. The water isn't learned meanwhile, and is reported again within three shots of the stray's end. But water that was never tracked is learned, if the stray is there from the first start. Once the stray has gone, readings are then stale until the water moves. Lower the setting at such a site.
+- A lasting echo from behind the water that's within `stray_loss_db` of it is confirmed as a fall, and reported as `poor`. The water isn't learned meanwhile, and is confirmed again once the stray has gone. But if the stray is there from the first start, or drifts 150 mm while the water is still, it passes for the water at any grade, and the real water is learned. That outlasts the stray: readings are stale until the water moves, or you start a gauge without that entry in its map. Lower the setting at such a site.
 - Readings are stale for some 100 mm while the water passes an obstacle that sounds like it, or is at twice the distance of a much louder one.
 - A thermometer that's off by one degree moves the level by 0.17% of the distance.
 
 ## What's proved
-- The map changes only on a shot that gives a level, and never within 80 mm above that level or anywhere below it. So the echo that's being tracked is never learned.
+The proofs about levels start from a shot's list of echoes. That the list is right for the profile is only tested.
+
+**The water isn't learned.**
+- The map changes only on a shot that gives a level, and never within 80 mm above that level or anywhere below it.
+- Take still water that has given two levels in a row, and one stray that's over 230 mm behind it (or 80 mm more than a ripple, if that's larger). So long as each level is within 40 mm of one of the two, the water isn't learned, however long the stray has the track. Nearer strays, several strays and moving water are only tested.
+
+**Jumps.**
 - A first level, or one that has moved by more than the rate and one ripple allow, needs the configured number of shots in a row, each with an echo within reach of the one before. Following the water never makes room for a faster move later.
+- A clear echo that has moved no faster than the rate gives its level at once. Any other clear echo gives its level by the configured number of shots in a row, if it keeps to the rate between them. An echo is clear if it's outside the safety distance, it's over 3 dB louder than any obstacle there, no bounce could land on it, and every other echo is a known obstacle or a double bounce. That the water is found in busier scenes is only tested.
+
+**Stale readings.**
 - A stale reading has the last fresh level and the exact time since its shot. A reading is `unknown` only until the first level.
-- A fresh level is that of an echo in the same shot. That echo isn't within 3 dB of the strength that the map gives for its distance, and isn't the double bounce of another, which means within 40 mm of twice its distance and at least `bounce_loss_db` weaker. That leaves out bounces of anything within 100 mm of the gauge.
-- Once a profile's echoes have been found, judging them can't panic or loop forever. Neither finding nor judging them allocates.
+
+**Obstacles and bounces.**
+- A fresh level is that of an echo in the same shot. That echo isn't within 3 dB of the loudest obstacle that the map has within 16 mm and 0.1% of its distance. It's graded `poor` unless it's at least 9 dB louder than every obstacle there. The map keeps distances in steps of 32 mm.
+- Nor is it the double bounce of another echo, which means within 40 mm of twice its distance and at least `bounce_loss_db` weaker. That leaves out bounces of anything within 100 mm of the gauge.
+- The map starts with each obstacle that's passed to `Gauge.new`. It knows an echo after being given it in the same step on three shots in a row, at least 172 mm above where learning stops. Which shots it's given, and the strength that it learns, are only tested.
+
+**Faults.**
+- A missing or impossible temperature, a misfire, and a transfer that's lost, late or of an impossible size each give a reading with a `fault` and no new level. Echoes are only judged once every sample of their profile has arrived. Sound hardware gives no fault but `clipped` or `interference`, and when it gives those is only tested.
+- No answer from the hardware can make the driver panic or loop forever, and one call fires at most five times. That doesn't cover your `Transducer`'s own code, or the simulator. Neither finding echoes nor judging them allocates.
 
 ## What's only tested
-- That the water is found and followed at all, that obstacles are learned and looked up with the right drift, and the grades. In generated floods through ladders, once the water has been found, `good` levels are within 20 mm of the truth and the rest within 70 mm. In open water at 8 to 12 m they're within 3 mm.
-- Finding the echoes, which is compared with a plain version. Its arithmetic is checked at run time.
-- Triple and overlapping bounces, the gain, the temperature correction, and the handling of hardware faults.
+All of this is against the simulator, and none against a real gauge.
+- In open water, a level is within 3 mm of the truth from 1.25 to 59.95 m and from -60 to 85 °C, given a true thermometer.
+- The grades, on water that rises or falls by up to 15 mm a shot past a ladder, with waves and rain. `good` levels are within 20 mm, `fair` ones within 50 mm, and `poor` ones within 600 mm. In foam, a `good` or `fair` level is within 70 mm, plus what the water has moved since it was last heard, and a `poor` one has no limit.
+- That strays which come and go, or move with the water, don't get the water learned, that their levels are `poor` while it's heard, and that it's found again after them.
+- Finding the echoes, which is compared with a plain version.
+- Triple and overlapping bounces, the gain, and forgetting an obstacle.
 
 bench/main.stet times the driver on 60 m profiles, each of which takes 350 ms to arrive. One server core needs about 2 µs for open water, and 30 µs with 190 echoes.

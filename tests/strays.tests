@@ -125,3 +125,15 @@ test "water that moves a long way between shots isn't taken for a string of stra
 
   expect station.gauge.fixed_echoes().size >= 7
 }
+
+// This is a limit that README.md warns of. It sounds just like water that's behind a rung.
+test "a stray from the first start leaves the readings stale until the water moves" {
+  var station = Station.new(172_000)
+  station.site.strays = [Obstacle { level_mm: 170_000, height: 100.0 }]
+  for _ in 0..10 { _ = station.shoot() }
+
+  station.site.strays = []
+  for _ in 0..10 { expect station.shoot() is :stale(_) }
+  station.site.water_mm += 100
+  station.settle()
+}
