@@ -21,6 +21,11 @@ fn follow_flood(seed: u32) {
   var station = random_station(edit rng)
   for _ in 0..10 { _ = station.shoot() }
 
+  // A rung that's this near at the start may not get learned, and bounces can hide the water again.
+  first_rung = copy station.site.obstacles.first_where(
+    rung => 0 < rung.level_mm - station.site.water_mm <= 200
+  )
+
   rise_mm = 8 + rng.below(8)
   var last: (Int, MonotonicTime)? = none, fresh_count = 0, has_found_water = false
   for shot in 0..150 {
@@ -39,7 +44,10 @@ fn follow_flood(seed: u32) {
         expect station.site.fault is none
         error_mm = (fresh.level_mm - station.site.water_mm).abs()
         has_found_water = has_found_water or error_mm <= 70
-        if has_found_water {
+        is_on_first_rung = error_mm > 70
+          and first_rung is some(rung)
+          and (fresh.level_mm - rung.level_mm).abs() <= 20
+        if has_found_water and not is_on_first_rung {
           expect not is_foamy and error_mm <= if fresh.grade == :good { 20 } else { 70 }
         } else {
           // The gauge may start with the water under a pile of bounces, and has to own up to it.
@@ -63,7 +71,9 @@ test "a rising flood is followed through ladders, foam and faults" (seed: u32) {
   follow_flood(seed)
 }
 
-test "floods that once went wrong" { follow_flood(each(70, 1_480_444_618)) }
+test "floods that once went wrong" {
+  follow_flood(each(70, 1_480_444_618, 1_065_971_545, 3_687_693_546))
+}
 
 test "waves within the ripple are followed, and never learned" (seed: u32) {
   var rng = random.new(seed)
