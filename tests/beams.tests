@@ -1,6 +1,7 @@
 // Obstacles that the gauge doesn't know, and that are so loud that the water beside them sounds
 // like a stray.
 
+import random
 import ../simulator { Obstacle }
 import ./station { Station }
 
@@ -31,4 +32,52 @@ test "one loud shot doesn't leave the water sounding faint" {
   station.expect_water()
   station.site.water_height = 200.0
   expect station.shoot() is :fresh(fresh) and fresh.grade == :good
+}
+
+// The beam is from 1.5 to 15 times as loud as the water, once `emerging_mm` of it is uncovered.
+// The water falls until it's a meter under it. Expects any level that isn't the water's to be poor.
+fn fall_past_beam(seed: u32, emerging_mm: Int, step_mm: Int, pause: Duration) -> Station {
+  var rng = random.new(seed)
+  var station = Station.new(173_000 + rng.below(500), seed)
+  height = 300.0 + 2700.0 * rng.float()
+  station.settle()
+  while station.site.water_mm > 171_800 {
+    station.site.water_mm -= step_mm
+    share = F64((172_800 - station.site.water_mm).clamp(0, emerging_mm)) / F64(emerging_mm)
+    station.site.obstacles = [Obstacle { level_mm: 172_800, height: height * share }]
+    :fresh(fresh) = station.shoot(pause) else continue
+    expect fresh.grade == :poor or (fresh.level_mm - station.site.water_mm).abs() <= 70
+  }
+
+  station
+}
+
+type SlowStep = Int where 5 <= it <= 15
+type Step = Int where 5 <= it <= 400
+type Emergence = Int where 1 <= it <= 100
+
+test "the water is found again under a beam of any loudness" (seed: u32, step_mm: Step) {
+  var station = fall_past_beam(seed, emerging_mm: 1, step_mm, pause: 5s * step_mm)
+  station.expect_water()
+}
+
+test "a beam that comes out by degrees is never trusted either" (
+  seed: u32,
+  emerging_mm: Emergence,
+  step_mm: SlowStep,
+) {
+  _ = fall_past_beam(seed, emerging_mm, step_mm, pause: 30s)
+}
+
+test "still water is followed, whatever appears above it" (seed: u32, is_hourly: Bool) {
+  var rng = random.new(seed)
+  var station = Station.new(172_000, seed)
+  station.settle()
+
+  // It's too far from the gauge for its bounces to land on the water.
+  level_mm = 172_150 + rng.below(3500)
+  station.site.obstacles = [Obstacle { level_mm, height: 20.0 + 2980.0 * rng.float() }]
+  for _ in 0..10 {
+    station.expect_water(if is_hourly { 1h } else { 1m })
+  }
 }
