@@ -50,7 +50,8 @@ To keep the map over a restart, save `gauge.fixed_echoes()` and pass it as the s
 ## What echoes can't tell it
 The water is taken to be the farthest echo that isn't a known obstacle, a bounce or a stray, since nothing under water echoes.
 - An obstacle that hasn't been learned can pass for the water while the water is silent, or is hidden in a bounce. That can happen on a first start, or for a rung within about 150 mm of the water or just uncovered by it. The level is `poor` if the rung had been heard apart from the water. One whose echo was still mixed with the water's can be `good`, and stays where it is while the water moves on. The gauge returns to the water once it hears it again.
-- On a first start, an obstacle that's more than `stray_loss_db` louder than the water is taken for it, and graded `poor`. One inside the safety distance that's louder than the water gives `too_close`. List such obstacles in `Gauge.new`.
+- An unknown obstacle that's more than `stray_loss_db` louder than the water can be taken for it, graded `poor`, however far the water then falls. That happens on a first start, and when the water uncovers it by degrees or while the weather changes. List such obstacles in `Gauge.new`.
+- Anything unknown inside the safety distance that's louder than the water gives `too_close` for as long as it's there, and is never learned.
 - A lasting echo from behind the water that's within `stray_loss_db` of it is confirmed as a fall, and reported as `poor`. The water isn't learned meanwhile, and is confirmed again once the stray has gone. But if the stray is there from the first start, or drifts 150 mm while the water is still, it passes for the water at any grade, and the real water is learned. That outlasts the stray: readings are stale until the water moves, or you start a gauge without that entry in its map. Lower the setting at such a site.
 - Readings are stale for some 100 mm while the water passes an obstacle that sounds like it, or is at twice the distance of a much louder one.
 - A thermometer that's off by one degree moves the level by 0.17% of the distance.
@@ -83,6 +84,7 @@ All of this is against the simulator, and none against a real gauge.
 - In open water, a level is within 3 mm of the truth from 1.25 to 59.95 m and from -60 to 85 °C, given a true thermometer.
 - The grades, on water that rises or falls by up to 15 mm a shot past a ladder, with waves and rain. `good` levels are within 20 mm, `fair` ones within 50 mm, and `poor` ones within 600 mm. In foam, a `good` or `fair` level is within 70 mm, plus what the water has moved since it was last heard, and a `poor` one has no limit.
 - That strays which come and go, or move with the water, don't get the water learned, that their levels are `poor` while it's heard, and that it's found again after them.
+- That the water is found again under a beam that's up to 15 times as loud, and that the beam's own levels are `poor` once they're 70 mm out.
 - Finding the echoes, which is compared with a plain version.
 - Triple and overlapping bounces, the gain, and forgetting an obstacle.
 

@@ -2,7 +2,7 @@
 
 import ./config { Config }
 import ./echo { Echo, Echoes }
-import ./surface { Behind, is_stray }
+import ./surface { Behind, drowns_water, is_stray }
 
 pub type Grade = poor | fair | good
 
@@ -36,17 +36,20 @@ const telling_move_mm = 150
 // What earlier shots have shown of the surface.
 pub type History {
   // The water's recent strength. It doesn't follow a sudden collapse, which may mean that foam has
-  // left only a stray to follow.
+  // left only a stray to follow. It's 0 until the first level.
   pub readonly usual_db: u8 = 0,
+  // Whether the surface has suddenly become much louder, and hasn't moved since. That may be a beam
+  // that has been uncovered, so `usual_db` doesn't follow that either.
+  is_swollen: Bool = false,
   is_after_gap: Bool = true,
   // The last shot that gave a level, and that level's distance.
   last_echoes: Echoes = Echoes.new(),
   last_mm: u16 = 0,
-  // Where the surface last jumped or slipped to, and whether it has since moved away.
+  // Where the surface last may have changed echoes, and whether it has since moved away.
   origin_mm: u16 = 0,
   has_moved: Bool = false,
-  // Whether it got there by taking over an echo that had been heard in front of it. That's what
-  // happens when the water goes silent just under a rung that hasn't been learned.
+  // Whether it's still on an echo that the water may have been heard behind. That's what happens
+  // when the water goes silent just under a rung that hasn't been learned, or a beam drowns it.
   has_slipped: Bool = false,
 }
 
@@ -69,15 +72,20 @@ pub fn History.note_level(
 
   claim if context.has_rival { result == :poor }
 
-  is_slip = context.fixed_db is none and @was_heard_in_front(water)
-  if context.is_jump or is_slip {
-    (@origin_mm, @has_moved, @has_slipped) = (water.distance_mm, false, is_slip)
+  is_slip = (context.fixed_db is none and @was_heard_in_front(water)) or context.behind == :parting
+  is_loud = @usual_db > 0 and drowns_water(water.strength_db, @usual_db, config)
+  if context.is_jump { @has_slipped = false }
+  if context.is_jump or is_slip or (is_loud and not @is_swollen) {
+    (@origin_mm, @has_moved) = (water.distance_mm, false)
   }
 
   if (Int(water.distance_mm) - @origin_mm).abs() > telling_move_mm { @has_moved = true }
+  @is_swollen = is_loud and not @has_moved
+  @has_slipped =
+    not @has_moved and (@has_slipped or is_slip or (@is_swollen and context.behind == :suspect))
 
   is_faded = is_stray(water, @usual_db, config)
-  if not is_faded { @usual_db = water.strength_db }
+  if not is_faded and not @is_swollen { @usual_db = water.strength_db }
 
   confidence = @grade(water, context, is_faded)
   (@is_after_gap, @last_echoes, @last_mm) = (false, echoes, water.distance_mm)
@@ -93,8 +101,9 @@ fn History.was_heard_in_front(self, water: Echo) -> Bool {
 }
 
 fn History.grade(self, water: Echo, context: Context, is_faded: Bool) -> Grade {
-  is_masked = context.fixed_db is some(fixed_db) and water.strength_db < Int(fixed_db) + dominant_db
-  may_be_obstacle = (context.behind != :nothing or @has_slipped) and not @has_moved
+  is_masked = (@is_swollen and water.blur_mm > clean_blur_mm)
+    or (context.fixed_db is some(fixed_db) and water.strength_db < Int(fixed_db) + dominant_db)
+  may_be_obstacle = @has_slipped or (context.behind != :nothing and not @has_moved)
   is_challenged = context.has_rival or context.behind == :adjacent
   if is_masked or may_be_obstacle or is_challenged { return :poor }
   if water.margin_db < weak_margin_db or water.blur_mm > wide_blur_mm { return :poor }

@@ -24,8 +24,9 @@ const close_behind_mm = 500
 
 // Whether an echo behind the chosen one might be the water. One that's `:distant` has been
 // explained as a fixed echo or a bounce, and is too far for tracked water to have slipped off to.
-// One that's `:adjacent` is where the water would be if it had just uncovered a rung.
-pub type Behind = nothing | distant | suspect | adjacent
+// One that's `:adjacent` is where the water would be if it had just uncovered a rung. One
+// that's `:parting` is there too, and was only passed over for being so much fainter.
+pub type Behind = nothing | distant | suspect | adjacent | parting
 
 // `follower` is within reach of the last level, and `rival` would be a jump.
 pub data Choice {
@@ -78,14 +79,18 @@ pub fn choose(
   // Something loud that appears above the water doesn't make the water a stray, so long as the
   // water sounds as it did.
   reference_db = min(loudest?.strength_db else 0, usual_db)
-  follower = farthest_real(candidates.all(), config, found => {
+  follower = farthest_real(candidates.all(), usual_db, config, found => {
     track.allows(found, now) and not is_stray(found, reference_db, config)
-  }) else over_obstacle(echoes.all(), map, track, now, config)
+  }) else over_obstacle(echoes.all(), map, track, usual_db, now, config)
 
-  best = farthest_real(candidates.all(), config, _ => true) else return Choice { follower }
+  best = farthest_real(candidates.all(), usual_db, config, _ => true)
+    else return Choice { follower }
   is_rival = follower is not some(own) or best.distance_mm > own.distance_mm
   var behind = look_behind(best, echoes.all(), config)
   if behind != :adjacent and candidates.all().last() != best { behind = :suspect }
+  if candidates.all().any(found => 0 < Int(found.distance_mm) - best.distance_mm <= adjacent_mm) {
+    behind = :parting
+  }
 
   Choice { follower, rival: if is_rival { best } else { none }, behind }
 }
@@ -121,11 +126,12 @@ fn over_obstacle(
   echoes: [Echo],
   map: FixedMap,
   track: Track,
+  usual_db: u8,
   now: MonotonicTime,
   config: Config,
 ) -> Echo? {
   last = try track.surface
-  farthest_real(echoes, config, found => {
+  farthest_real(echoes, usual_db, config, found => {
     (Int(found.distance_mm) - last.echo.distance_mm).abs() <= hidden_mm
       and likeness(found, map) == :quieter
       and track.allows(found, now)
@@ -137,8 +143,19 @@ pub fn is_stray(found: Echo, reference_db: u8, config: Config) -> Bool {
   Int(found.strength_db) + config.stray_loss_db < reference_db
 }
 
-// Of the eligible echoes, returns the farthest that isn't a stray beside the loudest.
-fn farthest_real(echoes: [Echo], config: Config, is_eligible: fn(Echo) -> Bool) -> Echo? {
+// Whether an echo is so much louder than the water was that the water could pass for its stray.
+pub fn drowns_water(strength_db: u8, usual_db: u8, config: Config) -> Bool {
+  Int(strength_db) - usual_db > max(Int(config.stray_loss_db) - flicker_db, flicker_db)
+}
+
+// Of the eligible echoes, returns the farthest that isn't a stray beside the loudest. One that
+// sounds as the water did is no stray of something that drowns the water.
+fn farthest_real(
+  echoes: [Echo],
+  usual_db: u8,
+  config: Config,
+  is_eligible: fn(Echo) -> Bool,
+) -> Echo? {
   claim if result is some(found) { echoes.has(found) and is_eligible(found) }
   claim if result is none {
     every found in echoes { not is_eligible(found) }
@@ -150,7 +167,9 @@ fn farthest_real(echoes: [Echo], config: Config, is_eligible: fn(Echo) -> Bool) 
       loudest_db == 0 and every done in echoes[..index] { not is_eligible(done) }
     }
 
-    if is_eligible(found) and not is_stray(found, loudest_db, config) {
+    is_drowned = drowns_water(loudest_db, usual_db, config)
+      and (Int(found.strength_db) - usual_db).abs() <= flicker_db
+    if is_eligible(found) and (is_drowned or not is_stray(found, loudest_db, config)) {
       loudest_db = max(loudest_db, found.strength_db)
       farthest = found
     }

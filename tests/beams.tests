@@ -25,6 +25,21 @@ test "a loud new obstacle doesn't take the level, even if the water could have r
   for _ in 0..5 { station.expect_water(1h) }
 }
 
+test "a beam that has taken the level stays poor when foam hides the water" {
+  var station = Station.new(172_600)
+  station.site.obstacles = [Obstacle { level_mm: 172_500, height: 2000.0 }]
+  station.settle()
+
+  // Rain starts just as the beam is uncovered, so the water no longer sounds as it did.
+  station.site.clarity = 0.4
+  station.site.water_mm -= each(200, 500)
+  _ = station.shoot(1h)
+  station.site.water_height = 0.0
+  for _ in 0..5 {
+    expect station.shoot() is :fresh(fresh) and fresh.grade == :poor
+  }
+}
+
 test "one loud shot doesn't leave the water sounding faint" {
   var station = Station.new(172_000)
   station.settle()
