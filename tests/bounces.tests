@@ -43,6 +43,18 @@ test "water in the dead zone is too close, and its bounces aren't a fall" {
   station.expect_water()
 }
 
+test "a flood in the dead zone isn't a trusted fall when rungs hide its loudest bounces" {
+  var station = Station.new(178_000)
+  station.site.bounce = 0.4
+  station.site.add_ladder(179_520, 5, 100.0)
+  station.settle()
+  while station.site.water_mm < 180_000 {
+    station.site.water_mm += 10
+    :fresh(fresh) = station.shoot(1m) else continue
+    expect fresh.grade == :poor or (fresh.level_mm - station.site.water_mm).abs() <= 50
+  }
+}
+
 test "the water's bounce is still a bounce when a beam's lands on it" {
   var station = Station.new(175_200)
   station.site.bounce = 0.4

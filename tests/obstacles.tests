@@ -142,7 +142,7 @@ test "a faint stray that outlasts the foam doesn't get the water learned" {
   station.settle()
   station.site.water_height = 0.0
   for _ in 0..50 {
-    expect station.shoot() is not :fresh(fresh) or fresh.grade != :good
+    expect station.shoot() is not :fresh(fresh) or fresh.grade == :poor
   }
 
   station.site.water_height = 200.0

@@ -126,6 +126,17 @@ test "water that moves a long way between shots isn't taken for a string of stra
   expect station.gauge.fixed_echoes().size >= 7
 }
 
+test "a faint stray isn't trusted while the water is hidden in a rung" {
+  var station = Station.new(172_000)
+  station.site.obstacles = [Obstacle { level_mm: 172_400, height: 600.0 }]
+  station.site.strays = [Obstacle { level_mm: 171_000, height: 25.0 }]
+  station.settle()
+  for _ in 0..120 {
+    station.site.water_mm += 5
+    station.expect_water_or_doubt(1m)
+  }
+}
+
 // This is a limit that README.md warns of. It sounds just like water that's behind a rung.
 test "a stray from the first start leaves the readings stale until the water moves" {
   var station = Station.new(172_000)
