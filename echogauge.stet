@@ -191,6 +191,16 @@ fn Gauge.interpret(edit self, echoes: Echoes, now: MonotonicTime) -> Reading {
     not (old @map).has_obstacle_near(gate.echo.distance_mm, Int(gate.echo.strength_db) - 8)
   }
 
+  // Nor is one that's faint enough to be a stray of the water, unless it's where the last level
+  // was.
+  claim if result is :fresh(fresh)
+      and fresh.grade != :poor
+      and @track.surface is some(gate)
+      and (old @track.surface) is some(last)
+      and Int(gate.echo.strength_db) + @config.stray_loss_db < old @history.usual_db {
+    -80 <= Int(gate.echo.distance_mm) - last.echo.distance_mm <= 80
+  }
+
   // An echo that's plainly the water gives its level, unless it's a jump that's short of its shots.
   claim every water in echoes.all() {
     if surface.is_lone(water, echoes.all(), old @map, @config) {

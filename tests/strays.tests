@@ -5,7 +5,7 @@ import random
 import ../simulator { Obstacle }
 import ./station { Station }
 
-// The water is heard, so a level is either the water's or poor.
+// A level is either the water's or poor.
 fn Station.expect_water_or_doubt(edit self, pause: Duration) {
   :fresh(fresh) = @shoot(pause) else return
   expect fresh.grade == :poor or (fresh.level_mm - @site.water_mm).abs() <= 20
@@ -135,6 +135,27 @@ test "a faint stray isn't trusted while the water is hidden in a rung" {
     station.site.water_mm += 5
     station.expect_water_or_doubt(1m)
   }
+}
+
+test "a faint stray is never trusted, however long foam lasts" (seed: u32, is_hourly: Bool) {
+  var rng = random.new(seed)
+  var station = Station.new(172_000, seed)
+  station.site.strays = [
+    Obstacle { level_mm: 171_900 - rng.below(1500), height: 8.0 + 30.0 * rng.float() },
+  ]
+
+  station.settle()
+  step_mm = rng.between(-15, 15)
+  foam_shots = 1 + rng.below(40)
+  pause = if is_hourly { 1h } else { 1m }
+  for shot in 0..60 {
+    station.site.water_mm += step_mm
+    station.site.strays[0].level_mm += step_mm
+    station.site.water_height = if 5 <= shot < 5 + foam_shots { 0.0 } else { 200.0 }
+    station.expect_water_or_doubt(pause)
+  }
+
+  station.expect_water(pause)
 }
 
 // This is a limit that README.md warns of. It sounds just like water that's behind a rung.
