@@ -21,6 +21,7 @@
 - After the level falls in one shot by more than 150 mm and more than the ripple, or by over 80 mm with the old echo still there, nothing is learned from the old level down. That ends when the new level has moved 150 mm, in smaller steps than that, while the old echo stayed within 40 mm or was silent. It also ends when the level has fallen by over 80 mm four times in a row, or is 150 mm above the old one. Levels are `poor` until then if the old echo has been heard.
 - A level is `poor` while an echo that could be the water lies within 200 mm behind it. One that has slipped onto an unlearned echo, which the level before had in front of it, is `poor` until it has moved 150 mm. So is one that has had a stray within 200 mm behind it.
 - When the level's echo becomes much louder in one shot (over 9 dB by default), it may be a beam until it has moved 150 mm. Meanwhile an echo behind it that's within 3 dB of the water's old strength is the water and not a stray, and the level is `poor` if it's blurred or a stray has been heard behind it.
+- An echo that's more than `stray_loss_db` fainter than the water has been is `poor` once it has moved over 80 mm in a shot or come after a gap, for as long as it's that faint.
 - A clipped shot is fired again at once, 12 dB lower, so one call may fire five times. If it clips at the lowest gain, the reading is stale.
 - A temperature outside -60 to 85 °C, a transfer that takes over a second, and more than 500 echoes are faults. No earlier temperature is used in place of a missing one.
 - An obstacle is learned after three shots in a row, and forgotten after up to 250 shots in which it's above the water and silent. One that's under the water is remembered.

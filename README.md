@@ -53,6 +53,7 @@ The water is taken to be the farthest echo that isn't a known obstacle, a bounce
 - An unknown obstacle that's more than `stray_loss_db` louder than the water can be taken for it, graded `poor`, however far the water then falls. That happens on a first start, and when the water uncovers it by degrees or while the weather changes. List such obstacles in `Gauge.new`.
 - Anything unknown inside the safety distance that's louder than the water gives `too_close` for as long as it's there, and is never learned.
 - A lasting echo from behind the water that's within `stray_loss_db` of it is confirmed as a fall, and reported as `poor`. The water isn't learned meanwhile, and is confirmed again once the stray has gone. But if the stray is there from the first start, or drifts 150 mm while the water is still, it passes for the water at any grade, and the real water is learned. That outlasts the stray: readings are stale until the water moves, or you start a gauge without that entry in its map. Lower the setting at such a site.
+- A faint stray can be given as a `poor` level while the water is silent or hidden. So can a far bounce of water that's in the dead zone, when known obstacles hide its nearer ones.
 - Readings are stale for some 100 mm while the water passes an obstacle that sounds like it, or is at twice the distance of a much louder one.
 - A thermometer that's off by one degree moves the level by 0.17% of the distance.
 
@@ -73,6 +74,7 @@ The proofs about levels start from a shot's list of echoes. That the list is rig
 **Obstacles and bounces.**
 - A fresh level is that of an echo in the same shot. That echo isn't within 3 dB of the loudest obstacle that the map has within 16 mm and 0.1% of its distance. It's graded `poor` unless it's at least 9 dB louder than every obstacle there. The map keeps distances in steps of 32 mm.
 - Nor is it the double bounce of another echo, which means within 40 mm of twice its distance and at least `bounce_loss_db` weaker. That leaves out bounces of anything within 100 mm of the gauge.
+- A level that's over 80 mm from the last one is `poor` if its echo is more than `stray_loss_db` fainter than the water's remembered strength. How that strength is kept, and that the levels after it stay `poor`, are only tested.
 - The map starts with each obstacle that's passed to `Gauge.new`. It knows an echo after being given it in the same step on three shots in a row, at least 172 mm above where learning stops. Which shots it's given, and the strength that it learns, are only tested.
 
 **Faults.**

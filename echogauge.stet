@@ -223,11 +223,11 @@ fn Gauge.interpret(edit self, echoes: Echoes, now: MonotonicTime) -> Reading {
       // If a stray has taken the track by mistake, the water is still where it was.
       nearest_mm = min(water.nearest_mm(), (previous else water).nearest_mm())
       @map.learn(echoes.all(), min(nearest_mm, @displaced.horizon_mm()))
-      @with_level(water, echoes, choice, is_jump: false)
+      @with_level(water, previous, echoes, choice, is_jump: false)
     }
     :jumped(water) => {
       @note_move(previous, water, echoes)
-      @with_level(water, echoes, choice, is_jump: true)
+      @with_level(water, previous, echoes, choice, is_jump: true)
     }
     :unconfirmed => @without_level(now, :unconfirmed)
     :missed => @without_level(now, :no_echo)
@@ -248,6 +248,7 @@ fn Gauge.miss(edit self, now: MonotonicTime, reason: Reason) -> Reading {
 fn Gauge.with_level(
   edit self,
   water: Echo,
+  previous: Echo?,
   echoes: Echoes,
   choice: Choice,
   is_jump: Bool,
@@ -259,7 +260,14 @@ fn Gauge.with_level(
       fresh.grade == :poor
     }
 
+  claim if previous is some(last)
+      and (Int(water.distance_mm) - last.distance_mm).abs() > 80
+      and surface.is_stray(water, old @history.usual_db, @config) {
+    result is :fresh(fresh) and fresh.grade == :poor
+  }
+
   context = Context {
+    move_mm: (Int(water.distance_mm) - (previous else water).distance_mm).abs(),
     fixed_db: @map.strength_at(water.distance_mm),
     is_jump,
     has_rival: (choice.rival is not none and not is_jump) or @displaced.is_contender(),

@@ -8,6 +8,8 @@ pub type Grade = poor | fair | good
 
 // What else the shot that gave a level showed.
 pub data Context {
+  // How far the level is from the last one.
+  move_mm: Size,
   // The strength of the fixed echo at the water's distance, if there is one.
   fixed_db: u8?,
   // Whether the level has just been confirmed, and doesn't follow from the last one.
@@ -30,6 +32,9 @@ const dominant_db = 9
 // How far the echo of something fixed may be from where the shot before heard it.
 const same_place_mm = 25
 
+// Two echoes that are nearer than this run together.
+const apart_mm = 80
+
 // No obstacle seems to move this far, so an echo that has is the water's.
 const telling_move_mm = 150
 
@@ -41,6 +46,9 @@ pub type History {
   // Whether the surface has suddenly become much louder, and hasn't moved since. That may be a beam
   // that has been uncovered, so `usual_db` doesn't follow that either.
   is_swollen: Bool = false,
+  // Whether the surface may have gone to another echo that's as faint as a stray, and is still that
+  // faint. Moving doesn't clear it, since a stray that comes by way of the water moves too.
+  has_strayed: Bool = false,
   is_after_gap: Bool = true,
   // The last shot that gave a level, and that level's distance.
   last_echoes: Echoes = Echoes.new(),
@@ -71,6 +79,7 @@ pub fn History.note_level(
   }
 
   claim if context.has_rival { result == :poor }
+  claim if context.move_mm > 80 and is_stray(water, old @usual_db, config) { result == :poor }
 
   is_slip = (context.fixed_db is none and @was_heard_in_front(water)) or context.behind == :parting
   is_loud = @usual_db > 0 and drowns_water(water.strength_db, @usual_db, config)
@@ -85,6 +94,7 @@ pub fn History.note_level(
     not @has_moved and (@has_slipped or is_slip or (@is_swollen and context.behind == :suspect))
 
   is_faded = is_stray(water, @usual_db, config)
+  @has_strayed = is_faded and (@has_strayed or @is_after_gap or context.move_mm > apart_mm)
   if not is_faded and not @is_swollen { @usual_db = water.strength_db }
 
   confidence = @grade(water, context, is_faded)
@@ -105,7 +115,7 @@ fn History.grade(self, water: Echo, context: Context, is_faded: Bool) -> Grade {
     or (context.fixed_db is some(fixed_db) and water.strength_db < Int(fixed_db) + dominant_db)
   may_be_obstacle = @has_slipped or (context.behind != :nothing and not @has_moved)
   is_challenged = context.has_rival or context.behind == :adjacent
-  if is_masked or may_be_obstacle or is_challenged { return :poor }
+  if is_masked or may_be_obstacle or is_challenged or @has_strayed { return :poor }
   if water.margin_db < weak_margin_db or water.blur_mm > wide_blur_mm { return :poor }
 
   if context.fixed_db is not none or water.blur_mm > clean_blur_mm { return :fair }

@@ -1,4 +1,4 @@
-import echogauge { Config }
+import echogauge { Config, FixedEcho, Gauge }
 import ../simulator { Obstacle }
 import ./station { Station, config }
 
@@ -52,6 +52,21 @@ test "a flood in the dead zone isn't a trusted fall when rungs hide its loudest 
     station.site.water_mm += 10
     :fresh(fresh) = station.shoot(1m) else continue
     expect fresh.grade == :poor or (fresh.level_mm - station.site.water_mm).abs() <= 50
+  }
+}
+
+test "nor is it when its fifth bounce lands on the last level" {
+  var station = Station.new(178_750)
+  station.site.bounce = 0.4
+  station.gauge =
+    Gauge.new(config, [FixedEcho { distance_mm: 500 }, FixedEcho { distance_mm: 750 }])
+  station.settle()
+  station.site.water_mm = 179_000
+  expect station.shoot(1h) is :stale(stale) and stale.reason == :too_close
+
+  station.site.water_mm = 179_750
+  for _ in 0..5 {
+    expect station.shoot(1h) is not :fresh(fresh) or fresh.grade == :poor
   }
 }
 
