@@ -63,6 +63,61 @@ test "so is water that rises or falls, with a stray that stays or goes with it" 
   station.expect_recovery(1m)
 }
 
+// Still water at 172 m, whose track a stray a meter behind it has taken.
+fn station_on_stray() -> Station {
+  var station = Station.new(172_000)
+  station.settle()
+  station.site.strays = [Obstacle { level_mm: 171_000, height: 100.0 }]
+  for _ in 0..5 { station.expect_water_or_doubt(1m) }
+  station
+}
+
+// Moves the water, and its stray with it.
+fn Station.move_both(edit self, step_mm: Int) {
+  @site.water_mm += step_mm
+  @site.strays[0].level_mm += step_mm
+}
+
+test "so is water that rises a long way between two shots" {
+  var station = station_on_stray()
+  station.site.water_mm += 300
+  for _ in 0..10 { station.expect_water_or_doubt(1h) }
+  station.expect_recovery(1h)
+}
+
+test "so is water that falls quickly, and takes its stray along" {
+  var station = station_on_stray()
+  for shot in 0..15 {
+    if shot < 6 { station.move_both(-100) }
+    station.expect_water_or_doubt(5m)
+  }
+
+  station.expect_recovery(5m)
+}
+
+test "so is water that takes its stray past a ladder" {
+  var station = station_on_stray()
+  station.site.add_ladder(171_850, 10, 200.0)
+  for _ in 0..100 {
+    station.move_both(-6)
+    station.expect_water_or_doubt(1m)
+  }
+
+  expect station.gauge.fixed_echoes().all(fixed => (fixed.distance_mm - 8600).abs() > 50)
+}
+
+test "so is water that was in foam when a stray came just behind it" {
+  var station = Station.new(172_000)
+  station.settle()
+  station.site.strays = [Obstacle { level_mm: 171_880, height: 100.0 }]
+  station.site.water_height = 0.0
+  _ = station.shoot(1m)
+
+  station.site.water_height = 200.0
+  for _ in 0..10 { station.expect_water_or_doubt(1m) }
+  station.expect_recovery(1m)
+}
+
 test "the water is never learned, however its strays come and go" (seed: u32, is_hourly: Bool) {
   var rng = random.new(seed)
   var station = Station.new(172_000, seed)
