@@ -109,7 +109,8 @@ pub fn Gauge.measure(edit self, now: MonotonicTime) -> Reading fails TimeWentBac
   }
 
   // Take still water that has given two levels in a row, and a stray behind it. So long as each
-  // level is one of those two, nothing is learned within 40 mm of the water, or behind it.
+  // level is one of those two, nothing is learned within 40 mm of the water, or behind it. While
+  // the level is the stray's, nothing is learned at all, wherever the water has gone.
   claim every water_mm: Int {
     every stray_mm: Int {
       if displaced.is_behind(stray_mm, water_mm, @config) {
@@ -117,7 +118,9 @@ pub fn Gauge.measure(edit self, now: MonotonicTime) -> Reading fails TimeWentBac
           @shields(water_mm, stray_mm)
         })
           and if (old self).shields(water_mm, stray_mm) and (@is_at(water_mm) or @is_at(stray_mm)) {
-            @shields(water_mm, stray_mm) and @map.is_same_from(old @map, water_mm + 40)
+            @shields(water_mm, stray_mm)
+              and @map.is_same_from(old @map, water_mm + 40)
+              and if @is_at(stray_mm) { identical(@map, old @map) }
           }
       }
     }

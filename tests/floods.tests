@@ -1,6 +1,6 @@
 // Generated floods, in which every reading is compared with the simulator's true level.
 
-import echogauge { Config, FixedEcho }
+import echogauge { Config }
 import random
 import ../simulator { Fault }
 import ./station { Station }
@@ -9,11 +9,6 @@ fn random_station(edit rng: random.Rng) -> Station {
   var station = Station.new(169_000 + rng.below(6000), rng.below(1000))
   station.add_random_ladder(edit rng)
   station
-}
-
-fn fixed_near_water(station: Station) -> List<FixedEcho> {
-  distance = station.site.elevation_mm - station.site.water_mm
-  station.gauge.fixed_echoes().filter(fixed => (fixed.distance_mm - distance).abs() <= 50)
 }
 
 fn follow_flood(seed: u32) {
@@ -35,9 +30,9 @@ fn follow_flood(seed: u32) {
     station.site.air_celsius += 0.05
     station.site.fault = if rng.below(20) == 0 { rng.choice(Fault.all) } else { none }
 
-    mapped = fixed_near_water(station)
+    mapped = station.fixed_near_water()
     reading = station.shoot(30s + rng.below(1_000_000) * 1us)
-    if not is_foamy { expect fixed_near_water(station) == mapped }
+    if not is_foamy { expect station.fixed_near_water() == mapped }
 
     match reading {
       :fresh(fresh) => {

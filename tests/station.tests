@@ -1,6 +1,6 @@
 // A gauge and its simulated reservoir, for the other tests to share.
 
-import echogauge { Config, Gauge, Reading }
+import echogauge { Config, FixedEcho, Gauge, Reading }
 import random
 import ../simulator { Simulator }
 import ../transducer { Transducer }
@@ -30,6 +30,11 @@ pub fn Station.add_random_ladder(edit self, edit rng: random.Rng) {
 pub fn Station.shoot(edit self, pause: Duration = 10s) -> Reading {
   @now += pause
   with Transducer = edit @site { @gauge.measure(@now) }
+}
+
+pub fn Station.fixed_near_water(self) -> List<FixedEcho> {
+  distance = @site.elevation_mm - @site.water_mm
+  @gauge.fixed_echoes().filter(fixed => (fixed.distance_mm - distance).abs() <= 50)
 }
 
 // Takes enough shots to find the water, and expects the last to have found it.

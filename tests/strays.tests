@@ -146,6 +146,50 @@ test "the water is never learned, however its strays come and go" (seed: u32, is
   station.expect_recovery(pause)
 }
 
+test "nor is it however it moves, with its stray or without" (seed: u32, is_stray_fixed: Bool) {
+  var rng = random.new(seed)
+  var station = Station.new(173_000, seed)
+  station.settle()
+  station.site.strays = [Obstacle { level_mm: 171_900 - rng.below(500), height: 100.0 }]
+  most_mm = 1 + rng.below(400)
+  for _ in 0..60 {
+    step_mm = (station.site.water_mm + rng.between(-most_mm, most_mm)).clamp(172_200, 173_800)
+      - station.site.water_mm
+    if is_stray_fixed { station.site.water_mm += step_mm } else { station.move_both(step_mm) }
+    for _ in 0..1 + rng.below(4) { station.expect_water_or_doubt(1h) }
+  }
+
+  station.expect_recovery(1h)
+}
+
+fn take_stray_past_ladder(seed: u32, is_rising: Bool) {
+  var rng = random.new(seed)
+  var station = Station.new(172_000 + rng.below(3000), seed)
+  station.add_random_ladder(edit rng)
+  (depth_mm, height) = (200 + rng.below(1500), 70.0 + 100.0 * rng.float())
+  step_mm = rng.between(1, 15) * if is_rising { 1 } else { -1 }
+
+  // The stray comes once there's a level. One that's there from the start is tested below.
+  for _ in 0..9 { _ = station.shoot() }
+  while station.shoot() is not :fresh(_) { station.site.water_mm += step_mm }
+
+  station.site.strays = [Obstacle { level_mm: station.site.water_mm - depth_mm, height }]
+  for _ in 0..100 {
+    station.move_both(step_mm)
+    mapped = station.fixed_near_water()
+    _ = station.shoot(30s)
+    expect station.fixed_near_water() == mapped
+  }
+}
+
+test "nor is it as it takes a stray past any ladder" (seed: u32, is_rising: Bool) {
+  take_stray_past_ladder(seed, is_rising)
+}
+
+test "ladders where that once went wrong" {
+  take_stray_past_ladder(each(1104, 1630, 3_646_228_813), is_rising: true)
+}
+
 test "a rung that the track has left is learned once the water has moved without it" {
   var station = Station.new(171_000)
   station.site.obstacles = [Obstacle { level_mm: 172_000, height: 200.0 }]
