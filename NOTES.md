@@ -4,10 +4,10 @@
 - The brief names no device. It corrects for air temperature, so this takes the gauge to be ultrasonic, and makes up a plausible one (transducer.stet). Does a real gauge have to fit it? The default losses and the grades' thresholds have only met the simulator.
 - Should water that keeps moving faster than the configured rate get a level? For now a jump's confirming shots have to agree with each other within the rate and one ripple. So a surge that outruns those stays stale until it slows.
 - Should the gauge give any level before it has a map? For now it does, and so on a first start in foam it can report the lowest rung until the water is heard.
-- When a farther echo takes the track from one that's still heard, which is the water? A stray behind still water sounds just like water behind a rung. For now the farther one is reported, as `poor`, and the nearer one isn't learned until the farther has moved 150 mm without it. That puts rule 1 first, at the price that foam can bring such a rung back as a `poor` level.
+- When a farther echo takes the track from one that's still heard, which is the water? A stray behind still water sounds just like water behind a rung. For now the farther one is reported, as `poor`, and nothing is learned until the farther has moved 150 mm without it. That puts rule 1 first, at the price that foam can bring such a rung back as a `poor` level.
 
 ## Rules that must always hold
-1. The water's own echo is never learned as a fixed obstacle while it's being tracked. Nor is it after a stray has taken the track from it, while that stray stays put or moves with the water.
+1. The water's own echo is never learned as a fixed obstacle while it's being tracked. Nor is it after a stray has taken the track from it, while that stray stays put, or moves with water that can be heard.
 2. The level never moves faster than the configured rate, unless several shots in a row confirm it.
 3. When no echo qualifies, I get the last level, marked stale, with its exact age. An old level never passes for a new one.
 4. A ladder or a wall that sounds as the gauge learned it, or a double bounce, is never given to me as the water.
@@ -18,7 +18,7 @@
 - A shot whose time is earlier than the last one's fails with `TimeWentBack`, and changes nothing. The same time is allowed.
 - The reach of the last level grows while it's stale, so after a long gap a distant echo needs no confirmation.
 - While a farther echo waits to be confirmed, the old surface is still reported if it's heard, and graded `poor`.
-- After the level falls in one shot by more than 150 mm and more than the ripple, or by over 80 mm with the old echo still there, nothing is learned from the old level down. That ends when the new level has moved 150 mm, in smaller steps than that, while the old echo stayed within 40 mm or was silent. It also ends when the level has fallen by over 80 mm four times in a row, or is 150 mm above the old one. Levels are `poor` until then if the old echo has been heard.
+- After the level falls by over 80 mm in one shot, nothing is learned or forgotten until it has moved 150 mm alone, in smaller steps than that. If an unknown echo appears or moves in front of it, that count starts again, and needs 300 mm. The wait also ends when the level has fallen by over 80 mm four times in a row with nothing moving in front of it, or is 150 mm above the old surface, or is back at an old surface that was never heard meanwhile. Levels are `poor` during it once something that could be the old surface has been heard.
 - A level is `poor` while an echo that could be the water lies within 200 mm behind it. One that has slipped onto an unlearned echo, which the level before had in front of it, is `poor` until it has moved 150 mm. So is one that has had a stray within 200 mm behind it.
 - When the level's echo becomes much louder in one shot (over 9 dB by default), it may be a beam until it has moved 150 mm. Meanwhile an echo behind it that's within 3 dB of the water's old strength is the water and not a stray, and the level is `poor` if it's blurred or a stray has been heard behind it.
 - An echo that's more than `stray_loss_db` fainter than the water has been is `poor` once it has moved over 80 mm in a shot or come after a gap, for as long as it's that faint.

@@ -52,7 +52,8 @@ The water is taken to be the farthest echo that isn't a known obstacle, a bounce
 - An obstacle that hasn't been learned can pass for the water while the water is silent, or is hidden in a bounce. That can happen on a first start, or for a rung within about 150 mm of the water or just uncovered by it. The level is `poor` if the rung had been heard apart from the water. One whose echo was still mixed with the water's can be `good`, and stays where it is while the water moves on. The gauge returns to the water once it hears it again.
 - An unknown obstacle that's more than `stray_loss_db` louder than the water can be taken for it, graded `poor`, however far the water then falls. That happens on a first start, and when the water uncovers it by degrees or while the weather changes. List such obstacles in `Gauge.new`.
 - Anything unknown inside the safety distance that's louder than the water gives `too_close` for as long as it's there, and is never learned.
-- A lasting echo from behind the water that's within `stray_loss_db` of it is confirmed as a fall, and reported as `poor`. The water isn't learned meanwhile, and is confirmed again once the stray has gone. But if the stray is there from the first start, or drifts 150 mm while the water is still, it passes for the water at any grade, and the real water is learned. That outlasts the stray: readings are stale until the water moves, or you start a gauge without that entry in its map. Lower the setting at such a site.
+- A lasting echo from behind the water that's within `stray_loss_db` of it is confirmed as a fall. It's `poor` once the water has been heard in front of it, and can be `good` while foam or an obstacle hides the water. Nothing is learned meanwhile, and the water is confirmed again once the stray has gone. Lower the setting at such a site.
+- A stray that's there from the first start, or drifts 150 mm while the water is still or silent, passes for the water at any grade, and the real water is learned. A faint one does too, if the gauge starts in foam. That outlasts the stray: readings are stale until the water moves, or you start a gauge without that entry in its map.
 - A faint stray can be given as a `poor` level while the water is silent or hidden. So can a far bounce of water that's in the dead zone, when known obstacles hide its nearer ones.
 - Readings are stale for some 100 mm while the water passes an obstacle that sounds like it, or is at twice the distance of a much louder one.
 - A thermometer that's off by one degree moves the level by 0.17% of the distance.
@@ -62,7 +63,7 @@ The proofs about levels start from a shot's list of echoes. That the list is rig
 
 **The water isn't learned.**
 - The map changes only on a shot that gives a level, and never within 80 mm above that level or anywhere below it.
-- Take still water that has given two levels in a row, and one stray that's over 230 mm behind it (or 80 mm more than a ripple, if that's larger). So long as each level is within 40 mm of one of the two, the water isn't learned, however long the stray has the track. Nearer strays, several strays and moving water are only tested.
+- Take still water that has given two levels in a row, and one stray that's over 230 mm behind it (or 80 mm more than a ripple, if that's larger). So long as each level is within 40 mm of one of the two, the water isn't learned. While the stray has the track, the map doesn't change at all, wherever the water goes. Nearer strays, several strays and moving strays are only tested.
 
 **Jumps.**
 - A first level, or one that has moved by more than the rate and one ripple allow, needs the configured number of shots in a row, each with an echo within reach of the one before. Following the water never makes room for a faster move later.
@@ -85,7 +86,7 @@ The proofs about levels start from a shot's list of echoes. That the list is rig
 All of this is against the simulator, and none against a real gauge.
 - In open water, a level is within 3 mm of the truth from 1.25 to 59.95 m and from -60 to 85 °C, given a true thermometer.
 - The grades, on water that rises or falls by up to 15 mm a shot past a ladder, with waves and rain. `good` levels are within 20 mm, `fair` ones within 50 mm, and `poor` ones within 600 mm. In foam, a `good` or `fair` level is within 70 mm, plus what the water has moved since it was last heard, and a `poor` one has no limit.
-- That strays which come and go, or move with the water, don't get the water learned, that their levels are `poor` while it's heard, and that it's found again after them.
+- That strays which come and go, or move with the water, don't get the water learned, even past a ladder. In open water, that their levels are `poor` while it's heard, and that it's found again after them.
 - That the water is found again under a beam that's up to 15 times as loud, and that the beam's own levels are `poor` once they're 70 mm out.
 - Finding the echoes, which is compared with a plain version.
 - Triple and overlapping bounces, the gain, and forgetting an obstacle.

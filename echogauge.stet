@@ -225,7 +225,7 @@ fn Gauge.interpret(edit self, echoes: Echoes, now: MonotonicTime) -> Reading {
 
       // If a stray has taken the track by mistake, the water is still where it was.
       nearest_mm = min(water.nearest_mm(), (previous else water).nearest_mm())
-      @map.learn(echoes.all(), min(nearest_mm, @displaced.horizon_mm()))
+      if not @displaced.is_holding() { @map.learn(echoes.all(), nearest_mm) }
       @with_level(water, previous, echoes, choice, is_jump: false)
     }
     :jumped(water) => {
@@ -239,7 +239,7 @@ fn Gauge.interpret(edit self, echoes: Echoes, now: MonotonicTime) -> Reading {
 
 fn Gauge.note_move(edit self, previous: Echo?, water: Echo, echoes: Echoes) {
   last = previous else return
-  @displaced.note_level(last, water, echoes.all(), @map, @config)
+  @displaced.note_level(last, water, echoes, @map, @config)
 }
 
 // Records a shot that couldn't be used, which breaks any run of confirmations.

@@ -1,14 +1,16 @@
 // Keeps a surface out of the map after a farther echo has taken the track from it.
 //
 // The old surface may have been a rung with the water behind it, or the water with a stray behind
-// it. They sound alike, and water that's learned can't be heard again until it moves. So it isn't
-// learned until the new surface has moved without it, as only water can.
+// it. They sound alike, and water that's learned can't be heard again until it moves. Nor is there
+// any telling where it has got to in foam. So nothing is learned until the new surface has moved
+// without it, as only water can.
 
+import ./bounce { is_bounce }
 import ./config { Config }
-import ./echo { Echo }
+import ./echo { Echo, Echoes }
 import ./fixed_map { FixedMap }
 import ./sound { Distance, max_distance_mm }
-import ./surface { sounds_fixed }
+import ./surface { flicker_db, is_stray, sounds_fixed }
 
 // The map learns nothing this near to a level, so a smaller fall leaves the old surface safe.
 const guarded_mm = 80
@@ -16,23 +18,29 @@ const guarded_mm = 80
 // How far the old surface's echo is looked for, from one shot to the next.
 const search_mm = 150
 
-// The old surface's echo counts as still while it stays within this distance.
+// An echo counts as still while it stays within this distance.
 const still_mm = 40
 
 // No obstacle seems to move this far.
 const telling_move_mm = 150
 
+// Water that's moving can go unheard for longer than that, as it passes an obstacle.
+const unheard_move_mm = 300
+
 // A level that falls on this many shots in a row is falling water, and not one stray after another.
 const telling_falls = 4
 
 data Hold {
-  // The nearest that the old surface has been.
-  horizon_mm: Distance,
-  // Where the old surface is, and whether it has been heard since it lost the track.
-  distance_mm: Distance,
-  was_heard: Bool = false,
-  // Where the new surface was when it last changed echoes, or when the old one last moved.
+  // The nearest that the old surface has been, and whether it has been heard since it lost the
+  // track.
+  nearest_mm: Distance,
+  was_heard: Bool,
+  // How far the level has to move alone.
+  wait_mm: Int,
+  // The level and the echoes of the last shot in which the level changed echoes, or something in
+  // front of it moved.
   origin_mm: Distance,
+  echoes: Echoes,
 }
 
 pub type Displaced {
@@ -43,8 +51,8 @@ pub type Displaced {
 
 pub fn Displaced.new() -> Displaced { Displaced {} }
 
-// Nothing may be learned from here on.
-pub fn Displaced.horizon_mm(self) -> Distance { @hold?.horizon_mm else max_distance_mm }
+// Nothing may be learned while this is true.
+pub fn Displaced.is_holding(self) -> Bool { @hold is not none }
 
 // Whether an earlier surface could be the water.
 pub fn Displaced.is_contender(self) -> Bool { @hold is some(hold) and hold.was_heard }
@@ -54,7 +62,7 @@ pub fn Displaced.note_level(
   edit self,
   previous: Echo,
   water: Echo,
-  echoes: [Echo],
+  echoes: Echoes,
   map: FixedMap,
   config: Config,
 ) {
@@ -72,56 +80,80 @@ pub fn Displaced.note_level(
   fall_mm = Int(water.distance_mm) - previous.distance_mm
   @fall_count = if fall_mm > guarded_mm { min(@fall_count + 1, telling_falls) } else { 0 }
 
-  has_changed_echo = fall_mm.abs() > max(Int(config.ripple_mm), telling_move_mm)
-    or (fall_mm > guarded_mm and find_old(previous.distance_mm, water, echoes, map) is not none)
-  if has_changed_echo and fall_mm > 0 { @hold = hold_back(@hold, previous) }
-
-  edit hold = @hold else return
-  if has_changed_echo { hold.origin_mm = water.distance_mm }
-  is_settled = (water.distance_mm - hold.origin_mm).abs() > telling_move_mm
-    or water.distance_mm < hold.horizon_mm - telling_move_mm
-    or @fall_count == telling_falls
-  @hold = if is_settled { none } else { follow(hold, water, echoes, map) }
-}
-
-// A second stray mustn't undo what was held back from the first.
-fn hold_back(earlier: Hold?, previous: Echo) -> Hold {
-  var hold = earlier else Hold {
-    horizon_mm: previous.nearest_mm(),
-    distance_mm: previous.distance_mm,
-    origin_mm: previous.distance_mm,
-  }
-
-  hold.horizon_mm = min(hold.horizon_mm, previous.nearest_mm())
-  if not hold.was_heard { hold.distance_mm = previous.distance_mm }
-  hold
-}
-
-fn follow(hold: Hold, water: Echo, echoes: [Echo], map: FixedMap) -> Hold {
-  claim result.horizon_mm <= hold.horizon_mm
-  claim result.origin_mm == hold.origin_mm or result.origin_mm == water.distance_mm
-
-  found = find_old(hold.distance_mm, water, echoes, map) else return hold
-  heard = Hold { ..hold, horizon_mm: min(hold.horizon_mm, found.nearest_mm()), was_heard: true }
-  if (found.distance_mm - hold.distance_mm).abs() <= still_mm { return heard }
-
   // A stray that comes by way of the water moves when the water does, and that shows nothing.
-  Hold { ..heard, distance_mm: found.distance_mm, origin_mm: water.distance_mm }
-}
-
-// The echo that's nearest to where the old surface was, of those that could be it.
-fn find_old(distance_mm: Distance, water: Echo, echoes: [Echo], map: FixedMap) -> Echo? {
-  var closest: Echo? = none, closest_mm = search_mm + 1
-  for found in echoes {
-    offset_mm = (found.distance_mm - distance_mm).abs()
-    if offset_mm < closest_mm
-        and found.distance_mm < water.distance_mm
-        and not sounds_fixed(found, map) {
-      (closest, closest_mm) = (found, offset_mm)
-    }
+  if @hold is some(hold) and find_moved(hold, water, echoes, map, config) is some(moved) {
+    @hold_back(moved, water, echoes, is_heard: true, wait_mm: unheard_move_mm)
+    @fall_count = 0
   }
 
-  closest
+  is_long = fall_mm.abs() > max(Int(config.ripple_mm), telling_move_mm)
+  if fall_mm > guarded_mm {
+    is_heard = is_still_heard(previous, water, echoes, map, config, is_long)
+    if is_long or is_heard or @hold is none { @hold_back(previous, water, echoes, is_heard) }
+  } else if is_long and @hold is not none {
+    @hold_back(previous, water, echoes, is_heard: false)
+  }
+
+  hold = @hold else return
+  is_settled = (water.distance_mm - hold.origin_mm).abs() > hold.wait_mm
+    or water.distance_mm < hold.nearest_mm - telling_move_mm
+    or @fall_count == telling_falls
+    or (not hold.was_heard and water.distance_mm - hold.nearest_mm <= guarded_mm)
+  if is_settled { @hold = none }
+}
+
+// Starts to wait for the level to move. A second stray mustn't undo what's known from the first.
+fn Displaced.hold_back(
+  edit self,
+  surface: Echo,
+  water: Echo,
+  echoes: Echoes,
+  is_heard: Bool,
+  wait_mm: Int = telling_move_mm,
+) {
+  @hold = Hold {
+    nearest_mm: min(Int(surface.distance_mm), @hold?.nearest_mm else max_distance_mm),
+    was_heard: is_heard or @is_contender(),
+    wait_mm: max(wait_mm, @hold?.wait_mm else 0),
+    origin_mm: water.distance_mm,
+    echoes,
+  }
+}
+
+// Finds an echo in front of the level that could be the water, and that has come since the hold's
+// shot. What falling water has uncovered since then lies farther than the level did.
+fn find_moved(hold: Hold, water: Echo, echoes: Echoes, map: FixedMap, config: Config) -> Echo? {
+  copy echoes.all().first_where(found => {
+    found.distance_mm < min(hold.origin_mm, water.distance_mm)
+      and not sounds_fixed(found, map)
+      and not is_stray(found, water.strength_db, config)
+      and not hold.echoes.all().any(earlier => {
+        is_within(found, earlier, still_mm)
+          and Int(found.strength_db) - earlier.strength_db <= flicker_db
+      })
+  })
+}
+
+// Whether something that could be the old surface is still in front of the level. After a long
+// fall it could be anywhere, since the water may have moved in the same shot.
+fn is_still_heard(
+  previous: Echo,
+  water: Echo,
+  echoes: Echoes,
+  map: FixedMap,
+  config: Config,
+  is_long: Bool,
+) -> Bool {
+  echoes.all().any(found => {
+    found.distance_mm < water.distance_mm
+      and not sounds_fixed(found, map)
+      and (is_within(found, previous, search_mm)
+        or (is_long and not is_bounce(found, echoes.all(), config.bounce_loss_db)))
+  })
+}
+
+fn is_within(one: Echo, other: Echo, limit_mm: Int) -> Bool {
+  (Int(one.distance_mm) - other.distance_mm).abs() <= limit_mm
 }
 
 // The claims are written in terms of these, which are never compiled.
@@ -133,7 +165,8 @@ pub spec fn Displaced.shields(self, surface: Echo, water_mm: Int, stray_mm: Int)
   is_at(surface, stray_mm)
     and @fall_count <= 1
     and @hold is some(hold)
-    and hold.horizon_mm <= water_mm + 40
+    and hold.nearest_mm <= water_mm + 40
+    and hold.wait_mm >= 150
     and -40 <= hold.origin_mm - stray_mm <= 40
 }
 

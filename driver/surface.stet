@@ -11,7 +11,7 @@ import ./fixed_map { FixedMap }
 import ./track { Track }
 
 // A fixed echo's strength varies by up to this much from shot to shot.
-const flicker_db = 3
+pub const flicker_db = 3
 
 // How far the water can get while its echo is hidden in a louder, fixed one.
 const hidden_mm = 150
