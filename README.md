@@ -49,13 +49,15 @@ To keep the map over a restart, save `gauge.fixed_echoes()` and pass it as the s
 
 ## What echoes can't tell it
 The water is taken to be the farthest echo that isn't a known obstacle, a bounce or a stray, since nothing under water echoes.
-- An obstacle that hasn't been learned can pass for the water while the water is silent, or is hidden in a bounce. That can happen on a first start, or for a rung within about 150 mm of the water or just uncovered by it. The level is `poor` if the rung had been heard apart from the water. One whose echo was still mixed with the water's can be `good`, and stays where it is while the water moves on. The gauge returns to the water once it hears it again.
+- An obstacle that hasn't been learned can pass for the water while the water is silent, or is hidden in a bounce. That can happen on a first start, or for a rung within about 150 mm of the water or just uncovered by it. The level is `poor` if the rung had been heard apart from the water. One whose echo was still mixed with the water's can be `good` or `fair`, and stays where it is while the water moves on. The gauge returns to the water once it hears it again.
 - An unknown obstacle that's more than `stray_loss_db` louder than the water can be taken for it, graded `poor`, however far the water then falls. That happens on a first start, and when the water uncovers it by degrees or while the weather changes. List such obstacles in `Gauge.new`.
 - Anything unknown inside the safety distance that's louder than the water gives `too_close` for as long as it's there, and is never learned.
-- A lasting echo from behind the water that's within `stray_loss_db` of it is confirmed as a fall. It's `poor` once the water has been heard in front of it, and can be `good` while foam or an obstacle hides the water. Nothing is learned meanwhile, and the water is confirmed again once the stray has gone. Lower the setting at such a site.
+- A lasting echo from behind the water that's within `stray_loss_db` of it is confirmed as a fall. It's `poor` once the water has been heard in front of it, and can be `good` while foam or an obstacle hides the water. Nothing is learned meanwhile. The water is confirmed again once the stray has gone, and is `poor` until it has moved. Lower the setting at such a site.
 - A stray that's there from the first start, or drifts 150 mm while the water is still or silent, passes for the water at any grade, and the real water is learned. A faint one does too, if the gauge starts in foam. That outlasts the stray: readings are stale until the water moves, or you start a gauge without that entry in its map.
-- A faint stray can be given as a `poor` level while the water is silent or hidden. So can a far bounce of water that's in the dead zone, when known obstacles hide its nearer ones.
-- Readings are stale for some 100 mm while the water passes an obstacle that sounds like it, or is at twice the distance of a much louder one.
+- A faint stray can be given as a `poor` level while the water is silent or hidden. It keeps the level afterward if the water faded by degrees.
+- A far bounce of water that's in the dead zone can be given as a `poor` level, a meter or more too low, when known obstacles hide its nearer ones.
+- A rung that has only been heard in rain or mist sounds louder in clear air. If foam comes just then, it can be given as a `fair` level. A surveyed obstacle within 150 mm of the last level can be given as a `poor` one in foam.
+- Readings are stale while the water is at an obstacle that sounds like it, or at twice the distance of a much louder one. That's a band of some 100 mm, or 200 mm at the longest range, and lasts for as long as the water rests there. So does water that's just over a louder obstacle, if it got there in one step of over 150 mm or the gauge has restarted.
 - A thermometer that's off by one degree moves the level by 0.17% of the distance.
 
 ## What's proved
