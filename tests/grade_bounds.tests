@@ -56,6 +56,11 @@ test "falling water is within its grade's limit" (seed: u32, weather: Weather) {
   follow_water(seed, is_rising: false, weather)
 }
 
+test "a rung stays poor when foam silences the water that had passed for a bounce behind it" {
+  weather = Weather { has_waves: false, has_rain: false, has_foam: true }
+  follow_water(1_221_547_831, is_rising: false, weather)
+}
+
 test "rising water is within its grade's limit" (seed: u32, weather: Weather) {
   follow_water(seed, is_rising: true, weather)
 }
