@@ -32,6 +32,9 @@ const dominant_db = 9
 // How far the echo of something fixed may be from where the shot before heard it.
 const same_place_mm = 25
 
+// The same, when it was heard apart from its neighbor both times.
+const jitter_mm = 10
+
 // Two echoes that are nearer than this run together.
 const apart_mm = 80
 
@@ -59,6 +62,9 @@ pub type History {
   // Whether it's still on an echo that the water may have been heard behind. That's what happens
   // when the water goes silent just under a rung that hasn't been learned, or a beam drowns it.
   has_slipped: Bool = false,
+  // Where the surface was when an echo was just behind it, so long as it's still there. If that
+  // echo was the water, its going silent doesn't make this one any likelier.
+  challenged_mm: u16? = none,
 }
 
 pub fn History.new() -> History { History {} }
@@ -93,6 +99,11 @@ pub fn History.note_level(
   @has_slipped =
     not @has_moved and (@has_slipped or is_slip or (@is_swollen and context.behind == :suspect))
 
+  if context.behind == :adjacent { @challenged_mm = water.distance_mm }
+  if @challenged_mm is some(at_mm) and (Int(water.distance_mm) - at_mm).abs() > jitter_mm {
+    @challenged_mm = none
+  }
+
   is_faded = is_stray(water, @usual_db, config)
   @has_strayed = is_faded and (@has_strayed or @is_after_gap or context.move_mm > apart_mm)
   if not is_faded and not @is_swollen { @usual_db = water.strength_db }
@@ -114,7 +125,7 @@ fn History.grade(self, water: Echo, context: Context, is_faded: Bool) -> Grade {
   is_masked = (@is_swollen and water.blur_mm > clean_blur_mm)
     or (context.fixed_db is some(fixed_db) and water.strength_db < Int(fixed_db) + dominant_db)
   may_be_obstacle = @has_slipped or (context.behind != :nothing and not @has_moved)
-  is_challenged = context.has_rival or context.behind == :adjacent
+  is_challenged = context.has_rival or @challenged_mm is not none
   if is_masked or may_be_obstacle or is_challenged or @has_strayed { return :poor }
   if water.margin_db < weak_margin_db or water.blur_mm > wide_blur_mm { return :poor }
 
