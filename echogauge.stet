@@ -15,6 +15,7 @@ import ./driver/fixed_map { FixedMap }
 import ./driver/grade { Context, History }
 import ./driver/receiver { Receiver }
 import ./driver/sound
+import ./driver/step { Step }
 import ./driver/surface { Choice }
 import ./driver/track { Limits, Track }
 
@@ -239,7 +240,8 @@ fn Gauge.interpret(edit self, echoes: Echoes, now: MonotonicTime) -> Reading {
 
 fn Gauge.note_move(edit self, previous: Echo?, water: Echo, echoes: Echoes) {
   last = previous else return
-  @displaced.note_level(last, water, echoes, @map, @config)
+  step = Step { previous: last, water, echoes }
+  @displaced.note_level(step, @map, @config)
 }
 
 // Records a shot that couldn't be used, which breaks any run of confirmations.

@@ -10,19 +10,11 @@ import ./config { Config }
 import ./echo { Echo, Echoes }
 import ./fixed_map { FixedMap }
 import ./sound { Distance, max_distance_mm }
-import ./surface { flicker_db, is_stray, sounds_fixed }
-
-// The map learns nothing this near to a level, so a smaller fall leaves the old surface safe.
-const guarded_mm = 80
+import ./step { Step, apart_mm, had_apart, still_mm, telling_move_mm }
+import ./surface { is_stray, sounds_fixed }
 
 // How far the old surface's echo is looked for, from one shot to the next.
 const search_mm = 150
-
-// An echo counts as still while it stays within this distance.
-const still_mm = 40
-
-// No obstacle seems to move this far.
-const telling_move_mm = 150
 
 // Water that's moving can go unheard for longer than that, as it passes an obstacle.
 const unheard_move_mm = 300
@@ -45,7 +37,7 @@ data Hold {
 
 pub type Displaced {
   hold: Hold? = none,
-  // How many levels in a row have been more than `guarded_mm` below the one before.
+  // How many levels in a row have been more than `apart_mm` below the one before.
   fall_count: Size = 0,
 } where fall_count <= telling_falls
 
@@ -57,57 +49,50 @@ pub fn Displaced.is_holding(self) -> Bool { @hold is not none }
 // Whether an earlier surface could be the water.
 pub fn Displaced.is_contender(self) -> Bool { @hold is some(hold) and hold.was_heard }
 
-// Takes in a shot that has moved the level from `previous` to `water`.
-pub fn Displaced.note_level(
-  edit self,
-  previous: Echo,
-  water: Echo,
-  echoes: Echoes,
-  map: FixedMap,
-  config: Config,
-) {
-  claim if Int(water.distance_mm) - previous.distance_mm <= 80 { @is_steady() }
+pub fn Displaced.note_level(edit self, step: Step, map: FixedMap, config: Config) {
+  claim if Int(step.water.distance_mm) - step.previous.distance_mm <= 80 { @is_steady() }
   claim every water_mm: Int {
     every stray_mm: Int {
       if is_behind(stray_mm, water_mm, config)
-          and (old self).shields(previous, water_mm, stray_mm)
-          and (is_at(water, water_mm) or is_at(water, stray_mm)) {
-        @shields(water, water_mm, stray_mm)
+          and (old self).shields(step.previous, water_mm, stray_mm)
+          and (is_at(step.water, water_mm) or is_at(step.water, stray_mm)) {
+        @shields(step.water, water_mm, stray_mm)
       }
     }
   }
 
-  fall_mm = Int(water.distance_mm) - previous.distance_mm
-  @fall_count = if fall_mm > guarded_mm { min(@fall_count + 1, telling_falls) } else { 0 }
+  water = step.water
+  fall_mm = step.fall_mm()
+  @fall_count = if fall_mm > apart_mm { min(@fall_count + 1, telling_falls) } else { 0 }
 
   // A stray that comes by way of the water moves when the water does, and that shows nothing.
-  if @hold is some(hold) and find_moved(hold, water, echoes, map, config) is some(moved) {
-    @hold_back(moved, water, echoes, is_heard: true, wait_mm: unheard_move_mm)
+  if @find_contender(step, map, config) is some(found) {
+    @hold_back(found, step, is_heard: true, wait_mm: unheard_move_mm)
     @fall_count = 0
   }
 
-  is_long = fall_mm.abs() > max(Int(config.ripple_mm), telling_move_mm)
-  if fall_mm > guarded_mm {
-    is_heard = is_still_heard(previous, water, echoes, map, config, is_long)
-    if is_long or is_heard or @hold is none { @hold_back(previous, water, echoes, is_heard) }
+  is_long = step.is_long(config)
+  if fall_mm > apart_mm {
+    is_heard = is_still_heard(step, map, config)
+    if is_long or is_heard or @hold is none { @hold_back(step.previous, step, is_heard) }
   } else if is_long and @hold is not none {
-    @hold_back(previous, water, echoes, is_heard: false)
+    @hold_back(step.previous, step, is_heard: false)
   }
 
-  hold = @hold else return
-  is_settled = (water.distance_mm - hold.origin_mm).abs() > hold.wait_mm
-    or water.distance_mm < hold.nearest_mm - telling_move_mm
-    or @fall_count == telling_falls
-    or (not hold.was_heard and water.distance_mm - hold.nearest_mm <= guarded_mm)
-  if is_settled { @hold = none }
+  if @hold is some(hold) {
+    is_settled = (water.distance_mm - hold.origin_mm).abs() > hold.wait_mm
+      or water.distance_mm < hold.nearest_mm - telling_move_mm
+      or @fall_count == telling_falls
+      or (not hold.was_heard and water.distance_mm - hold.nearest_mm <= apart_mm)
+    if is_settled { @hold = none }
+  }
 }
 
 // Starts to wait for the level to move. A second stray mustn't undo what's known from the first.
 fn Displaced.hold_back(
   edit self,
   surface: Echo,
-  water: Echo,
-  echoes: Echoes,
+  step: Step,
   is_heard: Bool,
   wait_mm: Int = telling_move_mm,
 ) {
@@ -115,45 +100,37 @@ fn Displaced.hold_back(
     nearest_mm: min(Int(surface.distance_mm), @hold?.nearest_mm else max_distance_mm),
     was_heard: is_heard or @is_contender(),
     wait_mm: max(wait_mm, @hold?.wait_mm else 0),
-    origin_mm: water.distance_mm,
-    echoes,
+    origin_mm: step.water.distance_mm,
+    echoes: step.echoes,
   }
 }
 
-// Finds an echo in front of the level that could be the water, and that has come since the hold's
-// shot. What falling water has uncovered since then lies farther than the level did.
-fn find_moved(hold: Hold, water: Echo, echoes: Echoes, map: FixedMap, config: Config) -> Echo? {
-  copy echoes.all().first_where(found => {
-    found.distance_mm < min(hold.origin_mm, water.distance_mm)
-      and not sounds_fixed(found, map)
-      and not is_stray(found, water.strength_db, config)
-      and not hold.echoes.all().any(earlier => {
-        is_within(found, earlier, still_mm)
-          and Int(found.strength_db) - earlier.strength_db <= flicker_db
-      })
+fn Displaced.find_contender(self, step: Step, map: FixedMap, config: Config) -> Echo? {
+  hold = @hold else return none
+  copy step.echoes.all().first_where(found => {
+    not is_stray(found, step.water.strength_db, config) and hold.has_moved(found, step, map)
   })
+}
+
+// Whether an unknown echo in front of the level has come or moved since the hold's shot. What
+// falling water has uncovered since then lies where the level did, or farther.
+fn Hold.has_moved(self, found: Echo, step: Step, map: FixedMap) -> Bool {
+  found.distance_mm < step.water.distance_mm
+    and not sounds_fixed(found, map)
+    and not had_apart(@echoes, @origin_mm, found)
+    and found.distance_mm < @origin_mm - still_mm
 }
 
 // Whether something that could be the old surface is still in front of the level. After a long
 // fall it could be anywhere, since the water may have moved in the same shot.
-fn is_still_heard(
-  previous: Echo,
-  water: Echo,
-  echoes: Echoes,
-  map: FixedMap,
-  config: Config,
-  is_long: Bool,
-) -> Bool {
-  echoes.all().any(found => {
-    found.distance_mm < water.distance_mm
+fn is_still_heard(step: Step, map: FixedMap, config: Config) -> Bool {
+  step.echoes.all().any(found => {
+    found.distance_mm < step.water.distance_mm
       and not sounds_fixed(found, map)
-      and (is_within(found, previous, search_mm)
-        or (is_long and not is_bounce(found, echoes.all(), config.bounce_loss_db)))
+      and (found.is_within(step.previous, search_mm)
+        or (step.is_long(config)
+          and not is_bounce(found, step.echoes.all(), config.bounce_loss_db)))
   })
-}
-
-fn is_within(one: Echo, other: Echo, limit_mm: Int) -> Bool {
-  (Int(one.distance_mm) - other.distance_mm).abs() <= limit_mm
 }
 
 // The claims are written in terms of these, which are never compiled.

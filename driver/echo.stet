@@ -19,6 +19,10 @@ pub data Echo {
 // The nearest that any of the echo's reflectors can be.
 pub fn Echo.nearest_mm(self) -> Distance { max(Int(@distance_mm) - @blur_mm, 0) }
 
+pub fn Echo.is_within(self, other: Echo, limit_mm: Int) -> Bool {
+  (Int(@distance_mm) - other.distance_mm).abs() <= limit_mm
+}
+
 // The nearest comes first.
 pub type Echoes {
   items: [Echo; max_echoes] = [Echo { distance_mm: 0, strength_db: 0 }; max_echoes],

@@ -2,6 +2,7 @@
 
 import ./config { Config }
 import ./echo { Echo, Echoes }
+import ./step { apart_mm, telling_move_mm }
 import ./surface { Behind, drowns_water, is_stray }
 
 pub type Grade = poor | fair | good
@@ -34,12 +35,6 @@ const same_place_mm = 25
 
 // The same, when it was heard apart from its neighbor both times.
 const jitter_mm = 10
-
-// Two echoes that are nearer than this run together.
-const apart_mm = 80
-
-// No obstacle seems to move this far, so an echo that has is the water's.
-const telling_move_mm = 150
 
 // What earlier shots have shown of the surface.
 pub type History {

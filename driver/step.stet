@@ -1,0 +1,35 @@
+// Two levels in a row, and the shot that gave the second.
+
+import ./config { Config }
+import ./echo { Echo, Echoes }
+import ./sound { Distance }
+import ./surface { flicker_db }
+
+// Two echoes that are nearer than this run together. The map learns nothing this near to a level,
+// so a smaller fall leaves the old surface safe.
+pub const apart_mm = 80
+
+// No obstacle seems to move this far, so an echo that has is the water's.
+pub const telling_move_mm = 150
+
+// An echo counts as still while it stays within this distance.
+pub const still_mm = 40
+
+pub data Step { previous: Echo, water: Echo, echoes: read Echoes }
+
+// This is negative for a rise.
+pub fn Step.fall_mm(self) -> Int { Int(@water.distance_mm) - @previous.distance_mm }
+
+// Whether the level has moved too far for a wave, or for passing an obstacle.
+pub fn Step.is_long(self, config: Config) -> Bool {
+  @fall_mm().abs() > max(Int(config.ripple_mm), telling_move_mm)
+}
+
+// Whether a shot whose level was at `level_mm` had another echo where `found` is, and as loud.
+pub fn had_apart(echoes: Echoes, level_mm: Distance, found: Echo) -> Bool {
+  echoes.all().any(earlier => {
+    earlier.distance_mm != level_mm
+      and found.is_within(earlier, still_mm)
+      and Int(found.strength_db) - earlier.strength_db <= flicker_db
+  })
+}
