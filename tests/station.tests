@@ -1,6 +1,6 @@
 // A gauge and its simulated reservoir, for the other tests to share.
 
-import echogauge { Config, FixedEcho, Gauge, Reading }
+import echogauge { Config, FixedEcho, Gauge, Grade, Reading }
 import random
 import ../simulator { Simulator }
 import ../transducer { Transducer }
@@ -47,4 +47,28 @@ pub fn Station.settle(edit self) {
 pub fn Station.expect_water(edit self, pause: Duration = 10s) {
   reading = @shoot(pause)
   expect reading is :fresh(fresh) and (fresh.level_mm - @site.water_mm).abs() <= 3
+}
+
+// The gauge is at 185 m with its default settings, over still water at 170 m.
+pub fn Station.reservoir() -> Station {
+  Station.new(170_000, setup: Config { elevation_mm: 185_000 })
+}
+
+// Takes a shot a minute, whatever they give.
+pub fn Station.run(edit self, shot_count: Size) {
+  for _ in 0..shot_count { _ = @shoot(1m) }
+}
+
+// Takes a shot, expects a level within 20 mm of the water, and returns its grade.
+pub fn Station.grade_of_water(edit self, pause: Duration = 1m) -> Grade {
+  reading = @shoot(pause)
+  :fresh(fresh) = reading else panic("no level: {reading}")
+  expect (fresh.level_mm - @site.water_mm).abs() <= 20
+  fresh.grade
+}
+
+// Whether the map has an obstacle within one of its steps of this level.
+pub fn Station.knows(self, level_mm: Int) -> Bool {
+  @gauge.fixed_echoes()
+    .any(fixed => (@site.elevation_mm - fixed.distance_mm - level_mm).abs() <= 32)
 }
