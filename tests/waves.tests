@@ -1,5 +1,6 @@
 // Waves within the ripple, under rungs that haven't been learned.
 
+import random
 import ./station { Station }
 
 test "small waves under a ladder neither spoil the levels nor stop it being learned" {
@@ -12,4 +13,28 @@ test "small waves under a ladder neither spoil the levels nor stop it being lear
   }
 
   for rung in 1..30 { expect station.knows(170_160 + 300 * rung) }
+}
+
+test "nor do any waves that stay clear of the rungs" (
+  seed: u32,
+  is_regular: Bool,
+  is_hourly: Bool,
+) {
+  var rng = random.new(seed)
+  mean_mm = 169_000 + rng.below(4000)
+  wave_mm = rng.between(30, 48)
+  lowest_mm = mean_mm + wave_mm + rng.between(95, 200)
+  var station = Station.new(mean_mm, seed)
+  station.site.add_ladder(lowest_mm + 7 * 300, 8, 20.0 + 280.0 * rng.float())
+
+  // A bounce from behind the water would make its levels poor without any waves.
+  station.site.bounce = 0.0
+  pause = if is_hourly { 1h } else { 1m }
+  for shot in 0..80 {
+    is_crest = if is_regular { shot % 2 == 0 } else { rng.below(3) > 0 }
+    station.site.water_mm = mean_mm + (wave_mm - rng.below(8)) * if is_crest { 1 } else { -1 }
+    if shot < 2 { _ = station.shoot(pause) } else { expect station.grade_of_water(pause) != :poor }
+  }
+
+  for rung in 1..8 { expect station.knows(lowest_mm + 300 * rung) }
 }
