@@ -240,7 +240,7 @@ fn Gauge.interpret(edit self, echoes: Echoes, now: MonotonicTime) -> Reading {
 
 fn Gauge.note_move(edit self, previous: Echo?, water: Echo, echoes: Echoes) {
   last = previous else return
-  step = Step { previous: last, water, echoes }
+  step = Step { previous: last, previous_echoes: @history.last_echoes, water, echoes }
   @displaced.note_level(step, @map, @config)
 }
 

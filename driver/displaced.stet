@@ -122,14 +122,18 @@ fn Hold.has_moved(self, found: Echo, step: Step, map: FixedMap) -> Bool {
 }
 
 // Whether something that could be the old surface is still in front of the level. After a long
-// fall it could be anywhere, since the water may have moved in the same shot.
+// fall it could be anywhere, since the water may have moved in the same shot. After a short one,
+// it isn't a rung that was heard beside the old surface.
 fn is_still_heard(step: Step, map: FixedMap, config: Config) -> Bool {
   step.echoes.all().any(found => {
+    is_near = found.is_within(step.previous, search_mm)
     found.distance_mm < step.water.distance_mm
       and not sounds_fixed(found, map)
-      and (found.is_within(step.previous, search_mm)
-        or (step.is_long(config)
-          and not is_bounce(found, step.echoes.all(), config.bounce_loss_db)))
+      and if step.is_long(config) {
+        is_near or not is_bounce(found, step.echoes.all(), config.bounce_loss_db)
+      } else {
+        is_near and not step.was_heard_apart(found)
+      }
   })
 }
 

@@ -49,7 +49,7 @@ pub type History {
   has_strayed: Bool = false,
   is_after_gap: Bool = true,
   // The last shot that gave a level, and that level's distance.
-  last_echoes: Echoes = Echoes.new(),
+  pub readonly last_echoes: Echoes = Echoes.new(),
   last_mm: u16 = 0,
   // Where the surface last may have changed echoes, and whether it has since moved away.
   origin_mm: u16 = 0,

@@ -1,4 +1,4 @@
-// Two levels in a row, and the shot that gave the second.
+// Two levels in a row, and the shots that gave them.
 
 import ./config { Config }
 import ./echo { Echo, Echoes }
@@ -15,7 +15,7 @@ pub const telling_move_mm = 150
 // An echo counts as still while it stays within this distance.
 pub const still_mm = 40
 
-pub data Step { previous: Echo, water: Echo, echoes: read Echoes }
+pub data Step { previous: Echo, previous_echoes: read Echoes, water: Echo, echoes: read Echoes }
 
 // This is negative for a rise.
 pub fn Step.fall_mm(self) -> Int { Int(@water.distance_mm) - @previous.distance_mm }
@@ -23,6 +23,11 @@ pub fn Step.fall_mm(self) -> Int { Int(@water.distance_mm) - @previous.distance_
 // Whether the level has moved too far for a wave, or for passing an obstacle.
 pub fn Step.is_long(self, config: Config) -> Bool {
   @fall_mm().abs() > max(Int(config.ripple_mm), telling_move_mm)
+}
+
+// Whether the last level's shot had this echo as well as the level's own.
+pub fn Step.was_heard_apart(self, found: Echo) -> Bool {
+  had_apart(@previous_echoes, @previous.distance_mm, found)
 }
 
 // Whether a shot whose level was at `level_mm` had another echo where `found` is, and as loud.
