@@ -67,6 +67,11 @@ pub fn Station.grade_of_water(edit self, pause: Duration = 1m) -> Grade {
   fresh.grade
 }
 
+// Takes a shot, and expects no level that a dispatcher would act on.
+pub fn Station.expect_untrusted(edit self, pause: Duration = 1m) {
+  expect @shoot(pause) is not :fresh(fresh) or fresh.grade == :poor
+}
+
 // Whether the map has an obstacle within one of its steps of this level.
 pub fn Station.knows(self, level_mm: Int) -> Bool {
   @gauge.fixed_echoes()
