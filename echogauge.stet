@@ -127,6 +127,14 @@ pub fn Gauge.measure(edit self, now: MonotonicTime) -> Reading fails TimeWentBac
     }
   }
 
+  // A level that lands on a known obstacle is poor.
+  claim if succeeds and result is :fresh(fresh) {
+    if (old @map).has_obstacle_near(Int(@config.elevation_mm) - fresh.level_mm, 0)
+        and (old self).is_far_from(fresh.level_mm) {
+      fresh.grade == :poor
+    }
+  }
+
   // A first level, or one that has moved too fast, was seen by the shots just before this one.
   claim if succeeds
       and result is :fresh(fresh)
@@ -313,6 +321,10 @@ spec fn Gauge.is_at(self, distance_mm: Int) -> Bool {
 
 spec fn Gauge.shields(self, water_mm: Int, stray_mm: Int) -> Bool {
   @track.surface is some(gate) and @displaced.shields(gate.echo, water_mm, stray_mm)
+}
+
+spec fn Gauge.is_far_from(self, level_mm: Int) -> Bool {
+  not (@last_level() is some((last_mm, _)) and -150 <= level_mm - last_mm <= 150)
 }
 
 spec fn Gauge.could_reach(self, level_mm: Int, now: MonotonicTime) -> Bool {

@@ -1,7 +1,9 @@
 // Levels that land on a known obstacle, which may only be louder than when it was learned.
 
+import echogauge { FixedEcho, Gauge }
+import random
 import ../simulator { Obstacle }
-import ./station { Station }
+import ./station { Station, config }
 
 test "a rung that was learned in mist isn't trusted when foam comes with clear air" {
   var station = Station.reservoir()
@@ -17,4 +19,31 @@ test "a rung that was learned in mist isn't trusted when foam comes with clear a
   station.site.water_height = 200.0
   station.run(2)
   for _ in 0..20 { _ = station.grade_of_water() }
+}
+
+test "nor is any known obstacle, however loud it has become" (
+  seed: u32,
+  is_restarted: Bool,
+  is_hourly: Bool,
+) {
+  var rng = random.new(seed)
+  var station = Station.new(170_000, seed)
+  level_mm = 170_170 + rng.below(4000)
+  station.site.obstacles = [Obstacle { level_mm, height: 10.0 + 50.0 * rng.float() }]
+  station.run(20)
+  expect station.knows(level_mm)
+
+  if is_restarted {
+    station.gauge = Gauge.new(config, station.gauge.fixed_echoes())
+  }
+
+  station.site.water_height = 0.0
+  for _ in 0..60 {
+    if rng.below(10) == 0 {
+      station.site.obstacles[0].height = 10.0 + 600.0 * rng.float()
+    }
+
+    station.site.fault = if rng.below(10) == 0 { :misfire } else { none }
+    station.expect_untrusted(if is_hourly { 1h } else { 1m })
+  }
 }
