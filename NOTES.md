@@ -7,7 +7,6 @@
 - When a farther echo takes the track from one that's still heard, which is the water? A stray behind still water sounds just like water behind a rung. For now the farther one is reported, as `poor`, and nothing is learned until the farther has moved 150 mm without it. That puts rule 1 first, at the price that foam can bring such a rung back as a `poor` level. It also leaves still water `poor`, and the map as it is, until the water moves, even after a stray of three shots. Should that wait have a time limit?
 - Should a `poor` level be stale when it's probably not the water? For now it's fresh, so a caller who ignores the grade can get a faint stray in foam, an unknown loud beam, or the bounce of a flood in the dead zone, each a meter or more out. The other way gives no level for water that really has gone faint.
 - Should a fall be trusted when the old surface is never heard again? For now it is, so a loud stray that comes during foam is `good` until the foam clears. So is one that's there from the first start, and it gets the water learned. The other way makes every real fall, and every start, `poor` until the water moves.
-- Should an echo that's 9 dB louder than its known obstacle be trusted? For now it's `fair`, since that's how water sounds on a faint rung. But so does a rung that was only heard in mist, when foam comes with clear air.
 - Should water that rests on a known obstacle get a level? For now it's stale until it moves, because foam under that obstacle sounds the same, and rule 4 comes first.
 
 ## Rules that must always hold
@@ -17,6 +16,7 @@
 4. A ladder or a wall that sounds as the gauge learned it, or a double bounce, is never given to me as the water.
 5. The level is right to a few millimeters in open water, on a hot day or a cold one.
 6. A faulty gauge gives me a stale reading, and never a crash or a level from half a profile.
+7. A known obstacle that the level lands on from over 150 mm away is never trusted.
 
 ## Other rules
 - A shot whose time is earlier than the last one's fails with `TimeWentBack`, and changes nothing. The same time is allowed.
@@ -26,6 +26,7 @@
 - A level is `poor` while an echo that could be the water lies within 200 mm behind it, and then until it has moved 10 mm. One that has slipped onto an unlearned echo, which the level before had in front of it, is `poor` until it has moved 150 mm. So is one that has had a stray within 200 mm behind it.
 - When the level's echo becomes much louder in one shot (over 9 dB by default), it may be a beam until it has moved 150 mm. Meanwhile an echo behind it that's within 3 dB of the water's old strength is the water and not a stray, and the level is `poor` if it's blurred or a stray has been heard behind it.
 - An echo that's more than `stray_loss_db` fainter than the water has been is `poor` once it has moved over 80 mm in a shot or come after a gap, for as long as it's that faint.
+- A level that lands on a known obstacle from over 150 mm away, or as the first level, is `poor` however loud it is, until it leaves that obstacle. Obstacles that touch in the map count as one. After a smaller step, an echo that's 9 dB louder than the obstacle can be `fair`.
 - A clipped shot is fired again at once, 12 dB lower, so one call may fire five times. If it clips at the lowest gain, the reading is stale.
 - A temperature outside -60 to 85 °C, a transfer that takes over a second, and more than 500 echoes are faults. No earlier temperature is used in place of a missing one.
 - An obstacle is learned after three shots in a row, and forgotten after up to 250 shots in which it's above the water and silent. One that's under the water is remembered.

@@ -56,7 +56,7 @@ The water is taken to be the farthest echo that isn't a known obstacle, a bounce
 - A stray that's there from the first start, or drifts 150 mm while the water is still or silent, passes for the water at any grade, and the real water is learned. A faint one does too, if the gauge starts in foam. That outlasts the stray: readings are stale until the water moves, or you start a gauge without that entry in its map.
 - A faint stray can be given as a `poor` level while the water is silent or hidden. It keeps the level afterward if the water faded by degrees.
 - A far bounce of water that's in the dead zone can be given as a `poor` level, a meter or more too low, when known obstacles hide its nearer ones.
-- A rung that has only been heard in rain or mist sounds louder in clear air. If foam comes just then, it can be given as a `fair` level. A surveyed obstacle within 150 mm of the last level can be given as a `poor` one in foam.
+- A rung that has only been heard in rain or mist sounds louder in clear air. If foam comes just then, it can be given as a level, which is `poor` unless the last one was within 150 mm of it. Water that gets onto a faint rung by a longer step, or is there at the start, sounds the same and is `poor` until it leaves. A surveyed obstacle within 150 mm of the last level can be given as a `poor` one in foam.
 - Readings are stale while the water is at an obstacle that sounds like it, or at twice the distance of a much louder one. That's a band of some 100 mm, or 200 mm at the longest range, and lasts for as long as the water rests there. So does water that's just over a louder obstacle, if it got there in one step of over 150 mm or the gauge has restarted.
 - A thermometer that's off by one degree moves the level by 0.17% of the distance.
 
@@ -76,7 +76,8 @@ The proofs about levels start from a shot's list of echoes. That the list is rig
 
 **Obstacles and bounces.**
 - A fresh level is that of an echo in the same shot. That echo isn't within 3 dB of the loudest obstacle that the map has within 16 mm and 0.1% of its distance. It's graded `poor` unless it's at least 9 dB louder than every obstacle there. The map keeps distances in steps of 32 mm.
-- Nor is it the double bounce of another echo, which means within 40 mm of twice its distance and at least `bounce_loss_db` weaker. That leaves out bounces of anything within 100 mm of the gauge.
+- A level at a known obstacle is `poor` if it's the first, or is over 150 mm from the last. So is each level after it, until one is at no known obstacle.
+- No level is the double bounce of another echo, which means within 40 mm of twice its distance and at least `bounce_loss_db` weaker. That leaves out bounces of anything within 100 mm of the gauge.
 - A level that's over 80 mm from the last one is `poor` if its echo is more than `stray_loss_db` fainter than the water's remembered strength. How that strength is kept, and that the levels after it stay `poor`, are only tested.
 - The map starts with each obstacle that's passed to `Gauge.new`. It knows an echo after being given it in the same step on three shots in a row, at least 172 mm above where learning stops. Which shots it's given, and the strength that it learns, are only tested.
 

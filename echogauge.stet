@@ -127,12 +127,14 @@ pub fn Gauge.measure(edit self, now: MonotonicTime) -> Reading fails TimeWentBac
     }
   }
 
-  // A level that lands on a known obstacle is poor.
+  // A level that lands on a known obstacle is poor, and so is each one after it until it leaves.
   claim if succeeds and result is :fresh(fresh) {
     if (old @map).has_obstacle_near(Int(@config.elevation_mm) - fresh.level_mm, 0)
-        and (old self).is_far_from(fresh.level_mm) {
-      fresh.grade == :poor
+        and ((old self).is_far_from(fresh.level_mm) or old @history.has_landed) {
+      fresh.grade == :poor and @history.has_landed
     }
+  } else {
+    @history.has_landed == old @history.has_landed
   }
 
   // A first level, or one that has moved too fast, was seen by the shots just before this one.
@@ -279,8 +281,16 @@ fn Gauge.with_level(
     result is :fresh(fresh) and fresh.grade == :poor
   }
 
+  claim if @map.has_obstacle_near(water.distance_mm, 0)
+      and (previous is not some(last)
+        or (Int(water.distance_mm) - last.distance_mm).abs() > 150
+        or old @history.has_landed) {
+    result is :fresh(fresh) and fresh.grade == :poor and @history.has_landed
+  }
+
   context = Context {
     move_mm: (Int(water.distance_mm) - (previous else water).distance_mm).abs(),
+    is_first: previous is none,
     fixed_db: @map.strength_at(water.distance_mm),
     is_jump,
     has_rival: (choice.rival is not none and not is_jump) or @displaced.is_contender(),

@@ -11,6 +11,8 @@ pub type Grade = poor | fair | good
 pub data Context {
   // How far the level is from the last one.
   move_mm: Size,
+  // Whether there was no last one.
+  is_first: Bool,
   // The strength of the fixed echo at the water's distance, if there is one.
   fixed_db: u8?,
   // Whether the level has just been confirmed, and doesn't follow from the last one.
@@ -60,6 +62,9 @@ pub type History {
   // Where the surface was when an echo was just behind it, so long as it's still there. If that
   // echo was the water, its going silent doesn't make this one any likelier.
   challenged_mm: u16? = none,
+  // Whether it came onto a known obstacle from far off, and is still on one. A rung that was
+  // learned in mist is louder in clear air, just as water on a faint rung is.
+  pub readonly has_landed: Bool = false,
 }
 
 pub fn History.new() -> History { History {} }
@@ -77,6 +82,11 @@ pub fn History.note_level(
 ) -> Grade {
   claim if context.fixed_db is some(fixed_db) and water.strength_db <= Int(fixed_db) + 8 {
     result == :poor
+  }
+
+  claim if context.fixed_db is not none
+      and (context.is_first or context.move_mm > 150 or old @has_landed) {
+    result == :poor and @has_landed
   }
 
   claim if context.has_rival { result == :poor }
@@ -99,6 +109,9 @@ pub fn History.note_level(
     @challenged_mm = none
   }
 
+  is_from_afar = context.is_first or context.move_mm > telling_move_mm
+  @has_landed = context.fixed_db is not none and (@has_landed or is_from_afar)
+
   is_faded = is_stray(water, @usual_db, config)
   @has_strayed = is_faded and (@has_strayed or @is_after_gap or context.move_mm > apart_mm)
   if not is_faded and not @is_swollen { @usual_db = water.strength_db }
@@ -119,7 +132,7 @@ fn History.was_heard_in_front(self, water: Echo) -> Bool {
 fn History.grade(self, water: Echo, context: Context, is_faded: Bool) -> Grade {
   is_masked = (@is_swollen and water.blur_mm > clean_blur_mm)
     or (context.fixed_db is some(fixed_db) and water.strength_db < Int(fixed_db) + dominant_db)
-  may_be_obstacle = @has_slipped or (context.behind != :nothing and not @has_moved)
+  may_be_obstacle = @has_landed or @has_slipped or (context.behind != :nothing and not @has_moved)
   is_challenged = context.has_rival or @challenged_mm is not none
   if is_masked or may_be_obstacle or is_challenged or @has_strayed { return :poor }
   if water.margin_db < weak_margin_db or water.blur_mm > wide_blur_mm { return :poor }

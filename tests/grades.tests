@@ -51,6 +51,8 @@ test "water on a faint rung is fair, and on a loud one poor" {
   var station = Station.new(171_700)
   station.site.obstacles = [Obstacle { level_mm: 172_000, height }]
   station.settle()
+  station.site.water_mm = 171_850
+  station.expect_water(10m)
   station.site.water_mm = 171_995
   expect next_grade(edit station, 10m) == expected
 }

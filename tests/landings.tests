@@ -1,6 +1,6 @@
 // Levels that land on a known obstacle, which may only be louder than when it was learned.
 
-import echogauge { FixedEcho, Gauge }
+import echogauge { FixedEcho, Gauge, Grade }
 import random
 import ../simulator { Obstacle }
 import ./station { Station, config }
@@ -46,4 +46,18 @@ test "nor is any known obstacle, however loud it has become" (
     station.site.fault = if rng.below(10) == 0 { :misfire } else { none }
     station.expect_untrusted(if is_hourly { 1h } else { 1m })
   }
+}
+
+test "water that lands on a faint rung is poor until it leaves, unless it came by a small step" {
+  (step_mm, expected) = each((145, Grade.fair), (155, :poor), (-145, :fair), (-155, :poor))
+  var station = Station.new(172_000 - step_mm)
+  station.gauge = Gauge.new(config, [FixedEcho { distance_mm: 8000, strength_db: 70 }])
+  station.settle()
+  station.site.water_mm = 172_000
+  for _ in 0..50 { expect station.grade_of_water(1h) == expected }
+
+  station.site.water_mm += 70
+  expect station.grade_of_water() == :good
+  station.site.water_mm -= 70
+  expect station.grade_of_water() == :fair
 }
