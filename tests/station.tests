@@ -77,3 +77,15 @@ pub fn Station.knows(self, level_mm: Int) -> Bool {
   @gauge.fixed_echoes()
     .any(fixed => (@site.elevation_mm - fixed.distance_mm - level_mm).abs() <= 32)
 }
+
+// A level is either the water's or poor.
+pub fn Station.expect_water_or_doubt(edit self, pause: Duration) {
+  :fresh(fresh) = @shoot(pause) else return
+  expect fresh.grade == :poor or (fresh.level_mm - @site.water_mm).abs() <= 20
+}
+
+// Moves the water, and its stray with it.
+pub fn Station.move_both(edit self, step_mm: Int) {
+  @site.water_mm += step_mm
+  @site.strays[0].level_mm += step_mm
+}

@@ -5,12 +5,6 @@ import random
 import ../simulator { Obstacle }
 import ./station { Station }
 
-// A level is either the water's or poor.
-fn Station.expect_water_or_doubt(edit self, pause: Duration) {
-  :fresh(fresh) = @shoot(pause) else return
-  expect fresh.grade == :poor or (fresh.level_mm - @site.water_mm).abs() <= 20
-}
-
 // Takes away the strays, and expects the water back within a jump's three shots.
 fn Station.expect_recovery(edit self, pause: Duration) {
   @site.strays = []
@@ -72,12 +66,6 @@ fn station_on_stray() -> Station {
   station
 }
 
-// Moves the water, and its stray with it.
-fn Station.move_both(edit self, step_mm: Int) {
-  @site.water_mm += step_mm
-  @site.strays[0].level_mm += step_mm
-}
-
 test "so is water that rises a long way between two shots" {
   var station = station_on_stray()
   station.site.water_mm += 300
@@ -116,6 +104,36 @@ test "so is water that was in foam when a stray came just behind it" {
   station.site.water_height = 200.0
   for _ in 0..10 { station.expect_water_or_doubt(1m) }
   station.expect_recovery(1m)
+}
+
+test "so is water that falls by more in a shot than its stray is behind it, or by a third as much" {
+  (depth_mm, step_mm, pause) = each((200, 300, 1h), (100, 36, 5m))
+  var station = Station.new(172_000)
+  station.settle()
+  station.site.strays = [Obstacle { level_mm: 172_000 - depth_mm, height: 100.0 }]
+  for shot in 0..20 {
+    if 4 <= shot < 10 { station.move_both(-step_mm) }
+    station.expect_water_or_doubt(pause)
+  }
+
+  station.expect_recovery(pause)
+}
+
+test "so is water whose stray comes as it stops rising or falling" {
+  (step_mm, depth_mm, height) = each((30, 105, 100.0), (30, 105, 200.0), (-200, 1000, 100.0))
+  var station = Station.new(172_000)
+  station.settle()
+  for shot in 0..5 {
+    station.site.water_mm += step_mm
+    if shot == 4 {
+      station.site.strays = [Obstacle { level_mm: station.site.water_mm - depth_mm, height }]
+    }
+
+    station.expect_water_or_doubt(1h)
+  }
+
+  for _ in 0..10 { station.expect_water_or_doubt(1h) }
+  station.expect_recovery(1h)
 }
 
 test "the water is never learned, however its strays come and go" (seed: u32, is_hourly: Bool) {
