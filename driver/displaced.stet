@@ -7,11 +7,11 @@
 
 import ./bounce { is_bounce }
 import ./config { Config }
-import ./echo { Echo, Echoes }
+import ./echo { Echo, Echoes, clean_blur_mm }
 import ./fixed_map { FixedMap }
 import ./sound { Distance, max_distance_mm }
 import ./step { Step, apart_mm, had_apart, still_mm, telling_move_mm }
-import ./surface { is_stray, sounds_fixed }
+import ./surface { flicker_db, is_stray, sounds_fixed }
 
 // How far the old surface's echo is looked for, from one shot to the next.
 const search_mm = 150
@@ -72,7 +72,10 @@ pub fn Displaced.note_level(edit self, step: Step, map: FixedMap, config: Config
   }
 
   is_long = step.is_long(config)
-  if fall_mm > apart_mm {
+  if has_left_its_echo(step, map) {
+    @hold_back(step.previous, step, is_heard: true)
+    @fall_count = min(@fall_count, 1)
+  } else if fall_mm > apart_mm {
     is_heard = is_still_heard(step, map, config)
     if is_long or is_heard or @hold is none { @hold_back(step.previous, step, is_heard) }
   } else if is_long and @hold is not none {
@@ -118,7 +121,24 @@ fn Hold.has_moved(self, found: Echo, step: Step, map: FixedMap) -> Bool {
   found.distance_mm < step.water.distance_mm
     and not sounds_fixed(found, map)
     and not had_apart(@echoes, @origin_mm, found)
-    and found.distance_mm < @origin_mm - still_mm
+    and (found.distance_mm < @origin_mm - still_mm or step.has_carried(found, @echoes, @origin_mm))
+}
+
+// Whether the level has gone to another echo, and left one in front that sounds as it did. Moving
+// water can hide such a change in a small step, or among quick falls.
+fn has_left_its_echo(step: Step, map: FixedMap) -> Bool {
+  is_fainter = step.gain_db() < -flicker_db
+  if step.previous.blur_mm > clean_blur_mm or not (is_fainter or step.fall_mm() > still_mm) {
+    return false
+  }
+
+  step.echoes.all().any(found => {
+    found.distance_mm < step.water.distance_mm
+      and (is_fainter or 0 < Int(step.previous.distance_mm) - found.distance_mm <= still_mm)
+      and (Int(found.strength_db) - step.previous.strength_db).abs() <= flicker_db
+      and not sounds_fixed(found, map)
+      and not step.was_heard_apart(found)
+  })
 }
 
 // Whether something that could be the old surface is still in front of the level. After a long

@@ -5,6 +5,9 @@ import ./sound { Distance, max_distance_mm }
 // One in every 120 mm of the longest range. A profile with more is interference.
 pub const max_echoes = 500
 
+// The echo of one reflector is no more blurred than this.
+pub const clean_blur_mm = 5
+
 pub data Echo {
   distance_mm: u16,
   // How much longer it is than the echo of one reflector. Echoes that have run together are long,

@@ -1,7 +1,7 @@
 // Says how far a level can be trusted.
 
 import ./config { Config }
-import ./echo { Echo, Echoes }
+import ./echo { Echo, Echoes, clean_blur_mm }
 import ./step { apart_mm, telling_move_mm }
 import ./surface { Behind, drowns_water, is_stray }
 
@@ -26,7 +26,6 @@ pub data Context {
 const weak_margin_db = 6
 const clear_margin_db = 12
 
-const clean_blur_mm = 5
 const wide_blur_mm = 100
 
 // A fixed echo that's this much weaker than the water moves its echo only a little.

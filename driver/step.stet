@@ -20,6 +20,8 @@ pub data Step { previous: Echo, previous_echoes: read Echoes, water: Echo, echoe
 // This is negative for a rise.
 pub fn Step.fall_mm(self) -> Int { Int(@water.distance_mm) - @previous.distance_mm }
 
+pub fn Step.gain_db(self) -> Int { Int(@water.strength_db) - @previous.strength_db }
+
 // Whether the level has moved too far for a wave, or for passing an obstacle.
 pub fn Step.is_long(self, config: Config) -> Bool {
   @fall_mm().abs() > max(Int(config.ripple_mm), telling_move_mm)
@@ -36,5 +38,16 @@ pub fn had_apart(echoes: Echoes, level_mm: Distance, found: Echo) -> Bool {
     earlier.distance_mm != level_mm
       and found.is_within(earlier, still_mm)
       and Int(found.strength_db) - earlier.strength_db <= flicker_db
+  })
+}
+
+// Whether an echo has kept its place in front of the level, since a shot whose level was at
+// `level_mm`. It then isn't an obstacle that the water has uncovered, however far down it is.
+pub fn Step.has_carried(self, found: Echo, echoes: Echoes, level_mm: Distance) -> Bool {
+  above_mm = Int(@water.distance_mm) - found.distance_mm
+  echoes.all().any(earlier => {
+    earlier.distance_mm < level_mm
+      and (level_mm - earlier.distance_mm - above_mm).abs() <= still_mm
+      and not @echoes.all().any(other => other.is_within(earlier, still_mm))
   })
 }
