@@ -10,7 +10,7 @@
 - Should water that rests on a known obstacle get a level? For now it's stale until it moves, because foam under that obstacle sounds the same, and rule 4 comes first.
 
 ## Rules that must always hold
-1. The water's own echo is never learned as a fixed obstacle while it's being tracked. Nor is it after a stray has taken the track from it, while that stray stays put, or moves with water that can be heard.
+1. The water's own echo is never learned as a fixed obstacle while it's being tracked. Nor is it after a stray has taken the track from it, while that stray stays put or moves with the water.
 2. The level never moves faster than the configured rate, unless several shots in a row confirm it.
 3. When no echo qualifies, I get the last level, marked stale, with its exact age. An old level never passes for a new one.
 4. A ladder or a wall that sounds as the gauge learned it, or a double bounce, is never given to me as the water.
@@ -23,6 +23,7 @@
 - The reach of the last level grows while it's stale, so after a long gap a distant echo needs no confirmation.
 - While a farther echo waits to be confirmed, the old surface is still reported if it's heard, and graded `poor`.
 - After the level falls by over 80 mm in one shot, or leaves an echo in front that sounds as it did, nothing is learned or forgotten until it has moved 150 mm alone, in smaller steps than that. If an unknown echo appears or moves in front of it, that count starts again, and needs 300 mm. The wait also ends when the level has fallen by over 80 mm four times in a row with nothing moving in front of it, or is 150 mm above the old surface, or is back at an old surface that was never heard meanwhile. Levels are `poor` during it once something that could be the old surface has been heard. After a fall that a wave could make, a rung that was heard beside the old surface doesn't count.
+- An echo that appears in front of the level, and could be either the returning water or a new obstacle, isn't learned and makes the level `poor`. It starts that wait, with 300 mm to go. README.md says which echoes those are.
 - A level is `poor` while an echo that could be the water lies within 200 mm behind it, and then until it has moved 10 mm. One that has slipped onto an unlearned echo, which the level before had in front of it, is `poor` until it has moved 150 mm. So is one that has had a stray within 200 mm behind it.
 - When the level's echo becomes much louder in one shot (over 9 dB by default), it may be a beam until it has moved 150 mm. Meanwhile an echo behind it that's within 3 dB of the water's old strength is the water and not a stray, and the level is `poor` if it's blurred or a stray has been heard behind it.
 - An echo that's more than `stray_loss_db` fainter than the water has been is `poor` once it has moved over 80 mm in a shot or come after a gap, for as long as it's that faint.

@@ -53,12 +53,27 @@ The water is taken to be the farthest echo that isn't a known obstacle, a bounce
 - An unknown obstacle that's more than `stray_loss_db` louder than the water can be taken for it, graded `poor`, however far the water then falls. That happens on a first start, and when the water uncovers it by degrees or while the weather changes. List such obstacles in `Gauge.new`.
 - Anything unknown inside the safety distance that's louder than the water gives `too_close` for as long as it's there, and is never learned.
 - A lasting echo from behind the water that's within `stray_loss_db` of it is confirmed as a fall. It's `poor` once the water has been heard in front of it, and can be `good` while foam or an obstacle hides the water. Nothing is learned meanwhile. The water is confirmed again once the stray has gone, and is `poor` until it has moved. Lower the setting at such a site.
-- A stray that's there from the first start, or drifts 150 mm while the water is still or silent, passes for the water at any grade, and the real water is learned. A faint one does too, if the gauge starts in foam. That outlasts the stray: readings are stale until the water moves, or you start a gauge without that entry in its map.
+- A fall is trusted while the old surface goes unheard, and so is a stray that has moved 300 mm with silent water. It's `poor` again when the water is heard.
+- A stray that's there from the first start, or drifts 150 mm while the water is still, passes for the water at any grade, and the real water is learned. A faint one does too, if the gauge starts in foam. That outlasts the stray: readings are stale until the water moves, or you start a gauge without that entry in its map.
+- Water that comes back from foam is learned too if it's outside the table below, or hidden in an obstacle's echo or a bounce. A stray within 3 dB of the water can bring that about by taking the track without a fall of over 150 mm, or if the water comes back as it stops falling quickly. So can one within 160 mm, as the water falls past a rung that isn't known.
 - A faint stray can be given as a `poor` level while the water is silent or hidden. It keeps the level afterward if the water faded by degrees.
 - A far bounce of water that's in the dead zone can be given as a `poor` level, a meter or more too low, when known obstacles hide its nearer ones.
 - A rung that has only been heard in rain or mist sounds louder in clear air. If foam comes just then, it can be given as a level, which is `poor` unless the last one was within 150 mm of it. Water that gets onto a faint rung by a longer step, or is there at the start, sounds the same and is `poor` until it leaves. A surveyed obstacle within 150 mm of the last level can be given as a `poor` one in foam.
 - Readings are stale while the water is at an obstacle that sounds like it, or at twice the distance of a much louder one. That's a band of some 100 mm, or 200 mm at the longest range, and lasts for as long as the water rests there. So does water that's just over a louder obstacle, if it got there in one step of over 150 mm or the gauge has restarted.
 - A thermometer that's off by one degree moves the level by 0.17% of the distance.
+
+## New obstacles that go unlearned
+If the level may have changed echoes, it could be a stray's, with the water silent above it. An echo that then appears where the water could be makes the level `poor`, even after it has gone again, and nothing is learned until the level has moved 300 mm without it. A new obstacle, or a bird, is treated the same way.
+
+Below, a loud echo is one that's at most 3 dB fainter than the level's. The reach is that step's fall, plus one ripple and what the rate allows in that time.
+
+| After | These go unlearned |
+|-|-|
+| A fall of over 80 mm in one step, or a drop of over 3 dB | Any echo within the reach above the level. Falls of over 150 mm add up |
+| Shots that gave no level | A loud echo within the reach above the level |
+| A fall of over 150 mm, or such a drop together with a fall or a gap | A loud echo at any height |
+
+That leaves out a faint bounce, and anything above a known obstacle that's still heard. Neither time nor moving ends it. The doubt from a stray ends when the level goes back up to the louder water that it left, and all of it ends with a restart.
 
 ## What's proved
 The proofs about levels start from a shot's list of echoes. That the list is right for the profile is only tested.
@@ -90,7 +105,7 @@ All of this is against the simulator, and none against a real gauge.
 - In open water, a level is within 3 mm of the truth from 1.25 to 59.95 m and from -60 to 85 °C, given a true thermometer.
 - The grades, on water that rises or falls by up to 15 mm a shot past a ladder, with waves and rain. `good` levels are within 20 mm, `fair` ones within 50 mm, and `poor` ones within 600 mm. In foam, a `good` or `fair` level is within 70 mm, plus what the water has moved since it was last heard, and a `poor` one has no limit.
 - That waves within the ripple, with each rung heard apart from the water, neither make a level `poor` nor stop the ladder being learned.
-- That strays which come and go, or move with the water, don't get the water learned, even past a ladder. In open water, that their levels are `poor` while it's heard, and that it's found again after them.
+- That strays which come and go, or move with the water, don't get the water learned, even in foam or past a ladder. In open water, that their levels are `poor` while it's heard, and that it's found again after them.
 - That the water is found again under a beam that's up to 15 times as loud, and that the beam's own levels are `poor` once they're 70 mm out.
 - Finding the echoes, which is compared with a plain version.
 - Triple and overlapping bounces, the gain, and forgetting an obstacle.

@@ -230,9 +230,10 @@ fn Gauge.interpret(edit self, echoes: Echoes, now: MonotonicTime) -> Reading {
   if choice.is_too_close { return @miss(now, :too_close) }
 
   previous = @track.surface?.echo
+  reach_mm = @track.reach_mm(now)
   match @track.update(now, choice.follower, choice.rival) {
     :followed(water) => {
-      @note_move(previous, water, echoes)
+      @note_move(previous, water, echoes, reach_mm)
 
       // If a stray has taken the track by mistake, the water is still where it was.
       nearest_mm = min(water.nearest_mm(), (previous else water).nearest_mm())
@@ -240,7 +241,7 @@ fn Gauge.interpret(edit self, echoes: Echoes, now: MonotonicTime) -> Reading {
       @with_level(water, previous, echoes, choice, is_jump: false)
     }
     :jumped(water) => {
-      @note_move(previous, water, echoes)
+      @note_move(previous, water, echoes, reach_mm)
       @with_level(water, previous, echoes, choice, is_jump: true)
     }
     :unconfirmed => @without_level(now, :unconfirmed)
@@ -248,9 +249,17 @@ fn Gauge.interpret(edit self, echoes: Echoes, now: MonotonicTime) -> Reading {
   }
 }
 
-fn Gauge.note_move(edit self, previous: Echo?, water: Echo, echoes: Echoes) {
+fn Gauge.note_move(edit self, previous: Echo?, water: Echo, echoes: Echoes, reach_mm: Distance) {
   last = previous else return
-  step = Step { previous: last, previous_echoes: @history.last_echoes, water, echoes }
+  step = Step {
+    previous: last,
+    previous_echoes: @history.last_echoes,
+    water,
+    echoes,
+    is_after_gap: @history.is_after_gap,
+    reach_mm,
+  }
+
   @displaced.note_level(step, @map, @config)
 }
 

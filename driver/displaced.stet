@@ -3,12 +3,13 @@
 // The old surface may have been a rung with the water behind it, or the water with a stray behind
 // it. They sound alike, and water that's learned can't be heard again until it moves. Nor is there
 // any telling where it has got to in foam. So nothing is learned until the new surface has moved
-// without it, as only water can.
+// without it. A stray can do that too while the water is silent, so the water is still watched for.
 
 import ./bounce { is_bounce }
 import ./config { Config }
 import ./echo { Echo, Echoes, clean_blur_mm }
 import ./fixed_map { FixedMap }
+import ./lost { Lost }
 import ./sound { Distance, max_distance_mm }
 import ./step { Step, apart_mm, had_apart, still_mm, telling_move_mm }
 import ./surface { flicker_db, is_stray, sounds_fixed }
@@ -33,10 +34,14 @@ data Hold {
   // front of it moved.
   origin_mm: Distance,
   echoes: Echoes,
+  // Where the water could have been without the fall that began the hold.
+  lost_before: Lost,
 }
 
 pub type Displaced {
   hold: Hold? = none,
+  // This outlasts the hold.
+  lost: Lost = Lost.new(),
   // How many levels in a row have been more than `apart_mm` below the one before.
   fall_count: Size = 0,
 } where fall_count <= telling_falls
@@ -65,21 +70,28 @@ pub fn Displaced.note_level(edit self, step: Step, map: FixedMap, config: Config
   fall_mm = step.fall_mm()
   @fall_count = if fall_mm > apart_mm { min(@fall_count + 1, telling_falls) } else { 0 }
 
+  lost_before = @hold?.lost_before else @lost
+  @lost.note_step(step, config)
+
   // A stray that comes by way of the water moves when the water does, and that shows nothing.
   if @find_contender(step, map, config) is some(found) {
-    @hold_back(found, step, is_heard: true, wait_mm: unheard_move_mm)
+    @hold_back(found, step, lost_before, is_heard: true, wait_mm: unheard_move_mm)
     @fall_count = 0
+  } else if @hold is some(hold) and hold.is_undone_by(step) {
+    @lost = lost_before
   }
 
   is_long = step.is_long(config)
   if has_left_its_echo(step, map) {
-    @hold_back(step.previous, step, is_heard: true)
+    @hold_back(step.previous, step, lost_before, is_heard: true)
     @fall_count = min(@fall_count, 1)
   } else if fall_mm > apart_mm {
     is_heard = is_still_heard(step, map, config)
-    if is_long or is_heard or @hold is none { @hold_back(step.previous, step, is_heard) }
+    if is_long or is_heard or @hold is none {
+      @hold_back(step.previous, step, lost_before, is_heard)
+    }
   } else if is_long and @hold is not none {
-    @hold_back(step.previous, step, is_heard: false)
+    @hold_back(step.previous, step, lost_before, is_heard: false)
   }
 
   if @hold is some(hold) {
@@ -96,6 +108,7 @@ fn Displaced.hold_back(
   edit self,
   surface: Echo,
   step: Step,
+  lost_before: Lost,
   is_heard: Bool,
   wait_mm: Int = telling_move_mm,
 ) {
@@ -105,12 +118,24 @@ fn Displaced.hold_back(
     wait_mm: max(wait_mm, @hold?.wait_mm else 0),
     origin_mm: step.water.distance_mm,
     echoes: step.echoes,
+    lost_before,
   }
 }
 
+// Whether the level is back on the old surface. A stray that rose there would be no louder.
+fn Hold.is_undone_by(self, step: Step) -> Bool {
+  step.fall_mm() < -apart_mm
+    and step.gain_db() > flicker_db
+    and (step.water.distance_mm - @nearest_mm).abs() <= apart_mm
+}
+
 fn Displaced.find_contender(self, step: Step, map: FixedMap, config: Config) -> Echo? {
-  hold = @hold else return none
-  copy step.echoes.all().first_where(found => {
+  returned = @lost.find(step, map, config, found => {
+    @lost.has_appeared(found, step) or (@hold is some(hold) and hold.has_moved(found, step, map))
+  })
+
+  hold = @hold else return returned
+  returned else copy step.echoes.all().first_where(found => {
     not is_stray(found, step.water.strength_db, config) and hold.has_moved(found, step, map)
   })
 }

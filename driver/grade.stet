@@ -48,7 +48,7 @@ pub type History {
   // Whether the surface may have gone to another echo that's as faint as a stray, and is still that
   // faint. Moving doesn't clear it, since a stray that comes by way of the water moves too.
   has_strayed: Bool = false,
-  is_after_gap: Bool = true,
+  pub readonly is_after_gap: Bool = true,
   // The last shot that gave a level, and that level's distance.
   pub readonly last_echoes: Echoes = Echoes.new(),
   last_mm: u16 = 0,

@@ -15,7 +15,16 @@ pub const telling_move_mm = 150
 // An echo counts as still while it stays within this distance.
 pub const still_mm = 40
 
-pub data Step { previous: Echo, previous_echoes: read Echoes, water: Echo, echoes: read Echoes }
+pub data Step {
+  previous: Echo,
+  previous_echoes: read Echoes,
+  water: Echo,
+  echoes: read Echoes,
+  // Whether a shot between them gave no level.
+  is_after_gap: Bool,
+  // How far the water could have moved between them.
+  reach_mm: Distance,
+}
 
 // This is negative for a rise.
 pub fn Step.fall_mm(self) -> Int { Int(@water.distance_mm) - @previous.distance_mm }
@@ -28,16 +37,17 @@ pub fn Step.is_long(self, config: Config) -> Bool {
 }
 
 // Whether the last level's shot had this echo as well as the level's own.
-pub fn Step.was_heard_apart(self, found: Echo) -> Bool {
-  had_apart(@previous_echoes, @previous.distance_mm, found)
+pub fn Step.was_heard_apart(self, found: Echo, gain_db: Int = 0) -> Bool {
+  had_apart(@previous_echoes, @previous.distance_mm, found, gain_db)
 }
 
-// Whether a shot whose level was at `level_mm` had another echo where `found` is, and as loud.
-pub fn had_apart(echoes: Echoes, level_mm: Distance, found: Echo) -> Bool {
+// Whether a shot whose level was at `level_mm` had another echo where `found` is. Beyond its
+// flicker, that may have grown by `gain_db` since.
+pub fn had_apart(echoes: Echoes, level_mm: Distance, found: Echo, gain_db: Int = 0) -> Bool {
   echoes.all().any(earlier => {
     earlier.distance_mm != level_mm
       and found.is_within(earlier, still_mm)
-      and Int(found.strength_db) - earlier.strength_db <= flicker_db
+      and Int(found.strength_db) - earlier.strength_db - flicker_db <= gain_db
   })
 }
 

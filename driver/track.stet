@@ -1,6 +1,7 @@
 // Follows the surface from shot to shot, and makes a jump wait for confirmation.
 
 import ./echo { Echo }
+import ./sound { Distance, max_distance_mm }
 
 // In millimeters an hour.
 pub type Rate = u32
@@ -83,6 +84,12 @@ pub fn Track.allows(self, echo: Echo, now: MonotonicTime) -> Bool {
   claim if @surface is some(gate) and gate.is_steady(echo, now, @limits) { result }
 
   @surface is some(gate) and gate.allows(echo, now, @limits)
+}
+
+// How far the water could have moved since the last level, without a jump.
+pub fn Track.reach_mm(self, now: MonotonicTime) -> Distance {
+  gate = @surface else return max_distance_mm
+  Int((gate.travel(now, @limits) / ticks_per_mm + @limits.ripple_mm).clamp(0, max_distance_mm))
 }
 
 // Takes in one shot. `follower` continues the surface, and `rival` would replace it.
