@@ -1,5 +1,6 @@
 // The wait that a stray or waves start, and how calm water ends it.
 
+import random
 import ../simulator { Obstacle }
 import ./station { Station }
 
@@ -60,6 +61,77 @@ test "a stray that stays is never trusted, in foam or out of it" {
   for (shot_count, water_height) in [(300, 200.0), (100, 0.0), (100, 200.0)] {
     station.site.water_height = water_height
     for _ in 0..shot_count { station.expect_untrusted() }
+  }
+
+  expect station.gauge.fixed_echoes() == []
+}
+
+// Still water at 172 m that's trusted. It may have fallen there, which leaves doubts of its own.
+fn trusted_station(seed: u32, has_fallen: Bool, obstacles: List<Obstacle> = []) -> Station {
+  var station = Station.new(if has_fallen { 173_000 } else { 172_000 }, seed)
+  station.site.obstacles = obstacles
+  station.run(10)
+  station.site.water_mm = 172_000
+  station.run(5)
+  station
+}
+
+// Adds a stray, half the time a near one. If it comes in foam, that clears while it's there.
+fn Station.add_stray(edit self, edit rng: random.Rng, height: F64, is_in_foam: Bool) {
+  depth_mm = 85 + rng.below(if rng.below(2) == 0 { 150 } else { 3000 })
+  @site.strays = [Obstacle { level_mm: @site.water_mm - depth_mm, height }]
+  if is_in_foam {
+    @site.water_height = 0.0
+    @run(1 + rng.below(40))
+    @site.water_height = 200.0
+  }
+}
+
+test "calm water ends the wait after any stray" (seed: u32, has_fallen: Bool, is_in_foam: Bool) {
+  var rng = random.new(seed)
+  var station = trusted_station(seed, has_fallen)
+  station.add_stray(edit rng, 20.0 + 230.0 * rng.float(), is_in_foam)
+  station.run(1 + rng.below(40))
+
+  station.site.strays = []
+  station.site.water_mm += rng.between(-30, 70)
+  station.run(32)
+  for _ in 0..5 { expect station.grade_of_water() == :good }
+  if not has_fallen { station.expect_learning() }
+}
+
+test "so it does after any waves or foam under a rung" (seed: u32, is_foam: Bool) {
+  var rng = random.new(seed)
+  rung = Obstacle { level_mm: 172_000 + rng.between(85, 145), height: 30.0 + 500.0 * rng.float() }
+  var station = trusted_station(seed, has_fallen: false, [rung])
+  expect station.grade_of_water() != :poor
+
+  wave_mm = if is_foam { 0 } else { rng.between(20, 48) }
+  station.site.water_height = if is_foam { 0.0 } else { 200.0 }
+  for shot in 0..2 + rng.below(25) {
+    station.site.water_mm = 172_000 + if shot % 2 == 0 { wave_mm } else { -wave_mm }
+    station.run(1)
+  }
+
+  station.site.water_height = 200.0
+  station.run(1)
+  station.site.water_mm = 172_000 - rng.below(45)
+  station.run(32)
+  for _ in 0..5 { expect station.grade_of_water() != :poor }
+}
+
+test "waiting never makes a stray's level trusted" (seed: u32, has_fallen: Bool, is_in_foam: Bool) {
+  var rng = random.new(seed)
+  var station = trusted_station(seed, has_fallen)
+  station.add_stray(edit rng, 150.0 + 100.0 * rng.float(), is_in_foam)
+  for _ in 0..3 { station.expect_water_or_doubt(1m) }
+
+  // The stray sounds like the water, and may creep up to where that was trusted. It stays short of
+  // the 150 mm that would end the wait by moving.
+  for _ in 0..4 {
+    station.site.water_height = if rng.below(2) == 0 { 0.0 } else { 200.0 }
+    station.move_both(rng.between(-10, 35))
+    for _ in 0..1 + rng.below(50) { station.expect_water_or_doubt(1m) }
   }
 
   expect station.gauge.fixed_echoes() == []
