@@ -17,6 +17,7 @@
 5. The level is right to a few millimeters in open water, on a hot day or a cold one.
 6. A faulty gauge gives me a stale reading, and never a crash or a level from half a profile.
 7. A known obstacle that the level lands on from over 150 mm away is never trusted.
+8. Waiting alone never makes a stray's level trusted.
 
 ## Other rules
 - A shot whose time is earlier than the last one's fails with `TimeWentBack`, and changes nothing. The same time is allowed.
@@ -27,7 +28,9 @@
 - A level is `poor` while an echo that could be the water lies within 200 mm behind it, and then until it has moved 10 mm. One that has slipped onto an unlearned echo, which the level before had in front of it, is `poor` until it has moved 150 mm. So is one that has had a stray within 200 mm behind it.
 - When the level's echo becomes much louder in one shot (over 9 dB by default), it may be a beam until it has moved 150 mm. Meanwhile an echo behind it that's within 3 dB of the water's old strength is the water and not a stray, and the level is `poor` if it's blurred or a stray has been heard behind it.
 - An echo that's more than `stray_loss_db` fainter than the water has been is `poor` once it has moved over 80 mm in a shot or come after a gap, for as long as it's that faint.
-- A level that lands on a known obstacle from over 150 mm away, or as the first level, is `poor` however loud it is, until it leaves that obstacle. Obstacles that touch in the map count as one. After a smaller step, an echo that's 9 dB louder than the obstacle can be `fair`.
+- Calm water ends these waits too, after 30 levels in a row that are each within 80 mm and 3 dB of the last `good` or `fair` level before the stray or the waves came, with the stray unheard. Any other reading starts the count again. Grading and learning then go on as they would have from that level.
+- Levels don't count while they may be the stray's, which is from a fall of over 80 mm until the level goes back up in one step. A level that was trusted in foam stops being the one to come back to once the water has been heard in front of it.
+- A level that lands on a known obstacle from over 150 mm away, or as the first level, is `poor` however loud it is, until it leaves that obstacle. Calm doesn't end that. Obstacles that touch in the map count as one. After a smaller step, an echo that's 9 dB louder than the obstacle can be `fair`.
 - A clipped shot is fired again at once, 12 dB lower, so one call may fire five times. If it clips at the lowest gain, the reading is stale.
 - A temperature outside -60 to 85 °C, a transfer that takes over a second, and more than 500 echoes are faults. No earlier temperature is used in place of a missing one.
 - An obstacle is learned after three shots in a row, and forgotten after up to 250 shots in which it's above the water and silent. One that's under the water is remembered.

@@ -52,7 +52,8 @@ The water is taken to be the farthest echo that isn't a known obstacle, a bounce
 - An obstacle that hasn't been learned can pass for the water while the water is silent, or is hidden in a bounce. That can happen on a first start, or for a rung within about 150 mm of the water or just uncovered by it. The level is `poor` if the rung had been heard apart from the water. One whose echo was still mixed with the water's can be `good` or `fair`, and stays where it is while the water moves on. The gauge returns to the water once it hears it again.
 - An unknown obstacle that's more than `stray_loss_db` louder than the water can be taken for it, graded `poor`, however far the water then falls. That happens on a first start, and when the water uncovers it by degrees or while the weather changes. List such obstacles in `Gauge.new`.
 - Anything unknown inside the safety distance that's louder than the water gives `too_close` for as long as it's there, and is never learned.
-- A lasting echo from behind the water that's within `stray_loss_db` of it is confirmed as a fall. It's `poor` once the water has been heard in front of it, and can be `good` while foam or an obstacle hides the water. Nothing is learned meanwhile. The water is confirmed again once the stray has gone, and is `poor` until it has moved. Lower the setting at such a site.
+- A lasting echo from behind the water that's within `stray_loss_db` of it is confirmed as a fall. It's `poor` once the water has been heard in front of it, and can be `good` while foam or an obstacle hides the water. Nothing is learned meanwhile. The water is confirmed again once the stray has gone, and is `poor` until it has moved, or has rested for 30 levels within 80 mm and 3 dB of where it was last trusted. Lower the setting at such a site.
+- So a rung that hasn't been learned, and is within 80 mm and 3 dB of the last trusted level, can be trusted after 30 shots of foam. And water that rests within 50 mm under a louder one can stay `poor` after waves, until it moves.
 - A fall is trusted while the old surface goes unheard, and so is a stray that has moved 300 mm with silent water. It's `poor` again when the water is heard.
 - A stray that's there from the first start, or drifts 150 mm while the water is still, passes for the water at any grade, and the real water is learned. A faint one does too, if the gauge starts in foam. That outlasts the stray: readings are stale until the water moves, or you start a gauge without that entry in its map.
 - Water that comes back from foam is learned too if it's outside the table below, or hidden in an obstacle's echo or a bounce. A stray within 3 dB of the water can bring that about by taking the track without a fall of over 150 mm, or if the water comes back as it stops falling quickly. So can one within 160 mm, as the water falls past a rung that isn't known.
@@ -73,7 +74,7 @@ Below, a loud echo is one that's at most 3 dB fainter than the level's. The reac
 | Shots that gave no level | A loud echo within the reach above the level |
 | A fall of over 150 mm, or such a drop together with a fall or a gap | A loud echo at any height |
 
-That leaves out a faint bounce, and anything above a known obstacle that's still heard. Neither time nor moving ends it. The doubt from a stray ends when the level goes back up to the louder water that it left, and all of it ends with a restart.
+That leaves out a faint bounce, and anything above a known obstacle that's still heard. Neither time nor moving ends it. The doubt from a stray ends when the level goes back up to the louder water that it left, or has rested there for 30 `poor` levels, and all of it ends with a restart.
 
 ## What's proved
 The proofs about levels start from a shot's list of echoes. That the list is right for the profile is only tested.
@@ -81,6 +82,7 @@ The proofs about levels start from a shot's list of echoes. That the list is rig
 **The water isn't learned.**
 - The map changes only on a shot that gives a level, and never within 80 mm above that level or anywhere below it.
 - Take still water that has given two levels in a row, and one stray that's over 230 mm behind it (or 80 mm more than a ripple, if that's larger). So long as each level is within 40 mm of one of the two, the water isn't learned. While the stray has the track, the map doesn't change at all, wherever the water goes. Nearer strays, several strays and moving strays are only tested.
+- If the water is heard in the shot in which that stray takes the track, and doesn't sound like a known obstacle, the stray's levels are all `poor` for as long as it keeps the track.
 
 **Jumps.**
 - A first level, or one that has moved by more than the rate and one ripple allow, needs the configured number of shots in a row, each with an echo within reach of the one before. Following the water never makes room for a faster move later.
@@ -104,6 +106,7 @@ The proofs about levels start from a shot's list of echoes. That the list is rig
 All of this is against the simulator, and none against a real gauge.
 - In open water, a level is within 3 mm of the truth from 1.25 to 59.95 m and from -60 to 85 °C, given a true thermometer.
 - The grades, on water that rises or falls by up to 15 mm a shot past a ladder, with waves and rain. `good` levels are within 20 mm, `fair` ones within 50 mm, and `poor` ones within 600 mm. In foam, a `good` or `fair` level is within 70 mm, plus what the water has moved since it was last heard, and a `poor` one has no limit.
+- That 30 calm levels end the wait after a stray, or after waves or foam under a rung, and that nearer strays and ones that came in foam gain nothing by it.
 - That waves within the ripple, with each rung heard apart from the water, neither make a level `poor` nor stop the ladder being learned.
 - That strays which come and go, or move with the water, don't get the water learned, even in foam or past a ladder. In open water, that their levels are `poor` while it's heard, and that it's found again after them.
 - That the water is found again under a beam that's up to 15 times as loud, and that the beam's own levels are `poor` once they're 70 mm out.

@@ -8,6 +8,7 @@ pub module
 must only panic explicitly
 
 import ./transducer { Transducer }
+import ./driver/calm { Calm, Trusted }
 import ./driver/config as configs
 import ./driver/displaced { Displaced }
 import ./driver/echo { Echo, Echoes }
@@ -16,7 +17,7 @@ import ./driver/grade { Context, History }
 import ./driver/receiver { Receiver }
 import ./driver/sound
 import ./driver/step { Step }
-import ./driver/surface { Choice }
+import ./driver/surface { Behind, Choice }
 import ./driver/track { Limits, Track }
 
 pub type Config = configs.Config
@@ -55,6 +56,7 @@ pub type Gauge {
   track: Track,
   displaced: Displaced,
   history: History,
+  calm: Calm,
   last_shot_at: MonotonicTime,
 }
   claim @track.limits.max_rate == @config.max_rate_mm_per_hour
@@ -79,6 +81,7 @@ pub fn Gauge.new(config: Config, known: [FixedEcho] = []) -> Gauge {
     }),
     displaced: Displaced.new(),
     history: History.new(),
+    calm: Calm.new(),
     last_shot_at: MonotonicTime.distant_past(),
   }
 }
@@ -123,6 +126,18 @@ pub fn Gauge.measure(edit self, now: MonotonicTime) -> Reading fails TimeWentBac
               and @map.is_same_from(old @map, water_mm + 40)
               and if @is_at(stray_mm) { identical(@map, old @map) }
           }
+      }
+    }
+  }
+
+  // Once such a stray is doubted, its levels are poor for as long as it has the track.
+  claim every water_mm: Int {
+    every stray_mm: Int {
+      if displaced.is_behind(stray_mm, water_mm, @config)
+          and (old self).doubts(water_mm, stray_mm)
+          and @is_at(stray_mm) {
+        @doubts(water_mm, stray_mm)
+          and if succeeds and result is :fresh(fresh) { fresh.grade == :poor }
       }
     }
   }
@@ -215,6 +230,19 @@ fn Gauge.interpret(edit self, echoes: Echoes, now: MonotonicTime) -> Reading {
     -80 <= Int(gate.echo.distance_mm) - last.echo.distance_mm <= 80
   }
 
+  // A stray that takes the track from water that's still heard is doubted.
+  claim every water in echoes.all() {
+    every stray_mm: Int {
+      if displaced.is_behind(stray_mm, water.distance_mm, @config)
+          and not (old @map).explains(water)
+          and (old self).is_at(water.distance_mm)
+          and (old self).shields(water.distance_mm, stray_mm)
+          and @is_at(stray_mm) {
+        @doubts(water.distance_mm, stray_mm) and result is :fresh(fresh) and fresh.grade == :poor
+      }
+    }
+  }
+
   // An echo that's plainly the water gives its level, unless it's a jump that's short of its shots.
   claim every water in echoes.all() {
     if surface.is_lone(water, echoes.all(), old @map, @config) {
@@ -260,7 +288,8 @@ fn Gauge.note_move(edit self, previous: Echo?, water: Echo, echoes: Echoes, reac
     reach_mm,
   }
 
-  @displaced.note_level(step, @map, @config)
+  contender = @displaced.note_level(step, @map, @config)
+  @calm.note_step(step, contender, @displaced.lost, @config)
 }
 
 // Records a shot that couldn't be used, which breaks any run of confirmations.
@@ -277,7 +306,7 @@ fn Gauge.with_level(
   choice: Choice,
   is_jump: Bool,
 ) -> Reading {
-  claim identical(self, Gauge { ..old self, history: @history })
+  claim identical(self, Gauge { ..old self, history: @history, displaced: @displaced, calm: @calm })
   claim result is :fresh(fresh)
     and fresh.level_mm == Int(@config.elevation_mm) - water.distance_mm
     and if @map.has_obstacle_near(water.distance_mm, Int(water.strength_db) - 8) {
@@ -297,17 +326,59 @@ fn Gauge.with_level(
     result is :fresh(fresh) and fresh.grade == :poor and @history.has_landed
   }
 
+  claim @displaced.is_steady() == (old @displaced).is_steady()
+  claim every water_mm: Int {
+    every stray_mm: Int {
+      if (old self).shields(water_mm, stray_mm) { @shields(water_mm, stray_mm) }
+    }
+  }
+
+  claim if (old @displaced).is_contender() and (old @calm).is_barred() {
+    result is :fresh(fresh)
+      and fresh.grade == :poor
+      and @displaced.is_contender()
+      and @calm.is_barred()
+  }
+
+  has_rival = choice.rival is not none and not is_jump
   context = Context {
     move_mm: (Int(water.distance_mm) - (previous else water).distance_mm).abs(),
     is_first: previous is none,
     fixed_db: @map.strength_at(water.distance_mm),
     is_jump,
-    has_rival: (choice.rival is not none and not is_jump) or @displaced.is_contender(),
+    has_rival: has_rival or @displaced.is_contender(),
     behind: choice.behind,
   }
 
   confidence = @history.note_level(water, echoes, context, @config)
+  @note_grade(confidence, water, previous, echoes, choice.behind, has_rival)
   :fresh(Fresh { level_mm: @level_of(water), grade: confidence })
+}
+
+// A trusted level is the one to come back to, and enough poor ones there end the doubts since.
+fn Gauge.note_grade(
+  edit self,
+  confidence: Grade,
+  water: Echo,
+  previous: Echo?,
+  echoes: Echoes,
+  behind: Behind,
+  has_rival: Bool,
+) {
+  if confidence != :poor {
+    trusted = Trusted {
+      water,
+      behind,
+      standing: @history.standing(),
+      is_holding: @displaced.is_holding(),
+      lost: @displaced.lost,
+    }
+
+    @calm.note_trusted(trusted, previous, echoes.all(), @config)
+  } else if @calm.note_poor(water, behind, has_rival) is some(trusted) {
+    @history.resume(trusted.standing)
+    @displaced.resume(trusted.is_holding, trusted.lost)
+  }
 }
 
 fn Gauge.without_level(edit self, now: MonotonicTime, reason: Reason) -> Reading {
@@ -339,7 +410,17 @@ spec fn Gauge.is_at(self, distance_mm: Int) -> Bool {
 }
 
 spec fn Gauge.shields(self, water_mm: Int, stray_mm: Int) -> Bool {
-  @track.surface is some(gate) and @displaced.shields(gate.echo, water_mm, stray_mm)
+  @track.surface is some(gate)
+    and @displaced.shields(gate.echo, water_mm, stray_mm)
+    and (@is_at(water_mm) or @calm.keeps_hold())
+}
+
+// Whether the level is on a stray that the water has been heard in front of.
+spec fn Gauge.doubts(self, water_mm: Int, stray_mm: Int) -> Bool {
+  @is_at(stray_mm)
+    and @shields(water_mm, stray_mm)
+    and @displaced.is_contender()
+    and @calm.is_barred()
 }
 
 spec fn Gauge.is_far_from(self, level_mm: Int) -> Bool {

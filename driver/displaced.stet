@@ -41,7 +41,7 @@ data Hold {
 pub type Displaced {
   hold: Hold? = none,
   // This outlasts the hold.
-  lost: Lost = Lost.new(),
+  pub readonly lost: Lost = Lost.new(),
   // How many levels in a row have been more than `apart_mm` below the one before.
   fall_count: Size = 0,
 } where fall_count <= telling_falls
@@ -54,8 +54,23 @@ pub fn Displaced.is_holding(self) -> Bool { @hold is not none }
 // Whether an earlier surface could be the water.
 pub fn Displaced.is_contender(self) -> Bool { @hold is some(hold) and hold.was_heard }
 
-pub fn Displaced.note_level(edit self, step: Step, map: FixedMap, config: Config) {
+// Takes in a step. Returns any echo that has come or moved in front, and could be the water.
+pub fn Displaced.note_level(edit self, step: Step, map: FixedMap, config: Config) -> Echo? {
   claim if Int(step.water.distance_mm) - step.previous.distance_mm <= 80 { @is_steady() }
+  claim every water_mm: Int {
+    every stray_mm: Int {
+      if is_behind(stray_mm, water_mm, config)
+          and (old self).shields(step.previous, water_mm, stray_mm)
+          and is_at(step.water, stray_mm)
+          and ((old self).is_contender()
+            or (is_at(step.previous, water_mm) and any found in step.echoes.all() {
+              found.distance_mm == water_mm and not map.explains(found)
+            })) {
+        @is_contender()
+      }
+    }
+  }
+
   claim every water_mm: Int {
     every stray_mm: Int {
       if is_behind(stray_mm, water_mm, config)
@@ -74,7 +89,8 @@ pub fn Displaced.note_level(edit self, step: Step, map: FixedMap, config: Config
   @lost.note_step(step, config)
 
   // A stray that comes by way of the water moves when the water does, and that shows nothing.
-  if @find_contender(step, map, config) is some(found) {
+  contender = @find_contender(step, map, config)
+  if contender is some(found) {
     @hold_back(found, step, lost_before, is_heard: true, wait_mm: unheard_move_mm)
     @fall_count = 0
   } else if @hold is some(hold) and hold.is_undone_by(step) {
@@ -101,6 +117,15 @@ pub fn Displaced.note_level(edit self, step: Step, map: FixedMap, config: Config
       or (not hold.was_heard and water.distance_mm - hold.nearest_mm <= apart_mm)
     if is_settled { @hold = none }
   }
+
+  contender
+}
+
+// Drops the doubts that have come since a trusted level. Any that it already had still stand.
+pub fn Displaced.resume(edit self, was_holding: Bool, lost: Lost) {
+  @lost = lost
+  if not was_holding { @hold = none }
+  if edit @hold is some(hold) { hold.was_heard = false }
 }
 
 // Starts to wait for the level to move. A second stray mustn't undo what's known from the first.

@@ -32,10 +32,10 @@ const wide_blur_mm = 100
 const dominant_db = 9
 
 // How far the echo of something fixed may be from where the shot before heard it.
-const same_place_mm = 25
+pub const same_place_mm = 25
 
 // The same, when it was heard apart from its neighbor both times.
-const jitter_mm = 10
+pub const jitter_mm = 10
 
 // What earlier shots have shown of the surface.
 pub type History {
@@ -65,6 +65,9 @@ pub type History {
   // learned in mist is louder in clear air, just as water on a faint rung is.
   pub readonly has_landed: Bool = false,
 }
+
+// What there is to remember of a surface that's trusted, and so has raised none of those doubts.
+pub type Standing { usual_db: u8, is_swollen: Bool, origin_mm: u16, has_moved: Bool }
 
 pub fn History.new() -> History { History {} }
 
@@ -118,6 +121,22 @@ pub fn History.note_level(
   confidence = @grade(water, context, is_faded)
   (@is_after_gap, @last_echoes, @last_mm) = (false, echoes, water.distance_mm)
   confidence
+}
+
+pub fn History.standing(self) -> Standing {
+  Standing {
+    usual_db: @usual_db,
+    is_swollen: @is_swollen,
+    origin_mm: @origin_mm,
+    has_moved: @has_moved,
+  }
+}
+
+// Drops the doubts that have come since a trusted level. Only leaving an obstacle undoes a landing.
+pub fn History.resume(edit self, standing: Standing) {
+  Standing { usual_db, is_swollen, origin_mm, has_moved } = standing
+  (@usual_db, @is_swollen, @origin_mm, @has_moved) = (usual_db, is_swollen, origin_mm, has_moved)
+  (@has_strayed, @has_slipped, @challenged_mm) = (false, false, none)
 }
 
 fn History.was_heard_in_front(self, water: Echo) -> Bool {

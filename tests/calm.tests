@@ -1,8 +1,9 @@
 // The wait that a stray or waves start, and how calm water ends it.
 
+import echogauge { FixedEcho, Gauge }
 import random
 import ../simulator { Obstacle }
-import ./station { Station }
+import ./station { Station, config }
 
 // Expects the water's level for all of `shot_count` shots, poor for the first 30 and then good.
 fn Station.expect_wait(edit self, shot_count: Size) {
@@ -135,4 +136,71 @@ test "waiting never makes a stray's level trusted" (seed: u32, has_fallen: Bool,
   }
 
   expect station.gauge.fixed_echoes() == []
+}
+
+// The water's 20th level since a stray has just been taken.
+fn waiting_station() -> Station {
+  var station = trusted_station(0, has_fallen: false)
+  station.site.strays = [Obstacle { level_mm: 171_000, height: 100.0 }]
+  station.run(5)
+  station.site.strays = []
+  station.run(22)
+  station
+}
+
+type Upset = fault | foam | louder | fainter | higher | lower | stray | faint_stray
+
+test "any other reading starts the count again" {
+  var station = waiting_station()
+  calm = copy station.site
+  match each(Upset.all) {
+    :fault => station.site.fault = :misfire
+    :foam => station.site.water_height = 0.0
+    :louder => station.site.water_height = 350.0
+    :fainter => station.site.water_height = 115.0
+    :higher => station.site.water_mm += 90
+    :lower => station.site.water_mm -= 90
+    :stray => station.site.strays = [Obstacle { level_mm: 171_000, height: 100.0 }]
+    :faint_stray => station.site.strays = [Obstacle { level_mm: 171_000, height: 20.0 }]
+  }
+
+  station.run(1)
+  station.site = calm
+  station.expect_wait(35)
+}
+
+test "water that rests somewhere else stays poor until it has moved" {
+  var station = waiting_station()
+  station.site.water_mm += 90
+  for _ in 0..100 { expect station.grade_of_water() == :poor }
+  station.site.water_mm += 90
+  expect station.grade_of_water() == :good
+}
+
+test "an obstacle that comes during the wait doesn't lengthen it, and is learned after it" {
+  var station = waiting_station()
+  station.site.obstacles = [Obstacle { level_mm: 172_500, height: each(60.0, 300.0) }]
+  station.run(10)
+  for _ in 0..5 { expect station.grade_of_water() == :good }
+  expect station.knows(172_500)
+}
+
+test "the wait doesn't undo a landing on a known obstacle" {
+  var station = Station.new(171_900)
+  station.gauge = Gauge.new(config, [FixedEcho { distance_mm: 8000, strength_db: 70 }])
+  station.settle()
+  station.site.water_mm = 172_000
+  expect station.grade_of_water() == :fair
+
+  station.site.strays = [Obstacle { level_mm: 171_000, height: 100.0 }]
+  station.run(5)
+  station.site.strays = []
+  for _ in 0..100 { station.expect_untrusted() }
+}
+
+test "a rung that sounds like the water stays poor in long foam, if it's over 80 mm away" {
+  var station =
+    trusted_station(0, has_fallen: false, [Obstacle { level_mm: 172_090, height: 200.0 }])
+  station.site.water_height = 0.0
+  for _ in 0..100 { station.expect_untrusted() }
 }
