@@ -105,7 +105,7 @@ The proofs about levels start from a shot's list of echoes. That the list is rig
 ## What's only tested
 All of this is against the simulator, and none against a real gauge.
 - In open water, a level is within 3 mm of the truth from 1.25 to 59.95 m and from -60 to 85 °C, given a true thermometer.
-- The grades, on water that rises or falls by up to 15 mm a shot past a ladder, with waves and rain. `good` levels are within 20 mm, `fair` ones within 50 mm, and `poor` ones within 600 mm. In foam, a `good` or `fair` level is within 70 mm, plus what the water has moved since it was last heard, and a `poor` one has no limit.
+- The grades, on water that rises or falls by up to 15 mm a shot past a ladder, with waves and rain. `good` levels are within 20 mm, and `fair` ones within 50 mm. In foam, either is within 70 mm, plus what the water has moved since it was last heard. A `poor` level has no limit in any weather: a first start under rungs that were louder than the water gave one 8.9 m out.
 - That 30 calm levels end the wait after a stray, or after waves or foam under a rung, and that nearer strays and ones that came in foam gain nothing by it.
 - That waves within the ripple, with each rung heard apart from the water, neither make a level `poor` nor stop the ladder being learned.
 - That strays which come and go, or move with the water, don't get the water learned, even in foam or past a ladder. In open water, that their levels are `poor` while it's heard, and that it's found again after them.

@@ -5,7 +5,8 @@ import echogauge { Config, Fresh }
 import random
 import ./station { Station }
 
-// A poor level may be that of a rung, but not of one that's over two rungs above the water.
+// In these scenes a poor level may be that of a rung, but not of one that's over two rungs above
+// the water. That isn't a promise, as the last test shows.
 fn expect_within_grade(fresh: Fresh, water_mm: Int) {
   error_mm = (fresh.level_mm - water_mm).abs()
   match fresh.grade {
@@ -79,4 +80,21 @@ test "a long fall past rungs that are louder than the water is mostly good or fa
   }
 
   expect trusted_count >= 667
+}
+
+test "a first start under rungs that are louder than the water can be meters out, but only as poor" {
+  var station = Station.new(165_926, seed: 2, setup: Config { elevation_mm: 185_000 })
+  station.site.air_celsius = 25.0
+  station.site.add_ladder(181_754, 100, 270.0)
+  var far_count = 0
+  for _ in 0..200 {
+    if station.shoot(1m) is :fresh(fresh) and (fresh.level_mm - station.site.water_mm).abs() > 600 {
+      expect fresh.grade == :poor
+      far_count += 1
+    }
+
+    station.site.water_mm += 3
+  }
+
+  expect far_count == 44
 }
