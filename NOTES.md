@@ -1,13 +1,8 @@
 # Notes
 
 ## Open questions
-- The brief names no device. It corrects for air temperature, so this takes the gauge to be ultrasonic, and makes up a plausible one (transducer.stet). Does a real gauge have to fit it? The default losses and the grades' thresholds have only met the simulator.
-- Should water that keeps moving faster than the configured rate get a level? For now a jump's confirming shots have to agree with each other within the rate and one ripple. So a surge that outruns those stays stale until it slows.
-- Should the gauge give any level before it has a map? For now it does, and so on a first start in foam it can report the lowest rung until the water is heard.
-- When a farther echo takes the track from one that's still heard, which is the water? A stray behind still water sounds just like water behind a rung. For now the farther one is reported, as `poor`, and nothing is learned until the farther has moved 150 mm without it. That puts rule 1 first, at the price that foam can bring such a rung back as a `poor` level. It also leaves still water `poor`, and the map as it is, until the water moves, even after a stray of three shots. Should that wait have a time limit?
-- Should a `poor` level be stale when it's probably not the water? For now it's fresh, so a caller who ignores the grade can get a faint stray in foam, an unknown loud beam, or the bounce of a flood in the dead zone, each a meter or more out. The other way gives no level for water that really has gone faint.
-- Should a fall be trusted when the old surface is never heard again? For now it is, so a loud stray that comes during foam is `good` until the foam clears. So is one that's there from the first start, and it gets the water learned. The other way makes every real fall, and every start, `poor` until the water moves.
-- Should water that rests on a known obstacle get a level? For now it's stale until it moves, because foam under that obstacle sounds the same, and rule 4 comes first.
+- Should every new obstacle go unlearned, to close the last gaps in rule 1? A stray can take the track in ways that sound just like something harmless, such as foam that clears over still water, and water can come back inside a rung's echo. README.md lists those. For now the gauge only refuses an echo where it has seen a reason to, since each refusal leaves still water `poor` until it has moved 300 mm.
+- Should that refusal have an end on still water, once the echo has gone? For now it doesn't, because a bird that has flown off sounds like water that's back under foam, and rule 8 comes first.
 
 ## Rules that must always hold
 1. The water's own echo is never learned as a fixed obstacle while it's being tracked. Nor is it after a stray has taken the track from it, while that stray stays put or moves with the water.
@@ -20,6 +15,13 @@
 8. Waiting alone never makes a stray's level trusted.
 
 ## Other rules
+- The device is the made-up ultrasonic one of transducer.stet. The default losses and the grades' thresholds have only met its simulator.
+- A level is given before there's a map. On a first start in foam, it can be the lowest rung's until the water is heard.
+- A jump's confirming shots have to agree with each other within the rate and one ripple, so a surge that outruns those is stale until it slows.
+- Water that rests on a known obstacle that sounds like it is stale until it moves.
+- When a farther echo takes the track from one that's still heard, the farther one is reported, as `poor`.
+- A level that's probably not the water is fresh and `poor`, and not stale. It can be meters out.
+- A fall is trusted while the old surface goes unheard, so a loud stray that comes in foam can be `good` until the foam clears.
 - A shot whose time is earlier than the last one's fails with `TimeWentBack`, and changes nothing. The same time is allowed.
 - The reach of the last level grows while it's stale, so after a long gap a distant echo needs no confirmation.
 - While a farther echo waits to be confirmed, the old surface is still reported if it's heard, and graded `poor`.
