@@ -53,7 +53,7 @@ The water is taken to be the farthest echo that isn't a known obstacle, a bounce
 - An unknown obstacle that's more than `stray_loss_db` louder than the water can be taken for it, graded `poor`, however far the water then falls. That happens on a first start, and when the water uncovers it by degrees or while the weather changes. List such obstacles in `Gauge.new`.
 - Anything unknown inside the safety distance that's louder than the water gives `too_close` for as long as it's there, and is never learned.
 - A lasting echo from behind the water that's within `stray_loss_db` of it is confirmed as a fall. It's `poor` once the water has been heard in front of it, and can be `good` while foam or an obstacle hides the water. Nothing is learned meanwhile. The water is confirmed again once the stray has gone, and is `poor` until it has moved, or has rested for 30 levels within 80 mm and 3 dB of where it was last trusted. Lower the setting at such a site.
-- So a rung that hasn't been learned, and is within 80 mm and 3 dB of the last trusted level, can be trusted after 30 shots of foam. And water that rests within 50 mm under a louder one can stay `poor` after waves, until it moves.
+- So a rung that hasn't been learned, and is within 80 mm and 3 dB of the last trusted level, can be trusted after 30 shots in which the water is silent or hidden. Calm water can still stay `poor` until it moves, if waves came while it was within 50 mm under a louder rung, or if a bounce comes and goes within 500 mm behind it.
 - A fall is trusted while the old surface goes unheard, and so is a stray that has moved 300 mm with silent water. It's `poor` again when the water is heard.
 - A stray that's there from the first start, or drifts 150 mm while the water is still, passes for the water at any grade, and the real water is learned. A faint one does too, if the gauge starts in foam. That outlasts the stray: readings are stale until the water moves, or you start a gauge without that entry in its map.
 - Water that comes back from foam is learned too if it's outside the table below, or hidden in an obstacle's echo or a bounce. A stray within 3 dB of the water can bring that about by taking the track without a fall of over 150 mm, or if the water comes back as it stops falling quickly. So can one within 160 mm, as the water falls past a rung that isn't known.

@@ -97,10 +97,10 @@ pub fn Calm.note_trusted(
 pub fn Calm.note_poor(edit self, water: Echo, behind: Behind, has_rival: Bool) -> Trusted? {
   edit anchor = @anchor else return none
 
-  // What was behind the trusted level too isn't the stray.
+  // The stray isn't a far bounce, or what was behind the trusted level too.
   is_stray_heard = has_rival
     or anchor.stray is not none
-    or (behind != :nothing and behind != anchor.trusted.behind)
+    or (behind is not :nothing | :distant and behind != anchor.trusted.behind)
   count = if is_stray_heard or not anchor.is_regained_by(water) { 0 } else { anchor.calm_count + 1 }
 
   anchor.calm_count = count % calm_levels

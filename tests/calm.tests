@@ -177,6 +177,21 @@ test "water that rests somewhere else stays poor until it has moved" {
   expect station.grade_of_water() == :good
 }
 
+test "a far bounce that comes and goes isn't the stray" {
+  var station = waiting_station()
+  for shot in 0..10 {
+    station.site.obstacles = if shot == 5 {
+      [Obstacle { level_mm: 175_000, height: 350.0 }]
+    } else {
+      []
+    }
+
+    station.run(1)
+  }
+
+  expect station.grade_of_water() == :good
+}
+
 test "an obstacle that comes during the wait doesn't lengthen it, and is learned after it" {
   var station = waiting_station()
   station.site.obstacles = [Obstacle { level_mm: 172_500, height: each(60.0, 300.0) }]
