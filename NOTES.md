@@ -1,18 +1,20 @@
 # Notes
 
 ## Open questions
-- Should every new obstacle go unlearned, to close the last gaps in rule 1? A stray can take the track in ways that sound just like something harmless, such as foam that clears over still water, and water can come back inside a rung's echo. README.md lists those. For now the gauge only refuses an echo where it has seen a reason to, since each refusal leaves still water `poor` until it has moved 300 mm.
-- Should that refusal have an end on still water, once the echo has gone? For now it doesn't, because a bird that has flown off sounds like water that's back under foam, and rule 8 comes first.
+None.
 
 ## Rules that must always hold
 1. The water's own echo is never learned as a fixed obstacle while it's being tracked. Nor is it after a stray has taken the track from it, while that stray stays put or moves with the water.
 2. The level never moves faster than the configured rate, unless several shots in a row confirm it.
 3. When no echo qualifies, I get the last level, marked stale, with its exact age. An old level never passes for a new one.
 4. A ladder or a wall that sounds as the gauge learned it, or a double bounce, is never given to me as the water.
-5. The level is right to a few millimeters in open water, on a hot day or a cold one.
+5. The level is right to a few millimeters in open water, on a hot day or a cold one. From a shot that heard the target, with the thermometer up to 8 degrees out, it's right to 3 mm plus the water's distance divided by the target's.
 6. A faulty gauge gives me a stale reading, and never a crash or a level from half a profile.
 7. A known obstacle that the level lands on from over 150 mm away is never trusted.
 8. Waiting alone never makes a stray's level trusted.
+9. Water that the gauge is following never sets the correction, and the target is never a trusted level.
+10. The correction never changes by over 0.3% at once, unless several shots in a row confirm it.
+11. With no target set, nothing about targets changes any reading.
 
 ## Other rules
 - The device is the made-up ultrasonic one of transducer.stet. The default losses and the grades' thresholds have only met its simulator.
@@ -26,7 +28,7 @@
 - The reach of the last level grows while it's stale, so after a long gap a distant echo needs no confirmation.
 - While a farther echo waits to be confirmed, the old surface is still reported if it's heard, and graded `poor`.
 - After the level falls by over 80 mm in one shot, or leaves an echo in front that sounds as it did, nothing is learned or forgotten until it has moved 150 mm alone, in smaller steps than that. If an unknown echo appears or moves in front of it, that count starts again, and needs 300 mm. The wait also ends when the level has fallen by over 80 mm four times in a row with nothing moving in front of it, or is 150 mm above the old surface, or is back at an old surface that was never heard meanwhile. Levels are `poor` during it once something that could be the old surface has been heard. After a fall that a wave could make, a rung that was heard beside the old surface doesn't count.
-- An echo that appears in front of the level, and could be either the returning water or a new obstacle, isn't learned and makes the level `poor`. It starts that wait, with 300 mm to go. README.md says which echoes those are.
+- An echo that appears in front of the level, and could be either the returning water or a new obstacle, isn't learned and makes the level `poor`. It starts that wait, with 300 mm to go. README.md says which echoes those are. The gauge refuses a new echo only where it has seen such a reason to, and calm doesn't end that refusal.
 - A level is `poor` while an echo that could be the water lies within 200 mm behind it, and then until it has moved 10 mm. One that has slipped onto an unlearned echo, which the level before had in front of it, is `poor` until it has moved 150 mm. So is one that has had a stray within 200 mm behind it.
 - When the level's echo becomes much louder in one shot (over 9 dB by default), it may be a beam until it has moved 150 mm. Meanwhile an echo behind it that's within 3 dB of the water's old strength is the water and not a stray, and the level is `poor` if it's blurred or a stray has been heard behind it.
 - An echo that's more than `stray_loss_db` fainter than the water has been is `poor` once it has moved over 80 mm in a shot or come after a gap, for as long as it's that faint.
@@ -37,3 +39,9 @@
 - A temperature outside -60 to 85 °C, a transfer that takes over a second, and more than 500 echoes are faults. No earlier temperature is used in place of a missing one.
 - An obstacle is learned after three shots in a row, and forgotten after up to 250 shots in which it's above the water and silent. One that's under the water is remembered.
 - An echo that's over 3 dB louder than the obstacle at its distance may be the water. One that's over 3 dB quieter only may within 150 mm of the last level, when nothing else is in reach. Rain over foam can then pass a rung off as the water, graded `poor`.
+- A target is from 2,000 to 10,000 mm away, beyond the safety distance and short of the range. Its window is everything within 2% of that distance, by the thermometer alone.
+- A shot hears the target if there's exactly one echo in the window, that echo hasn't run together with another, an echo that isn't a bounce lies at least 500 mm behind it, and any last level is at least 500 mm below the target. Those 500 mm are corrected distances, and the echo behind has to be in range.
+- The correction puts the target's echo at its surveyed distance, from that shot on. The level, the map, the rate, the safety distance and the range go by it. The dead zone goes by the thermometer.
+- The first correction is taken at once, and so is one within 0.3% of the one in use. Any other needs the configured number of shots in a row, each within 0.3% of the one before. Readings are stale until then, and any other shot starts the count again.
+- With a target set, levels are at best `fair` before the first correction, and over 30 minutes after the shot that measured the one in use. A fault changes no correction, and a restart loses it.
+- An echo in the window gives a level only within 150 mm of the last one, and that level is `poor`.
