@@ -184,7 +184,7 @@ pub fn Gauge.measure(edit self, now: MonotonicTime) -> Reading fails TimeWentBac
   claim if succeeds {
     Receiver.shoot.calls.size == 1
       and after Receiver.shoot(_, _, _) returned scan {
-        Gauge.interpret(_, scan.echoes, now) returned result
+        Gauge.interpret(_, scan.echoes(@config.range_mm), now) returned result
       }
   }
 
@@ -195,7 +195,7 @@ pub fn Gauge.measure(edit self, now: MonotonicTime) -> Reading fails TimeWentBac
     return @miss(now, :fault(fault))
   }
 
-  @interpret(scan.echoes, now)
+  @interpret(scan.echoes(@config.range_mm), now)
 }
 
 // The fixed echoes that have been learned, nearest first. Each is within 16 mm of its distance.

@@ -36,12 +36,11 @@ pub fn Echoes.new() -> Echoes { Echoes {} }
 
 pub fn Echoes.all(self) -> [Echo] { @items[..@count] }
 
-// Returns false if there's no room.
-pub fn Echoes.add(edit self, echo: Echo) -> Bool {
-  if @count == max_echoes { return false }
+pub fn Echoes.add(edit self, echo: Echo) {
+  require @all().size < max_echoes
+
   @items[@count] = echo
   @count += 1
-  true
 }
 
 pub fn Echoes.filter(self, keep: fn(Echo) -> Bool) -> Echoes {

@@ -1,7 +1,8 @@
 // Fires the gauge, streams its profile through the transfer buffer, and keeps the gain in step.
 
 import ../transducer { Gain, Transducer, full_scale, max_gain_db }
-import ./scanner { Scan, Scanner, Shot, decibels }
+import ./scan { Scan }
+import ./scanner { Scanner, Shot, decibels }
 import ./sound { Distance, Temperature }
 
 // Why a shot can't be used.

@@ -5,7 +5,7 @@ fn reservoir() -> Simulator { Simulator.new(180_000, 168_000) }
 
 fn Receiver.distances(edit self, edit site: Simulator) -> List<Int> {
   scan = with Transducer = edit site { @shoot(500, 20_000) }
-  scan.echoes.all().map(found => Int(found.distance_mm))
+  scan.echoes(20_000).all().map(found => Int(found.distance_mm))
 }
 
 test "the distance is right to 2 mm, at any temperature and with any size of transfer" {
@@ -35,7 +35,7 @@ test "with no echo, the gain rises only until the noise is loud" {
 
 test "a clipped shot is fired again with less gain" with Transducer = reservoir() {
   var receiver = Receiver { gain_db: max_gain_db }
-  expect receiver.shoot(500, 20_000).echoes.all().size == 1
+  expect receiver.shoot(500, 20_000).echoes(20_000).all().size == 1
   expect Transducer.set_gain.calls.map(call => Int(call.args.gain_db)) == [42, 30, 18]
 }
 

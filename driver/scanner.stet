@@ -6,7 +6,7 @@
 
 import masks
 import ../transducer { Gain, full_scale, max_gain_db, noise_samples, pulse_us, sample_us }
-import ./echo { Echo, Echoes }
+import ./scan { Arrival, Scan }
 import ./sound { Distance, Speed }
 
 // Noise reaches four times its mean in about one sample of 300,000.
@@ -39,14 +39,6 @@ fn Shot.index_at(self, distance: Distance) -> Size {
 // Enough samples for the whole of the farthest echo.
 pub fn Shot.sample_count(self) -> Size { @index_at(@range_mm) + pulse_us / sample_us }
 
-pub data Scan {
-  echoes: Echoes = Echoes.new(),
-  // Whether some echoes didn't fit in the list.
-  is_crowded: Bool = false,
-  // The height of the highest echo, or the threshold if there was none.
-  peak: Size = 0,
-}
-
 // Running totals of the samples before `index`. The difference of two marks describes an echo.
 data Mark { index: Size, weight: Int = 0, moment: Int = 0 }
 
@@ -66,13 +58,13 @@ pub type Scanner {
   pub readonly position: Size = 0,
   noise_total: Size = 0,
   run: Run? = none,
-  scan: Scan = Scan {},
+  scan: Scan,
 }
 
 pub fn Scanner.new(shot: Shot) -> Scanner {
   claim result.shot == shot and result.position == 0 and result.is_sound()
 
-  Scanner { shot }
+  Scanner { shot, scan: Scan.new(shot.speed) }
 }
 
 // Reads the profile's next samples. It makes no difference where the profile is cut.
@@ -190,19 +182,18 @@ fn Scanner.record(edit self, run: Run) {
   if length < min_echo_samples { return }
 
   center_us = (end.moment - start.moment) * sample_us / (end.weight - start.weight)
-  distance = sound.distance_mm(center_us - noise_samples * sample_us, @shot.speed)
-  if distance > @shot.range_mm { return }
+  flight_us = center_us - noise_samples * sample_us
+  if sound.distance_mm(flight_us, @shot.speed) > @shot.range_mm { return }
 
   proof decibels_rise(@threshold(), peak)
   extra_samples = max(length - pulse_us / sample_us, 0) + if is_cut { cut_samples } else { 0 }
-  found = Echo {
-    distance_mm: u16(distance),
-    blur_mm: u16(sound.distance_mm(extra_samples * sample_us, @shot.speed)),
+  @scan.add(Arrival {
+    flight_us: u32(flight_us),
+    blur_samples: u16(extra_samples),
     strength_db: decibels(peak) + u8(max_gain_db - @shot.gain_db),
     margin_db: decibels(peak) - decibels(@threshold()),
-  }
+  })
 
-  if not @scan.echoes.add(found) { @scan.is_crowded = true }
   @scan.peak = max(@scan.peak, peak)
 }
 

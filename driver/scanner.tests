@@ -1,5 +1,5 @@
 import sim
-import ./echo { max_echoes }
+import ./echo { Echo, max_echoes }
 
 // At this speed a sample is exactly 5 mm, so the dead zone is the 100 samples after the pulse.
 const shot = Shot { gain_db: max_gain_db, speed: 312_500, dead_zone_mm: 500, range_mm: 3000 }
@@ -20,8 +20,11 @@ fn scan_in_pieces(profile: [u16], piece_size: Size, setup: Shot = shot) -> Scan 
   scanner.finish()
 }
 
+// This adds no limit to the scanner's own.
+fn Scan.all_echoes(self) -> List<Echo> { copy @echoes(60_000).all() }
+
 fn distances(shapes: [(Int, List<u16>)]) -> List<Int> {
-  scan_in_pieces(profile_with(shapes), 256).echoes.all().map(found => Int(found.distance_mm))
+  scan_in_pieces(profile_with(shapes), 256).all_echoes().map(found => Int(found.distance_mm))
 }
 
 test "an echo is placed between two samples" {
@@ -31,10 +34,10 @@ test "an echo is placed between two samples" {
 
 test "an echo's strength leaves out the gain" {
   profile = profile_with([(1000, [100, 1000, 100])])
-  expect scan_in_pieces(profile, 256).echoes.all()
+  expect scan_in_pieces(profile, 256).all_echoes()
     == [Echo { distance_mm: 1005, strength_db: 60, margin_db: 26 }]
 
-  expect scan_in_pieces(profile, 256, Shot { ..shot, gain_db: 12 }).echoes.all()[0].strength_db
+  expect scan_in_pieces(profile, 256, Shot { ..shot, gain_db: 12 }).all_echoes()[0].strength_db
     == 90
 }
 
@@ -56,12 +59,12 @@ test "a deep valley parts two echoes, and a shallow one doesn't" {
 
 test "a long echo is blurred by its extra length" {
   scan = scan_in_pieces(profile_with([(1000, List.filled(26, u16(500)))]), 256)
-  expect scan.echoes.all().map(found => found.blur_mm) == [50]
+  expect scan.all_echoes().map(found => found.blur_mm) == [50]
 }
 
 test "echoes that were cut apart are blurred, however short they are" {
   scan = scan_in_pieces(profile_with([(1000, [300, 900, 300, 48, 300, 900, 300])]), 256)
-  expect scan.echoes.all().map(found => found.blur_mm) == [20, 20]
+  expect scan.all_echoes().map(found => found.blur_mm) == [20, 20]
 }
 
 test "a profile says when its echoes don't all fit" {
@@ -75,7 +78,7 @@ test "the longest profile can be one loud echo" {
   speed = each(290_000, 380_000)
   long = Shot { gain_db: 0, speed, dead_zone_mm: 0, range_mm: 60_000 }
   scan = scan_in_pieces(List.filled(long.sample_count(), u16(0xffff)), 256, long)
-  expect scan.echoes.all().size == 1 and scan.peak >= full_scale
+  expect scan.all_echoes().size == 1 and scan.peak >= full_scale
 }
 
 // The plain version has the whole profile, and looks back at it as often as it likes.
@@ -135,5 +138,5 @@ test "any cut of any profile gives the plain version's echoes" (piece_size: u8, 
     }
   }
 
-  expect scan_in_pieces(profile, Int(piece_size) + 1).echoes.all() == plain_echoes(profile)
+  expect scan_in_pieces(profile, Int(piece_size) + 1).all_echoes() == plain_echoes(profile)
 }

@@ -1,0 +1,56 @@
+// What one shot heard. Its echoes are kept as times, so that their distances can be worked out once
+// the whole profile is in.
+
+import ../transducer { sample_us }
+import ./echo { Echo, Echoes, max_echoes }
+import ./sound { Distance, Speed }
+
+// An Echo that hasn't been given its distance yet.
+pub data Arrival { flight_us: u32, blur_samples: u16, strength_db: u8, margin_db: u8 }
+  where flight_us <= 1_000_000 and blur_samples <= 15_000
+
+const silence = Arrival { flight_us: 0, blur_samples: 0, strength_db: 0, margin_db: 0 }
+
+pub type Scan {
+  // The speed of sound, by the thermometer.
+  pub readonly speed: Speed,
+  // Whether some echoes didn't fit in the list.
+  pub readonly is_crowded: Bool = false,
+  // The height of the highest echo, or the threshold if there was none.
+  pub peak: Size = 0,
+  items: [Arrival; max_echoes] = [silence; max_echoes],
+  count: Size = 0,
+} where count <= max_echoes
+
+pub fn Scan.new(speed: Speed) -> Scan { Scan { speed } }
+
+// The earliest comes first.
+pub fn Scan.arrivals(self) -> [Arrival] { @items[..@count] }
+
+pub fn Scan.add(edit self, arrival: Arrival) {
+  if @count == max_echoes {
+    @is_crowded = true
+    return
+  }
+
+  @items[@count] = arrival
+  @count += 1
+}
+
+// The echoes that are within range.
+pub fn Scan.echoes(self, range_mm: Distance) -> Echoes {
+  var echoes = Echoes.new()
+  for arrival in @arrivals() {
+    distance = sound.distance_mm(arrival.flight_us, @speed)
+    if distance > range_mm { continue }
+
+    echoes.add(Echo {
+      distance_mm: u16(distance),
+      blur_mm: u16(sound.distance_mm(Int(arrival.blur_samples) * sample_us, @speed)),
+      strength_db: arrival.strength_db,
+      margin_db: arrival.margin_db,
+    })
+  }
+
+  echoes
+}
