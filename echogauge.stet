@@ -27,6 +27,7 @@ pub type Fault = receiver.Fault
 pub type FixedEcho = fixed_map.FixedEcho
 pub type Grade = grade.Grade
 pub type Loss = configs.Loss
+pub type TargetDistance = configs.TargetDistance
 
 // Why a shot gave no level.
 pub type Reason =
@@ -184,7 +185,7 @@ pub fn Gauge.measure(edit self, now: MonotonicTime) -> Reading fails TimeWentBac
   claim if succeeds {
     Receiver.shoot.calls.size == 1
       and after Receiver.shoot(_, _, _) returned scan {
-        Gauge.interpret(_, scan.echoes(@config.range_mm), now) returned result
+        Gauge.interpret(_, scan.echoes(@config.range_mm, @config.target_mm), now) returned result
       }
   }
 
@@ -195,7 +196,7 @@ pub fn Gauge.measure(edit self, now: MonotonicTime) -> Reading fails TimeWentBac
     return @miss(now, :fault(fault))
   }
 
-  @interpret(scan.echoes(@config.range_mm), now)
+  @interpret(scan.echoes(@config.range_mm, @config.target_mm), now)
 }
 
 // The fixed echoes that have been learned, nearest first. Each is within 16 mm of its distance.

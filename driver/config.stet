@@ -5,6 +5,8 @@ import ./track { Confirmations, Rate }
 
 pub type Loss = u8 where 1 <= it
 
+pub type TargetDistance = Int where 2000 <= it <= 10_000
+
 pub data Config {
   // The level of the gauge's face, above the datum that levels are to be given in.
   elevation_mm: i32,
@@ -24,4 +26,9 @@ pub data Config {
   bounce_loss_db: Loss = 6,
   // An echo that's more than this much weaker than a nearer one took a detour, by way of a wall.
   stray_loss_db: Loss = 12,
-} where dead_zone_mm < range_mm and safety_mm < range_mm
+  // The surveyed distance of a plate under the gauge, whose echo corrects the speed of sound.
+  target_mm: TargetDistance? = none,
+}
+  where dead_zone_mm < range_mm
+    and safety_mm < range_mm
+    and if target_mm is some(at_mm) { safety_mm < at_mm < range_mm }

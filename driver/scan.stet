@@ -2,6 +2,7 @@
 // the whole profile is in.
 
 import ../transducer { sample_us }
+import ./config { TargetDistance }
 import ./echo { Echo, Echoes, max_echoes }
 import ./sound { Distance, Speed }
 
@@ -37,8 +38,14 @@ pub fn Scan.add(edit self, arrival: Arrival) {
   @count += 1
 }
 
+// The target's window is within 2% of its distance. That goes by the thermometer alone, so that no
+// run of corrections can lead it away.
+pub fn Scan.is_in_window(self, arrival: Arrival, target_mm: TargetDistance) -> Bool {
+  50 * (sound.distance_mm(arrival.flight_us, @speed) - target_mm).abs() <= target_mm
+}
+
 // The echoes that are within range.
-pub fn Scan.echoes(self, range_mm: Distance) -> Echoes {
+pub fn Scan.echoes(self, range_mm: Distance, target_mm: TargetDistance? = none) -> Echoes {
   var echoes = Echoes.new()
   for arrival in @arrivals() {
     distance = sound.distance_mm(arrival.flight_us, @speed)
@@ -49,6 +56,7 @@ pub fn Scan.echoes(self, range_mm: Distance) -> Echoes {
       blur_mm: u16(sound.distance_mm(Int(arrival.blur_samples) * sample_us, @speed)),
       strength_db: arrival.strength_db,
       margin_db: arrival.margin_db,
+      is_in_window: target_mm is some(at_mm) and @is_in_window(arrival, at_mm),
     })
   }
 

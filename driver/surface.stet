@@ -65,9 +65,11 @@ pub fn choose(
     }
   }
 
-  // Water that reaches an obstacle adds to its echo, or replaces it with a louder one.
+  // Water that reaches an obstacle adds to its echo, or replaces it with a louder one. Only water
+  // that has been followed there can be in the target's window.
   candidates = echoes.filter(found => {
     likeness(found, map) is :unmapped | :louder
+      and (not found.is_in_window or is_beside_last(found, track))
       and not is_bounce(found, echoes.all(), config.bounce_loss_db)
   })
 
@@ -130,13 +132,16 @@ fn over_obstacle(
   now: MonotonicTime,
   config: Config,
 ) -> Echo? {
-  last = try track.surface
   farthest_real(echoes, usual_db, config, found => {
-    (Int(found.distance_mm) - last.echo.distance_mm).abs() <= hidden_mm
+    is_beside_last(found, track)
       and likeness(found, map) == :quieter
       and track.allows(found, now)
       and not is_bounce(found, echoes, config.bounce_loss_db)
   })
+}
+
+fn is_beside_last(found: Echo, track: Track) -> Bool {
+  track.surface is some(last) and found.is_within(last.echo, hidden_mm)
 }
 
 pub fn is_stray(found: Echo, reference_db: u8, config: Config) -> Bool {

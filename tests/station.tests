@@ -2,7 +2,7 @@
 
 import echogauge { Config, FixedEcho, Gauge, Grade, Reading }
 import random
-import ../simulator { Simulator }
+import ../simulator { Obstacle, Simulator }
 import ../transducer { Transducer }
 
 // The gauge is at 180 m, and hears down to 168 m.
@@ -52,6 +52,17 @@ pub fn Station.expect_water(edit self, pause: Duration = 10s) {
 // The gauge is at 185 m with its default settings, over still water at 170 m.
 pub fn Station.reservoir() -> Station {
   Station.new(170_000, setup: Config { elevation_mm: 185_000 })
+}
+
+// The gauge is at 185 m, and its target is a plate that's half as loud as the water.
+pub fn Station.with_target(
+  water_mm: Int = 155_000,
+  target_mm: Int = 4000,
+  seed: Int = 0,
+) -> Station {
+  var station = Station.new(water_mm, seed, Config { elevation_mm: 185_000, target_mm })
+  station.site.obstacles = [Obstacle { level_mm: 185_000 - target_mm, height: 100.0 }]
+  station
 }
 
 // Takes a shot a minute, whatever they give.
