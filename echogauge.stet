@@ -10,6 +10,7 @@ must only panic explicitly
 import ./transducer { Transducer }
 import ./driver/calm { Calm, Trusted }
 import ./driver/config as configs
+import ./driver/corrector { Corrector }
 import ./driver/displaced { Displaced }
 import ./driver/echo { Echo, Echoes }
 import ./driver/fixed_map { FixedMap }
@@ -18,10 +19,12 @@ import ./driver/receiver { Receiver }
 import ./driver/sound
 import ./driver/step { Step }
 import ./driver/surface { Behind, Choice }
+import ./driver/target
 import ./driver/track { Limits, Track }
 
 pub type Config = configs.Config
 pub type Confirmations = track.Confirmations
+pub type Correction = corrector.Correction
 pub type Distance = sound.Distance
 pub type Fault = receiver.Fault
 pub type FixedEcho = fixed_map.FixedEcho
@@ -53,6 +56,7 @@ TimeWentBack is Shown {
 pub type Gauge {
   pub readonly config: Config,
   receiver: Receiver,
+  corrector: Corrector,
   map: FixedMap,
   track: Track,
   displaced: Displaced,
@@ -74,6 +78,7 @@ pub fn Gauge.new(config: Config, known: [FixedEcho] = []) -> Gauge {
   Gauge {
     config,
     receiver: Receiver.new(),
+    corrector: Corrector.new(),
     map: FixedMap.new(known),
     track: Track.new(Limits {
       max_rate: config.max_rate_mm_per_hour,
@@ -179,28 +184,44 @@ pub fn Gauge.measure(edit self, now: MonotonicTime) -> Reading fails TimeWentBac
 
   // A shot that has no fault is judged by its echoes, and `interpret` claims how.
   claim before Gauge.interpret(gauge, _, _) {
-    identical(gauge, Gauge { ..old self, receiver: gauge.receiver, last_shot_at: now })
+    identical(gauge, Gauge {
+      ..old self,
+      receiver: gauge.receiver,
+      corrector: gauge.corrector,
+      last_shot_at: now,
+    })
   }
 
   claim if succeeds {
     Receiver.shoot.calls.size == 1
       and after Receiver.shoot(_, _, _) returned scan {
-        Gauge.interpret(_, scan.echoes(@config.range_mm, @config.target_mm), now) returned result
+        Gauge.interpret(
+          _,
+          scan.echoes(@config.range_mm, @config.target_mm, @corrector.factor),
+          now,
+        ) returned result
       }
   }
 
   if now < @last_shot_at { fail TimeWentBack {} }
   @last_shot_at = now
 
-  scan = @receiver.shoot(@config.dead_zone_mm, @config.range_mm) catch fault {
+  scan = @receiver.shoot(@config.dead_zone_mm, target.earshot_mm(@config)) catch fault {
     return @miss(now, :fault(fault))
   }
 
-  @interpret(scan.echoes(@config.range_mm, @config.target_mm), now)
+  if target.hear(scan, @track.surface?.echo, @config) is some(factor) {
+    @corrector.note_heard(factor, scan.speed, now)
+  }
+
+  @interpret(scan.echoes(@config.range_mm, @config.target_mm, @corrector.factor), now)
 }
 
 // The fixed echoes that have been learned, nearest first. Each is within 16 mm of its distance.
 pub fn Gauge.fixed_echoes(self) -> List<FixedEcho> { @map.list() }
+
+// The correction that's in use, or none until the target has been heard.
+pub fn Gauge.correction(self) -> Correction? { @corrector.in_use }
 
 fn Gauge.interpret(edit self, echoes: Echoes, now: MonotonicTime) -> Reading {
   claim never panics

@@ -3,7 +3,7 @@
 import ../transducer { Gain, Transducer, full_scale, max_gain_db }
 import ./scan { Scan }
 import ./scanner { Scanner, Shot, decibels }
-import ./sound { Distance, Temperature }
+import ./sound { Distance, Earshot, Temperature }
 
 // Why a shot can't be used.
 pub type Fault =
@@ -32,7 +32,7 @@ pub fn Receiver.new() -> Receiver { Receiver {} }
 
 // Returns the echoes of one whole profile. A clipped echo's strength is unknown, so its bounces
 // couldn't be recognized, and the gauge is fired again with less gain.
-pub fn Receiver.shoot(edit self, dead_zone_mm: Distance, range_mm: Distance) -> Scan fails Fault {
+pub fn Receiver.shoot(edit self, dead_zone_mm: Distance, range_mm: Earshot) -> Scan fails Fault {
   // Sound hardware only fails for what it heard.
   claim had_no_fault() == (succeeds or fails Fault.clipped or fails Fault.interference)
   claim Transducer.fire.calls.size <= 5

@@ -4,7 +4,7 @@
 import ../transducer { sample_us }
 import ./config { TargetDistance }
 import ./echo { Echo, Echoes, max_echoes }
-import ./sound { Distance, Speed }
+import ./sound { Distance, Factor, Speed, uncorrected }
 
 // An Echo that hasn't been given its distance yet.
 pub data Arrival { flight_us: u32, blur_samples: u16, strength_db: u8, margin_db: u8 }
@@ -44,16 +44,21 @@ pub fn Scan.is_in_window(self, arrival: Arrival, target_mm: TargetDistance) -> B
   50 * (sound.distance_mm(arrival.flight_us, @speed) - target_mm).abs() <= target_mm
 }
 
-// The echoes that are within range.
-pub fn Scan.echoes(self, range_mm: Distance, target_mm: TargetDistance? = none) -> Echoes {
+// The echoes that are within range, at their corrected distances.
+pub fn Scan.echoes(
+  self,
+  range_mm: Distance,
+  target_mm: TargetDistance? = none,
+  factor: Factor = uncorrected,
+) -> Echoes {
   var echoes = Echoes.new()
   for arrival in @arrivals() {
-    distance = sound.distance_mm(arrival.flight_us, @speed)
+    distance = sound.distance_mm(arrival.flight_us, @speed, factor)
     if distance > range_mm { continue }
 
     echoes.add(Echo {
       distance_mm: u16(distance),
-      blur_mm: u16(sound.distance_mm(Int(arrival.blur_samples) * sample_us, @speed)),
+      blur_mm: u16(sound.distance_mm(Int(arrival.blur_samples) * sample_us, @speed, factor)),
       strength_db: arrival.strength_db,
       margin_db: arrival.margin_db,
       is_in_window: target_mm is some(at_mm) and @is_in_window(arrival, at_mm),

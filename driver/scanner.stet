@@ -7,7 +7,7 @@
 import masks
 import ../transducer { Gain, full_scale, max_gain_db, noise_samples, pulse_us, sample_us }
 import ./scan { Arrival, Scan }
-import ./sound { Distance, Speed }
+import ./sound { Distance, Earshot, Speed }
 
 // Noise reaches four times its mean in about one sample of 300,000.
 const noise_factor = 4
@@ -29,10 +29,10 @@ const decibel_table: List<u8> = List.filled_by(full_scale + 1, height => {
 pub fn decibels(height: Size) -> u8 { decibel_table[min(height, full_scale)] }
 
 // How a shot was set up. Only echoes from `dead_zone_mm` to `range_mm` are kept.
-pub data Shot { gain_db: Gain, speed: Speed, dead_zone_mm: Distance, range_mm: Distance }
+pub data Shot { gain_db: Gain, speed: Speed, dead_zone_mm: Distance, range_mm: Earshot }
 
 // The index of the last sample that's taken before an echo from this distance peaks.
-fn Shot.index_at(self, distance: Distance) -> Size {
+fn Shot.index_at(self, distance: Earshot) -> Size {
   noise_samples + sound.flight_us(distance, @speed) / sample_us
 }
 
@@ -200,7 +200,7 @@ fn Scanner.record(edit self, run: Run) {
 // The proofs are written in terms of these, which are never compiled.
 
 // No profile is longer, even at the longest range and in the coldest air.
-const max_samples = 13_100
+const max_samples = 13_300
 
 // What holds between two pieces of a profile.
 pub spec fn Scanner.is_sound(self) -> Bool {

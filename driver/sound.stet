@@ -14,6 +14,15 @@ pub type Speed = Int where 290_000 <= it <= 380_000
 // In microseconds, out and back. Sound takes less than half of this to cover any Distance.
 pub type Flight = Int where 0 <= it <= 1_000_000
 
+// What the thermometer's speed is multiplied by, in millionths. A target can call for just over 2%.
+pub type Factor = Int where min_factor <= it <= 1_021_000
+
+pub const uncorrected = 1_000_000
+const min_factor = 979_000
+
+// A distance by the thermometer, which may be beyond any Distance until it's corrected.
+pub type Earshot = Int where 0 <= it <= 61_300
+
 const speed_at_freezing = 331_300
 const freezing_centikelvin = 27_315
 
@@ -26,9 +35,31 @@ pub fn speed_at(temperature: Temperature) -> Speed {
 }
 
 // Rounds to the nearest millimeter.
-pub fn distance_mm(flight_us: Flight, speed: Speed) -> Int {
-  (flight_us * speed + 1_000_000) / 2_000_000
+pub fn distance_mm(flight_us: Flight, speed: Speed, factor: Factor = uncorrected) -> Int {
+  (flight_us * speed * factor / uncorrected + 1_000_000) / 2_000_000
 }
 
 // Rounds down to a whole microsecond.
-pub fn flight_us(distance: Distance, speed: Speed) -> Flight { distance * 2_000_000 / speed }
+pub fn flight_us(distance: Earshot, speed: Speed) -> Flight { distance * 2_000_000 / speed }
+
+// The farthest that the thermometer can put an echo which some correction brings within range.
+pub fn earshot_mm(range_mm: Distance) -> Earshot { range_mm * uncorrected / min_factor }
+
+// The factor that puts an echo at this distance. The thermometer has to have it within 2% of that.
+pub fn factor_for(flight_us: Flight, speed: Speed, distance: Distance) -> Factor {
+  proved require distance >= 2000
+  proved require 50 * (distance_mm(flight_us, speed) - distance).abs() <= distance
+
+  distance * 2_000_000 * uncorrected / (flight_us * speed)
+}
+
+// How much too high a thermometer reads if its speed needs this factor, in tenths of a degree.
+pub fn thermometer_error(speed: Speed, factor: Factor) -> Int {
+  tenths_at(speed) - tenths_at(speed * factor / uncorrected)
+}
+
+// The inverse of `speed_at`, to the nearest tenth of a degree.
+fn tenths_at(speed: Int) -> Int {
+  centikelvin = Int(speed) * speed * freezing_centikelvin / (speed_at_freezing * speed_at_freezing)
+  (centikelvin - freezing_centikelvin + 5).floor_div(10)
+}

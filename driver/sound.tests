@@ -16,3 +16,14 @@ test "a distance survives the trip to a time and back" (
   speed = speed_at(temperature)
   expect distance_mm(flight_us(distance, speed), speed) == distance
 }
+
+type Error = Int where -80 <= it <= 80
+
+test "the factor that a wrong thermometer needs gives its error back" (
+  temperature: Temperature,
+  error: Error,
+) {
+  reading = Temperature.of(temperature + error) else return
+  factor = speed_at(temperature) * uncorrected / speed_at(reading)
+  expect thermometer_error(speed_at(reading), factor) == error
+}

@@ -78,6 +78,26 @@ pub fn Station.grade_of_water(edit self, pause: Duration = 1m) -> Grade {
   fresh.grade
 }
 
+// The same, for a level that's as near as a target should get it.
+pub fn Station.corrected_grade(edit self, limit_mm: Int = 11) -> Grade {
+  reading = @shoot(1m)
+  :fresh(fresh) = reading else panic("no level: {reading}")
+  expect (fresh.level_mm - @site.water_mm).abs() <= limit_mm
+  fresh.grade
+}
+
+// Expects the gauge to report this error in its thermometer, to within 3 tenths of a degree.
+pub fn Station.expect_error(self, tenths: Int) {
+  expect @gauge.correction() is some(correction)
+    and (correction.thermometer_error_tenths - tenths).abs() <= 3
+}
+
+// Takes a shot, and returns whether that shot measured the correction in use.
+pub fn Station.hears_target(edit self) -> Bool {
+  _ = @shoot(1m)
+  @gauge.correction()?.measured_at == @now
+}
+
 // Takes a shot, and expects no level that a dispatcher would act on.
 pub fn Station.expect_untrusted(edit self, pause: Duration = 1m) {
   expect @shoot(pause) is not :fresh(fresh) or fresh.grade == :poor

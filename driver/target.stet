@@ -1,0 +1,45 @@
+// Measures the speed of sound by the echo of a plate that hangs at a surveyed distance.
+
+import ./bounce { is_bounce }
+import ./config { Config }
+import ./echo { Echo, Echoes, clean_blur_mm }
+import ./scan { Scan }
+import ./sound { Earshot, Factor, max_distance_mm, uncorrected }
+
+// The water has to be this far below the target, or it could be what's in the window.
+const clearance_mm = 500
+
+// How far to listen. Which echoes are in range isn't known until the target has been heard.
+pub fn earshot_mm(config: Config) -> Earshot {
+  if config.target_mm is none { config.range_mm } else { sound.earshot_mm(config.range_mm) }
+}
+
+// If the shot hears the target, returns the factor that puts its echo at the surveyed distance.
+// `last` is the last level's echo.
+pub fn hear(scan: Scan, last: Echo?, config: Config) -> Factor? {
+  target_mm = try config.target_mm
+  below_mm = target_mm + clearance_mm
+  if last is some(water) and water.distance_mm < below_mm { return none }
+  if scan.arrivals().count(arrival => scan.is_in_window(arrival, target_mm)) != 1 { return none }
+
+  plate = try scan.arrivals().first_where(arrival => scan.is_in_window(arrival, target_mm))
+  factor = sound.factor_for(plate.flight_us, scan.speed, target_mm)
+  if stands_clear(scan.echoes(max_distance_mm, target_mm, factor), below_mm, config) {
+    return factor
+  }
+
+  // The correction may have put the only echo behind beyond the longest range. It still counts, or
+  // the gauge would go by the thermometer, and give it as a level.
+  is_clear =
+    factor > uncorrected and stands_clear(scan.echoes(max_distance_mm, target_mm), below_mm, config)
+  if is_clear { factor } else { none }
+}
+
+// Whether the echo in the window is one reflector's, and a real one comes from `below_mm` or
+// farther. Nothing under water echoes, so that shows that the first isn't the water's.
+fn stands_clear(echoes: Echoes, below_mm: Int, config: Config) -> Bool {
+  not echoes.all().any(found => found.is_in_window and found.blur_mm > clean_blur_mm)
+    and echoes.all().any(found => {
+      found.distance_mm >= below_mm and not is_bounce(found, echoes.all(), config.bounce_loss_db)
+    })
+}

@@ -1,0 +1,163 @@
+// Hearing the target, and the levels that its correction gives.
+
+import echogauge { Config, Fresh, Gauge, TargetDistance }
+import ../simulator { Obstacle }
+import ./station { Station }
+
+test "a thermometer that's out is corrected from the first level, and its error is reported" {
+  (tenths, water_mm, limit_mm) = each((30, 155_000, 11), (-80, 155_000, 11), (50, 145_050, 13))
+  var station = Station.with_target(water_mm)
+  station.site.thermometer_error = F64(tenths) / 10.0
+  expect station.gauge.correction() is none
+  expect station.hears_target()
+  station.run(2)
+  for _ in 4..=20 {
+    expect station.corrected_grade(limit_mm) == :good
+    station.expect_error(tenths)
+  }
+}
+
+test "with no target set, the gauge goes by the thermometer" {
+  var station = Station.with_target()
+  station.gauge = Gauge.new(Config { elevation_mm: 185_000 })
+  station.site.thermometer_error = 3.0
+  station.run(3)
+
+  // These are the readings from before there were targets. Noise decides the last millimeter.
+  for shot in 4..=20 {
+    level_mm = if shot is 6 | 11 | 13 | 15 | 20 { 154_847 } else { 154_848 }
+    expect station.shoot(1m) == :fresh(Fresh { level_mm, grade: :good })
+  }
+
+  expect station.gauge.correction() is none
+}
+
+type Depth = Int where 510 <= it <= 57_950
+type Air = Int where -520 <= it <= 770
+type Error = Int where -80 <= it <= 80
+
+test "open water is right to 3 mm and its distance over the target's, in any air" (
+  target_mm: TargetDistance,
+  depth_mm: Depth,
+  air: Air,
+  error: Error,
+  seed: u32,
+) {
+  distance_mm = min(target_mm + depth_mm, 59_950)
+  setup = Config { elevation_mm: 200_000, range_mm: 60_000, target_mm }
+  var station = Station.new(200_000 - distance_mm, seed, setup)
+  station.site.obstacles = [Obstacle { level_mm: 200_000 - target_mm, height: 100.0 }]
+  (station.site.air_celsius, station.site.thermometer_error) = (F64(air) / 10.0, F64(error) / 10.0)
+
+  // Water isn't in the open where its echo runs together with the plate's double bounce.
+  is_open = (distance_mm - 2 * target_mm).abs() > 100
+  station.run(2)
+  for _ in 0..3 {
+    _ = station.corrected_grade(if is_open { 3 + distance_mm / target_mm } else { 20 })
+    station.expect_error(error)
+  }
+}
+
+test "water that runs together with the plate's double bounce is right to 20 mm" {
+  var station = Station.with_target(water_mm: 181_000 - each(-100..=100), target_mm: 2000)
+  station.run(2)
+  for _ in 0..3 { _ = station.corrected_grade(20) }
+}
+
+test "the range goes by corrected distances" {
+  range_mm = each(12_000, 60_000)
+  (beyond_mm, error) = (each(-20, 20), each(8.0, -8.0))
+  var station = Station.with_target(water_mm: 185_000 - range_mm - beyond_mm)
+  station.gauge = Gauge.new(Config { elevation_mm: 185_000, range_mm, target_mm: 4000 })
+  station.site.thermometer_error = error
+  station.run(2)
+  if beyond_mm < 0 {
+    _ = station.corrected_grade()
+  } else {
+    expect station.shoot(1m) == :unknown(:no_echo)
+  }
+}
+
+test "so does the safety distance" {
+  (distance_mm, error) = (each(1195, 1205), each(8.0, -8.0))
+  var station = Station.with_target(water_mm: 179_000)
+  station.site.thermometer_error = error
+  station.run(5)
+  station.site.water_mm = 185_000 - distance_mm
+  station.run(2)
+  if distance_mm > 1200 {
+    _ = station.corrected_grade(3)
+  } else {
+    expect station.shoot(1m) is :stale(stale) and stale.reason == :too_close
+  }
+}
+
+test "a ladder stays put while the thermometer drifts all day, even through foam" {
+  set_time_limit(120s)
+  var station = Station.with_target(water_mm: 154_900)
+  station.site.add_ladder(181_750, 100, 60.0)
+  for shot in 1..=1440 {
+    station.site.thermometer_error = 5.0 * F64(720 - (shot - 720).abs()) / 720.0
+    station.site.water_height = if shot is 701..=760 { 0.0 } else { 200.0 }
+    match shot {
+      1..=20 => station.run(1)
+      701..=760 => expect station.shoot(1m) is :stale(_)
+      else => expect station.corrected_grade() != :poor
+    }
+  }
+}
+
+test "the target isn't heard beside another echo in the window, or run together with one" {
+  (above_mm, is_heard) = each((30, false), (-45, false), (75, false), (-75, false), (130, true))
+  var station = Station.with_target()
+  station.site.obstacles.push(Obstacle { level_mm: 181_000 + above_mm, height: 100.0 })
+  for _ in 0..10 { expect station.hears_target() == is_heard }
+}
+
+test "the target is only heard with an echo at least 500 mm behind it" {
+  (water_mm, is_heard) = each((180_502, false), (180_498, true))
+  var station = Station.with_target(water_mm)
+  station.site.thermometer_error = each(8.0, -8.0)
+  expect station.hears_target() == is_heard
+}
+
+test "water in the window, or its bounce, isn't taken for the target" {
+  var station = Station.with_target(water_mm: each(181_040, 182_980))
+  station.site.thermometer_error = each(0.0, 3.0)
+  station.run(20)
+  expect station.gauge.correction() is none
+}
+
+test "the target isn't heard until the last level is 500 mm below it" {
+  var station = Station.with_target(water_mm: 180_550)
+  station.settle()
+  station.site.water_mm = 180_450
+  expect not station.hears_target()
+  expect station.hears_target()
+}
+
+test "water is followed up past the target and down again, and never sets the correction" {
+  var station = Station.with_target(water_mm: 179_000)
+  station.site.thermometer_error = 3.0
+  station.run(20)
+  for shot in 0..1400 {
+    station.site.water_mm += if shot < 700 { 5 } else { -5 }
+    if station.shoot(1m) is :fresh(fresh) and fresh.grade != :poor {
+      expect (fresh.level_mm - station.site.water_mm).abs() <= 20
+      expect fresh.level_mm is not 180_950..=181_050
+    } else {
+      expect (station.site.water_mm - 181_000).abs() <= 500
+    }
+
+    station.expect_error(30)
+  }
+}
+
+test "a restart keeps the map, and not the correction" {
+  var station = Station.with_target()
+  station.site.thermometer_error = 5.0
+  station.run(20)
+  station.gauge = Gauge.new(station.gauge.config, station.gauge.fixed_echoes())
+  expect station.knows(181_000) and station.gauge.correction() is none
+  expect station.hears_target()
+}
