@@ -38,6 +38,7 @@ pub type Reason =
   | unconfirmed  // A jump, or the first surface, hasn't been seen often enough yet.
   | too_close    // The water, or something as loud, is within the safety distance.
   | fault(Fault)
+  | unconfirmed_correction  // The target's echo has moved suddenly, and may be a bird's.
 
 pub data Fresh { level_mm: Int, grade: Grade }
 
@@ -182,7 +183,8 @@ pub fn Gauge.measure(edit self, now: MonotonicTime) -> Reading fails TimeWentBac
 
   claim Transducer.fire.calls.size <= 5
 
-  // A shot that has no fault is judged by its echoes, and `interpret` claims how.
+  // A shot that has no fault is judged by its echoes, unless it waits for a correction to be
+  // confirmed. `interpret` claims how.
   claim before Gauge.interpret(gauge, _, _) {
     identical(gauge, Gauge {
       ..old self,
@@ -192,7 +194,7 @@ pub fn Gauge.measure(edit self, now: MonotonicTime) -> Reading fails TimeWentBac
     })
   }
 
-  claim if succeeds {
+  claim if succeeds and not @corrector.is_confirming() {
     Receiver.shoot.calls.size == 1
       and after Receiver.shoot(_, _, _) returned scan {
         Gauge.interpret(
@@ -207,11 +209,15 @@ pub fn Gauge.measure(edit self, now: MonotonicTime) -> Reading fails TimeWentBac
   @last_shot_at = now
 
   scan = @receiver.shoot(@config.dead_zone_mm, target.earshot_mm(@config)) catch fault {
+    @corrector.note_unheard()
     return @miss(now, :fault(fault))
   }
 
   if target.hear(scan, @track.surface?.echo, @config) is some(factor) {
-    @corrector.note_heard(factor, scan.speed, now)
+    @corrector.note_heard(factor, scan.speed, now, @config.confirmations)
+    if @corrector.is_confirming() { return @miss(now, :unconfirmed_correction) }
+  } else {
+    @corrector.note_unheard()
   }
 
   @interpret(scan.echoes(@config.range_mm, @config.target_mm, @corrector.factor), now)

@@ -20,7 +20,7 @@ pub data Config {
   max_rate_mm_per_hour: Rate = 2000,
   // How much two readings may differ by waves alone, from a trough to a crest.
   ripple_mm: u16 = 100,
-  // How many shots in a row have to see a jump, or the first surface.
+  // How many shots in a row have to see a jump, the first surface or a sudden correction.
   confirmations: Confirmations = 3,
   // A bounce is at least this much weaker than the trip before it.
   bounce_loss_db: Loss = 6,

@@ -1,6 +1,8 @@
-// Keeps the correction to the speed of sound, from shot to shot.
+// Keeps the correction to the speed of sound, and makes a sudden change wait for confirmation. A
+// bird on the plate moves its echo just as a wrong thermometer does, but not for long.
 
 import ./sound { Factor, Speed, uncorrected }
+import ./track { Confirmations }
 
 pub data Correction {
   // The time of the shot that measured it.
@@ -9,19 +11,46 @@ pub data Correction {
   thermometer_error_tenths: Int,
 }
 
+// A sudden change, as the last shot measured it, and how many shots in a row have agreed.
+data Change { factor: Factor, sightings: Int }
+
 pub type Corrector {
   // None until the target has first been heard.
   pub readonly in_use: Correction? = none,
   pub readonly factor: Factor = uncorrected,
+  change: Change? = none,
 }
 
 pub fn Corrector.new() -> Corrector { Corrector {} }
 
 // Takes in a shot that heard the target. `speed` is the thermometer's.
-pub fn Corrector.note_heard(edit self, factor: Factor, speed: Speed, now: MonotonicTime) {
-  @factor = factor
+pub fn Corrector.note_heard(
+  edit self,
+  factor: Factor,
+  speed: Speed,
+  now: MonotonicTime,
+  confirmations: Confirmations,
+) {
+  earlier = if @change is some(seen) and is_near(factor, seen.factor) { seen.sightings } else { 0 }
+  if @in_use is not none and not is_near(factor, @factor) and earlier < confirmations - 1 {
+    @change = Change { factor, sightings: earlier + 1 }
+    return
+  }
+
+  (@factor, @change) = (factor, none)
   @in_use = Correction {
     measured_at: now,
     thermometer_error_tenths: sound.thermometer_error(speed, factor),
   }
+}
+
+// Records any other shot, which breaks a run of confirmations.
+pub fn Corrector.note_unheard(edit self) { @change = none }
+
+// Whether the last shot measured a sudden change that hasn't been taken yet.
+pub fn Corrector.is_confirming(self) -> Bool { @change is not none }
+
+// Within 0.3%.
+fn is_near(factor: Factor, earlier: Factor) -> Bool {
+  1000 * (factor - earlier).abs() <= 3 * earlier
 }

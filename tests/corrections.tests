@@ -1,0 +1,92 @@
+// How the correction changes, and what happens while the target isn't heard.
+
+import echogauge { Config, Gauge }
+import ../simulator { Fault }
+import ./station { Station }
+
+fn Station.expect_waiting(edit self, shot_count: Size) {
+  before = @gauge.correction()
+  for _ in 0..shot_count {
+    expect @shoot(1m) is :stale(stale) and stale.reason == :unconfirmed_correction
+    expect @gauge.correction() == before
+  }
+}
+
+fn Station.expect_corrected(edit self, tenths: Int) {
+  for _ in 0..20 {
+    expect @corrected_grade() != :poor
+    @expect_error(tenths)
+  }
+}
+
+test "a thermometer that's suddenly out is corrected on the third shot" {
+  var station = Station.with_target()
+  station.run(20)
+  station.site.thermometer_error = 3.0
+  for shot in 1..=2 {
+    expect station.shoot(1m) is :stale(stale)
+      and stale.reason == :unconfirmed_correction
+      and stale.age == shot * 1m
+      and (stale.level_mm - 155_000).abs() <= 11
+  }
+
+  station.expect_corrected(30)
+}
+
+test "or on whichever shot is configured" {
+  var station = Station.with_target()
+  confirmations = each(2, 6)
+  station.gauge = Gauge.new(Config { ..station.gauge.config, confirmations })
+  station.run(20)
+  station.site.thermometer_error = -3.0
+  station.expect_waiting(confirmations - 1)
+  station.expect_corrected(-30)
+}
+
+test "a bird that sits on the plate for two shots changes nothing" {
+  var station = Station.with_target()
+  station.run(20)
+  station.site.obstacles[0].level_mm = 181_050
+  station.expect_waiting(2)
+  station.site.obstacles[0].level_mm = 181_000
+  station.expect_corrected(0)
+}
+
+test "a fault or a silent target starts the count again, and changes no correction" {
+  var station = Station.with_target()
+  station.run(20)
+  before = station.gauge.correction()
+  station.site.thermometer_error = 3.0
+  station.expect_waiting(2)
+
+  fault: Fault? = each(none, some(Fault.no_thermometer), some(Fault.overrun))
+  station.site.fault = fault
+  if fault is none { station.site.obstacles[0].height = 0.0 }
+  reading = station.shoot(1m)
+  if fault is none {
+    // The last correction stays in use, though it's now 3 degrees out.
+    expect reading is :fresh(fresh) and (fresh.level_mm - 154_847).abs() <= 3
+  } else {
+    expect reading is :stale(stale) and stale.reason is :fault(_)
+  }
+
+  expect station.gauge.correction() == before
+
+  (station.site.fault, station.site.obstacles[0].height) = (none, 100.0)
+  station.expect_waiting(2)
+  station.expect_corrected(30)
+}
+
+test "a thermometer that drifts during foam doesn't make the plate a level" {
+  var station = Station.with_target()
+  station.run(20)
+  station.site.water_height = 0.0
+  for shot in 1..=100 {
+    station.site.thermometer_error = 8.0 * F64(shot) / 100.0
+    expect station.shoot(1m) is :stale(stale) and stale.reason == :no_echo
+  }
+
+  station.site.water_height = 200.0
+  station.expect_waiting(2)
+  station.expect_corrected(80)
+}
