@@ -294,11 +294,11 @@ fn Gauge.interpret(edit self, echoes: Echoes, now: MonotonicTime) -> Reading {
       // If a stray has taken the track by mistake, the water is still where it was.
       nearest_mm = min(water.nearest_mm(), (previous else water).nearest_mm())
       if not @displaced.is_holding() { @map.learn(echoes.all(), nearest_mm) }
-      @with_level(water, previous, echoes, choice, is_jump: false)
+      @with_level(water, previous, echoes, choice, now, is_jump: false)
     }
     :jumped(water) => {
       @note_move(previous, water, echoes, reach_mm)
-      @with_level(water, previous, echoes, choice, is_jump: true)
+      @with_level(water, previous, echoes, choice, now, is_jump: true)
     }
     :unconfirmed => @without_level(now, :unconfirmed)
     :missed => @without_level(now, :no_echo)
@@ -332,6 +332,7 @@ fn Gauge.with_level(
   previous: Echo?,
   echoes: Echoes,
   choice: Choice,
+  now: MonotonicTime,
   is_jump: Bool,
 ) -> Reading {
   claim identical(self, Gauge { ..old self, history: @history, displaced: @displaced, calm: @calm })
@@ -376,6 +377,7 @@ fn Gauge.with_level(
     is_jump,
     has_rival: has_rival or @displaced.is_contender(),
     behind: choice.behind,
+    lacks_correction: @config.target_mm is not none and not @corrector.is_recent(now),
   }
 
   confidence = @history.note_level(water, echoes, context, @config)

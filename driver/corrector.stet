@@ -4,6 +4,9 @@
 import ./sound { Factor, Speed, uncorrected }
 import ./track { Confirmations }
 
+// How long a correction is as good as new. The thermometer's error follows the sun.
+const lifetime = 30m
+
 pub data Correction {
   // The time of the shot that measured it.
   measured_at: MonotonicTime,
@@ -49,6 +52,10 @@ pub fn Corrector.note_unheard(edit self) { @change = none }
 
 // Whether the last shot measured a sudden change that hasn't been taken yet.
 pub fn Corrector.is_confirming(self) -> Bool { @change is not none }
+
+pub fn Corrector.is_recent(self, now: MonotonicTime) -> Bool {
+  @in_use is some(correction) and now - correction.measured_at <= lifetime
+}
 
 // Within 0.3%.
 fn is_near(factor: Factor, earlier: Factor) -> Bool {

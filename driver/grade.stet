@@ -21,6 +21,8 @@ pub data Context {
   // nearer one that this level has taken the track from.
   has_rival: Bool,
   behind: Behind,
+  // Whether the site has a target, and no recent correction from it.
+  lacks_correction: Bool,
 }
 
 const weak_margin_db = 6
@@ -159,5 +161,6 @@ fn History.grade(self, water: Echo, context: Context, is_faded: Bool) -> Grade {
   if context.fixed_db is not none or water.blur_mm > clean_blur_mm { return :fair }
   if context.behind == :suspect or context.is_jump or @is_after_gap { return :fair }
   if is_faded or water.margin_db < clear_margin_db { return :fair }
+  if context.lacks_correction { return :fair }
   :good
 }

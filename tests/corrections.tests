@@ -1,6 +1,6 @@
 // How the correction changes, and what happens while the target isn't heard.
 
-import echogauge { Config, Gauge }
+import echogauge { Config, Gauge, Grade }
 import ../simulator { Fault }
 import ./station { Station }
 
@@ -89,4 +89,34 @@ test "a thermometer that drifts during foam doesn't make the plate a level" {
   station.site.water_height = 200.0
   station.expect_waiting(2)
   station.expect_corrected(80)
+}
+
+test "levels are good for 30 minutes without the target, and then fair until it's back" {
+  var station = Station.with_target()
+  station.site.thermometer_error = 3.0
+  station.run(20)
+  heard_at = station.now
+  plates = replace(edit station.site.obstacles, [])
+  for minute in 1..=60 {
+    expect station.corrected_grade() == if minute <= 30 { :good } else { :fair }
+    expect station.gauge.correction()?.measured_at == heard_at
+  }
+
+  station.site.obstacles = plates
+  expect station.corrected_grade() == :good
+}
+
+test "the 30 minutes are counted to the microsecond" {
+  (pause, expected) = each((30m, Grade.good), (30m + 1us, Grade.fair))
+  var station = Station.with_target()
+  station.run(20)
+  station.site.obstacles = []
+  expect station.grade_of_water(pause) == expected
+}
+
+test "a gauge that starts in a flood goes by the thermometer, and its levels are fair" {
+  var station = Station.with_target(water_mm: 182_980)
+  station.run(2)
+  for _ in 3..=20 { expect station.corrected_grade(3) == :fair }
+  expect station.gauge.correction() is none
 }
