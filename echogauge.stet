@@ -213,7 +213,7 @@ pub fn Gauge.measure(edit self, now: MonotonicTime) -> Reading fails TimeWentBac
     return @miss(now, :fault(fault))
   }
 
-  if target.hear(scan, @track.surface?.echo, @config) is some(factor) {
+  if target.hear(scan, @track.surface?.echo, @displaced, @config) is some(factor) {
     @corrector.note_heard(factor, scan.speed, now, @config.confirmations)
     if @corrector.is_confirming() { return @miss(now, :unconfirmed_correction) }
   } else {

@@ -28,6 +28,8 @@ data Hold {
   // track.
   nearest_mm: Distance,
   was_heard: Bool,
+  // Its strength when it lost the track.
+  strength_db: u8,
   // How far the level has to move alone.
   wait_mm: Int,
   // The level and the echoes of the last shot in which the level changed echoes, or something in
@@ -53,6 +55,14 @@ pub fn Displaced.is_holding(self) -> Bool { @hold is not none }
 
 // Whether an earlier surface could be the water.
 pub fn Displaced.is_contender(self) -> Bool { @hold is some(hold) and hold.was_heard }
+
+// Whether that surface has been nearer than `distance_mm`, and was within 3 dB of this strength.
+pub fn Displaced.has_contender_like(self, strength_db: u8, distance_mm: Int) -> Bool {
+  @hold is some(hold)
+    and hold.was_heard
+    and hold.nearest_mm < distance_mm
+    and (Int(strength_db) - hold.strength_db).abs() <= flicker_db
+}
 
 // Takes in a step. Returns any echo that has come or moved in front, and could be the water.
 pub fn Displaced.note_level(edit self, step: Step, map: FixedMap, config: Config) -> Echo? {
@@ -140,6 +150,7 @@ fn Displaced.hold_back(
   @hold = Hold {
     nearest_mm: min(Int(surface.distance_mm), @hold?.nearest_mm else max_distance_mm),
     was_heard: is_heard or @is_contender(),
+    strength_db: @hold?.strength_db else surface.strength_db,
     wait_mm: max(wait_mm, @hold?.wait_mm else 0),
     origin_mm: step.water.distance_mm,
     echoes: step.echoes,

@@ -2,6 +2,7 @@
 
 import ./bounce { is_bounce }
 import ./config { Config }
+import ./displaced { Displaced }
 import ./echo { Echo, Echoes, clean_blur_mm }
 import ./scan { Scan }
 import ./sound { Earshot, Factor, max_distance_mm, uncorrected }
@@ -16,13 +17,18 @@ pub fn earshot_mm(config: Config) -> Earshot {
 
 // If the shot hears the target, returns the factor that puts its echo at the surveyed distance.
 // `last` is the last level's echo.
-pub fn hear(scan: Scan, last: Echo?, config: Config) -> Factor? {
+pub fn hear(scan: Scan, last: Echo?, displaced: Displaced, config: Config) -> Factor? {
   target_mm = try config.target_mm
   below_mm = target_mm + clearance_mm
   if last is some(water) and water.distance_mm < below_mm { return none }
   if scan.arrivals().count(arrival => scan.is_in_window(arrival, target_mm)) != 1 { return none }
 
   plate = try scan.arrivals().first_where(arrival => scan.is_in_window(arrival, target_mm))
+
+  // The last level may be a stray's, with the water in the window. Correcting by that would hold
+  // the water still and move the stray, which would then be trusted, and the water learned.
+  if displaced.has_contender_like(plate.strength_db, below_mm) { return none }
+
   factor = sound.factor_for(plate.flight_us, scan.speed, target_mm)
   if stands_clear(scan.echoes(max_distance_mm, target_mm, factor), below_mm, config) {
     return factor

@@ -153,6 +153,49 @@ test "water is followed up past the target and down again, and never sets the co
   }
 }
 
+// The water is followed up to this level, and then a stray comes from behind it.
+fn with_stray(water_mm: Int, behind_mm: Int, height: F64) -> Station {
+  var station = Station.with_target(water_mm: 180_400)
+  station.run(20)
+  while station.site.water_mm < water_mm {
+    station.site.water_mm += 5
+    station.run(1)
+  }
+
+  station.site.strays = [Obstacle { level_mm: water_mm - behind_mm, height }]
+  station
+}
+
+test "water that's followed in the window doesn't set the correction, whatever is behind it" {
+  var station = with_stray(181_040, behind_mm: 1500, height: each(30.0, 150.0))
+  for _ in 0..20 { expect not station.hears_target() }
+}
+
+test "nor does it after a stray has taken the track, so it isn't learned or the stray trusted" {
+  var station = with_stray(each(181_005, 180_700), each(5500, 12_500), 150.0)
+  stray_step_mm = each(0, 4)
+  station.run(5)
+  known = station.gauge.fixed_echoes()
+  for _ in 0..100 {
+    station.site.water_mm += 4
+    station.site.strays[0].level_mm += stray_step_mm
+    station.expect_water_or_doubt(1m)
+    expect station.gauge.fixed_echoes() == known
+    if station.site.water_mm >= 181_000 {
+      expect station.gauge.correction()?.measured_at != station.now
+    }
+  }
+}
+
+test "a plate that a sudden fall uncovers is heard, if it doesn't sound like the water" {
+  var station = Station.with_target(water_mm: 182_000)
+  station.site.obstacles[0].height = each(100.0, 400.0)
+  station.run(20)
+  station.site.water_mm = 179_500
+  station.run(3)
+  expect station.hears_target()
+}
+
 test "a restart keeps the map, and not the correction" {
   var station = Station.with_target()
   station.site.thermometer_error = 5.0
