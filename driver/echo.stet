@@ -17,8 +17,9 @@ pub data Echo {
   strength_db: u8,
   // How far it stands above the lowest height that counts as an echo.
   margin_db: u8 = 0,
-  // Whether it's where the reference target's could be.
+  // Whether it's where the reference target's could be, and whether any of its reflectors may be.
   is_in_window: Bool = false,
+  reaches_window: Bool = false,
 } where distance_mm <= max_distance_mm
 
 // The nearest that any of the echo's reflectors can be.

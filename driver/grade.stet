@@ -155,7 +155,7 @@ fn History.grade(self, water: Echo, context: Context, is_faded: Bool) -> Grade {
   may_be_obstacle = @has_landed or @has_slipped or (context.behind != :nothing and not @has_moved)
   is_challenged = context.has_rival or @challenged_mm is not none
   if is_masked or may_be_obstacle or is_challenged or @has_strayed { return :poor }
-  if water.is_in_window { return :poor }
+  if water.reaches_window { return :poor }
   if water.margin_db < weak_margin_db or water.blur_mm > wide_blur_mm { return :poor }
 
   if context.fixed_db is not none or water.blur_mm > clean_blur_mm { return :fair }

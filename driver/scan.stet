@@ -40,8 +40,13 @@ pub fn Scan.add(edit self, arrival: Arrival) {
 
 // The target's window is within 2% of its distance. That goes by the thermometer alone, so that no
 // run of corrections can lead it away.
-pub fn Scan.is_in_window(self, arrival: Arrival, target_mm: TargetDistance) -> Bool {
-  50 * (sound.distance_mm(arrival.flight_us, @speed) - target_mm).abs() <= target_mm
+pub fn Scan.is_in_window(
+  self,
+  arrival: Arrival,
+  target_mm: TargetDistance,
+  slack_mm: Size = 0,
+) -> Bool {
+  (sound.distance_mm(arrival.flight_us, @speed) - target_mm).abs() - slack_mm <= target_mm / 50
 }
 
 // The echoes that are within range, at their corrected distances.
@@ -56,12 +61,14 @@ pub fn Scan.echoes(
     distance = sound.distance_mm(arrival.flight_us, @speed, factor)
     if distance > range_mm { continue }
 
+    blur_mm = sound.distance_mm(Int(arrival.blur_samples) * sample_us, @speed, factor)
     echoes.add(Echo {
       distance_mm: u16(distance),
-      blur_mm: u16(sound.distance_mm(Int(arrival.blur_samples) * sample_us, @speed, factor)),
+      blur_mm: u16(blur_mm),
       strength_db: arrival.strength_db,
       margin_db: arrival.margin_db,
       is_in_window: target_mm is some(at_mm) and @is_in_window(arrival, at_mm),
+      reaches_window: target_mm is some(at_mm) and @is_in_window(arrival, at_mm, blur_mm),
     })
   }
 

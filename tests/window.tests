@@ -66,3 +66,10 @@ test "a plate that's far louder than the water doesn't make it a stray" {
   station.run(3)
   for _ in 0..10 { expect station.grade_of_water() != :poor }
 }
+
+test "a plate isn't trusted when water just under it pulls its echo out of the window" {
+  var station = Station.with_target(water_mm: 183_000 - each(20, 30, 40, 50), target_mm: 2000)
+  station.site.obstacles[0].height = 400.0
+  (station.site.air_celsius, station.site.thermometer_error) = (-20.0, 8.0)
+  for _ in 0..10 { station.expect_untrusted() }
+}
