@@ -213,14 +213,17 @@ pub fn Gauge.measure(edit self, now: MonotonicTime) -> Reading fails TimeWentBac
     return @miss(now, :fault(fault))
   }
 
-  if target.hear(scan, @track.surface?.echo, @displaced, @config) is some(factor) {
+  heard = target.hear(scan, @track.surface?.echo, @displaced, @config)
+  if heard is some(factor) {
     @corrector.note_heard(factor, scan.speed, now, @config.confirmations)
     if @corrector.is_confirming() { return @miss(now, :unconfirmed_correction) }
   } else {
     @corrector.note_unheard()
   }
 
-  @interpret(scan.echoes(@config.range_mm, @config.target_mm, @corrector.factor), now)
+  reading = @interpret(scan.echoes(@config.range_mm, @config.target_mm, @corrector.factor), now)
+  if reading is :fresh(_) { @corrector.note_level(has_heard_target: heard is not none) }
+  reading
 }
 
 // The fixed echoes that have been learned, nearest first. Each is within 16 mm of its distance.
@@ -282,7 +285,7 @@ fn Gauge.interpret(edit self, echoes: Echoes, now: MonotonicTime) -> Reading {
     }
   }
 
-  choice = surface.choose(echoes, @map, @track, @history.usual_db, now, @config)
+  choice = surface.choose(echoes, @map, @corrector.shift, @track, @history.usual_db, now, @config)
   if choice.is_too_close { return @miss(now, :too_close) }
 
   previous = @track.surface?.echo
@@ -378,6 +381,7 @@ fn Gauge.with_level(
     has_rival: has_rival or @displaced.is_contender(),
     behind: choice.behind,
     lacks_correction: @config.target_mm is not none and not @corrector.is_recent(now),
+    shift: @corrector.shift,
   }
 
   confidence = @history.note_level(water, echoes, context, @config)

@@ -1,7 +1,7 @@
 // Keeps the correction to the speed of sound, and makes a sudden change wait for confirmation. A
 // bird on the plate moves its echo just as a wrong thermometer does, but not for long.
 
-import ./sound { Factor, Speed, uncorrected }
+import ./sound { Factor, Shift, Speed, uncorrected }
 import ./track { Confirmations }
 
 // How long a correction is as good as new. The thermometer's error follows the sun.
@@ -22,6 +22,11 @@ pub type Corrector {
   pub readonly in_use: Correction? = none,
   pub readonly factor: Factor = uncorrected,
   change: Change? = none,
+  // Whether the last level came from a shot that didn't hear the target. The map has then followed
+  // the thermometer's drift, and the next correction moves each obstacle away from its place there.
+  is_map_adrift: Bool = false,
+  // That move, until there has been a level since.
+  pub readonly shift: Shift? = none,
 }
 
 pub fn Corrector.new() -> Corrector { Corrector {} }
@@ -40,7 +45,8 @@ pub fn Corrector.note_heard(
     return
   }
 
-  (@factor, @change) = (factor, none)
+  if @is_map_adrift { @shift = Shift { from: @factor, to: factor } }
+  (@factor, @change, @is_map_adrift) = (factor, none, false)
   @in_use = Correction {
     measured_at: now,
     thermometer_error_tenths: sound.thermometer_error(speed, factor),
@@ -49,6 +55,10 @@ pub fn Corrector.note_heard(
 
 // Records any other shot, which breaks a run of confirmations.
 pub fn Corrector.note_unheard(edit self) { @change = none }
+
+pub fn Corrector.note_level(edit self, has_heard_target: Bool) {
+  (@is_map_adrift, @shift) = (not has_heard_target, none)
+}
 
 // Whether the last shot measured a sudden change that hasn't been taken yet.
 pub fn Corrector.is_confirming(self) -> Bool { @change is not none }

@@ -1,6 +1,6 @@
 // What's left of a profile once it has been scanned: a short list of echoes.
 
-import ./sound { Distance, max_distance_mm }
+import ./sound { Distance, Shift, max_distance_mm }
 
 // One in every 120 mm of the longest range. A profile with more is interference.
 pub const max_echoes = 500
@@ -27,6 +27,13 @@ pub fn Echo.nearest_mm(self) -> Distance { max(Int(@distance_mm) - @blur_mm, 0) 
 
 pub fn Echo.is_within(self, other: Echo, limit_mm: Int) -> Bool {
   (Int(@distance_mm) - other.distance_mm).abs() <= limit_mm
+}
+
+// The echo as it would have been before a shift, if there was one and it was in range then.
+pub fn Echo.before(self, shift: Shift?) -> Echo? {
+  moved = try shift
+  distance = try Distance.of((Int(@distance_mm) * moved.from + moved.to / 2) / moved.to)
+  Echo { ..self, distance_mm: u16(distance) }
 }
 
 // The nearest comes first.

@@ -2,6 +2,7 @@
 
 import ./config { Config }
 import ./echo { Echo, Echoes, clean_blur_mm }
+import ./sound { Shift }
 import ./step { apart_mm, telling_move_mm }
 import ./surface { Behind, drowns_water, is_stray }
 
@@ -23,6 +24,8 @@ pub data Context {
   behind: Behind,
   // Whether the site has a target, and no recent correction from it.
   lacks_correction: Bool,
+  // A correction that has moved every echo since the last level.
+  shift: Shift?,
 }
 
 const weak_margin_db = 6
@@ -96,7 +99,10 @@ pub fn History.note_level(
   claim if context.has_rival { result == :poor }
   claim if context.move_mm > 80 and is_stray(water, old @usual_db, config) { result == :poor }
 
-  is_slip = (context.fixed_db is none and @was_heard_in_front(water)) or context.behind == :parting
+  was_in_front = context.fixed_db is none
+    and (@was_heard_in_front(water)
+      or (water.before(context.shift) is some(earlier) and @was_heard_in_front(earlier)))
+  is_slip = was_in_front or context.behind == :parting
   is_loud = @usual_db > 0 and drowns_water(water.strength_db, @usual_db, config)
   if context.is_jump { @has_slipped = false }
   if context.is_jump or is_slip or (is_loud and not @is_swollen) {

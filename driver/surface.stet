@@ -8,6 +8,7 @@ import ./bounce { is_bounce }
 import ./config { Config }
 import ./echo { Echo, Echoes }
 import ./fixed_map { FixedMap }
+import ./sound { Shift }
 import ./track { Track }
 
 // A fixed echo's strength varies by up to this much from shot to shot.
@@ -39,10 +40,12 @@ pub data Choice {
 // How an echo compares with the fixed echo at its distance.
 type Likeness = unmapped | louder | same | quieter
 
-// `usual_db` is the strength that the water is known to have had.
+// `usual_db` is the strength that the water is known to have had. `shift` is a correction that the
+// map may not have caught up with.
 pub fn choose(
   echoes: Echoes,
   map: FixedMap,
+  shift: Shift?,
   track: Track,
   usual_db: u8,
   now: MonotonicTime,
@@ -70,6 +73,7 @@ pub fn choose(
   candidates = echoes.filter(found => {
     likeness(found, map) is :unmapped | :louder
       and (not found.is_in_window or is_beside_last(found, track))
+      and not sounded_fixed(found, map, shift)
       and not is_bounce(found, echoes.all(), config.bounce_loss_db)
   })
 
@@ -83,7 +87,7 @@ pub fn choose(
   reference_db = min(loudest?.strength_db else 0, usual_db)
   follower = farthest_real(candidates.all(), usual_db, config, found => {
     track.allows(found, now) and not is_stray(found, reference_db, config)
-  }) else over_obstacle(echoes.all(), map, track, usual_db, now, config)
+  }) else over_obstacle(echoes.all(), map, shift, track, usual_db, now, config)
 
   best = farthest_real(candidates.all(), usual_db, config, _ => true)
     else return Choice { follower }
@@ -122,11 +126,16 @@ fn likeness(found: Echo, map: FixedMap) -> Likeness {
 
 pub fn sounds_fixed(found: Echo, map: FixedMap) -> Bool { likeness(found, map) == :same }
 
+fn sounded_fixed(found: Echo, map: FixedMap, shift: Shift?) -> Bool {
+  found.before(shift) is some(earlier) and sounds_fixed(earlier, map)
+}
+
 // Finds water that has just covered an obstacle that's louder than itself. Rain makes an obstacle
 // quieter too, so such an echo is a last resort, and only counts right beside the last level.
 fn over_obstacle(
   echoes: [Echo],
   map: FixedMap,
+  shift: Shift?,
   track: Track,
   usual_db: u8,
   now: MonotonicTime,
@@ -135,6 +144,7 @@ fn over_obstacle(
   farthest_real(echoes, usual_db, config, found => {
     is_beside_last(found, track)
       and likeness(found, map) == :quieter
+      and not sounded_fixed(found, map, shift)
       and track.allows(found, now)
       and not is_bounce(found, echoes, config.bounce_loss_db)
   })

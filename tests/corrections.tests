@@ -120,3 +120,20 @@ test "a gauge that starts in a flood goes by the thermometer, and its levels are
   for _ in 3..=20 { expect station.corrected_grade(3) == :fair }
   expect station.gauge.correction() is none
 }
+
+test "a ladder that was learned by the thermometer isn't the water when a correction moves it" {
+  var station = Station.with_target(water_mm: 154_900)
+  station.site.add_ladder(181_750, 100, 60.0)
+  station.site.obstacles[0].height = 0.0
+  station.site.thermometer_error = each(1.0, -1.0, 3.0, -3.0, 8.0, -8.0)
+  station.run(20)
+
+  (station.site.obstacles[0].height, station.site.water_height) = (100.0, 0.0)
+  for _ in 0..20 {
+    expect station.shoot(1m) is :stale(stale) and stale.reason == :no_echo
+  }
+
+  station.site.water_height = 200.0
+  station.run(2)
+  _ = station.corrected_grade()
+}

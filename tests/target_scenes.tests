@@ -1,0 +1,80 @@
+// Generated sites with a target, in which every reading is compared with the simulator's truth.
+
+import echogauge { Config }
+import random
+import ../simulator { Obstacle }
+import ./station { Station }
+
+// The plate is 2 to 6 m down, from a sixth to twice as loud as the water, and 400 mm above a
+// ladder.
+fn random_station(edit rng: random.Rng, depth_mm: Int, range_mm: Int) -> Station {
+  target_mm = rng.between(2000, 6000)
+  level_mm = 185_000 - target_mm
+  setup = Config { elevation_mm: 185_000, range_mm, target_mm }
+  var station = Station.new(level_mm - depth_mm, rng.below(1000), setup)
+  station.site.obstacles = [Obstacle { level_mm, height: 33.0 + 367.0 * rng.float() }]
+  station.site.add_ladder(level_mm - 400, rng.below(100), 20.0 + 60.0 * rng.float())
+  station.site.bounce = 0.4 * rng.float()
+  station.site.thermometer_error = 10.0 * rng.float() - 5.0
+  station.run(20)
+  station
+}
+
+test "a flood passes the plate and falls again, while the thermometer drifts" (seed: u32) {
+  var rng = random.new(seed)
+  var station = random_station(edit rng, 1150, range_mm: 8000)
+  plate_mm = station.site.obstacles[0].level_mm
+  step_mm = rng.between(8, 15)
+  drift = 0.01 * rng.float() - 0.005
+  shot_count = 1800 / step_mm
+  var trusted_count = 0
+  for shot in 0..2 * shot_count {
+    station.site.water_mm += if shot < shot_count { step_mm } else { -step_mm }
+    station.site.thermometer_error += drift
+    if station.shoot(1m) is :fresh(fresh) and fresh.grade != :poor {
+      expect (fresh.level_mm - station.site.water_mm).abs() <= 50
+      expect (fresh.level_mm - plate_mm).abs() > 20
+      trusted_count += 1
+    }
+
+    if station.gauge.correction()?.measured_at == station.now {
+      expect station.site.water_mm < plate_mm
+      station.expect_error((10.0 * station.site.thermometer_error).to_int_clamped(-80, 80))
+    }
+  }
+
+  expect trusted_count >= shot_count
+}
+
+// The map has followed the thermometer meanwhile, so the whole ladder seems to move at once.
+fn lose_the_plate(seed: u32, is_foamy: Bool) {
+  var rng = random.new(seed)
+  var station = random_station(edit rng, 10_150 + 300 * rng.below(40), range_mm: 30_000)
+  height = replace(edit station.site.obstacles[0].height, 0.0)
+  drift = 0.1 * rng.float() - 0.05
+  for _ in 0..60 {
+    station.site.thermometer_error += drift
+    station.run(1)
+  }
+
+  station.site.obstacles[0].height = height
+  if is_foamy { station.site.water_height = 0.0 }
+  mapped = station.fixed_near_water()
+  for _ in 0..30 {
+    :fresh(fresh) = station.shoot(1m) else continue
+    expect fresh.grade == :poor or (fresh.level_mm - station.site.water_mm).abs() <= 50
+  }
+
+  expect station.fixed_near_water().all(fixed => mapped.has(fixed))
+}
+
+test "no wrong level is trusted when the plate comes back after the thermometer has drifted" (
+  seed: u32,
+  is_foamy: Bool,
+) {
+  lose_the_plate(seed, is_foamy)
+}
+
+test "returns of the plate that once made a rung a trusted level" {
+  lose_the_plate(each(432, 574_238_542), is_foamy: true)
+}
