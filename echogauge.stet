@@ -68,10 +68,12 @@ pub type Gauge {
   claim @track.limits.max_rate == @config.max_rate_mm_per_hour
   claim @track.limits.ripple_mm == @config.ripple_mm
   claim @track.limits.confirmations == @config.confirmations
+  claim if @config.target_mm is none { @corrector.in_use is none }
 
 // `known` starts the map off, with an earlier gauge's `fixed_echoes()` or with surveyed obstacles.
 pub fn Gauge.new(config: Config, known: [FixedEcho] = []) -> Gauge {
   claim result.config == config and result.last_level() is none and result.sightings() == 0
+  claim result.correction() is none
   claim every fixed in known {
     result.map.has_obstacle(fixed.distance_mm, fixed.strength_db)
   }
@@ -183,6 +185,47 @@ pub fn Gauge.measure(edit self, now: MonotonicTime) -> Reading fails TimeWentBac
 
   claim Transducer.fire.calls.size <= 5
 
+  // Only a sound shot changes the correction, and never while the last level is near the target.
+  claim if @correction() != (old self).correction() or @corrector.factor != old @corrector.factor {
+    succeeds
+      and fault_of(result) is none
+      and @correction()?.measured_at == now
+      and @config.target_mm is some(target_mm)
+      and if (old self).last_level() is some((level_mm, _)) {
+        level_mm <= Int(@config.elevation_mm) - target_mm - 500
+      }
+  }
+
+  // A change of over 0.3% was measured by the shots just before this one, which gave no level.
+  claim if (old self).correction() is not none
+      and not corrector.is_within_limit(@corrector.factor, old @corrector.factor) {
+    (old @corrector).sightings() >= @config.confirmations - 1 and @corrector.sightings() == 0
+  }
+
+  claim @corrector.sightings() <= (old @corrector).sightings() + 1
+  claim if succeeds {
+    (@corrector.sightings() > 0) == (reason_of(result) == :unconfirmed_correction)
+  }
+
+  // With a target set, a good level has a correction that's at most 30 minutes old.
+  claim if succeeds and result is :fresh(fresh) and fresh.grade == :good {
+    @config.target_mm is none or @has_recent_correction(now)
+  }
+
+  // A level is the corrected distance of something that the shot heard. If the thermometer puts
+  // that within 2% of the target, the level is poor, and within 150 mm of the last one.
+  claim if succeeds and result is :fresh(fresh) {
+    after Receiver.shoot(_, _, _) returned scan {
+      any arrival in scan.arrivals() {
+        Int(@config.elevation_mm) - fresh.level_mm
+            == sound.distance_mm(arrival.flight_us, scan.speed, @corrector.factor)
+          and if scan.is_near_target(arrival, @config.target_mm) {
+            fresh.grade == :poor and not (old self).is_far_from(fresh.level_mm)
+          }
+      }
+    }
+  }
+
   // A shot that has no fault is judged by its echoes, unless it waits for a correction to be
   // confirmed. `interpret` claims how.
   claim before Gauge.interpret(gauge, _, _) {
@@ -236,13 +279,19 @@ fn Gauge.interpret(edit self, echoes: Echoes, now: MonotonicTime) -> Reading {
   claim never panics
   claim never allocates
   claim terminates
-  claim fault_of(result) is none
+  claim fault_of(result) is none and reason_of(result) != :unconfirmed_correction
+  claim identical(@corrector, old @corrector)
+  claim if result is :fresh(fresh) and fresh.grade == :good {
+    @config.target_mm is none or @has_recent_correction(now)
+  }
 
   // A fresh level is that of an echo in this shot, which isn't a fixed one or a bounce.
   claim if result is :fresh(fresh) {
     @track.surface is some(gate)
       and fresh.level_mm == Int(@config.elevation_mm) - gate.echo.distance_mm
       and surface.qualifies(gate.echo, echoes.all(), old @map, @config)
+      and surface.is_admitted(gate.echo, old @map, @corrector.shift, old @track)
+      and if gate.echo.reaches_window { fresh.grade == :poor }
   }
 
   // Whatever else is near it, an echo that an obstacle is loud enough to have made is never
@@ -276,7 +325,8 @@ fn Gauge.interpret(edit self, echoes: Echoes, now: MonotonicTime) -> Reading {
 
   // An echo that's plainly the water gives its level, unless it's a jump that's short of its shots.
   claim every water in echoes.all() {
-    if surface.is_lone(water, echoes.all(), old @map, @config) {
+    if surface.is_lone(water, echoes.all(), old @map, @config)
+        and surface.is_admitted(water, old @map, @corrector.shift, old @track) {
       match result {
         :fresh(fresh) => fresh.level_mm == Int(@config.elevation_mm) - water.distance_mm
         :stale(stale) => stale.reason == :unconfirmed and @is_confirming(old self, water, now)
@@ -344,6 +394,11 @@ fn Gauge.with_level(
     and if @map.has_obstacle_near(water.distance_mm, Int(water.strength_db) - 8) {
       fresh.grade == :poor
     }
+
+  claim if result is :fresh(fresh) {
+    (if water.reaches_window { fresh.grade == :poor })
+      and if fresh.grade == :good { @config.target_mm is none or @has_recent_correction(now) }
+  }
 
   claim if previous is some(last)
       and (Int(water.distance_mm) - last.distance_mm).abs() > 80
@@ -430,6 +485,17 @@ spec fn fault_of(reading: Reading) -> Fault? {
     :stale(Stale { reason: :fault(fault), .. }) | :unknown(:fault(fault)) => fault
     else => none
   }
+}
+
+spec fn reason_of(reading: Reading) -> Reason? {
+  match reading {
+    :stale(Stale { reason, .. }) | :unknown(reason) => reason
+    :fresh(_) => none
+  }
+}
+
+spec fn Gauge.has_recent_correction(self, now: MonotonicTime) -> Bool {
+  @correction() is some(correction) and now - correction.measured_at <= 30m
 }
 
 // The last fresh level, and the time of its shot.

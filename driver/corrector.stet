@@ -28,6 +28,8 @@ pub type Corrector {
   // That move, until there has been a level since.
   pub readonly shift: Shift? = none,
 }
+  claim if @change is some(seen) { seen.sightings >= 1 and @in_use is not none }
+  claim if @in_use is none { @factor == uncorrected and @shift is none }
 
 pub fn Corrector.new() -> Corrector { Corrector {} }
 
@@ -39,6 +41,23 @@ pub fn Corrector.note_heard(
   now: MonotonicTime,
   confirmations: Confirmations,
 ) {
+  // A factor is taken at once or when its shots agree, and otherwise only counted.
+  spec is_sudden = old @in_use is not none and not is_within_limit(factor, old @factor)
+  spec count = if (old @change) is some(seen) and is_within_limit(factor, seen.factor) {
+    seen.sightings + 1
+  } else {
+    1
+  }
+
+  claim if is_sudden and count < confirmations {
+    @change is some(seen)
+      and seen.factor == factor
+      and seen.sightings == count
+      and identical(self, Corrector { ..old self, change: @change })
+  } else {
+    @change is none and @factor == factor and @in_use?.measured_at == now
+  }
+
   earlier = if @change is some(seen) and is_near(factor, seen.factor) { seen.sightings } else { 0 }
   if @in_use is not none and not is_near(factor, @factor) and earlier < confirmations - 1 {
     @change = Change { factor, sightings: earlier + 1 }
@@ -70,4 +89,16 @@ pub fn Corrector.is_recent(self, now: MonotonicTime) -> Bool {
 // Within 0.3%.
 fn is_near(factor: Factor, earlier: Factor) -> Bool {
   1000 * (factor - earlier).abs() <= 3 * earlier
+}
+
+// The claims are written in terms of these, which are never compiled.
+
+// Whether a factor is within 0.3% of an earlier one.
+pub spec fn is_within_limit(factor: Int, earlier: Int) -> Bool {
+  997 * earlier <= 1000 * factor <= 1003 * earlier
+}
+
+// The number of shots in a row, up to the last one, that have measured the same sudden change.
+pub spec fn Corrector.sightings(self) -> Int {
+  if @change is some(seen) { seen.sightings } else { 0 }
 }

@@ -96,7 +96,8 @@ pub fn History.note_level(
     result == :poor and @has_landed
   }
 
-  claim if context.has_rival { result == :poor }
+  claim if context.has_rival or water.reaches_window { result == :poor }
+  claim if context.lacks_correction { result != :good }
   claim if context.move_mm > 80 and is_stray(water, old @usual_db, config) { result == :poor }
 
   was_in_front = context.fixed_db is none

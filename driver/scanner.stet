@@ -187,9 +187,15 @@ fn Scanner.record(edit self, run: Run) {
 
   proof decibels_rise(@threshold(), peak)
   extra_samples = max(length - pulse_us / sample_us, 0) + if is_cut { cut_samples } else { 0 }
+
+  // No echo is longer than the profile, so its blur fits.
+  spec longest_us = sound.flight_us(@shot.range_mm, @shot.speed)
+  prove extra_samples * sample_us <= longest_us + 128
+  prove longest_us * @shot.speed <= 61_300 * 2_000_000
+  prove extra_samples * sample_us * @shot.speed <= 62_000 * 2_000_000
   @scan.add(Arrival {
     flight_us: u32(flight_us),
-    blur_samples: u16(extra_samples),
+    blur_mm: u16(sound.distance_mm(extra_samples * sample_us, @shot.speed)),
     strength_db: decibels(peak) + u8(max_gain_db - @shot.gain_db),
     margin_db: decibels(peak) - decibels(@threshold()),
   })

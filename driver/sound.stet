@@ -52,17 +52,20 @@ pub fn earshot_mm(range_mm: Distance) -> Earshot { range_mm * uncorrected / min_
 pub fn factor_for(flight_us: Flight, speed: Speed, distance: Distance) -> Factor {
   proved require distance >= 2000
   proved require 50 * (distance_mm(flight_us, speed) - distance).abs() <= distance
+  claim distance_mm(flight_us, speed, result) == distance
 
   distance * 2_000_000 * uncorrected / (flight_us * speed)
 }
 
 // How much too high a thermometer reads if its speed needs this factor, in tenths of a degree.
 pub fn thermometer_error(speed: Speed, factor: Factor) -> Int {
-  tenths_at(speed) - tenths_at(speed * factor / uncorrected)
+  tenths_at(speed, uncorrected) - tenths_at(speed, factor)
 }
 
-// The inverse of `speed_at`, to the nearest tenth of a degree.
-fn tenths_at(speed: Int) -> Int {
-  centikelvin = Int(speed) * speed * freezing_centikelvin / (speed_at_freezing * speed_at_freezing)
+// The temperature at which sound has the corrected speed, to the nearest tenth of a degree.
+fn tenths_at(speed: Speed, factor: Factor) -> Int {
+  corrected = speed * factor / uncorrected
+  centikelvin =
+    corrected * corrected * freezing_centikelvin / (speed_at_freezing * speed_at_freezing)
   (centikelvin - freezing_centikelvin + 5).floor_div(10)
 }

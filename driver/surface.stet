@@ -56,9 +56,11 @@ pub fn choose(
   }
 
   claim if result.rival is some(other) { qualifies(other, echoes.all(), map, config) }
+  claim if result.follower is some(own) { is_admitted(own, map, shift, track) }
+  claim if result.rival is some(other) { is_admitted(other, map, shift, track) }
 
   claim every water in echoes.all() {
-    if is_lone(water, echoes.all(), map, config) {
+    if is_lone(water, echoes.all(), map, config) and is_admitted(water, map, shift, track) {
       not result.is_too_close
         and if track.allows(water, now) {
           result.follower == water and result.rival is none
@@ -199,6 +201,15 @@ pub spec fn qualifies(found: Echo, echoes: [Echo], map: FixedMap, config: Config
   echoes.has(found)
     and not map.explains(found)
     and every parent in echoes { not bounce.is_double(found, parent, config.bounce_loss_db) }
+}
+
+// What a target adds to that. An echo in its window has to be within 150 mm of the last level, and
+// none may be an obstacle that a correction has just moved.
+pub spec fn is_admitted(found: Echo, map: FixedMap, shift: Shift?, track: Track) -> Bool {
+  not (found.before(shift) is some(earlier) and map.explains(earlier))
+    and if found.is_in_window {
+      track.surface is some(last) and -150 <= Int(found.distance_mm) - last.echo.distance_mm <= 150
+    }
 }
 
 // Whether this is plainly the water. It's outside the safety distance, no obstacle is loud enough

@@ -18,34 +18,42 @@ pub fn earshot_mm(config: Config) -> Earshot {
 // If the shot hears the target, returns the factor that puts its echo at the surveyed distance.
 // `last` is the last level's echo.
 pub fn hear(scan: Scan, last: Echo?, displaced: Displaced, config: Config) -> Factor? {
+  claim if result is some(factor) {
+    config.target_mm is some(at_mm)
+      and (if last is some(water) { water.distance_mm >= at_mm + 500 })
+      and scan.arrivals().count(arrival => scan.is_near_target(arrival, at_mm)) == 1
+      and any plate in scan.arrivals() {
+        scan.is_near_target(plate, at_mm)
+          and plate.blur_mm <= 5
+          and sound.distance_mm(plate.flight_us, scan.speed, factor) == at_mm
+      }
+  }
+
   target_mm = try config.target_mm
   below_mm = target_mm + clearance_mm
   if last is some(water) and water.distance_mm < below_mm { return none }
   if scan.arrivals().count(arrival => scan.is_in_window(arrival, target_mm)) != 1 { return none }
 
   plate = try scan.arrivals().first_where(arrival => scan.is_in_window(arrival, target_mm))
+  if plate.blur_mm > clean_blur_mm { return none }
 
   // The last level may be a stray's, with the water in the window. Correcting by that would hold
   // the water still and move the stray, which would then be trusted, and the water learned.
   if displaced.has_contender_like(plate.strength_db, below_mm) { return none }
 
   factor = sound.factor_for(plate.flight_us, scan.speed, target_mm)
-  if stands_clear(scan.echoes(max_distance_mm, target_mm, factor), below_mm, config) {
-    return factor
-  }
+  if has_echo_from(scan.echoes(max_distance_mm, factor: factor), below_mm, config) { return factor }
 
   // The correction may have put the only echo behind beyond the longest range. It still counts, or
   // the gauge would go by the thermometer, and give it as a level.
-  is_clear =
-    factor > uncorrected and stands_clear(scan.echoes(max_distance_mm, target_mm), below_mm, config)
-  if is_clear { factor } else { none }
+  is_heard = factor > uncorrected and has_echo_from(scan.echoes(max_distance_mm), below_mm, config)
+  if is_heard { factor } else { none }
 }
 
-// Whether the echo in the window is one reflector's, and a real one comes from `below_mm` or
-// farther. Nothing under water echoes, so that shows that the first isn't the water's.
-fn stands_clear(echoes: Echoes, below_mm: Int, config: Config) -> Bool {
-  not echoes.all().any(found => found.is_in_window and found.blur_mm > clean_blur_mm)
-    and echoes.all().any(found => {
-      found.distance_mm >= below_mm and not is_bounce(found, echoes.all(), config.bounce_loss_db)
-    })
+// Whether a real echo comes from `below_mm` or farther. Nothing under water echoes, so the echo in
+// the window then isn't the water's.
+fn has_echo_from(echoes: Echoes, below_mm: Int, config: Config) -> Bool {
+  echoes.all().any(found => {
+    found.distance_mm >= below_mm and not is_bounce(found, echoes.all(), config.bounce_loss_db)
+  })
 }
