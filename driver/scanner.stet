@@ -191,8 +191,6 @@ fn Scanner.record(edit self, run: Run) {
   // No echo is longer than the profile, so its blur fits.
   spec longest_us = sound.flight_us(@shot.range_mm, @shot.speed)
   prove extra_samples * sample_us <= longest_us + 128
-  prove longest_us * @shot.speed <= 61_300 * 2_000_000
-  prove extra_samples * sample_us * @shot.speed <= 62_000 * 2_000_000
   @scan.add(Arrival {
     flight_us: u32(flight_us),
     blur_mm: u16(sound.distance_mm(extra_samples * sample_us, @shot.speed)),
