@@ -1,6 +1,6 @@
 // Times the driver by itself, on recorded profiles of the longest range.
 
-import echogauge { Config, Gauge }
+import echogauge { Config, Gauge, TargetDistance }
 import ../simulator { Simulator }
 import ../transducer { Gain, Transducer }
 
@@ -39,10 +39,11 @@ fn record(take site: Simulator) -> Recording {
   Recording { profile }
 }
 
-fn time_shots(name: Str, water_mm: Int, rung_count: Size) {
+fn time_shots(name: Str, water_mm: Int, rung_count: Size, target_mm: TargetDistance? = none) {
   var site = Simulator.new(60_000, water_mm)
   site.add_ladder(58_000, rung_count, 100.0)
-  var recording = record(site), gauge = Gauge.new(Config { elevation_mm: 60_000, range_mm: 60_000 })
+  var recording = record(site)
+  var gauge = Gauge.new(Config { elevation_mm: 60_000, range_mm: 60_000, target_mm })
   var fresh_count = 0
   start = Clock.monotonic()
   for _ in 0..shot_count {
@@ -57,5 +58,6 @@ fn time_shots(name: Str, water_mm: Int, rung_count: Size) {
 fn main() {
   time_shots("open water at 59 m", 1000, 0)
   time_shots("190 rungs, water at 59 m", 850, 190)
+  time_shots("the same, with the top rung as a target", 850, 190, target_mm: 2000)
   time_shots("95 rungs and their bounces, water at 30 m", 29_650, 95)
 }
