@@ -2,13 +2,15 @@
 
 ## Open questions
 - Should the target be heard while a stray may have taken the track from water near it? The ticket's three conditions say yes, but water in the window then sets the correction, and that breaks rules 1 and 8. So for now it isn't heard while levels are `poor` for an old surface that has been less than 500 mm below the target, and was within 3 dB of the echo in the window.
+- Is rule 9 meant to hold with the thermometer over 11 degrees out? The plate is then outside its window, and nothing marks it as the target. For now it's treated as any other obstacle, so it can be a trusted level in foam if it hasn't been learned there.
+- Should a correction that comes late move the map with it? After the thermometer has drifted with the target unheard, it can make a whole ladder look new, and still water then stays `poor` until it moves. For now the map stays as it is, since part of it may have been learned at true distances.
 
 ## Rules that must always hold
 1. The water's own echo is never learned as a fixed obstacle while it's being tracked. Nor is it after a stray has taken the track from it, while that stray stays put or moves with the water.
 2. The level never moves faster than the configured rate, unless several shots in a row confirm it.
 3. When no echo qualifies, I get the last level, marked stale, with its exact age. An old level never passes for a new one.
 4. A ladder or a wall that sounds as the gauge learned it, or a double bounce, is never given to me as the water.
-5. The level is right to a few millimeters in open water, on a hot day or a cold one. From a shot that heard the target, with the thermometer up to 8 degrees out, it's right to 3 mm plus the water's distance divided by the target's.
+5. The level is right to a few millimeters in open water, on a hot day or a cold one. From a shot that heard the target, with the thermometer up to 8 degrees out, it's right to 3 mm plus the water's distance divided by the target's. Water on the plate's double bounce isn't open water.
 6. A faulty gauge gives me a stale reading, and never a crash or a level from half a profile.
 7. A known obstacle that the level lands on from over 150 mm away is never trusted.
 8. Waiting alone never makes a stray's level trusted.

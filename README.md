@@ -1,5 +1,5 @@
 # echogauge
-A driver for an ultrasonic level gauge above a reservoir. It fires the gauge, sets its gain, and finds the echoes in one pass as the profile streams through a 256-sample buffer. It learns the fixed echoes of ladders and walls, rejects double bounces, corrects for air temperature, and follows the water as it rises past the obstacles. It comes with a simulated gauge.
+A driver for an ultrasonic level gauge above a reservoir. It fires the gauge, sets its gain, and finds the echoes in one pass as the profile streams through a 256-sample buffer. It learns the fixed echoes of ladders and walls, rejects double bounces, corrects for air temperature, by a reference target if the site has one, and follows the water as it rises past the obstacles. It comes with a simulated gauge.
 
 ## Using it
 Add this folder to your project with `stet add DIR river/echogauge`. It needs no permissions.
@@ -25,13 +25,13 @@ fn main() {
 }
 ```
 
-For real hardware, provide the four operations of the port in transducer.stet. demo/main.stet is a longer program, which follows a flood through foam, a fault and a surge.
+For real hardware, provide the four operations of the port in transducer.stet. demo/main.stet is a longer program, which follows a flood through foam, a fault and a surge, with a target and a thermometer in the sun.
 
 | Grade | Means |
 |-|-|
 | `good` | A strong, clean echo, away from known obstacles, that follows from the shot before |
-| `fair` | Near an obstacle or another echo, weak, much fainter than it was, or the first after a gap or a jump |
-| `poor` | Mixed with a loud obstacle, barely above the noise, or possibly not the water at all |
+| `fair` | Near an obstacle or another echo, weak, much fainter than it was, the first after a gap or a jump, or without a recent correction from the site's target |
+| `poor` | Mixed with a loud obstacle, barely above the noise, in the target's window, or possibly not the water at all |
 
 | Setting | Default | What it is |
 |-|-|-|
@@ -41,11 +41,34 @@ For real hardware, provide the four operations of the port in transducer.stet. d
 | `safety_mm` | 1,200 | Nearer water is `too_close`. Keep it at three times the dead zone |
 | `max_rate_mm_per_hour` | 2,000 | Anything faster is a jump |
 | `ripple_mm` | 100 | What waves may add to that, once and not on every shot |
-| `confirmations` | 3 | The shots in a row that a jump, or the first level, needs |
+| `confirmations` | 3 | The shots in a row that a jump, the first level or a sudden correction needs |
 | `bounce_loss_db` | 6 | The least that a pulse loses on each extra trip |
 | `stray_loss_db` | 12 | An echo that's more than this much weaker than a nearer one isn't the water |
+| `target_mm` | none | The surveyed distance of a reference target: 2,000 to 10,000, beyond `safety_mm` and short of `range_mm` |
 
 To keep the map over a restart, save `gauge.fixed_echoes()` and pass it as the second argument of `Gauge.new`. You can list surveyed obstacles there too, as `FixedEcho { distance_mm: 7000 }`.
+
+## A reference target
+Sun warms the thermometer more than the air, and 3 degrees too many put water that's 30 m down 153 mm too low. Hang a plate under the gauge and set `target_mm`, and the gauge corrects the speed of sound by the plate's echo. The level, the map, the rate, the safety distance and the range then go by corrected distances.
+
+The target's *window* is everything within 2% of its distance, by the thermometer. A shot hears the target if the window has one clean echo, a real echo lies at least 500 mm behind it, and any last level is at least 500 mm below the target.
+- A correction that's over 0.3% from the one in use needs `confirmations` shots in a row. Until then readings are stale, as `unconfirmed_correction`.
+- While the target isn't heard, as under a flood, the last correction stays in use. Levels are at best `fair` once it's over 30 minutes old, and before the first one. A restart loses it.
+- Water is followed through the window, but as `poor`. An echo there that's over 150 mm from the last level gives none, so water that starts there, or jumps there, isn't measured until it leaves.
+
+For maintenance, `gauge.correction()` gives the correction in use, or none before the first. Its `measured_at` is the time of the shot, and `thermometer_error_tenths` is how much too high the thermometer then read.
+
+**Siting it.**
+- Fix the plate rigidly, and survey its distance from the gauge's face. Each millimeter of error there is multiplied by the water's distance over the target's.
+- Hang it as far down as you can, but over 500 mm above the water that you most need to measure.
+- Keep rungs and brackets at least 4% of that distance above or below it, and at least 130 mm. A thermometer that's out can otherwise bring one into the window.
+- Make its echo clear, but fainter than the water's. Avoid half the distance of a level at which the water is held, since the plate's double bounce pulls water within 100 mm of it by up to 20 mm.
+
+**Its limits.**
+- The target only samples the air above it. If the air lower down is colder or warmer, the level is still out, at any grade.
+- A plate that's been knocked is believed, and so is anything else that stays alone in the window. That includes water that the gauge isn't following, if a stray lies behind it. A reported error that makes no sense is the sign.
+- A thermometer that's out by over 11 degrees, or 8 in the hardest frost, puts the plate outside its window. It's then an obstacle like any other, and can pass for the water if it hasn't been learned there.
+- While the target goes unheard, the map follows the thermometer. If the next correction moves a ladder by a long way, its rungs count as new obstacles, and can leave still water `poor` until it has moved 300 mm.
 
 ## What echoes can't tell it
 The water is taken to be the farthest echo that isn't a known obstacle, a bounce or a stray, since nothing under water echoes.
@@ -61,7 +84,7 @@ The water is taken to be the farthest echo that isn't a known obstacle, a bounce
 - A far bounce of water that's in the dead zone can be given as a `poor` level, a meter or more too low, when known obstacles hide its nearer ones.
 - A rung that has only been heard in rain or mist sounds louder in clear air. If foam comes just then, it can be given as a level, which is `poor` unless the last one was within 150 mm of it. Water that gets onto a faint rung by a longer step, or is there at the start, sounds the same and is `poor` until it leaves. A surveyed obstacle within 150 mm of the last level can be given as a `poor` one in foam.
 - Readings are stale while the water is at an obstacle that sounds like it, or at twice the distance of a much louder one. That's a band of some 100 mm, or 200 mm at the longest range, and lasts for as long as the water rests there. So does water that's just over a louder obstacle, if it got there in one step of over 150 mm or the gauge has restarted.
-- A thermometer that's off by one degree moves the level by 0.17% of the distance.
+- Without a target, a thermometer that's off by one degree moves the level by 0.17% of the distance.
 
 ## New obstacles that go unlearned
 If the level may have changed echoes, it could be a stray's, with the water silent above it. An echo that then appears where the water could be makes the level `poor`, even after it has gone again, and nothing is learned until the level has moved 300 mm without it. A new obstacle, or a bird, is treated the same way.
@@ -86,7 +109,7 @@ The proofs about levels start from a shot's list of echoes. That the list is rig
 
 **Jumps.**
 - A first level, or one that has moved by more than the rate and one ripple allow, needs the configured number of shots in a row, each with an echo within reach of the one before. Following the water never makes room for a faster move later.
-- A clear echo that has moved no faster than the rate gives its level at once. Any other clear echo gives its level by the configured number of shots in a row, if it keeps to the rate between them. An echo is clear if it's outside the safety distance, it's over 3 dB louder than any obstacle there, no bounce could land on it, and every other echo is a known obstacle or a double bounce. That the water is found in busier scenes is only tested.
+- A clear echo that has moved no faster than the rate gives its level at once. Any other clear echo gives its level by the configured number of shots in a row, if it keeps to the rate between them. An echo is clear if it's outside the safety distance, it's over 3 dB louder than any obstacle there, no bounce could land on it, and every other echo is a known obstacle or a double bounce. With a target, that leaves out an echo in the window that's over 150 mm from the last level, one that the map knew before a correction that has just come, and a shot that waits for one. That the water is found in busier scenes is only tested.
 
 **Stale readings.**
 - A stale reading has the last fresh level and the exact time since its shot. A reading is `unknown` only until the first level.
@@ -98,6 +121,12 @@ The proofs about levels start from a shot's list of echoes. That the list is rig
 - A level that's over 80 mm from the last one is `poor` if its echo is more than `stray_loss_db` fainter than the water's remembered strength. How that strength is kept, and that the levels after it stay `poor`, are only tested.
 - The map starts with each obstacle that's passed to `Gauge.new`. It knows an echo after being given it in the same step on three shots in a row, at least 172 mm above where learning stops. Which shots it's given, and the strength that it learns, are only tested.
 
+**The target.**
+- A level is the corrected distance of an echo in its shot. If the thermometer puts that echo in the window, the level is `poor`, and within 150 mm of the last one.
+- The correction never changes on a fault, or while the last level is less than 500 mm below the target. It puts the only echo in the window, which is a clean one, at the surveyed distance. That a real echo lies behind it, that the target is heard when it should be, and the reported error are only tested.
+- After the first, a change of over 0.3% needs the configured number of shots in a row, each within 0.3% of the one before. Those before the last give no new level.
+- With a target set, a `good` level has a correction that's at most 30 minutes old. With none, there's never a correction.
+
 **Faults.**
 - A missing or impossible temperature, a misfire, and a transfer that's lost, late or of an impossible size each give a reading with a `fault` and no new level. Echoes are only judged once every sample of their profile has arrived. Sound hardware gives no fault but `clipped` or `interference`, and when it gives those is only tested.
 - No answer from the hardware can make the driver panic or loop forever, and one call fires at most five times. That doesn't cover your `Transducer`'s own code, or the simulator. Neither finding echoes nor judging them allocates.
@@ -105,6 +134,8 @@ The proofs about levels start from a shot's list of echoes. That the list is rig
 ## What's only tested
 All of this is against the simulator, and none against a real gauge.
 - In open water, a level is within 3 mm of the truth from 1.25 to 59.95 m and from -60 to 85 °C, given a true thermometer.
+- With a target heard and the thermometer up to 8 degrees out, it's within 3 mm plus the water's distance divided by the target's, away from the plate's double bounce. The reported error is within 0.3 degrees.
+- That water is followed past the plate and back, that a stray behind water in the window doesn't get it taken for the target, and that a late correction doesn't make a rung a trusted level.
 - The grades, on water that rises or falls by up to 15 mm a shot past a ladder, with waves and rain. `good` levels are within 20 mm, and `fair` ones within 50 mm. In foam, either is within 70 mm, plus what the water has moved since it was last heard. A `poor` level has no limit in any weather: a first start under rungs that were louder than the water gave one 8.9 m out.
 - That 30 calm levels end the wait after a stray, or after waves or foam under a rung, and that nearer strays and ones that came in foam gain nothing by it.
 - That waves within the ripple, with each rung heard apart from the water, neither make a level `poor` nor stop the ladder being learned.
@@ -113,4 +144,4 @@ All of this is against the simulator, and none against a real gauge.
 - Finding the echoes, which is compared with a plain version.
 - Triple and overlapping bounces, the gain, and forgetting an obstacle.
 
-bench/main.stet times the driver on 60 m profiles, each of which takes 350 ms to arrive. One server core needs about 2 µs for open water, and 30 µs with 190 echoes.
+bench/main.stet times the driver on 60 m profiles, each of which takes 350 ms to arrive. One server core needs about 2 µs for open water, and 30 µs with 190 echoes. A target adds about a tenth to that.
