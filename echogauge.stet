@@ -196,6 +196,11 @@ pub fn Gauge.measure(edit self, now: MonotonicTime) -> Reading fails TimeWentBac
       }
   }
 
+  // The factor that it takes is the one that it measured.
+  claim if @correction() != (old self).correction() or @corrector.factor != old @corrector.factor {
+    any target.hear returned heard { heard == @corrector.factor }
+  }
+
   // A change of over 0.3% was measured by the shots just before this one, which gave no level.
   claim if (old self).correction() is not none
       and not corrector.is_within_limit(@corrector.factor, old @corrector.factor) {
