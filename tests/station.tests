@@ -95,8 +95,11 @@ pub fn Station.expect_error(self, tenths: Int) {
 // Takes a shot, and returns whether that shot measured the correction in use.
 pub fn Station.hears_target(edit self) -> Bool {
   _ = @shoot(1m)
-  @gauge.correction()?.measured_at == @now
+  @has_heard_target()
 }
+
+// The same, for the shot that was last taken.
+pub fn Station.has_heard_target(self) -> Bool { @gauge.correction()?.measured_at == @now }
 
 // Takes a shot, and expects no level that a dispatcher would act on.
 pub fn Station.expect_untrusted(edit self, pause: Duration = 1m) {

@@ -1,0 +1,92 @@
+// A plate that goes unheard and comes back, and the echoes that mustn't be taken for it.
+
+import ../simulator { Obstacle }
+import ./station { Station }
+
+// The water comes back fainter, so from then on a loud new echo at any height could be the water.
+fn after_foam(plate_height: F64 = 100.0) -> Station {
+  var station = Station.with_target()
+  station.site.obstacles[0].height = plate_height
+  station.run(20)
+  station.site.water_height = 0.0
+  station.run(5)
+  station.site.water_height = 120.0
+  station.run(60)
+  station
+}
+
+fn Station.hide_plate(edit self, shot_count: Size) {
+  plate = @site.obstacles.remove(0)
+  @run(shot_count)
+  @site.obstacles.insert(0, plate)
+}
+
+fn Station.expect_good_through_sunrise(edit self) {
+  for shot in 1..=600 {
+    @site.thermometer_error = 3.0 * F64(shot) / 600.0
+    expect @corrected_grade() == :good and @has_heard_target()
+  }
+
+  @expect_error(30)
+}
+
+test "a plate that's hidden for a shot after foam costs nothing, and nor does its loud bounce" {
+  var station = after_foam(plate_height: each(100.0, 400.0))
+  station.hide_plate(1)
+  station.expect_good_through_sunrise()
+}
+
+test "nor does one that's hidden after a sudden fall, for however long" {
+  var station = Station.with_target()
+  station.site.obstacles[0].height = 150.0
+  station.run(20)
+  station.site.water_mm = 154_700
+  station.run(60)
+  station.hide_plate(each(1, 10, 300))
+  station.expect_good_through_sunrise()
+}
+
+test "a plate that comes back with a sudden correction only waits for that to be confirmed" {
+  var station = Station.with_target()
+  station.site.thermometer_error = 3.0
+  station.run(20)
+  plates = replace(edit station.site.obstacles, [])
+  for shot in 1..=60 {
+    station.site.thermometer_error = 3.0 * F64(60 - shot) / 60.0
+    station.run(1)
+  }
+
+  station.site.obstacles = plates
+  for _ in 0..2 {
+    expect station.shoot(1m) is :stale(stale) and stale.reason == :unconfirmed_correction
+  }
+
+  for _ in 0..98 {
+    expect station.corrected_grade() != :poor
+    station.expect_error(0)
+  }
+}
+
+test "a bird after foam makes levels poor, and the target is still heard" {
+  var station = after_foam()
+  station.site.obstacles.push(Obstacle { level_mm: 170_000, height: 120.0 })
+  for _ in 0..21 {
+    expect station.corrected_grade() == :poor and station.has_heard_target()
+    station.site.obstacles.truncate(1)
+  }
+}
+
+test "louder water that comes back over the plate isn't learned, and its stray isn't trusted" {
+  var station = Station.with_target(water_mm: 180_000)
+  station.run(20)
+  station.site.strays = [Obstacle { level_mm: 178_000, height: 100.0 }]
+  station.site.water_height = 0.0
+  station.run(60)
+
+  (station.site.water_mm, station.site.water_height) = (181_040, 200.0)
+  known = station.gauge.fixed_echoes()
+  for _ in 0..100 {
+    station.expect_untrusted()
+    expect station.gauge.fixed_echoes() == known
+  }
+}
