@@ -78,3 +78,44 @@ test "no wrong level is trusted when the plate comes back after the thermometer 
 test "returns of the plate that once made a rung a trusted level" {
   lose_the_plate(each(432, 574_238_542), is_foamy: true)
 }
+
+// Open water that's deep enough for the plate's loud bounces to be in front of it, and clear of
+// them. Foam and surges give the gauge reasons to watch for new echoes, and the plate is hidden
+// before, during or after each, sometimes for long enough to be forgotten.
+test "whenever the plate and open water both echo, the target is heard and the level is trusted" (
+  seed: u32,
+) {
+  var rng = random.new(seed)
+  target_mm = rng.between(2000, 6000)
+  middle_mm = 185_000 - target_mm * 9 / 2
+  var station = Station.with_target(middle_mm, target_mm, seed)
+  plate_height = 33.0 + 367.0 * rng.float()
+  (station.site.obstacles[0].height, station.site.bounce) = (plate_height, 0.4 * rng.float())
+  drift = 0.02 * rng.float() - 0.01
+  station.run(rng.between(3, 20))
+
+  var hidden_count = 0
+  for _ in 0..6 {
+    (is_foamy, hidden_from) = (rng.chance(0.5), rng.below(12))
+    if rng.chance(0.5) { station.site.water_mm = middle_mm + rng.between(-400, 400) }
+    water_height = 100.0 + 200.0 * rng.float()
+    for shot in 0..16 {
+      if shot == hidden_from {
+        hidden_count += rng.between(1, if rng.chance(0.2) { 50 } else { 4 })
+      }
+
+      station.site.obstacles[0].height = if hidden_count > 0 { 0.0 } else { plate_height }
+      station.site.water_height = if is_foamy and shot < 3 { 0.0 } else { water_height }
+      station.site.thermometer_error += drift
+
+      // A surge needs three shots of the water.
+      if hidden_count > 0 or shot < if is_foamy { 5 } else { 2 } {
+        station.run(1)
+      } else {
+        expect station.corrected_grade() != :poor and station.has_heard_target()
+      }
+
+      hidden_count = max(hidden_count - 1, 0)
+    }
+  }
+}
