@@ -1,9 +1,7 @@
 # Notes
 
 ## Open questions
-- Should the target be heard while a stray may have taken the track from water near it? The ticket's three conditions say yes, but water in the window then sets the correction, and that breaks rules 1 and 8. So for now it isn't heard while levels are `poor` for an old surface that has been less than 500 mm below the target, and was within 3 dB of the echo in the window.
-- Is rule 9 meant to hold with the thermometer over 11 degrees out? The plate is then outside its window, and nothing marks it as the target. For now it's treated as any other obstacle, so it can be a trusted level in foam if it hasn't been learned there.
-- Should a correction that comes late move the map with it? After the thermometer has drifted with the target unheard, it can make a whole ladder look new, and still water then stays `poor` until it moves. For now the map stays as it is, since part of it may have been learned at true distances.
+None.
 
 ## Rules that must always hold
 1. The water's own echo is never learned as a fixed obstacle while it's being tracked. Nor is it after a stray has taken the track from it, while that stray stays put or moves with the water.
@@ -14,9 +12,10 @@
 6. A faulty gauge gives me a stale reading, and never a crash or a level from half a profile.
 7. A known obstacle that the level lands on from over 150 mm away is never trusted.
 8. Waiting alone never makes a stray's level trusted.
-9. Water that the gauge is following never sets the correction, and the target is never a trusted level.
+9. Water that the gauge is following never sets the correction. The target is never a trusted level, while the thermometer puts it in its window.
 10. The correction never changes by over 0.3% at once, unless several shots in a row confirm it.
 11. With no target set, nothing about targets changes any reading.
+12. A plate that comes back sounding as it did never costs me a trusted level, or the correction.
 
 ## Other rules
 - The device is the made-up ultrasonic one of transducer.stet. The default losses and the grades' thresholds have only met its simulator.
@@ -42,9 +41,10 @@
 - An obstacle is learned after three shots in a row, and forgotten after up to 250 shots in which it's above the water and silent. One that's under the water is remembered.
 - An echo that's over 3 dB louder than the obstacle at its distance may be the water. One that's over 3 dB quieter only may within 150 mm of the last level, when nothing else is in reach. Rain over foam can then pass a rung off as the water, graded `poor`.
 - A target is from 2,000 to 10,000 mm away, beyond the safety distance and short of the range. Its window is everything within 2% of that distance, by the thermometer alone.
-- A shot hears the target if there's exactly one echo in the window, that echo hasn't run together with another, an echo that isn't a bounce lies at least 500 mm behind it, and any last level is at least 500 mm below the target. Those 500 mm are corrected distances. The first open question gives one exception.
+- A shot hears the target if there's exactly one echo in the window, that echo hasn't run together with another, an echo that isn't a bounce lies at least 500 mm behind it, and any last level is at least 500 mm below the target. Those 500 mm are corrected distances. It isn't heard while levels are `poor` for an old surface or a new echo that has been less than 500 mm below the target, and was within 3 dB of the echo in the window.
+- An echo that's heard as the target is the plate if it's within 3 dB, inclusive, of the target's in the last shot that heard it and gave a `good` or `fair` level, however long ago. Neither it nor its bounces then count as a new echo or an old surface. A wait that has already begun goes on. A restart forgets how the plate sounded.
 - The correction puts the target's echo at its surveyed distance, from that shot on. The level, the map, the rate, the safety distance and the range go by it. The dead zone goes by the thermometer.
 - The first correction is taken at once, and so is one within 0.3% of the one in use. Any other needs the configured number of shots in a row, each within 0.3% of the one before. Readings are stale until then, and any other shot starts the count again.
 - With a target set, levels are at best `fair` before the first correction, and over 30 minutes after the shot that measured the one in use. A fault changes no correction, and a restart loses it.
 - An echo in the window gives a level only within 150 mm of the last one, and that level is `poor`. A level just outside is `poor` too, if its echo has run together with another and is long enough to reach the window.
-- When a correction follows levels from shots that didn't hear the target, an echo that the map knows by the old correction gives no level either, and an unlearned one that was in front of the last level gives a `poor` one. That lasts until the next level.
+- When a correction follows levels from shots that didn't hear the target, an echo that the map knows by the old correction gives no level either, and an unlearned one that was in front of the last level gives a `poor` one. That lasts until the next level. The correction doesn't move the map, and if it lowers the level by over 80 mm, that's a fall like any other.

@@ -15,6 +15,7 @@ import ./driver/displaced { Displaced }
 import ./driver/echo { Echo, Echoes }
 import ./driver/fixed_map { FixedMap }
 import ./driver/grade { Context, History }
+import ./driver/plate { Plate }
 import ./driver/receiver { Receiver }
 import ./driver/sound
 import ./driver/step { Step }
@@ -233,7 +234,7 @@ pub fn Gauge.measure(edit self, now: MonotonicTime) -> Reading fails TimeWentBac
 
   // A shot that has no fault is judged by its echoes, unless it waits for a correction to be
   // confirmed. `interpret` claims how.
-  claim before Gauge.interpret(gauge, _, _) {
+  claim before Gauge.interpret(gauge, _, _, _) {
     identical(gauge, Gauge {
       ..old self,
       receiver: gauge.receiver,
@@ -248,6 +249,7 @@ pub fn Gauge.measure(edit self, now: MonotonicTime) -> Reading fails TimeWentBac
         Gauge.interpret(
           _,
           scan.echoes(@config.range_mm, @config.target_mm, @corrector.factor),
+          _,
           now,
         ) returned result
       }
@@ -269,8 +271,14 @@ pub fn Gauge.measure(edit self, now: MonotonicTime) -> Reading fails TimeWentBac
     @corrector.note_unheard()
   }
 
-  reading = @interpret(scan.echoes(@config.range_mm, @config.target_mm, @corrector.factor), now)
-  if reading is :fresh(_) { @corrector.note_level(has_heard_target: heard is not none) }
+  echoes = scan.echoes(@config.range_mm, @config.target_mm, @corrector.factor)
+  target_echo = if heard is none { none } else { echoes.first_in_window() }
+  plate = @corrector.recognize(target_echo, @config.bounce_loss_db)
+  reading = @interpret(echoes, plate, now)
+  if reading is :fresh(fresh) {
+    @corrector.note_level(target_echo, is_trusted: fresh.grade != :poor)
+  }
+
   reading
 }
 
@@ -280,7 +288,7 @@ pub fn Gauge.fixed_echoes(self) -> List<FixedEcho> { @map.list() }
 // The correction that's in use, or none until the target has been heard.
 pub fn Gauge.correction(self) -> Correction? { @corrector.in_use }
 
-fn Gauge.interpret(edit self, echoes: Echoes, now: MonotonicTime) -> Reading {
+fn Gauge.interpret(edit self, echoes: Echoes, plate: Plate?, now: MonotonicTime) -> Reading {
   claim never panics
   claim never allocates
   claim terminates
@@ -347,7 +355,7 @@ fn Gauge.interpret(edit self, echoes: Echoes, now: MonotonicTime) -> Reading {
   reach_mm = @track.reach_mm(now)
   match @track.update(now, choice.follower, choice.rival) {
     :followed(water) => {
-      @note_move(previous, water, echoes, reach_mm)
+      @note_move(previous, water, echoes, plate, reach_mm)
 
       // If a stray has taken the track by mistake, the water is still where it was.
       nearest_mm = min(water.nearest_mm(), (previous else water).nearest_mm())
@@ -355,7 +363,7 @@ fn Gauge.interpret(edit self, echoes: Echoes, now: MonotonicTime) -> Reading {
       @with_level(water, previous, echoes, choice, now, is_jump: false)
     }
     :jumped(water) => {
-      @note_move(previous, water, echoes, reach_mm)
+      @note_move(previous, water, echoes, plate, reach_mm)
       @with_level(water, previous, echoes, choice, now, is_jump: true)
     }
     :unconfirmed => @without_level(now, :unconfirmed)
@@ -363,13 +371,21 @@ fn Gauge.interpret(edit self, echoes: Echoes, now: MonotonicTime) -> Reading {
   }
 }
 
-fn Gauge.note_move(edit self, previous: Echo?, water: Echo, echoes: Echoes, reach_mm: Distance) {
+fn Gauge.note_move(
+  edit self,
+  previous: Echo?,
+  water: Echo,
+  echoes: Echoes,
+  plate: Plate?,
+  reach_mm: Distance,
+) {
   last = previous else return
   step = Step {
     previous: last,
     previous_echoes: @history.last_echoes,
     water,
     echoes,
+    plate,
     is_after_gap: @history.is_after_gap,
     reach_mm,
   }

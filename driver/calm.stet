@@ -137,7 +137,10 @@ fn Anchor.note_step(edit self, step: Step, config: Config) {
 fn Anchor.is_wave(self, step: Step) -> Bool {
   was_on_rung = @rest.water.blur_mm > clean_blur_mm
     or (@rest.rung is some(rung) and step.previous.is_within(rung, apart_mm))
-  is_still_heard = step.echoes.all().any(found => found.is_within(step.previous, apart_mm))
+  is_still_heard = step.echoes.all().any(found => {
+    found.is_within(step.previous, apart_mm) and not step.is_from_plate(found)
+  })
+
   @is_regained_by(step.water) and (was_on_rung or not is_still_heard)
 }
 

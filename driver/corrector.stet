@@ -1,7 +1,11 @@
 // Keeps the correction to the speed of sound, and makes a sudden change wait for confirmation. A
 // bird on the plate moves its echo just as a wrong thermometer does, but not for long.
 
+import ./config { Loss }
+import ./echo { Echo }
+import ./plate { Plate }
 import ./sound { Factor, Shift, Speed, uncorrected }
+import ./surface { flicker_db }
 import ./track { Confirmations }
 
 // How long a correction is as good as new. The thermometer's error follows the sun.
@@ -27,6 +31,9 @@ pub type Corrector {
   is_map_adrift: Bool = false,
   // That move, until there has been a level since.
   pub readonly shift: Shift? = none,
+  // The target's strength in the last shot that heard it and gave a good or fair level. When the
+  // level is poor, what's in the window may be the water.
+  pub readonly plate_db: u8? = none,
 }
   claim if @change is some(seen) { seen.sightings >= 1 and @in_use is not none }
   claim if @in_use is none { @factor == uncorrected and @shift is none }
@@ -75,8 +82,17 @@ pub fn Corrector.note_heard(
 // Records any other shot, which breaks a run of confirmations.
 pub fn Corrector.note_unheard(edit self) { @change = none }
 
-pub fn Corrector.note_level(edit self, has_heard_target: Bool) {
-  (@is_map_adrift, @shift) = (not has_heard_target, none)
+// Takes in a shot that gave a level, and the target's echo if that shot heard it.
+pub fn Corrector.note_level(edit self, target: Echo?, is_trusted: Bool) {
+  (@is_map_adrift, @shift) = (target is none, none)
+  if is_trusted and target is some(heard) { @plate_db = heard.strength_db }
+}
+
+// What was heard as the target is the plate if it sounds as that did, however long it was away.
+pub fn Corrector.recognize(self, target: Echo?, bounce_loss_db: Loss) -> Plate? {
+  (echo, plate_db) = (try target, try @plate_db)
+  if (Int(echo.strength_db) - plate_db).abs() > flicker_db { return none }
+  Plate { echo, bounce_loss_db }
 }
 
 // Whether the last shot measured a sudden change that hasn't been taken yet.

@@ -12,6 +12,21 @@ test "a change of 0.3% is taken at once, and a larger one isn't" {
   expect corrector.is_confirming() != is_taken
 }
 
+fn target_of(strength_db: u8) -> Echo { Echo { distance_mm: 4000, strength_db } }
+
+test "the plate is within 3 dB of the target in the last shot that heard it and was trusted" {
+  (strength_db, is_plate) = each((76, false), (77, true), (83, true), (84, false))
+  var corrector = Corrector.new()
+  corrector.note_level(target_of(80), is_trusted: false)
+  expect corrector.recognize(target_of(80), 6) is none
+
+  corrector.note_level(target_of(70), is_trusted: true)
+  corrector.note_level(target_of(80), is_trusted: true)
+  corrector.note_level(target_of(82), is_trusted: false)
+  corrector.note_level(none, is_trusted: true)
+  expect (corrector.recognize(target_of(u8(strength_db)), 6) is not none) == is_plate
+}
+
 // Steps of 0.2%, so that neighbors agree and no others do.
 type Notch = Int where 0 <= it <= 5
 type Count = Int where 2 <= it <= 4

@@ -167,12 +167,15 @@ fn Hold.is_undone_by(self, step: Step) -> Bool {
 
 fn Displaced.find_contender(self, step: Step, map: FixedMap, config: Config) -> Echo? {
   returned = @lost.find(step, map, config, found => {
-    @lost.has_appeared(found, step) or (@hold is some(hold) and hold.has_moved(found, step, map))
+    (@lost.has_appeared(found, step) or (@hold is some(hold) and hold.has_moved(found, step, map)))
+      and not step.is_from_plate(found)
   })
 
   hold = @hold else return returned
   returned else copy step.echoes.all().first_where(found => {
-    not is_stray(found, step.water.strength_db, config) and hold.has_moved(found, step, map)
+    not is_stray(found, step.water.strength_db, config)
+      and hold.has_moved(found, step, map)
+      and not step.is_from_plate(found)
   })
 }
 
@@ -199,6 +202,7 @@ fn has_left_its_echo(step: Step, map: FixedMap) -> Bool {
       and (Int(found.strength_db) - step.previous.strength_db).abs() <= flicker_db
       and not sounds_fixed(found, map)
       and not step.was_heard_apart(found)
+      and not step.is_from_plate(found)
   })
 }
 
@@ -210,6 +214,7 @@ fn is_still_heard(step: Step, map: FixedMap, config: Config) -> Bool {
     is_near = found.is_within(step.previous, search_mm)
     found.distance_mm < step.water.distance_mm
       and not sounds_fixed(found, map)
+      and not step.is_from_plate(found)
       and if step.is_long(config) {
         is_near or not is_bounce(found, step.echoes.all(), config.bounce_loss_db)
       } else {

@@ -46,6 +46,10 @@ pub fn Echoes.new() -> Echoes { Echoes {} }
 
 pub fn Echoes.all(self) -> [Echo] { @items[..@count] }
 
+pub fn Echoes.first_in_window(self) -> Echo? {
+  copy @all().first_where(found => found.is_in_window)
+}
+
 pub fn Echoes.add(edit self, echo: Echo) {
   require @all().size < max_echoes
 

@@ -2,6 +2,7 @@
 
 import ./config { Config }
 import ./echo { Echo, Echoes }
+import ./plate { Plate }
 import ./sound { Distance }
 import ./surface { flicker_db }
 
@@ -20,6 +21,8 @@ pub data Step {
   previous_echoes: read Echoes,
   water: Echo,
   echoes: read Echoes,
+  // None unless the later shot recognized it.
+  plate: Plate?,
   // Whether a shot between them gave no level.
   is_after_gap: Bool,
   // How far the water could have moved between them.
@@ -34,6 +37,11 @@ pub fn Step.gain_db(self) -> Int { Int(@water.strength_db) - @previous.strength_
 // Whether the level has moved too far for a wave, or for passing an obstacle.
 pub fn Step.is_long(self, config: Config) -> Bool {
   @fall_mm().abs() > max(Int(config.ripple_mm), telling_move_mm)
+}
+
+// Such an echo is neither new nor an old surface.
+pub fn Step.is_from_plate(self, found: Echo) -> Bool {
+  @plate is some(known) and known.explains(found)
 }
 
 // Whether the last level's shot had this echo as well as the level's own.

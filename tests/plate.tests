@@ -90,3 +90,55 @@ test "louder water that comes back over the plate isn't learned, and its stray i
     expect station.gauge.fixed_echoes() == known
   }
 }
+
+test "a plate that comes back much louder is a new echo" {
+  var station = after_foam()
+  station.hide_plate(1)
+  station.site.obstacles[0].height = 200.0
+  for _ in 0..20 { expect station.corrected_grade() == :poor }
+}
+
+test "so is a bird that comes with the plate, even where a fainter bounce lands" {
+  var station = after_foam()
+  station.hide_plate(1)
+  station.site.obstacles.push(Obstacle { level_mm: each(170_000, 177_000), height: 120.0 })
+  for _ in 0..20 {
+    expect station.corrected_grade() == :poor and station.has_heard_target()
+  }
+}
+
+test "a wait that a bird began goes on when the plate comes back, and so does the correction" {
+  var station = after_foam()
+  station.site.obstacles.push(Obstacle { level_mm: 170_000, height: 120.0 })
+  station.run(1)
+  station.site.obstacles.truncate(1)
+  station.hide_plate(1)
+  for _ in 0..60 {
+    expect station.corrected_grade() == :poor and station.has_heard_target()
+  }
+}
+
+test "the plate's return starts no wait, so one that was forgotten is learned again" {
+  var station = after_foam()
+  station.hide_plate(300)
+  expect not station.knows(181_000)
+  station.run(3)
+  expect station.knows(181_000)
+}
+
+test "a forgotten plate that comes back as the water falls isn't the old surface" {
+  var station = Station.with_target()
+  station.run(20)
+  station.hide_plate(300)
+  station.site.water_mm -= 300
+  station.run(2)
+  for _ in 0..20 { expect station.corrected_grade() != :poor }
+}
+
+test "nor is the plate's bounce, when the water falls away from it" {
+  var station = Station.with_target(water_mm: 177_000)
+  station.run(20)
+  station.site.water_mm -= each(120, 300)
+  station.run(2)
+  for _ in 0..20 { expect station.corrected_grade() != :poor }
+}
