@@ -4,9 +4,10 @@ import ../simulator { Obstacle }
 import ./station { Station }
 
 // The water comes back fainter, so from then on a loud new echo at any height could be the water.
-fn after_foam(plate_height: F64 = 100.0) -> Station {
+fn after_foam(plate_height: F64 = 100.0, others: [Obstacle] = []) -> Station {
   var station = Station.with_target()
   station.site.obstacles[0].height = plate_height
+  station.site.obstacles.extend(others)
   station.run(20)
   station.site.water_height = 0.0
   station.run(5)
@@ -141,4 +142,36 @@ test "nor is the plate's bounce, when the water falls away from it" {
   station.site.water_mm -= each(120, 300)
   station.run(2)
   for _ in 0..20 { expect station.corrected_grade() != :poor }
+}
+
+test "a bracket isn't new when the plate's bounce joins its echo again" {
+  var station = after_foam(plate_height: 300.0, others: [
+    Obstacle { level_mm: 177_000 + each(-20, 0, 10), height: each(80.0, 150.0) },
+  ])
+  station.hide_plate(each(1, 300))
+  for _ in 0..20 {
+    expect station.corrected_grade() == :good and station.has_heard_target()
+  }
+}
+
+test "nor is it during a wait that began without the plate" {
+  var station = Station.with_target()
+  station.site.obstacles[0].height = 300.0
+  station.run(20)
+  station.site.obstacles.push(Obstacle { level_mm: 177_000 + each(-50, 0, 30), height: 100.0 })
+  station.hide_plate(300)
+  station.site.water_mm -= 300
+  station.hide_plate(10)
+  for _ in 0..20 {
+    expect station.corrected_grade() == :good and station.has_heard_target()
+  }
+}
+
+test "it is new if it grows by more than that bounce, or while the plate is there" {
+  (hidden_count, height) = each((1, 400.0), (0, 220.0))
+  var station =
+    after_foam(plate_height: 300.0, others: [Obstacle { level_mm: 177_000, height: 80.0 }])
+  station.hide_plate(hidden_count)
+  station.site.obstacles[1].height = height
+  expect station.corrected_grade() == :poor
 }
