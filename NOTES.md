@@ -42,7 +42,7 @@ None.
 - An echo that's over 3 dB louder than the obstacle at its distance may be the water. One that's over 3 dB quieter only may within 150 mm of the last level, when nothing else is in reach. Rain over foam can then pass a rung off as the water, graded `poor`.
 - A target is from 2,000 to 10,000 mm away, beyond the safety distance and short of the range. Its window is everything within 2% of that distance, by the thermometer alone.
 - A shot hears the target if there's exactly one echo in the window, that echo hasn't run together with another, an echo that isn't a bounce lies at least 500 mm behind it, and any last level is at least 500 mm below the target. Those 500 mm are corrected distances. It isn't heard while levels are `poor` for an old surface or a new echo that has been less than 500 mm below the target, and was within 3 dB of the echo in the window.
-- An echo that's heard as the target is the plate if it's within 3 dB, inclusive, of the target's in the last shot that heard it and gave a `good` or `fair` level, however long ago. Neither it nor its bounces then count as a new echo or an old surface. A wait that has already begun goes on. A restart forgets how the plate sounded.
+- An echo that's heard as the target is the plate if it's within 3 dB, inclusive, of the target's in the last shot that heard it and gave a `good` or `fair` level, however long ago. Neither it nor its bounces then count as a new echo or an old surface. Nor does an echo that was heard while the plate was away, and has only grown by what its bounce could add. A wait that has already begun goes on. A restart forgets how the plate sounded.
 - The correction puts the target's echo at its surveyed distance, from that shot on. The level, the map, the rate, the safety distance and the range go by it. The dead zone goes by the thermometer.
 - The first correction is taken at once, and so is one within 0.3% of the one in use. Any other needs the configured number of shots in a row, each within 0.3% of the one before. Readings are stale until then, and any other shot starts the count again.
 - With a target set, levels are at best `fair` before the first correction, and over 30 minutes after the shot that measured the one in use. A fault changes no correction, and a restart loses it.

@@ -41,6 +41,13 @@ pub fn is_bounce(found: Echo, echoes: [Echo], loss_db: Loss) -> Bool {
   false
 }
 
+// Whether a later trip of `parent` could account for as much of `found` as an echo of `other_db`
+// doesn't.
+pub fn could_add_up(found: Echo, parent: Echo, other_db: Int, loss_db: Loss) -> Bool {
+  bounced = share(found, parent, loss_db)
+  bounced > 0 and Int(bounced) + part_of(found, other_db) >= 1000
+}
+
 // The most of `found` that a later trip of `parent` could be, in thousandths.
 fn share(found: Echo, parent: Echo, loss_db: Loss) -> u16 {
   claim if is_double(found, parent, loss_db) { result == 1000 }
@@ -56,7 +63,12 @@ fn share(found: Echo, parent: Echo, loss_db: Loss) -> u16 {
   // This many trips is the one that `could_be_parent` looks for.
   prove (Int(found.distance_mm) - trips * parent.distance_mm).abs()
     <= trips * (20 + Int(parent.blur_mm)) + found.blur_mm
-  shortfall_db = max(found.strength_db + (trips - 1) * loss_db - parent.strength_db, 0)
+  part_of(found, parent.strength_db - (trips - 1) * loss_db)
+}
+
+// How much of `found` an echo of this strength would be, in thousandths.
+fn part_of(found: Echo, strength_db: Int) -> u16 {
+  shortfall_db = max(found.strength_db - strength_db, 0)
   if shortfall_db < thousandths.size { thousandths[shortfall_db] } else { 0 }
 }
 

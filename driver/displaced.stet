@@ -11,7 +11,7 @@ import ./echo { Echo, Echoes, clean_blur_mm }
 import ./fixed_map { FixedMap }
 import ./lost { Lost }
 import ./sound { Distance, max_distance_mm }
-import ./step { Step, apart_mm, had_apart, still_mm, telling_move_mm }
+import ./step { Step, apart_mm, still_mm, telling_move_mm }
 import ./surface { flicker_db, is_stray, sounds_fixed }
 
 // How far the old surface's echo is looked for, from one shot to the next.
@@ -184,7 +184,7 @@ fn Displaced.find_contender(self, step: Step, map: FixedMap, config: Config) -> 
 fn Hold.has_moved(self, found: Echo, step: Step, map: FixedMap) -> Bool {
   found.distance_mm < step.water.distance_mm
     and not sounds_fixed(found, map)
-    and not had_apart(@echoes, @origin_mm, found)
+    and not step.had_apart(@echoes, @origin_mm, found)
     and (found.distance_mm < @origin_mm - still_mm or step.has_carried(found, @echoes, @origin_mm))
 }
 

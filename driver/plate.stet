@@ -1,9 +1,10 @@
 // The echoes that come from the target's plate. A bird can hide it at any time, so their coming
 // back says nothing about where the water is.
 
-import ./bounce { is_bounce }
+import ./bounce { could_add_up, is_bounce }
 import ./config { Loss }
-import ./echo { Echo }
+import ./echo { Echo, Echoes }
+import ./surface { flicker_db }
 
 // The target's echo in a shot that heard it sounding as it last did beside a trusted level.
 pub data Plate { echo: Echo, bounce_loss_db: Loss }
@@ -11,4 +12,13 @@ pub data Plate { echo: Echo, bounce_loss_db: Loss }
 // Whether an echo in that shot is the plate's own, or one of its bounces.
 pub fn Plate.explains(self, found: Echo) -> Bool {
   found == @echo or is_bounce(found, [@echo], @bounce_loss_db)
+}
+
+// Whether `found` could be an `earlier` echo with one of the plate's bounces added. If that one's
+// shot had the plate as well, it had the bounce already.
+pub fn Plate.has_joined(self, found: Echo, earlier: Echo, earlier_echoes: Echoes) -> Bool {
+  could_add_up(found, @echo, Int(earlier.strength_db) + flicker_db, @bounce_loss_db)
+    and not earlier_echoes.all().any(other => {
+      other.is_in_window and Int(other.strength_db) + flicker_db >= @echo.strength_db
+    })
 }
