@@ -213,6 +213,30 @@ pub fn Gauge.measure(edit self, now: MonotonicTime) -> Reading fails TimeWentBac
     (@corrector.sightings() > 0) == (reason_of(result) == :unconfirmed_correction)
   }
 
+  // The plate's strength is that of the target in the last shot that heard it and was trusted.
+  spec is_trusted = succeeds and result is :fresh(Fresh { grade: :good | :fair, .. })
+  claim if @corrector.plate_db != old @corrector.plate_db {
+    is_trusted and any target.hear returned heard { heard is not none }
+  }
+
+  claim not is_trusted
+    or target.hear returned none
+    or every Gauge.interpret(_, echoes, _, _) returned _ {
+      if echoes.first_in_window() is some(found) { @corrector.plate_db == found.strength_db }
+    }
+
+  // An echo is taken for the plate just when it's heard as the target, within 3 dB of that.
+  claim before Gauge.interpret(_, echoes, plate, _) {
+    if (any target.hear returned heard { heard is not none })
+        and echoes.first_in_window() is some(found)
+        and (old @corrector.plate_db) is some(plate_db)
+        and -3 <= Int(found.strength_db) - plate_db <= 3 {
+      plate == Plate { echo: found, bounce_loss_db: (old @config).bounce_loss_db }
+    } else {
+      plate is none
+    }
+  }
+
   // With a target set, a good level has a correction that's at most 30 minutes old.
   claim if succeeds and result is :fresh(fresh) and fresh.grade == :good {
     @config.target_mm is none or @has_recent_correction(now)
@@ -323,17 +347,31 @@ fn Gauge.interpret(edit self, echoes: Echoes, plate: Plate?, now: MonotonicTime)
     -80 <= Int(gate.echo.distance_mm) - last.echo.distance_mm <= 80
   }
 
-  // A stray that takes the track from water that's still heard is doubted.
+  // A stray that takes the track from water that's still heard is doubted, unless the water passes
+  // for the plate or its bounce.
   claim every water in echoes.all() {
     every stray_mm: Int {
       if displaced.is_behind(stray_mm, water.distance_mm, @config)
           and not (old @map).explains(water)
+          and not (plate is some(known) and known.could_have_made(water))
           and (old self).is_at(water.distance_mm)
           and (old self).shields(water.distance_mm, stray_mm)
           and @is_at(stray_mm) {
         @doubts(water.distance_mm, stray_mm) and result is :fresh(fresh) and fresh.grade == :poor
       }
     }
+  }
+
+  // With only the plate in front of the level, no old surface comes to be suspected, and nothing
+  // but a fall stops the map learning.
+  claim if plate is some(known)
+      and @track.surface is some(gate)
+      and (old @track.surface) is some(last)
+      and known.is_alone_above(gate.echo, echoes.all()) {
+    (if @displaced.is_contender() { (old @displaced).is_contender() })
+      and if @displaced.is_holding() and not (old @displaced).is_holding() {
+        Int(gate.echo.distance_mm) - last.echo.distance_mm > 80
+      }
   }
 
   // An echo that's plainly the water gives its level, unless it's a jump that's short of its shots.
@@ -434,6 +472,8 @@ fn Gauge.with_level(
     result is :fresh(fresh) and fresh.grade == :poor and @history.has_landed
   }
 
+  claim if @displaced.is_contender() { (old @displaced).is_contender() }
+  claim if @displaced.is_holding() { (old @displaced).is_holding() }
   claim @displaced.is_steady() == (old @displaced).is_steady()
   claim every water_mm: Int {
     every stray_mm: Int {

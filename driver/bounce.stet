@@ -26,6 +26,8 @@ pub fn is_bounce(found: Echo, echoes: [Echo], loss_db: Loss) -> Bool {
     any parent in echoes { could_be_parent(parent, found) }
   }
 
+  claim if result and echoes is [parent] { Int(found.strength_db) + loss_db <= parent.strength_db }
+
   // Most bounces are the second trip of one echo, and this finds that one without trying them all.
   middle = echoes.partition_point(parent => parent.distance_mm < found.distance_mm / 2)
   for parent in echoes[max(middle - 1, 0)..min(middle + 1, echoes.size)] {
@@ -41,17 +43,17 @@ pub fn is_bounce(found: Echo, echoes: [Echo], loss_db: Loss) -> Bool {
   false
 }
 
-// Whether a later trip of `parent` could account for as much of `found` as an echo of `other_db`
-// doesn't.
-pub fn could_add_up(found: Echo, parent: Echo, other_db: Int, loss_db: Loss) -> Bool {
+// Whether a later trip of `parent` lands on `found`, and could have made it `gain_db` louder.
+pub fn could_add_up(found: Echo, parent: Echo, gain_db: Int, loss_db: Loss) -> Bool {
   bounced = share(found, parent, loss_db)
-  bounced > 0 and Int(bounced) + part_of(found, other_db) >= 1000
+  bounced > 0 and Int(bounced) + thousandths_left(gain_db) >= 1000
 }
 
 // The most of `found` that a later trip of `parent` could be, in thousandths.
 fn share(found: Echo, parent: Echo, loss_db: Loss) -> u16 {
   claim if is_double(found, parent, loss_db) { result == 1000 }
   claim if result > 0 { could_be_parent(parent, found) }
+  claim if result >= 1000 { Int(found.strength_db) + loss_db <= parent.strength_db }
 
   (distance, parent_distance) = (Int(found.distance_mm), Int(parent.distance_mm))
   if parent_distance == 0 or 2 * distance < 3 * parent_distance { return 0 }
@@ -63,13 +65,11 @@ fn share(found: Echo, parent: Echo, loss_db: Loss) -> u16 {
   // This many trips is the one that `could_be_parent` looks for.
   prove (Int(found.distance_mm) - trips * parent.distance_mm).abs()
     <= trips * (20 + Int(parent.blur_mm)) + found.blur_mm
-  part_of(found, parent.strength_db - (trips - 1) * loss_db)
+  thousandths_left(found.strength_db + (trips - 1) * loss_db - parent.strength_db)
 }
 
-// How much of `found` an echo of this strength would be, in thousandths.
-fn part_of(found: Echo, strength_db: Int) -> u16 {
-  shortfall_db = max(found.strength_db - strength_db, 0)
-  if shortfall_db < thousandths.size { thousandths[shortfall_db] } else { 0 }
+fn thousandths_left(shortfall_db: Int) -> u16 {
+  if shortfall_db < thousandths.size { thousandths[max(shortfall_db, 0)] } else { 0 }
 }
 
 // The plainest kind of bounce. Anything within 100 mm of the gauge is left out, as 40 mm from twice

@@ -74,7 +74,9 @@ pub fn Displaced.note_level(edit self, step: Step, map: FixedMap, config: Config
           and is_at(step.water, stray_mm)
           and ((old self).is_contender()
             or (is_at(step.previous, water_mm) and any found in step.echoes.all() {
-              found.distance_mm == water_mm and not map.explains(found)
+              found.distance_mm == water_mm
+                and not map.explains(found)
+                and not (step.plate is some(plate) and plate.could_have_made(found))
             })) {
         @is_contender()
       }
@@ -89,6 +91,15 @@ pub fn Displaced.note_level(edit self, step: Step, map: FixedMap, config: Config
         @shields(step.water, water_mm, stray_mm)
       }
     }
+  }
+
+  // The plate is never that echo. With nothing else in front of the level, no doubt begins, and
+  // only a fall starts a wait.
+  claim if step.plate is some(plate) and result is some(found) { not plate.has_made(found) }
+  claim if step.plate is some(plate) and plate.is_alone_above(step.water, step.echoes.all()) {
+    result is none
+      and (if @is_contender() { (old self).is_contender() })
+      and if @is_holding() { (old self).is_holding() or step.fall_mm() > 80 }
   }
 
   water = step.water
