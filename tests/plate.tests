@@ -175,3 +175,20 @@ test "it is new if it grows by more than that bounce, or while the plate is ther
   station.site.obstacles[1].height = height
   expect station.corrected_grade() == :poor
 }
+
+test "a bird near the plate that sounds like it stops the correction while levels are poor" {
+  var station = after_foam()
+  station.site.obstacles.push(Obstacle { level_mm: 180_700, height: 100.0 })
+  station.run(1)
+  station.site.obstacles.truncate(1)
+  for _ in 0..60 {
+    expect station.corrected_grade() == :poor and not station.has_heard_target()
+  }
+
+  for _ in 0..32 {
+    station.site.water_mm += 10
+    station.run(1)
+  }
+
+  expect station.corrected_grade() == :good and station.has_heard_target()
+}
