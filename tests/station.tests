@@ -118,6 +118,19 @@ pub fn Station.expect_water_or_doubt(edit self, pause: Duration) {
   expect fresh.grade == :poor or (fresh.level_mm - @site.water_mm).abs() <= 20
 }
 
+// With a stray holding the track, raises the water to 70 mm over a plate at 181 m, and leaves it
+// there. It mustn't set the correction or be learned, and the stray mustn't be trusted.
+pub fn Station.flood_plate_with_stray(edit self, step_mm: Int) {
+  @run(5)
+  known = @gauge.fixed_echoes()
+  for _ in 0..(181_070 - @site.water_mm) / step_mm + 40 {
+    @site.water_mm = min(@site.water_mm + step_mm, 181_070)
+    @expect_untrusted()
+    expect @gauge.fixed_echoes() == known
+    if @site.water_mm >= 181_000 { expect not @has_heard_target() }
+  }
+}
+
 // Moves the water, and its stray with it.
 pub fn Station.move_both(edit self, step_mm: Int) {
   @site.water_mm += step_mm

@@ -187,6 +187,22 @@ test "nor does it after a stray has taken the track, so it isn't learned or the 
   }
 }
 
+test "nor if it lost the track over 500 mm below the target, and has been heard rising since" {
+  var station = with_stray(180_400, 21_000, 150.0)
+  station.site.bounce = each(0.0, 0.3)
+  station.flood_plate_with_stray(step_mm: 5)
+}
+
+test "nor if another wait had begun before it lost the track" {
+  var station = with_stray(180_900, 21_000, 0.0)
+  station.site.water_height = 400.0
+  station.run(5)
+  (station.site.water_mm, station.site.water_height) = (180_700, 200.0)
+  station.run(5)
+  station.site.strays[0].height = 150.0
+  station.flood_plate_with_stray(step_mm: 5)
+}
+
 test "a plate that a sudden fall uncovers is heard, if it doesn't sound like the water" {
   var station = Station.with_target(water_mm: 182_000)
   station.site.obstacles[0].height = each(100.0, 400.0)
