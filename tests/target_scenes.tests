@@ -119,3 +119,13 @@ test "whenever the plate and open water both echo, the target is heard and the l
     }
   }
 }
+
+test "water that's heard rising in front of a stray is never taken for the plate" (seed: u32) {
+  var rng = random.new(seed)
+  var station = Station.with_target(181_000 - rng.between(200, 1200), seed: seed)
+  station.site.obstacles[0].height = 33.0 + 367.0 * rng.float()
+  station.site.bounce = 0.4 * rng.float()
+  station.run(20)
+  station.site.strays = [Obstacle { level_mm: rng.between(150_000, 175_000), height: 150.0 }]
+  station.flood_plate_with_stray(step_mm: rng.between(5, 30))
+}
