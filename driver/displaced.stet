@@ -30,6 +30,9 @@ data Hold {
   was_heard: Bool,
   // Its strength when it lost the track.
   strength_db: u8,
+  // A surface that the level fell from, where it was last heard. The wait may have begun with some
+  // other echo, and may only be restarted by this one's bounce, which moves twice as fast.
+  left: Echo?,
   // How far the level has to move alone.
   wait_mm: Int,
   // The level and the echoes of the last shot in which the level changed echoes, or something in
@@ -58,10 +61,12 @@ pub fn Displaced.is_contender(self) -> Bool { @hold is some(hold) and hold.was_h
 
 // Whether that surface has been nearer than `distance_mm`, and was within 3 dB of this strength.
 pub fn Displaced.has_contender_like(self, strength_db: u8, distance_mm: Int) -> Bool {
-  @hold is some(hold)
-    and hold.was_heard
-    and hold.nearest_mm < distance_mm
-    and (Int(strength_db) - hold.strength_db).abs() <= flicker_db
+  hold = @hold else return false
+  if not hold.was_heard { return false }
+  if hold.nearest_mm < distance_mm and is_as_loud(strength_db, hold.strength_db) { return true }
+  hold.left is some(left)
+    and left.distance_mm < distance_mm
+    and is_as_loud(strength_db, left.strength_db)
 }
 
 // Takes in a step. Returns any echo that has come or moved in front, and could be the water.
@@ -131,6 +136,7 @@ pub fn Displaced.note_level(edit self, step: Step, map: FixedMap, config: Config
     @hold_back(step.previous, step, lost_before, is_heard: false)
   }
 
+  if edit @hold is some(hold) { hold.left = follow(hold.left, step) }
   if @hold is some(hold) {
     is_settled = (water.distance_mm - hold.origin_mm).abs() > hold.wait_mm
       or water.distance_mm < hold.nearest_mm - telling_move_mm
@@ -162,12 +168,30 @@ fn Displaced.hold_back(
     nearest_mm: min(Int(surface.distance_mm), @hold?.nearest_mm else max_distance_mm),
     was_heard: is_heard or @is_contender(),
     strength_db: @hold?.strength_db else surface.strength_db,
+    left: @hold?.left,
     wait_mm: max(wait_mm, @hold?.wait_mm else 0),
     origin_mm: step.water.distance_mm,
     echoes: step.echoes,
     lost_before,
   }
 }
+
+// Keeps up with a surface that was left. Only while it's unheard can another take its place.
+fn follow(left: Echo?, step: Step) -> Echo? {
+  if left is some(last) {
+    nearest = step.echoes.all().min_by(found => (Int(found.distance_mm) - last.distance_mm).abs())
+    if nearest is some(found)
+        and found.distance_mm < step.water.distance_mm
+        and found.is_within(last, search_mm)
+        and is_as_loud(found.strength_db, last.strength_db) {
+      return Echo { ..last, distance_mm: found.distance_mm }
+    }
+  }
+
+  if step.fall_mm() > apart_mm { step.previous } else { left }
+}
+
+fn is_as_loud(one_db: u8, other_db: u8) -> Bool { (Int(one_db) - other_db).abs() <= flicker_db }
 
 // Whether the level is back on the old surface. A stray that rose there would be no louder.
 fn Hold.is_undone_by(self, step: Step) -> Bool {
