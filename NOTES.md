@@ -1,7 +1,9 @@
 # Notes
 
 ## Open questions
-None.
+- Should a plate that's only partly hidden be remembered as it was? By the rule below, one trusted shot that hears it over 3 dB fainter replaces its strength, and it's then a new echo when it recovers. For now that rule is followed.
+- Should the plate's going away be forgiven too? The rule only covers shots that hear the target. An obstacle that the plate's bounce lands on sounds different without it, and for now can count as a new echo or an old surface while the plate is hidden.
+- Should the plate's bounce count as something that could be the water when it's behind the level? For now it does, since water can hide in it. One that's within `stray_loss_db` of the water keeps still water `poor`, whether or not the plate has been away.
 
 ## Rules that must always hold
 1. The water's own echo is never learned as a fixed obstacle while it's being tracked. Nor is it after a stray has taken the track from it, while that stray stays put or moves with the water.
@@ -15,7 +17,7 @@ None.
 9. Water that the gauge is following never sets the correction. The target is never a trusted level, while the thermometer puts it in its window.
 10. The correction never changes by over 0.3% at once, unless several shots in a row confirm it.
 11. With no target set, nothing about targets changes any reading.
-12. A plate that comes back sounding as it did never costs me a trusted level, or the correction.
+12. A plate that comes back sounding as it did never costs me a trusted level, or the correction. Water that comes back in the window sounding like the plate is taken for it, in spite of rules 1 and 8.
 
 ## Other rules
 - The device is the made-up ultrasonic one of transducer.stet. The default losses and the grades' thresholds have only met its simulator.

@@ -54,6 +54,7 @@ Sun warms the thermometer more than the air, and 3 degrees too many put water th
 The target's *window* is everything within 2% of its distance, by the thermometer. A shot hears the target if the window has one clean echo, a real echo lies at least 500 mm behind it, and any last level is at least 500 mm below the target.
 - A correction that's over 0.3% from the one in use needs `confirmations` shots in a row. Until then readings are stale, as `unconfirmed_correction`.
 - While the target isn't heard, as under a flood, the last correction stays in use. Levels are at best `fair` once it's over 30 minutes old, and before the first one. A restart loses it.
+- A plate that's been hidden, for however long, is known again if it's heard within 3 dB of how it sounded in the last shot that heard it and gave a `good` or `fair` level. Neither it nor its bounces then count as a new echo or an old surface, so its return costs no trusted level and doesn't stop the correction. A wait that had already begun goes on.
 - Water is followed through the window, but as `poor`. An echo there that's over 150 mm from the last level gives none, so water that starts there, or jumps there, isn't measured until it leaves.
 
 For maintenance, `gauge.correction()` gives the correction in use, or none before the first. Its `measured_at` is the time of the shot, and `thermometer_error_tenths` is how much too high the thermometer then read.
@@ -62,11 +63,15 @@ For maintenance, `gauge.correction()` gives the correction in use, or none befor
 - Fix the plate rigidly, and survey its distance from the gauge's face. Each millimeter of error there is multiplied by the water's distance over the target's.
 - Hang it as far down as you can, but over 500 mm above the water that you most need to measure.
 - Keep rungs and brackets at least 4% of that distance above or below it, and at least 130 mm. A thermometer that's out can otherwise bring one into the window.
+- Keep them 130 mm from two and three times its distance as well, if you can. One that its bounce lands on sounds different while the plate is hidden, and after foam or a sudden fall that can leave still water `poor` until it moves.
 - Make its echo clear, but fainter than the water's. Avoid half the distance of a level at which the water is held, since the plate's double bounce pulls water within 100 mm of it by up to 20 mm.
 
 **Its limits.**
 - The target only samples the air above it. If the air lower down is colder or warmer, the level is still out, at any grade.
 - A plate that's been knocked is believed, and so is anything else that stays alone in the window. That includes water that the gauge isn't following, if a stray lies behind it. A reported error that makes no sense is the sign.
+- Water that comes back in the window sounding like the plate is taken for it. It sets the correction, and a stray behind it can be trusted.
+- A bird near the plate that sounds like it can stop the correction for as long as levels are `poor`.
+- A plate that comes back over 3 dB louder or fainter, or before any trusted level has heard it, is a new echo like any other.
 - A thermometer that's out by over 11 degrees, or 8 in the hardest frost, puts the plate outside its window. It's then an obstacle like any other, and can pass for the water if it hasn't been learned there.
 - While the target goes unheard, the map follows the thermometer. If the next correction moves a ladder by a long way, its rungs count as new obstacles, and can leave still water `poor` until it has moved 300 mm.
 
@@ -75,7 +80,7 @@ The water is taken to be the farthest echo that isn't a known obstacle, a bounce
 - An obstacle that hasn't been learned can pass for the water while the water is silent, or is hidden in a bounce. That can happen on a first start, or for a rung within about 150 mm of the water or just uncovered by it. The level is `poor` if the rung had been heard apart from the water. One whose echo was still mixed with the water's can be `good` or `fair`, and stays where it is while the water moves on. The gauge returns to the water once it hears it again.
 - An unknown obstacle that's more than `stray_loss_db` louder than the water can be taken for it, graded `poor`, however far the water then falls. That happens on a first start, and when the water uncovers it by degrees or while the weather changes. List such obstacles in `Gauge.new`.
 - Anything unknown inside the safety distance that's louder than the water gives `too_close` for as long as it's there, and is never learned.
-- A lasting echo from behind the water that's within `stray_loss_db` of it is confirmed as a fall. It's `poor` once the water has been heard in front of it, and can be `good` while foam or an obstacle hides the water. Nothing is learned meanwhile. The water is confirmed again once the stray has gone, and is `poor` until it has moved, or has rested for 30 levels within 80 mm and 3 dB of where it was last trusted. Lower the setting at such a site.
+- A lasting echo from behind the water that's within `stray_loss_db` of it is confirmed as a fall. It's `poor` once the water has been heard in front of it, and can be `good` while foam, an obstacle or the plate's bounce hides the water. Nothing is learned meanwhile. The water is confirmed again once the stray has gone, and is `poor` until it has moved, or has rested for 30 levels within 80 mm and 3 dB of where it was last trusted. Lower the setting at such a site.
 - So a rung that hasn't been learned, and is within 80 mm and 3 dB of the last trusted level, can be trusted after 30 shots in which the water is silent or hidden. Calm water can still stay `poor` until it moves, if waves came while it was within 50 mm under a louder rung, or if a bounce comes and goes within 500 mm behind it.
 - A fall is trusted while the old surface goes unheard, and so is a stray that has moved 300 mm with silent water. It's `poor` again when the water is heard.
 - A stray that's there from the first start, or drifts 150 mm while the water is still, passes for the water at any grade, and the real water is learned. A faint one does too, if the gauge starts in foam. That outlasts the stray: readings are stale until the water moves, or you start a gauge without that entry in its map.
@@ -97,7 +102,7 @@ Below, a loud echo is one that's at most 3 dB fainter than the level's. The reac
 | Shots that gave no level | A loud echo within the reach above the level |
 | A fall of over 150 mm, or such a drop together with a fall or a gap | A loud echo at any height |
 
-That leaves out a faint bounce, and anything above a known obstacle that's still heard. Neither time nor moving ends it. The doubt from a stray ends when the level goes back up to the louder water that it left, or has rested there for 30 `poor` levels, and all of it ends with a restart.
+That leaves out a faint bounce, a plate that's known again and its bounces, and anything above a known obstacle that's still heard. Neither time nor moving ends it. The doubt from a stray ends when the level goes back up to the louder water that it left, or has rested there for 30 `poor` levels, and all of it ends with a restart.
 
 ## What's proved
 The proofs about levels start from a shot's list of echoes. That the list is right for the profile is only tested.
@@ -105,7 +110,7 @@ The proofs about levels start from a shot's list of echoes. That the list is rig
 **The water isn't learned.**
 - The map changes only on a shot that gives a level, and never within 80 mm above that level or anywhere below it.
 - Take still water that has given two levels in a row, and one stray that's over 230 mm behind it (or 80 mm more than a ripple, if that's larger). So long as each level is within 40 mm of one of the two, the water isn't learned. While the stray has the track, the map doesn't change at all, wherever the water goes. Nearer strays, several strays and moving strays are only tested.
-- If the water is heard in the shot in which that stray takes the track, and doesn't sound like a known obstacle, the stray's levels are all `poor` for as long as it keeps the track.
+- If the water is heard in the shot in which that stray takes the track, and doesn't pass for a known obstacle, or for the plate or its bounce, the stray's levels are all `poor` for as long as it keeps the track.
 
 **Jumps.**
 - A first level, or one that has moved by more than the rate and one ripple allow, needs the configured number of shots in a row, each with an echo within reach of the one before. Following the water never makes room for a faster move later.
@@ -125,6 +130,7 @@ The proofs about levels start from a shot's list of echoes. That the list is rig
 - A level is the corrected distance of an echo in its shot. If the thermometer puts that echo in the window, the level is `poor`, and within 150 mm of the last one.
 - The correction never changes on a fault, or while the last level is less than 500 mm below the target. It puts the only echo in the window, which is a clean one, at the surveyed distance. That a real echo lies behind it, that the target is heard when it should be, and the reported error are only tested.
 - After the first, a change of over 0.3% needs the configured number of shots in a row, each within 0.3% of the one before. Those before the last give no new level.
+- An echo is taken for the plate just when it's heard as the target, within 3 dB of the target's in the last shot that heard it and gave a `good` or `fair` level. With only that plate and its double bounce in front of the level, no old surface comes to be suspected, and only a fall of over 80 mm starts a wait. That the level is then trusted and the target still heard is only tested, as are later bounces and busier scenes.
 - With a target set, a `good` level has a correction that's at most 30 minutes old. With none, there's never a correction.
 
 **Faults.**
@@ -136,6 +142,7 @@ All of this is against the simulator, and none against a real gauge.
 - In open water, a level is within 3 mm of the truth from 1.25 to 59.95 m and from -60 to 85 °C, given a true thermometer.
 - With a target heard and the thermometer up to 8 degrees out, it's within 3 mm plus the water's distance divided by the target's, away from the plate's double bounce. The reported error is within 0.3 degrees.
 - That water is followed past the plate and back, that a stray behind water in the window doesn't get it taken for the target, and that a late correction doesn't make a rung a trusted level.
+- That open water is trusted and the target heard whenever both echo, after foam, surges and a hidden plate, if the plate's loud bounces are in front of the water. That a bracket isn't new when the plate's bounce comes back on top of it.
 - The grades, on water that rises or falls by up to 15 mm a shot past a ladder, with waves and rain. `good` levels are within 20 mm, and `fair` ones within 50 mm. In foam, either is within 70 mm, plus what the water has moved since it was last heard. A `poor` level has no limit in any weather: a first start under rungs that were louder than the water gave one 8.9 m out.
 - That 30 calm levels end the wait after a stray, or after waves or foam under a rung, and that nearer strays and ones that came in foam gain nothing by it.
 - That waves within the ripple, with each rung heard apart from the water, neither make a level `poor` nor stop the ladder being learned.
