@@ -1,9 +1,8 @@
 # Notes
 
 ## Open questions
-- Should a plate that's only partly hidden be remembered as it was? By the rule below, one trusted shot that hears it over 3 dB fainter replaces its strength, and it's then a new echo when it recovers. For now that rule is followed.
-- Should the plate's going away be forgiven too? The rule only covers shots that hear the target. An obstacle that the plate's bounce lands on sounds different without it, and for now can count as a new echo or an old surface while the plate is hidden.
-- Should the plate's bounce count as something that could be the water when it's behind the level? For now it does, since water can hide in it. One that's within `stray_loss_db` of the water keeps still water `poor`, whether or not the plate has been away.
+- Should a request be able to overrule rule 1? A beam that has already been given as a level sounds just like water with a faint stray behind it, and a loud bracket that comes after a sudden fall sounds like water coming back. For now rule 1 wins, and a request that would learn either is refused. The way around is to start a gauge with the same map, take one shot and ask.
+- Should a request raise the strength of a known obstacle that now sounds louder? For now it doesn't, since what the map knew stays as it was.
 
 ## Rules that must always hold
 1. The water's own echo is never learned as a fixed obstacle while it's being tracked. Nor is it after a stray has taken the track from it, while that stray stays put or moves with the water.
@@ -18,6 +17,9 @@
 10. The correction never changes by over 0.3% at once, unless several shots in a row confirm it.
 11. With no target set, nothing about targets changes any reading.
 12. A plate that comes back sounding as it did never costs me a trusted level, or the correction. Water that comes back in the window sounding like the plate is taken for it, in spite of rules 1 and 8.
+13. An obstacle that I've had learned on request is known from the very next shot.
+14. A request fires no shot, and leaves the last level, its age and the correction as they were. One that's refused changes nothing.
+15. Nothing about requests changes any reading of a gauge that's never asked.
 
 ## Other rules
 - The device is the made-up ultrasonic one of transducer.stet. The default losses and the grades' thresholds have only met its simulator.
@@ -30,7 +32,7 @@
 - A shot whose time is earlier than the last one's fails with `TimeWentBack`, and changes nothing. The same time is allowed.
 - The reach of the last level grows while it's stale, so after a long gap a distant echo needs no confirmation.
 - While a farther echo waits to be confirmed, the old surface is still reported if it's heard, and graded `poor`.
-- After the level falls by over 80 mm in one shot, or leaves an echo in front that sounds as it did, nothing is learned or forgotten until it has moved 150 mm alone, in smaller steps than that. If an unknown echo appears or moves in front of it, that count starts again, and needs 300 mm. The wait also ends when the level has fallen by over 80 mm four times in a row with nothing moving in front of it, or is 150 mm above the old surface, or is back at an old surface that was never heard meanwhile. Levels are `poor` during it once something that could be the old surface has been heard. After a fall that a wave could make, a rung that was heard beside the old surface doesn't count.
+- After the level falls by over 80 mm in one shot, or leaves an echo in front that sounds as it did, shots learn and forget nothing until it has moved 150 mm alone, in smaller steps than that. If an unknown echo appears or moves in front of it, that count starts again, and needs 300 mm. The wait also ends when the level has fallen by over 80 mm four times in a row with nothing moving in front of it, or is 150 mm above the old surface, or is back at an old surface that was never heard meanwhile. Levels are `poor` during it once something that could be the old surface has been heard. After a fall that a wave could make, a rung that was heard beside the old surface doesn't count.
 - An echo that appears in front of the level, and could be either the returning water or a new obstacle, isn't learned and makes the level `poor`. It starts that wait, with 300 mm to go. README.md says which echoes those are. The gauge refuses a new echo only where it has seen such a reason to, and calm doesn't end that refusal.
 - A level is `poor` while an echo that could be the water lies within 200 mm behind it, and then until it has moved 10 mm. One that has slipped onto an unlearned echo, which the level before had in front of it, is `poor` until it has moved 150 mm. So is one that has had a stray within 200 mm behind it.
 - When the level's echo becomes much louder in one shot (over 9 dB by default), it may be a beam until it has moved 150 mm. Meanwhile an echo behind it that's within 3 dB of the water's old strength is the water and not a stray, and the level is `poor` if it's blurred or a stray has been heard behind it.
@@ -40,13 +42,18 @@
 - A level that lands on a known obstacle from over 150 mm away, or as the first level, is `poor` however loud it is, until it leaves that obstacle. Calm doesn't end that. Obstacles that touch in the map count as one. After a smaller step, an echo that's 9 dB louder than the obstacle can be `fair`.
 - A clipped shot is fired again at once, 12 dB lower, so one call may fire five times. If it clips at the lowest gain, the reading is stale.
 - A temperature outside -60 to 85 °C, a transfer that takes over a second, and more than 500 echoes are faults. No earlier temperature is used in place of a missing one.
-- An obstacle is learned after three shots in a row, and forgotten after up to 250 shots in which it's above the water and silent. One that's under the water is remembered.
+- An obstacle is learned after three shots in a row, or at once on request, and forgotten after up to 250 shots in which it's above the water and silent. One that's under the water is remembered.
 - An echo that's over 3 dB louder than the obstacle at its distance may be the water. One that's over 3 dB quieter only may within 150 mm of the last level, when nothing else is in reach. Rain over foam can then pass a rung off as the water, graded `poor`.
 - A target is from 2,000 to 10,000 mm away, beyond the safety distance and short of the range. Its window is everything within 2% of that distance, by the thermometer alone.
 - A shot hears the target if there's exactly one echo in the window, that echo hasn't run together with another, an echo that isn't a bounce lies at least 500 mm behind it, and any last level is at least 500 mm below the target. Those 500 mm are corrected distances. It isn't heard while levels are `poor` for an old surface or a new echo that has been less than 500 mm below the target, and was within 3 dB of the echo in the window.
 - An echo that's heard as the target is the plate if it's within 3 dB, inclusive, of the target's in the last shot that heard it and gave a `good` or `fair` level, however long ago. Neither it nor its bounces then count as a new echo or an old surface. Nor does an echo that was heard while the plate was away, and has only grown by what its bounce could add. A wait that has already begun goes on. A restart forgets how the plate sounded.
+- Only the plate's return is forgiven, and not its going away. An obstacle that its bounce lands on can count as a new echo or an old surface while the plate is hidden.
+- The plate's bounce could be the water when it's behind the level. One that's within `stray_loss_db` of the water keeps still water `poor`.
 - The correction puts the target's echo at its surveyed distance, from that shot on. The level, the map, the rate, the safety distance and the range go by it. The dead zone goes by the thermometer.
 - The first correction is taken at once, and so is one within 0.3% of the one in use. Any other needs the configured number of shots in a row, each within 0.3% of the one before. Readings are stale until then, and any other shot starts the count again.
 - With a target set, levels are at best `fair` before the first correction, and over 30 minutes after the shot that measured the one in use. A fault changes no correction, and a restart loses it.
 - An echo in the window gives a level only within 150 mm of the last one, and that level is `poor`. A level just outside is `poor` too, if its echo has run together with another and is long enough to reach the window.
 - When a correction follows levels from shots that didn't hear the target, an echo that the map knows by the old correction gives no level either, and an unlearned one that was in front of the last level gives a `poor` one. That lasts until the next level. The correction doesn't move the map, and if it lowers the level by over 80 mm, that's a fall like any other.
+- A request learns the last shot's echoes at its distance or nearer, and that includes an obstacle's bounces. An echo is already known, and left alone, if the map has its 32 mm step, or it's at most 3 dB louder than an obstacle at its distance.
+- A request is refused if it would learn an echo that could be the water. README.md says which those are. Before the first level nothing is being tracked, so a request that reaches the water learns it.
+- A request ends no wait, so levels that were `poor` for one stay so.
