@@ -64,7 +64,8 @@ For maintenance, `gauge.correction()` gives the correction in use, or none befor
 - Hang it as far down as you can, but over 500 mm above the water that you most need to measure.
 - Keep rungs and brackets at least 4% of that distance above or below it, and at least 130 mm. A thermometer that's out can otherwise bring one into the window.
 - Keep them 130 mm from two and three times its distance as well, if you can. One that its bounce lands on sounds different while the plate is hidden, and after foam or a sudden fall that can leave still water `poor` until it moves.
-- Make its echo clear, but fainter than the water's. Avoid half the distance of a level at which the water is held, since the plate's double bounce pulls water within 100 mm of it by up to 20 mm.
+- Make its echo clear, but at least 6 dB fainter than the water's. High water has the plate's bounce behind it, and a loud one keeps the level `poor` until it moves.
+- Avoid half the distance of a level at which the water is held, since the plate's double bounce pulls water within 100 mm of it by up to 20 mm.
 
 **Its limits.**
 - The target only samples the air above it. If the air lower down is colder or warmer, the level is still out, at any grade.
@@ -72,6 +73,7 @@ For maintenance, `gauge.correction()` gives the correction in use, or none befor
 - Water that comes back in the window sounding like the plate is taken for it. It sets the correction, and a stray behind it can be trusted.
 - A bird near the plate that sounds like it can stop the correction for as long as levels are `poor`.
 - A plate that comes back over 3 dB louder or fainter, or before any trusted level has heard it, is a new echo like any other.
+- So a plate that's partly hidden can cost more than one that's silent. One trusted shot that hears it over 3 dB fainter replaces its strength, and it's a new echo when it recovers. After foam or a sudden fall, that can leave levels `poor`, and stop the correction and learning, until the water has moved 300 mm.
 - A thermometer that's out by over 11 degrees, or 8 in the hardest frost, puts the plate outside its window. It's then an obstacle like any other, and can pass for the water if it hasn't been learned there.
 - While the target goes unheard, the map follows the thermometer. If the next correction moves a ladder by a long way, its rungs count as new obstacles, and can leave still water `poor` until it has moved 300 mm.
 

@@ -192,3 +192,30 @@ test "a bird near the plate that sounds like it stops the correction while level
 
   expect station.corrected_grade() == :good and station.has_heard_target()
 }
+
+test "so does a plate that was partly hidden for one trusted shot" {
+  var station = after_foam()
+  station.site.obstacles[0].height = 50.0
+  expect station.corrected_grade() == :good
+
+  station.site.obstacles[0].height = 100.0
+  station.run(1)
+  for _ in 0..60 {
+    expect station.corrected_grade() == :poor and not station.has_heard_target()
+  }
+
+  for _ in 0..32 {
+    station.site.water_mm += 10
+    station.run(1)
+  }
+
+  expect station.corrected_grade() == :good and station.has_heard_target()
+}
+
+test "a loud plate's bounce makes high water poor, and that of one 6 dB under the water doesn't" {
+  (height, is_poor) = each((300.0, true), (100.0, false))
+  var station = Station.with_target(water_mm: 179_000)
+  station.site.obstacles[0].height = height
+  station.run(2)
+  for _ in 0..60 { expect (station.corrected_grade() == :poor) == is_poor }
+}
