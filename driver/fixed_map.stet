@@ -114,6 +114,23 @@ pub simd fn FixedMap.learn(edit self, echoes: [Echo], water_mm: Distance) {
   }
 }
 
+// Puts echoes in the map at once, as having been there for long. Returns them as `list` would.
+pub fn FixedMap.add(edit self, echoes: [Echo]) -> List<FixedEcho> {
+  added = FixedMap.new(echoes.map(found => {
+    FixedEcho { distance_mm: found.distance_mm, strength_db: found.strength_db }
+  }))
+
+  // A cell that isn't known may still have the strength of something that has gone.
+  for cell, points in added.points {
+    if points >= known_points {
+      @points[cell] = points
+      @strength_db[cell] = added.strength_db[cell]
+    }
+  }
+
+  added.list()
+}
+
 // The known echoes, nearest first, each at the center of its cell.
 pub fn FixedMap.list(self) -> List<FixedEcho> {
   claim every fixed in result { @has_obstacle(fixed.distance_mm, fixed.strength_db) }

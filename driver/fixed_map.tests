@@ -72,3 +72,30 @@ test "a map that's made from another's list has the same list" (known: List<Fixe
   expect FixedMap.new(listed).list() == listed
   expect known.all(fixed => FixedMap.new(listed).strength_at(fixed.distance_mm) is not none)
 }
+
+test "an echo that's added is known at once, and lasts as long as one that was learned" {
+  var map = FixedMap.new()
+  expect map.add([rung]) == [FixedEcho { distance_mm: 4016, strength_db: 70 }]
+  map.hear(248, [])
+  expect map.strength_at(4016) == 70
+  map.hear(1, [])
+  expect map.list() == []
+}
+
+test "it doesn't take the strength of a bird that was there before" {
+  var map = FixedMap.new()
+  map.hear(1, [Echo { ..rung, strength_db: 90 }])
+  _ = map.add([rung])
+  expect map.strength_at(4016) == 70
+}
+
+test "two that are added in one cell are one obstacle, as loud as the louder" {
+  var map = map_with_rung()
+  added = map.add([
+    Echo { distance_mm: 6401, strength_db: 80 },
+    Echo { distance_mm: 6430, strength_db: 60 },
+  ])
+
+  expect added == [FixedEcho { distance_mm: 6416, strength_db: 80 }]
+  expect map.list() == map_with_rung().list() + added
+}
