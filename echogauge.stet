@@ -55,6 +55,28 @@ TimeWentBack is Shown {
   fn text(self) -> Text { "a shot's time is earlier than the last shot's" }
 }
 
+// Why a request to learn the obstacles was refused. After any but the last, take a shot and ask
+// again.
+pub type Refusal =
+  | no_shot
+  | fault(Fault)
+  | unconfirmed_correction
+  | could_be_water(Distance)  // The echo at this distance could. Any shorter request is granted.
+
+Refusal is Shown {
+  fn text(self) -> Text {
+    match self {
+      :no_shot => "the gauge hasn't taken a shot yet"
+      :fault(fault) => "the last shot had a fault: {fault}"
+      :unconfirmed_correction => "the last shot was waiting to confirm a correction"
+      :could_be_water(distance_mm) => "the echo at {distance_mm} mm could be the water"
+    }
+  }
+}
+
+// What a request has to go by.
+type LastShot = heard(Echoes) | unusable(Refusal)
+
 pub type Gauge {
   pub readonly config: Config,
   receiver: Receiver,
@@ -64,6 +86,7 @@ pub type Gauge {
   displaced: Displaced,
   history: History,
   calm: Calm,
+  last_shot: LastShot,
   last_shot_at: MonotonicTime,
 }
   claim @track.limits.max_rate == @config.max_rate_mm_per_hour
@@ -92,6 +115,7 @@ pub fn Gauge.new(config: Config, known: [FixedEcho] = []) -> Gauge {
     displaced: Displaced.new(),
     history: History.new(),
     calm: Calm.new(),
+    last_shot: :unusable(:no_shot),
     last_shot_at: MonotonicTime.distant_past(),
   }
 }
@@ -284,13 +308,17 @@ pub fn Gauge.measure(edit self, now: MonotonicTime) -> Reading fails TimeWentBac
 
   scan = @receiver.shoot(@config.dead_zone_mm, target.earshot_mm(@config)) catch fault {
     @corrector.note_unheard()
+    @last_shot = :unusable(:fault(fault))
     return @miss(now, :fault(fault))
   }
 
   heard = target.hear(scan, @track.surface?.echo, @displaced, @config)
   if heard is some(factor) {
     @corrector.note_heard(factor, scan.speed, now, @config.confirmations)
-    if @corrector.is_confirming() { return @miss(now, :unconfirmed_correction) }
+    if @corrector.is_confirming() {
+      @last_shot = :unusable(:unconfirmed_correction)
+      return @miss(now, :unconfirmed_correction)
+    }
   } else {
     @corrector.note_unheard()
   }
@@ -303,7 +331,27 @@ pub fn Gauge.measure(edit self, now: MonotonicTime) -> Reading fails TimeWentBac
     @corrector.note_level(target_echo, is_trusted: fresh.grade != :poor)
   }
 
+  @last_shot = :heard(echoes)
   reading
+}
+
+// Learns what the last shot heard at this distance from the gauge's face or nearer, and returns the
+// obstacles that are new to the map, nearest first. Keep the distance short of the water: until the
+// gauge has had a level, it can't tell which echo that is.
+pub fn Gauge.learn_obstacles(edit self, down_to_mm: Int) -> List<FixedEcho> fails Refusal {
+  echoes = match @last_shot {
+    :heard(heard) => heard
+    :unusable(refusal) => fail refusal
+  }
+
+  obstacles =
+    echoes.filter(found => found.distance_mm <= down_to_mm and surface.is_new(found, @map))
+  doubtful = obstacles.filter(found => @could_be_water(found))
+  if doubtful.all().min_by(found => found.distance_mm) is some(nearest) {
+    fail :could_be_water(nearest.distance_mm)
+  }
+
+  @map.add(obstacles.all())
 }
 
 // The fixed echoes that have been learned, nearest first. Each is within 16 mm of its distance.
@@ -535,6 +583,12 @@ fn Gauge.without_level(edit self, now: MonotonicTime, reason: Reason) -> Reading
   @history.note_gap()
   last = @track.surface else return :unknown(reason)
   :stale(Stale { level_mm: @level_of(last.echo), age: now - last.at, reason })
+}
+
+// Whether learning an echo of the last shot could put the water in the map.
+fn Gauge.could_be_water(self, found: Echo) -> Bool {
+  level = @track.surface?.echo else return false
+  not fixed_map.is_clear_of(found, level) or @displaced.is_holding()
 }
 
 fn Gauge.level_of(self, water: Echo) -> Int { Int(@config.elevation_mm) - water.distance_mm }

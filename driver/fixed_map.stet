@@ -49,6 +49,21 @@ pub fn FixedMap.new(known: [FixedEcho] = []) -> FixedMap {
 // How far a fixed echo may seem to move. A thermometer that's off by 0.6 degrees moves it by 0.1%.
 fn drift_mm(distance: Distance) -> Size { cell_mm / 2 + distance / 1000 }
 
+// How many cells are far enough above the water to be learned.
+fn cells_above(water_mm: Distance) -> Size {
+  max(water_mm - drift_mm(water_mm) - guard_mm, 0) / cell_mm
+}
+
+// Whether an echo is far enough above a surface to be learned.
+pub fn is_clear_of(found: Echo, surface: Echo) -> Bool {
+  found.distance_mm / cell_mm < cells_above(surface.nearest_mm())
+}
+
+// Whether the cell that this distance is in has an obstacle.
+pub fn FixedMap.is_taken(self, distance: Distance) -> Bool {
+  @points[distance / cell_mm] >= known_points
+}
+
 // The strength of the loudest fixed echo that could be heard at this distance.
 pub fn FixedMap.strength_at(self, distance: Distance) -> u8? {
   claim every least_db: Int {
@@ -93,7 +108,7 @@ pub simd fn FixedMap.learn(edit self, echoes: [Echo], water_mm: Distance) {
     }
   }
 
-  exposed_cells = max(water_mm - drift_mm(water_mm) - guard_mm, 0) / cell_mm
+  exposed_cells = cells_above(water_mm)
   for edit points in @points[..exposed_cells] { points = points.saturating_sub(1) }
 
   spec faded = @points

@@ -128,6 +128,11 @@ fn likeness(found: Echo, map: FixedMap) -> Likeness {
 
 pub fn sounds_fixed(found: Echo, map: FixedMap) -> Bool { likeness(found, map) == :same }
 
+// Whether the map can't account for an echo, and could take it without changing a known obstacle.
+pub fn is_new(found: Echo, map: FixedMap) -> Bool {
+  likeness(found, map) is :unmapped | :louder and not map.is_taken(found.distance_mm)
+}
+
 fn sounded_fixed(found: Echo, map: FixedMap, shift: Shift?) -> Bool {
   found.before(shift) is some(earlier) and sounds_fixed(earlier, map)
 }

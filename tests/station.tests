@@ -54,6 +54,11 @@ pub fn Station.reservoir() -> Station {
   Station.new(170_000, setup: Config { elevation_mm: 185_000 })
 }
 
+// The same, over still water at 155 m.
+pub fn Station.low_water() -> Station {
+  Station.new(155_000, setup: Config { elevation_mm: 185_000 })
+}
+
 // The gauge is at 185 m, and its target is a plate that's half as loud as the water.
 pub fn Station.with_target(
   water_mm: Int = 155_000,
@@ -110,6 +115,15 @@ pub fn Station.expect_untrusted(edit self, pause: Duration = 1m) {
 pub fn Station.knows(self, level_mm: Int) -> Bool {
   @gauge.fixed_echoes()
     .any(fixed => (@site.elevation_mm - fixed.distance_mm - level_mm).abs() <= 32)
+}
+
+// Asks for the obstacles down to a distance, and expects these to be new, to within 20 mm.
+pub fn Station.expect_learned(edit self, down_to_mm: Int, distances: [Int]) {
+  learned = @gauge.learn_obstacles(down_to_mm)
+  expect learned.size == distances.size
+  for index, fixed in learned {
+    expect (fixed.distance_mm - distances[index]).abs() <= 20 and @gauge.fixed_echoes().has(fixed)
+  }
 }
 
 // A level is either the water's or poor.

@@ -1,0 +1,174 @@
+// Requests to learn the obstacles down to a distance.
+
+import echogauge { FixedEcho, Gauge }
+import ../simulator { Obstacle }
+import ./station { Station }
+
+const beam = Obstacle { level_mm: 178_000, height: 2000.0 }
+
+// They're 5,000, 5,300 and 5,600 mm from the gauge.
+fn station_with_rungs() -> Station {
+  var station = Station.low_water()
+  station.site.add_ladder(180_000, 3, 40.0)
+  station
+}
+
+// The last shot was the first to hear it.
+fn station_with_new_bracket() -> Station {
+  var station = Station.low_water()
+  station.run(20)
+  station.site.obstacles = [Obstacle { level_mm: 176_000, height: 100.0 }]
+  station.run(1)
+  station
+}
+
+fn Station.expect_trusted_from_third_shot(edit self) {
+  @run(2)
+  for _ in 3..=20 { expect @corrected_grade() != :poor }
+}
+
+test "a first start under a beam finds the water once the beam is learned" {
+  var station = Station.low_water()
+  station.site.obstacles = [beam]
+  station.run(each(1, 2))
+  var unasked = copy station
+  station.expect_learned(10_000, [7000])
+  station.expect_trusted_from_third_shot()
+
+  unasked.run(2)
+  for _ in 3..=20 {
+    expect unasked.shoot(1m) is :fresh(fresh)
+      and (fresh.level_mm - 178_000).abs() <= 11
+      and fresh.grade == :poor
+  }
+}
+
+test "a first start in foam waits for the water once the rungs are learned" {
+  var station = station_with_rungs()
+  station.site.water_height = 0.0
+  station.run(1)
+  station.expect_learned(6000, [5000, 5300, 5600])
+  for _ in 0..20 { expect station.shoot(1m) == :unknown(:no_echo) }
+
+  station.site.water_height = 200.0
+  station.expect_trusted_from_third_shot()
+}
+
+test "each answer has only what's new" {
+  var station = station_with_rungs()
+  station.run(1)
+  station.expect_learned(4000, [])
+  station.expect_learned(5450, [5000, 5300])
+  station.expect_learned(5450, [])
+  station.expect_learned(6000, [5600])
+  expect station.gauge.fixed_echoes().size == 3
+  expect [180_000, 179_700, 179_400].all(level_mm => station.knows(level_mm))
+}
+
+test "a new bracket that's learned isn't the level when foam comes" {
+  var station = station_with_new_bracket()
+  station.site.water_height = 0.0
+  var unasked = copy station
+  station.expect_learned(10_000, [9000])
+  for minute in 1..=10 {
+    expect station.shoot(1m) is :stale(stale)
+      and (stale.level_mm - 155_000).abs() <= 11
+      and stale.age == minute * 1m
+  }
+
+  unasked.run(2)
+  for _ in 3..=10 {
+    expect unasked.shoot(1m) is :fresh(fresh)
+      and (fresh.level_mm - 176_000).abs() <= 11
+      and fresh.grade == :poor
+  }
+}
+
+test "it's forgotten like one that has been there for long" {
+  var station = station_with_new_bracket()
+  station.expect_learned(10_000, [9000])
+  station.site.water_height = 0.0
+  station.run(10)
+
+  (station.site.water_height, station.site.obstacles) = (200.0, [])
+  station.run(200)
+  expect station.knows(176_000)
+  station.run(60)
+  expect station.gauge.fixed_echoes() == []
+}
+
+test "it's saved like any other" {
+  var station = Station.low_water()
+  station.site.obstacles = [beam]
+  station.run(1)
+  station.expect_learned(10_000, [7000])
+  station.gauge = Gauge.new(station.gauge.config, station.gauge.fixed_echoes())
+  station.expect_trusted_from_third_shot()
+}
+
+test "with a target, the distances are corrected ones" {
+  var station = Station.with_target()
+  station.site.obstacles.push(Obstacle { level_mm: 178_000, height: 60.0 })
+  station.site.thermometer_error = 8.0
+  station.run(1)
+  before = station.gauge.correction()
+  station.expect_learned(7050, [4000, 7000])
+  expect before is not none and station.gauge.correction() == before
+  station.expect_trusted_from_third_shot()
+}
+
+test "an obstacle's bounces are learned with it, as they are without a request" {
+  var station = Station.low_water()
+  station.site.obstacles = [beam]
+  station.run(1)
+  station.expect_learned(22_000, [7000, 14_000, 21_000])
+  station.expect_trusted_from_third_shot()
+}
+
+test "a known obstacle keeps its strength, however it sounds now" {
+  var station = station_with_rungs()
+  known = FixedEcho { distance_mm: 5296, strength_db: each(50, 74, 255) }
+  station.gauge = Gauge.new(station.gauge.config, [known])
+  station.run(1)
+  station.expect_learned(6000, [5000, 5600])
+  expect station.gauge.fixed_echoes()[1] == known
+}
+
+test "an echo just beside a known obstacle is only new if it's louder" {
+  (strength_db, is_new) = each((60, true), (74, false), (255, false))
+  var station = station_with_rungs()
+  known = FixedEcho { distance_mm: 4976, strength_db: u8(strength_db) }
+  station.gauge = Gauge.new(station.gauge.config, [known])
+  station.run(1)
+  expect station.gauge.learn_obstacles(5100).size == Int(is_new)
+  expect station.gauge.fixed_echoes()[0] == known
+}
+
+test "a request is refused before the first shot, and after a fault" {
+  var station = station_with_rungs()
+  expect station.gauge.learn_obstacles(6000) fails :no_shot
+
+  station.run(1)
+  station.site.fault = :misfire
+  station.run(1)
+  expect station.gauge.learn_obstacles(6000) fails :fault(:misfire)
+  expect station.gauge.fixed_echoes() == []
+
+  station.site.fault = none
+  station.run(1)
+  station.expect_learned(6000, [5000, 5300, 5600])
+}
+
+test "it's refused while a correction waits to be confirmed" {
+  var station = Station.with_target()
+  station.run(20)
+  station.site.obstacles.push(Obstacle { level_mm: 178_000, height: 60.0 })
+  station.site.thermometer_error = 3.0
+  for _ in 0..2 {
+    station.run(1)
+    expect station.gauge.learn_obstacles(7050) fails :unconfirmed_correction
+  }
+
+  station.run(1)
+  station.expect_learned(7050, [7000])
+}
