@@ -8,6 +8,7 @@ pub module
 must only panic explicitly
 
 import ./transducer { Transducer }
+import ./driver/bounce { is_bounce }
 import ./driver/calm { Calm, Trusted }
 import ./driver/config as configs
 import ./driver/corrector { Corrector }
@@ -75,7 +76,8 @@ Refusal is Shown {
 }
 
 // What a request has to go by.
-type LastShot = heard(Echoes) | unusable(Refusal)
+data Heard { echoes: Echoes, has_target: Bool }
+type LastShot = heard(Heard) | unusable(Refusal)
 
 pub type Gauge {
   pub readonly config: Config,
@@ -331,7 +333,7 @@ pub fn Gauge.measure(edit self, now: MonotonicTime) -> Reading fails TimeWentBac
     @corrector.note_level(target_echo, is_trusted: fresh.grade != :poor)
   }
 
-  @last_shot = :heard(echoes)
+  @last_shot = :heard(Heard { echoes, has_target: heard is not none })
   reading
 }
 
@@ -339,7 +341,7 @@ pub fn Gauge.measure(edit self, now: MonotonicTime) -> Reading fails TimeWentBac
 // obstacles that are new to the map, nearest first. Keep the distance short of the water: until the
 // gauge has had a level, it can't tell which echo that is.
 pub fn Gauge.learn_obstacles(edit self, down_to_mm: Int) -> List<FixedEcho> fails Refusal {
-  echoes = match @last_shot {
+  Heard { echoes, has_target } = match @last_shot {
     :heard(heard) => heard
     :unusable(refusal) => fail refusal
   }
@@ -351,6 +353,15 @@ pub fn Gauge.learn_obstacles(edit self, down_to_mm: Int) -> List<FixedEcho> fail
     fail :could_be_water(nearest.distance_mm)
   }
 
+  if obstacles.all().is_empty() { return [] }
+
+  // Whatever the map says, an echo that has come since the last level could be the returning water.
+  explained = echoes.filter(found => {
+    obstacles.all().has(found) or is_bounce(found, obstacles.all(), @config.bounce_loss_db)
+  })
+
+  @history.backdate(explained)
+  if not has_target { @corrector.note_learned_unheard() }
   @map.add(obstacles.all())
 }
 

@@ -26,8 +26,9 @@ pub type Corrector {
   pub readonly in_use: Correction? = none,
   pub readonly factor: Factor = uncorrected,
   change: Change? = none,
-  // Whether the last level came from a shot that didn't hear the target. The map has then followed
-  // the thermometer's drift, and the next correction moves each obstacle away from its place there.
+  // Whether the last level, or a request since, came from a shot that didn't hear the target. The
+  // map has then followed the thermometer's drift, and the next correction moves each obstacle away
+  // from its place there.
   is_map_adrift: Bool = false,
   // That move, until there has been a level since.
   pub readonly shift: Shift? = none,
@@ -86,6 +87,12 @@ pub fn Corrector.note_unheard(edit self) { @change = none }
 pub fn Corrector.note_level(edit self, target: Echo?, is_trusted: Bool) {
   (@is_map_adrift, @shift) = (target is none, none)
   if is_trusted and target is some(heard) { @plate_db = heard.strength_db }
+}
+
+// Records that a request has learned from a shot that didn't hear the target. A shift that the rest
+// of the map still needs mustn't be replaced.
+pub fn Corrector.note_learned_unheard(edit self) {
+  if @shift is none { @is_map_adrift = true }
 }
 
 // What was heard as the target is the plate if it sounds as that did, however long it was away.

@@ -57,6 +57,15 @@ pub fn Echoes.add(edit self, echo: Echo) {
   @count += 1
 }
 
+// Puts each of the others in its place, for as long as there's room.
+pub fn Echoes.merge(edit self, others: Echoes) {
+  for other in others.all() {
+    if @count < max_echoes and not @all().has(other) { @add(other) }
+  }
+
+  @items[..@count].sort_by(found => found.distance_mm)
+}
+
 pub fn Echoes.filter(self, keep: fn(Echo) -> Bool) -> Echoes {
   claim every found in result.all() { @all().has(found) and keep(found) }
   claim every found in @all() {

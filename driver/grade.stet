@@ -79,6 +79,9 @@ pub fn History.new() -> History { History {} }
 // Records a shot that gave no level.
 pub fn History.note_gap(edit self) { @is_after_gap = true }
 
+// Has these echoes count as heard beside the last level.
+pub fn History.backdate(edit self, echoes: Echoes) { @last_echoes.merge(echoes) }
+
 // Records a shot that gave a level, and returns its grade.
 pub fn History.note_level(
   edit self,

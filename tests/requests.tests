@@ -172,3 +172,39 @@ test "it's refused while a correction waits to be confirmed" {
   station.run(1)
   station.expect_learned(7050, [7000])
 }
+
+test "a loud bracket inside the safety distance can be learned" {
+  var station = Station.reservoir(182_150)
+  station.run(20)
+  station.site.obstacles = [Obstacle { level_mm: 184_200, height: each(260.0, 500.0) }]
+  for _ in 0..60 {
+    expect station.shoot(1m) is :stale(stale) and stale.reason == :too_close
+  }
+
+  station.expect_learned(1000, [800])
+  station.expect_trusted_from_third_shot()
+}
+
+test "a beam that's learned in foam isn't new when the water is back, and nor is its bounce" {
+  var station = Station.reservoir(180_000)
+  station.run(20)
+  station.site.water_height = 0.0
+  station.site.obstacles = [Obstacle { level_mm: 183_500, height: 800.0 }]
+  station.run(1)
+  station.expect_learned(2000, [1500])
+  station.run(120)
+
+  station.site.water_height = each(200.0, 120.0)
+  for _ in 0..20 { expect station.corrected_grade() != :poor }
+}
+
+test "one that's learned by the thermometer is still known when the first correction moves it" {
+  var station = Station.with_target()
+  station.site.obstacles.push(Obstacle { level_mm: 181_400, height: 2000.0 })
+  (station.site.thermometer_error, station.site.water_height) = (each(8.0, -8.0), 0.0)
+  station.run(1)
+  expect station.gauge.correction() is none and station.gauge.learn_obstacles(5000).size == 2
+
+  station.site.water_height = 200.0
+  station.expect_trusted_from_third_shot()
+}

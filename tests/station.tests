@@ -49,15 +49,12 @@ pub fn Station.expect_water(edit self, pause: Duration = 10s) {
   expect reading is :fresh(fresh) and (fresh.level_mm - @site.water_mm).abs() <= 3
 }
 
-// The gauge is at 185 m with its default settings, over still water at 170 m.
-pub fn Station.reservoir() -> Station {
-  Station.new(170_000, setup: Config { elevation_mm: 185_000 })
+// The gauge is at 185 m with its default settings, over still water.
+pub fn Station.reservoir(water_mm: Int = 170_000) -> Station {
+  Station.new(water_mm, setup: Config { elevation_mm: 185_000 })
 }
 
-// The same, over still water at 155 m.
-pub fn Station.low_water() -> Station {
-  Station.new(155_000, setup: Config { elevation_mm: 185_000 })
-}
+pub fn Station.low_water() -> Station { Station.reservoir(155_000) }
 
 // The gauge is at 185 m, and its target is a plate that's half as loud as the water.
 pub fn Station.with_target(
