@@ -348,7 +348,7 @@ pub fn Gauge.learn_obstacles(edit self, down_to_mm: Int) -> List<FixedEcho> fail
 
   obstacles =
     echoes.filter(found => found.distance_mm <= down_to_mm and surface.is_new(found, @map))
-  doubtful = obstacles.filter(found => @could_be_water(found))
+  doubtful = obstacles.filter(found => @could_be_water(found, echoes))
   if doubtful.all().min_by(found => found.distance_mm) is some(nearest) {
     fail :could_be_water(nearest.distance_mm)
   }
@@ -597,9 +597,15 @@ fn Gauge.without_level(edit self, now: MonotonicTime, reason: Reason) -> Reading
 }
 
 // Whether learning an echo of the last shot could put the water in the map.
-fn Gauge.could_be_water(self, found: Echo) -> Bool {
+fn Gauge.could_be_water(self, found: Echo, echoes: Echoes) -> Bool {
   level = @track.surface?.echo else return false
-  not fixed_map.is_clear_of(found, level) or @displaced.is_holding()
+  if not fixed_map.is_clear_of(found, level) or @displaced.is_holding() { return true }
+
+  // An echo that has come since the last level hasn't had the chance to start a wait.
+  if not @history.is_after_gap or @history.was_heard_apart(found) { return false }
+  @displaced.lost.could_be(found, level)
+    or (not displaced.is_among(level, echoes)
+      and displaced.could_have_become(level, found, @track.reach_mm(@last_shot_at)))
 }
 
 fn Gauge.level_of(self, water: Echo) -> Int { Int(@config.elevation_mm) - water.distance_mm }

@@ -193,6 +193,20 @@ fn follow(left: Echo?, step: Step) -> Echo? {
 
 fn is_as_loud(one_db: u8, other_db: u8) -> Bool { (Int(one_db) - other_db).abs() <= flicker_db }
 
+// Whether a shot has an echo that's near a surface, and sounds as that did.
+pub fn is_among(surface: Echo, echoes: Echoes) -> Bool {
+  echoes.all().any(found => {
+    found.is_within(surface, search_mm) and is_as_loud(found.strength_db, surface.strength_db)
+  })
+}
+
+// Whether a surface could now be `found`. It may have moved by `reach_mm`, however it sounds, or
+// have jumped anywhere, if it sounds the same.
+pub fn could_have_become(surface: Echo, found: Echo, reach_mm: Distance) -> Bool {
+  found.distance_mm >= surface.nearest_mm() - reach_mm
+    or is_as_loud(found.strength_db, surface.strength_db)
+}
+
 // Whether the level is back on the old surface. A stray that rose there would be no louder.
 fn Hold.is_undone_by(self, step: Step) -> Bool {
   step.fall_mm() < -apart_mm

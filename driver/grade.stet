@@ -151,6 +151,11 @@ pub fn History.resume(edit self, standing: Standing) {
   (@has_strayed, @has_slipped, @challenged_mm) = (false, false, none)
 }
 
+// Whether the last level's shot had this echo as well as the level's own.
+pub fn History.was_heard_apart(self, found: Echo) -> Bool {
+  step.has_apart(@last_echoes, @last_mm, found)
+}
+
 fn History.was_heard_in_front(self, water: Echo) -> Bool {
   @last_echoes.all().any(other => {
     (Int(water.distance_mm) - other.distance_mm).abs() <= same_place_mm

@@ -49,8 +49,17 @@ pub fn Step.was_heard_apart(self, found: Echo, gain_db: Int = 0) -> Bool {
   @had_apart(@previous_echoes, @previous.distance_mm, found, gain_db)
 }
 
-// Whether a shot whose level was at `level_mm` had another echo where `found` is. Beyond its
-// flicker, that may have grown by `gain_db` since, or by the bounce of a plate that has come back.
+// Whether a shot whose level was at `level_mm` has another echo where `found` is. Beyond its
+// flicker, that may have grown by `gain_db` since.
+pub fn has_apart(echoes: Echoes, level_mm: Distance, found: Echo, gain_db: Int = 0) -> Bool {
+  echoes.all().any(earlier => {
+    earlier.distance_mm != level_mm
+      and found.is_within(earlier, still_mm)
+      and Int(found.strength_db) - earlier.strength_db - flicker_db <= gain_db
+  })
+}
+
+// The same, for one that may also have grown by the bounce of a plate that has come back.
 pub fn Step.had_apart(
   self,
   echoes: Echoes,
@@ -58,13 +67,7 @@ pub fn Step.had_apart(
   found: Echo,
   gain_db: Int = 0,
 ) -> Bool {
-  was_there = echoes.all().any(earlier => {
-    earlier.distance_mm != level_mm
-      and found.is_within(earlier, still_mm)
-      and Int(found.strength_db) - earlier.strength_db - flicker_db <= gain_db
-  })
-
-  if was_there { return true }
+  if has_apart(echoes, level_mm, found, gain_db) { return true }
   known = @plate else return false
   echoes.all().any(earlier => {
     earlier.distance_mm != level_mm

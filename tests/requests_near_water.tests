@@ -69,6 +69,34 @@ test "water that a stray has taken the track from isn't learned" {
   }
 }
 
+test "nor is water that has jumped, and waits to be confirmed" {
+  var station = Station.low_water()
+  station.run(20)
+  station.site.water_mm += each(500, 20_000, -500)
+  for _ in 0..2 {
+    expect station.shoot(1m) is :stale(_)
+    _ = station.expect_refused(station.site.water_mm)
+  }
+}
+
+test "nor is water that has come too close, however it sounds" {
+  var station = Station.reservoir(183_750)
+  station.run(20)
+  (station.site.water_mm, station.site.water_height) = (184_000, each(100.0, 200.0, 400.0))
+  expect station.shoot(10m) is :stale(stale) and stale.reason == :too_close
+  _ = station.expect_refused(184_000)
+}
+
+test "a bracket that sounds like the water is learned if the two have been heard together" {
+  var station = Station.low_water()
+  station.run(20)
+  station.site.obstacles = [Obstacle { level_mm: 176_000, height: 200.0 }]
+  station.run(1)
+  station.site.water_height = 0.0
+  station.run(each(0, 1))
+  station.expect_learned(10_000, [9000])
+}
+
 // This is a limit that README.md warns of. It sounds just like the lowest rung over foam.
 test "before the first level, a request that reaches the water learns it" {
   var station = Station.low_water()
