@@ -16,13 +16,14 @@ import ./driver/displaced { Displaced }
 import ./driver/echo { Echo, Echoes }
 import ./driver/fixed_map { FixedMap }
 import ./driver/grade { Context, History }
+import ./driver/lost { is_loud }
 import ./driver/plate { Plate }
 import ./driver/receiver { Receiver }
 import ./driver/sound
 import ./driver/step { Step }
 import ./driver/surface { Behind, Choice }
 import ./driver/target
-import ./driver/track { Limits, Track }
+import ./driver/track { Gate, Limits, Track }
 
 pub type Config = configs.Config
 pub type Confirmations = track.Confirmations
@@ -448,11 +449,12 @@ fn Gauge.interpret(edit self, echoes: Echoes, plate: Plate?, now: MonotonicTime)
   choice = surface.choose(echoes, @map, @corrector.shift, @track, @history.usual_db, now, @config)
   if choice.is_too_close { return @miss(now, :too_close) }
 
-  previous = @track.surface?.echo
+  last = @track.surface
+  previous = last?.echo
   reach_mm = @track.reach_mm(now)
   match @track.update(now, choice.follower, choice.rival) {
     :followed(water) => {
-      @note_move(previous, water, echoes, plate, reach_mm)
+      @note_move(last, water, echoes, plate, reach_mm)
 
       // If a stray has taken the track by mistake, the water is still where it was.
       nearest_mm = min(water.nearest_mm(), (previous else water).nearest_mm())
@@ -460,7 +462,7 @@ fn Gauge.interpret(edit self, echoes: Echoes, plate: Plate?, now: MonotonicTime)
       @with_level(water, previous, echoes, choice, now, is_jump: false)
     }
     :jumped(water) => {
-      @note_move(previous, water, echoes, plate, reach_mm)
+      @note_move(last, water, echoes, plate, reach_mm)
       @with_level(water, previous, echoes, choice, now, is_jump: true)
     }
     :unconfirmed => @without_level(now, :unconfirmed)
@@ -470,7 +472,7 @@ fn Gauge.interpret(edit self, echoes: Echoes, plate: Plate?, now: MonotonicTime)
 
 fn Gauge.note_move(
   edit self,
-  previous: Echo?,
+  previous: Gate?,
   water: Echo,
   echoes: Echoes,
   plate: Plate?,
@@ -478,7 +480,8 @@ fn Gauge.note_move(
 ) {
   last = previous else return
   step = Step {
-    previous: last,
+    previous: last.echo,
+    previous_at: last.at,
     previous_echoes: @history.last_echoes,
     water,
     echoes,
@@ -599,13 +602,19 @@ fn Gauge.without_level(edit self, now: MonotonicTime, reason: Reason) -> Reading
 // Whether learning an echo of the last shot could put the water in the map.
 fn Gauge.could_be_water(self, found: Echo, echoes: Echoes) -> Bool {
   level = @track.surface?.echo else return false
-  if not fixed_map.is_clear_of(found, level) or @displaced.is_holding() { return true }
+  if not fixed_map.is_clear_of(found, level) { return true }
+  if @displaced.is_waiting_for(found, level, echoes, @track, @last_shot_at, @config) { return true }
 
   // An echo that has come since the last level hasn't had the chance to start a wait.
   if not @history.is_after_gap or @history.was_heard_apart(found) { return false }
-  @displaced.lost.could_be(found, level)
-    or (not displaced.is_among(level, echoes)
-      and displaced.could_have_become(level, found, @track.reach_mm(@last_shot_at)))
+  if @displaced.lost.could_be(found, level) { return true }
+
+  // The last level may be a faint stray's.
+  if surface.is_stray(level, @history.usual_db, @config) and is_loud(found, level) { return true }
+
+  if displaced.is_heard_behind(level, found, echoes, @config) { return false }
+  @displaced.is_holding()
+    or displaced.could_have_become(level, found, @track.reach_mm(@last_shot_at))
 }
 
 fn Gauge.level_of(self, water: Echo) -> Int { Int(@config.elevation_mm) - water.distance_mm }

@@ -9,10 +9,11 @@ import ./bounce { is_bounce }
 import ./config { Config }
 import ./echo { Echo, Echoes, clean_blur_mm }
 import ./fixed_map { FixedMap }
-import ./lost { Lost }
+import ./lost { Lost, is_loud }
 import ./sound { Distance, max_distance_mm }
 import ./step { Step, apart_mm, still_mm, telling_move_mm }
 import ./surface { flicker_db, is_stray, sounds_fixed }
+import ./track { Track }
 
 // How far the old surface's echo is looked for, from one shot to the next.
 const search_mm = 150
@@ -28,8 +29,9 @@ data Hold {
   // track.
   nearest_mm: Distance,
   was_heard: Bool,
-  // Its strength when it lost the track.
-  strength_db: u8,
+  // Its echo when it lost the track, and the time of the last level before that.
+  first: Echo,
+  since: MonotonicTime,
   // A surface that the level fell from, where it was last heard. The wait may have begun with some
   // other echo, and may only be restarted by this one's bounce, which moves twice as fast.
   left: Echo?,
@@ -63,10 +65,41 @@ pub fn Displaced.is_contender(self) -> Bool { @hold is some(hold) and hold.was_h
 pub fn Displaced.has_contender_like(self, strength_db: u8, distance_mm: Int) -> Bool {
   hold = @hold else return false
   if not hold.was_heard { return false }
-  if hold.nearest_mm < distance_mm and is_as_loud(strength_db, hold.strength_db) { return true }
+  if hold.nearest_mm < distance_mm and is_as_loud(strength_db, hold.first.strength_db) {
+    return true
+  }
+
   hold.left is some(left)
     and left.distance_mm < distance_mm
     and is_as_loud(strength_db, left.strength_db)
+}
+
+// Whether an echo of a shot at `now` could be the water that's being waited for. `level` is the
+// last level's echo.
+pub fn Displaced.is_waiting_for(
+  self,
+  found: Echo,
+  level: Echo,
+  echoes: Echoes,
+  track: Track,
+  now: MonotonicTime,
+  config: Config,
+) -> Bool {
+  hold = @hold else return false
+  reach_mm = track.reach_in(now - hold.since)
+  if could_have_become(hold.first, found, reach_mm) { return true }
+  if hold.left is some(left) {
+    if could_have_become(left, found, reach_mm) { return true }
+
+    // The fall has lost nothing while the surface that it left is still heard.
+    if left.strength_db == hold.first.strength_db
+        and Int(level.distance_mm) - left.distance_mm > search_mm
+        and is_heard_behind(left, found, echoes, config) {
+      return hold.lost_before.could_be(found, left)
+    }
+  }
+
+  is_loud(found, level) or @lost.could_be(found, level)
 }
 
 // Takes in a step. Returns any echo that has come or moved in front, and could be the water.
@@ -167,7 +200,8 @@ fn Displaced.hold_back(
   @hold = Hold {
     nearest_mm: min(Int(surface.distance_mm), @hold?.nearest_mm else max_distance_mm),
     was_heard: is_heard or @is_contender(),
-    strength_db: @hold?.strength_db else surface.strength_db,
+    first: @hold?.first else surface,
+    since: @hold?.since else step.previous_at,
     left: @hold?.left,
     wait_mm: max(wait_mm, @hold?.wait_mm else 0),
     origin_mm: step.water.distance_mm,
@@ -193,10 +227,13 @@ fn follow(left: Echo?, step: Step) -> Echo? {
 
 fn is_as_loud(one_db: u8, other_db: u8) -> Bool { (Int(one_db) - other_db).abs() <= flicker_db }
 
-// Whether a shot has an echo that's near a surface, and sounds as that did.
-pub fn is_among(surface: Echo, echoes: Echoes) -> Bool {
-  echoes.all().any(found => {
-    found.is_within(surface, search_mm) and is_as_loud(found.strength_db, surface.strength_db)
+// Whether a shot still has a surface, much as it was, well behind `found`.
+pub fn is_heard_behind(surface: Echo, found: Echo, echoes: Echoes, config: Config) -> Bool {
+  echoes.all().any(other => {
+    other.is_within(surface, search_mm)
+      and is_as_loud(other.strength_db, surface.strength_db)
+      and fixed_map.is_clear_of(found, other)
+      and not is_bounce(other, echoes.all(), config.bounce_loss_db)
   })
 }
 

@@ -90,6 +90,7 @@ pub fn Lost.find(
   none
 }
 
-fn is_loud(found: Echo, level: Echo) -> Bool {
+// Whether `level` could be a stray of this echo, which would be no louder.
+pub fn is_loud(found: Echo, level: Echo) -> Bool {
   Int(found.strength_db) + flicker_db >= level.strength_db
 }

@@ -18,6 +18,7 @@ pub const still_mm = 40
 
 pub data Step {
   previous: Echo,
+  previous_at: MonotonicTime,
   previous_echoes: read Echoes,
   water: Echo,
   echoes: read Echoes,

@@ -89,7 +89,13 @@ pub fn Track.allows(self, echo: Echo, now: MonotonicTime) -> Bool {
 // How far the water could have moved since the last level, without a jump.
 pub fn Track.reach_mm(self, now: MonotonicTime) -> Distance {
   gate = @surface else return max_distance_mm
-  Int((gate.travel(now, @limits) / ticks_per_mm + @limits.ripple_mm).clamp(0, max_distance_mm))
+  @reach_in(now - gate.at)
+}
+
+// The same, for any length of time.
+pub fn Track.reach_in(self, elapsed: Duration) -> Distance {
+  travel = i128(@limits.max_rate) * elapsed.micros()
+  Int((travel / ticks_per_mm + @limits.ripple_mm).clamp(0, max_distance_mm))
 }
 
 // Takes in one shot. `follower` continues the surface, and `rival` would replace it.
