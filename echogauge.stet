@@ -100,7 +100,7 @@ pub type Gauge {
 // `known` starts the map off, with an earlier gauge's `fixed_echoes()` or with surveyed obstacles.
 pub fn Gauge.new(config: Config, known: [FixedEcho] = []) -> Gauge {
   claim result.config == config and result.last_level() is none and result.sightings() == 0
-  claim result.correction() is none
+  claim result.correction() is none and result.last_shot is :unusable(:no_shot)
   claim every fixed in known {
     result.map.has_obstacle(fixed.distance_mm, fixed.strength_db)
   }
@@ -306,6 +306,16 @@ pub fn Gauge.measure(edit self, now: MonotonicTime) -> Reading fails TimeWentBac
       }
   }
 
+  // A request goes by the echoes that were judged, and has none after any other shot.
+  claim if succeeds {
+    match @last_shot {
+      :heard(shot) => Gauge.interpret(_, shot.echoes, _, _) returned result
+      :unusable(:fault(fault)) => fault_of(result) == fault
+      :unusable(:unconfirmed_correction) => reason_of(result) == :unconfirmed_correction
+      :unusable(_) => false
+    }
+  }
+
   if now < @last_shot_at { fail TimeWentBack {} }
   @last_shot_at = now
 
@@ -342,6 +352,39 @@ pub fn Gauge.measure(edit self, now: MonotonicTime) -> Reading fails TimeWentBac
 // obstacles that are new to the map, nearest first. Keep the distance short of the water: until the
 // gauge has had a level, it can't tell which echo that is.
 pub fn Gauge.learn_obstacles(edit self, down_to_mm: Int) -> List<FixedEcho> fails Refusal {
+  claim never panics
+  claim never uses Transducer
+  claim if fails { identical(self, old self) }
+  claim identical(self, Gauge { ..old self, map: @map, history: @history, corrector: @corrector })
+  claim @correction() == (old self).correction() and @corrector.factor == old @corrector.factor
+  claim @corrector.sightings() == (old @corrector).sightings()
+    and @corrector.plate_db == old @corrector.plate_db
+  claim @history.has_landed == old @history.has_landed
+
+  // Known obstacles stay as they were. So does everything behind the step of the map that was asked
+  // for, and from 80 mm above the last level down.
+  claim @map.keeps(old @map)
+  claim @map.is_same_from(old @map, down_to_mm + 32 + 80)
+  claim if @last_level() is some((level_mm, _)) {
+    @map.is_same_from(old @map, Int(@config.elevation_mm) - level_mm)
+  }
+
+  // Before the first level, it's only refused for want of a shot.
+  claim match @last_shot {
+    :unusable(_) => fails
+    :heard(_) => succeeds or @last_level() is not none
+  }
+
+  // Unless the map had its step already, each echo that was asked for is then a known obstacle's.
+  claim if succeeds and @last_shot is :heard(shot) {
+    every found in shot.echoes.all() {
+      if found.distance_mm <= down_to_mm and not (old @map).has_obstacle(found.distance_mm, 0) {
+        @map.has_obstacle(found.distance_mm, found.strength_db)
+          or (old @map).has_obstacle_near(found.distance_mm, Int(found.strength_db) - 3)
+      }
+    }
+  }
+
   Heard { echoes, has_target } = match @last_shot {
     :heard(heard) => heard
     :unusable(refusal) => fail refusal

@@ -32,6 +32,13 @@ pub data FixedEcho { distance_mm: Distance, strength_db: u8 = 255 }
 // The given echoes count as having been there for long.
 pub fn FixedMap.new(known: [FixedEcho] = []) -> FixedMap {
   claim every fixed in known { result.has_obstacle(fixed.distance_mm, fixed.strength_db) }
+  claim every cell in 0..cell_count {
+    (result.points[cell] == 0 and result.strength_db[cell] == 0)
+      or (result.points[cell] == 255 and any fixed in known {
+        fixed.distance_mm / 32 == cell and fixed.strength_db == result.strength_db[cell]
+      })
+  }
+
   claim if known.is_empty() {
     every at_mm in 0..60_001 { not result.has_obstacle(at_mm, 0) }
   }
@@ -131,6 +138,16 @@ pub simd fn FixedMap.learn(edit self, echoes: [Echo], water_mm: Distance) {
 
 // Puts echoes in the map at once, as having been there for long. Returns them as `list` would.
 pub fn FixedMap.add(edit self, echoes: [Echo]) -> List<FixedEcho> {
+  claim every found in echoes { @has_obstacle(found.distance_mm, found.strength_db) }
+
+  // Only their cells change, and each takes the strength of one of them.
+  claim every cell in 0..cell_count {
+    (@points[cell] == old @points[cell] and @strength_db[cell] == old @strength_db[cell])
+      or any found in echoes {
+        found.distance_mm / 32 == cell and found.strength_db == @strength_db[cell]
+      }
+  }
+
   added = FixedMap.new(echoes.map(found => {
     FixedEcho { distance_mm: found.distance_mm, strength_db: found.strength_db }
   }))
@@ -185,6 +202,15 @@ pub spec fn FixedMap.explains(self, found: Echo) -> Bool {
 spec fn FixedMap.shots_to_learn(self, at_mm: Distance) -> Int {
   if @has_obstacle(at_mm, 0) { return 0 }
   if @points[at_mm / 32] >= 5 { 1 } else if @points[at_mm / 32] >= 3 { 2 } else { 3 }
+}
+
+// Whether this map has each of another's obstacles, just as it is there.
+pub spec fn FixedMap.keeps(self, other: FixedMap) -> Bool {
+  every cell in 0..cell_count {
+    if other.points[cell] >= 7 {
+      @points[cell] == other.points[cell] and @strength_db[cell] == other.strength_db[cell]
+    }
+  }
 }
 
 // Whether two maps agree on everything from 80 mm in front of `distance` to the end of the range.

@@ -52,7 +52,7 @@ pub fn Step.was_heard_apart(self, found: Echo, gain_db: Int = 0) -> Bool {
 
 // Whether a shot whose level was at `level_mm` has another echo where `found` is. Beyond its
 // flicker, that may have grown by `gain_db` since.
-pub fn has_apart(echoes: Echoes, level_mm: Distance, found: Echo, gain_db: Int = 0) -> Bool {
+pub fn has_apart(echoes: Echoes, level_mm: Int, found: Echo, gain_db: Int = 0) -> Bool {
   echoes.all().any(earlier => {
     earlier.distance_mm != level_mm
       and found.is_within(earlier, still_mm)

@@ -37,6 +37,23 @@ test "any profile and any settings give a reading within range" (config: Config,
   }
 }
 
+test "a request after any profile answers with just what it adds to the map" (
+  config: Config,
+  seed: u32,
+) {
+  var gauge = Gauge.new(config), now = MonotonicTime.distant_past(), rng = random.new(seed)
+  with Transducer = Babbler { rng: random.new(seed), height_bits: 10 + seed % 3 } {
+    for _ in 0..10 {
+      now += 1h
+      _ = gauge.measure(now)
+      known = gauge.fixed_echoes()
+      learned = gauge.learn_obstacles(rng.between(-100, config.range_mm + 100)) catch _ { [] }
+      expect gauge.fixed_echoes() == (known + learned).sorted_by(fixed => fixed.distance_mm)
+      expect learned == learned.sorted_by(fixed => fixed.distance_mm)
+    }
+  }
+}
+
 // With no provider, the port's answers are generated, and include late and failed ones.
 test "any answers from the port give a reading" (config: Config) {
   var gauge = Gauge.new(config)
