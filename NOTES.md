@@ -2,6 +2,7 @@
 
 ## Open questions
 - Should a request be able to overrule rule 1? A beam that has already been given as a level sounds just like water with a faint stray behind it, and a loud bracket that comes after a sudden fall sounds like water coming back. For now rule 1 wins, and a request that would learn either is refused. The way around is to start a gauge with the same map, take one shot and ask.
+- Is water still being tracked once it has both outrun the rate and changed by over 3 dB, before that's confirmed? It sounds just like a bracket that has come in foam. For now it isn't, unless a wait is running, so a request that reaches it learns it.
 - Should a request raise the strength of a known obstacle that now sounds louder? For now it doesn't, since what the map knew stays as it was.
 
 ## Rules that must always hold
@@ -53,7 +54,7 @@
 - The first correction is taken at once, and so is one within 0.3% of the one in use. Any other needs the configured number of shots in a row, each within 0.3% of the one before. Readings are stale until then, and any other shot starts the count again.
 - With a target set, levels are at best `fair` before the first correction, and over 30 minutes after the shot that measured the one in use. A fault changes no correction, and a restart loses it.
 - An echo in the window gives a level only within 150 mm of the last one, and that level is `poor`. A level just outside is `poor` too, if its echo has run together with another and is long enough to reach the window.
-- When a correction follows levels from shots that didn't hear the target, an echo that the map knows by the old correction gives no level either, and an unlearned one that was in front of the last level gives a `poor` one. That lasts until the next level. The correction doesn't move the map, and if it lowers the level by over 80 mm, that's a fall like any other.
+- When a correction follows levels or a request from shots that didn't hear the target, an echo that the map knows by the old correction gives no level either, and an unlearned one that was in front of the last level gives a `poor` one. That lasts until the next level. The correction doesn't move the map, and if it lowers the level by over 80 mm, that's a fall like any other.
 - A request learns the last shot's echoes at its distance or nearer, and that includes an obstacle's bounces. An echo is already known, and left alone, if the map has its 32 mm step, or it's at most 3 dB louder than an obstacle at its distance.
 - A request is refused if it would learn an echo that could be the water. README.md says which those are. Before the first level nothing is being tracked, so a request that reaches the water learns it.
-- A request ends no wait, so levels that were `poor` for one stay so.
+- A request ends no wait, so levels that were `poor` for one stay so. But what it learns, and that obstacle's bounces, don't count as having appeared since the last level.

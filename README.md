@@ -48,6 +48,49 @@ For real hardware, provide the four operations of the port in transducer.stet. d
 
 To keep the map over a restart, save `gauge.fixed_echoes()` and pass it as the second argument of `Gauge.new`. You can list surveyed obstacles there too, as `FixedEcho { distance_mm: 7000 }`.
 
+## Learning obstacles on request
+If you can see how far down the steelwork goes, there's no need to survey it. Between any two shots, `gauge.learn_obstacles(down_to_mm)` puts what the last shot heard at that distance or nearer in the map, and returns the obstacles that are new, nearest first. Here is a first start under a beam that's ten times as loud as the water, and would otherwise be taken for it.
+
+```stet
+import river/echogauge { Config, Gauge }
+import river/echogauge/simulator { Obstacle, Simulator }
+import river/echogauge/transducer { Transducer }
+
+fn main() {
+  var site = Simulator.new(elevation_mm: 185_000, water_mm: 155_000)
+  site.obstacles = [Obstacle { level_mm: 178_000, height: 2000.0 }]
+
+  var gauge = Gauge.new(Config { elevation_mm: 185_000 })
+  with Transducer = edit site {
+    _ = gauge.measure(Clock.monotonic())
+    for fixed in gauge.learn_obstacles(down_to_mm: 10_000) {
+      Console.print("an obstacle at {fixed.distance_mm} mm")
+    }
+
+    // The third of these is the water's level.
+    for _ in 0..3 { Console.print("{gauge.measure(Clock.monotonic())}") }
+  }
+}
+```
+
+**On a first start, ask after the first shot, and keep the distance short of the water.** Until there's a level the gauge takes your word, and water that it has learned gives no level until it moves.
+
+Each obstacle has the strength that it had in that shot, so ask in clear air. It counts as having been there for long, and is listed, saved and forgotten like any other. Its bounces within the distance are learned too. With a target, the distances are that shot's corrected ones. What the map already knew stays as it was, even if it now sounds louder. A request fires no shot, and changes neither the last level nor the correction. Nor does it end a wait that's keeping levels `poor`.
+
+A request that's refused fails with a `Refusal`, and changes nothing.
+
+| Refusal | What to do |
+|-|-|
+| `no_shot`, `fault`, `unconfirmed_correction` | Take a shot, and ask again |
+| `could_be_water(distance_mm)` | Ask for less than that distance. If you know that the echo there is steel, start again with `Gauge.new(gauge.config, gauge.fixed_echoes())`, take one shot and ask. That loses the last level and the correction |
+
+Once there has been a level, a request is refused if it would learn any of these:
+- An echo at or behind the last level, or too near above it to tell apart, which is up to about 150 mm. That includes a beam or a rung that has already become the level, since it sounds just like water.
+- While shots learn nothing because a stray may have the track: an echo that's within 3 dB of the old surface, or that it could have reached at the configured rate. Unless that surface is still heard behind it, also a loud echo, or one that's in the table under "New obstacles that go unlearned".
+- After a shot that gave no level: an echo that has come since the last level, if it's in that table, or is loud and that level may have been a faint stray's. Unless the last level is still heard behind it, also one that's within 3 dB of that level or within its reach, and during a wait any at all.
+
+For anything else the gauge takes your word. So a request that reaches the water can learn it if it has both outrun the rate and changed by over 3 dB since its last level, or if a surge has put its stray in its place.
+
 ## A reference target
 Sun warms the thermometer more than the air, and 3 degrees too many put water that's 30 m down 153 mm too low. Hang a plate under the gauge and set `target_mm`, and the gauge corrects the speed of sound by the plate's echo. The level, the map, the rate, the safety distance and the range then go by corrected distances.
 
@@ -80,8 +123,8 @@ For maintenance, `gauge.correction()` gives the correction in use, or none befor
 ## What echoes can't tell it
 The water is taken to be the farthest echo that isn't a known obstacle, a bounce or a stray, since nothing under water echoes.
 - An obstacle that hasn't been learned can pass for the water while the water is silent, or is hidden in a bounce. That can happen on a first start, or for a rung within about 150 mm of the water or just uncovered by it. The level is `poor` if the rung had been heard apart from the water. One whose echo was still mixed with the water's can be `good` or `fair`, and stays where it is while the water moves on. The gauge returns to the water once it hears it again.
-- An unknown obstacle that's more than `stray_loss_db` louder than the water can be taken for it, graded `poor`, however far the water then falls. That happens on a first start, and when the water uncovers it by degrees or while the weather changes. List such obstacles in `Gauge.new`.
-- Anything unknown inside the safety distance that's louder than the water gives `too_close` for as long as it's there, and is never learned.
+- An unknown obstacle that's more than `stray_loss_db` louder than the water can be taken for it, graded `poor`, however far the water then falls. That happens on a first start, and when the water uncovers it by degrees or while the weather changes. List such obstacles in `Gauge.new`, or have them learned on request.
+- Anything unknown inside the safety distance that's louder than the water gives `too_close` for as long as it's there, and is only learned on request.
 - A lasting echo from behind the water that's within `stray_loss_db` of it is confirmed as a fall. It's `poor` once the water has been heard in front of it, and can be `good` while foam, an obstacle or the plate's bounce hides the water. Nothing is learned meanwhile. The water is confirmed again once the stray has gone, and is `poor` until it has moved, or has rested for 30 levels within 80 mm and 3 dB of where it was last trusted. Lower the setting at such a site.
 - So a rung that hasn't been learned, and is within 80 mm and 3 dB of the last trusted level, can be trusted after 30 shots in which the water is silent or hidden. Calm water can still stay `poor` until it moves, if waves came while it was within 50 mm under a louder rung, or if a bounce comes and goes within 500 mm behind it.
 - A fall is trusted while the old surface goes unheard, and so is a stray that has moved 300 mm with silent water. It's `poor` again when the water is heard.
@@ -110,8 +153,8 @@ That leaves out a faint bounce, a plate that's known again and its bounces, and 
 The proofs about levels start from a shot's list of echoes. That the list is right for the profile is only tested.
 
 **The water isn't learned.**
-- The map changes only on a shot that gives a level, and never within 80 mm above that level or anywhere below it.
-- Take still water that has given two levels in a row, and one stray that's over 230 mm behind it (or 80 mm more than a ripple, if that's larger). So long as each level is within 40 mm of one of the two, the water isn't learned. While the stray has the track, the map doesn't change at all, wherever the water goes. Nearer strays, several strays and moving strays are only tested.
+- The map changes only on a shot that gives a level, or on request, and never within 80 mm above the latest level or anywhere below it.
+- Take still water that has given two levels in a row, and one stray that's over 230 mm behind it (or 80 mm more than a ripple, if that's larger). So long as each level is within 40 mm of one of the two, no shot learns the water. While the stray has the track, no shot changes the map at all, wherever the water goes. Nearer strays, several strays, moving strays and requests made meanwhile are only tested.
 - If the water is heard in the shot in which that stray takes the track, and doesn't pass for a known obstacle, or for the plate or its bounce, the stray's levels are all `poor` for as long as it keeps the track.
 
 **Jumps.**
@@ -127,6 +170,11 @@ The proofs about levels start from a shot's list of echoes. That the list is rig
 - No level is the double bounce of another echo, which means within 40 mm of twice its distance and at least `bounce_loss_db` weaker. That leaves out bounces of anything within 100 mm of the gauge.
 - A level that's over 80 mm from the last one is `poor` if its echo is more than `stray_loss_db` fainter than the water's remembered strength. How that strength is kept, and that the levels after it stay `poor`, are only tested.
 - The map starts with each obstacle that's passed to `Gauge.new`. It knows an echo after being given it in the same step on three shots in a row, at least 172 mm above where learning stops. Which shots it's given, and the strength that it learns, are only tested.
+
+**Requests.**
+- A request can't panic, uses no hardware, and leaves the last level, its time and the correction as they were. One that's refused changes nothing.
+- It's refused before the first shot, and after one that had a fault or waited for a correction. Until the first level, it's refused for nothing else. When it's granted after that is only tested.
+- After one that's granted, each echo of the last shot within the distance is at most 3 dB louder than an obstacle that the map has there, unless the map already had that step. Known obstacles stay as they were, and so does every step beyond the distance. The answer, how long the new ones last, and that they're still known after a gap or a late correction are only tested.
 
 **The target.**
 - A level is the corrected distance of an echo in its shot. If the thermometer puts that echo in the window, the level is `poor`, and within 150 mm of the last one.
@@ -149,6 +197,7 @@ All of this is against the simulator, and none against a real gauge.
 - That 30 calm levels end the wait after a stray, or after waves or foam under a rung, and that nearer strays and ones that came in foam gain nothing by it.
 - That waves within the ripple, with each rung heard apart from the water, neither make a level `poor` nor stop the ladder being learned.
 - That strays which come and go, or move with the water, don't get the water learned, even in foam or past a ladder. In open water, that their levels are `poor` while it's heard, and that it's found again after them.
+- That no request learns water that has jumped and sounds as it did, or that a stray has displaced, while it drifts, surges, fades or goes silent.
 - That the water is found again under a beam that's up to 15 times as loud, and that the beam's own levels are `poor` once they're 70 mm out.
 - Finding the echoes, which is compared with a plain version.
 - Triple and overlapping bounces, the gain, and forgetting an obstacle.
