@@ -1,6 +1,6 @@
 // Requests to learn the obstacles down to a distance.
 
-import echogauge { FixedEcho, Gauge }
+import echogauge { Config, FixedEcho, Gauge }
 import ../simulator { Obstacle }
 import ./station { Station }
 
@@ -207,4 +207,15 @@ test "one that's learned by the thermometer is still known when the first correc
 
   station.site.water_height = 200.0
   station.expect_trusted_from_third_shot()
+}
+
+test "the most echoes that a shot can have are learned, at the longest range" {
+  var station = Station.new(50, setup: Config { elevation_mm: 60_000, range_mm: 60_000 })
+  station.site.bounce = 0.0
+  station.site.obstacles =
+    List.filled_by(499, n => Obstacle { level_mm: 58_700 - 116 * n, height: 15.0 })
+  station.run(1)
+  expect station.gauge.learn_obstacles(59_500).size == 499
+  station.run(2)
+  expect station.corrected_grade() != :poor
 }
