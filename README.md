@@ -150,41 +150,49 @@ Below, a loud echo is one that's at most 3 dB fainter than the level's. The reac
 That leaves out a faint bounce, a plate that's known again and its bounces, and anything above a known obstacle that's still heard. Neither time nor moving ends it. The doubt from a stray ends when the level goes back up to the louder water that it left, or has rested there for 30 `poor` levels, and all of it ends with a restart.
 
 ## What's proved
-The proofs about levels start from a shot's list of echoes. That the list is right for the profile is only tested.
+The proofs start from a shot's list of echoes. Finding those in the profile, and turning their times into millimeters, are only tested.
 
-**The water isn't learned.**
-- The map changes only on a shot that gives a level, or on request, and never within 80 mm above the latest level or anywhere below it.
-- Take still water that has given two levels in a row, and one stray that's over 230 mm behind it (or 80 mm more than a ripple, if that's larger). So long as each level is within 40 mm of one of the two, no shot learns the water. While the stray has the track, no shot changes the map at all, wherever the water goes. Nearer strays, several strays, moving strays and requests made meanwhile are only tested.
-- If the water is heard in the shot in which that stray takes the track, and doesn't pass for a known obstacle, or for the plate or its bounce, the stray's levels are all `poor` for as long as it keeps the track.
+**It isn't proved that a level is the water's, even a `good` one.** The rules below say which echoes can't be a level, or can't be trusted. They protect you from an obstacle only while it's heard where the map has it. A thermometer that drifts by a degree or two, with no target heard, can move it out of that place. REVIEWS.md has cases in which a `good` level was meters out.
+
+**Keeping the water out of the map.**
+- The map changes only on a shot that gives a level, or on request. It never changes within 80 mm above the latest level, or anywhere below it. So the water is safe while it's the level.
+- It's also safe from one stray behind it, if the water was still and had given two levels in a row. The stray has to be over 230 mm behind it (or a ripple plus 80 mm, if that's more), and each level has to be within 40 mm of one of the two. While that stray is the level, no shot changes the map at all, wherever the water goes.
+- That stray's levels are all `poor` if the water was heard in the shot that gave the first of them, and didn't pass for a known obstacle, the plate or the plate's bounce.
+- Nearer strays, several strays, moving strays and requests made meanwhile are only tested.
 
 **Jumps.**
-- A first level, or one that has moved by more than the rate and one ripple allow, needs the configured number of shots in a row, each with an echo within reach of the one before. Following the water never makes room for a faster move later.
-- A clear echo that has moved no faster than the rate gives its level at once. Any other clear echo gives its level by the configured number of shots in a row, if it keeps to the rate between them. An echo is clear if it's outside the safety distance, it's over 3 dB louder than any obstacle there, no bounce could land on it, and every other echo is a known obstacle or a double bounce. With a target, that leaves out an echo in the window that's over 150 mm from the last level, one that the map knew before a correction that has just come, and a shot that waits for one. That the water is found in busier scenes is only tested.
+- A first level, or one that has moved by more than the rate and one ripple allow, needs the configured number of shots in a row. Each has to have an echo within that reach of the one before. A run of levels can't creep by one ripple a shot.
+- A clear echo that has moved no faster than the rate gives its level at once. Any other clear echo gives it by the configured number of shots in a row, if it keeps to the rate between them.
+- An echo is *clear* if it's outside the safety distance, it's over 3 dB louder than any obstacle there, and no other echo's bounce could land on it. Every other echo has to be a double bounce, or an obstacle within 3 dB of its strength in the map. That the water is found in busier scenes, or beside an obstacle that was surveyed without a strength, is only tested.
+- With a target, a clear echo needn't give a level while a correction waits to be confirmed. Nor need one that's in the window and over 150 mm from the last level, or one that was a known obstacle before a correction that has just come.
 
 **Stale readings.**
 - A stale reading has the last fresh level and the exact time since its shot. A reading is `unknown` only until the first level.
 
-**Obstacles and bounces.**
-- A fresh level is that of an echo in the same shot. That echo isn't within 3 dB of the loudest obstacle that the map has within 16 mm and 0.1% of its distance. It's graded `poor` unless it's at least 9 dB louder than every obstacle there. The map keeps distances in steps of 32 mm.
-- A level at a known obstacle is `poor` if it's the first, or is over 150 mm from the last. So is each level after it, until one is at no known obstacle.
-- No level is the double bounce of another echo, which means within 40 mm of twice its distance and at least `bounce_loss_db` weaker. That leaves out bounces of anything within 100 mm of the gauge.
+**Obstacles and bounces.** The map keeps distances in steps of 32 mm. An echo is *at* an obstacle if it's within 16 mm, plus 0.1% of its distance, of that obstacle's step.
+- A fresh level is that of an echo in the same shot. If that echo is at any obstacles, it's never within 3 dB of the loudest, and it's `poor` unless it's at least 9 dB louder than that.
+- A level at an obstacle is `poor` if it's the first, or is over 150 mm from the last. So is each level after it, until one is at no obstacle.
+- No level is the double bounce of another echo in its shot, which means within 40 mm of twice its distance and at least `bounce_loss_db` weaker. That leaves out the bounces of anything in the dead zone, which isn't heard, or within 100 mm of the gauge.
 - A level that's over 80 mm from the last one is `poor` if its echo is more than `stray_loss_db` fainter than the water's remembered strength. How that strength is kept, and that the levels after it stay `poor`, are only tested.
-- The map starts with each obstacle that's passed to `Gauge.new`. It knows an echo after being given it in the same step on three shots in a row, at least 172 mm above where learning stops. Which shots it's given, and the strength that it learns, are only tested.
+- The map starts with each obstacle that's passed to `Gauge.new`. It gains an echo that's in the same step, well above the level, in three shots in a row that it learns from. Which shots it learns from, how far above is enough, and the strength that it learns are only tested.
 
 **Requests.**
 - A request can't panic, uses no hardware, and leaves the last level, its time and the correction as they were. One that's refused changes nothing.
 - It's refused before the first shot, and after one that had a fault or waited for a correction. Until the first level, it's refused for nothing else. When it's granted after that is only tested.
-- After one that's granted, each echo of the last shot within the distance is at most 3 dB louder than an obstacle that the map has there, unless the map already had that step. Known obstacles stay as they were, and so does every step beyond the distance. The answer, how long the new ones last, and that they're still known after a gap or a late correction are only tested.
+- One that's granted puts each echo of the last shot that's within the distance in the map. It may leave an echo out if the map already has its step, however faintly, or if it's at an obstacle and at most 3 dB louder.
+- Known obstacles stay as they were, and so does every step beyond the distance.
+- The answer, how long the new obstacles last, and that later shots know them are only tested.
 
 **The target.**
 - A level is the corrected distance of an echo in its shot. If the thermometer puts that echo in the window, the level is `poor`, and within 150 mm of the last one.
-- The correction never changes on a fault, or while the last level is less than 500 mm below the target. It puts the only echo in the window, which is a clean one, at the surveyed distance. That a real echo lies behind it, that the target is heard when it should be, and the reported error are only tested.
-- After the first, a change of over 0.3% needs the configured number of shots in a row, each within 0.3% of the one before. Those before the last give no new level.
-- An echo is taken for the plate just when it's heard as the target, within 3 dB of the target's in the last shot that heard it and gave a `good` or `fair` level. With only that plate and its double bounce in front of the level, no old surface comes to be suspected, and only a fall of over 80 mm starts a wait. That the level is then trusted and the target still heard is only tested, as are later bounces and busier scenes.
+- The correction never changes on a fault, or while the last level is less than 500 mm below the target.
+- A correction puts an echo at the surveyed distance. That echo is the only one in the window, and is about as short as one reflector's. It isn't proved to be the plate's alone, or to make the level more accurate. That a real echo lies behind it, that the target is heard when it should be, and the reported error are only tested.
+- After the first correction, a change of over 0.3% needs the configured number of shots in a row, each within 0.3% of the one before. Those before the last give no new level.
+- The plate is known again just when the target is heard within 3 dB of how it sounded in the last shot that heard it and gave a `good` or `fair` level. If only that plate and its double bounce are in front of the level, neither is taken for the old surface, and only a fall of over 80 mm stops the map learning. That the level is then trusted and the target still heard is only tested, as are later bounces and busier scenes.
 - With a target set, a `good` level has a correction that's at most 30 minutes old. With none, there's never a correction.
 
 **Faults.**
-- A missing or impossible temperature, a misfire, and a transfer that's lost, late or of an impossible size each give a reading with a `fault` and no new level. Echoes are only judged once every sample of their profile has arrived. Sound hardware gives no fault but `clipped` or `interference`, and when it gives those is only tested.
+- A missing or impossible temperature, a misfire, and a transfer that's lost, late or of an impossible size each give a reading with a `fault` and no new level. Echoes are only judged once every sample of their profile has arrived. Working hardware gives no fault but `clipped` or `interference`, and when it gives those is only tested.
 - No answer from the hardware can make the driver panic or loop forever, and one call fires at most five times. That doesn't cover your `Transducer`'s own code, or the simulator. Neither finding echoes nor judging them allocates.
 
 ## What's only tested
