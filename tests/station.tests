@@ -50,8 +50,8 @@ pub fn Station.expect_water(edit self, pause: Duration = 10s) {
 }
 
 // The gauge is at 185 m with its default settings, over still water.
-pub fn Station.reservoir(water_mm: Int = 170_000) -> Station {
-  Station.new(water_mm, setup: Config { elevation_mm: 185_000 })
+pub fn Station.reservoir(water_mm: Int = 170_000, seed: Int = 0) -> Station {
+  Station.new(water_mm, seed, Config { elevation_mm: 185_000 })
 }
 
 pub fn Station.low_water() -> Station { Station.reservoir(155_000) }
@@ -107,6 +107,30 @@ pub fn Station.has_heard_target(self) -> Bool { @gauge.correction()?.measured_at
 pub fn Station.expect_untrusted(edit self, pause: Duration = 1m) {
   expect @shoot(pause) is not :fresh(fresh) or fresh.grade == :poor
 }
+
+// Takes a shot a minute, and expects each to give a good or fair level within 11 mm of this one.
+pub fn Station.expect_trusted(edit self, level_mm: Int, shot_count: Size) {
+  for _ in 0..shot_count {
+    reading = @shoot(1m)
+    expect reading is :fresh(fresh) and fresh.grade != :poor and (fresh.level_mm - level_mm).abs() <= 11
+  }
+}
+
+// Takes a shot, and expects it to repeat the water's level from this long ago.
+pub fn Station.expect_stale(edit self, age: Duration) {
+  reading = @shoot(1m)
+  expect reading is :stale(stale) and stale.age == age and (stale.level_mm - @site.water_mm).abs() <= 11
+}
+
+// The simulator has no wall, so this is a row of ledges whose echoes run together.
+pub fn Station.add_wall(edit self, foot_mm: Int, ledge_count: Size, gap_mm: Int, height: F64) {
+  for ledge in reverse 0..ledge_count {
+    @site.obstacles.push(Obstacle { level_mm: foot_mm + gap_mm * ledge, height })
+  }
+}
+
+// Starts a new gauge with the old one's map.
+pub fn Station.restart(edit self) { @gauge = Gauge.new(@gauge.config, @gauge.fixed_echoes()) }
 
 // Whether the map has an obstacle within one of its steps of this level.
 pub fn Station.knows(self, level_mm: Int) -> Bool {
