@@ -1,5 +1,6 @@
 // Rough walls, whose echo breaks up differently on each shot.
 
+import random
 import ./station { Station }
 
 fn station_under_wall(seed: Int) -> Station {
@@ -25,4 +26,37 @@ test "water that rises past it is trusted on both sides" {
     station.site.water_mm = level_mm
     if 174_500 < level_mm < 175_400 { station.run(1) } else { station.expect_trusted(level_mm, 1) }
   }
+}
+
+type Learning = by_shots | before_restart | on_request
+
+// The wall is up to 900 mm long, and from 200 mm to 8 m above the water.
+test "no wall is trusted in foam, however it was learned, and the water is afterward" (
+  seed: u32,
+  learning: Learning,
+) {
+  var rng = random.new(seed)
+  var station = Station.reservoir(155_000, seed)
+  station.add_wall(
+    155_000 + rng.between(200, if rng.chance(0.5) { 600 } else { 8000 }),
+    ledge_count: rng.between(2, 16),
+    gap_mm: rng.between(20, 60),
+    height: 20.0 + 160.0 * rng.float(),
+  )
+
+  station.run(if learning == :on_request { 1 } else { 30 })
+  if learning == :on_request { _ = station.gauge.learn_obstacles(29_900) }
+  if learning == :before_restart { station.restart() }
+
+  station.site.water_height = 0.0
+  for minute in 1..=60 {
+    if learning == :by_shots {
+      station.expect_stale(minute * 1m)
+    } else {
+      station.expect_untrusted()
+    }
+  }
+
+  station.site.water_height = 200.0
+  if learning == :by_shots { station.expect_trusted(155_000, 20) }
 }
