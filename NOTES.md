@@ -44,6 +44,7 @@
 - A clipped shot is fired again at once, 12 dB lower, so one call may fire five times. If it clips at the lowest gain, the reading is stale.
 - A temperature outside -60 to 85 °C, a transfer that takes over a second, and more than 500 echoes are faults. No earlier temperature is used in place of a missing one.
 - An obstacle is learned after three shots in a row, or at once on request, and forgotten after up to 250 shots in which it's above the water and silent. One that's under the water is remembered.
+- An echo that's over 40 mm longer than one reflector's is rough. It's learned along its whole length, on request too, and no piece of it counts as a new echo.
 - An echo that's over 3 dB louder than the obstacle at its distance may be the water. One that's over 3 dB quieter only may within 150 mm of the last level, when nothing else is in reach. Rain over foam can then pass a rung off as the water, graded `poor`.
 - A target is from 2,000 to 10,000 mm away, beyond the safety distance and short of the range. Its window is everything within 2% of that distance, by the thermometer alone.
 - A shot hears the target if there's exactly one echo in the window, that echo hasn't run together with another, an echo that isn't a bounce lies at least 500 mm behind it, and any last level is at least 500 mm below the target. Those 500 mm are corrected distances. It isn't heard while levels are `poor` for an old surface or a new echo that has been less than 500 mm below the target, and was within 3 dB of the echo in the window.

@@ -406,7 +406,15 @@ pub fn Gauge.learn_obstacles(edit self, down_to_mm: Int) -> List<FixedEcho> fail
 
   @history.backdate(explained)
   if not has_target { @corrector.note_learned_unheard() }
-  @map.add(obstacles.all())
+
+  // A wall is learned along its whole length, as far as the request and the water allow.
+  parts = obstacles.all().flat_map(fixed_map.parts_of).filter(part => {
+    part.distance_mm <= down_to_mm
+      and not @map.is_taken(part.distance_mm)
+      and not @could_be_water(part, echoes)
+  })
+
+  @map.add(parts + obstacles.all())
 }
 
 // The fixed echoes that have been learned, nearest first. Each is within 16 mm of its distance.

@@ -8,6 +8,9 @@ pub const max_echoes = 500
 // The echo of one reflector is no more blurred than this.
 pub const clean_blur_mm = 5
 
+// A rung that has run together with a bounce, or with the water, is seldom more blurred than this.
+const rough_blur_mm = 40
+
 pub data Echo {
   distance_mm: u16,
   // How much longer it is than the echo of one reflector. Echoes that have run together are long,
@@ -24,6 +27,15 @@ pub data Echo {
 
 // The nearest that any of the echo's reflectors can be.
 pub fn Echo.nearest_mm(self) -> Distance { max(Int(@distance_mm) - @blur_mm, 0) }
+
+// How far a rough echo reaches on each side. The next shot may hear any part of that by itself.
+pub fn Echo.spread_mm(self) -> Size {
+  if @blur_mm > rough_blur_mm { @blur_mm / 2 } else { 0 }
+}
+
+pub fn Echo.front_mm(self) -> Distance { max(Int(@distance_mm) - @spread_mm(), 0) }
+
+pub fn Echo.back_mm(self) -> Distance { min(Int(@distance_mm) + @spread_mm(), max_distance_mm) }
 
 pub fn Echo.is_within(self, other: Echo, limit_mm: Int) -> Bool {
   (Int(@distance_mm) - other.distance_mm).abs() <= limit_mm

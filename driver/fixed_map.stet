@@ -122,18 +122,31 @@ pub simd fn FixedMap.learn(edit self, echoes: [Echo], water_mm: Distance) {
   for found in echoes {
     invariant every cell in 0..cell_count { @points[cell] >= faded[cell] }
 
-    cell = Int(found.distance_mm) / cell_mm
-    if cell >= exposed_cells { continue }
-
-    // A known echo grows slowly, so that a bird on a rung doesn't leave its mark.
-    if @points[cell] < known_points {
-      @strength_db[cell] = found.strength_db
-    } else if found.strength_db > @strength_db[cell] {
-      @strength_db[cell] += 1
+    if found.distance_mm / cell_mm >= exposed_cells { continue }
+    for cell in found.front_mm() / cell_mm..min(found.back_mm() / cell_mm + 1, exposed_cells) {
+      @note_sighting(cell, found.strength_db)
     }
-
-    @points[cell] = @points[cell].saturating_add(sighting_points)
   }
+}
+
+fn FixedMap.note_sighting(edit self, cell: Size, strength_db: u8) {
+  require cell < cell_count
+
+  // A known echo grows slowly, so that a bird on a rung doesn't leave its mark.
+  if @points[cell] < known_points {
+    @strength_db[cell] = strength_db
+  } else if strength_db > @strength_db[cell] {
+    @strength_db[cell] += 1
+  }
+
+  @points[cell] = @points[cell].saturating_add(sighting_points)
+}
+
+// Cuts an echo into parts, with at least one in each cell that it covers.
+pub fn parts_of(found: Echo) -> List<Echo> {
+  List.filled_by((2 * found.spread_mm()).ceil_div(cell_mm) + 1, part => {
+    Echo { ..found, distance_mm: u16(min(found.front_mm() + part * cell_mm, found.back_mm())) }
+  })
 }
 
 // Puts echoes in the map at once, as having been there for long. Returns them as `list` would.

@@ -99,3 +99,11 @@ test "two that are added in one cell are one obstacle, as loud as the louder" {
   expect added == [FixedEcho { distance_mm: 6416, strength_db: 80 }]
   expect map.list() == map_with_rung().list() + added
 }
+
+test "a rough echo is learned along its whole length, but not near the water" {
+  (water_mm, last_mm) = each((9000, 4112), (4150, 4048))
+  var map = FixedMap.new()
+  map.hear(3, [Echo { ..rung, blur_mm: 200 }], water_mm)
+  expect map.list().map(fixed => fixed.distance_mm)
+    == [3920, 3952, 3984, 4016, 4048, 4080, 4112].filter(at_mm => at_mm <= last_mm)
+}

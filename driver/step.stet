@@ -55,7 +55,7 @@ pub fn Step.was_heard_apart(self, found: Echo, gain_db: Int = 0) -> Bool {
 pub fn has_apart(echoes: Echoes, level_mm: Int, found: Echo, gain_db: Int = 0) -> Bool {
   echoes.all().any(earlier => {
     earlier.distance_mm != level_mm
-      and found.is_within(earlier, still_mm)
+      and found.is_within(earlier, still_mm + max(found.spread_mm(), earlier.spread_mm()))
       and Int(found.strength_db) - earlier.strength_db - flicker_db <= gain_db
   })
 }

@@ -112,14 +112,18 @@ pub fn Station.expect_untrusted(edit self, pause: Duration = 1m) {
 pub fn Station.expect_trusted(edit self, level_mm: Int, shot_count: Size) {
   for _ in 0..shot_count {
     reading = @shoot(1m)
-    expect reading is :fresh(fresh) and fresh.grade != :poor and (fresh.level_mm - level_mm).abs() <= 11
+    expect reading is :fresh(fresh)
+      and fresh.grade != :poor
+      and (fresh.level_mm - level_mm).abs() <= 11
   }
 }
 
 // Takes a shot, and expects it to repeat the water's level from this long ago.
 pub fn Station.expect_stale(edit self, age: Duration) {
   reading = @shoot(1m)
-  expect reading is :stale(stale) and stale.age == age and (stale.level_mm - @site.water_mm).abs() <= 11
+  expect reading is :stale(stale)
+    and stale.age == age
+    and (stale.level_mm - @site.water_mm).abs() <= 11
 }
 
 // The simulator has no wall, so this is a row of ledges whose echoes run together.
