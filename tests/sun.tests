@@ -1,5 +1,6 @@
 // A thermometer that drifts, and so moves every echo, with no target to correct it.
 
+import random
 import ../simulator { Obstacle }
 import ./station { Station }
 
@@ -47,4 +48,86 @@ test "after a sunny day, the level is the water's and not that of the rung above
   }
 
   station.expect_trusted(155_000, 566)
+}
+
+type Steel = bracket | ladder | wall
+
+// Still water at 155 m, under learned steel whose bounces are out of range.
+fn station_under_steel(edit rng: random.Rng, steel: Steel) -> Station {
+  var station = Station.reservoir(155_000, rng.below(1000))
+  foot_mm = 155_000 + rng.between(160, if rng.chance(0.5) { 450 } else { 5000 })
+  (count, height) = (rng.between(2, 14), 30.0 + 300.0 * rng.float())
+  match steel {
+    :bracket => station.site.add_ladder(foot_mm, 1, height)
+    :ladder => station.site.add_ladder(foot_mm + 300 * (count - 1), count, height)
+    :wall => station.add_wall(foot_mm, count, rng.between(20, 60), height / 2.0)
+  }
+
+  station.run(30)
+  station
+}
+
+// The error may come from the thermometer, from air that it lags behind, or from both.
+table Air | degrees_per_error: F64 {
+  steady  | 0.0
+  warming | 1.5
+  cooling | -1.0
+}
+
+fn Station.add_error(edit self, degrees: F64, air: Air = :steady) {
+  @site.thermometer_error += degrees
+  @site.air_celsius += degrees * air.degrees_per_error
+}
+
+// The water's level, by a thermometer with the site's error.
+fn Station.apparent_mm(self) -> Int {
+  stretch = (1.0 + @site.thermometer_error / (273.15 + @site.air_celsius)).sqrt()
+  185_000 - (F64(185_000 - @site.water_mm) * stretch).to_int_clamped(0, 60_000)
+}
+
+test "learned steel is never trusted, however the thermometer drifts and foam comes and goes" (
+  seed: u32,
+  steel: Steel,
+  air: Air,
+) {
+  var rng = random.new(seed)
+  var station = station_under_steel(edit rng, steel)
+  for goal in [12.0 * rng.float() - 6.0, 12.0 * rng.float() - 6.0, 0.0] {
+    station.site.water_height = if rng.chance(0.5) { 0.0 } else { 200.0 }
+    drift = (goal - station.site.thermometer_error) / 60.0
+    for _ in 0..60 {
+      station.add_error(drift, air)
+      :fresh(fresh) = station.shoot(5m) else continue
+      expect fresh.grade == :poor or (fresh.level_mm - station.apparent_mm()).abs() <= 11
+    }
+  }
+
+  // A piece of a wall can be a poor level, as README.md says, which leaves the water in doubt.
+  station.site.water_height = 200.0
+  station.run(2)
+  expect station.corrected_grade() != :poor or steel == :wall
+}
+
+type Spell = hourly_shots | fault | restart | rain
+
+test "nor does a rung give a level when the error grows between two shots, or in rain" (
+  seed: u32,
+  is_ladder: Bool,
+  spell: Spell,
+) {
+  var rng = random.new(seed)
+  var station = station_under_steel(edit rng, if is_ladder { :ladder } else { :bracket })
+  station.site.water_height = 0.0
+  if spell == :rain { station.site.clarity = 0.5 }
+  if spell == :fault { station.site.fault = :misfire }
+  if spell == :restart { station.restart() }
+
+  drift = 2.0 * rng.float() - 1.0
+  for hour in 0..12 {
+    if hour < 6 { station.add_error(drift) } else { station.site.fault = none }
+    if hour < 6 and spell == :restart { continue }
+
+    // Rain can pass off a rung that's near the last level as the water, but only as poor.
+    expect station.shoot(1h) is not :fresh(fresh) or (spell == :rain and fresh.grade == :poor)
+  }
 }
