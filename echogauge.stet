@@ -363,8 +363,8 @@ pub fn Gauge.learn_obstacles(edit self, down_to_mm: Int) -> List<FixedEcho> fail
 
   // Known obstacles stay as they were. So does everything behind the step of the map that was asked
   // for, and from 80 mm above the last level down.
-  claim @map.keeps(old @map)
-  claim @map.is_same_from(old @map, down_to_mm + 32 + 80)
+  claim @map.keeps(old @map) and @map.scale == old @map.scale
+  claim @map.is_same_behind(old @map, @map.place_of(down_to_mm) + 32)
   claim if @last_level() is some((level_mm, _)) {
     @map.is_same_from(old @map, Int(@config.elevation_mm) - level_mm)
   }
@@ -378,8 +378,9 @@ pub fn Gauge.learn_obstacles(edit self, down_to_mm: Int) -> List<FixedEcho> fail
   // Unless the map had its step already, each echo that was asked for is then a known obstacle's.
   claim if succeeds and @last_shot is :heard(shot) {
     every found in shot.echoes.all() {
-      if found.distance_mm <= down_to_mm and not (old @map).has_obstacle(found.distance_mm, 0) {
-        @map.has_obstacle(found.distance_mm, found.strength_db)
+      if found.distance_mm <= down_to_mm
+          and not (old @map).has_obstacle(@map.place_of(found.distance_mm), 0) {
+        @map.has_obstacle(@map.place_of(found.distance_mm), found.strength_db)
           or (old @map).has_obstacle_near(found.distance_mm, Int(found.strength_db) - 3)
       }
     }
@@ -414,7 +415,7 @@ pub fn Gauge.learn_obstacles(edit self, down_to_mm: Int) -> List<FixedEcho> fail
       and not @could_be_water(part, echoes)
   })
 
-  @map.add(parts + obstacles.all())
+  @map.add((parts + obstacles.all()).map(found => @map.placed(found)))
 }
 
 // The fixed echoes that have been learned, nearest first. Each is within 16 mm of its distance.
@@ -653,7 +654,7 @@ fn Gauge.without_level(edit self, now: MonotonicTime, reason: Reason) -> Reading
 // Whether learning an echo of the last shot could put the water in the map.
 fn Gauge.could_be_water(self, found: Echo, echoes: Echoes) -> Bool {
   level = @track.surface?.echo else return false
-  if not fixed_map.is_clear_of(found, level) { return true }
+  if not fixed_map.is_clear_of(@map.placed(found), @map.placed(level)) { return true }
   if @displaced.is_waiting_for(found, level, echoes, @track, @last_shot_at, @config) { return true }
 
   // An echo that has come since the last level hasn't had the chance to start a wait.

@@ -1,6 +1,6 @@
 // What's left of a profile once it has been scanned: a short list of echoes.
 
-import ./sound { Distance, Shift, max_distance_mm }
+import ./sound { Distance, Factor, Shift, max_distance_mm }
 
 // One in every 120 mm of the longest range. A profile with more is interference.
 pub const max_echoes = 500
@@ -39,6 +39,10 @@ pub fn Echo.back_mm(self) -> Distance { min(Int(@distance_mm) + @spread_mm(), ma
 
 pub fn Echo.is_within(self, other: Echo, limit_mm: Int) -> Bool {
   (Int(@distance_mm) - other.distance_mm).abs() <= limit_mm
+}
+
+pub fn Echo.scaled(self, scale: Factor) -> Echo {
+  Echo { ..self, distance_mm: u16(sound.scaled(@distance_mm, scale)) }
 }
 
 // The echo as it would have been before a shift, if there was one and it was in range then.

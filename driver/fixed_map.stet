@@ -3,9 +3,12 @@
 //
 // Only what's above the water is learned or forgotten. An obstacle that the water has covered is
 // remembered as it was, until the water falls again.
+//
+// An echo's place in the map is its distance times the map's scale. So the whole map can follow a
+// thermometer that drifts, and nothing has to be learned again.
 
 import ./echo { Echo }
-import ./sound { Distance, max_distance_mm }
+import ./sound { Distance, Factor, max_distance_mm, uncorrected }
 
 const cell_mm = 32
 const cell_count = max_distance_mm / cell_mm + 1
@@ -23,6 +26,7 @@ pub type FixedMap {
   // The loudest that each cell has been. This doesn't fall in rain, or the echo would seem to be a
   // new one when the rain stopped.
   strength_db: [u8; cell_count] = [0; cell_count],
+  pub scale: Factor = uncorrected,
 }
 
 // For an obstacle that was surveyed and not learned, leave the strength out. Every echo at its
@@ -31,6 +35,7 @@ pub data FixedEcho { distance_mm: Distance, strength_db: u8 = 255 }
 
 // The given echoes count as having been there for long.
 pub fn FixedMap.new(known: [FixedEcho] = []) -> FixedMap {
+  claim result.scale == uncorrected
   claim every fixed in known { result.has_obstacle(fixed.distance_mm, fixed.strength_db) }
   claim every cell in 0..cell_count {
     (result.points[cell] == 0 and result.strength_db[cell] == 0)
@@ -53,6 +58,9 @@ pub fn FixedMap.new(known: [FixedEcho] = []) -> FixedMap {
   map
 }
 
+// The echo at its place in the map.
+pub fn FixedMap.placed(self, found: Echo) -> Echo { found.scaled(@scale) }
+
 // How far a fixed echo may seem to move. A thermometer that's off by 0.6 degrees moves it by 0.1%.
 fn drift_mm(distance: Distance) -> Size { cell_mm / 2 + distance / 1000 }
 
@@ -66,9 +74,18 @@ pub fn is_clear_of(found: Echo, surface: Echo) -> Bool {
   found.distance_mm / cell_mm < cells_above(surface.nearest_mm())
 }
 
-// Whether the cell that this distance is in has an obstacle.
+// Where the cell that this place is in ends.
+pub fn cell_end_mm(place_mm: Distance) -> Int { (place_mm / cell_mm + 1) * cell_mm }
+
+// The strength of the obstacle in the cell that this place is in.
+pub fn FixedMap.strength_in(self, place_mm: Distance) -> u8? {
+  cell = place_mm / cell_mm
+  if @points[cell] >= known_points { @strength_db[cell] } else { none }
+}
+
+// Whether the cell that an echo from this distance falls in has an obstacle.
 pub fn FixedMap.is_taken(self, distance: Distance) -> Bool {
-  @points[distance / cell_mm] >= known_points
+  @strength_in(sound.scaled(distance, @scale)) is not none
 }
 
 // The strength of the loudest fixed echo that could be heard at this distance.
@@ -78,8 +95,18 @@ pub fn FixedMap.strength_at(self, distance: Distance) -> u8? {
       == (result is some(strength_db) and strength_db >= least_db)
   }
 
-  first = max(distance - drift_mm(distance), 0) / cell_mm
-  last = min(distance + drift_mm(distance), max_distance_mm) / cell_mm
+  @strength_around(sound.scaled(distance, @scale))
+}
+
+// The same, for a place in the map.
+pub fn FixedMap.strength_around(self, place_mm: Distance) -> u8? {
+  claim every least_db: Int {
+    @has_obstacle_around(place_mm, least_db)
+      == (result is some(strength_db) and strength_db >= least_db)
+  }
+
+  first = max(place_mm - drift_mm(place_mm), 0) / cell_mm
+  last = min(place_mm + drift_mm(place_mm), max_distance_mm) / cell_mm
   var loudest: u8? = none
   for cell in first..last + 1 {
     invariant every done in first..cell {
@@ -95,8 +122,8 @@ pub fn FixedMap.strength_at(self, distance: Distance) -> u8? {
 
   // Each of those cells has a distance that's within the drift.
   prove every cell in first..last + 1 {
-    if @has_obstacle(max(cell * cell_mm, distance - drift_mm(distance)), @strength_db[cell]) {
-      @has_obstacle_near(distance, @strength_db[cell])
+    if @has_obstacle(max(cell * cell_mm, place_mm - drift_mm(place_mm)), @strength_db[cell]) {
+      @has_obstacle_around(place_mm, @strength_db[cell])
     }
   }
 
@@ -105,25 +132,26 @@ pub fn FixedMap.strength_at(self, distance: Distance) -> u8? {
 
 // Takes in a shot in which the water was no nearer than `water_mm`.
 pub simd fn FixedMap.learn(edit self, echoes: [Echo], water_mm: Distance) {
-  claim @is_same_from(old self, water_mm)
+  claim @is_same_from(old self, water_mm) and @scale == old @scale
 
   // An echo that's well above the water is learned by its third shot, and stays so while it's
   // heard.
   claim every found in echoes {
-    if Int(found.distance_mm) + 172 <= water_mm {
+    if @place_of(found.distance_mm) + 172 <= @place_of(water_mm) {
       @shots_to_learn(found.distance_mm) <= max((old self).shots_to_learn(found.distance_mm) - 1, 0)
     }
   }
 
-  exposed_cells = cells_above(water_mm)
+  exposed_cells = cells_above(sound.scaled(water_mm, @scale))
   for edit points in @points[..exposed_cells] { points = points.saturating_sub(1) }
 
   spec faded = @points
   for found in echoes {
     invariant every cell in 0..cell_count { @points[cell] >= faded[cell] }
 
-    if found.distance_mm / cell_mm >= exposed_cells { continue }
-    for cell in found.front_mm() / cell_mm..min(found.back_mm() / cell_mm + 1, exposed_cells) {
+    placed = @placed(found)
+    if placed.distance_mm / cell_mm >= exposed_cells { continue }
+    for cell in placed.front_mm() / cell_mm..min(placed.back_mm() / cell_mm + 1, exposed_cells) {
       @note_sighting(cell, found.strength_db)
     }
   }
@@ -142,15 +170,18 @@ fn FixedMap.note_sighting(edit self, cell: Size, strength_db: u8) {
   @points[cell] = @points[cell].saturating_add(sighting_points)
 }
 
-// Cuts an echo into parts, with at least one in each cell that it covers.
+// Cuts an echo into parts, with at least one in each cell that it covers, at any scale.
 pub fn parts_of(found: Echo) -> List<Echo> {
-  List.filled_by((2 * found.spread_mm()).ceil_div(cell_mm) + 1, part => {
-    Echo { ..found, distance_mm: u16(min(found.front_mm() + part * cell_mm, found.back_mm())) }
+  gap_mm = cell_mm / 2
+  List.filled_by((2 * found.spread_mm()).ceil_div(gap_mm) + 1, part => {
+    Echo { ..found, distance_mm: u16(min(found.front_mm() + part * gap_mm, found.back_mm())) }
   })
 }
 
-// Puts echoes in the map at once, as having been there for long. Returns them as `list` would.
+// Puts placed echoes in the map at once, as having been there for long. Returns them as `list`
+// would.
 pub fn FixedMap.add(edit self, echoes: [Echo]) -> List<FixedEcho> {
+  claim @scale == old @scale
   claim every found in echoes { @has_obstacle(found.distance_mm, found.strength_db) }
 
   // Only their cells change, and each takes the strength of one of them.
@@ -194,16 +225,25 @@ pub fn FixedMap.list(self) -> List<FixedEcho> {
 // The claims are written in terms of these, which are never compiled. They give their own numbers,
 // so that a slip in the code's can't change both.
 
-// Whether the map holds an obstacle at this distance that's at least this loud.
+pub spec fn FixedMap.place_of(self, distance: Int) -> Int {
+  min((distance * @scale + 500_000) / 1_000_000, 60_000)
+}
+
+// Whether the map holds an obstacle at this place that's at least this loud.
 pub spec fn FixedMap.has_obstacle(self, at_mm: Int, least_db: Int) -> Bool {
   0 <= at_mm <= 60_000 and @points[at_mm / 32] >= 7 and @strength_db[at_mm / 32] >= least_db
 }
 
-// The same, for one that's within 16 mm and a thousandth of the distance.
-pub spec fn FixedMap.has_obstacle_near(self, distance: Int, least_db: Int) -> Bool {
-  any at_mm in distance - 16 - distance / 1000..distance + 17 + distance / 1000 {
+// The same, for one that's within 16 mm and a thousandth of the place.
+spec fn FixedMap.has_obstacle_around(self, place_mm: Int, least_db: Int) -> Bool {
+  any at_mm in place_mm - 16 - place_mm / 1000..place_mm + 17 + place_mm / 1000 {
     @has_obstacle(at_mm, least_db)
   }
+}
+
+// The same, for the place of an echo from this distance.
+pub spec fn FixedMap.has_obstacle_near(self, distance: Int, least_db: Int) -> Bool {
+  @has_obstacle_around(@place_of(distance), least_db)
 }
 
 // Whether an echo is within 3 dB of the loudest obstacle near it.
@@ -212,7 +252,8 @@ pub spec fn FixedMap.explains(self, found: Echo) -> Bool {
     and not @has_obstacle_near(found.distance_mm, Int(found.strength_db) + 4)
 }
 
-spec fn FixedMap.shots_to_learn(self, at_mm: Distance) -> Int {
+spec fn FixedMap.shots_to_learn(self, distance: Distance) -> Int {
+  at_mm = @place_of(distance)
   if @has_obstacle(at_mm, 0) { return 0 }
   if @points[at_mm / 32] >= 5 { 1 } else if @points[at_mm / 32] >= 3 { 2 } else { 3 }
 }
@@ -226,10 +267,20 @@ pub spec fn FixedMap.keeps(self, other: FixedMap) -> Bool {
   }
 }
 
-// Whether two maps agree on everything from 80 mm in front of `distance` to the end of the range.
+// Whether two maps differ in nothing but their scale.
+pub spec fn FixedMap.is_same(self, other: FixedMap) -> Bool {
+  identical(self, FixedMap { ..other, scale: @scale })
+}
+
+// Whether they agree on everything from 80 mm in front of `distance` to the end of the range.
 pub spec fn FixedMap.is_same_from(self, other: FixedMap, distance: Int) -> Bool {
+  @is_same_behind(other, @place_of(distance) - 80)
+}
+
+// The same, from a place in the map.
+pub spec fn FixedMap.is_same_behind(self, other: FixedMap, place_mm: Int) -> Bool {
   every cell in 0..cell_count {
-    if (cell + 1) * cell_mm > distance - 80 {
+    if (cell + 1) * cell_mm > place_mm {
       @points[cell] == other.points[cell] and @strength_db[cell] == other.strength_db[cell]
     }
   }

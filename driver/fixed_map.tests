@@ -107,3 +107,12 @@ test "a rough echo is learned along its whole length, but not near the water" {
   expect map.list().map(fixed => fixed.distance_mm)
     == [3920, 3952, 3984, 4016, 4048, 4080, 4112].filter(at_mm => at_mm <= last_mm)
 }
+
+test "a scale moves what's known and what's learned, but not the list" {
+  var map = map_with_rung()
+  map.scale = 980_000
+  expect map.strength_at(4016) is none and map.strength_at(4098) == 70
+
+  map.hear(3, [Echo { distance_mm: 8180, strength_db: 60 }])
+  expect map.list() == map_with_rung().list() + [FixedEcho { distance_mm: 8016, strength_db: 60 }]
+}

@@ -42,6 +42,11 @@ pub fn distance_mm(flight_us: Flight, speed: Speed, factor: Factor = uncorrected
   (flight_us * speed * factor / uncorrected + 1_000_000) / 2_000_000
 }
 
+// Rounds to the nearest millimeter. Anything beyond the longest range counts as at its end.
+pub fn scaled(distance: Distance, scale: Factor) -> Distance {
+  min((distance * scale + uncorrected / 2) / uncorrected, max_distance_mm)
+}
+
 // Rounds down to a whole microsecond.
 pub fn flight_us(distance: Earshot, speed: Speed) -> Flight { distance * 2_000_000 / speed }
 
