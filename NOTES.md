@@ -1,9 +1,7 @@
 # Notes
 
 ## Open questions
-- Should a request be able to overrule rule 1? A beam that has already been given as a level sounds just like water with a faint stray behind it, and a loud bracket that comes after a sudden fall sounds like water coming back. For now rule 1 wins, and a request that would learn either is refused. The way around is to start a gauge with the same map, take one shot and ask.
-- Is water still being tracked once it has both outrun the rate and changed by over 3 dB, before that's confirmed? It sounds just like a bracket that has come in foam. For now it isn't, unless a wait is running, so a request that reaches it learns it.
-- Should a request raise the strength of a known obstacle that now sounds louder? For now it doesn't, since what the map knew stays as it was.
+None.
 
 ## Rules that must always hold
 1. The water's own echo is never learned as a fixed obstacle while it's being tracked. Nor is it after a stray has taken the track from it, while that stray stays put or moves with the water.
@@ -21,6 +19,7 @@
 13. An obstacle that I've had learned on request is known from the very next shot.
 14. A request fires no shot, and leaves the last level, its age and the correction as they were. One that's refused changes nothing.
 15. Nothing about requests changes any reading of a gauge that's never asked.
+16. A wall, a rung or a bracket that the gauge has learned doesn't become a trusted level because it's rough, or because the thermometer drifts slowly by up to 6 degrees.
 
 ## Other rules
 - The device is the made-up ultrasonic one of transducer.stet. The default losses and the grades' thresholds have only met its simulator.
@@ -46,6 +45,7 @@
 - An obstacle is learned after three shots in a row, or at once on request, and forgotten after up to 250 shots in which it's above the water and silent. One that's under the water is remembered.
 - An echo that's over 40 mm longer than one reflector's is rough. It's learned along its whole length, on request too, and no piece of it counts as a new echo.
 - An echo that's over 3 dB louder than the obstacle at its distance may be the water. One that's over 3 dB quieter only may within 150 mm of the last level, when nothing else is in reach. Rain over foam can then pass a rung off as the water, graded `poor`.
+- On each shot that doesn't hear the target, the map is stretched to fit the echoes of the obstacles above the last level. That's by at most 0.1% more than the thermometer's change accounts for, or 1.1% on the first shot, and by 2.1% in all. A shot that hears the target undoes it. The stretch changes neither the level nor the list of obstacles.
 - A target is from 2,000 to 10,000 mm away, beyond the safety distance and short of the range. Its window is everything within 2% of that distance, by the thermometer alone.
 - A shot hears the target if there's exactly one echo in the window, that echo hasn't run together with another, an echo that isn't a bounce lies at least 500 mm behind it, and any last level is at least 500 mm below the target. Those 500 mm are corrected distances. It isn't heard while levels are `poor` for an old surface or a new echo that has been less than 500 mm below the target, and was within 3 dB of the echo in the window.
 - An echo that's heard as the target is the plate if it's within 3 dB, inclusive, of the target's in the last shot that heard it and gave a `good` or `fair` level, however long ago. Neither it nor its bounces then count as a new echo or an old surface. Nor does an echo that was heard while the plate was away, and has only grown by what its bounce could add. A wait that has already begun goes on. A restart forgets how the plate sounded.
@@ -57,5 +57,5 @@
 - An echo in the window gives a level only within 150 mm of the last one, and that level is `poor`. A level just outside is `poor` too, if its echo has run together with another and is long enough to reach the window.
 - When a correction follows levels or a request from shots that didn't hear the target, an echo that the map knows by the old correction gives no level either, and an unlearned one that was in front of the last level gives a `poor` one. That lasts until the next level. The correction doesn't move the map, and if it lowers the level by over 80 mm, that's a fall like any other.
 - A request learns the last shot's echoes at its distance or nearer, and that includes an obstacle's bounces. An echo is already known, and left alone, if the map has its 32 mm step, or it's at most 3 dB louder than an obstacle at its distance.
-- A request is refused if it would learn an echo that could be the water. README.md says which those are. Before the first level nothing is being tracked, so a request that reaches the water learns it.
+- A request is refused if it would learn an echo that could be the water. README.md says which those are, and a request can't overrule rule 1. Water that has both outrun the rate and changed by over 3 dB isn't being tracked, unless a wait is running. Before the first level nothing is being tracked, so a request that reaches the water learns it.
 - A request ends no wait, so levels that were `poor` for one stay so. But what it learns, and that obstacle's bounces, don't count as having appeared since the last level.

@@ -13,6 +13,7 @@ import ./driver/calm { Calm, Trusted }
 import ./driver/config as configs
 import ./driver/corrector { Corrector }
 import ./driver/displaced { Displaced }
+import ./driver/drift { Drift }
 import ./driver/echo { Echo, Echoes }
 import ./driver/fixed_map { FixedMap }
 import ./driver/grade { Context, History }
@@ -85,6 +86,7 @@ pub type Gauge {
   receiver: Receiver,
   corrector: Corrector,
   map: FixedMap,
+  drift: Drift,
   track: Track,
   displaced: Displaced,
   history: History,
@@ -110,6 +112,7 @@ pub fn Gauge.new(config: Config, known: [FixedEcho] = []) -> Gauge {
     receiver: Receiver.new(),
     corrector: Corrector.new(),
     map: FixedMap.new(known),
+    drift: Drift.new(),
     track: Track.new(Limits {
       max_rate: config.max_rate_mm_per_hour,
       ripple_mm: config.ripple_mm,
@@ -142,11 +145,12 @@ pub fn Gauge.measure(edit self, now: MonotonicTime) -> Reading fails TimeWentBac
     }
   }
 
-  // The map only changes on a shot that gives a level, and then only well above that level.
+  // Apart from its scale, the map only changes on a shot that gives a level, and then only well
+  // above that level.
   claim if succeeds and result is :fresh(fresh) {
     @map.is_same_from(old @map, Int(@config.elevation_mm) - fresh.level_mm)
   } else {
-    identical(@map, old @map)
+    @map.is_same(old @map)
   }
 
   // Take still water that has given two levels in a row, and a stray behind it. So long as each
@@ -161,7 +165,7 @@ pub fn Gauge.measure(edit self, now: MonotonicTime) -> Reading fails TimeWentBac
           and if (old self).shields(water_mm, stray_mm) and (@is_at(water_mm) or @is_at(stray_mm)) {
             @shields(water_mm, stray_mm)
               and @map.is_same_from(old @map, water_mm + 40)
-              and if @is_at(stray_mm) { identical(@map, old @map) }
+              and if @is_at(stray_mm) { @map.is_same(old @map) }
           }
       }
     }
@@ -181,7 +185,7 @@ pub fn Gauge.measure(edit self, now: MonotonicTime) -> Reading fails TimeWentBac
 
   // A level that lands on a known obstacle is poor, and so is each one after it until it leaves.
   claim if succeeds and result is :fresh(fresh) {
-    if (old @map).has_obstacle_near(Int(@config.elevation_mm) - fresh.level_mm, 0)
+    if @map.has_obstacle_near(Int(@config.elevation_mm) - fresh.level_mm, 0)
         and ((old self).is_far_from(fresh.level_mm) or old @history.has_landed) {
       fresh.grade == :poor and @history.has_landed
     }
@@ -264,6 +268,12 @@ pub fn Gauge.measure(edit self, now: MonotonicTime) -> Reading fails TimeWentBac
     }
   }
 
+  // The map takes a shot that heard the target at its word.
+  claim if (any target.hear returned heard { heard is not none })
+      and not @corrector.is_confirming() {
+    @map.scale == 1_000_000
+  }
+
   // With a target set, a good level has a correction that's at most 30 minutes old.
   claim if succeeds and result is :fresh(fresh) and fresh.grade == :good {
     @config.target_mm is none or @has_recent_correction(now)
@@ -290,8 +300,10 @@ pub fn Gauge.measure(edit self, now: MonotonicTime) -> Reading fails TimeWentBac
       ..old self,
       receiver: gauge.receiver,
       corrector: gauge.corrector,
+      map: gauge.map,
+      drift: gauge.drift,
       last_shot_at: now,
-    })
+    }) and gauge.map.is_same(old @map)
   }
 
   claim if succeeds and not @corrector.is_confirming() {
@@ -327,7 +339,7 @@ pub fn Gauge.measure(edit self, now: MonotonicTime) -> Reading fails TimeWentBac
 
   heard = target.hear(scan, @track.surface?.echo, @displaced, @config)
   if heard is some(factor) {
-    @corrector.note_heard(factor, scan.speed, now, @config.confirmations)
+    @corrector.note_heard(factor, scan.speed, now, @config.confirmations, @map.scale)
     if @corrector.is_confirming() {
       @last_shot = :unusable(:unconfirmed_correction)
       return @miss(now, :unconfirmed_correction)
@@ -337,6 +349,14 @@ pub fn Gauge.measure(edit self, now: MonotonicTime) -> Reading fails TimeWentBac
   }
 
   echoes = scan.echoes(@config.range_mm, @config.target_mm, @corrector.factor)
+  @map.scale = if heard is none {
+    @drift.best_scale(echoes, scan.speed, @map)
+  } else {
+    sound.uncorrected
+  }
+
+  @drift.note_shot(scan.speed)
+
   target_echo = if heard is none { none } else { echoes.first_in_window() }
   plate = @corrector.recognize(target_echo, @config.bounce_loss_db)
   reading = @interpret(echoes, plate, now)
@@ -418,7 +438,8 @@ pub fn Gauge.learn_obstacles(edit self, down_to_mm: Int) -> List<FixedEcho> fail
   @map.add((parts + obstacles.all()).map(found => @map.placed(found)))
 }
 
-// The fixed echoes that have been learned, nearest first. Each is within 16 mm of its distance.
+// The fixed echoes that have been learned, nearest first. Each is within 16 mm of its distance,
+// and doesn't move when the thermometer drifts.
 pub fn Gauge.fixed_echoes(self) -> List<FixedEcho> { @map.list() }
 
 // The correction that's in use, or none until the target has been heard.
@@ -540,6 +561,7 @@ fn Gauge.note_move(
     plate,
     is_after_gap: @history.is_after_gap,
     reach_mm,
+    drift: @drift.since_level(@map),
   }
 
   contender = @displaced.note_level(step, @map, @config)
@@ -561,7 +583,14 @@ fn Gauge.with_level(
   now: MonotonicTime,
   is_jump: Bool,
 ) -> Reading {
-  claim identical(self, Gauge { ..old self, history: @history, displaced: @displaced, calm: @calm })
+  claim identical(self, Gauge {
+    ..old self,
+    drift: @drift,
+    history: @history,
+    displaced: @displaced,
+    calm: @calm,
+  })
+
   claim result is :fresh(fresh)
     and fresh.level_mm == Int(@config.elevation_mm) - water.distance_mm
     and if @map.has_obstacle_near(water.distance_mm, Int(water.strength_db) - 8) {
@@ -612,8 +641,10 @@ fn Gauge.with_level(
     behind: choice.behind,
     lacks_correction: @config.target_mm is not none and not @corrector.is_recent(now),
     shift: @corrector.shift,
+    drift: @drift.since_level(@map),
   }
 
+  @drift.note_level(water, @map)
   confidence = @history.note_level(water, echoes, context, @config)
   @note_grade(confidence, water, previous, echoes, choice.behind, has_rival)
   :fresh(Fresh { level_mm: @level_of(water), grade: confidence })

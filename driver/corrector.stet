@@ -27,8 +27,8 @@ pub type Corrector {
   pub readonly factor: Factor = uncorrected,
   change: Change? = none,
   // Whether the last level, or a request since, came from a shot that didn't hear the target. The
-  // map has then followed the thermometer's drift, and the next correction moves each obstacle away
-  // from its place there.
+  // map may then have been learned by a wrong thermometer, and the next correction moves each
+  // obstacle away from its place there.
   is_map_adrift: Bool = false,
   // That move, until there has been a level since.
   pub readonly shift: Shift? = none,
@@ -41,13 +41,15 @@ pub type Corrector {
 
 pub fn Corrector.new() -> Corrector { Corrector {} }
 
-// Takes in a shot that heard the target. `speed` is the thermometer's.
+// Takes in a shot that heard the target. `speed` is the thermometer's, and `map_scale` is how much
+// of the thermometer's drift the map had made up for.
 pub fn Corrector.note_heard(
   edit self,
   factor: Factor,
   speed: Speed,
   now: MonotonicTime,
   confirmations: Confirmations,
+  map_scale: Factor = uncorrected,
 ) {
   // A factor is taken at once or when its shots agree, and otherwise only counted.
   spec is_sudden = old @in_use is not none and not is_within_limit(factor, old @factor)
@@ -72,7 +74,10 @@ pub fn Corrector.note_heard(
     return
   }
 
-  if @is_map_adrift { @shift = Shift { from: @factor, to: factor } }
+  if @is_map_adrift {
+    @shift = Shift { from: @factor * map_scale / uncorrected, to: factor }
+  }
+
   (@factor, @change, @is_map_adrift) = (factor, none, false)
   @in_use = Correction {
     measured_at: now,

@@ -26,6 +26,8 @@ pub data Context {
   lacks_correction: Bool,
   // A correction that has moved every echo since the last level.
   shift: Shift?,
+  // The same, for the thermometer's drift.
+  drift: Shift,
 }
 
 const weak_margin_db = 6
@@ -103,9 +105,7 @@ pub fn History.note_level(
   claim if context.lacks_correction { result != :good }
   claim if context.move_mm > 80 and is_stray(water, old @usual_db, config) { result == :poor }
 
-  was_in_front = context.fixed_db is none
-    and (@was_heard_in_front(water)
-      or (water.before(context.shift) is some(earlier) and @was_heard_in_front(earlier)))
+  was_in_front = context.fixed_db is none and @may_have_been_in_front(water, context)
   is_slip = was_in_front or context.behind == :parting
   is_loud = @usual_db > 0 and drowns_water(water.strength_db, @usual_db, config)
   if context.is_jump { @has_slipped = false }
@@ -154,6 +154,14 @@ pub fn History.resume(edit self, standing: Standing) {
 // Whether the last level's shot had this echo as well as the level's own.
 pub fn History.was_heard_apart(self, found: Echo) -> Bool {
   step.has_apart(@last_echoes, @last_mm, found)
+}
+
+// During a gap, the thermometer can put the water just where a rung was.
+fn History.may_have_been_in_front(self, water: Echo, context: Context) -> Bool {
+  undrifted = water.before(context.drift) else water
+  @was_heard_in_front(undrifted)
+    or (undrifted != water and not @is_after_gap and @was_heard_in_front(water))
+    or (undrifted.before(context.shift) is some(earlier) and @was_heard_in_front(earlier))
 }
 
 fn History.was_heard_in_front(self, water: Echo) -> Bool {

@@ -18,10 +18,13 @@ pub type Flight = Int where 0 <= it <= 1_000_000
 pub type Factor = Int where min_factor <= it <= 1_021_000
 
 pub const uncorrected = 1_000_000
-const min_factor = 979_000
+pub const min_factor = 979_000
+
+// One factor on top of another.
+type Product = Int where 950_000 <= it <= 1_050_000
 
 // A change of factor, which moves every echo at once.
-pub data Shift { from: Factor, to: Factor }
+pub data Shift { from: Product, to: Factor }
 
 // A distance by the thermometer, which may be beyond any Distance until it's corrected.
 pub type Earshot = Int where 0 <= it <= 61_300

@@ -3,7 +3,7 @@
 import ./config { Config }
 import ./echo { Echo, Echoes }
 import ./plate { Plate }
-import ./sound { Distance }
+import ./sound { Distance, Shift }
 import ./surface { flicker_db }
 
 // Two echoes that are nearer than this run together. The map learns nothing this near to a level,
@@ -28,6 +28,8 @@ pub data Step {
   is_after_gap: Bool,
   // How far the water could have moved between them.
   reach_mm: Distance,
+  // How far the known obstacles seemed to move.
+  drift: Shift,
 }
 
 // This is negative for a rise.
@@ -48,6 +50,8 @@ pub fn Step.is_from_plate(self, found: Echo) -> Bool {
 // Whether the last level's shot had this echo as well as the level's own.
 pub fn Step.was_heard_apart(self, found: Echo, gain_db: Int = 0) -> Bool {
   @had_apart(@previous_echoes, @previous.distance_mm, found, gain_db)
+    or (found.before(@drift) is some(undrifted)
+      and @had_apart(@previous_echoes, @previous.distance_mm, undrifted, gain_db))
 }
 
 // Whether a shot whose level was at `level_mm` has another echo where `found` is. Beyond its

@@ -15,7 +15,7 @@ import ./track { Track }
 pub const flicker_db = 3
 
 // How far the water can get while its echo is hidden in a louder, fixed one.
-const hidden_mm = 150
+pub const hidden_mm = 150
 
 // How far falling water can get from a rung that it has uncovered, before it's heard by itself.
 const adjacent_mm = 200

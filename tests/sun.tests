@@ -131,3 +131,42 @@ test "nor does a rung give a level when the error grows between two shots, or in
     expect station.shoot(1h) is not :fresh(fresh) or (spell == :rain and fresh.grade == :poor)
   }
 }
+
+test "a ladder isn't the level while the plate is hidden, or when it comes back" {
+  var station = Station.with_target()
+  station.site.add_ladder(158_150, 11, 200.0)
+  station.run(30)
+
+  (station.site.obstacles[0].height, station.site.water_height) = (0.0, each(0.0, 200.0))
+  drift = each(0.05, -0.05, 0.025)
+  for _ in 0..120 {
+    station.add_error(drift)
+    expect station.shoot(1m) is not :fresh(fresh)
+      or (fresh.level_mm - station.apparent_mm()).abs() <= 11
+  }
+
+  (station.site.obstacles[0].height, station.site.water_height) = (100.0, 0.0)
+  for _ in 0..20 { expect station.shoot(1m) is :stale(_) }
+
+  station.site.water_height = 200.0
+  station.expect_trusted(155_000, 20)
+}
+
+test "an obstacle that's learned in the sun is listed at its true distance, and known at night" {
+  var station = station_under(160_000, 100.0)
+  for _ in 0..60 {
+    station.add_error(0.1)
+    station.run(1)
+  }
+
+  station.site.obstacles.push(Obstacle { level_mm: 163_000, height: 100.0 })
+  station.run(1)
+  if each(false, true) { _ = station.gauge.learn_obstacles(23_000) } else { station.run(5) }
+  expect station.knows(163_000)
+
+  station.site.water_height = 0.0
+  for _ in 0..60 {
+    station.add_error(-0.1)
+    expect station.shoot(1m) is :stale(_)
+  }
+}
