@@ -20,6 +20,7 @@ None.
 14. A request fires no shot, and leaves the last level, its age and the correction as they were. One that's refused changes nothing.
 15. Nothing about requests changes any reading of a gauge that's never asked.
 16. A wall, a rung or a bracket that the gauge has learned doesn't become a trusted level because it's rough, or because the thermometer drifts slowly by up to 6 degrees.
+17. Water that's heard in every shot, sounding as it did and keeping to the rate, isn't learned because a stray comes behind it.
 
 ## Other rules
 - The device is the made-up ultrasonic one of transducer.stet. The default losses and the grades' thresholds have only met its simulator.
@@ -34,6 +35,8 @@ None.
 - While a farther echo waits to be confirmed, the old surface is still reported if it's heard, and graded `poor`.
 - After the level falls by over 80 mm in one shot, or leaves an echo in front that sounds as it did, shots learn and forget nothing until it has moved 150 mm alone, in smaller steps than that. If an unknown echo appears or moves in front of it, that count starts again, and needs 300 mm. The wait also ends when the level has fallen by over 80 mm four times in a row with nothing moving in front of it, or is 150 mm above the old surface, or is back at an old surface that was never heard meanwhile. Levels are `poor` during it once something that could be the old surface has been heard. After a fall that a wave could make, a rung that was heard beside the old surface doesn't count.
 - An echo that appears in front of the level, and could be either the returning water or a new obstacle, isn't learned and makes the level `poor`. It starts that wait, with 300 mm to go. README.md says which echoes those are. The gauge refuses a new echo only where it has seen such a reason to, and calm doesn't end that refusal.
+- So does a new echo that's within 3 dB of the last level, and above it but within its reach. So does a loud one that was within 150 mm in front of the level, and has risen by over 20 mm while the level stayed put.
+- A fourth fall in a row starts the wait again if it leaves a new echo in front that's within 3 dB and within reach of the last level. Levels are only `poor` for that if they've become at least 2 dB fainter than both.
 - A level is `poor` while an echo that could be the water lies within 200 mm behind it, and then until it has moved 10 mm. One that has slipped onto an unlearned echo, which the level before had in front of it, is `poor` until it has moved 150 mm. So is one that has had a stray within 200 mm behind it.
 - When the level's echo becomes much louder in one shot (over 9 dB by default), it may be a beam until it has moved 150 mm. Meanwhile an echo behind it that's within 3 dB of the water's old strength is the water and not a stray, and the level is `poor` if it's blurred or a stray has been heard behind it.
 - An echo that's more than `stray_loss_db` fainter than the water has been is `poor` once it has moved over 80 mm in a shot or come after a gap, for as long as it's that faint.

@@ -10,6 +10,7 @@ import ./config { Config }
 import ./echo { Echo, Echoes, clean_blur_mm }
 import ./fixed_map { FixedMap }
 import ./lost { Lost, is_loud }
+import ./outrun { Pair }
 import ./sound { Distance, max_distance_mm }
 import ./step { Step, apart_mm, still_mm, telling_move_mm }
 import ./surface { flicker_db, is_stray, sounds_fixed }
@@ -51,6 +52,7 @@ pub type Displaced {
   pub readonly lost: Lost = Lost.new(),
   // How many levels in a row have been more than `apart_mm` below the one before.
   fall_count: Size = 0,
+  pair: Pair? = none,
 } where fall_count <= telling_falls
 
 pub fn Displaced.new() -> Displaced { Displaced {} }
@@ -147,8 +149,12 @@ pub fn Displaced.note_level(edit self, step: Step, map: FixedMap, config: Config
   lost_before = @hold?.lost_before else @lost
   @lost.note_step(step, config)
 
+  @pair = outrun.follow_pair(@pair, step)
+  risen = outrun.find_risen(@pair, step, map)
+  if risen is not none { @lost.note_rise(step) }
+
   // A stray that comes by way of the water moves when the water does, and that shows nothing.
-  contender = @find_contender(step, map, config)
+  contender = @find_contender(step, map, config) else risen
   if contender is some(found) {
     @hold_back(found, step, lost_before, is_heard: true, wait_mm: unheard_move_mm)
     @fall_count = 0
@@ -176,6 +182,11 @@ pub fn Displaced.note_level(edit self, step: Step, map: FixedMap, config: Config
       or @fall_count == telling_falls
       or (not hold.was_heard and water.distance_mm - hold.nearest_mm <= apart_mm)
     if is_settled { @hold = none }
+  }
+
+  // Even the last of many falls can be to a stray, and the water may stop just then.
+  if @fall_count == telling_falls and outrun.find_moved(step, map) is some(found) {
+    @hold_back(found, step, lost_before, is_heard: outrun.is_likelier(found, step))
   }
 
   contender

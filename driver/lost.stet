@@ -24,8 +24,7 @@ pub fn Lost.new() -> Lost { Lost {} }
 
 // Takes in a step in which the level may have changed echoes.
 pub fn Lost.note_step(edit self, step: Step, config: Config) {
-  // This is how far above the new level the water could have got.
-  room_mm = min(step.fall_mm() + step.reach_mm, max_distance_mm)
+  room_mm = room_above(step)
   if room_mm <= 0 { return }
 
   is_fall = step.fall_mm() > apart_mm
@@ -42,6 +41,12 @@ pub fn Lost.note_step(edit self, step: Step, config: Config) {
   if has_broken_off { @strength_db = step.previous.strength_db }
   if has_broken_off or is_long_fall { @loud_mm = max_distance_mm }
 }
+
+// Takes in a step that left an echo in front, which may be the water that has risen.
+pub fn Lost.note_rise(edit self, step: Step) { @loud_mm = max(@loud_mm, room_above(step)) }
+
+// How far above the new level the water could have got.
+fn room_above(step: Step) -> Int { min(step.fall_mm() + step.reach_mm, max_distance_mm) }
 
 // Whether the water could be `found`, if `level` is a stray.
 pub fn Lost.could_be(self, found: Echo, level: Echo) -> Bool {

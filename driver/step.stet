@@ -37,6 +37,11 @@ pub fn Step.fall_mm(self) -> Int { Int(@water.distance_mm) - @previous.distance_
 
 pub fn Step.gain_db(self) -> Int { Int(@water.strength_db) - @previous.strength_db }
 
+// The nearest echo in front of the later level.
+pub fn Step.front(self) -> Echo? {
+  copy @echoes.all().last_where(found => found.distance_mm < @water.distance_mm)
+}
+
 // Whether the level has moved too far for a wave, or for passing an obstacle.
 pub fn Step.is_long(self, config: Config) -> Bool {
   @fall_mm().abs() > max(Int(config.ripple_mm), telling_move_mm)

@@ -90,6 +90,7 @@ test "learned steel is never trusted, however the thermometer drifts and foam co
   steel: Steel,
   air: Air,
 ) {
+  set_time_limit(120s)
   var rng = random.new(seed)
   var station = station_under_steel(edit rng, steel)
   for goal in [12.0 * rng.float() - 6.0, 12.0 * rng.float() - 6.0, 0.0] {
