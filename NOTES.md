@@ -21,6 +21,7 @@ None.
 15. Nothing about requests changes any reading of a gauge that's never asked.
 16. A wall, a rung or a bracket that the gauge has learned doesn't become a trusted level because it's rough, or because the thermometer drifts slowly by up to 6 degrees.
 17. Water that's heard in every shot, sounding as it did and keeping to the rate, isn't learned because a stray comes behind it.
+18. A level that has been `poor` from the first start, because the water may be behind it, doesn't become trusted just because that echo goes unheard.
 
 ## Other rules
 - The device is the made-up ultrasonic one of transducer.stet. The default losses and the grades' thresholds have only met its simulator.
@@ -37,7 +38,7 @@ None.
 - An echo that appears in front of the level, and could be either the returning water or a new obstacle, isn't learned and makes the level `poor`. It starts that wait, with 300 mm to go. README.md says which echoes those are. The gauge refuses a new echo only where it has seen such a reason to, and calm doesn't end that refusal.
 - So does a new echo that's within 3 dB of the last level, and above it but within its reach. So does a loud one that was within 150 mm in front of the level, and has risen by over 20 mm while the level stayed put.
 - A fourth fall in a row starts the wait again if it leaves a new echo in front that's within 3 dB and within reach of the last level. Levels are only `poor` for that if they've become at least 2 dB fainter than both.
-- A level is `poor` while an echo that could be the water lies within 200 mm behind it, and then until it has moved 10 mm. One that has slipped onto an unlearned echo, which the level before had in front of it, is `poor` until it has moved 150 mm. So is one that has had a stray within 200 mm behind it.
+- A level is `poor` while an echo that could be the water lies within 200 mm behind it, or a farther one waits to be confirmed, and then until it has moved 10 mm. One that has slipped onto an unlearned echo, which the level before had in front of it, is `poor` until it has moved 150 mm. So is one that has had a stray within 200 mm behind it, and a first level with any echo behind it that could be the water.
 - When the level's echo becomes much louder in one shot (over 9 dB by default), it may be a beam until it has moved 150 mm. Meanwhile an echo behind it that's within 3 dB of the water's old strength is the water and not a stray, and the level is `poor` if it's blurred or a stray has been heard behind it.
 - An echo that's more than `stray_loss_db` fainter than the water has been is `poor` once it has moved over 80 mm in a shot or come after a gap, for as long as it's that faint.
 - Calm water ends these waits too, after 30 levels in a row that are each within 80 mm and 3 dB of the last `good` or `fair` level before the stray or the waves came, with the stray unheard. Any other reading starts the count again. Grading and learning then go on as they would have from that level.

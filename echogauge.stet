@@ -637,7 +637,8 @@ fn Gauge.with_level(
     is_first: previous is none,
     fixed_db: @map.strength_at(water.distance_mm),
     is_jump,
-    has_rival: has_rival or @displaced.is_contender(),
+    has_rival,
+    has_contender: @displaced.is_contender(),
     behind: choice.behind,
     lacks_correction: @config.target_mm is not none and not @corrector.is_recent(now),
     shift: @corrector.shift,

@@ -18,9 +18,10 @@ pub data Context {
   fixed_db: u8?,
   // Whether the level has just been confirmed, and doesn't follow from the last one.
   is_jump: Bool,
-  // Whether another echo may be the water: a farther one that's waiting to be confirmed, or a
-  // nearer one that this level has taken the track from.
+  // Whether a farther echo is waiting to be confirmed as the water.
   has_rival: Bool,
+  // Whether a nearer one, that this level has taken the track from, may be the water.
+  has_contender: Bool,
   behind: Behind,
   // Whether the site has a target, and no recent correction from it.
   lacks_correction: Bool,
@@ -65,8 +66,8 @@ pub type History {
   // Whether it's still on an echo that the water may have been heard behind. That's what happens
   // when the water goes silent just under a rung that hasn't been learned, or a beam drowns it.
   has_slipped: Bool = false,
-  // Where the surface was when an echo was just behind it, so long as it's still there. If that
-  // echo was the water, its going silent doesn't make this one any likelier.
+  // Where the surface was when it had a rival, or an echo just behind it, so long as it's still
+  // there. If that echo was the water, its going silent doesn't make this one any likelier.
   challenged_mm: u16? = none,
   // Whether it came onto a known obstacle from far off, and is still on one. A rung that was
   // learned in mist is louder in clear air, just as water on a faint rung is.
@@ -101,12 +102,15 @@ pub fn History.note_level(
     result == :poor and @has_landed
   }
 
-  claim if context.has_rival or water.reaches_window { result == :poor }
+  claim if context.has_rival or context.has_contender or water.reaches_window { result == :poor }
   claim if context.lacks_correction { result != :good }
   claim if context.move_mm > 80 and is_stray(water, old @usual_db, config) { result == :poor }
 
   was_in_front = context.fixed_db is none and @may_have_been_in_front(water, context)
-  is_slip = was_in_front or context.behind == :parting
+
+  // Nothing speaks for a first level, so anything behind it may be the water.
+  is_slip =
+    was_in_front or context.behind == :parting or (context.is_first and context.behind != :nothing)
   is_loud = @usual_db > 0 and drowns_water(water.strength_db, @usual_db, config)
   if context.is_jump { @has_slipped = false }
   if context.is_jump or is_slip or (is_loud and not @is_swollen) {
@@ -118,7 +122,7 @@ pub fn History.note_level(
   @has_slipped =
     not @has_moved and (@has_slipped or is_slip or (@is_swollen and context.behind == :suspect))
 
-  if context.behind == :adjacent { @challenged_mm = water.distance_mm }
+  if context.behind == :adjacent or context.has_rival { @challenged_mm = water.distance_mm }
   if @challenged_mm is some(at_mm) and (Int(water.distance_mm) - at_mm).abs() > jitter_mm {
     @challenged_mm = none
   }
@@ -176,7 +180,7 @@ fn History.grade(self, water: Echo, context: Context, is_faded: Bool) -> Grade {
   is_masked = (@is_swollen and water.blur_mm > clean_blur_mm)
     or (context.fixed_db is some(fixed_db) and water.strength_db < Int(fixed_db) + dominant_db)
   may_be_obstacle = @has_landed or @has_slipped or (context.behind != :nothing and not @has_moved)
-  is_challenged = context.has_rival or @challenged_mm is not none
+  is_challenged = context.has_contender or @challenged_mm is not none
   if is_masked or may_be_obstacle or is_challenged or @has_strayed { return :poor }
   if water.reaches_window { return :poor }
   if water.margin_db < weak_margin_db or water.blur_mm > wide_blur_mm { return :poor }
