@@ -8,6 +8,7 @@ import ./echo { Echo, Echoes }
 import ./fixed_map { FixedMap, cell_end_mm }
 import ./grade { jitter_mm }
 import ./sound { Distance, Factor, Shift, Speed, max_distance_mm, min_factor, scaled, uncorrected }
+import ./step { apart_mm }
 import ./surface { flicker_db, hidden_mm }
 
 // Scales are tried 0.01% apart, which is 6 mm at the longest range.
@@ -90,12 +91,10 @@ fn Drift.reach(self, speed: Speed) -> Size {
 }
 
 fn Drift.likeliest_scale(self, echoes: [Echo], speed: Speed, map: FixedMap) -> Factor {
-  // A level that's on an obstacle may be that obstacle's, and would be trusted once it had left. So
-  // if the thermometer alone accounts for its move, the map goes with it.
   if @speed is some(last)
       and last != speed
       and Factor.of(map.scale * last / speed) is some(by_thermometer)
-      and echoes.any(found => @is_level_on_obstacle(found.scaled(by_thermometer), map)) {
+      and @is_still_at(by_thermometer, echoes, map) {
     return by_thermometer
   }
 
@@ -106,9 +105,19 @@ fn Drift.likeliest_scale(self, echoes: [Echo], speed: Speed, map: FixedMap) -> F
   if can_ease { eased } else { map.scale }
 }
 
-fn Drift.is_level_on_obstacle(self, placed: Echo, map: FixedMap) -> Bool {
-  (placed.distance_mm - @level_mm).abs() <= jitter_mm
-    and map.strength_in(placed.distance_mm) is not none
+// Whether to take it that the level hasn't moved, and only the scale has.
+fn Drift.is_still_at(self, scale: Factor, echoes: [Echo], map: FixedMap) -> Bool {
+  level = echoes.first_where(
+    found => (scaled(found.distance_mm, scale) - @level_mm).abs() <= jitter_mm
+  ) else return false
+
+  // A level that's on an obstacle may be that obstacle's, and would be trusted once it had left.
+  if map.strength_in(scaled(level.distance_mm, scale)) is not none { return true }
+
+  // After a long step of the thermometer, the water may fit a rung's place as well as the rung
+  // does.
+  not level.scaled(scale).is_within(map.placed(level), apart_mm)
+    and @total_points(echoes, scale, map) > 0
 }
 
 fn Drift.total_points(self, echoes: [Echo], scale: Factor, map: FixedMap) -> Int {

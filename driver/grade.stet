@@ -3,7 +3,7 @@
 import ./config { Config }
 import ./echo { Echo, Echoes, clean_blur_mm }
 import ./sound { Shift }
-import ./step { apart_mm, telling_move_mm }
+import ./step { apart_mm, still_mm, telling_move_mm }
 import ./surface { Behind, drowns_water, is_stray }
 
 pub type Grade = poor | fair | good
@@ -160,11 +160,11 @@ pub fn History.was_heard_apart(self, found: Echo) -> Bool {
   step.has_apart(@last_echoes, @last_mm, found)
 }
 
-// During a gap, the thermometer can put the water just where a rung was.
+// The thermometer can put the water just where a rung was. But a slight drift may not be real.
 fn History.may_have_been_in_front(self, water: Echo, context: Context) -> Bool {
   undrifted = water.before(context.drift) else water
   @was_heard_in_front(undrifted)
-    or (undrifted != water and not @is_after_gap and @was_heard_in_front(water))
+    or (undrifted != water and undrifted.is_within(water, still_mm) and @was_heard_in_front(water))
     or (undrifted.before(context.shift) is some(earlier) and @was_heard_in_front(earlier))
 }
 

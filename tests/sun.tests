@@ -171,3 +171,11 @@ test "an obstacle that's learned in the sun is listed at its true distance, and 
     expect station.shoot(1m) is :stale(_)
   }
 }
+
+test "the water isn't taken for the rung when one step of the thermometer puts it there" {
+  (rung_mm, degrees) = each((155_300, -6.0), (155_150, -3.0))
+  var station = station_under(rung_mm, 200.0)
+  station.add_error(degrees)
+  _ = station.shoot(6h)
+  station.expect_trusted(station.apparent_mm(), 10)
+}
