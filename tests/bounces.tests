@@ -86,3 +86,16 @@ test "the bounces of a ladder's rungs don't add up to water" {
   station.site.water_height = 0.0
   for _ in 0..10 { expect station.shoot() is :stale(_) }
 }
+
+// This is a limit that README.md warns of.
+test "water at two, three or four times the distance of a much louder beam gives no level" {
+  var station = Station.new(171_000)
+  station.settle()
+  station.site.obstacles = [Obstacle { level_mm: 178_000, height: 3000.0 }]
+  station.settle()
+
+  station.site.water_mm = 180_000 - 2000 * each(2, 3, 4)
+  for _ in 0..10 { expect station.shoot(1h) is :stale(_) }
+  station.site.water_mm += 100
+  station.expect_water(1h)
+}

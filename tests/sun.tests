@@ -179,3 +179,24 @@ test "the water isn't taken for the rung when one step of the thermometer puts i
   _ = station.shoot(6h)
   station.expect_trusted(station.apparent_mm(), 10)
 }
+
+test "a rung that rain has made the level isn't trusted when the thermometer moves it" {
+  var station = station_under(155_140, 200.0)
+  (station.site.water_height, station.site.clarity) = (0.0, 0.5)
+  drift = each(0.05, -0.05)
+  for _ in 0..120 {
+    station.add_error(drift)
+    station.expect_untrusted()
+  }
+}
+
+// This is a limit that README.md warns of. It sounds just like the bracket, in air that's warming.
+test "water that creeps up from a lone bracket after foam is stale until it's well clear" {
+  var station = station_under(155_500, 200.0)
+  for level_mm in 155_510..=156_300 by 10 {
+    station.site.water_mm = level_mm
+    if level_mm < 156_100 { expect station.shoot(1m) is :stale(_) } else { station.run(1) }
+  }
+
+  station.expect_trusted(156_300, 10)
+}
