@@ -23,6 +23,8 @@ None.
 17. Water that's heard in every shot, sounding as it did and keeping to the rate, isn't learned because a stray comes behind it.
 18. A level that has been `poor` from the first start, because the water may be behind it, doesn't become trusted just because that echo goes unheard.
 
+README.md gives the scenes that echoes can't tell apart, where these rules have their limits.
+
 ## Other rules
 - The device is the made-up ultrasonic one of transducer.stet. The default losses and the grades' thresholds have only met its simulator.
 - A level is given before there's a map. On a first start in foam, it can be the lowest rung's until the water is heard.
@@ -59,7 +61,7 @@ None.
 - The first correction is taken at once, and so is one within 0.3% of the one in use. Any other needs the configured number of shots in a row, each within 0.3% of the one before. Readings are stale until then, and any other shot starts the count again.
 - With a target set, levels are at best `fair` before the first correction, and over 30 minutes after the shot that measured the one in use. A fault changes no correction, and a restart loses it.
 - An echo in the window gives a level only within 150 mm of the last one, and that level is `poor`. A level just outside is `poor` too, if its echo has run together with another and is long enough to reach the window.
-- When a correction follows levels or a request from shots that didn't hear the target, an echo that the map knows by the old correction gives no level either, and an unlearned one that was in front of the last level gives a `poor` one. That lasts until the next level. The correction doesn't move the map, and if it lowers the level by over 80 mm, that's a fall like any other.
+- When a correction follows levels or a request from shots that didn't hear the target, an echo that the map knows by the old correction gives no level either, and an unlearned one that was in front of the last level gives a `poor` one. That lasts until the next level. The correction only undoes the map's stretch, and if it lowers the level by over 80 mm, that's a fall like any other.
 - A request learns the last shot's echoes at its distance or nearer, and that includes an obstacle's bounces. An echo is already known, and left alone, if the map has its 32 mm step, or it's at most 3 dB louder than an obstacle at its distance.
 - A request is refused if it would learn an echo that could be the water. README.md says which those are, and a request can't overrule rule 1. Water that has both outrun the rate and changed by over 3 dB isn't being tracked, unless a wait is running. Before the first level nothing is being tracked, so a request that reaches the water learns it.
 - A request ends no wait, so levels that were `poor` for one stay so. But what it learns, and that obstacle's bounces, don't count as having appeared since the last level.

@@ -48,6 +48,8 @@ For real hardware, provide the four operations of the port in transducer.stet. d
 
 To keep the map over a restart, save `gauge.fixed_echoes()` and pass it as the second argument of `Gauge.new`. You can list surveyed obstacles there too, as `FixedEcho { distance_mm: 7000 }`.
 
+The map follows a thermometer that drifts, even in foam, by stretching to fit the obstacles that are heard above the water. That changes neither the level nor the distances in `fixed_echoes()`, which keep to the thermometer's error when the first of them was learned.
+
 ## Learning obstacles on request
 If you can see how far down the steelwork goes, there's no need to survey it. Between any two shots, `gauge.learn_obstacles(down_to_mm)` puts what the last shot heard at that distance or nearer in the map, and returns the obstacles that are new, nearest first. Here is a first start under a beam that's ten times as loud as the water, and would otherwise be taken for it.
 
@@ -75,7 +77,7 @@ fn main() {
 
 **On a first start, ask after the first shot, and keep the distance short of the water.** Until there's a level the gauge takes your word, and water that it has learned gives no level until it moves.
 
-Each obstacle has the strength that it had in that shot, so ask in clear air. It counts as having been there for long, and is listed, saved and forgotten like any other. Its bounces within the distance are learned too. With a target, the distances are that shot's corrected ones. What the map already knew stays as it was, even if it now sounds louder. A request fires no shot, and changes neither the last level nor the correction. Nor does it end a wait that's keeping levels `poor`.
+Each obstacle has the strength that it had in that shot, so ask in clear air. It counts as having been there for long, and is listed, saved and forgotten like any other. Its bounces within the distance are learned too, and a wall is listed as a row of obstacles. The distances are as `fixed_echoes()` gives them, and are the corrected ones if the shot heard the target. What the map already knew stays as it was, even if it now sounds louder. A request fires no shot, and changes neither the last level nor the correction. Nor does it end a wait that's keeping levels `poor`.
 
 A request that's refused fails with a `Refusal`, and changes nothing.
 
@@ -118,23 +120,31 @@ For maintenance, `gauge.correction()` gives the correction in use, or none befor
 - A plate that comes back over 3 dB louder or fainter, or before any trusted level has heard it, is a new echo like any other.
 - So a plate that's partly hidden can cost more than one that's silent. One trusted shot that hears it over 3 dB fainter replaces its strength, and it's a new echo when it recovers. After foam or a sudden fall, that can leave levels `poor`, and stop the correction and learning, until the water has moved 300 mm.
 - A thermometer that's out by over 11 degrees, or 8 in the hardest frost, puts the plate outside its window. It's then an obstacle like any other, and can pass for the water if it hasn't been learned there.
-- While the target goes unheard, the map follows the thermometer. If the next correction moves a ladder by a long way, its rungs count as new obstacles, and can leave still water `poor` until it has moved 300 mm.
+- A ladder that's first learned while the target goes unheard has the thermometer's error. If the next correction moves it by a long way, its rungs count as new obstacles, and can leave still water `poor` until it has moved 300 mm.
 
 ## What echoes can't tell it
 The water is taken to be the farthest echo that isn't a known obstacle, a bounce or a stray, since nothing under water echoes.
 - An obstacle that hasn't been learned can pass for the water while the water is silent, or is hidden in a bounce. That can happen on a first start, or for a rung within about 150 mm of the water or just uncovered by it. The level is `poor` if the rung had been heard apart from the water. One whose echo was still mixed with the water's can be `good` or `fair`, and stays where it is while the water moves on. The gauge returns to the water once it hears it again.
 - An unknown obstacle that's more than `stray_loss_db` louder than the water can be taken for it, graded `poor`, however far the water then falls. That happens on a first start, and when the water uncovers it by degrees or while the weather changes. List such obstacles in `Gauge.new`, or have them learned on request.
+- So a first level with an echo behind it that could be the water stays `poor` until it has moved 150 mm, even if that echo goes. That includes real water that had a faint stray or a loud bounce behind it. A move counts even if it's the thermometer's, as 6 degrees are at 15 m.
+- A trusted level that has had a loud echo behind it for a shot or two is `poor` until it has moved 10 mm, or rested for 30 levels. A bracket that foam uncovered is trusted again after those, since it sounds just like water after a stray.
+- A new obstacle or a bird sounds just like water that has risen and left a stray behind, if it's within 3 dB of the water and within its reach. By default that's 133 mm with a shot a minute, and 2.1 m with one an hour. It isn't learned, and the level is `poor` until it has moved 300 mm.
+- A stray can be trusted with the water heard in front of it if it comes within 100 mm of the water, or sounds like it and comes with the fourth or a later fall of over 80 mm in a row. Both sound like water that has uncovered a rung. The water isn't learned.
 - Anything unknown inside the safety distance that's louder than the water gives `too_close` for as long as it's there, and is only learned on request.
 - A lasting echo from behind the water that's within `stray_loss_db` of it is confirmed as a fall. It's `poor` once the water has been heard in front of it, and can be `good` while foam, an obstacle or the plate's bounce hides the water. Nothing is learned meanwhile. The water is confirmed again once the stray has gone, and is `poor` until it has moved, or has rested for 30 levels within 80 mm and 3 dB of where it was last trusted. Lower the setting at such a site.
 - So a rung that hasn't been learned, and is within 80 mm and 3 dB of the last trusted level, can be trusted after 30 shots in which the water is silent or hidden. Calm water can still stay `poor` until it moves, if waves came while it was within 50 mm under a louder rung, or if a bounce comes and goes within 500 mm behind it.
 - A fall is trusted while the old surface goes unheard, and so is a stray that has moved 300 mm with silent water. It's `poor` again when the water is heard.
 - A stray that's there from the first start, or drifts 150 mm while the water is still, passes for the water at any grade, and the real water is learned. A faint one does too, if the gauge starts in foam. That outlasts the stray: readings are stale until the water moves, or you start a gauge without that entry in its map.
-- Water that comes back from foam is learned too if it's outside the table below, or hidden in an obstacle's echo or a bounce. A stray within 3 dB of the water can bring that about by taking the track without a fall of over 150 mm, or if the water comes back as it stops falling quickly. So can one within 160 mm, as the water falls past a rung that isn't known.
+- Water that comes back from foam is learned too if it's outside the table below, or hidden in an obstacle's echo or a bounce. A stray within 3 dB of the water can bring that about by taking the track in foam without a fall of over 150 mm, or if the water comes back as it stops falling quickly. So can one within 160 mm, as the water falls past a rung that isn't known, or one that comes just as the water's echo is mixed with a rung's.
 - A faint stray can be given as a `poor` level while the water is silent or hidden. It keeps the level afterward if the water faded by degrees.
 - A far bounce of water that's in the dead zone can be given as a `poor` level, a meter or more too low, when known obstacles hide its nearer ones.
 - A rung that has only been heard in rain or mist sounds louder in clear air. If foam comes just then, it can be given as a level, which is `poor` unless the last one was within 150 mm of it. Water that gets onto a faint rung by a longer step, or is there at the start, sounds the same and is `poor` until it leaves. A surveyed obstacle within 150 mm of the last level can be given as a `poor` one in foam.
-- Readings are stale while the water is at an obstacle that sounds like it, or at twice the distance of a much louder one. That's a band of some 100 mm, or 200 mm at the longest range, and lasts for as long as the water rests there. So does water that's just over a louder obstacle, if it got there in one step of over 150 mm or the gauge has restarted.
+- Readings are stale while the water is at an obstacle that sounds like it, or at two, three or four times the distance of a much louder one. That's a band of some 100 to 200 mm, plus the length of a wall or its bounce, and lasts for as long as the water rests there. So does water that's just over a louder obstacle, if it got there in one step of over 150 mm or the gauge has restarted.
 - Without a target, a thermometer that's off by one degree moves the level by 0.17% of the distance.
+- The map can only follow that by obstacles that it hears. If the error changes while they're all under water, they come back as unknown ones. So they do if the air changes by over half a degree between two shots and the thermometer misses it.
+- A lone obstacle that seems to creep away is taken to be drifting, for up to 2.1% of its distance. If that's really water, which got there unheard or was learned, readings are stale for that far.
+- After a restart, the map is fitted to the first shot by up to 1.1%. Water that's that near a lone obstacle and sounds like it can be taken for it, and is then stale. If the error has changed since the map was learned, that obstacle, or rarely one end of a wall, can then be trusted.
+- While the thermometer drifts in foam, a piece of a wall can now and then be a `poor` level. In rain, so can a rung that comes within 150 mm of the last level.
 
 ## New obstacles that go unlearned
 If the level may have changed echoes, it could be a stray's, with the water silent above it. An echo that then appears where the water could be makes the level `poor`, even after it has gone again, and nothing is learned until the level has moved 300 mm without it. A new obstacle, or a bird, is treated the same way.
@@ -152,13 +162,13 @@ That leaves out a faint bounce, a plate that's known again and its bounces, and 
 ## What's proved
 The proofs start from a shot's list of echoes. Finding those in the profile, and turning their times into millimeters, are only tested.
 
-**It isn't proved that a level is the water's, even a `good` one.** The rules below say which echoes can't be a level, or can't be trusted. They protect you from an obstacle only while it's heard where the map has it. A thermometer that drifts by a degree or two, with no target heard, can move it out of that place. REVIEWS.md has cases in which a `good` level was meters out.
+**It isn't proved that a level is the water's, even a `good` one.** The rules below say which echoes can't be a level, or can't be trusted. They protect you from an obstacle only while it's heard where the map has it. That the map covers the whole of a wall, and stretches to follow a drifting thermometer, is only tested. Below, distances in the map go by its stretch in that shot, which is at most 2.1%, and none if the target corrected that shot. Stretching doesn't count as a change. REVIEWS.md has cases in which a `good` level was meters out, and not all of them are mended.
 
 **Keeping the water out of the map.**
 - The map changes only on a shot that gives a level, or on request. It never changes within 80 mm above the latest level, or anywhere below it. So the water is safe while it's the level.
 - It's also safe from one stray behind it, if the water was still and had given two levels in a row. The stray has to be over 230 mm behind it (or a ripple plus 80 mm, if that's more), and each level has to be within 40 mm of one of the two. While that stray is the level, no shot changes the map at all, wherever the water goes.
 - That stray's levels are all `poor` if the water was heard in the shot that gave the first of them, and didn't pass for a known obstacle, the plate or the plate's bounce.
-- Nearer strays, several strays, moving strays and requests made meanwhile are only tested.
+- Nearer strays, several strays, moving strays, water that moves as a stray comes, and requests made meanwhile are only tested.
 
 **Jumps.**
 - A first level, or one that has moved by more than the rate and one ripple allow, needs the configured number of shots in a row. Each has to have an echo within that reach of the one before. A run of levels can't creep by one ripple a shot.
@@ -202,6 +212,9 @@ All of this is against the simulator, and none against a real gauge.
 - That water is followed past the plate and back, that a stray behind water in the window doesn't get it taken for the target, and that a late correction doesn't make a rung a trusted level.
 - That open water is trusted and the target heard whenever both echo, after foam, surges and a hidden plate, if the plate's loud bounces are in front of the water. That a bracket isn't new when the plate's bounce comes back on top of it.
 - The grades, on water that rises or falls by up to 15 mm a shot past a ladder, with waves and rain. `good` levels are within 20 mm, and `fair` ones within 50 mm. In foam, either is within 70 mm, plus what the water has moved since it was last heard. A `poor` level has no limit in any weather: a first start under rungs that were louder than the water gave one 8.9 m out.
+- That a learned wall isn't trusted in foam. Nor is a wall, a ladder or a bracket while the thermometer drifts by up to 6 degrees, and the level then comes back to the water's.
+- That open water which keeps to the rate isn't learned, however it moves as a stray comes.
+- That a beam which is `poor` from the first start stays so when the water fades or goes silent.
 - That 30 calm levels end the wait after a stray, or after waves or foam under a rung, and that nearer strays and ones that came in foam gain nothing by it.
 - That waves within the ripple, with each rung heard apart from the water, neither make a level `poor` nor stop the ladder being learned.
 - That strays which come and go, or move with the water, don't get the water learned, even in foam or past a ladder. In open water, that their levels are `poor` while it's heard, and that it's found again after them.
@@ -210,4 +223,4 @@ All of this is against the simulator, and none against a real gauge.
 - Finding the echoes, which is compared with a plain version.
 - Triple and overlapping bounces, the gain, and forgetting an obstacle.
 
-bench/main.stet times the driver on 60 m profiles, each of which takes 350 ms to arrive. One server core needs about 2 µs for open water, and 30 µs with 190 echoes. A target adds about a tenth to that.
+bench/main.stet times the driver on 60 m profiles, each of which takes 350 ms to arrive. One server core needs about 2 µs for open water, and 35 µs with 190 echoes, with a target or without. The slowest case that was tried took 6 ms, with 495 obstacles and a thermometer that leapt by 65 degrees on every shot.
