@@ -4,26 +4,17 @@
 None.
 
 ## Rules that must always hold
-1. The water's own echo is never learned as a fixed obstacle while it's being tracked. Nor is it after a stray has taken the track from it, while that stray stays put or moves with the water.
-2. The level never moves faster than the configured rate, unless several shots in a row confirm it.
-3. When no echo qualifies, I get the last level, marked stale, with its exact age. An old level never passes for a new one.
-4. A ladder or a wall that sounds as the gauge learned it, or a double bounce, is never given to me as the water.
-5. The level is right to a few millimeters in open water, on a hot day or a cold one. From a shot that heard the target, with the thermometer up to 8 degrees out, it's right to 3 mm plus the water's distance divided by the target's. Water on the plate's double bounce isn't open water.
-6. A faulty gauge gives me a stale reading, and never a crash or a level from half a profile.
-7. A known obstacle that the level lands on from over 150 mm away is never trusted.
-8. Waiting alone never makes a stray's level trusted.
-9. Water that the gauge is following never sets the correction. The target is never a trusted level, while the thermometer puts it in its window.
-10. The correction never changes by over 0.3% at once, unless several shots in a row confirm it.
-11. With no target set, nothing about targets changes any reading.
-12. A plate that comes back sounding as it did never costs me a trusted level, or the correction. Water that comes back in the window sounding like the plate is taken for it, in spite of rules 1 and 8.
-13. An obstacle that I've had learned on request is known from the very next shot.
-14. A request fires no shot, and leaves the last level, its age and the correction as they were. One that's refused changes nothing.
-15. Nothing about requests changes any reading of a gauge that's never asked.
-16. A wall, a rung or a bracket that the gauge has learned doesn't become a trusted level because it's rough, or because the thermometer drifts slowly by up to 6 degrees.
-17. Water that's heard in every shot, sounding as it did and keeping to the rate, isn't learned because a stray comes behind it.
-18. A level that has been `poor` from the first start, because the water may be behind it, doesn't become trusted just because that echo goes unheard.
+README.md explains the words. Its section on limits gives the scenes in which these rules fall short.
 
-README.md gives the scenes that echoes can't tell apart, where these rules have their limits.
+1. The water's own echo is never learned as an obstacle while it's being tracked, even on request. That includes water that sounds as it did and keeps to the rate as a stray comes behind it, and water that a stray has taken the track from, while that stray stays put or moves with the water.
+2. The level never moves faster than the configured rate, and the correction never changes by over 0.3% at once, unless several shots in a row confirm it.
+3. When no echo qualifies or the gauge has a fault, I get the last level, marked stale, with its exact age. An old level never passes for a new one, and I never get a crash or a level from half a profile.
+4. A double bounce, or an obstacle that sounds as the gauge learned it, is never given to me as the water. A learned obstacle doesn't become a trusted level because it's rough, because the thermometer drifts slowly by up to 6 degrees, or when the level lands on it from over 150 mm away.
+5. The level is right to a few millimeters in open water, on a hot day or a cold one. From a shot that heard the target by itself and in little noise, with the thermometer up to 8 degrees out, it's right to 3 mm plus the water's distance divided by the target's. Water on the plate's double bounce isn't open water.
+6. Waiting alone never makes a stray's level trusted. A level that has been `poor` from the first start, because the water may be behind it, doesn't become trusted just because that echo goes unheard.
+7. Water that the gauge is following never sets the correction. The target is never a trusted level, while the thermometer puts it in its window.
+8. A plate that comes back sounding as it did never costs me a trusted level, or the correction. Water that comes back in the window sounding like the plate is taken for it, in spite of rules 1 and 6.
+9. An obstacle that a request has added to the map is known from the very next shot. A request fires no shot, and leaves the last level, its age and the correction as they were. One that's refused changes nothing.
 
 ## Other rules
 - The device is the made-up ultrasonic one of transducer.stet. The default losses and the grades' thresholds have only met its simulator.
