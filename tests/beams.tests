@@ -14,7 +14,7 @@ test "falling water is followed past a loud beam that it uncovers" {
     _ = station.shoot(1m)
   }
 
-  station.expect_water()
+  station.expect_water(within_mm: 3, pause: 10s)
   expect station.gauge.fixed_echoes().size == 1
 }
 
@@ -22,7 +22,7 @@ test "a loud new obstacle doesn't take the level, even if the water could have r
   var station = Station.new(172_000)
   station.settle()
   station.site.obstacles = [Obstacle { level_mm: 173_000, height: 1500.0 }]
-  for _ in 0..5 { station.expect_water(1h) }
+  for _ in 0..5 { station.expect_water(within_mm: 3, pause: 1h) }
 }
 
 test "a beam that has taken the level stays poor when foam hides the water" {
@@ -36,7 +36,7 @@ test "a beam that has taken the level stays poor when foam hides the water" {
   _ = station.shoot(1h)
   station.site.water_height = 0.0
   for _ in 0..5 {
-    expect station.shoot() is :fresh(fresh) and fresh.grade == :poor
+    expect station.shoot(10s) is :fresh(fresh) and fresh.grade == :poor
   }
 }
 
@@ -44,9 +44,9 @@ test "one loud shot doesn't leave the water sounding faint" {
   var station = Station.new(172_000)
   station.settle()
   station.site.water_height = 1000.0
-  station.expect_water()
+  station.expect_water(within_mm: 3, pause: 10s)
   station.site.water_height = 200.0
-  expect station.shoot() is :fresh(fresh) and fresh.grade == :good
+  expect station.shoot(10s) is :fresh(fresh) and fresh.grade == :good
 }
 
 // The beam is from 1.5 to 15 times as loud as the water, once `emerging_mm` of it is uncovered.
@@ -73,7 +73,7 @@ type Emergence = Int where 1 <= it <= 100
 
 test "the water is found again under a beam of any loudness" (seed: u32, step_mm: Step) {
   var station = fall_past_beam(seed, emerging_mm: 1, step_mm, pause: 5s * step_mm)
-  station.expect_water()
+  station.expect_water(within_mm: 3, pause: 10s)
 }
 
 test "a beam that comes out by degrees is never trusted either" (
@@ -93,6 +93,6 @@ test "still water is followed, whatever appears above it" (seed: u32, is_hourly:
   level_mm = 172_150 + rng.below(3500)
   station.site.obstacles = [Obstacle { level_mm, height: 20.0 + 2980.0 * rng.float() }]
   for _ in 0..10 {
-    station.expect_water(if is_hourly { 1h } else { 1m })
+    station.expect_water(within_mm: 3, pause: if is_hourly { 1h } else { 1m })
   }
 }

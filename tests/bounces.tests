@@ -8,14 +8,14 @@ test "the water is found in front of its bounces" {
   station.settle()
 
   // After a day, every bounce is within reach of the last level.
-  station.expect_water(24h)
+  station.expect_water(within_mm: 3, pause: 24h)
 }
 
 test "a beam's bounce isn't taken for water that's behind the real water" {
   var station = Station.new(173_000)
   station.site.obstacles = [Obstacle { level_mm: 175_500, height: 400.0 }]
   station.settle()
-  station.expect_water(24h)
+  station.expect_water(within_mm: 3, pause: 24h)
 }
 
 test "water at twice the distance of a rung isn't a bounce" {
@@ -40,7 +40,7 @@ test "water in the dead zone is too close, and its bounces aren't a fall" {
   }
 
   station.site.water_mm = 178_600
-  station.expect_water()
+  station.expect_water(within_mm: 3, pause: 10s)
 }
 
 test "a flood in the dead zone isn't a trusted fall when rungs hide its loudest bounces" {
@@ -75,7 +75,7 @@ test "the water's bounce is still a bounce when a beam's lands on it" {
   station.site.bounce = 0.4
   station.site.obstacles = [Obstacle { level_mm: 176_800, height: 400.0 }]
   station.settle()
-  for _ in 0..10 { station.expect_water() }
+  for _ in 0..10 { station.expect_water(within_mm: 3, pause: 10s) }
 }
 
 test "the bounces of a ladder's rungs don't add up to water" {
@@ -84,7 +84,7 @@ test "the bounces of a ladder's rungs don't add up to water" {
   station.site.add_ladder(177_900, 13, 100.0)
   station.settle()
   station.site.water_height = 0.0
-  for _ in 0..10 { expect station.shoot() is :stale(_) }
+  for _ in 0..10 { expect station.shoot(10s) is :stale(_) }
 }
 
 // This is a limit that README.md warns of.
@@ -97,5 +97,5 @@ test "water at two, three or four times the distance of a much louder beam gives
   station.site.water_mm = 180_000 - 2000 * each(2, 3, 4)
   for _ in 0..10 { expect station.shoot(1h) is :stale(_) }
   station.site.water_mm += 100
-  station.expect_water(1h)
+  station.expect_water(within_mm: 3, pause: 1h)
 }

@@ -8,7 +8,7 @@ import ./station { Station, config }
 // Expects the water's level for all of `shot_count` shots, poor for the first 30 and then good.
 fn Station.expect_wait(edit self, shot_count: Size) {
   for shot in 0..shot_count {
-    expect @grade_of_water() == if shot < 30 { :poor } else { :good }
+    expect @grade_of_water(within_mm: 20) == if shot < 30 { :poor } else { :good }
   }
 }
 
@@ -52,7 +52,7 @@ test "so it is after an hour of waves under a rung" {
 
   station.site.water_mm = 170_000
   station.run(34)
-  for _ in 34..600 { expect station.grade_of_water() == :good }
+  for _ in 34..600 { expect station.grade_of_water(within_mm: 20) == :good }
 }
 
 test "a stray that stays is never trusted, in foam or out of it" {
@@ -97,7 +97,7 @@ test "calm water ends the wait after any stray" (seed: u32, has_fallen: Bool, is
   station.site.strays = []
   station.site.water_mm += rng.between(-30, 70)
   station.run(32)
-  for _ in 0..5 { expect station.grade_of_water() == :good }
+  for _ in 0..5 { expect station.grade_of_water(within_mm: 20) == :good }
   if not has_fallen { station.expect_learning() }
 }
 
@@ -105,7 +105,7 @@ test "so it does after any waves or foam under a rung" (seed: u32, is_foam: Bool
   var rng = random.new(seed)
   rung = Obstacle { level_mm: 172_000 + rng.between(85, 145), height: 30.0 + 500.0 * rng.float() }
   var station = trusted_station(seed, has_fallen: false, [rung])
-  expect station.grade_of_water() != :poor
+  expect station.grade_of_water(within_mm: 20) != :poor
 
   wave_mm = if is_foam { 0 } else { rng.between(20, 48) }
   station.site.water_height = if is_foam { 0.0 } else { 200.0 }
@@ -118,7 +118,7 @@ test "so it does after any waves or foam under a rung" (seed: u32, is_foam: Bool
   station.run(1)
   station.site.water_mm = 172_000 - rng.below(45)
   station.run(32)
-  for _ in 0..5 { expect station.grade_of_water() != :poor }
+  for _ in 0..5 { expect station.grade_of_water(within_mm: 20) != :poor }
 }
 
 test "waiting never makes a stray's level trusted" (seed: u32, has_fallen: Bool, is_in_foam: Bool) {
@@ -172,9 +172,9 @@ test "any other reading starts the count again" {
 test "water that rests somewhere else stays poor until it has moved" {
   var station = waiting_station()
   station.site.water_mm += 90
-  for _ in 0..100 { expect station.grade_of_water() == :poor }
+  for _ in 0..100 { expect station.grade_of_water(within_mm: 20) == :poor }
   station.site.water_mm += 90
-  expect station.grade_of_water() == :good
+  expect station.grade_of_water(within_mm: 20) == :good
 }
 
 test "a far bounce that comes and goes isn't the stray" {
@@ -189,14 +189,14 @@ test "a far bounce that comes and goes isn't the stray" {
     station.run(1)
   }
 
-  expect station.grade_of_water() == :good
+  expect station.grade_of_water(within_mm: 20) == :good
 }
 
 test "an obstacle that comes during the wait doesn't lengthen it, and is learned after it" {
   var station = waiting_station()
   station.site.obstacles = [Obstacle { level_mm: 172_500, height: each(60.0, 300.0) }]
   station.run(10)
-  for _ in 0..5 { expect station.grade_of_water() == :good }
+  for _ in 0..5 { expect station.grade_of_water(within_mm: 20) == :good }
   expect station.knows(172_500)
 }
 
@@ -205,7 +205,7 @@ test "the wait doesn't undo a landing on a known obstacle" {
   station.gauge = Gauge.new(config, [FixedEcho { distance_mm: 8000, strength_db: 70 }])
   station.settle()
   station.site.water_mm = 172_000
-  expect station.grade_of_water() == :fair
+  expect station.grade_of_water(within_mm: 20) == :fair
 
   station.site.strays = [Obstacle { level_mm: 171_000, height: 100.0 }]
   station.run(5)

@@ -14,7 +14,7 @@ fn Station.expect_waiting(edit self, shot_count: Size) {
 
 fn Station.expect_corrected(edit self, tenths: Int) {
   for _ in 0..20 {
-    expect @corrected_grade() != :poor
+    expect @grade_of_water(within_mm: 11) != :poor
     @expect_error(tenths)
   }
 }
@@ -24,10 +24,8 @@ test "a thermometer that's suddenly out is corrected on the third shot" {
   station.run(20)
   station.site.thermometer_error = 3.0
   for shot in 1..=2 {
-    expect station.shoot(1m) is :stale(stale)
-      and stale.reason == :unconfirmed_correction
-      and stale.age == shot * 1m
-      and (stale.level_mm - 155_000).abs() <= 11
+    stale = station.stale_at(155_000, within_mm: 11)
+    expect stale.reason == :unconfirmed_correction and stale.age == shot * 1m
   }
 
   station.expect_corrected(30)
@@ -98,12 +96,12 @@ test "levels are good for 30 minutes without the target, and then fair until it'
   heard_at = station.now
   plates = replace(edit station.site.obstacles, [])
   for minute in 1..=60 {
-    expect station.corrected_grade() == if minute <= 30 { :good } else { :fair }
+    expect station.grade_of_water(within_mm: 11) == if minute <= 30 { :good } else { :fair }
     expect station.gauge.correction()?.measured_at == heard_at
   }
 
   station.site.obstacles = plates
-  expect station.corrected_grade() == :good
+  expect station.grade_of_water(within_mm: 11) == :good
 }
 
 test "the 30 minutes are counted to the microsecond" {
@@ -111,13 +109,13 @@ test "the 30 minutes are counted to the microsecond" {
   var station = Station.with_target()
   station.run(20)
   station.site.obstacles = []
-  expect station.grade_of_water(pause) == expected
+  expect station.grade_of_water(within_mm: 20, pause) == expected
 }
 
 test "a gauge that starts in a flood goes by the thermometer, and its levels are fair" {
   var station = Station.with_target(water_mm: 182_980)
   station.run(2)
-  for _ in 3..=20 { expect station.corrected_grade(3) == :fair }
+  for _ in 3..=20 { expect station.grade_of_water(within_mm: 3) == :fair }
   expect station.gauge.correction() is none
 }
 
@@ -135,5 +133,5 @@ test "a ladder that was learned by the thermometer isn't the water when a correc
 
   station.site.water_height = 200.0
   station.run(2)
-  _ = station.corrected_grade()
+  station.expect_water(within_mm: 11)
 }

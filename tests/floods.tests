@@ -14,7 +14,7 @@ fn random_station(edit rng: random.Rng) -> Station {
 fn follow_flood(seed: u32) {
   var rng = random.new(seed)
   var station = random_station(edit rng)
-  for _ in 0..10 { _ = station.shoot() }
+  station.run(10, pause: 10s)
 
   // A rung that's this near at the start may not get learned, and bounces can hide the water again.
   first_rung = copy station.site.obstacles.first_where(
@@ -76,7 +76,7 @@ test "waves within the ripple are followed, and never learned" (seed: u32) {
   station.settle()
   for _ in 0..100 {
     station.site.water_mm = 172_000 + rng.between(-45, 45)
-    station.expect_water(1s)
+    station.expect_water(within_mm: 3, pause: 1s)
   }
 
   expect station.gauge.fixed_echoes() == []
@@ -89,7 +89,6 @@ test "a whole season's rise, from 145 m to 175 m, is followed at the longest ran
   station.settle()
   while station.site.water_mm < 175_000 {
     station.site.water_mm += 71
-    expect station.shoot(5m) is :fresh(fresh)
-      and (fresh.level_mm - station.site.water_mm).abs() <= 20
+    station.expect_water(within_mm: 20, pause: 5m)
   }
 }

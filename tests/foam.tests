@@ -20,7 +20,7 @@ test "water that a stray has risen with in foam isn't learned when the foam clea
 
   station.site.strays = []
   station.run(2)
-  for _ in 0..20 { _ = station.grade_of_water() }
+  for _ in 0..20 { station.expect_water(within_mm: 20) }
 }
 
 // Takes a shot. Water that can be heard isn't learned, and leaves no stray trusted.
@@ -55,7 +55,7 @@ fn Station.add_random_stray(edit self, edit rng: random.Rng, pause: Duration) {
   most_height = if gap == 0 and pause == 1m and depth_mm > 160 { 200.0 } else { 110.0 }
   height = 30.0 + (most_height - 30.0) * rng.float()
   @site.strays = [Obstacle { level_mm: @site.water_mm - depth_mm, height }]
-  for _ in 0..4 { _ = @shoot(pause) }
+  @run(4, pause)
 }
 
 test "nor is it however foam comes and goes, and whether the stray stays put or goes with it" (
@@ -134,11 +134,11 @@ test "after a fall, a new obstacle that could be the water waits until the level
   (level_mm, height) = each((171_200, 20.0), (174_000, 200.0))
   var station = station_after_fall()
   station.site.obstacles = [Obstacle { level_mm, height }]
-  for _ in 0..100 { expect station.grade_of_water() == :poor }
+  for _ in 0..100 { expect station.grade_of_water(within_mm: 20) == :poor }
   expect station.gauge.fixed_echoes() == []
 
   station.rise_by(400)
-  expect station.grade_of_water() == :good
+  expect station.grade_of_water(within_mm: 20) == :good
   expect station.knows(level_mm)
 }
 
@@ -146,7 +146,7 @@ test "one that's faint and high up, or above a known obstacle, is learned at onc
   var station = station_after_fall()
   for (level_mm, height) in [(172_000, 60.0), (174_000, 200.0)] {
     station.site.obstacles.push(Obstacle { level_mm, height })
-    for _ in 0..5 { expect station.grade_of_water() == :good }
+    for _ in 0..5 { expect station.grade_of_water(within_mm: 20) == :good }
     expect station.knows(level_mm)
   }
 }
@@ -161,6 +161,6 @@ test "so is a loud one, once the level has gone back from a stray to the water" 
   station.rise_by(200)
 
   station.site.obstacles = [Obstacle { level_mm: 173_000, height: 200.0 }]
-  for _ in 0..5 { expect station.grade_of_water() == :good }
+  for _ in 0..5 { expect station.grade_of_water(within_mm: 20) == :good }
   expect station.knows(173_000)
 }

@@ -24,7 +24,7 @@ fn follow_water(seed: u32, is_rising: Bool, weather: Weather) {
   var mean_mm = (if is_rising { 169_000 } else { 171_000 }) + rng.below(6000)
   var station = Station.new(mean_mm, rng.below(1000))
   station.add_random_ladder(edit rng)
-  for _ in 0..10 { _ = station.shoot() }
+  station.run(10, pause: 10s)
 
   step_mm = rng.between(1, 15) * if is_rising { 1 } else { -1 }
   wave_mm = if weather.has_waves { rng.between(10, 40) } else { 0 }

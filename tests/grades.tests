@@ -16,7 +16,7 @@ test "the grade falls as the water sinks into the noise" {
   (height, expected) = each((200.0, some(Grade.good)), (6.0, :fair), (2.5, :poor), (0.5, none))
   var station = settled()
   station.site.water_height = height
-  for _ in 0..5 { _ = station.shoot() }
+  station.run(5, pause: 10s)
   expect next_grade(edit station) == expected
 }
 
@@ -52,7 +52,7 @@ test "water on a faint rung is fair, and on a loud one poor" {
   station.site.obstacles = [Obstacle { level_mm: 172_000, height }]
   station.settle()
   station.site.water_mm = 171_850
-  station.expect_water(10m)
+  station.expect_water(within_mm: 3, pause: 10m)
   station.site.water_mm = 171_995
   expect next_grade(edit station, 10m) == expected
 }

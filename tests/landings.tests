@@ -18,7 +18,7 @@ test "a rung that was learned in mist isn't trusted when foam comes with clear a
 
   station.site.water_height = 200.0
   station.run(2)
-  for _ in 0..20 { _ = station.grade_of_water() }
+  for _ in 0..20 { station.expect_water(within_mm: 20) }
 }
 
 test "nor is any known obstacle, however loud it has become" (
@@ -54,10 +54,12 @@ test "water that lands on a faint rung is poor until it leaves, unless it came b
   station.gauge = Gauge.new(config, [FixedEcho { distance_mm: 8000, strength_db: 70 }])
   station.settle()
   station.site.water_mm = 172_000
-  for _ in 0..50 { expect station.grade_of_water(1h) == expected }
+  for _ in 0..50 {
+    expect station.grade_of_water(within_mm: 20, pause: 1h) == expected
+  }
 
   station.site.water_mm += 70
-  expect station.grade_of_water() == :good
+  expect station.grade_of_water(within_mm: 20) == :good
   station.site.water_mm -= 70
-  expect station.grade_of_water() == :fair
+  expect station.grade_of_water(within_mm: 20) == :fair
 }

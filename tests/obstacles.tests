@@ -40,34 +40,34 @@ test "when foam hides the water, no rung is taken for it" {
   }
 
   station.site.water_height = 200.0
-  station.expect_water()
+  station.expect_water(within_mm: 3, pause: 10s)
 }
 
 test "the water is followed up past the rungs, and down again" {
   var station = station_with_ladder(172_150, each(40.0, 200.0, 600.0))
   move_water(edit station, 173_050)
-  station.expect_water()
+  station.expect_water(within_mm: 3, pause: 10s)
   move_water(edit station, 172_150)
-  station.expect_water()
+  station.expect_water(within_mm: 3, pause: 10s)
 }
 
 test "falling water is followed past rungs that were never seen" {
   var station = station_with_ladder(175_150, each(40.0, 200.0, 600.0))
   move_water(edit station, 174_250)
-  station.expect_water()
+  station.expect_water(within_mm: 3, pause: 10s)
   expect station.gauge.fixed_echoes().size >= 3
 }
 
 test "water that rests just over a rung is still measured" {
   var station = station_with_ladder(172_200, each(40.0, 600.0))
   move_water(edit station, 172_310)
-  for _ in 0..20 { station.expect_water() }
+  for _ in 0..20 { station.expect_water(within_mm: 3, pause: 10s) }
 }
 
 test "still water is never learned" {
   var station = Station.new(172_000)
   station.settle()
-  for _ in 0..300 { station.expect_water(1h) }
+  for _ in 0..300 { station.expect_water(within_mm: 3, pause: 1h) }
   expect station.gauge.fixed_echoes() == []
 }
 
@@ -75,8 +75,8 @@ test "water that has jumped isn't learned while it waits to be confirmed" {
   var station = Station.new(171_000, setup: Config { ..config, confirmations: 8 })
   station.settle()
   station.site.water_mm = 173_000
-  for _ in 0..7 { expect station.shoot() is :stale(_) }
-  station.expect_water()
+  for _ in 0..7 { expect station.shoot(10s) is :stale(_) }
+  station.expect_water(within_mm: 3, pause: 10s)
   expect station.gauge.fixed_echoes() == []
 }
 
@@ -84,7 +84,7 @@ test "a loud new obstacle is learned, and the water isn't lost" {
   var station = Station.new(171_000)
   station.settle()
   station.site.obstacles = [Obstacle { level_mm: 173_000, height: 1500.0 }]
-  for _ in 0..5 { station.expect_water() }
+  for _ in 0..5 { station.expect_water(within_mm: 3, pause: 10s) }
   expect station.gauge.fixed_echoes().size == 1
 }
 
@@ -92,7 +92,7 @@ test "a gauge that starts in foam leaves the ladder once it hears the water" {
   var station = Station.new(171_000)
   station.site.add_ladder(175_000, 10, 300.0)
   station.site.water_height = 0.0
-  for _ in 0..10 { _ = station.shoot() }
+  station.run(10, pause: 10s)
 
   station.site.water_height = 200.0
   station.settle()
@@ -101,7 +101,7 @@ test "a gauge that starts in foam leaves the ladder once it hears the water" {
   expect station.gauge.fixed_echoes().size == 9
   for _ in 0..20 {
     station.site.water_mm -= 10
-    station.expect_water(1m)
+    station.expect_water(within_mm: 3)
   }
 
   expect station.gauge.fixed_echoes().size == 10
@@ -110,7 +110,7 @@ test "a gauge that starts in foam leaves the ladder once it hears the water" {
 test "a ladder doesn't become the water when rain starts or stops over foam" {
   var station = station_with_ladder(171_000, 100.0)
   station.site.clarity = 0.3
-  for _ in 0..30 { station.expect_water() }
+  for _ in 0..30 { station.expect_water(within_mm: 3, pause: 10s) }
 
   station.site.water_height = 0.0
   for clarity in [0.3, 1.0] {
@@ -123,7 +123,7 @@ test "a gauge that restarts in foam with its old map waits for the water" {
   var station = station_with_ladder(171_000, 300.0)
   station.gauge = Gauge.new(config, station.gauge.fixed_echoes())
   station.site.water_height = 0.0
-  for _ in 0..10 { expect station.shoot() == :unknown(:no_echo) }
+  for _ in 0..10 { expect station.shoot(10s) == :unknown(:no_echo) }
 
   station.site.water_height = 200.0
   station.settle()
@@ -142,7 +142,7 @@ test "a faint stray that outlasts the foam doesn't get the water learned" {
   station.settle()
   station.site.water_height = 0.0
   for _ in 0..50 {
-    expect station.shoot() is not :fresh(fresh) or fresh.grade == :poor
+    expect station.shoot(10s) is not :fresh(fresh) or fresh.grade == :poor
   }
 
   station.site.water_height = 200.0

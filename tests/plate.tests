@@ -25,7 +25,7 @@ fn Station.hide_plate(edit self, shot_count: Size) {
 fn Station.expect_good_through_sunrise(edit self) {
   for shot in 1..=600 {
     @site.thermometer_error = 3.0 * F64(shot) / 600.0
-    expect @corrected_grade() == :good and @has_heard_target()
+    expect @grade_of_water(within_mm: 11) == :good and @has_heard_target()
   }
 
   @expect_error(30)
@@ -63,7 +63,7 @@ test "a plate that comes back with a sudden correction only waits for that to be
   }
 
   for _ in 0..98 {
-    expect station.corrected_grade() != :poor
+    expect station.grade_of_water(within_mm: 11) != :poor
     station.expect_error(0)
   }
 }
@@ -72,7 +72,7 @@ test "a bird after foam makes levels poor, and the target is still heard" {
   var station = after_foam()
   station.site.obstacles.push(Obstacle { level_mm: 170_000, height: 120.0 })
   for _ in 0..21 {
-    expect station.corrected_grade() == :poor and station.has_heard_target()
+    expect station.grade_of_water(within_mm: 11) == :poor and station.has_heard_target()
     station.site.obstacles.truncate(1)
   }
 }
@@ -96,7 +96,7 @@ test "a plate that comes back much louder is a new echo" {
   var station = after_foam()
   station.hide_plate(1)
   station.site.obstacles[0].height = 200.0
-  for _ in 0..20 { expect station.corrected_grade() == :poor }
+  for _ in 0..20 { expect station.grade_of_water(within_mm: 11) == :poor }
 }
 
 test "so is a bird that comes with the plate, even where a fainter bounce lands" {
@@ -104,7 +104,7 @@ test "so is a bird that comes with the plate, even where a fainter bounce lands"
   station.hide_plate(1)
   station.site.obstacles.push(Obstacle { level_mm: each(170_000, 177_000), height: 120.0 })
   for _ in 0..20 {
-    expect station.corrected_grade() == :poor and station.has_heard_target()
+    expect station.grade_of_water(within_mm: 11) == :poor and station.has_heard_target()
   }
 }
 
@@ -115,7 +115,7 @@ test "a wait that a bird began goes on when the plate comes back, and so does th
   station.site.obstacles.truncate(1)
   station.hide_plate(1)
   for _ in 0..60 {
-    expect station.corrected_grade() == :poor and station.has_heard_target()
+    expect station.grade_of_water(within_mm: 11) == :poor and station.has_heard_target()
   }
 }
 
@@ -133,7 +133,7 @@ test "a forgotten plate that comes back as the water falls isn't the old surface
   station.hide_plate(300)
   station.site.water_mm -= 300
   station.run(2)
-  for _ in 0..20 { expect station.corrected_grade() != :poor }
+  for _ in 0..20 { expect station.grade_of_water(within_mm: 11) != :poor }
 }
 
 test "nor is the plate's bounce, when the water falls away from it" {
@@ -141,7 +141,7 @@ test "nor is the plate's bounce, when the water falls away from it" {
   station.run(20)
   station.site.water_mm -= each(120, 300)
   station.run(2)
-  for _ in 0..20 { expect station.corrected_grade() != :poor }
+  for _ in 0..20 { expect station.grade_of_water(within_mm: 11) != :poor }
 }
 
 test "a bracket isn't new when the plate's bounce joins its echo again" {
@@ -150,7 +150,7 @@ test "a bracket isn't new when the plate's bounce joins its echo again" {
   ])
   station.hide_plate(each(1, 300))
   for _ in 0..20 {
-    expect station.corrected_grade() == :good and station.has_heard_target()
+    expect station.grade_of_water(within_mm: 11) == :good and station.has_heard_target()
   }
 }
 
@@ -163,7 +163,7 @@ test "nor is it during a wait that began without the plate" {
   station.site.water_mm -= 300
   station.hide_plate(10)
   for _ in 0..20 {
-    expect station.corrected_grade() == :good and station.has_heard_target()
+    expect station.grade_of_water(within_mm: 11) == :good and station.has_heard_target()
   }
 }
 
@@ -173,7 +173,7 @@ test "it is new if it grows by more than that bounce, or while the plate is ther
     after_foam(plate_height: 300.0, others: [Obstacle { level_mm: 177_000, height: 80.0 }])
   station.hide_plate(hidden_count)
   station.site.obstacles[1].height = height
-  expect station.corrected_grade() == :poor
+  expect station.grade_of_water(within_mm: 11) == :poor
 }
 
 test "a bird near the plate that sounds like it stops the correction while levels are poor" {
@@ -182,7 +182,7 @@ test "a bird near the plate that sounds like it stops the correction while level
   station.run(1)
   station.site.obstacles.truncate(1)
   for _ in 0..60 {
-    expect station.corrected_grade() == :poor and not station.has_heard_target()
+    expect station.grade_of_water(within_mm: 11) == :poor and not station.has_heard_target()
   }
 
   for _ in 0..32 {
@@ -190,18 +190,18 @@ test "a bird near the plate that sounds like it stops the correction while level
     station.run(1)
   }
 
-  expect station.corrected_grade() == :good and station.has_heard_target()
+  expect station.grade_of_water(within_mm: 11) == :good and station.has_heard_target()
 }
 
 test "so does a plate that was partly hidden for one trusted shot" {
   var station = after_foam()
   station.site.obstacles[0].height = 50.0
-  expect station.corrected_grade() == :good
+  expect station.grade_of_water(within_mm: 11) == :good
 
   station.site.obstacles[0].height = 100.0
   station.run(1)
   for _ in 0..60 {
-    expect station.corrected_grade() == :poor and not station.has_heard_target()
+    expect station.grade_of_water(within_mm: 11) == :poor and not station.has_heard_target()
   }
 
   for _ in 0..32 {
@@ -209,7 +209,7 @@ test "so does a plate that was partly hidden for one trusted shot" {
     station.run(1)
   }
 
-  expect station.corrected_grade() == :good and station.has_heard_target()
+  expect station.grade_of_water(within_mm: 11) == :good and station.has_heard_target()
 }
 
 test "a loud plate's bounce makes high water poor, and that of one 6 dB under the water doesn't" {
@@ -217,5 +217,7 @@ test "a loud plate's bounce makes high water poor, and that of one 6 dB under th
   var station = Station.with_target(water_mm: 179_000)
   station.site.obstacles[0].height = height
   station.run(2)
-  for _ in 0..60 { expect (station.corrected_grade() == :poor) == is_poor }
+  for _ in 0..60 {
+    expect (station.grade_of_water(within_mm: 11) == :poor) == is_poor
+  }
 }

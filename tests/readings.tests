@@ -4,14 +4,14 @@ import ./station { Station }
 
 test "the first level needs three shots" {
   var station = Station.new(172_000)
-  for _ in 0..2 { expect station.shoot() == :unknown(:unconfirmed) }
-  station.expect_water()
+  for _ in 0..2 { expect station.shoot(10s) == :unknown(:unconfirmed) }
+  station.expect_water(within_mm: 3, pause: 10s)
 }
 
 test "there's no level before any echo" {
   var station = Station.new(172_000)
   station.site.water_height = 0.0
-  for _ in 0..5 { expect station.shoot() == :unknown(:no_echo) }
+  for _ in 0..5 { expect station.shoot(10s) == :unknown(:no_echo) }
 }
 
 test "the level holds while the air goes from frost to heat" {
@@ -19,7 +19,7 @@ test "the level holds while the air goes from frost to heat" {
   station.settle()
   for celsius in -10..=45 by 5 {
     station.site.air_celsius = F64(celsius)
-    station.expect_water()
+    station.expect_water(within_mm: 3, pause: 10s)
   }
 }
 
@@ -34,14 +34,14 @@ test "open water is right to 3 mm, at any distance and temperature" (
   var station =
     Station.new(200_000 - distance_mm, seed, Config { elevation_mm: 200_000, range_mm: 60_000 })
   station.site.air_celsius = F64(tenths) / 10.0
-  for _ in 0..2 { _ = station.shoot() }
-  for _ in 0..3 { station.expect_water() }
+  station.run(2, pause: 10s)
+  for _ in 0..3 { station.expect_water(within_mm: 3, pause: 10s) }
 }
 
 test "a stale reading has the last level and its exact age, whatever the cause" {
   var station = Station.new(172_000)
   station.settle()
-  :fresh(last) = station.shoot() else panic("the water was lost")
+  :fresh(last) = station.shoot(10s) else panic("the water was lost")
   level_mm = last.level_mm
 
   station.site.water_height = 0.0
@@ -58,20 +58,18 @@ test "a jump up or down is stale until its third shot" {
   station.settle()
   station.site.water_mm += each(-1500, 200, 1500, 3000)
   for shot in 1..=2 {
-    expect station.shoot() is :stale(stale)
-      and stale.reason == :unconfirmed
-      and stale.age == shot * 10s
-      and (stale.level_mm - 172_000).abs() <= 3
+    stale = station.stale_at(172_000, within_mm: 3, pause: 10s)
+    expect stale.reason == :unconfirmed and stale.age == shot * 10s
   }
 
-  station.expect_water()
+  station.expect_water(within_mm: 3, pause: 10s)
 }
 
 test "the same move isn't a jump if it had time" {
   var station = Station.new(172_000)
   station.settle()
   station.site.water_mm += 1500
-  station.expect_water(1h)
+  station.expect_water(within_mm: 3, pause: 1h)
 }
 
 test "a fault starts a jump's count again" {
@@ -80,10 +78,10 @@ test "a fault starts a jump's count again" {
   station.site.water_mm += 1500
   for fault in [none, none, some(simulator.Fault.misfire), none, none] {
     station.site.fault = fault
-    expect station.shoot() is :stale(_)
+    expect station.shoot(10s) is :stale(_)
   }
 
-  station.expect_water()
+  station.expect_water(within_mm: 3, pause: 10s)
 }
 
 test "a loud echo that comes and goes doesn't move the level" {
@@ -92,7 +90,7 @@ test "a loud echo that comes and goes doesn't move the level" {
   ghost = Obstacle { level_mm: each(175_000, 170_000), height: 250.0 }
   for shot in 0..9 {
     station.site.strays = if shot % 3 == 2 { [] } else { [ghost] }
-    station.expect_water()
+    station.expect_water(within_mm: 3, pause: 10s)
   }
 }
 
@@ -100,12 +98,12 @@ test "a faint echo from behind the water is ignored" {
   var station = Station.new(172_000)
   station.site.strays = [Obstacle { level_mm: 171_700, height: 35.0 }]
   station.settle()
-  station.expect_water(1h)
+  station.expect_water(within_mm: 3, pause: 1h)
 }
 
 test "a shot from before the last one is refused" {
   var station = Station.new(172_000)
   station.settle()
   expect station.shoot(-1us) fails TimeWentBack {}
-  station.expect_water(1us)
+  station.expect_water(within_mm: 3, pause: 1us)
 }

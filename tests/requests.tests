@@ -24,7 +24,7 @@ fn station_with_new_bracket() -> Station {
 
 fn Station.expect_trusted_from_third_shot(edit self) {
   @run(2)
-  for _ in 3..=20 { expect @corrected_grade() != :poor }
+  for _ in 3..=20 { expect @grade_of_water(within_mm: 11) != :poor }
 }
 
 test "a first start under a beam finds the water once the beam is learned" {
@@ -36,11 +36,7 @@ test "a first start under a beam finds the water once the beam is learned" {
   station.expect_trusted_from_third_shot()
 
   unasked.run(2)
-  for _ in 3..=20 {
-    expect unasked.shoot(1m) is :fresh(fresh)
-      and (fresh.level_mm - 178_000).abs() <= 11
-      and fresh.grade == :poor
-  }
+  for _ in 3..=20 { expect unasked.grade_at(178_000, within_mm: 11) == :poor }
 }
 
 test "a first start in foam waits for the water once the rungs are learned" {
@@ -71,17 +67,11 @@ test "a new bracket that's learned isn't the level when foam comes" {
   var unasked = copy station
   station.expect_learned(10_000, [9000])
   for minute in 1..=10 {
-    expect station.shoot(1m) is :stale(stale)
-      and (stale.level_mm - 155_000).abs() <= 11
-      and stale.age == minute * 1m
+    expect station.stale_at(155_000, within_mm: 11).age == minute * 1m
   }
 
   unasked.run(2)
-  for _ in 3..=10 {
-    expect unasked.shoot(1m) is :fresh(fresh)
-      and (fresh.level_mm - 176_000).abs() <= 11
-      and fresh.grade == :poor
-  }
+  for _ in 3..=10 { expect unasked.grade_at(176_000, within_mm: 11) == :poor }
 }
 
 test "it's forgotten like one that has been there for long" {
@@ -195,7 +185,7 @@ test "a beam that's learned in foam isn't new when the water is back, and nor is
   station.run(120)
 
   station.site.water_height = each(200.0, 120.0)
-  for _ in 0..20 { expect station.corrected_grade() != :poor }
+  for _ in 0..20 { expect station.grade_of_water(within_mm: 11) != :poor }
 }
 
 test "one that's learned by the thermometer is still known when the first correction moves it" {
@@ -217,5 +207,5 @@ test "the most echoes that a shot can have are learned, at the longest range" {
   station.run(1)
   expect station.gauge.learn_obstacles(59_500).size == 499
   station.run(2)
-  expect station.corrected_grade() != :poor
+  expect station.grade_of_water(within_mm: 11) != :poor
 }

@@ -26,7 +26,7 @@ test "a request that reaches the water is refused, and one that's a millimeter s
   water_mm = station.expect_refused(155_000)
   expect station.gauge.learn_obstacles(water_mm) fails :could_be_water(_)
   station.expect_learned(water_mm - 1, [29_800])
-  expect station.corrected_grade() == :good
+  expect station.grade_of_water(within_mm: 11) == :good
 }
 
 test "nor is one that goes past silent water" {
@@ -43,7 +43,7 @@ test "water that's poor for a faint stray isn't learned" {
   (station.site.water_mm, station.site.water_height) = (178_000, 2000.0)
   station.site.strays = [Obstacle { level_mm: 155_000, height: 200.0 }]
   station.run(20)
-  expect station.corrected_grade() == :poor
+  expect station.grade_of_water(within_mm: 11) == :poor
   _ = station.expect_refused(178_000)
 }
 
@@ -57,7 +57,7 @@ test "a beam that has become the level sounds just the same, so it needs a resta
   station.run(1)
   station.expect_learned(10_000, [7000])
   station.run(2)
-  expect station.corrected_grade() != :poor
+  expect station.grade_of_water(within_mm: 11) != :poor
 }
 
 test "water that a stray has taken the track from isn't learned" {
@@ -75,7 +75,7 @@ test "nor is water that has jumped, and waits to be confirmed" {
   station.run(20)
   station.site.water_mm += each(145, 500, 20_000, -500)
   for _ in 0..2 {
-    expect station.shoot() is :stale(_)
+    expect station.shoot(10s) is :stale(_)
     _ = station.expect_refused(station.site.water_mm)
   }
 }
@@ -122,7 +122,7 @@ test "so is a faint one after a sudden fall, and the wait goes on" {
   station.site.obstacles = [Obstacle { level_mm: 176_000, height: 100.0 }]
   station.run(1)
   station.expect_learned(10_000, [9000])
-  for _ in 0..20 { expect station.corrected_grade() == :poor }
+  for _ in 0..20 { expect station.grade_of_water(within_mm: 11) == :poor }
 }
 
 test "a loud one after a sudden fall could be the water coming back" {

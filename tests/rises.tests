@@ -36,7 +36,7 @@ fn station_after_stray(
 test "water that rises as a stray comes just behind it isn't learned, and is trusted again" {
   var station = station_after_stray(155_050, 154_930, 10, 1m, each(0..10))
   for shot in 3..=60 {
-    expect station.corrected_grade() != :poor or shot < 35
+    expect station.grade_of_water(within_mm: 11) != :poor or shot < 35
     expect station.gauge.fixed_echoes() == []
   }
 }
@@ -44,7 +44,7 @@ test "water that rises as a stray comes just behind it isn't learned, and is tru
 test "nor is water that rises a meter in an hour, as a stray takes its old place" {
   var station = station_after_stray(156_000, 155_000, 6, 1h, each(0..10))
   for _ in 3..=24 {
-    expect station.shoot(1h) is :fresh(fresh) and (fresh.level_mm - 156_000).abs() <= 11
+    station.expect_water(within_mm: 11, pause: 1h)
     expect station.gauge.fixed_echoes() == []
   }
 }

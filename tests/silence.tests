@@ -49,7 +49,7 @@ test "open water is trusted again after a faint stray" {
   station.run(10)
   station.site.strays = []
   station.run(34)
-  station.expect_trusted(155_000, 20)
+  for _ in 0..20 { expect station.grade_of_water(within_mm: 11) != :poor }
 }
 
 // The water passes for the stray of a loud beam, or for the bounce of a higher one.
@@ -83,8 +83,8 @@ test "water that had a faint stray from the first start is poor until it has mov
   station.site.strays = [Obstacle { level_mm: 170_500, height: 25.0 }]
   station.run(10)
   station.site.strays = []
-  for _ in 0..50 { expect station.grade_of_water() == :poor }
+  for _ in 0..50 { expect station.grade_of_water(within_mm: 20) == :poor }
 
   station.site.water_mm += 160
-  expect station.grade_of_water(10m) == :good
+  expect station.grade_of_water(within_mm: 20, pause: 10m) == :good
 }

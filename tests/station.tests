@@ -1,6 +1,7 @@
-// A gauge and its simulated reservoir, for the other tests to share.
+// A gauge and its simulated reservoir, for the other tests to share. A helper that takes shots
+// waits a minute before each, unless it's given another pause.
 
-import echogauge { Config, FixedEcho, Gauge, Grade, Reading }
+import echogauge { Config, FixedEcho, Gauge, Grade, Reading, Stale }
 import random
 import ../simulator { Obstacle, Simulator }
 import ../transducer { Transducer }
@@ -27,7 +28,7 @@ pub fn Station.add_random_ladder(edit self, edit rng: random.Rng) {
   @site.burst = 1 + rng.below(300)
 }
 
-pub fn Station.shoot(edit self, pause: Duration = 10s) -> Reading {
+pub fn Station.shoot(edit self, pause: Duration) -> Reading {
   @now += pause
   with Transducer = edit @site { @gauge.measure(@now) }
 }
@@ -37,16 +38,10 @@ pub fn Station.fixed_near_water(self) -> List<FixedEcho> {
   @gauge.fixed_echoes().filter(fixed => (fixed.distance_mm - distance).abs() <= 50)
 }
 
-// Takes enough shots to find the water, and expects the last to have found it.
+// Finds the water with ten quick shots, and expects the last to be right to 3 mm.
 pub fn Station.settle(edit self) {
-  for _ in 0..9 { _ = @shoot() }
-  @expect_water()
-}
-
-// Takes a shot, and expects it to give the true level.
-pub fn Station.expect_water(edit self, pause: Duration = 10s) {
-  reading = @shoot(pause)
-  expect reading is :fresh(fresh) and (fresh.level_mm - @site.water_mm).abs() <= 3
+  @run(9, pause: 10s)
+  @expect_water(within_mm: 3, pause: 10s)
 }
 
 // The gauge is at 185 m with its default settings, over still water.
@@ -67,25 +62,35 @@ pub fn Station.with_target(
   station
 }
 
-// Takes a shot a minute, whatever they give.
-pub fn Station.run(edit self, shot_count: Size) {
-  for _ in 0..shot_count { _ = @shoot(1m) }
+// Takes some shots, whatever they give.
+pub fn Station.run(edit self, shot_count: Size, pause: Duration = 1m) {
+  for _ in 0..shot_count { _ = @shoot(pause) }
 }
 
-// Takes a shot, expects a level within 20 mm of the water, and returns its grade.
-pub fn Station.grade_of_water(edit self, pause: Duration = 1m) -> Grade {
+// Takes a shot, expects a fresh level near this one, and returns its grade.
+pub fn Station.grade_at(edit self, level_mm: Int, within_mm: Int, pause: Duration = 1m) -> Grade {
   reading = @shoot(pause)
   :fresh(fresh) = reading else panic("no level: {reading}")
-  expect (fresh.level_mm - @site.water_mm).abs() <= 20
+  expect (fresh.level_mm - level_mm).abs() <= within_mm
   fresh.grade
 }
 
-// The same, for a level that's as near as a target should get it.
-pub fn Station.corrected_grade(edit self, limit_mm: Int = 11) -> Grade {
-  reading = @shoot(1m)
-  :fresh(fresh) = reading else panic("no level: {reading}")
-  expect (fresh.level_mm - @site.water_mm).abs() <= limit_mm
-  fresh.grade
+// The same, for the water's true level.
+pub fn Station.grade_of_water(edit self, within_mm: Int, pause: Duration = 1m) -> Grade {
+  @grade_at(@site.water_mm, within_mm, pause)
+}
+
+// The same, at any grade.
+pub fn Station.expect_water(edit self, within_mm: Int, pause: Duration = 1m) {
+  _ = @grade_of_water(within_mm, pause)
+}
+
+// Takes a shot, expects a stale reading near this level, and returns it.
+pub fn Station.stale_at(edit self, level_mm: Int, within_mm: Int, pause: Duration = 1m) -> Stale {
+  reading = @shoot(pause)
+  :stale(stale) = reading else panic("not stale: {reading}")
+  expect (stale.level_mm - level_mm).abs() <= within_mm
+  stale
 }
 
 // Expects the gauge to report this error in its thermometer, to within 3 tenths of a degree.
@@ -106,24 +111,6 @@ pub fn Station.has_heard_target(self) -> Bool { @gauge.correction()?.measured_at
 // Takes a shot, and expects no level that a dispatcher would act on.
 pub fn Station.expect_untrusted(edit self, pause: Duration = 1m) {
   expect @shoot(pause) is not :fresh(fresh) or fresh.grade == :poor
-}
-
-// Takes a shot a minute, and expects each to give a good or fair level within 11 mm of this one.
-pub fn Station.expect_trusted(edit self, level_mm: Int, shot_count: Size) {
-  for _ in 0..shot_count {
-    reading = @shoot(1m)
-    expect reading is :fresh(fresh)
-      and fresh.grade != :poor
-      and (fresh.level_mm - level_mm).abs() <= 11
-  }
-}
-
-// Takes a shot, and expects it to repeat the water's level from this long ago.
-pub fn Station.expect_stale(edit self, age: Duration) {
-  reading = @shoot(1m)
-  expect reading is :stale(stale)
-    and stale.age == age
-    and (stale.level_mm - @site.water_mm).abs() <= 11
 }
 
 // The simulator has no wall, so this is a row of ledges whose echoes run together.

@@ -8,14 +8,14 @@ import ./station { Station }
 // Takes away the strays, and expects the water back within a jump's three shots.
 fn Station.expect_recovery(edit self, pause: Duration) {
   @site.strays = []
-  for _ in 0..2 { _ = @shoot(pause) }
-  @expect_water(pause)
+  @run(2, pause)
+  @expect_water(within_mm: 3, pause)
   expect @gauge.fixed_echoes() == []
 }
 
 test "water that a stray has taken the track from isn't learned, and is found again" {
   var station = Station.new(170_000, setup: Config { elevation_mm: 185_000 })
-  for _ in 0..6 { _ = station.shoot(1m) }
+  station.run(6)
 
   station.site.strays = [Obstacle { level_mm: 168_000, height: 100.0 }]
   for _ in 0..each(6, 300) { station.expect_water_or_doubt(1m) }
@@ -37,7 +37,7 @@ test "so is water that was in foam when the stray came" {
   station.site.strays = [Obstacle { level_mm: 170_000, height: 100.0 }]
   station.site.water_height = 0.0
   pause = each(1m, 1h)
-  for _ in 0..10 { _ = station.shoot(pause) }
+  station.run(10, pause)
 
   station.site.water_height = 200.0
   for _ in 0..20 { station.expect_water_or_doubt(pause) }
@@ -188,8 +188,8 @@ fn take_stray_past_ladder(seed: u32, is_rising: Bool) {
   step_mm = rng.between(1, 15) * if is_rising { 1 } else { -1 }
 
   // The stray comes once there's a level. One that's there from the start is tested below.
-  for _ in 0..9 { _ = station.shoot() }
-  while station.shoot() is not :fresh(_) { station.site.water_mm += step_mm }
+  station.run(9, pause: 10s)
+  while station.shoot(10s) is not :fresh(_) { station.site.water_mm += step_mm }
 
   station.site.strays = [Obstacle { level_mm: station.site.water_mm - depth_mm, height }]
   for _ in 0..100 {
@@ -212,7 +212,7 @@ test "a rung that the track has left is learned once the water has moved without
   var station = Station.new(171_000)
   station.site.obstacles = [Obstacle { level_mm: 172_000, height: 200.0 }]
   station.site.water_height = 0.0
-  for _ in 0..10 { _ = station.shoot() }
+  station.run(10, pause: 10s)
 
   station.site.water_height = 200.0
   station.settle()
@@ -272,17 +272,17 @@ test "a faint stray is never trusted, however long foam lasts" (seed: u32, is_ho
     station.expect_water_or_doubt(pause)
   }
 
-  station.expect_water(pause)
+  station.expect_water(within_mm: 3, pause)
 }
 
 // This is a limit that README.md warns of. It sounds just like water that's behind a rung.
 test "a stray from the first start leaves the readings stale until the water moves" {
   var station = Station.new(172_000)
   station.site.strays = [Obstacle { level_mm: 170_000, height: 100.0 }]
-  for _ in 0..10 { _ = station.shoot() }
+  station.run(10, pause: 10s)
 
   station.site.strays = []
-  for _ in 0..10 { expect station.shoot() is :stale(_) }
+  for _ in 0..10 { expect station.shoot(10s) is :stale(_) }
   station.site.water_mm += 100
   station.settle()
 }

@@ -18,12 +18,12 @@ test "sun during foam doesn't make a known bracket the level" {
   station.site.water_height = 0.0
   for minute in 1..=120 {
     station.site.thermometer_error += drift
-    station.expect_stale(minute * 1m)
+    expect station.stale_at(155_000, within_mm: 11).age == minute * 1m
   }
 
   station.site.water_height = 200.0
   station.run(2)
-  station.expect_trusted(level_mm, 58)
+  for _ in 0..58 { expect station.grade_at(level_mm, within_mm: 11) != :poor }
 }
 
 test "water that comes back from long foam just under that bracket is trusted" {
@@ -34,7 +34,7 @@ test "water that comes back from long foam just under that bracket is trusted" {
 
   (station.site.water_mm, station.site.water_height) = (169_500, 200.0)
   station.run(2)
-  station.expect_trusted(169_500, 20)
+  for _ in 0..20 { expect station.grade_of_water(within_mm: 11) != :poor }
 }
 
 test "after a sunny day, the level is the water's and not that of the rung above it" {
@@ -47,7 +47,7 @@ test "after a sunny day, the level is the water's and not that of the rung above
     expect fresh.grade == :poor or fresh.level_mm <= 155_011
   }
 
-  station.expect_trusted(155_000, 566)
+  for _ in 0..566 { expect station.grade_of_water(within_mm: 11) != :poor }
 }
 
 type Steel = bracket | ladder | wall
@@ -106,7 +106,7 @@ test "learned steel is never trusted, however the thermometer drifts and foam co
   // A piece of a wall can be a poor level, as README.md says, which leaves the water in doubt.
   station.site.water_height = 200.0
   station.run(2)
-  expect station.corrected_grade() != :poor or steel == :wall
+  expect station.grade_of_water(within_mm: 11) != :poor or steel == :wall
 }
 
 type Spell = hourly_shots | fault | restart | rain
@@ -150,7 +150,7 @@ test "a ladder isn't the level while the plate is hidden, or when it comes back"
   for _ in 0..20 { expect station.shoot(1m) is :stale(_) }
 
   station.site.water_height = 200.0
-  station.expect_trusted(155_000, 20)
+  for _ in 0..20 { expect station.grade_of_water(within_mm: 11) != :poor }
 }
 
 test "an obstacle that's learned in the sun is listed at its true distance, and known at night" {
@@ -177,7 +177,9 @@ test "the water isn't taken for the rung when one step of the thermometer puts i
   var station = station_under(rung_mm, 200.0)
   station.add_error(degrees)
   _ = station.shoot(6h)
-  station.expect_trusted(station.apparent_mm(), 10)
+  for _ in 0..10 {
+    expect station.grade_at(station.apparent_mm(), within_mm: 11) != :poor
+  }
 }
 
 test "a rung that rain has made the level isn't trusted when the thermometer moves it" {
@@ -198,5 +200,5 @@ test "water that creeps up from a lone bracket after foam is stale until it's we
     if level_mm < 156_100 { expect station.shoot(1m) is :stale(_) } else { station.run(1) }
   }
 
-  station.expect_trusted(156_300, 10)
+  for _ in 0..10 { expect station.grade_of_water(within_mm: 11) != :poor }
 }

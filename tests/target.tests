@@ -12,7 +12,7 @@ test "a thermometer that's out is corrected from the first level, and its error 
   expect station.hears_target()
   station.run(2)
   for _ in 4..=20 {
-    expect station.corrected_grade(limit_mm) == :good
+    expect station.grade_of_water(within_mm: limit_mm) == :good
     station.expect_error(tenths)
   }
 }
@@ -53,7 +53,7 @@ test "open water is right to 3 mm and its distance over the target's, in any air
   is_open = (distance_mm - 2 * target_mm).abs() > 100
   station.run(2)
   for _ in 0..3 {
-    _ = station.corrected_grade(if is_open { 3 + distance_mm / target_mm } else { 20 })
+    station.expect_water(within_mm: if is_open { 3 + distance_mm / target_mm } else { 20 })
     station.expect_error(error)
   }
 }
@@ -61,7 +61,7 @@ test "open water is right to 3 mm and its distance over the target's, in any air
 test "water that runs together with the plate's double bounce is right to 20 mm" {
   var station = Station.with_target(water_mm: 181_000 - each(-100..=100), target_mm: 2000)
   station.run(2)
-  for _ in 0..3 { _ = station.corrected_grade(20) }
+  for _ in 0..3 { station.expect_water(within_mm: 20) }
 }
 
 test "the range goes by corrected distances" {
@@ -72,7 +72,7 @@ test "the range goes by corrected distances" {
   station.site.thermometer_error = error
   station.run(2)
   if beyond_mm < 0 {
-    _ = station.corrected_grade()
+    station.expect_water(within_mm: 11)
   } else {
     expect station.shoot(1m) == :unknown(:no_echo)
   }
@@ -86,7 +86,7 @@ test "so does the safety distance" {
   station.site.water_mm = 185_000 - distance_mm
   station.run(2)
   if distance_mm > 1200 {
-    _ = station.corrected_grade(3)
+    station.expect_water(within_mm: 3)
   } else {
     expect station.shoot(1m) is :stale(stale) and stale.reason == :too_close
   }
@@ -102,7 +102,7 @@ test "a ladder stays put while the thermometer drifts all day, even through foam
     match shot {
       1..=20 => station.run(1)
       701..=760 => expect station.shoot(1m) is :stale(_)
-      else => expect station.corrected_grade() != :poor
+      else => expect station.grade_of_water(within_mm: 11) != :poor
     }
   }
 }

@@ -112,7 +112,7 @@ test "whenever the plate and open water both echo, the target is heard and the l
       if hidden_count > 0 or shot < if is_foamy { 5 } else { 2 } {
         station.run(1)
       } else {
-        expect station.corrected_grade() != :poor and station.has_heard_target()
+        expect station.grade_of_water(within_mm: 11) != :poor and station.has_heard_target()
       }
 
       hidden_count = max(hidden_count - 1, 0)

@@ -13,18 +13,24 @@ fn station_under_wall(seed: Int) -> Station {
 test "a wall that has always been there gives no level in foam" {
   var station = station_under_wall(each(0..10))
   station.site.water_height = 0.0
-  for minute in 1..=120 { station.expect_stale(minute * 1m) }
+  for minute in 1..=120 {
+    expect station.stale_at(170_000, within_mm: 11).age == minute * 1m
+  }
 
   station.site.water_height = 200.0
   station.run(2)
-  station.expect_trusted(170_000, 58)
+  for _ in 0..58 { expect station.grade_of_water(within_mm: 11) != :poor }
 }
 
 test "water that rises past it is trusted on both sides" {
   var station = station_under_wall(each(0..10))
   for level_mm in 170_010..=176_000 by 10 {
     station.site.water_mm = level_mm
-    if 174_500 < level_mm < 175_400 { station.run(1) } else { station.expect_trusted(level_mm, 1) }
+    if 174_500 < level_mm < 175_400 {
+      station.run(1)
+    } else {
+      expect station.grade_of_water(within_mm: 11) != :poor
+    }
   }
 }
 
@@ -51,12 +57,14 @@ test "no wall is trusted in foam, however it was learned, and the water is after
   station.site.water_height = 0.0
   for minute in 1..=60 {
     if learning == :by_shots {
-      station.expect_stale(minute * 1m)
+      expect station.stale_at(155_000, within_mm: 11).age == minute * 1m
     } else {
       station.expect_untrusted()
     }
   }
 
   station.site.water_height = 200.0
-  if learning == :by_shots { station.expect_trusted(155_000, 20) }
+  if learning == :by_shots {
+    for _ in 0..20 { expect station.grade_of_water(within_mm: 11) != :poor }
+  }
 }

@@ -9,7 +9,7 @@ test "small waves under a ladder neither spoil the levels nor stop it being lear
   first_wave_mm = each(-45, 45)
   for shot in 0..200 {
     station.site.water_mm = 170_000 + if shot % 2 == 0 { first_wave_mm } else { -first_wave_mm }
-    if shot < 20 { station.run(1) } else { expect station.grade_of_water() != :poor }
+    if shot < 20 { station.run(1) } else { expect station.grade_of_water(within_mm: 20) != :poor }
   }
 
   for rung in 1..30 { expect station.knows(170_160 + 300 * rung) }
@@ -33,7 +33,11 @@ test "nor do any waves that stay clear of the rungs" (
   for shot in 0..80 {
     is_crest = if is_regular { shot % 2 == 0 } else { rng.below(3) > 0 }
     station.site.water_mm = mean_mm + (wave_mm - rng.below(8)) * if is_crest { 1 } else { -1 }
-    if shot < 2 { _ = station.shoot(pause) } else { expect station.grade_of_water(pause) != :poor }
+    if shot < 2 {
+      _ = station.shoot(pause)
+    } else {
+      expect station.grade_of_water(within_mm: 20, pause) != :poor
+    }
   }
 
   for rung in 1..8 { expect station.knows(lowest_mm + 300 * rung) }

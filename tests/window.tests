@@ -53,7 +53,7 @@ test "an echo in the window is a poor level within 150 mm of the last one, and o
   station.site.water_mm = 181_000
   for _ in 0..50 {
     if step_mm.abs() <= 150 {
-      expect station.grade_of_water(1h) == :poor
+      expect station.grade_of_water(within_mm: 20, pause: 1h) == :poor
     } else {
       expect station.shoot(1h) is :stale(stale) and stale.reason == :no_echo
     }
@@ -64,7 +64,7 @@ test "a plate that's far louder than the water doesn't make it a stray" {
   var station = Station.with_target()
   station.site.obstacles[0].height = 2000.0
   station.run(3)
-  for _ in 0..10 { expect station.grade_of_water() != :poor }
+  for _ in 0..10 { expect station.grade_of_water(within_mm: 20) != :poor }
 }
 
 test "a plate isn't trusted when water just under it pulls its echo out of the window" {
