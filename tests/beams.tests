@@ -60,8 +60,7 @@ fn fall_past_beam(seed: u32, emerging_mm: Int, step_mm: Int, pause: Duration) ->
     station.site.water_mm -= step_mm
     share = F64((172_800 - station.site.water_mm).clamp(0, emerging_mm)) / F64(emerging_mm)
     station.site.obstacles = [Obstacle { level_mm: 172_800, height: height * share }]
-    :fresh(fresh) = station.shoot(pause) else continue
-    expect fresh.grade == :poor or (fresh.level_mm - station.site.water_mm).abs() <= 70
+    station.expect_water_or_doubt(within_mm: 70, pause)
   }
 
   station

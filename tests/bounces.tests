@@ -50,8 +50,7 @@ test "a flood in the dead zone isn't a trusted fall when rungs hide its loudest 
   station.settle()
   while station.site.water_mm < 180_000 {
     station.site.water_mm += 10
-    :fresh(fresh) = station.shoot(1m) else continue
-    expect fresh.grade == :poor or (fresh.level_mm - station.site.water_mm).abs() <= 50
+    station.expect_water_or_doubt(within_mm: 50)
   }
 }
 
@@ -65,9 +64,7 @@ test "nor is it when its fifth bounce lands on the last level" {
   expect station.shoot(1h) is :stale(stale) and stale.reason == :too_close
 
   station.site.water_mm = 179_750
-  for _ in 0..5 {
-    expect station.shoot(1h) is not :fresh(fresh) or fresh.grade == :poor
-  }
+  for _ in 0..5 { station.expect_untrusted(pause: 1h) }
 }
 
 test "the water's bounce is still a bounce when a beam's lands on it" {

@@ -125,14 +125,14 @@ test "waiting never makes a stray's level trusted" (seed: u32, has_fallen: Bool,
   var rng = random.new(seed)
   var station = trusted_station(seed, has_fallen)
   station.add_stray(edit rng, 150.0 + 100.0 * rng.float(), is_in_foam)
-  for _ in 0..3 { station.expect_water_or_doubt(1m) }
+  for _ in 0..3 { station.expect_water_or_doubt(within_mm: 20) }
 
   // The stray sounds like the water, and may creep up to where that was trusted. It stays short of
   // the 150 mm that would end the wait by moving.
   for _ in 0..4 {
     station.site.water_height = if rng.below(2) == 0 { 0.0 } else { 200.0 }
     station.move_both(rng.between(-10, 35))
-    for _ in 0..1 + rng.below(50) { station.expect_water_or_doubt(1m) }
+    for _ in 0..1 + rng.below(50) { station.expect_water_or_doubt(within_mm: 20) }
   }
 
   expect station.gauge.fixed_echoes() == []

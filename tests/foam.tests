@@ -2,7 +2,7 @@
 
 import random
 import ../simulator { Obstacle }
-import ./station { Station }
+import ./station { Station, expect_near_or_doubt }
 
 test "water that a stray has risen with in foam isn't learned when the foam clears" {
   var station = Station.reservoir()
@@ -15,7 +15,7 @@ test "water that a stray has risen with in foam isn't learned when the foam clea
   }
 
   station.site.water_height = 200.0
-  for _ in 0..100 { station.expect_water_or_doubt(1m) }
+  for _ in 0..100 { station.expect_water_or_doubt(within_mm: 20) }
   expect station.gauge.fixed_echoes() == []
 
   station.site.strays = []
@@ -30,9 +30,7 @@ fn Station.expect_water_kept(edit self, pause: Duration) {
   if @site.water_height == 0.0 { return }
 
   expect @fixed_near_water().all(fixed => mapped.has(fixed))
-  if reading is :fresh(fresh) and @site.obstacles.is_empty() {
-    expect fresh.grade == :poor or (fresh.level_mm - @site.water_mm).abs() <= 50
-  }
+  if @site.obstacles.is_empty() { expect_near_or_doubt(reading, @site.water_mm, within_mm: 50) }
 }
 
 // How near to the water a stray may be. README.md has the limit for nearer ones that pass a rung.

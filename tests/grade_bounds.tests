@@ -3,7 +3,7 @@
 
 import echogauge { Config, Fresh }
 import random
-import ./station { Station }
+import ./station { Station, expect_near_or_doubt }
 
 // In these scenes a poor level may be that of a rung, but not of one that's over two rungs above
 // the water. That isn't a promise, as the last test shows.
@@ -37,14 +37,14 @@ fn follow_water(seed: u32, is_rising: Bool, weather: Weather) {
     station.site.clarity = if weather.has_rain and shot % 70 >= 40 { 0.4 } else { 1.0 }
     if not is_foamy { heard_mm = station.site.water_mm }
 
-    :fresh(fresh) = station.shoot(30s) else continue
-    error_mm = (fresh.level_mm - station.site.water_mm).abs()
-    if error_mm <= 50 { close_count += 1 }
+    reading = station.shoot(30s)
+    :fresh(fresh) = reading else continue
+    if (fresh.level_mm - station.site.water_mm).abs() <= 50 { close_count += 1 }
     if is_foamy {
       // A rung whose echo was still mixed with the water's can't be told from it, and
       // nothing shows how the water has moved since.
       unheard_mm = (station.site.water_mm - heard_mm).abs()
-      expect fresh.grade == :poor or error_mm <= 70 + unheard_mm
+      expect_near_or_doubt(reading, station.site.water_mm, within_mm: 70 + unheard_mm)
     } else {
       expect_within_grade(fresh, station.site.water_mm)
     }

@@ -66,13 +66,13 @@ test "an echo that has run into an unknown one is only fair" {
 test "a beam that's loud enough to pass for the water is poor" {
   var station = Station.new(171_000)
   station.site.obstacles = [Obstacle { level_mm: 173_000, height: 3000.0 }]
-  for _ in 0..10 { expect next_grade(edit station) is none | some(:poor) }
+  for _ in 0..10 { station.expect_untrusted(pause: 10s) }
 }
 
 test "a rung is poor while the water behind it passes for a bounce" {
   var station = Station.new(172_000)
   station.site.add_ladder(176_000, 13, 500.0)
-  for _ in 0..10 { expect next_grade(edit station) is none | some(:poor) }
+  for _ in 0..10 { station.expect_untrusted(pause: 10s) }
 }
 
 test "water that's well clear of a faint ladder is good" {

@@ -33,9 +33,7 @@ test "nor is any known obstacle, however loud it has become" (
   station.run(20)
   expect station.knows(level_mm)
 
-  if is_restarted {
-    station.gauge = Gauge.new(config, station.gauge.fixed_echoes())
-  }
+  if is_restarted { station.restart() }
 
   station.site.water_height = 0.0
   for _ in 0..60 {

@@ -121,7 +121,7 @@ test "a ladder doesn't become the water when rain starts or stops over foam" {
 
 test "a gauge that restarts in foam with its old map waits for the water" {
   var station = station_with_ladder(171_000, 300.0)
-  station.gauge = Gauge.new(config, station.gauge.fixed_echoes())
+  station.restart()
   station.site.water_height = 0.0
   for _ in 0..10 { expect station.shoot(10s) == :unknown(:no_echo) }
 
@@ -141,9 +141,7 @@ test "a faint stray that outlasts the foam doesn't get the water learned" {
   station.site.strays = [Obstacle { level_mm: 171_000, height: 25.0 }]
   station.settle()
   station.site.water_height = 0.0
-  for _ in 0..50 {
-    expect station.shoot(10s) is not :fresh(fresh) or fresh.grade == :poor
-  }
+  for _ in 0..50 { station.expect_untrusted(pause: 10s) }
 
   station.site.water_height = 200.0
   station.settle()

@@ -92,7 +92,7 @@ test "it's saved like any other" {
   station.site.obstacles = [beam]
   station.run(1)
   station.expect_learned(10_000, [7000])
-  station.gauge = Gauge.new(station.gauge.config, station.gauge.fixed_echoes())
+  station.restart()
   station.expect_trusted_from_third_shot()
 }
 

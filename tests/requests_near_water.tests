@@ -53,7 +53,7 @@ test "a beam that has become the level sounds just the same, so it needs a resta
   station.run(20)
   _ = station.expect_refused(178_000)
 
-  station.gauge = Gauge.new(station.gauge.config, station.gauge.fixed_echoes())
+  station.restart()
   station.run(1)
   station.expect_learned(10_000, [7000])
   station.run(2)

@@ -4,12 +4,9 @@ import random
 import ../simulator { Obstacle }
 import ./station { Station }
 
-// Takes a shot. Nothing is learned, and a trusted level is within 11 mm of the water.
+// Takes a shot, and expects it neither to trust a stray nor to learn anything.
 fn Station.expect_unfooled(edit self, pause: Duration) {
-  if @shoot(pause) is :fresh(fresh) {
-    expect fresh.grade == :poor or (fresh.level_mm - @site.water_mm).abs() <= 11
-  }
-
+  @expect_water_or_doubt(within_mm: 11, pause)
   expect @gauge.fixed_echoes() == []
 }
 

@@ -21,8 +21,7 @@ test "nor is it while the water crosses its bounce" {
   var station = station_under_beam(170_500, each(0..10))
   for shot in 0..220 {
     if shot >= 20 { station.site.water_mm += 5 }
-    :fresh(fresh) = station.shoot(1m) else continue
-    expect fresh.grade == :poor or (fresh.level_mm - station.site.water_mm).abs() <= 11
+    station.expect_water_or_doubt(within_mm: 11)
   }
 }
 

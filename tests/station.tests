@@ -138,10 +138,15 @@ pub fn Station.expect_learned(edit self, down_to_mm: Int, distances: [Int]) {
   }
 }
 
-// A level is either the water's or poor.
-pub fn Station.expect_water_or_doubt(edit self, pause: Duration) {
-  :fresh(fresh) = @shoot(pause) else return
-  expect fresh.grade == :poor or (fresh.level_mm - @site.water_mm).abs() <= 20
+// Expects any good or fair level to be near this one.
+pub fn expect_near_or_doubt(reading: Reading, level_mm: Int, within_mm: Int) {
+  :fresh(fresh) = reading else return
+  expect fresh.grade == :poor or (fresh.level_mm - level_mm).abs() <= within_mm
+}
+
+// Takes a shot, and expects any good or fair level to be the water's.
+pub fn Station.expect_water_or_doubt(edit self, within_mm: Int, pause: Duration = 1m) {
+  expect_near_or_doubt(@shoot(pause), @site.water_mm, within_mm)
 }
 
 // With a stray holding the track, raises the water to 70 mm over a plate at 181 m, and leaves it

@@ -18,7 +18,7 @@ test "water that a stray has taken the track from isn't learned, and is found ag
   station.run(6)
 
   station.site.strays = [Obstacle { level_mm: 168_000, height: 100.0 }]
-  for _ in 0..each(6, 300) { station.expect_water_or_doubt(1m) }
+  for _ in 0..each(6, 300) { station.expect_water_or_doubt(within_mm: 20) }
   station.expect_recovery(1m)
 }
 
@@ -27,7 +27,7 @@ test "so is water whose stray is within reach, and needs no jump" {
   var station = Station.new(172_000)
   station.settle()
   station.site.strays = [Obstacle { level_mm: 172_000 - depth_mm, height: 100.0 }]
-  for _ in 0..20 { station.expect_water_or_doubt(pause) }
+  for _ in 0..20 { station.expect_water_or_doubt(within_mm: 20, pause) }
   station.expect_recovery(pause)
 }
 
@@ -40,7 +40,7 @@ test "so is water that was in foam when the stray came" {
   station.run(10, pause)
 
   station.site.water_height = 200.0
-  for _ in 0..20 { station.expect_water_or_doubt(pause) }
+  for _ in 0..20 { station.expect_water_or_doubt(within_mm: 20, pause) }
   station.expect_recovery(pause)
 }
 
@@ -51,7 +51,7 @@ test "so is water that rises or falls, with a stray that stays or goes with it" 
   for shot in 0..150 {
     station.site.water_mm += step_mm
     station.site.strays = [Obstacle { level_mm: 170_500 + shot * stray_step_mm, height: 100.0 }]
-    station.expect_water_or_doubt(1m)
+    station.expect_water_or_doubt(within_mm: 20)
   }
 
   station.expect_recovery(1m)
@@ -62,14 +62,14 @@ fn station_on_stray() -> Station {
   var station = Station.new(172_000)
   station.settle()
   station.site.strays = [Obstacle { level_mm: 171_000, height: 100.0 }]
-  for _ in 0..5 { station.expect_water_or_doubt(1m) }
+  for _ in 0..5 { station.expect_water_or_doubt(within_mm: 20) }
   station
 }
 
 test "so is water that rises a long way between two shots" {
   var station = station_on_stray()
   station.site.water_mm += 300
-  for _ in 0..10 { station.expect_water_or_doubt(1h) }
+  for _ in 0..10 { station.expect_water_or_doubt(within_mm: 20, pause: 1h) }
   station.expect_recovery(1h)
 }
 
@@ -77,7 +77,7 @@ test "so is water that falls quickly, and takes its stray along" {
   var station = station_on_stray()
   for shot in 0..15 {
     if shot < 6 { station.move_both(-100) }
-    station.expect_water_or_doubt(5m)
+    station.expect_water_or_doubt(within_mm: 20, pause: 5m)
   }
 
   station.expect_recovery(5m)
@@ -88,7 +88,7 @@ test "so is water that takes its stray past a ladder" {
   station.site.add_ladder(171_850, 10, 200.0)
   for _ in 0..100 {
     station.move_both(-6)
-    station.expect_water_or_doubt(1m)
+    station.expect_water_or_doubt(within_mm: 20)
   }
 
   expect station.gauge.fixed_echoes().all(fixed => (fixed.distance_mm - 8600).abs() > 50)
@@ -102,7 +102,7 @@ test "so is water that was in foam when a stray came just behind it" {
   _ = station.shoot(1m)
 
   station.site.water_height = 200.0
-  for _ in 0..10 { station.expect_water_or_doubt(1m) }
+  for _ in 0..10 { station.expect_water_or_doubt(within_mm: 20) }
   station.expect_recovery(1m)
 }
 
@@ -113,7 +113,7 @@ test "so is water that falls by more in a shot than its stray is behind it, or b
   station.site.strays = [Obstacle { level_mm: 172_000 - depth_mm, height: 100.0 }]
   for shot in 0..20 {
     if 4 <= shot < 10 { station.move_both(-step_mm) }
-    station.expect_water_or_doubt(pause)
+    station.expect_water_or_doubt(within_mm: 20, pause)
   }
 
   station.expect_recovery(pause)
@@ -129,10 +129,10 @@ test "so is water whose stray comes as it stops rising or falling" {
       station.site.strays = [Obstacle { level_mm: station.site.water_mm - depth_mm, height }]
     }
 
-    station.expect_water_or_doubt(1h)
+    station.expect_water_or_doubt(within_mm: 20, pause: 1h)
   }
 
-  for _ in 0..10 { station.expect_water_or_doubt(1h) }
+  for _ in 0..10 { station.expect_water_or_doubt(within_mm: 20, pause: 1h) }
   station.expect_recovery(1h)
 }
 
@@ -158,7 +158,7 @@ test "the water is never learned, however its strays come and go" (seed: u32, is
       }
     }
 
-    station.expect_water_or_doubt(pause)
+    station.expect_water_or_doubt(within_mm: 20, pause)
   }
 
   station.expect_recovery(pause)
@@ -174,7 +174,7 @@ test "nor is it however it moves, with its stray or without" (seed: u32, is_stra
     step_mm = (station.site.water_mm + rng.between(-most_mm, most_mm)).clamp(172_200, 173_800)
       - station.site.water_mm
     if is_stray_fixed { station.site.water_mm += step_mm } else { station.move_both(step_mm) }
-    for _ in 0..1 + rng.below(4) { station.expect_water_or_doubt(1h) }
+    for _ in 0..1 + rng.below(4) { station.expect_water_or_doubt(within_mm: 20, pause: 1h) }
   }
 
   station.expect_recovery(1h)
@@ -250,7 +250,7 @@ test "a faint stray isn't trusted while the water is hidden in a rung" {
   station.settle()
   for _ in 0..120 {
     station.site.water_mm += 5
-    station.expect_water_or_doubt(1m)
+    station.expect_water_or_doubt(within_mm: 20)
   }
 }
 
@@ -269,7 +269,7 @@ test "a faint stray is never trusted, however long foam lasts" (seed: u32, is_ho
     station.site.water_mm += step_mm
     station.site.strays[0].level_mm += step_mm
     station.site.water_height = if 5 <= shot < 5 + foam_shots { 0.0 } else { 200.0 }
-    station.expect_water_or_doubt(pause)
+    station.expect_water_or_doubt(within_mm: 20, pause)
   }
 
   station.expect_water(within_mm: 3, pause)

@@ -2,7 +2,7 @@
 
 import random
 import ../simulator { Obstacle }
-import ./station { Station }
+import ./station { Station, expect_near_or_doubt }
 
 fn station_under(level_mm: Int, height: F64, seed: Int = 0) -> Station {
   var station = Station.reservoir(155_000, seed)
@@ -98,8 +98,7 @@ test "learned steel is never trusted, however the thermometer drifts and foam co
     drift = (goal - station.site.thermometer_error) / 60.0
     for _ in 0..60 {
       station.add_error(drift, air)
-      :fresh(fresh) = station.shoot(5m) else continue
-      expect fresh.grade == :poor or (fresh.level_mm - station.apparent_mm()).abs() <= 11
+      expect_near_or_doubt(station.shoot(5m), station.apparent_mm(), within_mm: 11)
     }
   }
 

@@ -2,7 +2,7 @@
 
 import echogauge { Config, Fresh, Gauge, TargetDistance }
 import ../simulator { Obstacle }
-import ./station { Station }
+import ./station { Station, expect_near_or_doubt }
 
 test "a thermometer that's out is corrected from the first level, and its error is reported" {
   (tenths, water_mm, limit_mm) = each((30, 155_000, 11), (-80, 155_000, 11), (50, 145_050, 13))
@@ -142,8 +142,9 @@ test "water is followed up past the target and down again, and never sets the co
   station.run(20)
   for shot in 0..1400 {
     station.site.water_mm += if shot < 700 { 5 } else { -5 }
-    if station.shoot(1m) is :fresh(fresh) and fresh.grade != :poor {
-      expect (fresh.level_mm - station.site.water_mm).abs() <= 20
+    reading = station.shoot(1m)
+    expect_near_or_doubt(reading, station.site.water_mm, within_mm: 20)
+    if reading is :fresh(fresh) and fresh.grade != :poor {
       expect fresh.level_mm is not 180_950..=181_050
     } else {
       expect (station.site.water_mm - 181_000).abs() <= 500
@@ -179,11 +180,9 @@ test "nor does it after a stray has taken the track, so it isn't learned or the 
   for _ in 0..100 {
     station.site.water_mm += 4
     station.site.strays[0].level_mm += stray_step_mm
-    station.expect_water_or_doubt(1m)
+    station.expect_water_or_doubt(within_mm: 20)
     expect station.gauge.fixed_echoes() == known
-    if station.site.water_mm >= 181_000 {
-      expect station.gauge.correction()?.measured_at != station.now
-    }
+    if station.site.water_mm >= 181_000 { expect not station.has_heard_target() }
   }
 }
 
@@ -216,7 +215,7 @@ test "a restart keeps the map, and not the correction" {
   var station = Station.with_target()
   station.site.thermometer_error = 5.0
   station.run(20)
-  station.gauge = Gauge.new(station.gauge.config, station.gauge.fixed_echoes())
+  station.restart()
   expect station.knows(181_000) and station.gauge.correction() is none
   expect station.hears_target()
 }

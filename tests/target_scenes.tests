@@ -3,7 +3,7 @@
 import echogauge { Config }
 import random
 import ../simulator { Obstacle }
-import ./station { Station }
+import ./station { Station, expect_near_or_doubt }
 
 // The plate is 2 to 6 m down, from a sixth to twice as loud as the water, and 400 mm above a
 // ladder.
@@ -31,13 +31,14 @@ test "a flood passes the plate and falls again, while the thermometer drifts" (s
   for shot in 0..2 * shot_count {
     station.site.water_mm += if shot < shot_count { step_mm } else { -step_mm }
     station.site.thermometer_error += drift
-    if station.shoot(1m) is :fresh(fresh) and fresh.grade != :poor {
-      expect (fresh.level_mm - station.site.water_mm).abs() <= 50
+    reading = station.shoot(1m)
+    expect_near_or_doubt(reading, station.site.water_mm, within_mm: 50)
+    if reading is :fresh(fresh) and fresh.grade != :poor {
       expect (fresh.level_mm - plate_mm).abs() > 20
       trusted_count += 1
     }
 
-    if station.gauge.correction()?.measured_at == station.now {
+    if station.has_heard_target() {
       expect station.site.water_mm < plate_mm
       station.expect_error((10.0 * station.site.thermometer_error).to_int_clamped(-80, 80))
     }
@@ -60,10 +61,7 @@ fn lose_the_plate(seed: u32, is_foamy: Bool) {
   station.site.obstacles[0].height = height
   if is_foamy { station.site.water_height = 0.0 }
   mapped = station.fixed_near_water()
-  for _ in 0..30 {
-    :fresh(fresh) = station.shoot(1m) else continue
-    expect fresh.grade == :poor or (fresh.level_mm - station.site.water_mm).abs() <= 50
-  }
+  for _ in 0..30 { station.expect_water_or_doubt(within_mm: 50) }
 
   expect station.fixed_near_water().all(fixed => mapped.has(fixed))
 }
