@@ -5,7 +5,7 @@ import random
 import ../simulator { Fault }
 import ./station { Station }
 
-fn random_station(edit rng: random.Rng) -> Station {
+fn station_with_random_ladder(edit rng: random.Rng) -> Station {
   var station = Station.new(169_000 + rng.below(6000), rng.below(1000))
   station.add_random_ladder(edit rng)
   station
@@ -13,7 +13,7 @@ fn random_station(edit rng: random.Rng) -> Station {
 
 fn follow_flood(seed: u32) {
   var rng = random.new(seed)
-  var station = random_station(edit rng)
+  var station = station_with_random_ladder(edit rng)
   station.run(10, pause: 10s)
 
   // A rung that's this near at the start may not get learned, and bounces can hide the water again.

@@ -24,7 +24,7 @@ test "water that a stray has risen with in foam isn't learned when the foam clea
 }
 
 // Takes a shot. Water that can be heard isn't learned, and leaves no stray trusted.
-fn Station.expect_water_kept(edit self, pause: Duration) {
+fn Station.expect_shot_spares_water(edit self, pause: Duration) {
   mapped = @fixed_near_water()
   reading = @shoot(pause)
   if @site.water_height == 0.0 { return }
@@ -85,7 +85,7 @@ test "nor is it however foam comes and goes, and whether the stray stays put or 
       move_mm =
         min(max(station.site.water_mm + step_mm, lowest_mm), 174_000) - station.site.water_mm
       if is_stray_fixed { station.site.water_mm += move_mm } else { station.move_both(move_mm) }
-      station.expect_water_kept(pause)
+      station.expect_shot_spares_water(pause)
     }
   }
 }
@@ -107,12 +107,12 @@ test "nor is it when the foam clears by degrees" (seed: u32, is_hourly: Bool) {
       min(10.0 + F64(shot - 50) * gain, 200.0)
     }
 
-    station.expect_water_kept(pause)
+    station.expect_shot_spares_water(pause)
   }
 }
 
 // The water has fallen by a meter, and has then moved enough for the map to learn again.
-fn station_after_fall() -> Station {
+fn station_learning_after_fall() -> Station {
   var station = Station.new(171_000)
   station.settle()
   station.site.water_mm = 170_000
@@ -130,7 +130,7 @@ fn Station.rise_by(edit self, rise_mm: Int) {
 
 test "after a fall, a new obstacle that could be the water waits until the level has moved" {
   (level_mm, height) = each((171_200, 20.0), (174_000, 200.0))
-  var station = station_after_fall()
+  var station = station_learning_after_fall()
   station.site.obstacles = [Obstacle { level_mm, height }]
   for _ in 0..100 { expect station.grade_of_water(within_mm: 20) == :poor }
   expect station.gauge.fixed_echoes() == []
@@ -141,7 +141,7 @@ test "after a fall, a new obstacle that could be the water waits until the level
 }
 
 test "one that's faint and high up, or above a known obstacle, is learned at once" {
-  var station = station_after_fall()
+  var station = station_learning_after_fall()
   for (level_mm, height) in [(172_000, 60.0), (174_000, 200.0)] {
     station.site.obstacles.push(Obstacle { level_mm, height })
     for _ in 0..5 { expect station.grade_of_water(within_mm: 20) == :good }

@@ -109,7 +109,7 @@ test "so is one that's high above water which a stray has displaced" {
 }
 
 // The wait that this fall began lasts until the water moves.
-fn station_after_fall() -> Station {
+fn station_waiting_after_fall() -> Station {
   var station = Station.low_water()
   station.run(20)
   station.site.water_mm -= 300
@@ -118,7 +118,7 @@ fn station_after_fall() -> Station {
 }
 
 test "so is a faint one after a sudden fall, and the wait goes on" {
-  var station = station_after_fall()
+  var station = station_waiting_after_fall()
   station.site.obstacles = [Obstacle { level_mm: 176_000, height: 100.0 }]
   station.run(1)
   station.expect_learned(10_000, [9000])
@@ -126,14 +126,14 @@ test "so is a faint one after a sudden fall, and the wait goes on" {
 }
 
 test "a loud one after a sudden fall could be the water coming back" {
-  var station = station_after_fall()
+  var station = station_waiting_after_fall()
   station.site.obstacles = [Obstacle { level_mm: 176_000, height: 400.0 }]
   station.run(1)
   _ = station.expect_refused(176_000)
 }
 
 // Asks a copy of the gauge for as much as it will grant, and expects that to leave the water out.
-fn Station.expect_water_kept(self) {
+fn Station.expect_request_spares_water(self) {
   if @site.water_height == 0.0 { return }
 
   var asked = copy self
@@ -160,7 +160,7 @@ fn ask_through_stray(seed: u32, pause: Duration, has_ladder: Bool) {
   if rng.below(2) == 0 { station.site.water_height = 0.0 }
   for _ in 0..4 {
     _ = station.shoot(pause)
-    station.expect_water_kept()
+    station.expect_request_spares_water()
   }
 
   for _ in 0..6 {
@@ -176,7 +176,7 @@ fn ask_through_stray(seed: u32, pause: Duration, has_ladder: Bool) {
         min(max(station.site.water_mm + drift_mm, lowest_mm), 179_000) - station.site.water_mm
       if is_stray_fixed { station.site.water_mm += move_mm } else { station.move_both(move_mm) }
       _ = station.shoot(pause)
-      station.expect_water_kept()
+      station.expect_request_spares_water()
     }
   }
 }

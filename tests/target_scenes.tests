@@ -7,7 +7,7 @@ import ./station { Station, expect_near_or_doubt }
 
 // The plate is 2 to 6 m down, from a sixth to twice as loud as the water, and 400 mm above a
 // ladder.
-fn random_station(edit rng: random.Rng, depth_mm: Int, range_mm: Int) -> Station {
+fn station_with_random_target(edit rng: random.Rng, depth_mm: Int, range_mm: Int) -> Station {
   target_mm = rng.between(2000, 6000)
   level_mm = 185_000 - target_mm
   setup = Config { elevation_mm: 185_000, range_mm, target_mm }
@@ -22,7 +22,7 @@ fn random_station(edit rng: random.Rng, depth_mm: Int, range_mm: Int) -> Station
 
 test "a flood passes the plate and falls again, while the thermometer drifts" (seed: u32) {
   var rng = random.new(seed)
-  var station = random_station(edit rng, 1150, range_mm: 8000)
+  var station = station_with_random_target(edit rng, 1150, range_mm: 8000)
   plate_mm = station.site.obstacles[0].level_mm
   step_mm = rng.between(8, 15)
   drift = 0.01 * rng.float() - 0.005
@@ -50,7 +50,7 @@ test "a flood passes the plate and falls again, while the thermometer drifts" (s
 // The map has followed the thermometer meanwhile, so the whole ladder seems to move at once.
 fn lose_the_plate(seed: u32, is_foamy: Bool) {
   var rng = random.new(seed)
-  var station = random_station(edit rng, 10_150 + 300 * rng.below(40), range_mm: 30_000)
+  var station = station_with_random_target(edit rng, 10_150 + 300 * rng.below(40), range_mm: 30_000)
   height = replace(edit station.site.obstacles[0].height, 0.0)
   drift = 0.1 * rng.float() - 0.05
   for _ in 0..60 {
