@@ -1,0 +1,56 @@
+// Obstacles that appear after the level has fallen, when they could be the water coming back.
+
+import ../simulator { Obstacle }
+import ./station { Station }
+
+// The water has fallen by a meter, and has then moved enough for the map to learn again.
+fn station_learning_after_fall() -> Station {
+  var station = Station.new(171_000)
+  station.settle()
+  station.site.water_mm = 170_000
+  station.settle()
+  station.rise_by(200)
+  station
+}
+
+fn Station.rise_by(edit self, rise_mm: Int) {
+  for _ in 0..rise_mm / 20 {
+    @site.water_mm += 20
+    @run(1)
+  }
+}
+
+test "after a fall, a new obstacle that could be the water waits until the level has moved" {
+  (level_mm, height) = each((171_200, 20.0), (174_000, 200.0))
+  var station = station_learning_after_fall()
+  station.site.obstacles = [Obstacle { level_mm, height }]
+  for _ in 0..100 { expect station.grade_of_water(within_mm: 20) == :poor }
+  expect station.gauge.fixed_echoes() == []
+
+  station.rise_by(400)
+  expect station.grade_of_water(within_mm: 20) == :good
+  expect station.knows(level_mm)
+}
+
+test "one that's faint and high up, or above a known obstacle, is learned at once" {
+  var station = station_learning_after_fall()
+  for (level_mm, height) in [(172_000, 60.0), (174_000, 200.0)] {
+    station.site.obstacles.push(Obstacle { level_mm, height })
+    for _ in 0..5 { expect station.grade_of_water(within_mm: 20) == :good }
+    expect station.knows(level_mm)
+  }
+}
+
+test "so is a loud one, once the level has gone back from a stray to the water" {
+  var station = Station.new(172_000)
+  station.settle()
+  station.site.strays = [Obstacle { level_mm: 171_000, height: 100.0 }]
+  station.run(5)
+  station.site.strays = []
+  station.run(5)
+  station.rise_by(200)
+
+  station.site.obstacles = [Obstacle { level_mm: 173_000, height: 200.0 }]
+  for _ in 0..5 { expect station.grade_of_water(within_mm: 20) == :good }
+  expect station.knows(173_000)
+}
