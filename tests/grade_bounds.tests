@@ -86,15 +86,15 @@ test "a first start under rungs that are louder than the water can be meters out
   var station = Station.new(165_926, seed: 2, setup: Config { elevation_mm: 185_000 })
   station.site.air_celsius = 25.0
   station.site.add_ladder(181_754, 100, 270.0)
-  var far_count = 0
-  for _ in 0..200 {
-    if station.shoot(1m) is :fresh(fresh) and (fresh.level_mm - station.site.water_mm).abs() > 600 {
-      expect fresh.grade == :poor
-      far_count += 1
-    }
+  for shot in 0..200 {
+    reading = station.shoot(1m)
+    is_far = reading is :fresh(fresh) and (fresh.level_mm - station.site.water_mm).abs() > 600
+    expect_near_or_doubt(reading, station.site.water_mm, within_mm: 600)
 
+    // The rising water passes for the rungs' bounces in these three spells, and a rung that's
+    // nearly 9 m up takes the level. They're pinned so that the scene keeps showing the limit, and
+    // so that it doesn't get worse unnoticed.
+    expect is_far == (shot is 9..=25 | 62..=68 | 78..=97)
     station.site.water_mm += 3
   }
-
-  expect far_count == 44
 }
