@@ -18,7 +18,7 @@ test explains {
   7500, 20, 0    => false
 }
 
-test "a second trip and a third add up" {
+test "one echo's second trip and another's third add up to a bounce" {
   parents = [
     Echo { distance_mm: 3000, strength_db: 80 },
     Echo { distance_mm: 4500, strength_db: 74 },
@@ -29,7 +29,10 @@ test "a second trip and a third add up" {
 
 type Meters = Int where 0 <= it <= 12
 
-test "the shortcut changes no answer" (samples: List<(Meters, u8)>, loss_db: Loss) {
+test "the search for a double bounce's parent changes no answer" (
+  samples: List<(Meters, u8)>,
+  loss_db: Loss,
+) {
   echoes = samples.sorted()
     .map(((meters, strength_db)) => { Echo { distance_mm: u16(1000 * meters), strength_db } })
 

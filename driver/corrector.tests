@@ -2,7 +2,7 @@ const speed = 340_000
 
 fn at(elapsed: Duration) -> MonotonicTime { MonotonicTime.distant_past() + elapsed }
 
-test "a change of 0.3% is taken at once, and a larger one isn't" {
+test "a correction that changes by 0.3% is taken at once, and a larger change isn't" {
   (factor, is_taken) =
     each((1_003_000, true), (1_003_001, false), (997_000, true), (996_999, false))
   var corrector = Corrector.new()
@@ -31,7 +31,7 @@ test "the plate is within 3 dB of the target in the last shot that heard it and 
 type Notch = Int where 0 <= it <= 5
 type Count = Int where 2 <= it <= 4
 
-test "it agrees with a model that remembers every shot" (
+test "the corrector agrees with a model that remembers every shot" (
   shots: List<Notch?>,
   confirmations: Count,
 ) {

@@ -82,14 +82,14 @@ test "an echo that's added is known at once, and lasts as long as one that was l
   expect map.list() == []
 }
 
-test "it doesn't take the strength of a bird that was there before" {
+test "an echo that's added doesn't take the strength of a bird that was there before" {
   var map = FixedMap.new()
   map.hear(1, [Echo { ..rung, strength_db: 90 }])
   _ = map.add([rung])
   expect map.strength_at(4016) == 70
 }
 
-test "two that are added in one cell are one obstacle, as loud as the louder" {
+test "two echoes that are added in one cell are one obstacle, as loud as the louder" {
   var map = map_with_rung()
   added = map.add([
     Echo { distance_mm: 6401, strength_db: 80 },

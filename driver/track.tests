@@ -46,7 +46,7 @@ test "a jump is accepted on the third shot in a row" {
   expect track.see(4s, 5000) is none
 }
 
-test "a gap, the old surface or another jump starts the count again" {
+test "a gap, the old surface or another jump starts a jump's count again" {
   between: u16? = each(none, some(u16(5000)), some(u16(3000)))
   var track = locked_at(5000)
   expect track.see(1s, 4000) is none and track.see(2s, 4000) is none
@@ -80,7 +80,7 @@ fn is_reachable(series: [(Int, Int)], second: Int, distance: Int) -> Bool {
   series.all(((then, there)) => (distance - there).abs() <= 10 + (second - then))
 }
 
-test "it agrees with a model that remembers every echo" (shots: List<(Pause, Offset?)>) {
+test "the track agrees with a model that remembers every echo" (shots: List<(Pause, Offset?)>) {
   var track = Track.new(limits), second = 0
   var surface = List<(Int, Int)>(), rival = List<(Int, Int)>()
   for (pause, offset) in shots {

@@ -75,7 +75,7 @@ test "the water is found again under a beam of any loudness" (seed: u32, step_mm
   station.expect_water(within_mm: 3, pause: 10s)
 }
 
-test "a beam that comes out by degrees is never trusted either" (
+test "a beam that falling water uncovers by degrees is never trusted" (
   seed: u32,
   emerging_mm: Emergence,
   step_mm: SlowStep,

@@ -54,7 +54,7 @@ test "a flood in the dead zone isn't a trusted fall when rungs hide its loudest 
   }
 }
 
-test "nor is it when its fifth bounce lands on the last level" {
+test "a flood in the dead zone isn't trusted when its fifth bounce lands on the last level" {
   var station = Station.new(178_750)
   station.site.bounce = 0.4
   station.gauge =

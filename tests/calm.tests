@@ -30,7 +30,7 @@ test "still water is good again 30 levels after a stray that took the track" {
   station.expect_learning()
 }
 
-test "so it is after one shot of a faint stray just behind it" {
+test "still water is good again 30 levels after one shot of a faint stray just behind it" {
   var station = Station.reservoir()
   station.run(20)
   station.site.strays = [Obstacle { level_mm: 169_850, height: 40.0 }]
@@ -40,7 +40,7 @@ test "so it is after one shot of a faint stray just behind it" {
   station.expect_wait(600)
 }
 
-test "so it is after an hour of waves under a rung" {
+test "still water is good again after an hour of waves under a rung" {
   var station = Station.reservoir()
   station.site.add_ladder(170_100 + 29 * 300, 30, 60.0)
   station.run(20)
@@ -101,7 +101,7 @@ test "calm water ends the wait after any stray" (seed: u32, has_fallen: Bool, is
   if not has_fallen { station.expect_learning() }
 }
 
-test "so it does after any waves or foam under a rung" (seed: u32, is_foam: Bool) {
+test "calm water ends the wait after any waves or foam under a rung" (seed: u32, is_foam: Bool) {
   var rng = random.new(seed)
   rung = Obstacle { level_mm: 172_000 + rng.between(85, 145), height: 30.0 + 500.0 * rng.float() }
   var station = trusted_station(seed, has_fallen: false, [rung])
@@ -150,7 +150,7 @@ fn waiting_station() -> Station {
 
 type Upset = fault | foam | louder | fainter | higher | lower | stray | faint_stray
 
-test "any other reading starts the count again" {
+test "any reading but the calm water's starts the count of calm levels again" {
   var station = waiting_station()
   calm = copy station.site
   match each(Upset.all) {
@@ -169,7 +169,7 @@ test "any other reading starts the count again" {
   station.expect_wait(35)
 }
 
-test "water that rests somewhere else stays poor until it has moved" {
+test "water that rests 90 mm from where it was last trusted stays poor until it has moved" {
   var station = waiting_station()
   station.site.water_mm += 90
   for _ in 0..100 { expect station.grade_of_water(within_mm: 20) == :poor }
@@ -177,7 +177,7 @@ test "water that rests somewhere else stays poor until it has moved" {
   expect station.grade_of_water(within_mm: 20) == :good
 }
 
-test "a far bounce that comes and goes isn't the stray" {
+test "a far bounce that comes and goes doesn't start the count of calm levels again" {
   var station = waiting_station()
   for shot in 0..10 {
     station.site.obstacles = if shot == 5 {
@@ -192,7 +192,7 @@ test "a far bounce that comes and goes isn't the stray" {
   expect station.grade_of_water(within_mm: 20) == :good
 }
 
-test "an obstacle that comes during the wait doesn't lengthen it, and is learned after it" {
+test "an obstacle that comes during a wait doesn't lengthen it, and is learned after it" {
   var station = waiting_station()
   station.site.obstacles = [Obstacle { level_mm: 172_500, height: each(60.0, 300.0) }]
   station.run(10)
@@ -200,7 +200,7 @@ test "an obstacle that comes during the wait doesn't lengthen it, and is learned
   expect station.knows(172_500)
 }
 
-test "the wait doesn't undo a landing on a known obstacle" {
+test "calm water doesn't undo a landing on a known obstacle" {
   var station = Station.new(171_900)
   station.gauge = Gauge.new(config, [FixedEcho { distance_mm: 8000, strength_db: 70 }])
   station.settle()

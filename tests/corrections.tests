@@ -31,7 +31,7 @@ test "a thermometer that's suddenly out is corrected on the third shot" {
   station.expect_corrected(30)
 }
 
-test "or on whichever shot is configured" {
+test "a sudden correction is taken after the configured number of shots" {
   var station = Station.with_target()
   confirmations = each(2, 6)
   station.gauge = Gauge.new(Config { ..station.gauge.config, confirmations })
@@ -50,7 +50,7 @@ test "a bird that sits on the plate for two shots changes nothing" {
   station.expect_corrected(0)
 }
 
-test "a fault or a silent target starts the count again, and changes no correction" {
+test "a fault or a silent target restarts a correction's count, and changes no correction" {
   var station = Station.with_target()
   station.run(20)
   before = station.gauge.correction()
@@ -104,7 +104,7 @@ test "levels are good for 30 minutes without the target, and then fair until it'
   expect station.grade_of_water(within_mm: 11) == :good
 }
 
-test "the 30 minutes are counted to the microsecond" {
+test "a correction's 30 minutes are counted to the microsecond" {
   (pause, expected) = each((30m, Grade.good), (30m + 1us, Grade.fair))
   var station = Station.with_target()
   station.run(20)

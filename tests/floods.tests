@@ -66,7 +66,7 @@ test "a rising flood is followed through ladders, foam and faults" (seed: u32) {
   follow_flood(seed)
 }
 
-test "floods that once went wrong" {
+test "a rising flood is followed in the scenes that once went wrong" {
   follow_flood(each(70, 1_480_444_618, 1_065_971_545, 3_687_693_546))
 }
 

@@ -56,7 +56,7 @@ fn Station.add_random_stray(edit self, edit rng: random.Rng, pause: Duration) {
   @run(4, pause)
 }
 
-test "nor is it however foam comes and goes, and whether the stray stays put or goes with it" (
+test "water isn't learned however foam comes and goes, whether its stray stays or moves" (
   seed: u32,
   is_hourly: Bool,
   has_ladder: Bool,
@@ -90,7 +90,10 @@ test "nor is it however foam comes and goes, and whether the stray stays put or 
   }
 }
 
-test "nor is it when the foam clears by degrees" (seed: u32, is_hourly: Bool) {
+test "water that has lost the track to a stray isn't learned when foam clears by degrees" (
+  seed: u32,
+  is_hourly: Bool,
+) {
   var rng = random.new(seed)
   var station = Station.new(172_000, seed)
   station.settle()

@@ -6,7 +6,7 @@ import random
 import ./station { Station, expect_near_or_doubt }
 
 // In these scenes a poor level may be that of a rung, but not of one that's over two rungs above
-// the water. That isn't a promise, as the last test shows.
+// the water. That isn't a promise, as this file's last test shows.
 fn expect_within_grade(fresh: Fresh, water_mm: Int) {
   error_mm = (fresh.level_mm - water_mm).abs()
   match fresh.grade {

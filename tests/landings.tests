@@ -21,7 +21,7 @@ test "a rung that was learned in mist isn't trusted when foam comes with clear a
   for _ in 0..20 { station.expect_water(within_mm: 20) }
 }
 
-test "nor is any known obstacle, however loud it has become" (
+test "no known obstacle is trusted in foam, however loud it has become" (
   seed: u32,
   is_restarted: Bool,
   is_hourly: Bool,

@@ -32,7 +32,7 @@ test "after a fall, a new obstacle that could be the water waits until the level
   expect station.knows(level_mm)
 }
 
-test "one that's faint and high up, or above a known obstacle, is learned at once" {
+test "after a fall, a new obstacle that's faint and high, or above a known one, is learned" {
   var station = station_learning_after_fall()
   for (level_mm, height) in [(172_000, 60.0), (174_000, 200.0)] {
     station.site.obstacles.push(Obstacle { level_mm, height })
@@ -41,7 +41,7 @@ test "one that's faint and high up, or above a known obstacle, is learned at onc
   }
 }
 
-test "so is a loud one, once the level has gone back from a stray to the water" {
+test "a loud new obstacle is learned once the level has gone back from a stray to the water" {
   var station = Station.new(172_000)
   station.settle()
   station.site.strays = [Obstacle { level_mm: 171_000, height: 100.0 }]

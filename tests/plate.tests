@@ -37,7 +37,7 @@ test "a plate that's hidden for a shot after foam costs nothing, and nor does it
   station.expect_good_through_sunrise()
 }
 
-test "nor does one that's hidden after a sudden fall, for however long" {
+test "a plate that's hidden after a sudden fall costs nothing, however long it's away" {
   var station = Station.with_target()
   station.site.obstacles[0].height = 150.0
   station.run(20)
@@ -99,7 +99,7 @@ test "a plate that comes back much louder is a new echo" {
   for _ in 0..20 { expect station.grade_of_water(within_mm: 11) == :poor }
 }
 
-test "so is a bird that comes with the plate, even where a fainter bounce lands" {
+test "a bird that comes with the plate is a new echo, even where a fainter bounce lands" {
   var station = after_foam()
   station.hide_plate(1)
   station.site.obstacles.push(Obstacle { level_mm: each(170_000, 177_000), height: 120.0 })
@@ -136,7 +136,7 @@ test "a forgotten plate that comes back as the water falls isn't the old surface
   for _ in 0..20 { expect station.grade_of_water(within_mm: 11) != :poor }
 }
 
-test "nor is the plate's bounce, when the water falls away from it" {
+test "the plate's bounce isn't the old surface when the water falls away from it" {
   var station = Station.with_target(water_mm: 177_000)
   station.run(20)
   station.site.water_mm -= each(120, 300)
@@ -154,7 +154,7 @@ test "a bracket isn't new when the plate's bounce joins its echo again" {
   }
 }
 
-test "nor is it during a wait that began without the plate" {
+test "a bracket under the plate's bounce isn't new in a wait that began without the plate" {
   var station = Station.with_target()
   station.site.obstacles[0].height = 300.0
   station.run(20)
@@ -167,7 +167,7 @@ test "nor is it during a wait that began without the plate" {
   }
 }
 
-test "it is new if it grows by more than that bounce, or while the plate is there" {
+test "a bracket is new if it grows by more than the plate's bounce, or with the plate there" {
   (hidden_count, height) = each((1, 400.0), (0, 220.0))
   var station =
     after_foam(plate_height: 300.0, others: [Obstacle { level_mm: 177_000, height: 80.0 }])
@@ -193,7 +193,7 @@ test "a bird near the plate that sounds like it stops the correction while level
   expect station.grade_of_water(within_mm: 11) == :good and station.has_heard_target()
 }
 
-test "so does a plate that was partly hidden for one trusted shot" {
+test "a plate that was partly hidden for one trusted shot stops the correction until a move" {
   var station = after_foam()
   station.site.obstacles[0].height = 50.0
   expect station.grade_of_water(within_mm: 11) == :good

@@ -65,7 +65,7 @@ test "a jump up or down is stale until its third shot" {
   station.expect_water(within_mm: 3, pause: 10s)
 }
 
-test "the same move isn't a jump if it had time" {
+test "a rise of 1.5 m isn't a jump if it took an hour" {
   var station = Station.new(172_000)
   station.settle()
   station.site.water_mm += 1500

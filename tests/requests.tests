@@ -50,7 +50,7 @@ test "a first start in foam waits for the water once the rungs are learned" {
   station.expect_trusted_from_third_shot()
 }
 
-test "each answer has only what's new" {
+test "a request answers with only the obstacles that are new" {
   var station = station_with_rungs()
   station.run(1)
   station.expect_learned(4000, [])
@@ -74,7 +74,7 @@ test "a new bracket that's learned isn't the level when foam comes" {
   for _ in 3..=10 { expect unasked.grade_at(176_000, within_mm: 11) == :poor }
 }
 
-test "it's forgotten like one that has been there for long" {
+test "an obstacle that's learned on request is forgotten like one that was there for long" {
   var station = station_with_new_bracket()
   station.expect_learned(10_000, [9000])
   station.site.water_height = 0.0
@@ -87,7 +87,7 @@ test "it's forgotten like one that has been there for long" {
   expect station.gauge.fixed_echoes() == []
 }
 
-test "it's saved like any other" {
+test "an obstacle that's learned on request is kept over a restart" {
   var station = Station.low_water()
   station.site.obstacles = [beam]
   station.run(1)
@@ -96,7 +96,7 @@ test "it's saved like any other" {
   station.expect_trusted_from_third_shot()
 }
 
-test "with a target, the distances are corrected ones" {
+test "with a target, a request goes by corrected distances" {
   var station = Station.with_target()
   station.site.obstacles.push(Obstacle { level_mm: 178_000, height: 60.0 })
   station.site.thermometer_error = 8.0
@@ -107,7 +107,7 @@ test "with a target, the distances are corrected ones" {
   station.expect_trusted_from_third_shot()
 }
 
-test "an obstacle's bounces are learned with it, as they are without a request" {
+test "a request learns an obstacle's bounces with it" {
   var station = Station.low_water()
   station.site.obstacles = [beam]
   station.run(1)
@@ -115,7 +115,7 @@ test "an obstacle's bounces are learned with it, as they are without a request" 
   station.expect_trusted_from_third_shot()
 }
 
-test "a known obstacle keeps its strength, however it sounds now" {
+test "a request leaves a known obstacle's strength alone, however it sounds now" {
   var station = station_with_rungs()
   known = FixedEcho { distance_mm: 5296, strength_db: each(50, 74, 255) }
   station.gauge = Gauge.new(station.gauge.config, [known])
@@ -124,7 +124,7 @@ test "a known obstacle keeps its strength, however it sounds now" {
   expect station.gauge.fixed_echoes()[1] == known
 }
 
-test "an echo just beside a known obstacle is only new if it's louder" {
+test "a request only learns an echo just beside a known obstacle if it's louder" {
   (strength_db, is_new) = each((60, true), (74, false), (255, false))
   var station = station_with_rungs()
   known = FixedEcho { distance_mm: 4976, strength_db: u8(strength_db) }
@@ -149,7 +149,7 @@ test "a request is refused before the first shot, and after a fault" {
   station.expect_learned(6000, [5000, 5300, 5600])
 }
 
-test "it's refused while a correction waits to be confirmed" {
+test "a request is refused while a correction waits to be confirmed" {
   var station = Station.with_target()
   station.run(20)
   station.site.obstacles.push(Obstacle { level_mm: 178_000, height: 60.0 })
@@ -188,7 +188,7 @@ test "a beam that's learned in foam isn't new when the water is back, and nor is
   for _ in 0..20 { expect station.grade_of_water(within_mm: 11) != :poor }
 }
 
-test "one that's learned by the thermometer is still known when the first correction moves it" {
+test "a beam that's learned on request is still known when the first correction moves it" {
   var station = Station.with_target()
   station.site.obstacles.push(Obstacle { level_mm: 181_400, height: 2000.0 })
   (station.site.thermometer_error, station.site.water_height) = (each(8.0, -8.0), 0.0)

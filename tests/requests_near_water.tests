@@ -29,7 +29,7 @@ test "a request that reaches the water is refused, and one that's a millimeter s
   expect station.grade_of_water(within_mm: 11) == :good
 }
 
-test "nor is one that goes past silent water" {
+test "a request that goes past silent water is granted" {
   var station = Station.low_water()
   station.run(20)
   station.site.obstacles = [Obstacle { level_mm: 160_000, height: 100.0 }]
@@ -38,7 +38,7 @@ test "nor is one that goes past silent water" {
   station.expect_learned(Int.max_value(), [25_000])
 }
 
-test "water that's poor for a faint stray isn't learned" {
+test "a request doesn't learn water that's poor for a faint stray" {
   var station = Station.low_water()
   (station.site.water_mm, station.site.water_height) = (178_000, 2000.0)
   station.site.strays = [Obstacle { level_mm: 155_000, height: 200.0 }]
@@ -47,7 +47,7 @@ test "water that's poor for a faint stray isn't learned" {
   _ = station.expect_refused(178_000)
 }
 
-test "a beam that has become the level sounds just the same, so it needs a restart" {
+test "a beam that has become the level can only be learned on request after a restart" {
   var station = Station.low_water()
   station.site.obstacles = [Obstacle { level_mm: 178_000, height: 2000.0 }]
   station.run(20)
@@ -60,7 +60,7 @@ test "a beam that has become the level sounds just the same, so it needs a resta
   expect station.grade_of_water(within_mm: 11) != :poor
 }
 
-test "water that a stray has taken the track from isn't learned" {
+test "a request doesn't learn water that a stray has taken the track from" {
   var station = Station.low_water()
   station.run(20)
   station.site.strays = [Obstacle { level_mm: 153_000, height: 100.0 }]
@@ -70,7 +70,7 @@ test "water that a stray has taken the track from isn't learned" {
   }
 }
 
-test "nor is water that has jumped, and waits to be confirmed" {
+test "a request doesn't learn water that has jumped, and waits to be confirmed" {
   var station = Station.low_water()
   station.run(20)
   station.site.water_mm += each(145, 500, 20_000, -500)
@@ -80,7 +80,7 @@ test "nor is water that has jumped, and waits to be confirmed" {
   }
 }
 
-test "nor is water that has come too close, however it sounds" {
+test "a request doesn't learn water that has come too close, however it sounds" {
   var station = Station.reservoir(183_750)
   station.run(20)
   (station.site.water_mm, station.site.water_height) = (184_000, each(100.0, 200.0, 400.0))
@@ -88,7 +88,7 @@ test "nor is water that has come too close, however it sounds" {
   _ = station.expect_refused(184_000)
 }
 
-test "a bracket that sounds like the water is learned if the two have been heard together" {
+test "a request learns a bracket that sounds like the water, if the two were heard together" {
   var station = Station.low_water()
   station.run(20)
   station.site.obstacles = [Obstacle { level_mm: 176_000, height: 200.0 }]
@@ -98,7 +98,7 @@ test "a bracket that sounds like the water is learned if the two have been heard
   station.expect_learned(10_000, [9000])
 }
 
-test "so is one that's high above water which a stray has displaced" {
+test "a request learns a bracket that's high above water which a stray has displaced" {
   var station = Station.low_water()
   station.run(20)
   station.site.strays = [Obstacle { level_mm: 153_000, height: 100.0 }]
@@ -117,7 +117,7 @@ fn station_waiting_after_fall() -> Station {
   station
 }
 
-test "so is a faint one after a sudden fall, and the wait goes on" {
+test "a request learns a faint bracket after a sudden fall, and the wait goes on" {
   var station = station_waiting_after_fall()
   station.site.obstacles = [Obstacle { level_mm: 176_000, height: 100.0 }]
   station.run(1)
@@ -125,7 +125,7 @@ test "so is a faint one after a sudden fall, and the wait goes on" {
   for _ in 0..20 { expect station.grade_of_water(within_mm: 11) == :poor }
 }
 
-test "a loud one after a sudden fall could be the water coming back" {
+test "a request is refused for a loud bracket after a sudden fall, since it could be water" {
   var station = station_waiting_after_fall()
   station.site.obstacles = [Obstacle { level_mm: 176_000, height: 400.0 }]
   station.run(1)
@@ -189,7 +189,7 @@ test "no request learns displaced water, wherever it goes" (
   ask_through_stray(seed, if is_hourly { 1h } else { 1m }, has_ladder)
 }
 
-test "scenes where water that had the track again then surged and faded" {
+test "no request learns water that had the track again, and then surged and faded" {
   (seed, has_ladder) = each((1207, false), (792, true))
   ask_through_stray(u32(seed), 1m, has_ladder)
 }
@@ -207,7 +207,7 @@ test "no request learns water that comes back after a faint stray has had the le
 }
 
 // This is a limit that README.md warns of. It sounds just like a bracket that has come in foam.
-test "an echo that's out of the water's reach and doesn't sound like it is learned" {
+test "a request learns an echo that's out of the water's reach and doesn't sound like it" {
   var station = Station.low_water()
   station.run(20)
   if each(true, false) {
@@ -221,7 +221,7 @@ test "an echo that's out of the water's reach and doesn't sound like it is learn
   station.expect_learned(10_000, [9000])
 }
 
-// So is this. It sounds just like the lowest rung over foam.
+// This is a limit that README.md warns of. It sounds just like the lowest rung over foam.
 test "before the first level, a request that reaches the water learns it" {
   var station = Station.low_water()
   station.run(1)

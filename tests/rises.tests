@@ -38,7 +38,7 @@ test "water that rises as a stray comes just behind it isn't learned, and is tru
   }
 }
 
-test "nor is water that rises a meter in an hour, as a stray takes its old place" {
+test "water isn't learned when it rises a meter in an hour, as a stray takes its old place" {
   var station = station_after_stray(156_000, 155_000, 6, 1h, each(0..10))
   for _ in 3..=24 {
     station.expect_water(within_mm: 11, pause: 1h)
@@ -90,7 +90,7 @@ test "water that keeps to the rate isn't learned, however it moves as a stray co
   }
 }
 
-test "nor is it when it rises by degrees from a stray that was mixed with it" {
+test "water isn't learned when it rises by degrees from a stray that was mixed with it" {
   var station = Station.reservoir()
   station.run(20)
   station.site.strays = [Obstacle { level_mm: 170_000 - each(30, 45, 70), height: 170.0 }]
@@ -104,7 +104,7 @@ test "nor is it when it rises by degrees from a stray that was mixed with it" {
   station.expect_untrusted()
 }
 
-test "nor is it when a stray that sounds like it comes with the last of many quick falls" {
+test "water isn't learned when a stray like it comes with the last of many quick falls" {
   var station = Station.reservoir()
   station.run(20)
   for hour in 1..=20 {

@@ -17,7 +17,7 @@ test "a beam that was taken on a first start isn't trusted in foam" {
   for _ in 0..300 { station.expect_untrusted() }
 }
 
-test "nor is it while the water crosses its bounce" {
+test "a beam that was taken on a first start isn't trusted as the water crosses its bounce" {
   var station = station_under_beam(170_500, each(0..10))
   for shot in 0..220 {
     if shot >= 20 { station.site.water_mm += 5 }

@@ -22,7 +22,7 @@ test "water that a stray has taken the track from isn't learned, and is found ag
   station.expect_recovery(1m)
 }
 
-test "so is water whose stray is within reach, and needs no jump" {
+test "water is found again after a stray that was within reach, and needed no jump" {
   (depth_mm, pause) = each((95, 1m), (125, 1m), (1900, 1h))
   var station = Station.new(172_000)
   station.settle()
@@ -31,7 +31,7 @@ test "so is water whose stray is within reach, and needs no jump" {
   station.expect_recovery(pause)
 }
 
-test "so is water that was in foam when the stray came" {
+test "water is found again after a stray that came in foam" {
   var station = Station.new(172_000)
   station.settle()
   station.site.strays = [Obstacle { level_mm: 170_000, height: 100.0 }]
@@ -44,7 +44,7 @@ test "so is water that was in foam when the stray came" {
   station.expect_recovery(pause)
 }
 
-test "so is water that rises or falls, with a stray that stays or goes with it" {
+test "water that rises or falls is found again after a stray that stays or goes with it" {
   (step_mm, stray_step_mm) = each((4, 0), (4, 4), (-4, 0), (-4, -4))
   var station = Station.new(172_000)
   station.settle()
@@ -66,14 +66,14 @@ fn station_on_stray() -> Station {
   station
 }
 
-test "so is water that rises a long way between two shots" {
+test "water that rises a long way between two shots is found again after a stray" {
   var station = station_on_stray()
   station.site.water_mm += 300
   for _ in 0..10 { station.expect_water_or_doubt(within_mm: 20, pause: 1h) }
   station.expect_recovery(1h)
 }
 
-test "so is water that falls quickly, and takes its stray along" {
+test "water that falls quickly, and takes its stray along, is found again" {
   var station = station_on_stray()
   for shot in 0..15 {
     if shot < 6 { station.move_both(-100) }
@@ -83,7 +83,7 @@ test "so is water that falls quickly, and takes its stray along" {
   station.expect_recovery(5m)
 }
 
-test "so is water that takes its stray past a ladder" {
+test "water that takes its stray past a ladder isn't learned, and the stray isn't trusted" {
   var station = station_on_stray()
   station.site.add_ladder(171_850, 10, 200.0)
   for _ in 0..100 {
@@ -94,7 +94,7 @@ test "so is water that takes its stray past a ladder" {
   expect station.gauge.fixed_echoes().all(fixed => (fixed.distance_mm - 8600).abs() > 50)
 }
 
-test "so is water that was in foam when a stray came just behind it" {
+test "water is found again after a stray that came just behind it in foam" {
   var station = Station.new(172_000)
   station.settle()
   station.site.strays = [Obstacle { level_mm: 171_880, height: 100.0 }]
@@ -106,7 +106,7 @@ test "so is water that was in foam when a stray came just behind it" {
   station.expect_recovery(1m)
 }
 
-test "so is water that falls by more in a shot than its stray is behind it, or by a third as much" {
+test "water that falls in steps of a third of its stray's depth, or over it, is found again" {
   (depth_mm, step_mm, pause) = each((200, 300, 1h), (100, 36, 5m))
   var station = Station.new(172_000)
   station.settle()
@@ -119,7 +119,7 @@ test "so is water that falls by more in a shot than its stray is behind it, or b
   station.expect_recovery(pause)
 }
 
-test "so is water whose stray comes as it stops rising or falling" {
+test "water is found again after a stray that came as it stopped rising or falling" {
   (step_mm, depth_mm, height) = each((30, 105, 100.0), (30, 105, 200.0), (-200, 1000, 100.0))
   var station = Station.new(172_000)
   station.settle()
@@ -164,7 +164,10 @@ test "the water is never learned, however its strays come and go" (seed: u32, is
   station.expect_recovery(pause)
 }
 
-test "nor is it however it moves, with its stray or without" (seed: u32, is_stray_fixed: Bool) {
+test "the water is never learned, however it moves, with its stray or without" (
+  seed: u32,
+  is_stray_fixed: Bool,
+) {
   var rng = random.new(seed)
   var station = Station.new(173_000, seed)
   station.settle()
@@ -200,11 +203,11 @@ fn take_stray_past_ladder(seed: u32, is_rising: Bool) {
   }
 }
 
-test "nor is it as it takes a stray past any ladder" (seed: u32, is_rising: Bool) {
+test "the water is never learned as it takes a stray past any ladder" (seed: u32, is_rising: Bool) {
   take_stray_past_ladder(seed, is_rising)
 }
 
-test "ladders where that once went wrong" {
+test "the water isn't learned as it takes a stray past the ladders that once went wrong" {
   take_stray_past_ladder(each(1104, 1630, 3_646_228_813), is_rising: true)
 }
 

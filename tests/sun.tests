@@ -26,7 +26,7 @@ test "sun during foam doesn't make a known bracket the level" {
   for _ in 0..58 { expect station.grade_at(level_mm, within_mm: 11) != :poor }
 }
 
-test "water that comes back from long foam just under that bracket is trusted" {
+test "water that comes back from long foam just under a known bracket is trusted" {
   set_time_limit(120s)
   var station = station_under(170_000, 100.0, each(0..10))
   station.site.water_height = 0.0
@@ -110,7 +110,7 @@ test "learned steel is never trusted, however the thermometer drifts and foam co
 
 type Spell = hourly_shots | fault | restart | rain
 
-test "nor does a rung give a level when the error grows between two shots, or in rain" (
+test "no rung is trusted when the thermometer's error grows between two shots, or in rain" (
   seed: u32,
   is_ladder: Bool,
   spell: Spell,
@@ -192,7 +192,7 @@ test "a rung that rain has made the level isn't trusted when the thermometer mov
 }
 
 // This is a limit that README.md warns of. It sounds just like the bracket, in air that's warming.
-test "water that creeps up from a lone bracket after foam is stale until it's well clear" {
+test "water that jumps onto a lone bracket and creeps up is stale until it's well clear" {
   var station = station_under(155_500, 200.0)
   for level_mm in 155_510..=156_300 by 10 {
     station.site.water_mm = level_mm

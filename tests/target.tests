@@ -78,7 +78,7 @@ test "the range goes by corrected distances" {
   }
 }
 
-test "so does the safety distance" {
+test "the safety distance goes by corrected distances" {
   (distance_mm, error) = (each(1195, 1205), each(8.0, -8.0))
   var station = Station.with_target(water_mm: 179_000)
   station.site.thermometer_error = error
@@ -172,7 +172,7 @@ test "water that's followed in the window doesn't set the correction, whatever i
   for _ in 0..20 { expect not station.hears_target() }
 }
 
-test "nor does it after a stray has taken the track, so it isn't learned or the stray trusted" {
+test "water in the window sets no correction and isn't learned while a stray has the track" {
   var station = with_stray(each(181_005, 180_700), each(5500, 12_500), 150.0)
   stray_step_mm = each(0, 4)
   station.run(5)
@@ -186,13 +186,13 @@ test "nor does it after a stray has taken the track, so it isn't learned or the 
   }
 }
 
-test "nor if it lost the track over 500 mm below the target, and has been heard rising since" {
+test "water that lost the track over 500 mm below the target sets no correction as it rises" {
   var station = with_stray(180_400, 21_000, 150.0)
   station.site.bounce = each(0.0, 0.3)
   station.flood_plate_with_stray(step_mm: 5)
 }
 
-test "nor if another wait had begun before it lost the track" {
+test "water that lost the track during another wait sets no correction as it rises" {
   var station = with_stray(180_900, 21_000, 0.0)
   station.site.water_height = 400.0
   station.run(5)

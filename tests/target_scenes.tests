@@ -73,7 +73,7 @@ test "no wrong level is trusted when the plate comes back after the thermometer 
   lose_the_plate(seed, is_foamy)
 }
 
-test "returns of the plate that once made a rung a trusted level" {
+test "no rung is trusted when the plate comes back, in the scenes that once went wrong" {
   lose_the_plate(each(432, 574_238_542), is_foamy: true)
 }
 

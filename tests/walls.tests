@@ -22,7 +22,7 @@ test "a wall that has always been there gives no level in foam" {
   for _ in 0..58 { expect station.grade_of_water(within_mm: 11) != :poor }
 }
 
-test "water that rises past it is trusted on both sides" {
+test "water that rises past a wall is trusted below it and above it" {
   var station = station_under_wall(each(0..10))
   for level_mm in 170_010..=176_000 by 10 {
     station.site.water_mm = level_mm

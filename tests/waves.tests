@@ -15,7 +15,7 @@ test "small waves under a ladder neither spoil the levels nor stop it being lear
   for rung in 1..30 { expect station.knows(170_160 + 300 * rung) }
 }
 
-test "nor do any waves that stay clear of the rungs" (
+test "no waves that stay clear of a ladder's rungs spoil the levels or stop it being learned" (
   seed: u32,
   is_regular: Bool,
   is_hourly: Bool,
