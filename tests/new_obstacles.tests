@@ -1,4 +1,4 @@
-// Obstacles that appear after the level has fallen, when they could be the water coming back.
+// Obstacles that appear where the water could be, because the level has fallen or shots are rare.
 
 import ../simulator { Obstacle }
 import ./station { Station }
@@ -53,4 +53,48 @@ test "a loud new obstacle is learned once the level has gone back from a stray t
   station.site.obstacles = [Obstacle { level_mm: 173_000, height: 200.0 }]
   for _ in 0..5 { expect station.grade_of_water(within_mm: 20) == :good }
   expect station.knows(173_000)
+}
+
+// With a shot an hour, the water could have risen to the bracket.
+fn station_with_bracket_in_reach(seed: Int, height: F64) -> Station {
+  var station = Station.reservoir(155_000, seed)
+  station.run(20, pause: 1h)
+  station.site.obstacles = [Obstacle { level_mm: 156_500, height }]
+  station
+}
+
+fn Station.mapped_distances(self) -> List<Int> {
+  @gauge.fixed_echoes().map(fixed => Int(fixed.distance_mm))
+}
+
+test "a new bracket in reach that sounds like the water waits until the level has moved 300 mm" {
+  var station = station_with_bracket_in_reach(each(0..10), height: 200.0)
+  for _ in 0..48 {
+    expect station.grade_of_water(within_mm: 11, pause: 1h) == :poor
+  }
+
+  expect station.mapped_distances() == []
+
+  for shot in 1..=10 {
+    station.site.water_mm += 40
+    expect station.grade_of_water(within_mm: 11, pause: 1h) == if shot <= 7 { :poor } else { :good }
+  }
+
+  expect station.mapped_distances() == [28_496]
+}
+
+test "a new bracket in reach that's fainter than the water is learned, and costs no good level" {
+  var station = station_with_bracket_in_reach(each(0..10), height: 100.0)
+  for _ in 0..48 {
+    expect station.grade_of_water(within_mm: 11, pause: 1h) == :good
+  }
+
+  expect station.mapped_distances() == [28_496]
+
+  for _ in 0..10 {
+    station.site.water_mm += 40
+    expect station.grade_of_water(within_mm: 11, pause: 1h) == :good
+  }
+
+  expect station.mapped_distances() == [28_496]
 }

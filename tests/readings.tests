@@ -107,3 +107,26 @@ test "a shot from before the last one is refused" {
   expect station.shoot(-1us) fails TimeWentBack {}
   station.expect_water(within_mm: 3, pause: 1us)
 }
+
+// With a shot a minute, the water can move by 30 mm without a jump.
+fn station_with_tight_limits(seed: Int) -> Station {
+  setup = Config { elevation_mm: 185_000, max_rate_mm_per_hour: 600, ripple_mm: 20 }
+  var station = Station.new(155_000, seed, setup)
+  station.run(20)
+  station
+}
+
+test "a move that's within the configured rate and ripple is followed at once" {
+  var station = station_with_tight_limits(each(0..10))
+  station.site.water_mm += each(25, -25)
+  for _ in 0..5 { expect station.grade_of_water(within_mm: 11) == :good }
+}
+
+test "a move that's beyond the configured rate and ripple is stale until the rate allows it" {
+  var station = station_with_tight_limits(each(0..10))
+  station.site.water_mm += each(35, -35)
+  stale = station.stale_at(155_000, within_mm: 11)
+  expect stale.reason == :unconfirmed and stale.age == 1m
+  expect station.grade_of_water(within_mm: 11) == :fair
+  for _ in 0..3 { expect station.grade_of_water(within_mm: 11) == :good }
+}

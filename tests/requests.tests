@@ -209,3 +209,26 @@ test "the most echoes that a shot can have are learned, at the longest range" {
   station.run(2)
   expect station.grade_of_water(within_mm: 11) != :poor
 }
+
+fn Station.refusal_text(edit self, down_to_mm: Int) -> Text {
+  learned = @gauge.learn_obstacles(down_to_mm) catch refusal { return "{refusal}" }
+  panic("learned {learned}")
+}
+
+test "each refusal of a request says what's wrong" {
+  var station = Station.with_target(seed: each(0..10))
+  expect station.refusal_text(35_000) == "the gauge hasn't taken a shot yet"
+
+  station.run(20)
+  station.site.fault = :misfire
+  station.run(1)
+  expect station.refusal_text(35_000) == "the last shot had a fault: misfire"
+
+  (station.site.fault, station.site.thermometer_error) = (none, 3.0)
+  station.run(1)
+  expect station.refusal_text(35_000) == "the last shot was waiting to confirm a correction"
+
+  station.run(5)
+  text = station.refusal_text(35_000)
+  expect any mm in 30_000 - 11..=30_000 + 11 { text == "the echo at {mm} mm could be the water" }
+}

@@ -1,6 +1,5 @@
 // Requests that reach an echo which could be the water.
 
-import echogauge { Gauge }
 import random
 import ../simulator { Obstacle }
 import ./station { Station }

@@ -289,3 +289,36 @@ test "a stray from the first start leaves the readings stale until the water mov
   station.site.water_mm += 100
   station.settle()
 }
+
+// The stray is 9 dB fainter than the water.
+fn station_with_new_stray(seed: Int, setup: Config) -> Station {
+  var station = Station.new(155_000, seed, setup)
+  station.run(20)
+  station.site.strays = [Obstacle { level_mm: 153_000, height: 70.0 }]
+  station
+}
+
+test "a stray that's fainter than the configured loss allows leaves the water its track" {
+  var station =
+    station_with_new_stray(each(0..10), Config { elevation_mm: 185_000, stray_loss_db: 6 })
+  for _ in 0..20 { expect station.grade_of_water(within_mm: 11) == :poor }
+
+  station.site.strays = []
+  for _ in 0..40 { expect station.grade_of_water(within_mm: 11) == :good }
+  expect station.gauge.fixed_echoes() == []
+}
+
+test "a stray that's within the default loss takes the track, and leaves a wait when it goes" {
+  var station = station_with_new_stray(each(0..10), Config { elevation_mm: 185_000 })
+  for _ in 0..2 { expect station.grade_of_water(within_mm: 11) == :poor }
+  for _ in 0..18 { expect station.grade_at(153_000, within_mm: 11) == :poor }
+
+  station.site.strays = []
+  for _ in 0..2 {
+    expect station.stale_at(153_000, within_mm: 11).reason == :unconfirmed
+  }
+
+  for _ in 0..30 { expect station.grade_of_water(within_mm: 11) == :poor }
+  for _ in 0..8 { expect station.grade_of_water(within_mm: 11) == :good }
+  expect station.gauge.fixed_echoes() == []
+}
