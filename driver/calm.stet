@@ -3,10 +3,11 @@
 
 import ./config { Config }
 import ./echo { Echo, clean_blur_mm }
-import ./grade { Standing, jitter_mm, same_place_mm }
+import ./grade { Standing }
 import ./lost { Lost }
-import ./step { Step, apart_mm, still_mm }
+import ./step { Step }
 import ./surface { Behind, flicker_db }
+import ./thresholds { apart_mm, jitter_mm, same_place_mm, still_mm }
 
 // How many levels in a row end the wait.
 const calm_levels = 30

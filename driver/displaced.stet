@@ -12,8 +12,9 @@ import ./fixed_map { FixedMap }
 import ./lost { Lost, is_loud }
 import ./outrun { Pair }
 import ./sound { Distance, max_distance_mm }
-import ./step { Step, apart_mm, still_mm, telling_move_mm }
+import ./step { Step }
 import ./surface { flicker_db, is_stray, sounds_fixed }
+import ./thresholds { apart_mm, still_mm, telling_move_mm }
 import ./track { Track }
 
 // How far the old surface's echo is looked for, from one shot to the next.

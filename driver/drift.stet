@@ -6,10 +6,9 @@
 
 import ./echo { Echo, Echoes }
 import ./fixed_map { FixedMap, cell_end_mm }
-import ./grade { jitter_mm }
 import ./sound { Distance, Factor, Shift, Speed, max_distance_mm, min_factor, scaled, uncorrected }
-import ./step { apart_mm }
-import ./surface { flicker_db, hidden_mm }
+import ./surface { flicker_db }
+import ./thresholds { apart_mm, hidden_mm, jitter_mm }
 
 // Scales are tried 0.01% apart, which is 6 mm at the longest range.
 const scale_step = 100

@@ -3,8 +3,9 @@
 import ./config { Config }
 import ./echo { Echo, Echoes, clean_blur_mm }
 import ./sound { Shift }
-import ./step { apart_mm, still_mm, telling_move_mm }
+import ./step
 import ./surface { Behind, drowns_water, is_stray }
+import ./thresholds { apart_mm, jitter_mm, same_place_mm, still_mm, telling_move_mm }
 
 pub type Grade = poor | fair | good
 
@@ -38,12 +39,6 @@ const wide_blur_mm = 100
 
 // A fixed echo that's this much weaker than the water moves its echo only a little.
 const dominant_db = 9
-
-// How far the echo of something fixed may be from where the shot before heard it.
-pub const same_place_mm = 25
-
-// The same, when it was heard apart from its neighbor both times.
-pub const jitter_mm = 10
 
 // What earlier shots have shown of the surface.
 pub type History {

@@ -8,8 +8,9 @@ import ./config { Config }
 import ./echo { Echo }
 import ./fixed_map { FixedMap }
 import ./sound { Distance, max_distance_mm }
-import ./step { Step, apart_mm, still_mm }
+import ./step { Step }
 import ./surface { flicker_db }
+import ./thresholds { apart_mm, still_mm }
 
 pub type Lost {
   // How far above the level an echo could be the water. A stray is no louder than its water, so a

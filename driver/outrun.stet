@@ -5,10 +5,10 @@
 
 import ./echo { Echo, clean_blur_mm }
 import ./fixed_map { FixedMap }
-import ./grade { jitter_mm }
 import ./lost { is_loud }
-import ./step { Step, still_mm, telling_move_mm }
+import ./step { Step }
 import ./surface { flicker_db, sounds_fixed }
+import ./thresholds { jitter_mm, still_mm, telling_move_mm }
 
 // A level and the echo just in front of it, as they were when first heard together.
 pub type Pair { level: Echo, front: Echo }

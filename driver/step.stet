@@ -5,16 +5,7 @@ import ./echo { Echo, Echoes }
 import ./plate { Plate }
 import ./sound { Distance, Shift }
 import ./surface { flicker_db }
-
-// Two echoes that are nearer than this run together. The map learns nothing this near to a level,
-// so a smaller fall leaves the old surface safe.
-pub const apart_mm = 80
-
-// No obstacle seems to move this far, so an echo that has is the water's.
-pub const telling_move_mm = 150
-
-// An echo counts as still while it stays within this distance.
-pub const still_mm = 40
+import ./thresholds { still_mm, telling_move_mm }
 
 pub data Step {
   previous: Echo,

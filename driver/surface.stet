@@ -9,13 +9,11 @@ import ./config { Config }
 import ./echo { Echo, Echoes }
 import ./fixed_map { FixedMap }
 import ./sound { Shift }
+import ./thresholds { hidden_mm }
 import ./track { Track }
 
 // A fixed echo's strength varies by up to this much from shot to shot.
 pub const flicker_db = 3
-
-// How far the water can get while its echo is hidden in a louder, fixed one.
-pub const hidden_mm = 150
 
 // How far falling water can get from a rung that it has uncovered, before it's heard by itself.
 const adjacent_mm = 200
