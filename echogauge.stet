@@ -17,7 +17,6 @@ import ./driver/drift { Drift }
 import ./driver/echo { Echo, Echoes }
 import ./driver/fixed_map { FixedMap }
 import ./driver/grade { Context, History }
-import ./driver/lost { is_loud }
 import ./driver/plate { Plate }
 import ./driver/receiver { Receiver }
 import ./driver/sound
@@ -694,7 +693,9 @@ fn Gauge.could_be_water(self, found: Echo, echoes: Echoes) -> Bool {
   if @displaced.lost.could_be(found, level) { return true }
 
   // The last level may be a faint stray's.
-  if surface.is_stray(level, @history.usual_db, @config) and is_loud(found, level) { return true }
+  if surface.is_stray(level, @history.usual_db, @config) and found.is_loud_beside(level) {
+    return true
+  }
 
   if displaced.is_heard_behind(level, found, echoes, @config) { return false }
   @displaced.is_holding()

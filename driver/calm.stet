@@ -6,7 +6,7 @@ import ./echo { Echo, clean_blur_mm }
 import ./grade { Standing }
 import ./lost { Lost }
 import ./step { Step }
-import ./surface { Behind, flicker_db }
+import ./surface { Behind }
 import ./thresholds { apart_mm, jitter_mm, same_place_mm, still_mm }
 
 // How many levels in a row end the wait.
@@ -150,13 +150,13 @@ fn has_left(stray: Stray, step: Step) -> Bool {
   rise_mm = -step.fall_mm()
   if rise_mm > apart_mm { return true }
   if stray == :far or rise_mm <= same_place_mm { return false }
-  step.gain_db() > flicker_db or step.previous_echoes.all().any(earlier => {
+  step.has_grown() or step.previous_echoes.all().any(earlier => {
     earlier.distance_mm < step.previous.distance_mm and earlier.is_within(step.water, still_mm)
   })
 }
 
 fn is_alike(one: Echo, other: Echo) -> Bool {
-  one.is_within(other, apart_mm) and (Int(one.strength_db) - other.strength_db).abs() <= flicker_db
+  one.is_within(other, apart_mm) and one.sounds_like(other)
 }
 
 // The claims are written in terms of these, which are never compiled.

@@ -5,7 +5,7 @@ import ./config { Loss }
 import ./echo { Echo }
 import ./plate { Plate }
 import ./sound { Factor, Shift, Speed, uncorrected }
-import ./surface { flicker_db }
+import ./strength { is_as_loud }
 import ./track { Confirmations }
 
 // How long a correction is as good as new. The thermometer's error follows the sun.
@@ -103,7 +103,7 @@ pub fn Corrector.note_learned_unheard(edit self) {
 // What was heard as the target is the plate if it sounds as that did, however long it was away.
 pub fn Corrector.recognize(self, target: Echo?, bounce_loss_db: Loss) -> Plate? {
   (echo, plate_db) = (try target, try @plate_db)
-  if (Int(echo.strength_db) - plate_db).abs() > flicker_db { return none }
+  if not is_as_loud(echo.strength_db, plate_db) { return none }
   Plate { echo, bounce_loss_db }
 }
 

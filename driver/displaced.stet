@@ -9,11 +9,12 @@ import ./bounce { is_bounce }
 import ./config { Config }
 import ./echo { Echo, Echoes, clean_blur_mm }
 import ./fixed_map { FixedMap }
-import ./lost { Lost, is_loud }
+import ./lost { Lost }
 import ./outrun { Pair }
 import ./sound { Distance, max_distance_mm }
 import ./step { Step }
-import ./surface { flicker_db, is_stray, sounds_fixed }
+import ./strength { is_as_loud }
+import ./surface { is_stray, sounds_fixed }
 import ./thresholds { apart_mm, still_mm, telling_move_mm }
 import ./track { Track }
 
@@ -102,7 +103,7 @@ pub fn Displaced.is_waiting_for(
     }
   }
 
-  is_loud(found, level) or @lost.could_be(found, level)
+  found.is_loud_beside(level) or @lost.could_be(found, level)
 }
 
 // Takes in a step. Returns any echo that has come or moved in front, and could be the water.
@@ -229,7 +230,7 @@ fn follow(left: Echo?, step: Step) -> Echo? {
     if nearest is some(found)
         and found.distance_mm < step.water.distance_mm
         and found.is_within(last, search_mm)
-        and is_as_loud(found.strength_db, last.strength_db) {
+        and found.sounds_like(last) {
       return Echo { ..last, distance_mm: found.distance_mm }
     }
   }
@@ -237,13 +238,11 @@ fn follow(left: Echo?, step: Step) -> Echo? {
   if step.fall_mm() > apart_mm { step.previous } else { left }
 }
 
-fn is_as_loud(one_db: u8, other_db: u8) -> Bool { (Int(one_db) - other_db).abs() <= flicker_db }
-
 // Whether a shot still has a surface, much as it was, well behind `found`.
 pub fn is_heard_behind(surface: Echo, found: Echo, echoes: Echoes, config: Config) -> Bool {
   echoes.all().any(other => {
     other.is_within(surface, search_mm)
-      and is_as_loud(other.strength_db, surface.strength_db)
+      and other.sounds_like(surface)
       and fixed_map.is_clear_of(found, other)
       and not is_bounce(other, echoes.all(), config.bounce_loss_db)
   })
@@ -252,14 +251,13 @@ pub fn is_heard_behind(surface: Echo, found: Echo, echoes: Echoes, config: Confi
 // Whether a surface could now be `found`. It may have moved by `reach_mm`, however it sounds, or
 // have jumped anywhere, if it sounds the same.
 pub fn could_have_become(surface: Echo, found: Echo, reach_mm: Distance) -> Bool {
-  found.distance_mm >= surface.nearest_mm() - reach_mm
-    or is_as_loud(found.strength_db, surface.strength_db)
+  found.distance_mm >= surface.nearest_mm() - reach_mm or found.sounds_like(surface)
 }
 
 // Whether the level is back on the old surface. A stray that rose there would be no louder.
 fn Hold.is_undone_by(self, step: Step) -> Bool {
   step.fall_mm() < -apart_mm
-    and step.gain_db() > flicker_db
+    and step.has_grown()
     and (step.water.distance_mm - @nearest_mm).abs() <= apart_mm
 }
 
@@ -289,15 +287,15 @@ fn Hold.has_moved(self, found: Echo, step: Step, map: FixedMap) -> Bool {
 // Whether the level has gone to another echo, and left one in front that sounds as it did. Moving
 // water can hide such a change in a small step, or among quick falls.
 fn has_left_its_echo(step: Step, map: FixedMap) -> Bool {
-  is_fainter = step.gain_db() < -flicker_db
-  if step.previous.blur_mm > clean_blur_mm or not (is_fainter or step.fall_mm() > still_mm) {
+  has_faded = step.has_faded()
+  if step.previous.blur_mm > clean_blur_mm or not (has_faded or step.fall_mm() > still_mm) {
     return false
   }
 
   step.echoes.all().any(found => {
     found.distance_mm < step.water.distance_mm
-      and (is_fainter or 0 < Int(step.previous.distance_mm) - found.distance_mm <= still_mm)
-      and (Int(found.strength_db) - step.previous.strength_db).abs() <= flicker_db
+      and (has_faded or 0 < Int(step.previous.distance_mm) - found.distance_mm <= still_mm)
+      and found.sounds_like(step.previous)
       and not sounds_fixed(found, map)
       and not step.was_heard_apart(found)
       and not step.is_from_plate(found)

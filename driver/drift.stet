@@ -7,7 +7,7 @@
 import ./echo { Echo, Echoes }
 import ./fixed_map { FixedMap, cell_end_mm }
 import ./sound { Distance, Factor, Shift, Speed, max_distance_mm, min_factor, scaled, uncorrected }
-import ./surface { flicker_db }
+import ./strength { is_as_loud, is_louder }
 import ./thresholds { apart_mm, hidden_mm, jitter_mm }
 
 // Scales are tried 0.01% apart, which is 6 mm at the longest range.
@@ -142,6 +142,7 @@ fn Drift.fit(self, end_mm: Distance, found: Echo, map: FixedMap) -> Fit {
 // Rain makes an obstacle quieter. But the first shot reaches far, and a quieter echo is then more
 // likely to be water that has covered it.
 fn Drift.could_have_made(self, fixed_db: u8?, found: Echo) -> Bool {
-  gain_db = Int(found.strength_db) - (fixed_db else return false)
-  gain_db <= flicker_db and (gain_db >= -flicker_db or @speed is not none)
+  known_db = fixed_db else return false
+  if @speed is none { return is_as_loud(found.strength_db, known_db) }
+  not is_louder(found.strength_db, known_db)
 }

@@ -1,6 +1,7 @@
 // What's left of a profile once it has been scanned: a short list of echoes.
 
 import ./sound { Distance, Factor, Shift, max_distance_mm }
+import ./strength { is_as_loud, is_fainter }
 
 // One in every 120 mm of the longest range. A profile with more is interference.
 pub const max_echoes = 500
@@ -39,6 +40,13 @@ pub fn Echo.back_mm(self) -> Distance { min(Int(@distance_mm) + @spread_mm(), ma
 
 pub fn Echo.is_within(self, other: Echo, limit_mm: Int) -> Bool {
   (Int(@distance_mm) - other.distance_mm).abs() <= limit_mm
+}
+
+pub fn Echo.sounds_like(self, other: Echo) -> Bool { is_as_loud(@strength_db, other.strength_db) }
+
+// Whether it's loud enough for `level` to be its stray, which would be no louder than itself.
+pub fn Echo.is_loud_beside(self, level: Echo) -> Bool {
+  not is_fainter(@strength_db, level.strength_db)
 }
 
 pub fn Echo.scaled(self, scale: Factor) -> Echo {

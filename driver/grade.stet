@@ -106,14 +106,14 @@ pub fn History.note_level(
   // Nothing speaks for a first level, so anything behind it may be the water.
   is_slip =
     was_in_front or context.behind == :parting or (context.is_first and context.behind != :nothing)
-  is_loud = @usual_db > 0 and drowns_water(water.strength_db, @usual_db, config)
+  is_drowning = @usual_db > 0 and drowns_water(water.strength_db, @usual_db, config)
   if context.is_jump { @has_slipped = false }
-  if context.is_jump or is_slip or (is_loud and not @is_swollen) {
+  if context.is_jump or is_slip or (is_drowning and not @is_swollen) {
     (@origin_mm, @has_moved) = (water.distance_mm, false)
   }
 
   if (Int(water.distance_mm) - @origin_mm).abs() > telling_move_mm { @has_moved = true }
-  @is_swollen = is_loud and not @has_moved
+  @is_swollen = is_drowning and not @has_moved
   @has_slipped =
     not @has_moved and (@has_slipped or is_slip or (@is_swollen and context.behind == :suspect))
 

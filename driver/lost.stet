@@ -9,7 +9,7 @@ import ./echo { Echo }
 import ./fixed_map { FixedMap }
 import ./sound { Distance, max_distance_mm }
 import ./step { Step }
-import ./surface { flicker_db }
+import ./strength { is_as_loud, is_fainter }
 import ./thresholds { apart_mm, still_mm }
 
 pub type Lost {
@@ -30,15 +30,15 @@ pub fn Lost.note_step(edit self, step: Step, config: Config) {
 
   is_fall = step.fall_mm() > apart_mm
   is_long_fall = is_fall and step.is_long(config)
-  is_fainter = step.gain_db() < -flicker_db
+  has_faded = step.has_faded()
 
   // The level may have gone from one stray to another.
   if is_long_fall { @faint_mm = min(@faint_mm + step.fall_mm(), max_distance_mm) }
-  if is_fall or is_fainter { @faint_mm = max(@faint_mm, room_mm) }
-  if is_fall or is_fainter or step.is_after_gap { @loud_mm = max(@loud_mm, room_mm) }
+  if is_fall or has_faded { @faint_mm = max(@faint_mm, room_mm) }
+  if is_fall or has_faded or step.is_after_gap { @loud_mm = max(@loud_mm, room_mm) }
 
   // Neither waves nor foam alone do these. If the stray stays put, the water can get anywhere.
-  has_broken_off = is_fainter and (is_fall or step.is_after_gap)
+  has_broken_off = has_faded and (is_fall or step.is_after_gap)
   if has_broken_off { @strength_db = step.previous.strength_db }
   if has_broken_off or is_long_fall { @loud_mm = max_distance_mm }
 }
@@ -51,7 +51,7 @@ fn room_above(step: Step) -> Int { min(step.fall_mm() + step.reach_mm, max_dista
 
 // Whether the water could be `found`, if `level` is a stray.
 pub fn Lost.could_be(self, found: Echo, level: Echo) -> Bool {
-  limit_mm = if is_loud(found, level) { @loud_mm } else { @faint_mm }
+  limit_mm = if found.is_loud_beside(level) { @loud_mm } else { @faint_mm }
   0 < Int(level.distance_mm) - found.distance_mm <= limit_mm
 }
 
@@ -67,8 +67,8 @@ pub fn Lost.has_appeared(self, found: Echo, step: Step) -> Bool {
   level_db = max(step.previous.strength_db, step.water.strength_db)
   step.has_carried(found, step.previous_echoes, step.previous.distance_mm)
     or (step.fall_mm() > still_mm
-      and (Int(found.strength_db) - @strength_db).abs() <= flicker_db
-      and Int(level_db) + flicker_db < @strength_db)
+      and is_as_loud(found.strength_db, @strength_db)
+      and is_fainter(level_db, @strength_db))
 }
 
 // Finds an echo that could be the water, among those that `is_new` picks.
@@ -86,7 +86,7 @@ pub fn Lost.find(
 
     // Faint bounces come and go with the weather.
     is_bounced = is_bounce(found, step.echoes.all(), config.bounce_loss_db)
-    if is_bounced and not is_loud(found, step.water) { continue }
+    if is_bounced and not found.is_loud_beside(step.water) { continue }
     if @could_be(found, step.water) and is_new(found) { return found }
 
     // An obstacle that echoes is above the water, and so is everything in front of it.
@@ -94,9 +94,4 @@ pub fn Lost.find(
   }
 
   none
-}
-
-// Whether `level` could be a stray of this echo, which would be no louder.
-pub fn is_loud(found: Echo, level: Echo) -> Bool {
-  Int(found.strength_db) + flicker_db >= level.strength_db
 }

@@ -5,9 +5,8 @@
 
 import ./echo { Echo, clean_blur_mm }
 import ./fixed_map { FixedMap }
-import ./lost { is_loud }
 import ./step { Step }
-import ./surface { flicker_db, sounds_fixed }
+import ./surface { sounds_fixed }
 import ./thresholds { jitter_mm, still_mm, telling_move_mm }
 
 // A level and the echo just in front of it, as they were when first heard together.
@@ -34,7 +33,7 @@ pub fn find_risen(pair: Pair?, step: Step, map: FixedMap) -> Echo? {
   if pair is some(first)
       and step.front() is some(front)
       and Int(first.front.distance_mm) - front.distance_mm > 2 * jitter_mm
-      and is_loud(front, step.water)
+      and front.is_loud_beside(step.water)
       and is_unexplained(front, step, map) {
     return front
   }
@@ -62,7 +61,7 @@ pub fn is_likelier(found: Echo, step: Step) -> Bool {
 fn could_be_previous(found: Echo, step: Step, map: FixedMap) -> Bool {
   found.distance_mm < step.water.distance_mm
     and found.is_within(step.previous, step.reach_mm)
-    and (Int(found.strength_db) - step.previous.strength_db).abs() <= flicker_db
+    and found.sounds_like(step.previous)
     and is_unexplained(found, step, map)
     and not step.was_heard_apart(found, max(step.gain_db(), 0))
 }

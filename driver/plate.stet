@@ -4,7 +4,7 @@
 import ./bounce { could_add_up, is_bounce }
 import ./config { Loss }
 import ./echo { Echo, Echoes }
-import ./surface { flicker_db }
+import ./strength { excess_db, is_fainter }
 
 // The target's echo in a shot that heard it sounding as it last did beside a trusted level.
 pub data Plate { echo: Echo, bounce_loss_db: Loss }
@@ -20,9 +20,9 @@ pub fn Plate.explains(self, found: Echo) -> Bool {
 // Whether `found` could be an `earlier` echo with one of the plate's bounces added. If that one's
 // shot had the plate as well, it had the bounce already.
 pub fn Plate.has_joined(self, found: Echo, earlier: Echo, earlier_echoes: Echoes) -> Bool {
-  gain_db = Int(found.strength_db) - earlier.strength_db - flicker_db
+  gain_db = excess_db(found.strength_db, earlier.strength_db)
   could_add_up(found, @echo, gain_db, @bounce_loss_db) and not earlier_echoes.all().any(other => {
-    other.is_in_window and Int(other.strength_db) + flicker_db >= @echo.strength_db
+    other.is_in_window and not is_fainter(other.strength_db, @echo.strength_db)
   })
 }
 

@@ -4,7 +4,7 @@ import ./config { Config }
 import ./echo { Echo, Echoes }
 import ./plate { Plate }
 import ./sound { Distance, Shift }
-import ./surface { flicker_db }
+import ./strength { excess_db, is_fainter, is_louder }
 import ./thresholds { still_mm, telling_move_mm }
 
 pub data Step {
@@ -27,6 +27,10 @@ pub data Step {
 pub fn Step.fall_mm(self) -> Int { Int(@water.distance_mm) - @previous.distance_mm }
 
 pub fn Step.gain_db(self) -> Int { Int(@water.strength_db) - @previous.strength_db }
+
+pub fn Step.has_grown(self) -> Bool { is_louder(@water.strength_db, @previous.strength_db) }
+
+pub fn Step.has_faded(self) -> Bool { is_fainter(@water.strength_db, @previous.strength_db) }
 
 // The nearest echo in front of the later level.
 pub fn Step.front(self) -> Echo? {
@@ -56,7 +60,7 @@ pub fn has_apart(echoes: Echoes, level_mm: Int, found: Echo, gain_db: Int = 0) -
   echoes.all().any(earlier => {
     earlier.distance_mm != level_mm
       and found.is_within(earlier, still_mm + max(found.spread_mm(), earlier.spread_mm()))
-      and Int(found.strength_db) - earlier.strength_db - flicker_db <= gain_db
+      and excess_db(found.strength_db, earlier.strength_db) <= gain_db
   })
 }
 

@@ -9,11 +9,9 @@ import ./config { Config }
 import ./echo { Echo, Echoes }
 import ./fixed_map { FixedMap }
 import ./sound { Shift }
+import ./strength { flicker_db, is_as_loud, is_fainter, is_louder }
 import ./thresholds { hidden_mm }
 import ./track { Track }
-
-// A fixed echo's strength varies by up to this much from shot to shot.
-pub const flicker_db = 3
 
 // How far falling water can get from a rung that it has uncovered, before it's heard by itself.
 const adjacent_mm = 200
@@ -120,8 +118,8 @@ fn likeness(found: Echo, map: FixedMap) -> Likeness {
     == not map.has_obstacle_near(found.distance_mm, Int(found.strength_db) - 3)
 
   fixed_db = map.strength_at(found.distance_mm) else return :unmapped
-  excess_db = Int(found.strength_db) - fixed_db
-  if excess_db > flicker_db { :louder } else if excess_db < -flicker_db { :quieter } else { :same }
+  if is_louder(found.strength_db, fixed_db) { return :louder }
+  if is_fainter(found.strength_db, fixed_db) { :quieter } else { :same }
 }
 
 pub fn sounds_fixed(found: Echo, map: FixedMap) -> Bool { likeness(found, map) == :same }
@@ -187,8 +185,8 @@ fn farthest_real(
       loudest_db == 0 and every done in echoes[..index] { not is_eligible(done) }
     }
 
-    is_drowned = drowns_water(loudest_db, usual_db, config)
-      and (Int(found.strength_db) - usual_db).abs() <= flicker_db
+    is_drowned =
+      drowns_water(loudest_db, usual_db, config) and is_as_loud(found.strength_db, usual_db)
     if is_eligible(found) and (is_drowned or not is_stray(found, loudest_db, config)) {
       loudest_db = max(loudest_db, found.strength_db)
       farthest = found
