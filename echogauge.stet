@@ -669,7 +669,7 @@ fn Gauge.note_grade(
       lost: @displaced.lost,
     }
 
-    @calm.note_trusted(trusted, previous, echoes.all(), @config)
+    @calm.note_trusted(trusted, previous, echoes, @config)
   } else if @calm.note_poor(water, behind, has_rival) is some(trusted) {
     @history.resume(trusted.standing)
     @displaced.resume(trusted.is_holding, trusted.lost)
@@ -689,7 +689,7 @@ fn Gauge.could_be_water(self, found: Echo, echoes: Echoes) -> Bool {
   if @displaced.is_waiting_for(found, level, echoes, @track, @last_shot_at, @config) { return true }
 
   // An echo that has come since the last level hasn't had the chance to start a wait.
-  if not @history.is_after_gap or @history.was_heard_apart(found) { return false }
+  if not @history.is_after_gap or @history.was_heard_unchanged(found) { return false }
   if @displaced.lost.could_be(found, level) { return true }
 
   // The last level may be a faint stray's.

@@ -2,7 +2,7 @@
 // Otherwise only moving would end them, and a reservoir is held at one level for days.
 
 import ./config { Config }
-import ./echo { Echo, clean_blur_mm }
+import ./echo { Echo, Echoes, clean_blur_mm }
 import ./grade { Standing }
 import ./lost { Lost }
 import ./step { Step }
@@ -70,7 +70,7 @@ pub fn Calm.note_step(edit self, step: Step, contender: Echo?, lost: Lost, confi
     anchor.note_step(step, config)
   }
 
-  if step.fall_mm() > apart_mm { @before_fall = @anchor }
+  if step.is_fall() { @before_fall = @anchor }
 }
 
 // Takes in a good or fair level, which is the one to come back to from now on.
@@ -78,7 +78,7 @@ pub fn Calm.note_trusted(
   edit self,
   trusted: Trusted,
   previous: Echo?,
-  echoes: [Echo],
+  echoes: Echoes,
   config: Config,
 ) {
   water = trusted.water
@@ -88,7 +88,7 @@ pub fn Calm.note_trusted(
       and water.is_within(anchor.rest.water, config.ripple_mm) {
     anchor.rest
   } else {
-    Rest { water, rung: copy echoes.last_where(found => found.distance_mm < water.distance_mm) }
+    Rest { water, rung: echoes.front_of(water) }
   }
 
   @anchor = Anchor { trusted, rest }
@@ -125,7 +125,7 @@ fn Anchor.note_step(edit self, step: Step, config: Config) {
     @rest.has_waves = true
   }
 
-  if step.fall_mm() <= apart_mm { return }
+  if not step.is_fall() { return }
   if step.is_long(config) {
     @stray = :far
   } else if not @is_wave(step) {

@@ -145,8 +145,7 @@ pub fn Displaced.note_level(edit self, step: Step, map: FixedMap, config: Config
   }
 
   water = step.water
-  fall_mm = step.fall_mm()
-  @fall_count = if fall_mm > apart_mm { min(@fall_count + 1, telling_falls) } else { 0 }
+  @fall_count = if step.is_fall() { min(@fall_count + 1, telling_falls) } else { 0 }
 
   lost_before = @hold?.lost_before else @lost
   @lost.note_step(step, config)
@@ -168,7 +167,7 @@ pub fn Displaced.note_level(edit self, step: Step, map: FixedMap, config: Config
   if has_left_its_echo(step, map) {
     @hold_back(step.previous, step, lost_before, is_heard: true)
     @fall_count = min(@fall_count, 1)
-  } else if fall_mm > apart_mm {
+  } else if step.is_fall() {
     is_heard = is_still_heard(step, map, config)
     if is_long or is_heard or @hold is none {
       @hold_back(step.previous, step, lost_before, is_heard)
@@ -235,7 +234,7 @@ fn follow(left: Echo?, step: Step) -> Echo? {
     }
   }
 
-  if step.fall_mm() > apart_mm { step.previous } else { left }
+  if step.is_fall() { step.previous } else { left }
 }
 
 // Whether a shot still has a surface, much as it was, well behind `found`.
@@ -280,7 +279,7 @@ fn Displaced.find_contender(self, step: Step, map: FixedMap, config: Config) -> 
 fn Hold.has_moved(self, found: Echo, step: Step, map: FixedMap) -> Bool {
   found.distance_mm < step.water.distance_mm
     and not sounds_fixed(found, map)
-    and not step.had_apart(@echoes, @origin_mm, found)
+    and not step.was_in_shot(found, @echoes, @origin_mm)
     and (found.distance_mm < @origin_mm - still_mm or step.has_carried(found, @echoes, @origin_mm))
 }
 

@@ -1,7 +1,8 @@
 // What's left of a profile once it has been scanned: a short list of echoes.
 
 import ./sound { Distance, Factor, Shift, max_distance_mm }
-import ./strength { is_as_loud, is_fainter }
+import ./strength { excess_db, is_as_loud, is_fainter }
+import ./thresholds { still_mm }
 
 // One in every 120 mm of the longest range. A profile with more is interference.
 pub const max_echoes = 500
@@ -72,6 +73,21 @@ pub fn Echoes.all(self) -> [Echo] { @items[..@count] }
 
 pub fn Echoes.first_in_window(self) -> Echo? {
   copy @all().first_where(found => found.is_in_window)
+}
+
+// The echo that's just in front of a level.
+pub fn Echoes.front_of(self, level: Echo) -> Echo? {
+  copy @all().last_where(found => found.distance_mm < level.distance_mm)
+}
+
+// Whether this shot has `found`, from a later one, as well as its own level at `level_mm`. Beyond
+// its flicker, the echo may have grown by `gain_db` since.
+pub fn Echoes.has_beside_level(self, found: Echo, level_mm: Distance, gain_db: Int = 0) -> Bool {
+  @all().any(earlier => {
+    earlier.distance_mm != level_mm
+      and found.is_within(earlier, still_mm + max(found.spread_mm(), earlier.spread_mm()))
+      and excess_db(found.strength_db, earlier.strength_db) <= gain_db
+  })
 }
 
 pub fn Echoes.add(edit self, echo: Echo) {

@@ -2,8 +2,7 @@
 
 import ./config { Config }
 import ./echo { Echo, Echoes, clean_blur_mm }
-import ./sound { Shift }
-import ./step
+import ./sound { Distance, Shift }
 import ./surface { Behind, drowns_water, is_stray }
 import ./thresholds { apart_mm, jitter_mm, same_place_mm, still_mm, telling_move_mm }
 
@@ -54,7 +53,7 @@ pub type History {
   pub readonly is_after_gap: Bool = true,
   // The last shot that gave a level, and that level's distance.
   pub readonly last_echoes: Echoes = Echoes.new(),
-  last_mm: u16 = 0,
+  last_mm: Distance = 0,
   // Where the surface last may have changed echoes, and whether it has since moved away.
   origin_mm: u16 = 0,
   has_moved: Bool = false,
@@ -150,9 +149,12 @@ pub fn History.resume(edit self, standing: Standing) {
   (@has_strayed, @has_slipped, @challenged_mm) = (false, false, none)
 }
 
-// Whether the last level's shot had this echo as well as the level's own.
-pub fn History.was_heard_apart(self, found: Echo) -> Bool {
-  step.has_apart(@last_echoes, @last_mm, found)
+// Whether the last level's shot had this echo, just as it is now, as well as the level's own.
+// Unlike `Step.was_heard_apart`, this allows for neither drift nor the plate. It lets a request
+// learn the echo, so a wrong yes could put the water in the map, while a wrong no costs at most a
+// refusal.
+pub fn History.was_heard_unchanged(self, found: Echo) -> Bool {
+  @last_echoes.has_beside_level(found, @last_mm)
 }
 
 // The thermometer can put the water just where a rung was. But a slight drift may not be real.

@@ -10,7 +10,7 @@ import ./fixed_map { FixedMap }
 import ./sound { Distance, max_distance_mm }
 import ./step { Step }
 import ./strength { is_as_loud, is_fainter }
-import ./thresholds { apart_mm, still_mm }
+import ./thresholds { still_mm }
 
 pub type Lost {
   // How far above the level an echo could be the water. A stray is no louder than its water, so a
@@ -28,7 +28,7 @@ pub fn Lost.note_step(edit self, step: Step, config: Config) {
   room_mm = room_above(step)
   if room_mm <= 0 { return }
 
-  is_fall = step.fall_mm() > apart_mm
+  is_fall = step.is_fall()
   is_long_fall = is_fall and step.is_long(config)
   has_faded = step.has_faded()
 

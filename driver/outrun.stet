@@ -14,7 +14,7 @@ pub type Pair { level: Echo, front: Echo }
 
 // Keeps a pair for as long as its level stays put.
 pub fn follow_pair(pair: Pair?, step: Step) -> Pair? {
-  front = try step.front()
+  front = try step.echoes.front_of(step.water)
   if pair is some(first)
       and step.water.is_within(first.level, jitter_mm)
       and front.is_within(first.front, telling_move_mm) {
@@ -31,7 +31,7 @@ pub fn follow_pair(pair: Pair?, step: Step) -> Pair? {
 // Finds an echo that may have risen from the level, by degrees or in this step.
 pub fn find_risen(pair: Pair?, step: Step, map: FixedMap) -> Echo? {
   if pair is some(first)
-      and step.front() is some(front)
+      and step.echoes.front_of(step.water) is some(front)
       and Int(first.front.distance_mm) - front.distance_mm > 2 * jitter_mm
       and front.is_loud_beside(step.water)
       and is_unexplained(front, step, map) {

@@ -4,8 +4,8 @@ import ./config { Config }
 import ./echo { Echo, Echoes }
 import ./plate { Plate }
 import ./sound { Distance, Shift }
-import ./strength { excess_db, is_fainter, is_louder }
-import ./thresholds { still_mm, telling_move_mm }
+import ./strength { is_fainter, is_louder }
+import ./thresholds { apart_mm, still_mm, telling_move_mm }
 
 pub data Step {
   previous: Echo,
@@ -26,16 +26,14 @@ pub data Step {
 // This is negative for a rise.
 pub fn Step.fall_mm(self) -> Int { Int(@water.distance_mm) - @previous.distance_mm }
 
+// Whether the level has fallen far enough for its old echo to be heard by itself, and learned.
+pub fn Step.is_fall(self) -> Bool { @fall_mm() > apart_mm }
+
 pub fn Step.gain_db(self) -> Int { Int(@water.strength_db) - @previous.strength_db }
 
 pub fn Step.has_grown(self) -> Bool { is_louder(@water.strength_db, @previous.strength_db) }
 
 pub fn Step.has_faded(self) -> Bool { is_fainter(@water.strength_db, @previous.strength_db) }
-
-// The nearest echo in front of the later level.
-pub fn Step.front(self) -> Echo? {
-  copy @echoes.all().last_where(found => found.distance_mm < @water.distance_mm)
-}
 
 // Whether the level has moved too far for a wave, or for passing an obstacle.
 pub fn Step.is_long(self, config: Config) -> Bool {
@@ -47,32 +45,24 @@ pub fn Step.is_from_plate(self, found: Echo) -> Bool {
   @plate is some(known) and known.explains(found)
 }
 
-// Whether the last level's shot had this echo as well as the level's own.
+// Whether the last level's shot had this echo as well as the level's own. An echo that seems new
+// starts a wait, so this allows for the thermometer's drift and for the plate's return.
 pub fn Step.was_heard_apart(self, found: Echo, gain_db: Int = 0) -> Bool {
-  @had_apart(@previous_echoes, @previous.distance_mm, found, gain_db)
+  @was_in_shot(found, @previous_echoes, @previous.distance_mm, gain_db)
     or (found.before(@drift) is some(undrifted)
-      and @had_apart(@previous_echoes, @previous.distance_mm, undrifted, gain_db))
+      and @was_in_shot(undrifted, @previous_echoes, @previous.distance_mm, gain_db))
 }
 
-// Whether a shot whose level was at `level_mm` has another echo where `found` is. Beyond its
-// flicker, that may have grown by `gain_db` since.
-pub fn has_apart(echoes: Echoes, level_mm: Int, found: Echo, gain_db: Int = 0) -> Bool {
-  echoes.all().any(earlier => {
-    earlier.distance_mm != level_mm
-      and found.is_within(earlier, still_mm + max(found.spread_mm(), earlier.spread_mm()))
-      and excess_db(found.strength_db, earlier.strength_db) <= gain_db
-  })
-}
-
-// The same, for one that may also have grown by the bounce of a plate that has come back.
-pub fn Step.had_apart(
+// Whether an earlier shot had this echo beside its level, even if the bounce of a plate that has
+// come back has been added to it since.
+pub fn Step.was_in_shot(
   self,
+  found: Echo,
   echoes: Echoes,
   level_mm: Distance,
-  found: Echo,
   gain_db: Int = 0,
 ) -> Bool {
-  if has_apart(echoes, level_mm, found, gain_db) { return true }
+  if echoes.has_beside_level(found, level_mm, gain_db) { return true }
   known = @plate else return false
   echoes.all().any(earlier => {
     earlier.distance_mm != level_mm
