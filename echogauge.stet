@@ -13,8 +13,8 @@ import ./driver/calm { Calm, Trusted }
 import ./driver/config as configs
 import ./driver/corrector { Corrector }
 import ./driver/displaced { Displaced }
-import ./driver/drift { Drift }
 import ./driver/echo { Echo, Echoes }
+import ./driver/fitter { Fitter }
 import ./driver/fixed_map { FixedMap }
 import ./driver/grade { Context, History }
 import ./driver/plate { Plate }
@@ -85,7 +85,7 @@ pub type Gauge {
   receiver: Receiver,
   corrector: Corrector,
   map: FixedMap,
-  drift: Drift,
+  fitter: Fitter,
   track: Track,
   displaced: Displaced,
   history: History,
@@ -111,7 +111,7 @@ pub fn Gauge.new(config: Config, known: [FixedEcho] = []) -> Gauge {
     receiver: Receiver.new(),
     corrector: Corrector.new(),
     map: FixedMap.new(known),
-    drift: Drift.new(),
+    fitter: Fitter.new(),
     track: Track.new(Limits {
       max_rate: config.max_rate_mm_per_hour,
       ripple_mm: config.ripple_mm,
@@ -300,7 +300,7 @@ pub fn Gauge.measure(edit self, now: MonotonicTime) -> Reading fails TimeWentBac
       receiver: gauge.receiver,
       corrector: gauge.corrector,
       map: gauge.map,
-      drift: gauge.drift,
+      fitter: gauge.fitter,
       last_shot_at: now,
     }) and gauge.map.is_same(old @map)
   }
@@ -349,12 +349,12 @@ pub fn Gauge.measure(edit self, now: MonotonicTime) -> Reading fails TimeWentBac
 
   echoes = scan.echoes(@config.range_mm, @config.target_mm, @corrector.factor)
   @map.scale = if heard is none {
-    @drift.best_scale(echoes, scan.speed, @map)
+    @fitter.best_scale(echoes, scan.speed, @map)
   } else {
     sound.uncorrected
   }
 
-  @drift.note_shot(scan.speed)
+  @fitter.note_shot(scan.speed)
 
   target_echo = if heard is none { none } else { echoes.first_in_window() }
   plate = @corrector.recognize(target_echo, @config.bounce_loss_db)
@@ -560,7 +560,7 @@ fn Gauge.note_move(
     plate,
     is_after_gap: @history.is_after_gap,
     reach_mm,
-    drift: @drift.since_level(@map),
+    map_shift: @fitter.shift_since_level(@map),
   }
 
   contender = @displaced.note_level(step, @map, @config)
@@ -584,7 +584,7 @@ fn Gauge.with_level(
 ) -> Reading {
   claim identical(self, Gauge {
     ..old self,
-    drift: @drift,
+    fitter: @fitter,
     history: @history,
     displaced: @displaced,
     calm: @calm,
@@ -640,11 +640,11 @@ fn Gauge.with_level(
     has_contender: @displaced.is_contender(),
     behind: choice.behind,
     lacks_correction: @config.target_mm is not none and not @corrector.is_recent(now),
-    shift: @corrector.shift,
-    drift: @drift.since_level(@map),
+    correction_shift: @corrector.shift,
+    map_shift: @fitter.shift_since_level(@map),
   }
 
-  @drift.note_level(water, @map)
+  @fitter.note_level(water, @map)
   confidence = @history.note_level(water, echoes, context, @config)
   @note_grade(confidence, water, previous, echoes, choice.behind, has_rival)
   :fresh(Fresh { level_mm: @level_of(water), grade: confidence })

@@ -49,7 +49,7 @@ pub fn Corrector.note_heard(
   speed: Speed,
   now: MonotonicTime,
   confirmations: Confirmations,
-  map_scale: Factor = uncorrected,
+  map_scale: Factor,
 ) {
   // A factor is taken at once or when its shots agree, and otherwise only counted.
   spec is_sudden = old @in_use is not none and not is_within_limit(factor, old @factor)

@@ -6,8 +6,8 @@ test "a correction that changes by 0.3% is taken at once, and a larger change is
   (factor, is_taken) =
     each((1_003_000, true), (1_003_001, false), (997_000, true), (996_999, false))
   var corrector = Corrector.new()
-  corrector.note_heard(uncorrected, speed, at(0s), 3)
-  corrector.note_heard(factor, speed, at(1s), 3)
+  corrector.note_heard(uncorrected, speed, at(0s), 3, map_scale: uncorrected)
+  corrector.note_heard(factor, speed, at(1s), 3, map_scale: uncorrected)
   expect corrector.factor == if is_taken { factor } else { uncorrected }
   expect corrector.is_confirming() != is_taken
 }
@@ -38,7 +38,8 @@ test "the corrector agrees with a model that remembers every shot" (
   var corrector = Corrector.new(), taken: (Int, Int)? = none, waiting = List<Int>()
   for second, shot in shots {
     if shot is some(notch) {
-      corrector.note_heard(995_000 + 2000 * notch, speed, at(second * 1s), confirmations)
+      factor = 995_000 + 2000 * notch
+      corrector.note_heard(factor, speed, at(second * 1s), confirmations, map_scale: uncorrected)
       waiting.push(notch)
       run = copy waiting.last_items(confirmations)
       is_confirmed = run.size == confirmations

@@ -62,11 +62,11 @@ pub fn FixedMap.new(known: [FixedEcho] = []) -> FixedMap {
 pub fn FixedMap.placed(self, found: Echo) -> Echo { found.scaled(@scale) }
 
 // How far a fixed echo may seem to move. A thermometer that's off by 0.6 degrees moves it by 0.1%.
-fn drift_mm(distance: Distance) -> Size { cell_mm / 2 + distance / 1000 }
+fn tolerance_mm(distance: Distance) -> Size { cell_mm / 2 + distance / 1000 }
 
 // How many cells are far enough above the water to be learned.
 fn cells_above(water_mm: Distance) -> Size {
-  max(water_mm - drift_mm(water_mm) - guard_mm, 0) / cell_mm
+  max(water_mm - tolerance_mm(water_mm) - guard_mm, 0) / cell_mm
 }
 
 // Whether an echo is far enough above a surface to be learned.
@@ -105,8 +105,8 @@ pub fn FixedMap.strength_around(self, place_mm: Distance) -> u8? {
       == (result is some(strength_db) and strength_db >= least_db)
   }
 
-  first = max(place_mm - drift_mm(place_mm), 0) / cell_mm
-  last = min(place_mm + drift_mm(place_mm), max_distance_mm) / cell_mm
+  first = max(place_mm - tolerance_mm(place_mm), 0) / cell_mm
+  last = min(place_mm + tolerance_mm(place_mm), max_distance_mm) / cell_mm
   var loudest: u8? = none
   for cell in first..last + 1 {
     invariant every done in first..cell {
@@ -120,9 +120,9 @@ pub fn FixedMap.strength_around(self, place_mm: Distance) -> u8? {
     if @points[cell] >= known_points { loudest = max(@strength_db[cell], loudest else 0) }
   }
 
-  // Each of those cells has a distance that's within the drift.
+  // Each of those cells has a distance that's within the tolerance.
   prove every cell in first..last + 1 {
-    if @has_obstacle(max(cell * cell_mm, place_mm - drift_mm(place_mm)), @strength_db[cell]) {
+    if @has_obstacle(max(cell * cell_mm, place_mm - tolerance_mm(place_mm)), @strength_db[cell]) {
       @has_obstacle_around(place_mm, @strength_db[cell])
     }
   }

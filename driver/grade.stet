@@ -26,9 +26,9 @@ pub data Context {
   // Whether the site has a target, and no recent correction from it.
   lacks_correction: Bool,
   // A correction that has moved every echo since the last level.
-  shift: Shift?,
-  // The same, for the thermometer's drift.
-  drift: Shift,
+  correction_shift: Shift?,
+  // The same, for the thermometer's drift, as the map's stretch has measured it.
+  map_shift: Shift,
 }
 
 const weak_margin_db = 6
@@ -159,10 +159,11 @@ pub fn History.was_heard_unchanged(self, found: Echo) -> Bool {
 
 // The thermometer can put the water just where a rung was. But a slight drift may not be real.
 fn History.may_have_been_in_front(self, water: Echo, context: Context) -> Bool {
-  undrifted = water.before(context.drift) else water
+  undrifted = water.before(context.map_shift) else water
   @was_heard_in_front(undrifted)
     or (undrifted != water and undrifted.is_within(water, still_mm) and @was_heard_in_front(water))
-    or (undrifted.before(context.shift) is some(earlier) and @was_heard_in_front(earlier))
+    or (undrifted.before(context.correction_shift) is some(earlier)
+      and @was_heard_in_front(earlier))
 }
 
 fn History.was_heard_in_front(self, water: Echo) -> Bool {

@@ -19,8 +19,8 @@ pub data Step {
   is_after_gap: Bool,
   // How far the water could have moved between them.
   reach_mm: Distance,
-  // How far the known obstacles seemed to move.
-  drift: Shift,
+  // How far the known obstacles seemed to move, as the map was stretched to fit them.
+  map_shift: Shift,
 }
 
 // This is negative for a rise.
@@ -49,7 +49,7 @@ pub fn Step.is_from_plate(self, found: Echo) -> Bool {
 // starts a wait, so this allows for the thermometer's drift and for the plate's return.
 pub fn Step.was_heard_apart(self, found: Echo, gain_db: Int = 0) -> Bool {
   @was_in_shot(found, @previous_echoes, @previous.distance_mm, gain_db)
-    or (found.before(@drift) is some(undrifted)
+    or (found.before(@map_shift) is some(undrifted)
       and @was_in_shot(undrifted, @previous_echoes, @previous.distance_mm, gain_db))
 }
 

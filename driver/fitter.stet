@@ -30,7 +30,7 @@ table Fit | points: Int {
   on      | 3
 }
 
-pub type Drift {
+pub type Fitter {
   // The speed of sound by the last shot's thermometer.
   speed: Speed? = none,
   // The last level's place in the map, and the map's scale then.
@@ -38,22 +38,22 @@ pub type Drift {
   level_scale: Factor = uncorrected,
 }
 
-pub fn Drift.new() -> Drift { Drift {} }
+pub fn Fitter.new() -> Fitter { Fitter {} }
 
-pub fn Drift.note_shot(edit self, speed: Speed) { @speed = speed }
+pub fn Fitter.note_shot(edit self, speed: Speed) { @speed = speed }
 
-pub fn Drift.note_level(edit self, water: Echo, map: FixedMap) {
+pub fn Fitter.note_level(edit self, water: Echo, map: FixedMap) {
   (@level_mm, @level_scale) = (map.placed(water).distance_mm, map.scale)
 }
 
 // How far the obstacles have seemed to move since the last level.
-pub fn Drift.since_level(self, map: FixedMap) -> Shift {
+pub fn Fitter.shift_since_level(self, map: FixedMap) -> Shift {
   Shift { from: map.scale, to: @level_scale }
 }
 
 // The scale that the map should have for a shot. A tie goes to the one that's nearest the
 // likeliest.
-pub fn Drift.best_scale(self, echoes: Echoes, speed: Speed, map: FixedMap) -> Factor {
+pub fn Fitter.best_scale(self, echoes: Echoes, speed: Speed, map: FixedMap) -> Factor {
   claim never panics
   claim never allocates
   claim terminates
@@ -84,12 +84,12 @@ pub fn Drift.best_scale(self, echoes: Echoes, speed: Speed, map: FixedMap) -> Fa
 }
 
 // How far a shot may move the scale.
-fn Drift.reach(self, speed: Speed) -> Size {
+fn Fitter.reach(self, speed: Speed) -> Size {
   last = @speed else return first_reach
   shot_reach + (speed - last).abs() * uncorrected / last
 }
 
-fn Drift.likeliest_scale(self, echoes: [Echo], speed: Speed, map: FixedMap) -> Factor {
+fn Fitter.likeliest_scale(self, echoes: [Echo], speed: Speed, map: FixedMap) -> Factor {
   if @speed is some(last)
       and last != speed
       and Factor.of(map.scale * last / speed) is some(by_thermometer)
@@ -105,7 +105,7 @@ fn Drift.likeliest_scale(self, echoes: [Echo], speed: Speed, map: FixedMap) -> F
 }
 
 // Whether to take it that the level hasn't moved, and only the scale has.
-fn Drift.is_still_at(self, scale: Factor, echoes: [Echo], map: FixedMap) -> Bool {
+fn Fitter.is_still_at(self, scale: Factor, echoes: [Echo], map: FixedMap) -> Bool {
   level = echoes.first_where(
     found => (scaled(found.distance_mm, scale) - @level_mm).abs() <= jitter_mm
   ) else return false
@@ -119,18 +119,18 @@ fn Drift.is_still_at(self, scale: Factor, echoes: [Echo], map: FixedMap) -> Bool
     and @total_points(echoes, scale, map) > 0
 }
 
-fn Drift.total_points(self, echoes: [Echo], scale: Factor, map: FixedMap) -> Int {
+fn Fitter.total_points(self, echoes: [Echo], scale: Factor, map: FixedMap) -> Int {
   echoes.sum(found => @points(found, scale, map))
 }
 
-fn Drift.points(self, found: Echo, scale: Factor, map: FixedMap) -> Int {
+fn Fitter.points(self, found: Echo, scale: Factor, map: FixedMap) -> Int {
   placed = found.scaled(scale)
   front = @fit(placed.front_mm(), found, map)
   back = if found.spread_mm() == 0 { front } else { @fit(placed.back_mm(), found, map) }
   front.points + back.points
 }
 
-fn Drift.fit(self, end_mm: Distance, found: Echo, map: FixedMap) -> Fit {
+fn Fitter.fit(self, end_mm: Distance, found: Echo, map: FixedMap) -> Fit {
   if cell_end_mm(end_mm) > @level_mm - freeboard_mm { return :off }
   if @could_have_made(map.strength_in(end_mm), found) { return :on }
 
@@ -141,7 +141,7 @@ fn Drift.fit(self, end_mm: Distance, found: Echo, map: FixedMap) -> Fit {
 
 // Rain makes an obstacle quieter. But the first shot reaches far, and a quieter echo is then more
 // likely to be water that has covered it.
-fn Drift.could_have_made(self, fixed_db: u8?, found: Echo) -> Bool {
+fn Fitter.could_have_made(self, fixed_db: u8?, found: Echo) -> Bool {
   known_db = fixed_db else return false
   if @speed is none { return is_as_loud(found.strength_db, known_db) }
   not is_louder(found.strength_db, known_db)
