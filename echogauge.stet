@@ -434,7 +434,7 @@ pub fn Gauge.learn_obstacles(edit self, down_to_mm: Int) -> List<FixedEcho> fail
       and not @could_be_water(part, echoes)
   })
 
-  @map.add((parts + obstacles.all()).map(found => @map.placed(found)))
+  @map.add(parts + obstacles.all())
 }
 
 // The fixed echoes that have been learned, nearest first. Each is within 16 mm of its distance,
@@ -685,7 +685,7 @@ fn Gauge.without_level(edit self, now: MonotonicTime, reason: Reason) -> Reading
 // Whether learning an echo of the last shot could put the water in the map.
 fn Gauge.could_be_water(self, found: Echo, echoes: Echoes) -> Bool {
   level = @track.surface?.echo else return false
-  if not fixed_map.is_clear_of(@map.placed(found), @map.placed(level)) { return true }
+  if not fixed_map.is_clear_of(found, level, @map.scale) { return true }
   if @displaced.is_waiting_for(found, level, echoes, @track, @last_shot_at, @config) { return true }
 
   // An echo that has come since the last level hasn't had the chance to start a wait.

@@ -11,7 +11,7 @@ import ./echo { Echo, Echoes, clean_blur_mm }
 import ./fixed_map { FixedMap }
 import ./lost { Lost }
 import ./outrun { Pair }
-import ./sound { Distance, max_distance_mm }
+import ./sound { Distance, max_distance_mm, uncorrected }
 import ./step { Step }
 import ./strength { is_as_loud }
 import ./surface { is_stray, sounds_fixed }
@@ -237,12 +237,13 @@ fn follow(left: Echo?, step: Step) -> Echo? {
   if step.is_fall() { step.previous } else { left }
 }
 
-// Whether a shot still has a surface, much as it was, well behind `found`.
+// Whether a shot still has a surface, much as it was, well behind `found`. That's a question about
+// the shot alone, and not about which cells may be learned, so the map's stretch is left out.
 pub fn is_heard_behind(surface: Echo, found: Echo, echoes: Echoes, config: Config) -> Bool {
   echoes.all().any(other => {
     other.is_within(surface, search_mm)
       and other.sounds_like(surface)
-      and fixed_map.is_clear_of(found, other)
+      and fixed_map.is_clear_of(found, other, uncorrected)
       and not is_bounce(other, echoes.all(), config.bounce_loss_db)
   })
 }

@@ -1,6 +1,6 @@
 // What's left of a profile once it has been scanned: a short list of echoes.
 
-import ./sound { Distance, Factor, Shift, max_distance_mm }
+import ./sound { Distance, Shift, max_distance_mm }
 import ./strength { excess_db, is_as_loud, is_fainter }
 import ./thresholds { still_mm }
 
@@ -48,10 +48,6 @@ pub fn Echo.sounds_like(self, other: Echo) -> Bool { is_as_loud(@strength_db, ot
 // Whether it's loud enough for `level` to be its stray, which would be no louder than itself.
 pub fn Echo.is_loud_beside(self, level: Echo) -> Bool {
   not is_fainter(@strength_db, level.strength_db)
-}
-
-pub fn Echo.scaled(self, scale: Factor) -> Echo {
-  Echo { ..self, distance_mm: u16(sound.scaled(@distance_mm, scale)) }
 }
 
 // The echo as it would have been before a shift, if there was one and it was in range then.

@@ -6,7 +6,8 @@
 
 import ./echo { Echo, Echoes }
 import ./fixed_map { FixedMap, cell_end_mm }
-import ./sound { Distance, Factor, Shift, Speed, max_distance_mm, min_factor, scaled, uncorrected }
+import ./place { Place }
+import ./sound { Factor, Shift, Speed, max_distance_mm, min_factor, uncorrected }
 import ./strength { is_as_loud, is_louder }
 import ./thresholds { apart_mm, hidden_mm, jitter_mm }
 
@@ -34,7 +35,7 @@ pub type Fitter {
   // The speed of sound by the last shot's thermometer.
   speed: Speed? = none,
   // The last level's place in the map, and the map's scale then.
-  level_mm: Distance = max_distance_mm,
+  level: Place = Place { mm: max_distance_mm },
   level_scale: Factor = uncorrected,
 }
 
@@ -43,7 +44,7 @@ pub fn Fitter.new() -> Fitter { Fitter {} }
 pub fn Fitter.note_shot(edit self, speed: Speed) { @speed = speed }
 
 pub fn Fitter.note_level(edit self, water: Echo, map: FixedMap) {
-  (@level_mm, @level_scale) = (map.placed(water).distance_mm, map.scale)
+  (@level, @level_scale) = (map.place(water.distance_mm), map.scale)
 }
 
 // How far the obstacles have seemed to move since the last level.
@@ -62,7 +63,7 @@ pub fn Fitter.best_scale(self, echoes: Echoes, speed: Speed, map: FixedMap) -> F
 
   // Another scale can only do better by these, and most shots have few.
   misfits = echoes.filter(found => {
-    scaled(found.front_mm(), min_factor) < @level_mm
+    Place.at(found.front_mm(), min_factor).mm < @level.mm
       and @points(found, likeliest, map) < 2 * Fit.on.points
   })
 
@@ -107,15 +108,16 @@ fn Fitter.likeliest_scale(self, echoes: [Echo], speed: Speed, map: FixedMap) -> 
 // Whether to take it that the level hasn't moved, and only the scale has.
 fn Fitter.is_still_at(self, scale: Factor, echoes: [Echo], map: FixedMap) -> Bool {
   level = echoes.first_where(
-    found => (scaled(found.distance_mm, scale) - @level_mm).abs() <= jitter_mm
+    found => Place.at(found.distance_mm, scale).is_within(@level, jitter_mm)
   ) else return false
+  rescaled = Place.at(level.distance_mm, scale)
 
   // A level that's on an obstacle may be that obstacle's, and would be trusted once it had left.
-  if map.strength_in(scaled(level.distance_mm, scale)) is not none { return true }
+  if map.strength_in(rescaled) is not none { return true }
 
   // After a long step of the thermometer, the water may fit a rung's place as well as the rung
   // does.
-  not level.scaled(scale).is_within(map.placed(level), apart_mm)
+  not rescaled.is_within(map.place(level.distance_mm), apart_mm)
     and @total_points(echoes, scale, map) > 0
 }
 
@@ -124,19 +126,19 @@ fn Fitter.total_points(self, echoes: [Echo], scale: Factor, map: FixedMap) -> In
 }
 
 fn Fitter.points(self, found: Echo, scale: Factor, map: FixedMap) -> Int {
-  placed = found.scaled(scale)
-  front = @fit(placed.front_mm(), found, map)
-  back = if found.spread_mm() == 0 { front } else { @fit(placed.back_mm(), found, map) }
+  (middle, spread_mm) = (Place.at(found.distance_mm, scale), found.spread_mm())
+  front = @fit(middle.nearer_by(spread_mm), found, map)
+  back = if spread_mm == 0 { front } else { @fit(middle.farther_by(spread_mm), found, map) }
   front.points + back.points
 }
 
-fn Fitter.fit(self, end_mm: Distance, found: Echo, map: FixedMap) -> Fit {
-  if cell_end_mm(end_mm) > @level_mm - freeboard_mm { return :off }
-  if @could_have_made(map.strength_in(end_mm), found) { return :on }
+fn Fitter.fit(self, end: Place, found: Echo, map: FixedMap) -> Fit {
+  if cell_end_mm(end) > @level.mm - freeboard_mm { return :off }
+  if @could_have_made(map.strength_in(end), found) { return :on }
 
   // Water that's rising to an obstacle mustn't draw it down.
-  is_clear = end_mm < @level_mm - hidden_mm
-  if is_clear and @could_have_made(map.strength_around(end_mm), found) { :near } else { :off }
+  is_clear = end.mm < @level.mm - hidden_mm
+  if is_clear and @could_have_made(map.strength_around(end), found) { :near } else { :off }
 }
 
 // Rain makes an obstacle quieter. But the first shot reaches far, and a quieter echo is then more

@@ -5,9 +5,11 @@
 // remembered as it was, until the water falls again.
 //
 // An echo's place in the map is its distance times the map's scale. So the whole map can follow a
-// thermometer that drifts, and nothing has to be learned again.
+// thermometer that drifts, and nothing has to be learned again. Only the functions that take a
+// `Place` leave that scaling to their caller.
 
 import ./echo { Echo }
+import ./place { Place }
 import ./sound { Distance, Factor, max_distance_mm, uncorrected }
 
 const cell_mm = 32
@@ -29,6 +31,8 @@ pub type FixedMap {
   pub scale: Factor = uncorrected,
 }
 
+// An obstacle, at the distance that it has when the map isn't stretched.
+//
 // For an obstacle that was surveyed and not learned, leave the strength out. Every echo at its
 // distance is then taken for it, unless the water is followed there.
 pub data FixedEcho { distance_mm: Distance, strength_db: u8 = 255 }
@@ -58,34 +62,34 @@ pub fn FixedMap.new(known: [FixedEcho] = []) -> FixedMap {
   map
 }
 
-// The echo at its place in the map.
-pub fn FixedMap.placed(self, found: Echo) -> Echo { found.scaled(@scale) }
+pub fn FixedMap.place(self, distance: Distance) -> Place { Place.at(distance, @scale) }
 
-// How far a fixed echo may seem to move. A thermometer that's off by 0.6 degrees moves it by 0.1%.
-fn tolerance_mm(distance: Distance) -> Size { cell_mm / 2 + distance / 1000 }
-
-// How many cells are far enough above the water to be learned.
-fn cells_above(water_mm: Distance) -> Size {
-  max(water_mm - tolerance_mm(water_mm) - guard_mm, 0) / cell_mm
-}
-
-// Whether an echo is far enough above a surface to be learned.
-pub fn is_clear_of(found: Echo, surface: Echo) -> Bool {
-  found.distance_mm / cell_mm < cells_above(surface.nearest_mm())
-}
+fn cell_of(place: Place) -> Size { place.mm / cell_mm }
 
 // Where the cell that this place is in ends.
-pub fn cell_end_mm(place_mm: Distance) -> Int { (place_mm / cell_mm + 1) * cell_mm }
+pub fn cell_end_mm(place: Place) -> Int { (cell_of(place) + 1) * cell_mm }
+
+// How far a fixed echo may seem to move. A thermometer that's off by 0.6 degrees moves it by 0.1%.
+fn tolerance_mm(place: Place) -> Size { cell_mm / 2 + place.mm / 1000 }
+
+// How many cells are far enough above the water to be learned.
+fn cells_above(water: Place) -> Size { cell_of(water.nearer_by(tolerance_mm(water) + guard_mm)) }
+
+// Whether an echo is far enough above a surface to be learned by a map that has this scale.
+pub fn is_clear_of(found: Echo, surface: Echo, scale: Factor) -> Bool {
+  nearest = Place.at(surface.distance_mm, scale).nearer_by(surface.blur_mm)
+  cell_of(Place.at(found.distance_mm, scale)) < cells_above(nearest)
+}
 
 // The strength of the obstacle in the cell that this place is in.
-pub fn FixedMap.strength_in(self, place_mm: Distance) -> u8? {
-  cell = place_mm / cell_mm
+pub fn FixedMap.strength_in(self, place: Place) -> u8? {
+  cell = cell_of(place)
   if @points[cell] >= known_points { @strength_db[cell] } else { none }
 }
 
 // Whether the cell that an echo from this distance falls in has an obstacle.
 pub fn FixedMap.is_taken(self, distance: Distance) -> Bool {
-  @strength_in(sound.scaled(distance, @scale)) is not none
+  @strength_in(@place(distance)) is not none
 }
 
 // The strength of the loudest fixed echo that could be heard at this distance.
@@ -95,18 +99,18 @@ pub fn FixedMap.strength_at(self, distance: Distance) -> u8? {
       == (result is some(strength_db) and strength_db >= least_db)
   }
 
-  @strength_around(sound.scaled(distance, @scale))
+  @strength_around(@place(distance))
 }
 
 // The same, for a place in the map.
-pub fn FixedMap.strength_around(self, place_mm: Distance) -> u8? {
+pub fn FixedMap.strength_around(self, place: Place) -> u8? {
   claim every least_db: Int {
-    @has_obstacle_around(place_mm, least_db)
+    @has_obstacle_around(place.mm, least_db)
       == (result is some(strength_db) and strength_db >= least_db)
   }
 
-  first = max(place_mm - tolerance_mm(place_mm), 0) / cell_mm
-  last = min(place_mm + tolerance_mm(place_mm), max_distance_mm) / cell_mm
+  first = cell_of(place.nearer_by(tolerance_mm(place)))
+  last = cell_of(place.farther_by(tolerance_mm(place)))
   var loudest: u8? = none
   for cell in first..last + 1 {
     invariant every done in first..cell {
@@ -120,10 +124,10 @@ pub fn FixedMap.strength_around(self, place_mm: Distance) -> u8? {
     if @points[cell] >= known_points { loudest = max(@strength_db[cell], loudest else 0) }
   }
 
-  // Each of those cells has a distance that's within the tolerance.
+  // Each of those cells has a place that's within the tolerance.
   prove every cell in first..last + 1 {
-    if @has_obstacle(max(cell * cell_mm, place_mm - tolerance_mm(place_mm)), @strength_db[cell]) {
-      @has_obstacle_around(place_mm, @strength_db[cell])
+    if @has_obstacle(max(cell * cell_mm, place.mm - tolerance_mm(place)), @strength_db[cell]) {
+      @has_obstacle_around(place.mm, @strength_db[cell])
     }
   }
 
@@ -142,18 +146,19 @@ pub simd fn FixedMap.learn(edit self, echoes: [Echo], water_mm: Distance) {
     }
   }
 
-  exposed_cells = cells_above(sound.scaled(water_mm, @scale))
+  exposed_cells = cells_above(@place(water_mm))
   for edit points in @points[..exposed_cells] { points = points.saturating_sub(1) }
 
   spec faded = @points
   for found in echoes {
     invariant every cell in 0..cell_count { @points[cell] >= faded[cell] }
 
-    placed = @placed(found)
-    if placed.distance_mm / cell_mm >= exposed_cells { continue }
-    for cell in placed.front_mm() / cell_mm..min(placed.back_mm() / cell_mm + 1, exposed_cells) {
-      @note_sighting(cell, found.strength_db)
-    }
+    middle = @place(found.distance_mm)
+    if cell_of(middle) >= exposed_cells { continue }
+
+    first = cell_of(middle.nearer_by(found.spread_mm()))
+    last = cell_of(middle.farther_by(found.spread_mm()))
+    for cell in first..min(last + 1, exposed_cells) { @note_sighting(cell, found.strength_db) }
   }
 }
 
@@ -178,22 +183,23 @@ pub fn parts_of(found: Echo) -> List<Echo> {
   })
 }
 
-// Puts placed echoes in the map at once, as having been there for long. Returns them as `list`
-// would.
+// Puts echoes in the map at once, as having been there for long. Returns them as `list` would.
 pub fn FixedMap.add(edit self, echoes: [Echo]) -> List<FixedEcho> {
   claim @scale == old @scale
-  claim every found in echoes { @has_obstacle(found.distance_mm, found.strength_db) }
+  claim every found in echoes {
+    @has_obstacle(@place_of(found.distance_mm), found.strength_db)
+  }
 
   // Only their cells change, and each takes the strength of one of them.
   claim every cell in 0..cell_count {
     (@points[cell] == old @points[cell] and @strength_db[cell] == old @strength_db[cell])
       or any found in echoes {
-        found.distance_mm / 32 == cell and found.strength_db == @strength_db[cell]
+        @place_of(found.distance_mm) / 32 == cell and found.strength_db == @strength_db[cell]
       }
   }
 
   added = FixedMap.new(echoes.map(found => {
-    FixedEcho { distance_mm: found.distance_mm, strength_db: found.strength_db }
+    FixedEcho { distance_mm: @place(found.distance_mm).mm, strength_db: found.strength_db }
   }))
 
   // A cell that isn't known may still have the strength of something that has gone.

@@ -116,3 +116,11 @@ test "a scale moves what's known and what's learned, but not the list" {
   map.hear(3, [Echo { distance_mm: 8180, strength_db: 60 }])
   expect map.list() == map_with_rung().list() + [FixedEcho { distance_mm: 8016, strength_db: 60 }]
 }
+
+test "an echo that's added to a stretched map goes where a shot would have learned it" {
+  var map = FixedMap.new()
+  map.scale = 980_000
+  expect map.add([Echo { distance_mm: 8180, strength_db: 60 }])
+    == [FixedEcho { distance_mm: 8016, strength_db: 60 }]
+  expect map.is_taken(8180) and not map.is_taken(8016)
+}
