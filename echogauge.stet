@@ -500,8 +500,8 @@ fn Gauge.interpret(edit self, echoes: Echoes, plate: Plate?, now: MonotonicTime)
       and @track.surface is some(gate)
       and (old @track.surface) is some(last)
       and known.is_alone_above(gate.echo, echoes.all()) {
-    (if @displaced.is_contender() { (old @displaced).is_contender() })
-      and if @displaced.is_holding() and not (old @displaced).is_holding() {
+    (if @displaced.has_heard_old_surface() { (old @displaced).has_heard_old_surface() })
+      and if @displaced.is_waiting() and not (old @displaced).is_waiting() {
         Int(gate.echo.distance_mm) - last.echo.distance_mm > 80
       }
   }
@@ -530,7 +530,7 @@ fn Gauge.interpret(edit self, echoes: Echoes, plate: Plate?, now: MonotonicTime)
 
       // If a stray has taken the track by mistake, the water is still where it was.
       nearest_mm = min(water.nearest_mm(), (previous else water).nearest_mm())
-      if not @displaced.is_holding() { @map.learn(echoes.all(), nearest_mm) }
+      if not @displaced.is_waiting() { @map.learn(echoes.all(), nearest_mm) }
       @with_level(water, previous, echoes, choice, now, is_jump: false)
     }
     :jumped(water) => {
@@ -563,8 +563,8 @@ fn Gauge.note_move(
     map_shift: @fitter.shift_since_level(@map),
   }
 
-  contender = @displaced.note_level(step, @map, @config)
-  @calm.note_step(step, contender, @displaced.lost, @config)
+  newcomer = @displaced.note_level(step, @map, @config)
+  @calm.note_step(step, newcomer, @displaced.lost, @config)
 }
 
 // Records a shot that couldn't be used, which breaks any run of confirmations.
@@ -614,8 +614,8 @@ fn Gauge.with_level(
     result is :fresh(fresh) and fresh.grade == :poor and @history.has_landed
   }
 
-  claim if @displaced.is_contender() { (old @displaced).is_contender() }
-  claim if @displaced.is_holding() { (old @displaced).is_holding() }
+  claim if @displaced.has_heard_old_surface() { (old @displaced).has_heard_old_surface() }
+  claim if @displaced.is_waiting() { (old @displaced).is_waiting() }
   claim @displaced.is_steady() == (old @displaced).is_steady()
   claim every water_mm: Int {
     every stray_mm: Int {
@@ -623,10 +623,10 @@ fn Gauge.with_level(
     }
   }
 
-  claim if (old @displaced).is_contender() and (old @calm).is_barred() {
+  claim if (old @displaced).has_heard_old_surface() and (old @calm).is_barred() {
     result is :fresh(fresh)
       and fresh.grade == :poor
-      and @displaced.is_contender()
+      and @displaced.has_heard_old_surface()
       and @calm.is_barred()
   }
 
@@ -637,7 +637,7 @@ fn Gauge.with_level(
     fixed_db: @map.strength_at(water.distance_mm),
     is_jump,
     has_rival,
-    has_contender: @displaced.is_contender(),
+    has_heard_old_surface: @displaced.has_heard_old_surface(),
     behind: choice.behind,
     lacks_correction: @config.target_mm is not none and not @corrector.is_recent(now),
     correction_shift: @corrector.shift,
@@ -665,14 +665,14 @@ fn Gauge.note_grade(
       water,
       behind,
       standing: @history.standing(),
-      is_holding: @displaced.is_holding(),
+      is_waiting: @displaced.is_waiting(),
       lost: @displaced.lost,
     }
 
     @calm.note_trusted(trusted, previous, echoes, @config)
   } else if @calm.note_poor(water, behind, has_rival) is some(trusted) {
     @history.resume(trusted.standing)
-    @displaced.resume(trusted.is_holding, trusted.lost)
+    @displaced.resume(trusted.is_waiting, trusted.lost)
   }
 }
 
@@ -698,7 +698,7 @@ fn Gauge.could_be_water(self, found: Echo, echoes: Echoes) -> Bool {
   }
 
   if displaced.is_heard_behind(level, found, echoes, @config) { return false }
-  @displaced.is_holding()
+  @displaced.is_waiting()
     or displaced.could_have_become(level, found, @track.reach_mm(@last_shot_at))
 }
 
@@ -738,14 +738,14 @@ spec fn Gauge.is_at(self, distance_mm: Int) -> Bool {
 spec fn Gauge.shields(self, water_mm: Int, stray_mm: Int) -> Bool {
   @track.surface is some(gate)
     and @displaced.shields(gate.echo, water_mm, stray_mm)
-    and (@is_at(water_mm) or @calm.keeps_hold())
+    and (@is_at(water_mm) or @calm.keeps_wait())
 }
 
 // Whether the level is on a stray that the water has been heard in front of.
 spec fn Gauge.doubts(self, water_mm: Int, stray_mm: Int) -> Bool {
   @is_at(stray_mm)
     and @shields(water_mm, stray_mm)
-    and @displaced.is_contender()
+    and @displaced.has_heard_old_surface()
     and @calm.is_barred()
 }
 

@@ -13,7 +13,7 @@ import ./thresholds { apart_mm, jitter_mm, same_place_mm, still_mm }
 const calm_levels = 30
 
 // A good or fair level, and what the gauge made of the surface then.
-pub data Trusted { water: Echo, behind: Behind, standing: Standing, is_holding: Bool, lost: Lost }
+pub data Trusted { water: Echo, behind: Behind, standing: Standing, is_waiting: Bool, lost: Lost }
 
 // The last trusted level that was still. Waves are trusted too, until they spoil a level, and the
 // water then calms down to this one and not to the last crest.
@@ -45,15 +45,15 @@ pub type Calm {
 
 pub fn Calm.new() -> Calm { Calm {} }
 
-// Takes in a step before it's graded. `contender` has come or moved in front of the level.
-pub fn Calm.note_step(edit self, step: Step, contender: Echo?, lost: Lost, config: Config) {
+// Takes in a step before it's graded. `newcomer` has come or moved in front of the level.
+pub fn Calm.note_step(edit self, step: Step, newcomer: Echo?, lost: Lost, config: Config) {
   claim if step.fall_mm() > 80 and step.is_long(config) { @is_barred() }
   claim if step.fall_mm() >= -80 {
-    (if (old self).is_barred() { @is_barred() }) and if (old self).keeps_hold() { @keeps_hold() }
+    (if (old self).is_barred() { @is_barred() }) and if (old self).keeps_wait() { @keeps_wait() }
   }
 
   // The anchor was a stray if the water shows up in front of it, or takes the level back.
-  is_upset = contender is some(found) and @anchor is some(anchor) and anchor.is_upset_by(found)
+  is_upset = newcomer is some(found) and @anchor is some(anchor) and anchor.is_upset_by(found)
   is_back = step.fall_mm() < 0
     and step.is_long(config)
     and @before_fall is some(earlier)
@@ -61,7 +61,7 @@ pub fn Calm.note_step(edit self, step: Step, contender: Echo?, lost: Lost, confi
   if is_upset or is_back { @anchor = @before_fall.take() }
 
   if edit @anchor is some(anchor) {
-    if contender is some(found) {
+    if newcomer is some(found) {
       if is_upset or lost.could_be(found, step.water) { anchor.stray = anchor.stray else :near }
     } else if anchor.stray is some(stray) and has_left(stray, step) {
       anchor.stray = none
@@ -110,9 +110,9 @@ pub fn Calm.note_poor(edit self, water: Echo, behind: Behind, has_rival: Bool) -
 
 // Whether this echo could be water that was silent when the anchor was trusted.
 fn Anchor.is_upset_by(self, found: Echo) -> Bool {
-  Trusted { water, is_holding, lost, .. } = @trusted
+  Trusted { water, is_waiting, lost, .. } = @trusted
   Int(water.distance_mm) - found.distance_mm > still_mm
-    and (is_holding or lost.could_be(found, water))
+    and (is_waiting or lost.could_be(found, water))
 }
 
 fn Anchor.is_regained_by(self, water: Echo) -> Bool {
@@ -162,9 +162,9 @@ fn is_alike(one: Echo, other: Echo) -> Bool {
 // The claims are written in terms of these, which are never compiled.
 
 // Whether no wait can end in a way that lets the map learn.
-pub spec fn Calm.keeps_hold(self) -> Bool {
-  (if @anchor is some(held) { held.stray == :far or held.trusted.is_holding })
-    and if @before_fall is some(held) { held.stray == :far or held.trusted.is_holding }
+pub spec fn Calm.keeps_wait(self) -> Bool {
+  (if @anchor is some(held) { held.stray == :far or held.trusted.is_waiting })
+    and if @before_fall is some(held) { held.stray == :far or held.trusted.is_waiting }
 }
 
 // Whether no wait can end until the level has risen by over 80 mm in one shot.

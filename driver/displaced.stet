@@ -60,13 +60,13 @@ pub type Displaced {
 pub fn Displaced.new() -> Displaced { Displaced {} }
 
 // Nothing may be learned while this is true.
-pub fn Displaced.is_holding(self) -> Bool { @hold is not none }
+pub fn Displaced.is_waiting(self) -> Bool { @hold is not none }
 
-// Whether an earlier surface could be the water.
-pub fn Displaced.is_contender(self) -> Bool { @hold is some(hold) and hold.was_heard }
+// Whether the surface that's being waited for has been heard since it lost the track.
+pub fn Displaced.has_heard_old_surface(self) -> Bool { @hold is some(hold) and hold.was_heard }
 
 // Whether that surface has been nearer than `distance_mm`, and was within 3 dB of this strength.
-pub fn Displaced.has_contender_like(self, strength_db: u8, distance_mm: Int) -> Bool {
+pub fn Displaced.has_heard_old_surface_like(self, strength_db: u8, distance_mm: Int) -> Bool {
   hold = @hold else return false
   if not hold.was_heard { return false }
   if hold.nearest_mm < distance_mm and is_as_loud(strength_db, hold.first.strength_db) {
@@ -106,7 +106,8 @@ pub fn Displaced.is_waiting_for(
   found.is_loud_beside(level) or @lost.could_be(found, level)
 }
 
-// Takes in a step. Returns any echo that has come or moved in front, and could be the water.
+// Takes in a step. Returns any newcomer, which is an echo that has come or moved in front of the
+// level, and could be the water.
 pub fn Displaced.note_level(edit self, step: Step, map: FixedMap, config: Config) -> Echo? {
   claim if Int(step.water.distance_mm) - step.previous.distance_mm <= 80 { @is_steady() }
   claim every water_mm: Int {
@@ -114,13 +115,13 @@ pub fn Displaced.note_level(edit self, step: Step, map: FixedMap, config: Config
       if is_behind(stray_mm, water_mm, config)
           and (old self).shields(step.previous, water_mm, stray_mm)
           and is_at(step.water, stray_mm)
-          and ((old self).is_contender()
+          and ((old self).has_heard_old_surface()
             or (is_at(step.previous, water_mm) and any found in step.echoes.all() {
               found.distance_mm == water_mm
                 and not map.explains(found)
                 and not (step.plate is some(plate) and plate.could_have_made(found))
             })) {
-        @is_contender()
+        @has_heard_old_surface()
       }
     }
   }
@@ -140,8 +141,8 @@ pub fn Displaced.note_level(edit self, step: Step, map: FixedMap, config: Config
   claim if step.plate is some(plate) and result is some(found) { not plate.has_made(found) }
   claim if step.plate is some(plate) and plate.is_alone_above(step.water, step.echoes.all()) {
     result is none
-      and (if @is_contender() { (old self).is_contender() })
-      and if @is_holding() { (old self).is_holding() or step.fall_mm() > 80 }
+      and (if @has_heard_old_surface() { (old self).has_heard_old_surface() })
+      and if @is_waiting() { (old self).is_waiting() or step.fall_mm() > 80 }
   }
 
   water = step.water
@@ -155,8 +156,8 @@ pub fn Displaced.note_level(edit self, step: Step, map: FixedMap, config: Config
   if risen is not none { @lost.note_rise(step) }
 
   // A stray that comes by way of the water moves when the water does, and that shows nothing.
-  contender = @find_contender(step, map, config) else risen
-  if contender is some(found) {
+  newcomer = @find_newcomer(step, map, config) else risen
+  if newcomer is some(found) {
     @hold_back(found, step, lost_before, is_heard: true, wait_mm: unheard_move_mm)
     @fall_count = 0
   } else if @hold is some(hold) and hold.is_undone_by(step) {
@@ -190,13 +191,13 @@ pub fn Displaced.note_level(edit self, step: Step, map: FixedMap, config: Config
     @hold_back(found, step, lost_before, is_heard: outrun.is_likelier(found, step))
   }
 
-  contender
+  newcomer
 }
 
 // Drops the doubts that have come since a trusted level. Any that it already had still stand.
-pub fn Displaced.resume(edit self, was_holding: Bool, lost: Lost) {
+pub fn Displaced.resume(edit self, was_waiting: Bool, lost: Lost) {
   @lost = lost
-  if not was_holding { @hold = none }
+  if not was_waiting { @hold = none }
   if edit @hold is some(hold) { hold.was_heard = false }
 }
 
@@ -211,7 +212,7 @@ fn Displaced.hold_back(
 ) {
   @hold = Hold {
     nearest_mm: min(Int(surface.distance_mm), @hold?.nearest_mm else max_distance_mm),
-    was_heard: is_heard or @is_contender(),
+    was_heard: is_heard or @has_heard_old_surface(),
     first: @hold?.first else surface,
     since: @hold?.since else step.previous_at,
     left: @hold?.left,
@@ -261,7 +262,7 @@ fn Hold.is_undone_by(self, step: Step) -> Bool {
     and (step.water.distance_mm - @nearest_mm).abs() <= apart_mm
 }
 
-fn Displaced.find_contender(self, step: Step, map: FixedMap, config: Config) -> Echo? {
+fn Displaced.find_newcomer(self, step: Step, map: FixedMap, config: Config) -> Echo? {
   returned = @lost.find(step, map, config, found => {
     (@lost.has_appeared(found, step) or (@hold is some(hold) and hold.has_moved(found, step, map)))
       and not step.is_from_plate(found)

@@ -21,7 +21,7 @@ pub data Context {
   // Whether a farther echo is waiting to be confirmed as the water.
   has_rival: Bool,
   // Whether a nearer one, that this level has taken the track from, may be the water.
-  has_contender: Bool,
+  has_heard_old_surface: Bool,
   behind: Behind,
   // Whether the site has a target, and no recent correction from it.
   lacks_correction: Bool,
@@ -96,7 +96,10 @@ pub fn History.note_level(
     result == :poor and @has_landed
   }
 
-  claim if context.has_rival or context.has_contender or water.reaches_window { result == :poor }
+  claim if context.has_rival or context.has_heard_old_surface or water.reaches_window {
+    result == :poor
+  }
+
   claim if context.lacks_correction { result != :good }
   claim if context.move_mm > 80 and is_stray(water, old @usual_db, config) { result == :poor }
 
@@ -178,7 +181,7 @@ fn History.grade(self, water: Echo, context: Context, is_faded: Bool) -> Grade {
   is_masked = (@is_swollen and water.blur_mm > clean_blur_mm)
     or (context.fixed_db is some(fixed_db) and water.strength_db < Int(fixed_db) + dominant_db)
   may_be_obstacle = @has_landed or @has_slipped or (context.behind != :nothing and not @has_moved)
-  is_challenged = context.has_contender or @challenged_mm is not none
+  is_challenged = context.has_heard_old_surface or @challenged_mm is not none
   if is_masked or may_be_obstacle or is_challenged or @has_strayed { return :poor }
   if water.reaches_window { return :poor }
   if water.margin_db < weak_margin_db or water.blur_mm > wide_blur_mm { return :poor }

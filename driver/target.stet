@@ -39,7 +39,7 @@ pub fn hear(scan: Scan, last: Echo?, displaced: Displaced, config: Config) -> Fa
 
   // The last level may be a stray's, with the water in the window. Correcting by that would hold
   // the water still and move the stray, which would then be trusted, and the water learned.
-  if displaced.has_contender_like(plate.strength_db, below_mm) { return none }
+  if displaced.has_heard_old_surface_like(plate.strength_db, below_mm) { return none }
 
   factor = sound.factor_for(plate.flight_us, scan.speed, target_mm)
   if has_echo_from(scan.echoes(max_distance_mm, factor: factor), below_mm, config) { return factor }
