@@ -698,8 +698,7 @@ fn Gauge.could_be_water(self, found: Echo, echoes: Echoes) -> Bool {
   }
 
   if displaced.is_heard_behind(level, found, echoes, @config) { return false }
-  @displaced.is_waiting()
-    or displaced.could_have_become(level, found, @track.reach_mm(@last_shot_at))
+  @displaced.is_waiting() or level.could_have_become(found, @track.reach_mm(@last_shot_at))
 }
 
 fn Gauge.level_of(self, water: Echo) -> Int { Int(@config.elevation_mm) - water.distance_mm }

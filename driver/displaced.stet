@@ -4,6 +4,10 @@
 // it. They sound alike, and water that's learned can't be heard again until it moves. Nor is there
 // any telling where it has got to in foam. So nothing is learned until the new surface has moved
 // without it. A stray can do that too while the water is silent, so the water is still watched for.
+//
+// Three kinds of doubt start a wait, or start it over: a newcomer, `doubt_last_level` and
+// `doubt_last_fall`. Three things end one: `Wait.is_ended_by`, a run of falls, and calm water,
+// which calm.stet reports by calling `resume`.
 
 import ./bounce { is_bounce }
 import ./config { Config }
@@ -11,48 +15,24 @@ import ./echo { Echo, Echoes, clean_blur_mm }
 import ./fixed_map { FixedMap }
 import ./lost { Lost }
 import ./outrun { Pair }
-import ./sound { Distance, max_distance_mm, uncorrected }
+import ./sound { uncorrected }
 import ./step { Step }
-import ./strength { is_as_loud }
 import ./surface { is_stray, sounds_fixed }
-import ./thresholds { apart_mm, still_mm, telling_move_mm }
+import ./thresholds { search_mm, still_mm }
 import ./track { Track }
+import ./wait { Doubt, Wait }
 
-// How far the old surface's echo is looked for, from one shot to the next.
-const search_mm = 150
-
-// Water that's moving can go unheard for longer than that, as it passes an obstacle.
+// Water that's moving can go unheard for this far, as it passes an obstacle.
 const unheard_move_mm = 300
 
 // A level that falls on this many shots in a row is falling water, and not one stray after another.
 const telling_falls = 4
 
-data Hold {
-  // The nearest that the old surface has been, and whether it has been heard since it lost the
-  // track.
-  nearest_mm: Distance,
-  was_heard: Bool,
-  // Its echo when it lost the track, and the time of the last level before that.
-  first: Echo,
-  since: MonotonicTime,
-  // A surface that the level fell from, where it was last heard. The wait may have begun with some
-  // other echo, and may only be restarted by this one's bounce, which moves twice as fast.
-  left: Echo?,
-  // How far the level has to move alone.
-  wait_mm: Int,
-  // The level and the echoes of the last shot in which the level changed echoes, or something in
-  // front of it moved.
-  origin_mm: Distance,
-  echoes: Echoes,
-  // Where the water could have been without the fall that began the hold.
-  lost_before: Lost,
-}
-
 pub type Displaced {
-  hold: Hold? = none,
-  // This outlasts the hold.
+  wait: Wait? = none,
+  // This outlasts the wait.
   pub readonly lost: Lost = Lost.new(),
-  // How many levels in a row have been more than `apart_mm` below the one before.
+  // How many steps in a row have been falls that the water could have made by itself.
   fall_count: Size = 0,
   pair: Pair? = none,
 } where fall_count <= telling_falls
@@ -60,22 +40,18 @@ pub type Displaced {
 pub fn Displaced.new() -> Displaced { Displaced {} }
 
 // Nothing may be learned while this is true.
-pub fn Displaced.is_waiting(self) -> Bool { @hold is not none }
+pub fn Displaced.is_waiting(self) -> Bool { @wait is not none }
 
 // Whether the surface that's being waited for has been heard since it lost the track.
-pub fn Displaced.has_heard_old_surface(self) -> Bool { @hold is some(hold) and hold.was_heard }
+pub fn Displaced.has_heard_old_surface(self) -> Bool {
+  @wait is some(wait) and wait.old_surface.was_heard
+}
 
-// Whether that surface has been nearer than `distance_mm`, and was within 3 dB of this strength.
+// The same, for one that has been nearer than `distance_mm`, and was within 3 dB of this strength.
 pub fn Displaced.has_heard_old_surface_like(self, strength_db: u8, distance_mm: Int) -> Bool {
-  hold = @hold else return false
-  if not hold.was_heard { return false }
-  if hold.nearest_mm < distance_mm and is_as_loud(strength_db, hold.first.strength_db) {
-    return true
-  }
-
-  hold.left is some(left)
-    and left.distance_mm < distance_mm
-    and is_as_loud(strength_db, left.strength_db)
+  @wait is some(wait)
+    and wait.old_surface.was_heard
+    and wait.old_surface.was_like(strength_db, distance_mm)
 }
 
 // Whether an echo of a shot at `now` could be the water that's being waited for. `level` is the
@@ -89,18 +65,16 @@ pub fn Displaced.is_waiting_for(
   now: MonotonicTime,
   config: Config,
 ) -> Bool {
-  hold = @hold else return false
-  reach_mm = track.reach_in(now - hold.since)
-  if could_have_become(hold.first, found, reach_mm) { return true }
-  if hold.left is some(left) {
-    if could_have_become(left, found, reach_mm) { return true }
+  wait = @wait else return false
+  reach_mm = track.reach_in(now - wait.old_surface.since)
+  if wait.old_surface.could_have_become(found, reach_mm) { return true }
 
-    // The fall has lost nothing while the surface that it left is still heard.
-    if left.strength_db == hold.first.strength_db
-        and Int(level.distance_mm) - left.distance_mm > search_mm
-        and is_heard_behind(left, found, echoes, config) {
-      return hold.lost_before.could_be(found, left)
-    }
+  // The fall that began the wait has lost nothing while the surface that it left is still heard, so
+  // only the doubts from before it count.
+  if wait.old_surface.followed_first() is some(first)
+      and Int(level.distance_mm) - first.distance_mm > search_mm
+      and is_heard_behind(first, found, echoes, config) {
+    return wait.lost_before.could_be(found, first)
   }
 
   found.is_loud_beside(level) or @lost.could_be(found, level)
@@ -145,97 +119,101 @@ pub fn Displaced.note_level(edit self, step: Step, map: FixedMap, config: Config
       and if @is_waiting() { (old self).is_waiting() or step.fall_mm() > 80 }
   }
 
-  water = step.water
-  @fall_count = if step.is_fall() { min(@fall_count + 1, telling_falls) } else { 0 }
+  // The step is judged against the wait as it stood, so all of this comes before that changes.
+  lost_before = @wait?.lost_before else @lost
+  newcomer = @watch_for_newcomer(step, map, config)
+  has_left_echo = has_left_its_echo(step, map)
+  @fall_count = @count_falls(step, newcomer is not none, has_left_echo)
 
-  lost_before = @hold?.lost_before else @lost
-  @lost.note_step(step, config)
+  // Falling water answers every earlier doubt, so only one about its last fall can be left.
+  if @fall_count == telling_falls {
+    @wait = doubt_last_fall(step, map).map(doubt => Wait.new(doubt, step, lost_before))
+    return newcomer
+  }
 
-  @pair = outrun.follow_pair(@pair, step)
-  risen = outrun.find_risen(@pair, step, map)
-  if risen is not none { @lost.note_rise(step) }
-
-  // A stray that comes by way of the water moves when the water does, and that shows nothing.
-  newcomer = @find_newcomer(step, map, config) else risen
+  // The newcomer goes first. A wait remembers its first echo best, and the last level is doubted
+  // for other reasons once there's a wait.
   if newcomer is some(found) {
-    @hold_back(found, step, lost_before, is_heard: true, wait_mm: unheard_move_mm)
-    @fall_count = 0
-  } else if @hold is some(hold) and hold.is_undone_by(step) {
+    @start_wait(Doubt { echo: found, is_heard: true, move_mm: unheard_move_mm }, step, lost_before)
+  } else if @wait is some(wait) and wait.old_surface.is_regained_by(step) {
     @lost = lost_before
   }
 
-  is_long = step.is_long(config)
-  if has_left_its_echo(step, map) {
-    @hold_back(step.previous, step, lost_before, is_heard: true)
-    @fall_count = min(@fall_count, 1)
-  } else if step.is_fall() {
-    is_heard = is_still_heard(step, map, config)
-    if is_long or is_heard or @hold is none {
-      @hold_back(step.previous, step, lost_before, is_heard)
-    }
-  } else if is_long and @hold is not none {
-    @hold_back(step.previous, step, lost_before, is_heard: false)
+  if @doubt_last_level(step, has_left_echo, map, config) is some(doubt) {
+    @start_wait(doubt, step, lost_before)
   }
 
-  if edit @hold is some(hold) { hold.left = follow(hold.left, step) }
-  if @hold is some(hold) {
-    is_settled = (water.distance_mm - hold.origin_mm).abs() > hold.wait_mm
-      or water.distance_mm < hold.nearest_mm - telling_move_mm
-      or @fall_count == telling_falls
-      or (not hold.was_heard and water.distance_mm - hold.nearest_mm <= apart_mm)
-    if is_settled { @hold = none }
-  }
-
-  // Even the last of many falls can be to a stray, and the water may stop just then.
-  if @fall_count == telling_falls and outrun.find_moved(step, map) is some(found) {
-    @hold_back(found, step, lost_before, is_heard: outrun.is_likelier(found, step))
-  }
-
+  // The end comes last, so that a step which has raised a doubt doesn't count as a move.
+  if edit @wait is some(wait) { wait.old_surface.follow(step) }
+  if @wait is some(wait) and wait.is_ended_by(step.water) { @wait = none }
   newcomer
 }
 
 // Drops the doubts that have come since a trusted level. Any that it already had still stand.
 pub fn Displaced.resume(edit self, was_waiting: Bool, lost: Lost) {
   @lost = lost
-  if not was_waiting { @hold = none }
-  if edit @hold is some(hold) { hold.was_heard = false }
+  if not was_waiting { @wait = none }
+  if edit @wait is some(wait) { wait.old_surface.forget_hearing() }
 }
 
-// Starts to wait for the level to move. A second stray mustn't undo what's known from the first.
-fn Displaced.hold_back(
-  edit self,
-  surface: Echo,
+fn Displaced.start_wait(edit self, doubt: Doubt, step: Step, lost_before: Lost) {
+  if edit @wait is some(wait) {
+    wait.start_over(doubt, step)
+  } else {
+    @wait = Wait.new(doubt, step, lost_before)
+  }
+}
+
+// A stray that comes by way of the water falls when the water does, so a fall shows nothing if an
+// echo moves in front of it. One that goes to another echo can only be the first of a run.
+fn Displaced.count_falls(self, step: Step, has_newcomer: Bool, has_left_echo: Bool) -> Size {
+  if has_newcomer or not step.is_fall() { return 0 }
+  if has_left_echo { 1 } else { min(@fall_count + 1, telling_falls) }
+}
+
+// Whether the last level's echo may have been the water, and this one's a stray. That's always so
+// if it's still heard. Otherwise any fall starts a wait, but only a long step starts one over,
+// since waves would keep it going for ever.
+fn Displaced.doubt_last_level(
+  self,
   step: Step,
-  lost_before: Lost,
-  is_heard: Bool,
-  wait_mm: Int = telling_move_mm,
-) {
-  @hold = Hold {
-    nearest_mm: min(Int(surface.distance_mm), @hold?.nearest_mm else max_distance_mm),
-    was_heard: is_heard or @has_heard_old_surface(),
-    first: @hold?.first else surface,
-    since: @hold?.since else step.previous_at,
-    left: @hold?.left,
-    wait_mm: max(wait_mm, @hold?.wait_mm else 0),
-    origin_mm: step.water.distance_mm,
-    echoes: step.echoes,
-    lost_before,
-  }
+  has_left_echo: Bool,
+  map: FixedMap,
+  config: Config,
+) -> Doubt? {
+  is_heard = has_left_echo or (step.is_fall() and is_still_heard(step, map, config))
+  is_doubted = is_heard or if @is_waiting() { step.is_long(config) } else { step.is_fall() }
+  if is_doubted { Doubt { echo: step.previous, is_heard } } else { none }
 }
 
-// Keeps up with a surface that was left. Only while it's unheard can another take its place.
-fn follow(left: Echo?, step: Step) -> Echo? {
-  if left is some(last) {
-    nearest = step.echoes.all().min_by(found => (Int(found.distance_mm) - last.distance_mm).abs())
-    if nearest is some(found)
-        and found.distance_mm < step.water.distance_mm
-        and found.is_within(last, search_mm)
-        and found.sounds_like(last) {
-      return Echo { ..last, distance_mm: found.distance_mm }
-    }
-  }
+// Even the last of many falls can be to a stray, and the water may stop just then.
+fn doubt_last_fall(step: Step, map: FixedMap) -> Doubt? {
+  found = try outrun.find_moved(step, map)
+  Doubt { echo: found, is_heard: outrun.is_likelier(found, step) }
+}
 
-  if step.is_fall() { step.previous } else { left }
+// Brings up to date where the water could be, and looks there for a newcomer.
+fn Displaced.watch_for_newcomer(edit self, step: Step, map: FixedMap, config: Config) -> Echo? {
+  @lost.note_step(step, config)
+  @pair = outrun.follow_pair(@pair, step)
+  risen = outrun.find_risen(@pair, step, map)
+  if risen is not none { @lost.note_rise(step) }
+  @find_returned(step, map, config) else risen
+}
+
+// Finds an echo that could be water which has lost the track, and has come back or moved.
+fn Displaced.find_returned(self, step: Step, map: FixedMap, config: Config) -> Echo? {
+  returned = @lost.find(step, map, config, found => {
+    (@lost.has_appeared(found, step) or (@wait is some(wait) and wait.has_moved(found, step, map)))
+      and not step.is_from_plate(found)
+  })
+
+  wait = @wait else return returned
+  returned else copy step.echoes.all().first_where(found => {
+    not is_stray(found, step.water.strength_db, config)
+      and wait.has_moved(found, step, map)
+      and not step.is_from_plate(found)
+  })
 }
 
 // Whether a shot still has a surface, much as it was, well behind `found`. That's a question about
@@ -247,42 +225,6 @@ pub fn is_heard_behind(surface: Echo, found: Echo, echoes: Echoes, config: Confi
       and fixed_map.is_clear_of(found, other, uncorrected)
       and not is_bounce(other, echoes.all(), config.bounce_loss_db)
   })
-}
-
-// Whether a surface could now be `found`. It may have moved by `reach_mm`, however it sounds, or
-// have jumped anywhere, if it sounds the same.
-pub fn could_have_become(surface: Echo, found: Echo, reach_mm: Distance) -> Bool {
-  found.distance_mm >= surface.nearest_mm() - reach_mm or found.sounds_like(surface)
-}
-
-// Whether the level is back on the old surface. A stray that rose there would be no louder.
-fn Hold.is_undone_by(self, step: Step) -> Bool {
-  step.fall_mm() < -apart_mm
-    and step.has_grown()
-    and (step.water.distance_mm - @nearest_mm).abs() <= apart_mm
-}
-
-fn Displaced.find_newcomer(self, step: Step, map: FixedMap, config: Config) -> Echo? {
-  returned = @lost.find(step, map, config, found => {
-    (@lost.has_appeared(found, step) or (@hold is some(hold) and hold.has_moved(found, step, map)))
-      and not step.is_from_plate(found)
-  })
-
-  hold = @hold else return returned
-  returned else copy step.echoes.all().first_where(found => {
-    not is_stray(found, step.water.strength_db, config)
-      and hold.has_moved(found, step, map)
-      and not step.is_from_plate(found)
-  })
-}
-
-// Whether an unknown echo in front of the level has come or moved since the hold's shot. What
-// falling water has uncovered since then lies where the level did, or farther.
-fn Hold.has_moved(self, found: Echo, step: Step, map: FixedMap) -> Bool {
-  found.distance_mm < step.water.distance_mm
-    and not sounds_fixed(found, map)
-    and not step.was_in_shot(found, @echoes, @origin_mm)
-    and (found.distance_mm < @origin_mm - still_mm or step.has_carried(found, @echoes, @origin_mm))
 }
 
 // Whether the level has gone to another echo, and left one in front that sounds as it did. Moving
@@ -328,10 +270,10 @@ pub spec fn Displaced.shields(self, surface: Echo, water_mm: Int, stray_mm: Int)
   if is_at(surface, water_mm) { return @is_steady() }
   is_at(surface, stray_mm)
     and @fall_count <= 1
-    and @hold is some(hold)
-    and hold.nearest_mm <= water_mm + 40
-    and hold.wait_mm >= 150
-    and -40 <= hold.origin_mm - stray_mm <= 40
+    and @wait is some(wait)
+    and wait.old_surface.nearest_mm <= water_mm + 40
+    and wait.move_mm >= 150
+    and -40 <= wait.origin_mm - stray_mm <= 40
 }
 
 pub spec fn Displaced.is_steady(self) -> Bool { @fall_count == 0 }

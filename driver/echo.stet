@@ -50,6 +50,12 @@ pub fn Echo.is_loud_beside(self, level: Echo) -> Bool {
   not is_fainter(@strength_db, level.strength_db)
 }
 
+// Whether a surface that had this echo could now be `found`. It may have moved by `reach_mm`,
+// however it sounds, or have jumped anywhere, if it sounds the same.
+pub fn Echo.could_have_become(self, found: Echo, reach_mm: Distance) -> Bool {
+  found.distance_mm >= @nearest_mm() - reach_mm or found.sounds_like(self)
+}
+
 // The echo as it would have been before a shift, if there was one and it was in range then.
 pub fn Echo.before(self, shift: Shift?) -> Echo? {
   moved = try shift

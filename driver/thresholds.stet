@@ -20,3 +20,6 @@ pub const telling_move_mm = 150
 
 // How far the water can get while its echo is hidden in a louder, fixed one.
 pub const hidden_mm = 150
+
+// How far the old surface's echo is looked for, from one shot to the next.
+pub const search_mm = 150
