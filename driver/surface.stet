@@ -9,7 +9,7 @@ import ./config { Config }
 import ./echo { Echo, Echoes }
 import ./fixed_map { FixedMap }
 import ./sound { Shift }
-import ./strength { flicker_db, is_as_loud, is_fainter, is_louder }
+import ./strength { flicker_db, is_as_loud, is_louder }
 import ./thresholds { hidden_mm }
 import ./track { Track }
 
@@ -118,8 +118,8 @@ fn likeness(found: Echo, map: FixedMap) -> Likeness {
     == not map.has_obstacle_near(found.distance_mm, Int(found.strength_db) - 3)
 
   fixed_db = map.strength_at(found.distance_mm) else return :unmapped
-  if is_louder(found.strength_db, fixed_db) { return :louder }
-  if is_fainter(found.strength_db, fixed_db) { :quieter } else { :same }
+  if is_as_loud(found.strength_db, fixed_db) { return :same }
+  if is_louder(found.strength_db, fixed_db) { :louder } else { :quieter }
 }
 
 pub fn sounds_fixed(found: Echo, map: FixedMap) -> Bool { likeness(found, map) == :same }
