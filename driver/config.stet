@@ -22,7 +22,7 @@ pub data Config {
   ripple_mm: u16 = 100,
   // How many shots in a row have to see a jump, the first surface or a sudden correction.
   confirmations: Confirmations = 3,
-  // A bounce is at least this much weaker than the trip before it.
+  // A bounce is at least this much weaker than the trip before it. Leave a margin for flicker.
   bounce_loss_db: Loss = 6,
   // An echo that's more than this much weaker than a nearer one took a detour, by way of a wall.
   stray_loss_db: Loss = 12,
