@@ -25,7 +25,7 @@ README.md explains the words. Its section on limits gives the scenes in which th
 
 ### Waits
 - A wait starts when the level falls by over 80 mm in one shot, or leaves an echo in front that sounds as it did. Shots then forget nothing either. A step of over 150 mm, or over the ripple if that's more, starts its move again.
-- A new echo that could be the water starts a wait of 300 mm, or starts it again. Besides those in README.md, that's a loud one that was within 150 mm in front of the level and has risen by over 20 mm while the level stayed put, and during a wait any unknown one that appears or moves in front. Calm doesn't end the gauge's reasons to suspect the next one, if it had them at the last trusted level.
+- A new echo that could be the water starts a wait of 300 mm, or starts it again. Besides those in README.md, that's a loud one that was within 150 mm in front of the level and has risen by over 20 mm while the level stayed put, and during a wait any unknown one that appears or moves in front.
 - A wait also ends when the level has fallen by over 80 mm four times in a row with nothing moving in front of it, or is 150 mm above the old surface, or is back at an old surface that was never heard meanwhile.
 - That fourth fall starts a new wait if it leaves a new echo in front that sounds like the last level and is within its reach. Levels are only `poor` for that if they've become at least 2 dB fainter than both.
 - After a fall that a wave could make, a rung that was heard beside the old surface isn't taken for that surface.
